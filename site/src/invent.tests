@@ -1,0 +1,22 @@
+import ./plants { PollenSum }
+
+test "a number always gives the same core, and the next gives another" {
+  expect invent_core(7) == invent_core(7)
+  expect invent_core(7).samples != invent_core(8).samples
+}
+
+test "a core gets older all the way down, and keeps its dated ages" (seed: Seed) {
+  core = invent_core(seed)
+  expect core.samples.size == sample_count and core.ages.datings.size == 6
+  for at in 1..sample_count { expect core.samples[at - 1].age < core.samples[at].age }
+  for dating in core.ages.datings {
+    expect core.samples.any(sample => sample.depth == dating.depth and sample.age == dating.age)
+  }
+}
+
+test "every core has a sedge swamp, and a few samples with little pollen" (seed: Seed) {
+  counts = invent_core(seed).counts()
+  everything = PollenSum.of(Plant.all)
+  expect counts.count(found => 3 * found.of(:sedges) > found.total(everything)) >= 5
+  expect 4 <= counts.count(found => found.total(everything) < 50) <= 5
+}
