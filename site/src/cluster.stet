@@ -1,0 +1,73 @@
+// Clusters a sequence of points by CONISS (Grimm, 1987). Each step joins the two neighboring
+// clusters that add the least scatter, which is the sum of squared distances from the mean.
+
+// A step that closes the gap between the points `gap` and `gap + 1`. `added` is the scatter that
+// it adds, and `scatter` is the total within all the clusters afterward.
+pub data Merge { gap: Int, added: F64, scatter: F64 }
+
+data Cluster { last: Int, size: F64, mean: List<F64> }
+
+// The merges are in the order that they're made. Of equally good ones, the highest goes first.
+pub fn cluster(points: [List<F64>]) -> List<Merge> {
+  var clusters =
+    List.filled_by(points.size, at => Cluster { last: at, size: 1.0, mean: points[at] })
+  var merges = List<Merge>(), scatter = 0.0
+  while clusters.size > 1 {
+    (at, added) = cheapest_pair(clusters)
+    scatter += added
+    merges.push(Merge { gap: clusters[at].last, added, scatter })
+    lower = clusters.remove(at + 1)
+    clusters[at].absorb(lower)
+  }
+
+  merges
+}
+
+fn cheapest_pair(clusters: [Cluster]) -> (Int, F64) {
+  var best = 0, least = F64.infinity()
+  for at in 0..clusters.size - 1 {
+    added = added_scatter(clusters[at], clusters[at + 1])
+    if added < least { (best, least) = (at, added) }
+  }
+
+  (best, least)
+}
+
+// This is Ward's formula, which needs only the clusters' sizes and means.
+fn added_scatter(a: Cluster, b: Cluster) -> F64 {
+  var squares = 0.0
+  for axis, value in a.mean { squares += (value - b.mean[axis]) * (value - b.mean[axis]) }
+  squares * a.size * b.size / (a.size + b.size)
+}
+
+fn Cluster.absorb(edit self, lower: Cluster) {
+  @last = lower.last
+  @size += lower.size
+  for axis, value in lower.mean { @mean[axis] += (value - @mean[axis]) * lower.size / @size }
+}
+
+// The gaps that are still open when `count` clusters are left.
+pub fn open_gaps(merges: [Merge], count: Int) -> List<Int> {
+  merges[(merges.size + 1 - count).clamp(0, merges.size)..].map(merge => merge.gap)
+}
+
+// How many clusters stand out from chance, by the broken stick test (Bennett, 1996). Splits are
+// accepted for as long as each explains more scatter than the next longest piece of a stick that's
+// broken at random.
+pub fn significant_clusters(merges: [Merge]) -> Int {
+  total = merges.last()?.scatter else return 1
+  var count = 1
+  for merge in reverse merges {
+    if merge.added <= total * stick_piece(count, merges.size) { break }
+    count += 1
+  }
+
+  count
+}
+
+// The expected length of the piece that's `rank`th longest, when a stick of length 1 is broken.
+fn stick_piece(rank: Int, pieces: Int) -> F64 {
+  var length = 0.0
+  for longer in rank..=pieces { length += 1.0 / F64(longer) }
+  length / F64(pieces)
+}
