@@ -53,16 +53,31 @@ pub fn open_gaps(merges: [Merge], count: Int) -> List<Int> {
 
 // How many clusters stand out from chance, by the broken stick test (Bennett, 1996). Splits are
 // accepted for as long as each explains more scatter than the next longest piece of a stick that's
-// broken at random.
+// broken at random. An episode that comes and goes takes two splits to cut out, and the first alone
+// explains little, so a split that falls short is tried again together with the next.
 pub fn significant_clusters(merges: [Merge]) -> Int {
-  total = merges.last()?.scatter else return 1
-  var count = 1
-  for merge in reverse merges {
-    if merge.added <= total * stick_piece(count, merges.size) { break }
-    count += 1
+  splits = merges.reversed()
+  var accepted = 0
+  loop {
+    if beats_chance(splits, accepted, accepted + 1) {
+      accepted += 1
+    } else if beats_chance(splits, accepted, accepted + 2) {
+      accepted += 2
+    } else {
+      return accepted + 1
+    }
+  }
+}
+
+// The very last split is never accepted, since it would leave every point by itself.
+fn beats_chance(splits: [Merge], from: Int, to: Int) -> Bool {
+  if to >= splits.size { return false }
+  var by_chance = 0.0
+  for at in from..to {
+    by_chance += splits[0].scatter * stick_piece(at + 1, splits.size)
   }
 
-  count
+  splits[from..to].sum(split => split.added) > by_chance
 }
 
 // The expected length of the piece that's `rank`th longest, when a stick of length 1 is broken.

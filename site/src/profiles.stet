@@ -19,6 +19,9 @@ pub fn profile_of(counts: Counts, sum: PollenSum, min_grains: MinGrains) -> Prof
 }
 
 pub fn profiles_of(samples: [Counts], sum: PollenSum, min_grains: MinGrains) -> List<Profile?> {
+  claim result.size == samples.size
+  claim every at, counts in samples { (result[at] is none) == (counts.total(sum) < min_grains) }
+
   samples.map(counts => profile_of(counts, sum, min_grains))
 }
 

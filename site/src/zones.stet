@@ -1,0 +1,149 @@
+// Divides the selected samples into zones. Only well-counted samples are clustered, and then each
+// sparse one joins the zone of the nearest that was.
+import ./choice { Choice }
+import ./cluster { Merge, cluster, open_gaps, significant_clusters }
+import ./core { Span }
+import ./counts { Counts }
+import ./plants { Plant }
+import ./profiles { Profile, profile_of, profiles_of }
+
+// A boundary lies between two well-counted samples.
+pub data Boundary { above: Int, below: Int } where 0 <= above < below
+
+// The first sample of the lower zone. A sparse sample that's just halfway goes with the upper one.
+pub fn Boundary.cut(self) -> Int { (@above + @below) / 2 + 1 }
+
+pub type Zoning {
+  // From the top down. Each boundary is under the zone with the same index.
+  pub readonly zones: List<Span>,
+  pub readonly boundaries: List<Boundary>,
+  // The selected samples that have enough grains, and the steps that clustered them.
+  pub readonly counted: List<Int>,
+  pub readonly merges: List<Merge>,
+}
+  claim @zones.size == @boundaries.size + 1
+  claim every at, boundary in @boundaries { divides(boundary, @zones[at], @zones[at + 1]) }
+
+spec fn divides(boundary: Boundary, upper: Span, lower: Span) -> Bool {
+  upper.has(boundary.above)
+    and lower.has(boundary.below)
+    and upper.last + 1 == boundary.cut()
+    and lower.first == boundary.cut()
+}
+
+spec fn is_sparse(counts: Counts, choice: Choice) -> Bool {
+  counts.total(choice.sum) < choice.min_grains
+}
+
+pub fn find_zones(samples: [Counts], choice: Choice) -> Zoning {
+  require choice.selection.last < samples.size
+
+  // Each selected sample is in exactly one zone, and no other sample is in any.
+  claim every sample: Int {
+    result.zones.count(zone => zone.has(sample)) == if choice.selection.has(sample) { 1 } else { 0 }
+  }
+
+  // A boundary lies between two well-counted samples, with only sparse ones between them.
+  claim every boundary in result.boundaries {
+    not is_sparse(samples[boundary.above], choice)
+      and not is_sparse(samples[boundary.below], choice)
+      and every sample in boundary.above + 1..boundary.below { is_sparse(samples[sample], choice) }
+  }
+
+  // Sparse samples are never split off as a zone of their own.
+  claim result.zones.size == 1 or every zone in result.zones {
+    any sample in zone.first..=zone.last { not is_sparse(samples[sample], choice) }
+  }
+
+  profiles = profiles_of(samples, choice.sum, choice.min_grains)
+  divide(profiles, choice.selection, choice.zone_count)
+}
+
+spec fn is_between_counted(boundary: Boundary, profiles: [Profile?]) -> Bool {
+  boundary.below < profiles.size
+    and profiles[boundary.above] is not none
+    and profiles[boundary.below] is not none
+    and every sample in boundary.above + 1..boundary.below { profiles[sample] is none }
+}
+
+spec fn holds_counted(zone: Span, profiles: [Profile?]) -> Bool {
+  any sample in zone.first..=zone.last { sample < profiles.size and profiles[sample] is not none }
+}
+
+fn divide(profiles: [Profile?], selection: Span, zone_count: Int?) -> Zoning {
+  require selection.last < profiles.size
+  claim every boundary in result.boundaries { is_between_counted(boundary, profiles) }
+  claim result.zones.size == 1 or every zone in result.zones { holds_counted(zone, profiles) }
+
+  counted = well_counted(profiles, selection)
+  merges = cluster(counted.filter_map(sample => profiles[sample]?.roots()))
+  gaps = open_gaps(merges, zone_count else significant_clusters(merges))
+
+  if counted.is_empty() {
+    return Zoning { zones: [selection], boundaries: [], counted, merges }
+  }
+
+  var zones = List<Span>(), boundaries = List<Boundary>(), first = selection.first
+  for at in 1..counted.size {
+    invariant zones.size == boundaries.size and selection.first <= first <= counted[at - 1]
+    invariant every sample: Int {
+      zones.count(zone => zone.has(sample)) == if selection.first <= sample < first { 1 } else { 0 }
+    }
+
+    invariant every index, boundary in boundaries {
+      lower = zones.get(index + 1) else Span { first, last: counted[at - 1] }
+      divides(boundary, zones[index], lower) and is_between_counted(boundary, profiles)
+    }
+
+    invariant every zone in zones { holds_counted(zone, profiles) }
+
+    if not gaps.has(at - 1) { continue }
+    boundary = Boundary { above: counted[at - 1], below: counted[at] }
+    boundaries.push(boundary)
+    zones.push(Span { first, last: boundary.cut() - 1 })
+    first = boundary.cut()
+  }
+
+  zones.push(Span { first, last: selection.last })
+  Zoning { zones, boundaries, counted, merges }
+}
+
+fn well_counted(profiles: [Profile?], selection: Span) -> List<Int> {
+  claim every sample in result { selection.has(sample) and profiles[sample] is not none }
+  claim every at in 1..result.size {
+    result[at - 1] < result[at]
+      and every sample in result[at - 1] + 1..result[at] { profiles[sample] is none }
+  }
+
+  var counted = List<Int>()
+  for sample in selection.first..=selection.last {
+    if profiles[sample] is not none { counted.push(sample) }
+  }
+
+  counted
+}
+
+// The index of the zone that a sample is in, if it's selected.
+pub fn Zoning.zone_of(self, sample: Int) -> Int? { @zones.find_where(zone => zone.has(sample)) }
+
+// Whatever is in the sparse samples, and however many grains the plants that are left out have,
+// the zones come out the same.
+pub proof fn only_good_counts_of_chosen_plants_matter(a: [Counts], b: [Counts], choice: Choice) {
+  require a.size == b.size and choice.selection.last < a.size
+  require every at in 0..a.size {
+    (is_sparse(a[at], choice) and is_sparse(b[at], choice)) or every plant: Plant {
+      if choice.sum.has(plant) { a[at].of(plant) == b[at].of(plant) }
+    }
+  }
+
+  claim if find_zones(a, choice) returns one and find_zones(b, choice) returns other {
+    one.zones == other.zones
+  }
+
+  (sum, least) = (choice.sum, choice.min_grains)
+  prove every at in 0..a.size {
+    profile_of(a[at], sum, least) == profile_of(b[at], sum, least)
+  }
+
+  prove profiles_of(a, sum, least) == profiles_of(b, sum, least)
+}

@@ -1,0 +1,51 @@
+import ./choice { ZoneCount }
+import ./invent { Seed, invent_core }
+import ./made_up { all_of, samples_of }
+import ./plants { PollenSum }
+
+fn zoned(letters: Str, choice: Choice) -> Text {
+  zones = find_zones(samples_of(letters), choice).zones
+  zones.map(zone => letters[zone.first..zone.last + 1]).join("|")
+}
+
+fn split(letters: Str, zone_count: ZoneCount? = none) -> Text {
+  zoned(letters, all_of(letters, zone_count: zone_count))
+}
+
+test "a wood that comes back is a new zone" { expect split("oooopppoooo") == "oooo|ppp|oooo" }
+
+test "a sedge swamp is a zone only while sedges are in the sum" {
+  letters = "ooossssooopppp"
+  expect split(letters) == "ooo|ssss|ooo|pppp"
+  dry_land = Choice { ..all_of(letters), sum: PollenSum.of_groups([:trees, :shrubs, :herbs]) }
+  expect zoned(letters, dry_land) == "ooossssooo|pppp"
+}
+
+test "only the selected samples are zoned" {
+  expect zoned("gggooopppggg", Choice { selection: Span { first: 4, last: 8 } }) == "oo|ppp"
+}
+
+test "an odd sparse sample makes no boundary, and joins the nearer zone" {
+  expect split("ooo.ooo") == "ooo.ooo"
+  expect split("..ooo....ppp.") == "..ooo..|..ppp."
+  expect split("ooo.ppp") == "ooo.|ppp"
+}
+
+test "there are never more zones than well-counted samples, but always one" {
+  expect split("o..p.", zone_count: 5) == "o.|.p."
+  expect split("....", zone_count: 3) == "...."
+  expect split("o") == "o"
+}
+
+test "there are as many zones as were asked for" (seed: Seed, zone_count: ZoneCount) {
+  zoning = find_zones(invent_core(seed).counts(), Choice { zone_count })
+  expect zoning.zones.size == zone_count
+}
+
+test "samples outside the selection don't sway the zones" (seed: Seed) {
+  choice = Choice { selection: Span { first: 20, last: 60 } }
+  samples = invent_core(seed).counts()
+  others = invent_core(seed % 9999 + 1).counts()
+  spliced = others[..20] + samples[20..61] + others[61..]
+  expect find_zones(spliced, choice).zones == find_zones(samples, choice).zones
+}
