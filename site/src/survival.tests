@@ -1,0 +1,50 @@
+import ./choice { Choice }
+import ./core { Span }
+import ./made_up { all_of, samples_of }
+import ./plants { PollenSum }
+import ./trials { run_trials }
+import ./zones { find_zones }
+
+fn verdict_of(letters: Str) -> Verdict {
+  zoning = find_zones(samples_of(letters), all_of(letters))
+  verdict_on(Boundary { above: 4, below: 5 }, zoning)
+}
+
+test "a boundary may move by one sample, but not by two" {
+  expect verdict_of("oooooppppp") == :survives
+  expect verdict_of("oooopppppp") == :survives and verdict_of("oooooopppp") == :survives
+  expect verdict_of("oooppppppp") == :vanishes and verdict_of("oooooooppp") == :vanishes
+}
+
+test "a boundary isn't judged across a long run of sparse samples, or past the selection" {
+  expect verdict_of("ooo....ppp") == :survives
+  expect verdict_of("oo...ppppp") == :unseen and verdict_of("ooooo...pp") == :unseen
+  expect verdict_of("ooopp") == :unseen
+}
+
+test "a swamp's boundaries are fragile, and a change of forest is firm" {
+  letters = "o".repeat(20) + "s".repeat(20) + "o".repeat(10) + "p".repeat(46)
+  samples = samples_of(letters)
+  trials = run_trials(samples, Choice {}, [])
+  boundaries = find_zones(samples, Choice {}).boundaries
+  expect boundaries.map(boundary => boundary.cut()) == [20, 40, 50]
+
+  // Shrubs and herbs have too few grains to judge any, and the lower two thirds start at sample 32.
+  supports = boundaries.map(boundary => support_for(boundary, trials))
+  expect supports.map(support => (support.found, support.judged)) == [(2, 5), (3, 6), (6, 6)]
+  expect supports.map(support => support.standing()) == [:fragile, :fragile, :firm]
+}
+
+test "no choice votes twice, and the present one doesn't vote for itself" {
+  trees = Choice { sum: PollenSum.of_groups([:trees]) }
+  short = Choice { selection: Span { first: 3, last: 50 } }
+  trials = run_trials(samples_of("o".repeat(96)), Choice {}, [trees, short, Choice {}])
+  expect trials.filter(trial => not trial.has_vote).map(trial => trial.label)
+    == ["All plants", "Pin 1", "Pin 3"]
+}
+
+test "a standing changes at three quarters and at a half" {
+  standings =
+    [(6, 8), (5, 8), (4, 8), (0, 0)].map(((found, judged)) => Support { found, judged }.standing())
+  expect standings == [:firm, :shaky, :fragile, :untried]
+}
