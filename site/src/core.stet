@@ -17,6 +17,8 @@ pub const whole_core = Span { first: 0, last: sample_count - 1 }
 
 pub fn Span.size(self) -> Int { @last - @first + 1 }
 
+pub fn Span.samples(self) -> List<Int> { List.filled_by(@size(), at => @first + at) }
+
 pub fn Span.has(self, sample: Int) -> Bool { @first <= sample <= @last }
 
 // The counts of every sample, from the top down.

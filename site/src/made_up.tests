@@ -1,6 +1,7 @@
 // Small cores for tests, which are written with a letter for each sample.
+import ./ages { AgeModel, Dating }
 import ./choice { Choice, ZoneCount }
-import ./core { Span }
+import ./core { Core, Sample, Span, depth_of }
 import ./counts { Counts }
 
 // `o` is oak wood, `p` is pine wood, `g` is grassland, and `s` is oak wood around a sedge swamp.
@@ -17,4 +18,18 @@ pub fn samples_of(letters: Str) -> List<Counts> {
 
 pub fn all_of(letters: Str, zone_count: ZoneCount? = none) -> Choice {
   Choice { selection: Span { first: 0, last: letters.size - 1 }, zone_count }
+}
+
+// Down to 16 cm its mud took 10 years a centimeter, and below that 30.
+pub fn core_of(letters: Str) -> Core {
+  datings = [(0, 0), (16, 160), (116, 3160)].map(((depth, age)) => Dating { depth, age })
+  ages = AgeModel.of(datings) else panic("they're in order")
+  counts = samples_of(letters)
+  samples = List.filled_by(counts.size, at => Sample {
+    depth: depth_of(at),
+    age: ages.age_at(depth_of(at)),
+    counts: counts[at],
+  })
+
+  Core { lake: "Test Pond", ages, samples }
 }

@@ -1,0 +1,34 @@
+.control { display: grid; gap: 0.35rem; align-content: start; }
+.control-label { font-size: 0.78rem; font-weight: 500; color: var(--muted-foreground); }
+
+.groups { display: flex; flex-wrap: wrap; gap: 0.4rem; }
+
+.group {
+  display: inline-flex;
+  align-items: center;
+  gap: 0.45rem;
+  width: auto;
+  height: 2.15rem;
+  padding: 0 0.8rem 0 0.5rem;
+  border: 1px solid color-mix(in srgb, var(--color) 60%, transparent);
+  border-radius: 2rem;
+  background: color-mix(in srgb, var(--color) 14%, var(--card));
+  font-weight: 500;
+  white-space: nowrap;
+  cursor: pointer;
+}
+.group:hover { border-color: var(--color); }
+.group[aria-pressed="false"] { border-style: dashed; background: none; color: var(--muted-foreground); }
+
+.tick {
+  display: grid;
+  place-items: center;
+  width: 1.2rem;
+  height: 1.2rem;
+  border: 2px solid var(--color);
+  border-radius: 50%;
+  background: var(--color);
+  color: white;
+}
+.tick :global(svg) { width: 0.8rem; height: 0.8rem; stroke-width: 3.5; }
+.group[aria-pressed="false"] .tick { background: none; }

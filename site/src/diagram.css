@@ -1,0 +1,84 @@
+.scroller { overflow-x: auto; overflow-y: hidden; }
+
+.diagram {
+  --axis-width: 3.4rem;
+  position: relative;
+  display: flex;
+  gap: 5px;
+  min-width: 50rem;
+  font-size: 0.72rem;
+  font-variant-numeric: tabular-nums;
+  user-select: none;
+}
+
+.column {
+  display: grid;
+  grid-template: var(--head) var(--plot) var(--foot) / minmax(0, 1fr);
+  flex: none;
+  min-width: 0;
+}
+
+.head {
+  position: relative;
+  display: flex;
+  flex-direction: column;
+  justify-content: end;
+  padding-bottom: 0.4rem;
+  color: var(--muted-foreground);
+  line-height: 1.25;
+  white-space: nowrap;
+}
+.head b { color: var(--foreground); font-size: 0.78rem; font-weight: 600; }
+
+.plot { position: relative; width: 100%; height: 100%; }
+.plot path { vector-effect: non-scaling-stroke; }
+
+.foot {
+  display: flex;
+  justify-content: space-between;
+  padding-top: 0.2rem;
+  border-top: 1px solid var(--rule);
+  color: var(--muted-foreground);
+  font-size: 0.64rem;
+}
+
+.axis { width: calc(var(--axis-width) - 5px); }
+.axis .head { align-items: end; }
+.tick { position: absolute; right: 0; translate: 0 -50%; color: var(--muted-foreground); }
+.tick::after { content: ""; display: inline-block; width: 4px; margin-left: 3px; border-top: 1px solid; vertical-align: middle; }
+
+.stack-column { width: 14%; margin-right: 0.5rem; }
+
+.plant { flex-basis: 0; transition: flex-grow 0.3s, flex-basis 0.3s; }
+.plant .plot { box-shadow: -1px 0 var(--rule); }
+.plant .foot { justify-content: end; }
+.plant.left-out { flex-basis: 11px; }
+.plant.left-out .plot { background: var(--muted); box-shadow: none; }
+
+.slanted {
+  position: absolute;
+  bottom: -0.2rem;
+  left: 0.3rem;
+  z-index: 1;
+  width: auto;
+  min-height: 0;
+  padding: 0 0.25rem;
+  rotate: -60deg;
+  transform-origin: 0 50%;
+  font-size: 0.78rem;
+  line-height: 1.1;
+  color: var(--foreground);
+  white-space: nowrap;
+  cursor: pointer;
+}
+.slanted[aria-pressed="true"] { background: none; }
+.slanted:hover { text-decoration: underline; }
+.left-out .slanted { color: var(--muted-foreground); text-decoration: line-through; }
+
+.grains { width: 2.8rem; margin-left: 1.3rem; }
+.enough { fill: var(--rule); }
+.too-few { fill: var(--sparse); }
+.minimum { stroke: var(--sparse); stroke-dasharray: 2 2; }
+
+.overlay { position: absolute; inset: var(--head) 0 var(--foot) var(--axis-width); }
+.sparse { position: absolute; inset-inline: 0; }

@@ -1,0 +1,112 @@
+// The pollen diagram. Its columns all share one scale, which runs down the core.
+import ./curves { bars, column_width, runs, silhouette }
+import ./plants { Plant }
+import ./study
+
+pub view Diagram() {
+  <div class="scroller">
+    <div class="diagram">
+      <AxisColumn/>
+      <StackColumn/>
+      for plant in Plant.all { <PlantColumn plant={plant}/> }
+      <GrainsColumn/>
+      <div class="overlay"><SparseBands/></div>
+    </div>
+  </div>
+}
+
+view AxisColumn() {
+  <div class="column axis">
+    <div class="head"><b>{study.axis.label}</b>{study.axis.unit}</div>
+    <div class="plot">
+      for tick in study.scale.ticks(11) {
+        <span class="tick" style.top="{study.scale.place(tick)}%">{tick.with_commas()}</span>
+      }
+    </div>
+  </div>
+}
+
+view StackColumn() {
+  live plants = study.choice.sum.plants()
+
+  <div class="column stack-column">
+    <div class="head"><b>"Pollen sum"</b>"stacked to 100%"</div>
+    <svg
+      class="plot"
+      viewBox="0 0 100 100"
+      preserveAspectRatio="none"
+      role="img"
+      aria-label="The chosen plants, stacked"
+    >
+      // Each layer starts at zero, so the widest has to be painted first.
+      for plant in @plants.reversed() {
+        below = @plants.filter(other => Int(other) <= Int(plant))
+        <path
+          class="layer-{plant.name}"
+          fill={plant.color}
+          d={silhouette(study.profiles, study.scale, below)}
+        />
+      }
+    </svg>
+    <div class="foot"><span>"0"</span><span>"100%"</span></div>
+  </div>
+}
+
+// A column's width follows its range, so a percent is equally wide in all of them.
+view PlantColumn(plant: Plant) {
+  live is_chosen = study.choice.sum.has(plant)
+  live width = column_width(study.profiles, study.choice.selection, plant)
+
+  <div
+    class="column plant plant-{plant.name}"
+    class.left-out={not @is_chosen}
+    style.flex-grow={if @is_chosen { @width } else { 0 }}
+  >
+    <div class="head">
+      <button class="plain slanted" aria-pressed={@is_chosen} on.click={study.toggle_plant(plant)}>
+        {plant.label}
+      </button>
+    </div>
+    <svg class="plot" viewBox="0 0 {@width} 100" preserveAspectRatio="none" aria-hidden="true">
+      if @is_chosen {
+        <path fill={plant.color} d={silhouette(study.profiles, study.scale, [plant])}/>
+      }
+    </svg>
+    <div class="foot">
+      if @is_chosen { <span>"{@width}"</span> }
+    </div>
+  </div>
+}
+
+view GrainsColumn() {
+  live samples = study.choice.selection.samples()
+  live sparse = @samples.filter(sample => study.profiles[sample] is none)
+  live most =
+    max(@samples.map(sample => study.totals[sample]).max() else 0, study.choice.min_grains)
+
+  <div class="column grains">
+    <div class="head"><b>"Grains"</b>"in sum"</div>
+    <svg
+      class="plot"
+      viewBox="0 0 {@most} 100"
+      preserveAspectRatio="none"
+      role="img"
+      aria-label="Grains counted in each sample"
+    >
+      <path class="enough" d={bars(study.totals, study.scale, study.zoning.counted)}/>
+      <path class="too-few" d={bars(study.totals, study.scale, @sparse)}/>
+      <path class="minimum" d="M{study.choice.min_grains},0V100"/>
+    </svg>
+    <div class="foot"><span>"0"</span><span>"{@most}"</span></div>
+  </div>
+}
+
+view SparseBands() {
+  for run in runs(study.profiles, study.choice.selection, true) key run.first {
+    <div
+      class="sparse hatched"
+      style.top="{study.scale.top(run.first)}%"
+      style.height="{study.scale.extent(run)}%"
+    ></div>
+  }
+}

@@ -1,0 +1,22 @@
+// What the analyst has chosen, and all that follows from it.
+import ./choice { Choice }
+import ./invent { Seed, invent_core }
+import ./plants { Group, Plant }
+import ./profiles { profiles_of }
+import ./scale { Axis, Scale }
+import ./zones { find_zones }
+
+pub var seed: Seed = 15
+pub var choice = Choice {}
+pub var axis = Axis.depth
+
+pub live core = invent_core(@seed)
+pub live counts = @core.counts()
+pub live totals = @counts.map(found => found.total(@choice.sum))
+pub live profiles = profiles_of(@counts, @choice.sum, @choice.min_grains)
+pub live zoning = find_zones(@counts, @choice)
+pub live scale = Scale(@core, @axis, @choice.selection)
+
+pub fn toggle_group(group: Group) { @choice.sum.toggle_group(group) }
+
+pub fn toggle_plant(plant: Plant) { @choice.sum.toggle(plant) }
