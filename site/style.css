@@ -35,3 +35,9 @@ main { display: grid; grid-template-columns: minmax(0, 1fr); gap: 0.9rem; max-wi
   --stripe: color-mix(in srgb, var(--sparse) 38%, transparent);
   background: repeating-linear-gradient(135deg, var(--stripe) 0 1px, transparent 1px 5px);
 }
+
+/* A boundary's line shows how well it survives, by its dashes as well as its color. */
+.standing-firm { --tone: var(--foreground); --line: 2px solid var(--tone); }
+.standing-shaky { --tone: light-dark(#4f55a8, #a9aef5); --line: 2px dashed var(--tone); }
+.standing-fragile { --tone: light-dark(#b3264a, #ff8fa9); --line: 2px dotted var(--tone); }
+.standing-untried { --tone: var(--muted-foreground); --line: 1px solid var(--tone); }

@@ -1,5 +1,5 @@
-import ./controls { GroupButtons }
-import ./diagram { Diagram }
+import ./controls { AxisSwitch, GroupButtons, MinGrainsSlider, ZoneCountSelect }
+import ./diagram { Diagram, Legend }
 import ./study
 
 view Page() {
@@ -10,9 +10,9 @@ view Page() {
         <p>"{study.core.lake}, an invented core"</p>
       </hgroup>
     </header>
-    <div class="controls"><GroupButtons/></div>
+    <div class="controls"><GroupButtons/><MinGrainsSlider/><ZoneCountSelect/><AxisSwitch/></div>
     <div class="dashboard">
-      <section class="panel core-panel" aria-label="Pollen diagram"><Diagram/></section>
+      <section class="panel core-panel" aria-label="Pollen diagram"><Diagram/><Legend/></section>
     </div>
   </main>
 }

@@ -13,3 +13,43 @@ test "a group's button and its plants' names choose what's in the sum" {
   tab.click("Marsh plants")
   expect tab.count(css(".left-out")) == 0
 }
+
+test "the swamp's boundaries are fragile, and go when marsh plants are left out" {
+  tab = open_tab("/")
+  expect tab.texts(css(".score")) == ["6/6", "2/6", "3/6", "5/7", "5/6", "3/6"]
+  expect tab.texts(css(".standing-fragile .score")) == ["2/6", "3/6", "3/6"]
+
+  // Sample 33 is the swamp's first, and 33 / 96 of the way down.
+  swamp_top = css(".boundary[style*='34.38%']")
+  expect tab.count(swamp_top) == 1
+  tab.click("Marsh plants")
+  expect tab.count(swamp_top) == 0
+}
+
+test "the number of zones can be fixed, and left to the page again" {
+  tab = open_tab("/")
+  tab.type("Zones", "3")
+  expect tab.texts(css(".zone")) == ["A", "B", "C"] and tab.count(css(".boundary")) == 2
+  tab.type("Zones", "Automatic")
+  expect tab.count(css(".zone")) == 7
+}
+
+test "samples are marked by the minimum, and by the plants that are chosen" {
+  tab = open_tab("/")
+  expect tab.is_visible("4 samples with too few grains") and tab.count(css(".sparse")) == 3
+
+  // The silt samples have 28, 27, 9 and 15 grains.
+  tab.type("Fewest grains", "10")
+  expect tab.is_visible("1 sample with too few grains") and tab.count(css(".sparse")) == 1
+
+  for group in ["Trees", "Shrubs", "Herbs", "Marsh plants", "Water plants"] { tab.click(group) }
+  expect tab.is_visible("96 samples with too few grains")
+  expect tab.texts(css(".zone")) == ["A"]
+}
+
+test "the diagram can be plotted against age" {
+  tab = open_tab("/")
+  expect tab.texts(css(".axis .tick")).last() == "700"
+  tab.click("Age")
+  expect tab.texts(css(".axis .tick"))[..3] == ["0", "2,000", "4,000"]
+}

@@ -32,3 +32,8 @@
 }
 .tick :global(svg) { width: 0.8rem; height: 0.8rem; stroke-width: 3.5; }
 .group[aria-pressed="false"] .tick { background: none; }
+
+.control output { color: var(--foreground); font-variant-numeric: tabular-nums; }
+.control input[type="range"] { width: 10.5rem; height: 2.15rem; margin: 0; }
+.control select, .segmented { height: 2.15rem; min-height: 0; }
+.control select { padding-block: 0; background-color: var(--card); }

@@ -2,6 +2,8 @@
 
 .diagram {
   --axis-width: 3.4rem;
+  --zones-width: 3.4rem;
+  --tree-width: 5rem;
   position: relative;
   display: flex;
   gap: 5px;
@@ -43,7 +45,7 @@
 }
 
 .axis { width: calc(var(--axis-width) - 5px); }
-.axis .head { align-items: end; }
+.axis .head { align-items: end; padding-right: 0.5rem; }
 .tick { position: absolute; right: 0; translate: 0 -50%; color: var(--muted-foreground); }
 .tick::after { content: ""; display: inline-block; width: 4px; margin-left: 3px; border-top: 1px solid; vertical-align: middle; }
 
@@ -82,3 +84,46 @@
 
 .overlay { position: absolute; inset: var(--head) 0 var(--foot) var(--axis-width); }
 .sparse { position: absolute; inset-inline: 0; }
+
+.zones { width: var(--zones-width); }
+.zone {
+  position: absolute;
+  inset-inline: 0;
+  display: flex;
+  align-items: center;
+  padding-left: 0.35rem;
+  background: color-mix(in srgb, var(--primary) 8%, transparent);
+  font: 600 0.9rem/1 var(--font-heading);
+}
+.zone:nth-child(even) { background: color-mix(in srgb, var(--primary) 18%, transparent); }
+
+.tree { width: var(--tree-width); }
+.branches { fill: none; stroke: var(--muted-foreground); stroke-width: 0.8; }
+.cut { stroke: var(--primary-text); stroke-dasharray: 3 3; }
+
+.boundary {
+  position: absolute;
+  inset-inline: 0 calc(var(--tree-width) + 5px);
+  margin-top: -1px;
+  border-top: var(--line);
+}
+.score {
+  position: absolute;
+  top: -1px;
+  right: 0;
+  translate: 0 -50%;
+  padding: 0 0.3rem;
+  border: 1px solid var(--tone);
+  border-radius: 1rem;
+  background: var(--card);
+  color: var(--tone);
+  font-size: 0.66rem;
+  font-weight: 600;
+  line-height: 1.25;
+}
+.standing-firm .score { background: var(--tone); color: var(--card); }
+
+.legend { display: flex; flex-wrap: wrap; gap: 0.2rem 1.2rem; margin: 0; padding: 0; list-style: none; color: var(--muted-foreground); font-size: 0.78rem; }
+.legend li { display: flex; align-items: center; gap: 0.4rem; margin: 0; }
+.key-line { width: 1.6rem; border-top: var(--line); }
+.key-box { width: 1.6rem; height: 0.75rem; outline: 1px solid var(--stripe); }

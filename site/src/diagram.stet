@@ -2,6 +2,9 @@
 import ./curves { bars, column_width, runs, silhouette }
 import ./plants { Plant }
 import ./study
+import ./survival { Standing }
+import ./tree { tree_cut, tree_path }
+import ./words { zone_letter }
 
 pub view Diagram() {
   <div class="scroller">
@@ -10,7 +13,9 @@ pub view Diagram() {
       <StackColumn/>
       for plant in Plant.all { <PlantColumn plant={plant}/> }
       <GrainsColumn/>
-      <div class="overlay"><SparseBands/></div>
+      <ZonesColumn/>
+      <TreeColumn/>
+      <div class="overlay"><SparseBands/><BoundaryLines/></div>
     </div>
   </div>
 }
@@ -101,6 +106,51 @@ view GrainsColumn() {
   </div>
 }
 
+view ZonesColumn() {
+  <div class="column zones">
+    <div class="head"><b>"Zones"</b>"survival"</div>
+    <div class="plot">
+      for at, zone in study.zoning.zones key at {
+        <div
+          class="zone"
+          style.top="{study.scale.top(zone.first)}%"
+          style.height="{study.scale.extent(zone)}%"
+        >
+          {zone_letter(at)}
+        </div>
+      }
+    </div>
+  </div>
+}
+
+view TreeColumn() {
+  <div class="column tree">
+    <div class="head"><b>"Clusters"</b>"of neighbors"</div>
+    <svg
+      class="plot"
+      viewBox="0 0 101 100"
+      preserveAspectRatio="none"
+      role="img"
+      aria-label="The tree of clusters"
+    >
+      <path class="branches" d={tree_path(study.zoning, study.scale)}/>
+      if tree_cut(study.zoning) is some(x) { <path class="cut" d="M{x},0V100"/> }
+    </svg>
+  </div>
+}
+
+view BoundaryLines() {
+  for at, boundary in study.zoning.boundaries key at {
+    support = study.supports[at]
+    <div
+      class="boundary standing-{support.standing().name}"
+      style.top="{study.scale.top(boundary.cut())}%"
+    >
+      <span class="score">"{support.found}/{support.judged}"</span>
+    </div>
+  }
+}
+
 view SparseBands() {
   for run in runs(study.profiles, study.choice.selection, true) key run.first {
     <div
@@ -109,4 +159,21 @@ view SparseBands() {
       style.height="{study.scale.extent(run)}%"
     ></div>
   }
+}
+
+pub view Legend() {
+  live selection = study.choice.selection
+  live sparse = @selection.size() - study.zoning.counted.size
+
+  <ul class="legend">
+    for standing in [Standing.firm, :shaky, :fragile] {
+      <li class="standing-{standing.name}">
+        <span class="key-line"></span>"{standing.label} boundary"
+      </li>
+    }
+    <li>
+      <span class="key-box hatched"></span>
+      "{@sparse.with_noun("sample", "samples")} with too few grains"
+    </li>
+  </ul>
 }

@@ -1,6 +1,6 @@
 // Divides the selected samples into zones. Only well-counted samples are clustered, and then each
 // sparse one joins the zone of the nearest that was.
-import ./choice { Choice }
+import ./choice { Choice, max_zones }
 import ./cluster { Merge, cluster, open_gaps, significant_clusters }
 import ./core { Span }
 import ./counts { Counts }
@@ -77,7 +77,7 @@ fn divide(profiles: [Profile?], selection: Span, zone_count: Int?) -> Zoning {
 
   counted = well_counted(profiles, selection)
   merges = cluster(counted.filter_map(sample => profiles[sample]?.roots()))
-  gaps = open_gaps(merges, zone_count else significant_clusters(merges))
+  gaps = open_gaps(merges, zone_count else min(significant_clusters(merges), max_zones))
 
   if counted.is_empty() {
     return Zoning { zones: [selection], boundaries: [], counted, merges }
