@@ -26,7 +26,7 @@ main { display: grid; grid-template-columns: minmax(0, 1fr); gap: 0.9rem; max-wi
 
 .controls { display: flex; flex-wrap: wrap; gap: 0.8rem 1.6rem; }
 
-.dashboard { display: grid; grid-template-columns: minmax(0, 1fr) 22rem; gap: 0.9rem; }
+.dashboard { display: grid; grid-template-columns: minmax(0, 1fr) clamp(19rem, 21vw, 26rem); gap: 0.9rem; }
 
 .panel { min-width: 0; padding: 0.9rem 1rem; border: 1px solid var(--border); border-radius: 12px; background: var(--card); }
 
@@ -41,3 +41,8 @@ main { display: grid; grid-template-columns: minmax(0, 1fr); gap: 0.9rem; max-wi
 .standing-shaky { --tone: light-dark(#4f55a8, #a9aef5); --line: 2px dashed var(--tone); }
 .standing-fragile { --tone: light-dark(#b3264a, #ff8fa9); --line: 2px dotted var(--tone); }
 .standing-untried { --tone: var(--muted-foreground); --line: 1px solid var(--tone); }
+
+/* This marks a dated depth. */
+.dating { width: 7px; height: 7px; rotate: 45deg; background: var(--foreground); }
+
+.core-panel { display: grid; grid-template-columns: auto minmax(0, 1fr); gap: 0.3rem 0.4rem; align-content: start; padding-top: 0.3rem; }

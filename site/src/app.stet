@@ -1,18 +1,25 @@
-import ./controls { AxisSwitch, GroupButtons, MinGrainsSlider, ZoneCountSelect }
+import widgets/tooltips
+import ./controls { AxisSwitch, DepthSlider, GroupButtons, MinGrainsSlider, ZoneCountSelect }
 import ./diagram { Diagram, Legend }
+import ./rulers { Rulers }
 import ./study
 
 view Page() {
-  <main>
+  <main on.keydown.escape={rulers.cancel_drag()}>
     <header class="masthead">
       <hgroup>
         <h1>"Pollen Core Zones"</h1>
         <p>"{study.core.lake}, an invented core"</p>
       </hgroup>
     </header>
-    <div class="controls"><GroupButtons/><MinGrainsSlider/><ZoneCountSelect/><AxisSwitch/></div>
-    <div class="dashboard">
-      <section class="panel core-panel" aria-label="Pollen diagram"><Diagram/><Legend/></section>
+    <div class="controls">
+      <GroupButtons/><DepthSlider/><MinGrainsSlider/><ZoneCountSelect/><AxisSwitch/>
     </div>
+    <div class="dashboard">
+      <section class="panel core-panel" aria-label="Pollen diagram">
+        <Rulers/><Diagram/><Legend/>
+      </section>
+    </div>
+    <tooltips.Tooltips/>
   </main>
 }

@@ -34,6 +34,9 @@
 .group[aria-pressed="false"] .tick { background: none; }
 
 .control output { color: var(--foreground); font-variant-numeric: tabular-nums; }
-.control input[type="range"] { width: 10.5rem; height: 2.15rem; margin: 0; }
+.control > input[type="range"] { width: 10.5rem; height: 2.15rem; margin: 0; }
 .control select, .segmented { height: 2.15rem; min-height: 0; }
 .control select { padding-block: 0; background-color: var(--card); }
+
+.depths { width: 18rem; }
+.depths-row { display: grid; grid-template-columns: minmax(0, 1fr) auto; align-items: center; gap: 0.6rem; height: 2.15rem; }

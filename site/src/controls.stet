@@ -1,10 +1,13 @@
 // The controls above the diagram.
 import icons { Icon }
+import widgets/range_slider { Range }
 import ./choice { ZoneCount, max_zones }
+import ./core { Span, depth_of, spacing_cm, whole_core }
 import ./plants { Coverage, Group }
 import ./profiles { MinGrains }
 import ./scale { Axis }
 import ./study
+import ./words { ages_of, depths_of }
 
 pub view GroupButtons() {
   <div class="control" role="group" aria-labelledby="sum-label">
@@ -36,6 +39,41 @@ table pressed_state(coverage: Coverage) -> Literal {
   :whole   => "true"
   :part    => "mixed"
   :nothing => "false"
+}
+
+// This does what the rulers do, for a keyboard too.
+pub view DepthSlider() {
+  live selection = study.choice.selection
+  var depths = Range { low: depth_of(@selection.first), high: depth_of(@selection.last) }
+
+  task follow_selection {
+    restart on @selection
+
+    @depths = Range { low: depth_of(@selection.first), high: depth_of(@selection.last) }
+  }
+
+  <div class="control depths">
+    <span class="control-label">
+      <output id="selection">"{depths_of(@selection)}, {ages_of(@selection, study.core)}"</output>
+    </span>
+    <div class="depths-row">
+      <range_slider.Slider
+        aria-label="Depths"
+        low_label="Top depth"
+        high_label="Bottom depth"
+        max={depth_of(whole_core.last)}
+        step={spacing_cm}
+        value={edit @depths}
+        on.input={study.select(Span {
+          first: @depths.low / spacing_cm,
+          last: @depths.high / spacing_cm,
+        })}
+      />
+      <button class="small" disabled={@selection == whole_core} on.click={study.select(whole_core)}>
+        "All depths"
+      </button>
+    </div>
+  </div>
 }
 
 pub view MinGrainsSlider() {

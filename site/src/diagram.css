@@ -1,9 +1,9 @@
 .scroller { overflow-x: auto; overflow-y: hidden; }
 
 .diagram {
-  --axis-width: 3.4rem;
+  --axis-width: 3.7rem;
   --zones-width: 3.4rem;
-  --tree-width: 5rem;
+  --tree-width: 4.6rem;
   position: relative;
   display: flex;
   gap: 5px;
@@ -49,7 +49,7 @@
 .tick { position: absolute; right: 0; translate: 0 -50%; color: var(--muted-foreground); }
 .tick::after { content: ""; display: inline-block; width: 4px; margin-left: 3px; border-top: 1px solid; vertical-align: middle; }
 
-.stack-column { width: 14%; margin-right: 0.5rem; }
+.stack-column { width: 12%; margin-right: 0.5rem; }
 
 .plant { flex-basis: 0; transition: flex-grow 0.3s, flex-basis 0.3s; }
 .plant .plot { box-shadow: -1px 0 var(--rule); }
@@ -65,7 +65,7 @@
   width: auto;
   min-height: 0;
   padding: 0 0.25rem;
-  rotate: -60deg;
+  rotate: -68deg;
   transform-origin: 0 50%;
   font-size: 0.78rem;
   line-height: 1.1;
@@ -123,7 +123,7 @@
 }
 .standing-firm .score { background: var(--tone); color: var(--card); }
 
-.legend { display: flex; flex-wrap: wrap; gap: 0.2rem 1.2rem; margin: 0; padding: 0; list-style: none; color: var(--muted-foreground); font-size: 0.78rem; }
+.legend { grid-column: 1 / -1; display: flex; flex-wrap: wrap; gap: 0.2rem 1.2rem; margin: 0; padding: 0; list-style: none; color: var(--muted-foreground); font-size: 0.78rem; }
 .legend li { display: flex; align-items: center; gap: 0.4rem; margin: 0; }
 .key-line { width: 1.6rem; border-top: var(--line); }
 .key-box { width: 1.6rem; height: 0.75rem; outline: 1px solid var(--stripe); }

@@ -171,6 +171,7 @@ pub view Legend() {
         <span class="key-line"></span>"{standing.label} boundary"
       </li>
     }
+    <li><span class="dating"></span>"Dated depth"</li>
     <li>
       <span class="key-box hatched"></span>
       "{@sparse.with_noun("sample", "samples")} with too few grains"

@@ -1,5 +1,6 @@
 // What the analyst has chosen, and all that follows from it.
 import ./choice { Choice, ZoneCount }
+import ./core { Span }
 import ./invent { Seed, invent_core }
 import ./plants { Group, Plant }
 import ./profiles { MinGrains, profiles_of }
@@ -24,6 +25,8 @@ pub live scale = Scale(@core, @axis, @choice.selection)
 pub fn toggle_group(group: Group) { @choice.sum.toggle_group(group) }
 
 pub fn toggle_plant(plant: Plant) { @choice.sum.toggle(plant) }
+
+pub fn select(selection: Span) { @choice.selection = selection }
 
 pub fn set_zone_count(count: ZoneCount?) { @choice.zone_count = count }
 

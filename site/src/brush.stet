@@ -1,0 +1,40 @@
+// What a drag along a ruler does to the selection.
+import ./core { Span, sample_count, whole_core }
+import ./scale { Scale }
+
+// A press this close to an end of the selection takes hold of it, in percent of the ruler.
+const handle_reach = 1.6
+
+// A sweep selects from its anchor to the pointer, and a slide moves a span by the sample it's held
+// at.
+pub type Grip = sweep(anchor: Int) | slide(span: Span, held: Int)
+
+// While the whole core is selected there's nothing to move, so any press starts a new selection.
+pub fn grip_at(place: F64, ruler: Scale, selection: Span) -> Grip {
+  sample = ruler.sample_at(place)
+  if selection == whole_core { return :sweep(sample) }
+
+  from_top = (place - ruler.top(selection.first)).abs()
+  from_bottom = (place - ruler.bottom(selection.last)).abs()
+  if min(from_top, from_bottom) <= handle_reach {
+    return :sweep(if from_top < from_bottom { selection.last } else { selection.first })
+  }
+
+  if selection.has(sample) { :slide(selection, sample) } else { :sweep(sample) }
+}
+
+pub fn Grip.drag_to(self, sample: Int) -> Span {
+  match self {
+    :sweep(anchor) => Span { first: min(anchor, sample), last: max(anchor, sample) }
+    :slide(span, held) => slid(span, sample - held)
+  }
+}
+
+// A span that's pushed against an end of the core stops there, and keeps its size.
+fn slid(span: Span, distance: Int) -> Span {
+  require span.last < sample_count
+  claim result.size() == span.size() and result.last < sample_count
+
+  shift = distance.clamp(-span.first, sample_count - 1 - span.last)
+  Span { first: span.first + shift, last: span.last + shift }
+}

@@ -1,0 +1,79 @@
+// Page tests of choosing depths and ages.
+import test_tabs { BrowserTab, css, open_tab }
+
+with test_tabs
+
+fn selection(tab: BrowserTab) -> Text { tab.texts(css("#selection"))[0] }
+
+// Moves the pointer to a fraction of the way down a ruler.
+fn point(tab: BrowserTab, ruler: Str, fraction: F64) {
+  tab.point_at(css(ruler), 20.0, fraction * tab.bounding_box(css(ruler)).height)
+}
+
+fn start_drag(tab: BrowserTab, ruler: Str, from: F64, to: F64) {
+  point(tab, ruler, from)
+  tab.pointer_down()
+  point(tab, ruler, to)
+}
+
+test "the diagram follows a drag along the depths, which can then be slid and cleared" {
+  tab = open_tab("/")
+  start_drag(tab, ".by-depth", 24.5 / 96.0, 48.5 / 96.0)
+  expect selection(tab).starts_with("192–384 cm")
+  expect tab.texts(css(".axis .tick")).first() == "200"
+  tab.pointer_up()
+
+  start_drag(tab, ".by-depth", 36.5 / 96.0, 46.5 / 96.0)
+  tab.pointer_up()
+  point(tab, ".by-depth", 0.9)
+  expect selection(tab).starts_with("272–464 cm")
+  expect tab.value("Top depth") == "272"
+
+  tab.click("All depths")
+  expect selection(tab).starts_with("0–760 cm") and tab.is_disabled("All depths")
+}
+
+test "a drag along the ages selects by age" {
+  tab = open_tab("/")
+  start_drag(tab, ".by-age", 0.002, 0.5)
+  tab.pointer_up()
+
+  // Halfway is about 7,130 years ago. That's between the datings at 328 cm (4,460 years) and 496 cm
+  // (8,220 years), which make the sample at 448 cm 7,145 years old.
+  expect selection(tab) == "0–448 cm, 0–7,150 years ago"
+}
+
+test "a click selects nothing, and Escape takes back a drag" {
+  tab = open_tab("/")
+  tab.click(css(".by-depth"))
+  expect selection(tab).starts_with("0–760 cm")
+
+  start_drag(tab, ".by-depth", 0.2, 0.6)
+  expect not selection(tab).starts_with("0–760 cm")
+  tab.press("escape")
+  point(tab, ".by-depth", 0.7)
+  tab.pointer_up()
+  expect selection(tab).starts_with("0–760 cm")
+}
+
+test "a second finger is ignored, and an interrupted touch is taken back" {
+  tab = open_tab("/")
+  ruler = css(".by-depth")
+  height = tab.bounding_box(ruler).height
+  tab.finger_down(ruler, 20.0, height * 10.5 / 96.0)
+  tab.finger_move(ruler, 20.0, height * 30.5 / 96.0)
+  tab.finger_down(ruler, 20.0, height * 0.5, finger: 2)
+  tab.finger_move(ruler, 20.0, height * 0.6, finger: 2)
+  tab.finger_up(finger: 2)
+  expect selection(tab).starts_with("80–240 cm")
+  tab.cancel_touch()
+  expect selection(tab).starts_with("0–760 cm")
+}
+
+test "the slider can narrow the selection to one sample" {
+  tab = open_tab("/")
+  tab.type("Top depth", "400")
+  tab.type("Bottom depth", "400")
+  expect selection(tab).starts_with("400 cm")
+  expect tab.texts(css(".zone")) == ["A"]
+}

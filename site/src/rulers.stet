@@ -1,0 +1,123 @@
+// The whole core, drawn once by depth and once by age. Dragging along either one selects samples.
+import ./brush { Grip, grip_at }
+import ./core { Sample, Span, whole_core }
+import ./plants { Plant, PollenSum }
+import ./scale { Axis, Scale }
+import ./study
+
+// A press that moves fewer pixels than this is a click, and selects nothing.
+pub const least_drag = 3.0
+
+data Drag { pointer: Int, start_y: F64, grip: Grip, before: Span, has_moved: Bool = false }
+
+var drag: Drag? = none
+
+live by_depth = Scale(study.core, :depth, whole_core)
+live by_age = Scale(study.core, :age, whole_core)
+
+pub fn place_of(event: PointerEvent) -> F64 { 100.0 * event.y / event.height }
+
+fn start_drag(event: PointerEvent, ruler: Scale) {
+  if event.button != 0 or @drag is not none { return }
+  before = study.choice.selection
+  @drag = Drag {
+    pointer: event.id,
+    start_y: event.y,
+    grip: grip_at(place_of(event), ruler, before),
+    before,
+  }
+}
+
+fn continue_drag(event: PointerEvent, ruler: Scale) {
+  held = @drag else return
+  if held.pointer != event.id { return }
+  if not held.has_moved and (event.y - held.start_y).abs() < least_drag { return }
+  study.select(held.grip.drag_to(ruler.sample_at(place_of(event))))
+  @drag = Drag { ..held, has_moved: true }
+}
+
+fn finish_drag(event: PointerEvent) {
+  if @drag?.pointer == event.id { @drag = none }
+}
+
+// Puts the selection back as it was before the drag.
+pub fn cancel_drag() {
+  if @drag.take() is some(held) { study.select(held.before) }
+}
+
+pub view Rulers() {
+  <div class="rulers">
+    <div class="head"><b>"Whole core"</b>"Drag to select"</div>
+    <Ruler axis={:depth} ruler={@by_depth}/>
+    <Ribbon/>
+    <Ruler axis={:age} ruler={@by_age}/>
+    <div class="foot"><span>"cm"</span><span>"years ago"</span></div>
+  </div>
+}
+
+view Ruler(axis: Axis, ruler: Scale) {
+  live selection = study.choice.selection
+
+  <div
+    class="ruler by-{axis.name}"
+    on.pointerdown={start_drag(event, ruler)}
+    on.pointermove={continue_drag(event, ruler)}
+    on.pointerup={finish_drag(event)}
+    on.pointercancel={cancel_drag()}
+    on.dblclick={study.select(whole_core)}
+  >
+    for tick in ruler.ticks(9) {
+      <span class="tick" style.top="{ruler.place(tick)}%">{tick.with_commas()}</span>
+    }
+    <svg class="mud" viewBox="0 0 1 100" preserveAspectRatio="none" aria-hidden="true">
+      for at, sample in study.core.samples key at {
+        <rect y={ruler.top(at)} width="1" height="100" fill="hsl(33 27% {mud_lightness(sample)}%)"/>
+      }
+      <path
+        class="veil"
+        d="M0,0H1V{ruler.top(@selection.first)}H0ZM0,{ruler.bottom(@selection.last)}H1V100H0Z"
+      />
+    </svg>
+    if @selection != whole_core {
+      <div
+        class="window"
+        style.top="{ruler.top(@selection.first)}%"
+        style.height="{ruler.extent(@selection)}%"
+      ></div>
+    }
+  </div>
+}
+
+// Mud from under a forest is dark, and silt with hardly any pollen is pale.
+fn mud_lightness(sample: Sample) -> Int {
+  grains = sample.counts.total(PollenSum.of(Plant.all))
+  if grains < 100 { return 78 }
+  22 + 50 * sample.counts.total(PollenSum.of_groups([:herbs])) / grains
+}
+
+// Joins the selection, and each dated depth, to its place on the ruler of ages.
+view Ribbon() {
+  live selection = study.choice.selection
+  live tops = (@by_depth.top(@selection.first), @by_age.top(@selection.first))
+  live bottoms = (@by_depth.bottom(@selection.last), @by_age.bottom(@selection.last))
+  live datings =
+    study.core.ages.datings[1..].map(it => (it, @by_depth.place(it.depth), @by_age.place(it.age)))
+
+  <div class="ribbon">
+    <svg viewBox="0 0 1 100" preserveAspectRatio="none" aria-hidden="true">
+      <path class="band" d="M0,{@tops.0}L1,{@tops.1}V{@bottoms.1}L0,{@bottoms.0}Z"/>
+      <path class="ties" d={@datings.map(((_, left, right)) => "M0,{left}L1,{right}").join("")}/>
+    </svg>
+    for at, (dating, left, right) in @datings key at {
+      label = "Dated: {dating.depth} cm is {dating.age.with_commas()} years old"
+      <span
+        class="dating"
+        role="img"
+        tabindex="0"
+        aria-label={label}
+        data-tip={label}
+        style.top="{(left + right) / 2.0}%"
+      ></span>
+    }
+  </div>
+}
