@@ -46,3 +46,9 @@ main { display: grid; grid-template-columns: minmax(0, 1fr); gap: 0.9rem; max-wi
 .dating { width: 7px; height: 7px; rotate: 45deg; background: var(--foreground); }
 
 .core-panel { display: grid; grid-template-columns: auto minmax(0, 1fr); gap: 0.3rem 0.4rem; align-content: start; padding-top: 0.3rem; }
+
+.side-panels { display: grid; gap: 0.9rem; grid-template-rows: auto 1fr; }
+
+.panel > header { display: flex; flex-wrap: wrap; align-items: center; justify-content: space-between; gap: 0.3rem 1rem; margin-bottom: 0.5rem; }
+.panel h2 { margin: 0; font: 700 1.15rem/1.3 var(--font-heading); }
+.note { margin: 0; color: var(--muted-foreground); font-size: 0.8rem; line-height: 1.35; }

@@ -1,6 +1,7 @@
 import widgets/tooltips
 import ./controls { AxisSwitch, DepthSlider, GroupButtons, MinGrainsSlider, ZoneCountSelect }
 import ./diagram { Diagram, Legend }
+import ./grid { SimilarityPanel }
 import ./rulers { Rulers }
 import ./study
 
@@ -19,6 +20,7 @@ view Page() {
       <section class="panel core-panel" aria-label="Pollen diagram">
         <Rulers/><Diagram/><Legend/>
       </section>
+      <div class="side-panels"><SimilarityPanel/></div>
     </div>
     <tooltips.Tooltips/>
   </main>

@@ -9,7 +9,9 @@ import ./survival { support_for }
 import ./trials { run_trials }
 import ./zones { find_zones }
 
-pub var seed: Seed = 15
+pub const seed_at_start: Seed = 15
+
+pub var seed = seed_at_start
 pub var choice = Choice {}
 pub var axis = Axis.depth
 
