@@ -2,11 +2,18 @@ import widgets/tooltips
 import ./controls { AxisSwitch, DepthSlider, GroupButtons, MinGrainsSlider, ZoneCountSelect }
 import ./diagram { Diagram, Legend }
 import ./grid { SimilarityPanel }
+import ./inspector { SamplePanel }
+import ./probe
 import ./rulers { Rulers }
 import ./study
 
 view Page() {
-  <main on.keydown.escape={rulers.cancel_drag()}>
+  <main
+    on.keydown.escape={
+      rulers.cancel_drag()
+      probe.cancel_sweep()
+    }
+  >
     <header class="masthead">
       <hgroup>
         <h1>"Pollen Core Zones"</h1>
@@ -20,7 +27,7 @@ view Page() {
       <section class="panel core-panel" aria-label="Pollen diagram">
         <Rulers/><Diagram/><Legend/>
       </section>
-      <div class="side-panels"><SimilarityPanel/></div>
+      <div class="side-panels"><SimilarityPanel/><SamplePanel/></div>
     </div>
     <tooltips.Tooltips/>
   </main>

@@ -1,6 +1,7 @@
 // The pollen diagram. Its columns all share one scale, which runs down the core.
 import ./curves { bars, column_width, runs, silhouette }
 import ./plants { Plant }
+import ./probe { Probe }
 import ./study
 import ./survival { Standing }
 import ./tree { tree_cut, tree_path }
@@ -15,7 +16,7 @@ pub view Diagram() {
       <GrainsColumn/>
       <ZonesColumn/>
       <TreeColumn/>
-      <div class="overlay"><SparseBands/><BoundaryLines/></div>
+      <div class="overlay"><SparseBands/><BoundaryLines/><Probe/></div>
     </div>
   </div>
 }
