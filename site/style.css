@@ -9,6 +9,7 @@
 
   --paper: light-dark(#f5f1e7, #161613);
   --rule: light-dark(#cfc8b8, #4a483f);
+  --fragile: light-dark(#b3264a, #ff8fa9);
   --sparse: light-dark(#c2571a, #f0925a);
 
   /* The rulers and the diagram stand side by side, and share these heights. */
@@ -39,7 +40,7 @@ main { display: grid; grid-template-columns: minmax(0, 1fr); gap: 0.9rem; max-wi
 /* A boundary's line shows how well it survives, by its dashes as well as its color. */
 .standing-firm { --tone: var(--foreground); --line: 2px solid var(--tone); }
 .standing-shaky { --tone: light-dark(#4f55a8, #a9aef5); --line: 2px dashed var(--tone); }
-.standing-fragile { --tone: light-dark(#b3264a, #ff8fa9); --line: 2px dotted var(--tone); }
+.standing-fragile { --tone: var(--fragile); --line: 2px dotted var(--tone); }
 .standing-untried { --tone: var(--muted-foreground); --line: 1px solid var(--tone); }
 
 /* This marks a dated depth. */
@@ -52,3 +53,8 @@ main { display: grid; grid-template-columns: minmax(0, 1fr); gap: 0.9rem; max-wi
 .panel > header { display: flex; flex-wrap: wrap; align-items: center; justify-content: space-between; gap: 0.3rem 1rem; margin-bottom: 0.5rem; }
 .panel h2 { margin: 0; font: 700 1.15rem/1.3 var(--font-heading); }
 .note { margin: 0; color: var(--muted-foreground); font-size: 0.8rem; line-height: 1.35; }
+
+.legend { grid-column: 1 / -1; display: flex; flex-wrap: wrap; gap: 0.2rem 1.2rem; margin: 0; padding: 0; list-style: none; color: var(--muted-foreground); font-size: 0.78rem; }
+.legend li { display: flex; align-items: center; gap: 0.4rem; margin: 0; }
+
+.findings { grid-column: 1 / -1; display: grid; grid-template-columns: repeat(auto-fit, minmax(min(40rem, 100%), 1fr)); gap: 0.9rem; }

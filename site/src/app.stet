@@ -3,6 +3,7 @@ import ./controls { AxisSwitch, DepthSlider, GroupButtons, MinGrainsSlider, Zone
 import ./diagram { Diagram, Legend }
 import ./grid { SimilarityPanel }
 import ./inspector { SamplePanel }
+import ./lanes { SurvivalPanel }
 import ./probe
 import ./rulers { Rulers }
 import ./study
@@ -28,6 +29,7 @@ view Page() {
         <Rulers/><Diagram/><Legend/>
       </section>
       <div class="side-panels"><SimilarityPanel/><SamplePanel/></div>
+      <div class="findings"><SurvivalPanel/></div>
     </div>
     <tooltips.Tooltips/>
   </main>

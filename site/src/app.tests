@@ -16,8 +16,8 @@ test "a group's button and its plants' names choose what's in the sum" {
 
 test "the swamp's boundaries are fragile, and go when marsh plants are left out" {
   tab = open_tab("/")
-  expect tab.texts(css(".score")) == ["6/6", "2/6", "3/6", "5/7", "5/6", "3/6"]
-  expect tab.texts(css(".standing-fragile .score")) == ["2/6", "3/6", "3/6"]
+  expect tab.texts(css(".boundary .score")) == ["6/6", "2/6", "3/6", "5/7", "5/6", "3/6"]
+  expect tab.texts(css(".boundary.standing-fragile")) == ["2/6", "3/6", "3/6"]
 
   // Sample 33 is the swamp's first, and 33 / 96 of the way down.
   swamp_top = css(".boundary[style*='34.38%']")

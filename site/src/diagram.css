@@ -107,23 +107,7 @@
   margin-top: -1px;
   border-top: var(--line);
 }
-.score {
-  position: absolute;
-  top: -1px;
-  right: 0;
-  translate: 0 -50%;
-  padding: 0 0.3rem;
-  border: 1px solid var(--tone);
-  border-radius: 1rem;
-  background: var(--card);
-  color: var(--tone);
-  font-size: 0.66rem;
-  font-weight: 600;
-  line-height: 1.25;
-}
-.standing-firm .score { background: var(--tone); color: var(--card); }
+.boundary > span { position: absolute; top: -1px; right: 0; display: flex; translate: 0 -50%; }
 
-.legend { grid-column: 1 / -1; display: flex; flex-wrap: wrap; gap: 0.2rem 1.2rem; margin: 0; padding: 0; list-style: none; color: var(--muted-foreground); font-size: 0.78rem; }
-.legend li { display: flex; align-items: center; gap: 0.4rem; margin: 0; }
 .key-line { width: 1.6rem; border-top: var(--line); }
 .key-box { width: 1.6rem; height: 0.75rem; outline: 1px solid var(--stripe); }

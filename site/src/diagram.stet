@@ -2,6 +2,7 @@
 import ./curves { bars, column_width, runs, silhouette }
 import ./plants { Plant }
 import ./probe { Probe }
+import ./score { Score }
 import ./study
 import ./survival { Standing }
 import ./tree { tree_cut, tree_path }
@@ -147,7 +148,7 @@ view BoundaryLines() {
       class="boundary standing-{support.standing().name}"
       style.top="{study.scale.top(boundary.cut())}%"
     >
-      <span class="score">"{support.found}/{support.judged}"</span>
+      <span><Score support={support}/></span>
     </div>
   }
 }

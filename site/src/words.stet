@@ -1,5 +1,7 @@
 // How samples, zones and boundaries are named on the page.
+import ./choice { Choice }
 import ./core { Core, Span, depth_of }
+import ./plants { plant_count }
 
 // Zones have letters, from the top down, so that they aren't mistaken for figures.
 pub fn zone_letter(index: Int) -> Text { "{Char(u8('A' + index))}" }
@@ -14,4 +16,10 @@ pub fn ages_of(span: Span, core: Core) -> Text {
 
 fn range(low: Int, high: Int) -> Text {
   if low == high { low.with_commas() } else { "{low.with_commas()}–{high.with_commas()}" }
+}
+
+pub fn choice_text(choice: Choice) -> Text {
+  plants = "{choice.sum.plants().size} of {plant_count} plants"
+  zones = choice.zone_count?.with_noun("zone", "zones") else "automatic zones"
+  "{plants}, {depths_of(choice.selection)}, at least {choice.min_grains} grains, {zones}"
 }

@@ -1,0 +1,35 @@
+.scroller { overflow-x: auto; }
+.lanes { display: grid; gap: 4px; min-width: 36rem; padding: 0 0.8rem 0.4rem 0; font-size: 0.85rem; outline: none; }
+.lane { display: grid; grid-template-columns: 13rem minmax(0, 1fr); align-items: center; }
+.present { margin-bottom: 0.3rem; }
+
+.name { display: flex; align-items: center; gap: 0.5rem; height: 1.7rem; white-space: nowrap; }
+.caption { color: var(--muted-foreground); font-size: 0.72rem; }
+
+.dots { display: flex; gap: 2px; }
+.dots i { width: 5px; height: 12px; border-radius: 2px; background: var(--muted); }
+.dots .has-whole { background: var(--color); }
+.dots .has-part { background: linear-gradient(var(--muted) 50%, var(--color) 50%); }
+
+.track { position: relative; height: 1.7rem; }
+.track.bare { height: 1.2rem; }
+.track > div { position: absolute; inset-block: 0; }
+.track > span { position: absolute; top: 50%; display: flex; translate: -50% -50%; }
+
+/* The gaps between a lane's stretches are its own boundaries. */
+.stretch {
+  display: grid;
+  place-items: center;
+  border-inline: 1.5px solid transparent;
+  border-radius: 6px;
+  background: color-mix(in srgb, var(--primary) 17%, transparent) padding-box;
+  font: 600 0.9rem/1 var(--font-heading);
+}
+.stretch:nth-child(even) { background-color: color-mix(in srgb, var(--primary) 30%, transparent); }
+.present .stretch { background-color: var(--primary); color: var(--primary-foreground); }
+
+.mark { display: grid; place-items: center; width: 1.05rem; height: 1.05rem; border-radius: 50%; background: var(--card); font-size: 0.7rem; font-weight: 600; line-height: 1; }
+.mark :global(svg) { width: 0.72rem; height: 0.72rem; stroke-width: 3.5; }
+.is-survives { background: var(--foreground); color: var(--card); }
+.is-vanishes { color: var(--fragile); box-shadow: inset 0 0 0 1px; }
+.is-unseen { color: var(--muted-foreground); box-shadow: inset 0 0 0 1px var(--rule); }

@@ -1,0 +1,155 @@
+// Shows how other choices zone the core, a lane for each, and what becomes of the boundaries there.
+import icons { Icon }
+import ./choice { Choice }
+import ./core { whole_core }
+import ./curves { runs }
+import ./plants { Group }
+import ./profiles { profiles_of }
+import ./scale { Scale }
+import ./score { Score }
+import ./study
+import ./survival { Verdict, verdict_on }
+import ./trials { Trial }
+import ./words { choice_text, zone_letter }
+import ./zones { Zoning }
+
+live ruler = Scale(study.core, study.axis, whole_core)
+
+pub view SurvivalPanel() {
+  <section class="panel" aria-labelledby="survival-title">
+    <header>
+      <hgroup>
+        <h2 id="survival-title">"Which boundaries survive?"</h2>
+        <p class="note">
+          "Each lane zones the core by another choice. Click its name to take it up."
+        </p>
+      </hgroup>
+      <button class="small" disabled={not study.can_pin} on.click={study.pin_choice()}>
+        <Icon name={icons.pin}/>"Pin this choice"
+      </button>
+    </header>
+    <div class="scroller">
+      <div class="lanes" tabindex="-1">
+        <Ticks/>
+        <PresentLane/>
+        for trial in study.trials { <TrialLane trial={trial}/> }
+        <Scores/>
+      </div>
+    </div>
+    <ul class="legend">
+      for verdict in Verdict.all {
+        <li><Mark verdict={verdict}/>"Your boundary {verdict.label}"</li>
+      }
+    </ul>
+  </section>
+}
+
+view Ticks() {
+  <div class="lane">
+    <span class="caption">"{study.axis.label}, {study.axis.unit}"</span>
+    <div class="track bare">
+      for tick in @ruler.ticks(9) {
+        <span class="caption" style.left="{@ruler.place(tick)}%">{tick.with_commas()}</span>
+      }
+    </div>
+  </div>
+}
+
+view PresentLane() {
+  <div class="lane present">
+    <div class="name"><GroupDots choice={study.choice}/><b>"Your choice"</b></div>
+    <div class="track">
+      <Blocks choice={study.choice} zoning={study.zoning} has_letters={true}/>
+    </div>
+  </div>
+}
+
+view TrialLane(trial: Trial) {
+  <div class="lane trial" role="group" aria-label="Lane of {trial.label}">
+    <div class="name">
+      <GroupDots choice={trial.choice}/>
+      <button
+        class="link"
+        data-tip={choice_text(trial.choice)}
+        on.click={study.adopt(trial.choice)}
+      >
+        {trial.label}
+      </button>
+      if trial.kind == :pinned {
+        <button
+          class="ghost icon small"
+          aria-label="Remove {trial.label}"
+          on.click={study.unpin(trial.choice)}
+        >
+          <Icon name={icons.x}/>
+        </button>
+      }
+      if not trial.has_vote {
+        <small class="caption">
+          if trial.choice == study.choice { "yours" } else { "repeat" }
+        </small>
+      }
+    </div>
+    <div class="track">
+      <Blocks choice={trial.choice} zoning={trial.zoning} has_letters={false}/>
+      for at, boundary in study.zoning.boundaries if trial.has_vote key at {
+        <span style.left="{@ruler.top(boundary.cut())}%">
+          <Mark verdict={verdict_on(boundary, trial.zoning)}/>
+        </span>
+      }
+    </div>
+  </div>
+}
+
+view Blocks(choice: Choice, zoning: Zoning, has_letters: Bool) {
+  live sparse =
+    runs(profiles_of(study.counts, choice.sum, choice.min_grains), choice.selection, true)
+
+  for at, zone in zoning.zones key at {
+    <div
+      class="stretch"
+      style.left="{@ruler.top(zone.first)}%"
+      style.width="{@ruler.extent(zone)}%"
+    >
+      if has_letters { {zone_letter(at)} }
+    </div>
+  }
+  for run in @sparse key run.first {
+    <div
+      class="hatched"
+      style.left="{@ruler.top(run.first)}%"
+      style.width="{@ruler.extent(run)}%"
+    ></div>
+  }
+}
+
+view Scores() {
+  <div class="lane">
+    <span class="caption">"Survives"</span>
+    <div class="track bare">
+      for at, boundary in study.zoning.boundaries key at {
+        <span style.left="{@ruler.top(boundary.cut())}%">
+          <Score support={study.supports[at]}/>
+        </span>
+      }
+    </div>
+  </div>
+}
+
+view GroupDots(choice: Choice) {
+  <span class="dots" aria-hidden="true">
+    for group in Group.all {
+      <i class="has-{choice.sum.coverage(group).name}" style.--color={group.color}></i>
+    }
+  </span>
+}
+
+view Mark(verdict: Verdict) {
+  <span class="mark is-{verdict.name}" role="img" aria-label={verdict.label}>
+    match verdict {
+      :survives => <Icon name={icons.check}/>
+      :vanishes => <Icon name={icons.x}/>
+      :unseen => "?"
+    }
+  </span>
+}
