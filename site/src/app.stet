@@ -7,6 +7,7 @@ import ./lanes { SurvivalPanel }
 import ./probe
 import ./rulers { Rulers }
 import ./study
+import ./zone_table { ZonesPanel }
 
 view Page() {
   <main
@@ -29,7 +30,7 @@ view Page() {
         <Rulers/><Diagram/><Legend/>
       </section>
       <div class="side-panels"><SimilarityPanel/><SamplePanel/></div>
-      <div class="findings"><SurvivalPanel/></div>
+      <div class="findings"><SurvivalPanel/><ZonesPanel/></div>
     </div>
     <tooltips.Tooltips/>
   </main>

@@ -1,0 +1,28 @@
+import ./made_up { core_of, samples_of }
+
+fn leaders(letters: Str, plants: [Plant]) -> List<Text> {
+  zone = Span { first: 1, last: letters.size - 1 }
+  leading_plants(samples_of(letters), zone, PollenSum.of(plants))
+    .map(((plant, share)) => "{plant.label} {share.percent()}")
+}
+
+test "a zone's leading plants come from its pooled grains" {
+  expect leaders("pgos", Plant.all) == ["Sedges 57.1", "Oak 22.9", "Grasses 12.9"]
+  expect leaders("pgos", [:oak, :hazel, :pine]) == ["Oak 76.2", "Hazel 23.8"]
+  expect leaders("pgos", []) == []
+}
+
+test "the file has the selected samples and the chosen plants" {
+  choice = Choice {
+    sum: PollenSum.of([:oak, :pine]),
+    selection: Span { first: 1, last: 3 },
+    zone_count: 2,
+  }
+
+  expect samples_csv(core_of("gs.pg"), choice).lines() == [
+    "Depth (cm),Age (years ago),Zone,Pollen sum,Too few grains,Pine grains,Pine %,Oak grains,Oak %",
+    "8,80,A,150,no,0,0.0,150,100.0",
+    "16,160,A,0,yes,0,,0,",
+    "24,400,B,150,no,150,100.0,0,0.0",
+  ]
+}

@@ -1,0 +1,100 @@
+// The zones as a table, from the top of the core down.
+import browser
+import fields
+import icons { Icon }
+import extra/data_table
+import ./core { Span }
+import ./report { leading_plants, samples_csv }
+import ./score { Score }
+import ./study
+import ./words { ages_of, depths_of, zone_letter }
+
+data ZoneRow { zone: Text, index: Int, samples: Int }
+ZoneRow is fields.Fields
+
+live rows = List.filled_by(study.zoning.zones.size, index => ZoneRow {
+  zone: zone_letter(index),
+  index,
+  samples: study.zoning.zones[index].size(),
+})
+
+fn download() {
+  text = samples_csv(study.core, study.choice)
+  Files.download(File([text], "pollen-core-{study.seed}.csv"))
+}
+
+pub view ZonesPanel() {
+  live columns = [
+    data_table.column("zone", "Zone"),
+    data_table.column("extent", "Depth and age", sortable: false, has_data: false),
+    data_table.column("samples", "Samples", numeric: true),
+    data_table.column("plants", "Leading plants", sortable: false, has_data: false),
+    data_table.column("boundary", "Base", sortable: false, has_data: false),
+    data_table.actions_column("Zoom"),
+  ]
+  live table = data_table.table(@rows, row => row.zone, @columns, is_paged: false)
+
+  <section class="panel" aria-labelledby="zones-title">
+    <header>
+      <hgroup>
+        <h2 id="zones-title">"The zones"</h2>
+        <p class="note">"Percentages are of all of a zone's grains together."</p>
+      </hgroup>
+      <button class="small" on.click={download()}>
+        <Icon name={icons.download}/>"Download samples"
+      </button>
+    </header>
+    <data_table.Table table={@table} label="Table of zones">
+      view cell(row, field) {
+        zone = study.zoning.zones.get(row.index) else return
+        match field {
+          "zone" => <b class="letter">{row.zone}</b>
+          "extent" => <Extent zone={zone}/>
+          "samples" => <SampleCount zone={zone}/>
+          "plants" => <Leaders zone={zone}/>
+          "boundary" => <Base index={row.index}/>
+          else => <ZoomButton zone={zone} letter={row.zone}/>
+        }
+      }
+    </data_table.Table>
+  </section>
+}
+
+view Extent(zone: Span) {
+  <div class="zone-depths">{depths_of(zone)}</div>
+  <div class="zone-ages note">{ages_of(zone, study.core)}</div>
+}
+
+view SampleCount(zone: Span) {
+  live sparse = zone.samples().count(sample => study.profiles[sample] is none)
+
+  <div class="zone-size">"{zone.size()}"</div>
+  if @sparse > 0 { <div class="zone-sparse">"{@sparse} too few"</div> }
+}
+
+view Leaders(zone: Span) {
+  <div class="leaders">
+    for (plant, share) in leading_plants(study.counts, zone, study.choice.sum) key plant {
+      <span><i style.background-color={plant.color}></i>"{plant.label} {share.percent()}%"</span>
+    }
+  </div>
+}
+
+// The lowest zone has no boundary under it.
+view Base(index: Int) {
+  if study.supports.get(index) is some(support) {
+    <div class="base"><Score support={support}/>" {support.standing().label}"</div>
+  }
+}
+
+view ZoomButton(zone: Span, letter: Str) {
+  <button
+    class="ghost icon small"
+    aria-label="Zoom to zone {letter}"
+    data-tip="Select just this zone"
+    disabled={zone == study.choice.selection}
+    on.click={study.select(zone)}
+  >
+    <Icon name={icons.zoom_in}/>
+  </button>
+}

@@ -1,0 +1,31 @@
+import test_tabs { css, open_tab }
+import ./invent { invent_core }
+import ./plants { Plant }
+
+with test_tabs
+
+test "the table lists zones that follow one another, and hold every sample" {
+  tab = open_tab("/")
+  expect tab.texts(css(".zone-depths")) == [
+    "0–208 cm", "216–256 cm", "264–320 cm", "328–496 cm", "504–592 cm", "600–640 cm", "648–760 cm",
+  ]
+  expect tab.texts(css(".zone-size")) == ["27", "6", "8", "22", "12", "6", "15"]
+  expect tab.texts(css(".zone-sparse")) == ["1 too few", "1 too few", "2 too few"]
+  expect tab.texts(css(".zone-ages"))[3] == "4,460–8,220 years ago"
+  expect tab.texts(css(".base"))[..4] == ["6/6 Firm", "2/6 Fragile", "3/6 Fragile", "5/7 Shaky"]
+
+  swamp = invent_core(study.seed_at_start).counts()[33..41]
+  grains = swamp.sum(counts => Plant.all.sum(plant => counts.of(plant)))
+  percent = 100.0 * F64(swamp.sum(counts => counts.of(:sedges))) / F64(grains)
+  expect tab.texts(css(".leaders span"))[6] == "Sedges {percent.to_fixed(1)}%"
+}
+
+test "a zone can be zoomed to, and its samples downloaded" {
+  tab = open_tab("/")
+  tab.click("Zoom to zone C")
+  tab.click("Download samples")
+  file = tab.downloads()[0]
+  expect file.name == "pollen-core-15.csv"
+  expect file.text().lines()[1..].map(line => "{line.cut(',').0}")
+    == ["264", "272", "280", "288", "296", "304", "312", "320"]
+}
