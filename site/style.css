@@ -22,8 +22,6 @@ body { background: var(--paper); }
 
 main { display: grid; grid-template-columns: minmax(0, 1fr); gap: 0.9rem; max-width: 112rem; margin: 0 auto; padding: 1rem 1.4rem 2rem; }
 
-.masthead { display: flex; flex-wrap: wrap; align-items: center; justify-content: space-between; gap: 0.6rem 1.5rem; }
-.masthead h1 { font-size: 1.75rem; letter-spacing: -0.01em; }
 
 .controls { display: flex; flex-wrap: wrap; gap: 0.8rem 1.6rem; }
 

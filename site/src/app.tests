@@ -53,3 +53,32 @@ test "the diagram can be plotted against age" {
   tab.click("Age")
   expect tab.texts(css(".axis .tick"))[..3] == ["0", "2,000", "4,000"]
 }
+
+test "each change can be undone and redone, by the buttons or the keys" {
+  tab = open_tab("/")
+  tab.click("Marsh plants")
+  tab.type("Fewest grains", "200")
+  tab.type("Top depth", "80")
+  tab.press("ctrl+z")
+  expect tab.value("Top depth") == "0" and tab.value("Fewest grains") == "200"
+  tab.click("Undo")
+  expect tab.value("Fewest grains") == "100"
+  tab.click("Undo")
+  expect tab.count(css(".zone")) == 7 and tab.is_disabled("Undo")
+  tab.press("ctrl+shift+z")
+  expect tab.count(css(".zone")) == 5
+
+  tab.click("Oak")
+  expect tab.is_disabled("Redo")
+}
+
+test "a new core is shown whole with the same plants, and Undo brings back the last" {
+  tab = open_tab("/")
+  tab.click("Marsh plants")
+  tab.click("Zoom to zone B")
+  tab.click("New core")
+  expect not tab.is_visible("Teal Water, invented core no. 15")
+  expect tab.is_disabled("All depths") and tab.attribute("Marsh plants", "aria-pressed") == "false"
+  tab.click("Undo")
+  expect tab.is_visible("Teal Water, invented core no. 15") and tab.is_enabled("All depths")
+}

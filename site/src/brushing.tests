@@ -77,3 +77,18 @@ test "the slider can narrow the selection to one sample" {
   expect selection(tab).starts_with("400 cm")
   expect tab.texts(css(".zone")) == ["A"]
 }
+
+test "a whole drag is one step to undo, and one that's taken back is none" {
+  tab = open_tab("/")
+  start_drag(tab, ".by-depth", 0.2, 0.6)
+  tab.press("escape")
+  tab.pointer_up()
+  expect tab.is_disabled("Undo")
+
+  start_drag(tab, ".by-depth", 0.2, 0.4)
+  point(tab, ".by-depth", 0.6)
+  tab.pointer_up()
+  tab.click("Undo")
+  expect selection(tab).starts_with("0–760 cm") and tab.is_disabled("Undo")
+  expect tab.value("Bottom depth") == "760"
+}

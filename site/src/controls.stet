@@ -64,7 +64,8 @@ pub view DepthSlider() {
         max={depth_of(whole_core.last)}
         step={spacing_cm}
         value={edit @depths}
-        on.input={study.select(Span {
+        on.change={study.settle()}
+        on.input={study.preview_selection(Span {
           first: @depths.low / spacing_cm,
           last: @depths.high / spacing_cm,
         })}
@@ -88,7 +89,8 @@ pub view MinGrainsSlider() {
       max="400"
       step="10"
       value={@grains}
-      on.input={if MinGrains.of(value) is some(least) { study.set_min_grains(least) }}
+      on.input={if MinGrains.of(value) is some(least) { study.preview_min_grains(least) }}
+      on.change={study.settle()}
     />
   </label>
 }

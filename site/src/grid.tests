@@ -1,12 +1,13 @@
 import test_tabs { css, open_tab }
 import ./invent { invent_core }
+import ./setup { first_seed }
 import ./plants { Plant }
 
 with test_tabs
 
 // The pollen that two samples of the first core have in common, straight from their counts.
 fn in_common(a: Int, b: Int, plants: [Plant]) -> Text {
-  counts = invent_core(study.seed_at_start).counts()
+  counts = invent_core(first_seed).counts()
   (total_a, total_b) = (plants.sum(it => counts[a].of(it)), plants.sum(it => counts[b].of(it)))
   common = plants.sum(it => min(counts[a].of(it) * total_b, counts[b].of(it) * total_a))
   (100.0 * F64(common) / F64(total_a * total_b)).to_fixed(0)

@@ -1,5 +1,6 @@
 import test_tabs { BrowserTab, css, open_tab }
 import ./invent { invent_core }
+import ./setup { first_seed }
 
 with test_tabs
 
@@ -9,7 +10,7 @@ fn point_at_sample(tab: BrowserTab, at: Int) {
 }
 
 fn expect_tally(tab: BrowserTab, at: Int, chosen: [Plant]) {
-  counts = invent_core(study.seed_at_start).counts()[at]
+  counts = invent_core(first_seed).counts()[at]
   total = chosen.sum(plant => counts.of(plant))
   expect tab.is_visible("{total} grains in the sum")
   expect tab.texts(css(".tally .grains")) == Plant.all.map(plant => "{counts.of(plant)}")

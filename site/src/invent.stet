@@ -6,7 +6,9 @@ import ./counts { Counts }
 import ./plants { Plant }
 import ./vegetation
 
-pub type Seed = Int where 1 <= it <= 9999
+pub const max_seed = 9999
+
+pub type Seed = Int where 1 <= it <= max_seed
 
 const lake_names: List<Text> = [
   "Heron", "Otter", "Raven", "Curlew", "Bittern", "Marten", "Teal", "Plover", "Crane", "Lynx",

@@ -32,12 +32,14 @@ fn continue_drag(event: PointerEvent, ruler: Scale) {
   held = @drag else return
   if held.pointer != event.id { return }
   if not held.has_moved and (event.y - held.start_y).abs() < least_drag { return }
-  study.select(held.grip.drag_to(ruler.sample_at(place_of(event))))
+  study.preview_selection(held.grip.drag_to(ruler.sample_at(place_of(event))))
   @drag = Drag { ..held, has_moved: true }
 }
 
 fn finish_drag(event: PointerEvent) {
-  if @drag?.pointer == event.id { @drag = none }
+  if @drag?.pointer != event.id { return }
+  @drag = none
+  study.settle()
 }
 
 // Puts the selection back as it was before the drag.

@@ -1,47 +1,105 @@
 // What the analyst has chosen, and all that follows from it.
+import extra/undo
 import ./choice { Choice, ZoneCount }
-import ./core { Span }
-import ./invent { Seed, invent_core }
+import ./core { Span, whole_core }
+import ./invent { invent_core, max_seed }
 import ./plants { Group, Plant }
 import ./profiles { MinGrains, profiles_of }
 import ./scale { Axis, Scale }
+import ./setup { Setup }
 import ./survival { support_for }
 import ./trials { run_trials }
 import ./zones { find_zones }
 
-pub const seed_at_start: Seed = 15
+var current = Setup {}
 
-pub var seed = seed_at_start
-pub var choice = Choice {}
-pub var pinned: List<Choice> = []
-pub var axis = Axis.depth
+// This lags behind `current` during a drag, so that the whole drag is one step to undo.
+var settled = @current
+var history = undo.History<Setup>.new()
+
+pub live seed = @current.seed
+pub live choice = @current.choice
+pub live axis = @current.axis
 
 pub live core = invent_core(@seed)
 pub live counts = @core.counts()
 pub live totals = @counts.map(found => found.total(@choice.sum))
 pub live profiles = profiles_of(@counts, @choice.sum, @choice.min_grains)
 pub live zoning = find_zones(@counts, @choice)
-pub live trials = run_trials(@counts, @choice, @pinned)
+pub live trials = run_trials(@counts, @choice, @current.pinned)
 pub live supports = @zoning.boundaries.map(boundary => support_for(boundary, @trials))
 pub live scale = Scale(@core, @axis, @choice.selection)
-pub live can_pin = not @pinned.has(@choice)
 
-pub fn toggle_group(group: Group) { @choice.sum.toggle_group(group) }
+pub live can_pin = not @current.pinned.has(@choice)
+pub live can_undo = @history.can_undo()
+pub live can_redo = @history.can_redo()
 
-pub fn toggle_plant(plant: Plant) { @choice.sum.toggle(plant) }
+// A drag calls these as it goes, and then `settle` at its end.
+pub fn preview_selection(selection: Span) { @current.choice.selection = selection }
 
-pub fn select(selection: Span) { @choice.selection = selection }
+pub fn preview_min_grains(grains: MinGrains) { @current.choice.min_grains = grains }
 
-pub fn set_zone_count(count: ZoneCount?) { @choice.zone_count = count }
-
-pub fn set_min_grains(grains: MinGrains) { @choice.min_grains = grains }
-
-pub fn plot_against(new_axis: Axis) { @axis = new_axis }
-
-pub fn adopt(other: Choice) { @choice = other }
-
-pub fn pin_choice() {
-  if @can_pin { @pinned.push(@choice) }
+// Makes one step of whatever has changed.
+pub fn settle() {
+  if @current == @settled { return }
+  @history.record(@settled)
+  @settled = @current
 }
 
-pub fn unpin(pin: Choice) { @pinned.retain(other => other != pin) }
+pub fn step_back() {
+  settle()
+  @history.undo(edit @settled)
+  @current = @settled
+}
+
+pub fn step_forward() {
+  settle()
+  @history.redo(edit @settled)
+  @current = @settled
+}
+
+pub fn toggle_group(group: Group) {
+  @current.choice.sum.toggle_group(group)
+  settle()
+}
+
+pub fn toggle_plant(plant: Plant) {
+  @current.choice.sum.toggle(plant)
+  settle()
+}
+
+pub fn select(selection: Span) {
+  preview_selection(selection)
+  settle()
+}
+
+pub fn set_zone_count(count: ZoneCount?) {
+  @current.choice.zone_count = count
+  settle()
+}
+
+pub fn plot_against(new_axis: Axis) {
+  @current.axis = new_axis
+  settle()
+}
+
+pub fn adopt(other: Choice) {
+  @current.choice = other
+  settle()
+}
+
+pub fn pin_choice() {
+  if @can_pin { @current.pinned.push(@choice) }
+  settle()
+}
+
+pub fn unpin(pin: Choice) {
+  @current.pinned.retain(other => other != pin)
+  settle()
+}
+
+// Any core but the present one may come up. It's shown whole, with the same plants chosen.
+pub fn take_new_core() {
+  @current.seed = (@seed + Random.below(max_seed - 1)) % max_seed + 1
+  select(whole_core)
+}

@@ -1,5 +1,6 @@
 import test_tabs { css, open_tab }
 import ./invent { invent_core }
+import ./setup { first_seed }
 import ./plants { Plant }
 
 with test_tabs
@@ -14,7 +15,7 @@ test "the table lists zones that follow one another, and hold every sample" {
   expect tab.texts(css(".zone-ages"))[3] == "4,460–8,220 years ago"
   expect tab.texts(css(".base"))[..4] == ["6/6 Firm", "2/6 Fragile", "3/6 Fragile", "5/7 Shaky"]
 
-  swamp = invent_core(study.seed_at_start).counts()[33..41]
+  swamp = invent_core(first_seed).counts()[33..41]
   grains = swamp.sum(counts => Plant.all.sum(plant => counts.of(plant)))
   percent = 100.0 * F64(swamp.sum(counts => counts.of(:sedges))) / F64(grains)
   expect tab.texts(css(".leaders span"))[6] == "Sedges {percent.to_fixed(1)}%"

@@ -1,0 +1,13 @@
+// All that the analyst has set. Everything on the page is worked out from it.
+import ./choice { Choice }
+import ./invent { Seed }
+import ./scale { Axis }
+
+pub const first_seed: Seed = 15
+
+pub data Setup {
+  seed: Seed = first_seed,
+  choice: Choice = Choice {},
+  pinned: List<Choice> = [],
+  axis: Axis = :depth,
+}
