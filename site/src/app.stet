@@ -1,4 +1,5 @@
 import widgets/shortcuts { Command }
+import widgets/toasts
 import widgets/tooltips
 import ./controls { AxisSwitch, DepthSlider, GroupButtons, MinGrainsSlider, ZoneCountSelect }
 import ./diagram { Diagram, Legend }
@@ -43,5 +44,6 @@ view Page() {
       <div class="findings"><SurvivalPanel/><ZonesPanel/></div>
     </div>
     <tooltips.Tooltips/>
+    <toasts.ToastList/>
   </main>
 }

@@ -1,4 +1,4 @@
-import test_tabs { css, open_tab }
+import test_tabs { css, open_tab, wait }
 
 with test_tabs
 
@@ -81,4 +81,26 @@ test "a new core is shown whole with the same plants, and Undo brings back the l
   expect tab.is_disabled("All depths") and tab.attribute("Marsh plants", "aria-pressed") == "false"
   tab.click("Undo")
   expect tab.is_visible("Teal Water, invented core no. 15") and tab.is_enabled("All depths")
+}
+
+test "a reload or a link shows the same core, choice and pins" {
+  tab = open_tab("/")
+  tab.click("New core")
+  tab.click("Herbs")
+  tab.click("Pin this choice")
+  tab.type("Top depth", "200")
+  tab.click("Age")
+  wait(1s)
+  expect tab.is_focused("Age")
+
+  friend = open_tab(tab.address(), browser: "friend")
+  for part in ["#lake", "#selection", ".axis .tick", ".zone-depths", ".name", ".score"] {
+    expect friend.texts(css(part)) == tab.texts(css(part))
+  }
+}
+
+test "a damaged link says so, and shows the first core" {
+  tab = open_tab("/?setup=15_depth_1-0-999")
+  expect tab.is_visible("That link couldn't be read, so this is the first core.")
+  expect tab.count(css(".zone")) == 7
 }

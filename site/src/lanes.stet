@@ -25,7 +25,8 @@ pub view SurvivalPanel() {
         </p>
       </hgroup>
       <button class="small" disabled={not study.can_pin} on.click={study.pin_choice()}>
-        <Icon name={icons.pin}/>"Pin this choice"
+        <Icon name={icons.pin}/>
+        if study.are_pins_full { "Remove a pin to add another" } else { "Pin this choice" }
       </button>
     </header>
     <div class="scroller">

@@ -42,3 +42,16 @@ test "a pinned choice is kept once, votes when it differs, and can be taken up o
   tab.click("Remove Pin 1")
   expect not tab.is_visible("Pin 1") and tab.is_enabled("Pin this choice")
 }
+
+test "the button says why a ninth choice can't be pinned" {
+  tab = open_tab("/")
+  for zones in 1..=8 {
+    tab.type("Zones", "{zones}")
+    tab.click("Pin this choice")
+  }
+
+  tab.type("Zones", "9")
+  expect tab.is_disabled("Remove a pin to add another")
+  tab.click("Remove Pin 3")
+  expect tab.is_enabled("Pin this choice")
+}

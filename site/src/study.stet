@@ -1,17 +1,20 @@
 // What the analyst has chosen, and all that follows from it.
+import router
 import extra/undo
+import widgets/toasts
 import ./choice { Choice, ZoneCount }
 import ./core { Span, whole_core }
 import ./invent { invent_core, max_seed }
+import ./link { read_setup, write_setup }
 import ./plants { Group, Plant }
 import ./profiles { MinGrains, profiles_of }
 import ./scale { Axis, Scale }
-import ./setup { Setup }
+import ./setup { Setup, max_pins }
 import ./survival { support_for }
 import ./trials { run_trials }
 import ./zones { find_zones }
 
-var current = Setup {}
+var current = read_setup(router.query("setup") else "") else Setup {}
 
 // This lags behind `current` during a drag, so that the whole drag is one step to undo.
 var settled = @current
@@ -30,9 +33,29 @@ pub live trials = run_trials(@counts, @choice, @current.pinned)
 pub live supports = @zoning.boundaries.map(boundary => support_for(boundary, @trials))
 pub live scale = Scale(@core, @axis, @choice.selection)
 
-pub live can_pin = not @current.pinned.has(@choice)
+pub live are_pins_full = @current.pinned.size >= max_pins
+pub live can_pin = not @are_pins_full and not @current.pinned.has(@choice)
 pub live can_undo = @history.can_undo()
 pub live can_redo = @history.can_redo()
+
+task report_damaged_link {
+  if router.query("setup") is some(code) and read_setup(code) is none {
+    toasts.show("That link couldn't be read, so this is the first core.", kind: :warning)
+  }
+}
+
+// The address holds the setup, so that a reload or a shared link shows the same thing.
+task follow_in_address {
+  restart on @settled
+
+  // A key that's held on a slider would change the address faster than browsers allow.
+  await sleep(300ms)
+  if @settled == Setup {} {
+    router.replace("/")
+  } else {
+    router.replace("/?setup={write_setup(@settled)}")
+  }
+}
 
 // A drag calls these as it goes, and then `settle` at its end.
 pub fn preview_selection(selection: Span) { @current.choice.selection = selection }

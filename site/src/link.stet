@@ -1,0 +1,54 @@
+// Writes a setup as a short code for the page's address, and reads it back. The parts are the
+// core's number, the axis, the choice and then any pinned choices, as in
+// "15_depth_111111111110000-0-95-100-0".
+import ./choice { Choice, ZoneCount }
+import ./core { Span, sample_count }
+import ./invent { Seed }
+import ./plants { Plant, PollenSum, plant_count }
+import ./profiles { MinGrains }
+import ./scale { Axis }
+import ./setup { Setup, max_pins }
+
+pub fn write_setup(setup: Setup) -> Text {
+  choices = [setup.choice] + setup.pinned
+  "{setup.seed}_{setup.axis.name}_{choices.map(write_choice).join("_")}"
+}
+
+// It's none for anything that the page couldn't show.
+pub fn read_setup(code: Str) -> Setup? {
+  parts = code.split('_').list()
+  if not 3 <= parts.size <= 3 + max_pins { return none }
+
+  var pinned = List<Choice>()
+  for part in parts[3..] { pinned.push(try read_choice(part)) }
+  Setup {
+    seed: try Seed.of(try parts[0].to_int()),
+    axis: try Axis.from_name(parts[1]),
+    choice: try read_choice(parts[2]),
+    pinned,
+  }
+}
+
+fn write_choice(choice: Choice) -> Text {
+  flags = Plant.all.map(plant => if choice.sum.has(plant) { "1" } else { "0" }).join("")
+  Span { first, last } = choice.selection
+  "{flags}-{first}-{last}-{choice.min_grains}-{choice.zone_count else 0}"
+}
+
+fn read_choice(code: Str) -> Choice? {
+  [flags, top, bottom, least, zones] = code.split('-').list() else return none
+  (first, last) = (try top.to_int(), try bottom.to_int())
+  if not 0 <= first <= last < sample_count { return none }
+
+  Choice {
+    sum: try read_sum(flags),
+    selection: Span { first, last },
+    min_grains: try MinGrains.of(try least.to_int()),
+    zone_count: if zones == "0" { none } else { try ZoneCount.of(try zones.to_int()) },
+  }
+}
+
+fn read_sum(flags: Str) -> PollenSum? {
+  if flags.size != plant_count or not flags.bytes.all(flag => flag is '0' | '1') { return none }
+  PollenSum.of(Plant.all.filter(plant => flags[Int(plant)] == '1'))
+}

@@ -1,0 +1,32 @@
+test "a setup reads back as it was written" (
+  seed: Seed,
+  axis: Axis,
+  choice: Choice,
+  pins: List<Choice>,
+) {
+  setup = Setup { seed, axis, choice, pinned: pins[..min(pins.size, max_pins)] }
+  expect read_setup(write_setup(setup)) == setup
+}
+
+test "a code that's damaged or out of range is refused" {
+  good = "15_depth_111111111110000-3-95-100-0"
+  expect read_setup(good)?.choice.sum == PollenSum.of_groups([:trees, :shrubs, :herbs])
+
+  (part, damaged) = each(
+    ("15_", "0_"),
+    ("depth", "time"),
+    ("0000-", "000-"),
+    ("0000-", "0002-"),
+    ("-95-", "-96-"),
+    ("-95-", "-2-"),
+    ("-100-", "-0-"),
+    ("100-0", "100-13"),
+    ("100-0", "100"),
+    ("100-0", "100-0_"),
+  )
+  expect read_setup(good.replace(part, damaged)) is none
+}
+
+test "a code with too many pins is refused" {
+  expect read_setup(write_setup(Setup { pinned: List.filled(max_pins + 1, Choice {}) })) is none
+}
