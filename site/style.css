@@ -56,3 +56,13 @@ main { display: grid; grid-template-columns: minmax(0, 1fr); gap: 0.9rem; max-wi
 .legend li { display: flex; align-items: center; gap: 0.4rem; margin: 0; }
 
 .findings { grid-column: 1 / -1; display: grid; grid-template-columns: repeat(auto-fit, minmax(min(40rem, 100%), 1fr)); gap: 0.9rem; }
+
+@media (width < 1380px) {
+  .dashboard { grid-template-columns: minmax(0, 1fr); }
+  .side-panels { grid-template: auto / repeat(auto-fit, minmax(min(19rem, 100%), 1fr)); }
+}
+
+@media (width < 640px) {
+  main { padding: 0.8rem 0.6rem; }
+  .panel { padding-inline: 0.7rem; }
+}

@@ -104,3 +104,22 @@ test "a damaged link says so, and shows the first core" {
   expect tab.is_visible("That link couldn't be read, so this is the first core.")
   expect tab.count(css(".zone")) == 7
 }
+
+test "the headline's advice works, and the guide opens and closes" {
+  tab = open_tab("/")
+  expect tab.texts(css("#headline"))[0]
+    .starts_with("7 zones, with 2 of 6 boundaries firm. At 312 cm")
+  tab.click("Marsh plants")
+  expect tab.texts(css("#headline"))[0].starts_with("5 zones, with 3 of 4 boundaries firm. Drag")
+
+  tab.click("How to read it")
+  expect tab.is_visible("How to read a pollen core")
+  tab.press("escape")
+  expect not tab.is_visible("How to read a pollen core")
+}
+
+test "the page fits a phone" {
+  tab = open_tab("/")
+  tab.resize(360, 740)
+  expect not tab.overflows_horizontally(css("html"))
+}

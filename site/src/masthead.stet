@@ -1,8 +1,12 @@
 // The page's title, and the buttons that apply to all of it.
 import icons { Icon }
+import ./guide { Guide }
+import ./headline { headline }
 import ./study
 
 pub view Masthead() {
+  var is_guide_open = false
+
   <header class="masthead">
     <hgroup>
       <h1>"Pollen Core Zones"</h1>
@@ -27,9 +31,14 @@ pub view Masthead() {
       >
         <Icon name={icons.redo_2}/>
       </button>
+      <button class="ghost" on.click={@is_guide_open = true}>
+        <Icon name={icons.book_open}/>"How to read it"
+      </button>
       <button class="primary" on.click={study.take_new_core()}>
         <Icon name={icons.dices}/>"New core"
       </button>
     </div>
+    <p id="headline">{headline(study.counts, study.choice, study.zoning, study.supports)}</p>
   </header>
+  if @is_guide_open { <Guide on.close={@is_guide_open = false}/> }
 }

@@ -1,0 +1,41 @@
+// Explains the page to someone who has never seen a pollen diagram.
+import widgets/dialog
+import ./survival { Standing }
+
+pub view Guide(on.close) {
+  <dialog.Dialog class="guide" aria-labelledby="guide-title" on.close={on.close()}>
+    <h2 id="guide-title" tabindex="-1" autofocus>"How to read a pollen core"</h2>
+    <p>
+      "Every year, pollen settles on a lake and is buried in its mud. So the deeper a sample, the "
+      "older the landscape that it records. These counts are invented, but loosely follow northwest "
+      "Europe since the ice age. Five depths are dated, and the ages between lie on straight lines."
+    </p>
+    <h3>"The pollen sum"</h3>
+    <p>
+      "A percentage is a plant's grains out of all the chosen plants' grains. A marsh on the shore "
+      "can shed so much that the forest seems to fall, when nothing has happened to it. The number "
+      "under a plant's column is the percentage at its right edge."
+    </p>
+    <h3>"Zones"</h3>
+    <p>
+      "The most alike neighbors are joined, again and again, until the core is one cluster (CONISS, "
+      "on square roots). The last few joins are the boundaries. “Automatic” keeps those that explain "
+      "more than chance would, by a broken stick test."
+    </p>
+    <h3>"Too few grains"</h3>
+    <p>
+      "A hatched sample has too few grains of the chosen plants to trust. It takes no part in the "
+      "clustering, and then joins the zone of the nearest sample that did."
+    </p>
+    <h3>"Survival"</h3>
+    <p>
+      "The core is zoned again by other choices of plants and depths. A boundary survives one if it's "
+      "found within a sample of the same place. So 5/6 means five of the six choices that have good "
+      "counts on both sides of it. That shows how much it depends on your choice, and isn't a probability."
+    </p>
+    <ul>
+      for standing in Standing.all { <li><b>"{standing.label}: "</b>"{standing.meaning}."</li> }
+    </ul>
+    <footer><button class="primary" on.click={on.close()}>"Back to the core"</button></footer>
+  </dialog.Dialog>
+}

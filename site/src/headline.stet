@@ -1,0 +1,60 @@
+// A sentence or two that say what the present choice shows, and what to try next.
+import ./choice { Choice }
+import ./core { depth_of }
+import ./counts { Counts, Share }
+import ./plants { Group, Plant }
+import ./survival { Support }
+import ./zones { Zoning }
+
+// A marsh plant is pointed out once it takes this much of a sample's sum.
+const swamping_fraction = 0.4
+
+pub fn headline(samples: [Counts], choice: Choice, zoning: Zoning, supports: [Support]) -> Text {
+  if choice.sum.plants().is_empty() {
+    return "No plants are in the sum, so there are no percentages. Click a group to put it back."
+  }
+
+  if zoning.counted.is_empty() {
+    return "No selected sample has {choice.min_grains} grains in the sum. Add plants, or lower the minimum."
+  }
+
+  "{zones_found(choice, supports)} {advice(samples, choice, zoning)}"
+}
+
+fn zones_found(choice: Choice, supports: [Support]) -> Text {
+  count = supports.size + 1
+  zones = count.with_noun("zone", "zones")
+  if count < (choice.zone_count else 0) { return "Only {zones}, for lack of well-counted samples." }
+  if supports.is_empty() { return "1 zone, with no boundaries." }
+
+  firm = supports.count(support => support.standing() == :firm)
+  "{zones}, with {firm} of {supports.size.with_noun("boundary", "boundaries")} firm."
+}
+
+fn advice(samples: [Counts], choice: Choice, zoning: Zoning) -> Text {
+  if marsh_peak(samples, choice, zoning) is some(peak)
+      and peak.share.fraction() >= swamping_fraction {
+    return "At {depth_of(peak.sample)} cm, {peak.share.percent()}% of the sum is {peak.plant.label.lower_ascii()}, "
+      + "which squeezes every other percentage. Click “Marsh plants” to see the core without them."
+  }
+
+  "Drag along the core to select depths or ages, or click a plant's name to take it in or out."
+}
+
+data Peak { plant: Plant, sample: Int, share: Share }
+
+// With only marsh plants in the sum, there's nothing for them to squeeze.
+fn marsh_peak(samples: [Counts], choice: Choice, zoning: Zoning) -> Peak? {
+  if choice.sum.coverage(:marsh) != :whole or choice.sum.plants() == Group.marsh.plants() {
+    return none
+  }
+
+  var peaks = List<Peak>()
+  for sample in zoning.counted {
+    for plant in Group.marsh.plants() {
+      peaks.push(Peak { plant, sample, share: try samples[sample].share(plant, choice.sum) })
+    }
+  }
+
+  peaks.max_by(peak => peak.share.tenths())
+}
