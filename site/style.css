@@ -14,7 +14,7 @@
 
   /* The rulers and the diagram stand side by side, and share these heights. */
   --head: 5rem;
-  --plot: clamp(28rem, 100vh - 21.5rem, 50rem);
+  --plot: clamp(35rem, 100vh - 21.5rem, 50rem);
   --foot: 1.4rem;
 }
 
@@ -23,7 +23,7 @@ body { background: var(--paper); }
 main { display: grid; grid-template-columns: minmax(0, 1fr); gap: 0.9rem; max-width: 112rem; margin: 0 auto; padding: 1rem 1.4rem 2rem; }
 
 
-.controls { display: flex; flex-wrap: wrap; gap: 0.8rem 1.6rem; }
+.controls { display: flex; flex-wrap: wrap; gap: 0.8rem 1.1rem; }
 
 .dashboard { display: grid; grid-template-columns: minmax(0, 1fr) clamp(19rem, 21vw, 26rem); gap: 0.9rem; }
 
@@ -32,7 +32,7 @@ main { display: grid; grid-template-columns: minmax(0, 1fr); gap: 0.9rem; max-wi
 /* This marks samples with too few grains, wherever they're shown. */
 .hatched {
   --stripe: color-mix(in srgb, var(--sparse) 38%, transparent);
-  background: repeating-linear-gradient(135deg, var(--stripe) 0 1px, transparent 1px 5px);
+  background: repeating-linear-gradient(135deg, var(--stripe) 0 14%, transparent 14% 50%) 0 0 / 6px 6px;
 }
 
 /* A boundary's line shows how well it survives, by its dashes as well as its color. */
@@ -53,11 +53,10 @@ main { display: grid; grid-template-columns: minmax(0, 1fr); gap: 0.9rem; max-wi
 .note { margin: 0; color: var(--muted-foreground); font-size: 0.8rem; line-height: 1.35; }
 
 .legend { grid-column: 1 / -1; display: flex; flex-wrap: wrap; gap: 0.2rem 1.2rem; margin: 0; padding: 0; list-style: none; color: var(--muted-foreground); font-size: 0.78rem; }
-.legend li { display: flex; align-items: center; gap: 0.4rem; margin: 0; }
+.legend li:not(.narrow-only) { display: flex; align-items: center; gap: 0.4rem; margin: 0; }
 
-.findings { grid-column: 1 / -1; display: grid; grid-template-columns: repeat(auto-fit, minmax(min(40rem, 100%), 1fr)); gap: 0.9rem; }
-
-@media (width < 1380px) {
+@media (width < 1260px) {
+  :root { --plot: 30rem; }
   .dashboard { grid-template-columns: minmax(0, 1fr); }
   .side-panels { grid-template: auto / repeat(auto-fit, minmax(min(19rem, 100%), 1fr)); }
 }

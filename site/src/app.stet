@@ -41,8 +41,9 @@ view Page() {
         <Rulers/><Diagram/><Legend/>
       </section>
       <div class="side-panels"><SimilarityPanel/><SamplePanel/></div>
-      <div class="findings"><SurvivalPanel/><ZonesPanel/></div>
     </div>
+    <SurvivalPanel/>
+    <ZonesPanel/>
     <tooltips.Tooltips/>
     <toasts.ToastList/>
   </main>

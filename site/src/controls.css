@@ -9,7 +9,7 @@
   gap: 0.45rem;
   width: auto;
   height: 2.15rem;
-  padding: 0 0.8rem 0 0.5rem;
+  padding: 0 0.7rem 0 0.45rem;
   border: 1px solid color-mix(in srgb, var(--color) 60%, transparent);
   border-radius: 2rem;
   background: color-mix(in srgb, var(--color) 14%, var(--card));
@@ -34,9 +34,9 @@
 .group[aria-pressed="false"] .tick { background: none; }
 
 .control output { color: var(--foreground); font-variant-numeric: tabular-nums; }
-.control > input[type="range"] { width: 10.5rem; height: 2.15rem; margin: 0; }
+.control > input[type="range"] { width: 9.2rem; height: 2.15rem; margin: 0; }
 .control select, .segmented { height: 2.15rem; min-height: 0; }
 .control select { padding-block: 0; background-color: var(--card); }
 
-.depths { width: 18rem; }
+.depths { width: 16rem; }
 .depths-row { display: grid; grid-template-columns: minmax(0, 1fr) auto; align-items: center; gap: 0.6rem; height: 2.15rem; }

@@ -41,11 +41,11 @@ fn percent(profile: Profile?, plants: [Plant]) -> F64 {
   (100.0 * plants.sum(plant => profile?.fraction(plant) else 0.0)).round_to(2)
 }
 
-// How wide a plant's column has to be, in whole tens of percent.
+// How wide a plant's column has to be, in whole tens of percent. Its name needs at least two.
 pub fn column_width(profiles: [Profile?], selection: Span, plant: Plant) -> Int {
   shares = profiles[selection.first..selection.last + 1].filter_map(it => it?.share(plant))
   tens = shares.map(share => (10 * share.grains).ceil_div(share.total)).max() else 0
-  10 * max(tens, 1)
+  10 * max(tens, 2)
 }
 
 // A bar from zero for each of the samples, as long as its entry in `lengths`.

@@ -14,6 +14,7 @@ test "a silhouette follows the percentages, and breaks off at sparse samples" {
 
 test "a column fits its plant's highest trusted percentage" {
   expect [Plant.oak, :sedges, :heather].map(plant => column_width(made, span, plant))
-    == [80, 80, 10]
+    == [80, 80, 20]
   expect column_width(made, Span { first: 1, last: 4 }, :oak) == 20
+  expect column_width(made, span, :hazel) == 30
 }

@@ -1,13 +1,13 @@
 .scroller { overflow-x: auto; overflow-y: hidden; }
 
 .diagram {
-  --axis-width: 3.7rem;
+  --axis-width: 4.1rem;
   --zones-width: 3.4rem;
   --tree-width: 4.6rem;
   position: relative;
   display: flex;
   gap: 5px;
-  min-width: 50rem;
+  min-width: 45rem;
   font-size: 0.72rem;
   font-variant-numeric: tabular-nums;
   user-select: none;
@@ -77,7 +77,7 @@
 .slanted:hover { text-decoration: underline; }
 .left-out .slanted { color: var(--muted-foreground); text-decoration: line-through; }
 
-.grains { width: 2.8rem; margin-left: 1.3rem; }
+.grains { width: 4rem; margin-left: auto; padding-left: 1.2rem; }
 .enough { fill: var(--rule); }
 .too-few { fill: var(--sparse); }
 .minimum { stroke: var(--sparse); stroke-dasharray: 2 2; }
@@ -104,10 +104,14 @@
 .boundary {
   position: absolute;
   inset-inline: 0 calc(var(--tree-width) + 5px);
+  display: flex;
+  justify-content: end;
   margin-top: -1px;
   border-top: var(--line);
 }
-.boundary > span { position: absolute; top: -1px; right: 0; display: flex; translate: 0 -50%; }
+
+/* On a narrow screen the scores stay in sight while the diagram scrolls. */
+.boundary > span { position: sticky; right: 0; display: flex; translate: 0 calc(-50% - 1px); }
 
 .key-line { width: 1.6rem; border-top: var(--line); }
 .key-box { width: 1.6rem; height: 0.75rem; outline: 1px solid var(--stripe); }

@@ -1,4 +1,4 @@
-.frame { display: grid; grid-template-columns: 1rem minmax(0, 1fr); max-width: 30rem; }
+.frame { display: grid; grid-template-columns: 1rem minmax(0, 1fr); max-width: 24rem; margin-inline: auto; }
 
 .letters { position: relative; font: 600 0.72rem/1 var(--font-heading); }
 .letters span { position: absolute; display: flex; align-items: center; }

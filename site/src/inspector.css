@@ -8,7 +8,7 @@
 .slide path { stroke-width: 2.8; stroke-linecap: round; }
 .slide .left-out { stroke: var(--rule); stroke-width: 1.4; }
 
-.tally { columns: 2; column-gap: 0.7rem; margin: 0; padding: 0; font-size: 0.74rem; font-variant-numeric: tabular-nums; }
+.tally { columns: 2; column-gap: 4%; margin: 0; padding: 0; font-size: 0.74rem; font-variant-numeric: tabular-nums; }
 .tally li { display: grid; grid-template-columns: 0.6rem 1fr auto 3.2em; align-items: center; margin: 0; line-height: 1.55; white-space: nowrap; }
 .tally i { width: 0.42rem; height: 0.42rem; border-radius: 50%; }
 .tally b { font-weight: 600; text-align: right; }

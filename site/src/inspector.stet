@@ -9,7 +9,8 @@ import ./words { ages_of, depths_of, zone_letter }
 var pointed_at: Int? = none
 
 // Until a sample is pointed at, it's the one with the most sedge, where the choice matters most.
-live sedge_peak = study.choice.selection.samples().max_by(at => study.counts[at].of(:sedges))
+live sedge_peak = study.choice.selection.samples()
+  .max_by(at => study.counts[at].share(:sedges, PollenSum.of(Plant.all))?.tenths() else 0)
 
 pub live sample = (@pointed_at else @sedge_peak else 0).clamp(
   study.choice.selection.first, study.choice.selection.last,

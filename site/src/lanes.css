@@ -33,3 +33,9 @@
 .is-survives { background: var(--foreground); color: var(--card); }
 .is-vanishes { color: var(--fragile); box-shadow: inset 0 0 0 1px; }
 .is-unseen { color: var(--muted-foreground); box-shadow: inset 0 0 0 1px var(--rule); }
+
+@media (width < 640px) {
+  .lanes { min-width: 0; padding-left: 0.4rem; }
+  .lane { grid-template-columns: minmax(0, 1fr); }
+  .track > span { scale: 0.82; }
+}

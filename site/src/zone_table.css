@@ -1,10 +1,8 @@
-.panel :global(:is(td, th)) { padding: 0.25rem 0.5rem; }
+.panel :global(:is(td, th)) { --row-background: var(--card); }
 
 .letter { font-family: var(--font-heading); }
-.zone-depths, .zone-ages, .zone-sparse, .base { white-space: nowrap; }
-.zone-sparse { color: var(--sparse); font-size: 0.75rem; }
-.base { font-size: 0.8rem; }
+.zone-sparse { color: var(--sparse); font-size: 0.78rem; }
+.base { white-space: nowrap; }
 
-.leaders { display: flex; flex-wrap: wrap; gap: 0 0.6rem; font-size: 0.8rem; }
-.leaders span { white-space: nowrap; }
-.leaders i { display: inline-block; width: 0.5rem; height: 0.5rem; margin-right: 0.25rem; border-radius: 50%; }
+.leaders { display: grid; grid-template-columns: repeat(3, minmax(0, 11rem)); gap: 0.6rem; width: 100%; font-size: 0.8rem; }
+.leaders i { display: block; height: 4px; margin-top: 1px; border-radius: 2px; }

@@ -25,11 +25,12 @@ fn download() {
 
 pub view ZonesPanel() {
   live columns = [
-    data_table.column("zone", "Zone"),
-    data_table.column("extent", "Depth and age", sortable: false, has_data: false),
-    data_table.column("samples", "Samples", numeric: true),
+    data_table.column("zone", "Zone", width: 76),
+    data_table.column("depths", "Depth", sortable: false, width: 116, has_data: false),
+    data_table.column("ages", "Age", sortable: false, width: 196, has_data: false),
+    data_table.column("samples", "Samples", width: 200),
     data_table.column("plants", "Leading plants", sortable: false, has_data: false),
-    data_table.column("boundary", "Base", sortable: false, has_data: false),
+    data_table.column("boundary", "Boundary below", sortable: false, width: 136, has_data: false),
     data_table.actions_column("Zoom"),
   ]
   live table = data_table.table(@rows, row => row.zone, @columns, is_paged: false)
@@ -49,7 +50,8 @@ pub view ZonesPanel() {
         zone = study.zoning.zones.get(row.index) else return
         match field {
           "zone" => <b class="letter">{row.zone}</b>
-          "extent" => <Extent zone={zone}/>
+          "depths" => <span class="zone-depths">{depths_of(zone)}</span>
+          "ages" => <span class="zone-ages">{ages_of(zone, study.core)}</span>
           "samples" => <SampleCount zone={zone}/>
           "plants" => <Leaders zone={zone}/>
           "boundary" => <Base index={row.index}/>
@@ -60,22 +62,20 @@ pub view ZonesPanel() {
   </section>
 }
 
-view Extent(zone: Span) {
-  <div class="zone-depths">{depths_of(zone)}</div>
-  <div class="zone-ages note">{ages_of(zone, study.core)}</div>
-}
-
 view SampleCount(zone: Span) {
   live sparse = zone.samples().count(sample => study.profiles[sample] is none)
 
-  <div class="zone-size">"{zone.size()}"</div>
-  if @sparse > 0 { <div class="zone-sparse">"{@sparse} too few"</div> }
+  if @sparse > 0 { <span class="zone-sparse">"{@sparse} hatched, of "</span> }
+  <span class="zone-size">{zone.size().with_noun("sample", "samples")}</span>
 }
 
 view Leaders(zone: Span) {
   <div class="leaders">
     for (plant, share) in leading_plants(study.counts, zone, study.choice.sum) key plant {
-      <span><i style.background-color={plant.color}></i>"{plant.label} {share.percent()}%"</span>
+      <span>
+        "{plant.label} {share.percent()}%"
+        <i style.background-color={plant.color} style.width="{100.0 * share.fraction()}%"></i>
+      </span>
     }
   </div>
 }

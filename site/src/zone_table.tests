@@ -10,8 +10,8 @@ test "the table lists zones that follow one another, and hold every sample" {
   expect tab.texts(css(".zone-depths")) == [
     "0–208 cm", "216–256 cm", "264–320 cm", "328–496 cm", "504–592 cm", "600–640 cm", "648–760 cm",
   ]
-  expect tab.texts(css(".zone-size")) == ["27", "6", "8", "22", "12", "6", "15"]
-  expect tab.texts(css(".zone-sparse")) == ["1 too few", "1 too few", "2 too few"]
+  expect tab.texts(css(".zone-size")) == [27, 6, 8, 22, 12, 6, 15].map(n => "{n} samples")
+  expect tab.texts(css(".zone-sparse")) == [1, 1, 2].map(n => "{n} hatched, of")
   expect tab.texts(css(".zone-ages"))[3] == "4,460–8,220 years ago"
   expect tab.texts(css(".base"))[..4] == ["6/6 Firm", "2/6 Fragile", "3/6 Fragile", "5/7 Shaky"]
 
