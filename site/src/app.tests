@@ -123,3 +123,8 @@ test "the page fits a phone" {
   tab.resize(360, 740)
   expect not tab.overflows_horizontally(css("html"))
 }
+
+test "no run of clicks, keys and reloads breaks the page" {
+  set_time_limit(3m)
+  open_tab("/").run_random_steps(80)
+}

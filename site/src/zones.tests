@@ -49,3 +49,11 @@ test "samples outside the selection don't sway the zones" (seed: Seed) {
   spliced = others[..20] + samples[20..61] + others[61..]
   expect find_zones(spliced, choice).zones == find_zones(samples, choice).zones
 }
+
+test "any choice on any core can be zoned" (seed: Seed, choice: Choice) {
+  zoning = find_zones(invent_core(seed).counts(), choice)
+  expect zoning.zones.flat_map(zone => zone.samples()) == choice.selection.samples()
+  if choice.zone_count is some(count) {
+    expect zoning.zones.size == zoning.counted.size.clamp(1, count)
+  }
+}

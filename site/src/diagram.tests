@@ -1,0 +1,70 @@
+// These read the drawings back, and compare them with figures worked out from the raw counts.
+import test_tabs { BrowserTab, css, open_tab }
+import ./invent { invent_core }
+import ./setup { first_seed }
+
+with test_tabs
+
+const sampled = invent_core(first_seed).counts()[36..40]
+const dry_land = Plant.all.filter(plant => plant.group != :marsh and plant.group != :aquatics)
+
+// Four samples from the swamp, without the marsh and water plants.
+fn open_swamp() -> BrowserTab {
+  tab = open_tab("/")
+  tab.click("Marsh plants")
+  tab.click("Water plants")
+  tab.type("Top depth", "288")
+  tab.type("Bottom depth", "312")
+  tab
+}
+
+fn expect_curve(tab: BrowserTab, selector: Str, plants: [Plant]) {
+  path = tab.attribute(css(selector), "d") else panic("it's drawn")
+  points = path.split('L').list()[2..6]
+  for at, counts in sampled {
+    percent = 100.0 * F64(plants.sum(it => counts.of(it))) / F64(dry_land.sum(it => counts.of(it)))
+    expect points[at] == "{percent.round_to(2)},{25.0 * F64(at) + 12.5}"
+  }
+}
+
+test "each curve, and each layer of the stack, is drawn from the chosen plants' counts" {
+  tab = open_swamp()
+  for at, plant in dry_land {
+    expect_curve(tab, ".plant-{plant.name} path", [plant])
+    expect_curve(tab, ".layer-{plant.name}", dry_land[..at + 1])
+  }
+
+  expect tab.count(css(".plant-sedges path")) == 0 and tab.count(css(".layer-sedges")) == 0
+}
+
+test "a column's label is the percentage at its right edge" {
+  tab = open_swamp()
+  highest = sampled.map(counts => 100 * counts.of(:oak) / dry_land.sum(it => counts.of(it))).max()
+  width = ((highest else 0) / 10 + 1) * 10
+  expect tab.texts(css(".plant-oak .foot")) == ["{width}"]
+  expect tab.attribute(css(".plant-oak svg"), "viewBox") == "0 0 {width} 100"
+}
+
+test "the bars are the pollen sums, and those under the minimum are marked" {
+  tab = open_swamp()
+  tab.type("Fewest grains", "160")
+  totals = sampled.map(counts => dry_land.sum(it => counts.of(it)))
+  var enough = "", too_few = ""
+  for at, total in totals {
+    bar = "M0,{25 * at}H{total}V{25 * at + 25}H0Z"
+    if total < 160 { too_few.add(bar) } else { enough.add(bar) }
+  }
+
+  expect enough != "" and too_few != ""
+  expect tab.attribute(css(".grains .enough"), "d") == enough
+  expect tab.attribute(css(".grains .too-few"), "d") == too_few
+}
+
+test "hatching covers just the silt, and the dated depths are labeled" {
+  tab = open_tab("/")
+  tab.type("Top depth", "80")
+  tab.type("Bottom depth", "104")
+  expect tab.attribute(css(".sparse"), "style") == "top: 50%; height: 25%;"
+  expect tab.count(css(".ribbon .dating")) == 5
+  expect tab.count(css("[aria-label='Dated: 328 cm is 4,460 years old']")) == 1
+}
