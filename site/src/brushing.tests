@@ -92,3 +92,13 @@ test "a whole drag is one step to undo, and one that's taken back is none" {
   expect selection(tab).starts_with("0–760 cm") and tab.is_disabled("Undo")
   expect tab.value("Bottom depth") == "760"
 }
+
+test "the ruler's window and the ribbon show the selection" {
+  tab = open_tab("/")
+  tab.type("Top depth", "192")
+  tab.type("Bottom depth", "568")
+  expect tab.attribute(css(".by-depth .window"), "style") == "top: 25%; height: 50%;"
+
+  // The edges, at 188 and 572 cm, are 2,200 and 10,054 years old, on a ruler from -41 to 14,295.
+  expect tab.attribute(css(".band"), "d") == "M0,25L1,15.63V70.42L0,75Z"
+}

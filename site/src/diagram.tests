@@ -68,3 +68,14 @@ test "hatching covers just the silt, and the dated depths are labeled" {
   expect tab.count(css(".ribbon .dating")) == 5
   expect tab.count(css("[aria-label='Dated: 328 cm is 4,460 years old']")) == 1
 }
+
+test "the tree has a fork for each join of well-counted samples, and is cut between the zones" {
+  tab = open_swamp()
+  tab.type("Fewest grains", "160")
+  counted = sampled.count(counts => dry_land.sum(it => counts.of(it)) >= 160)
+  forks = tab.attribute(css(".branches"), "d")?.bytes.count(byte => byte == 'V')
+  expect forks == counted - 1 and tab.count(css(".cut")) == 0
+  tab.type("Fewest grains", "100")
+  tab.type("Zones", "2")
+  expect tab.count(css(".cut")) == 1
+}

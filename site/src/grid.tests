@@ -39,3 +39,17 @@ test "the grid shrinks to the selection, and outlines its zones" {
   expect tab.attribute(css(".cells path:last-child"), "d") == "M0,0H100V100H0Z"
   expect tab.texts(css("#least-alike")) == ["90%"]
 }
+
+test "each cell has the shade for its two samples" {
+  tab = open_tab("/")
+  tab.type("Top depth", "256")
+  tab.type("Bottom depth", "264")
+
+  // The last sample before the swamp and the first in it are about half alike.
+  common = in_common(32, 33, Plant.all).to_int() else panic("it's a number")
+  lowest = common / 10 * 10
+  shade = 10 * (common - lowest) / (100 - lowest)
+  expect tab.texts(css("#least-alike")) == ["{lowest}%"]
+  expect tab.attribute(css(".cells path:nth-child({shade + 1})"), "d")
+    == "M50,0H100V50H50Z" + "M0,50H50V100H0Z"
+}

@@ -13,6 +13,8 @@ fn expect_tally(tab: BrowserTab, at: Int, chosen: [Plant]) {
   counts = invent_core(first_seed).counts()[at]
   total = chosen.sum(plant => counts.of(plant))
   expect tab.is_visible("{total} grains in the sum")
+  others = Plant.all.sum(plant => counts.of(plant)) - total
+  expect tab.is_visible("{others} left out") == (others > 0)
   expect tab.texts(css(".tally .grains")) == Plant.all.map(plant => "{counts.of(plant)}")
   expect tab.texts(css(".tally b")) == Plant.all.map(plant => {
     percent = 100.0 * F64(counts.of(plant)) / F64(total)

@@ -20,8 +20,9 @@ test "taking up a lane gives just the zones that it showed" {
   tab = open_tab("/")
   shown = stretches(tab, "[aria-label='Lane of {lane}']")
   expect stretches(tab, ".present") != shown
+  hatched = tab.count(css("[aria-label='Lane of {lane}'] .hatched"))
   tab.click(lane)
-  expect stretches(tab, ".present") == shown
+  expect stretches(tab, ".present") == shown and tab.count(css(".sparse")) == hatched
 }
 
 fn stretches(tab: BrowserTab, lane: Str) -> List<Text?> {

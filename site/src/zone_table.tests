@@ -30,3 +30,14 @@ test "a zone can be zoomed to, and its samples downloaded" {
   expect file.text().lines()[1..].map(line => "{line.cut(',').0}")
     == ["264", "272", "280", "288", "296", "304", "312", "320"]
 }
+
+test "a zone's leading plants are out of the chosen plants" {
+  tab = open_tab("/")
+  tab.click("Zoom to zone C")
+  tab.type("Zones", "1")
+  tab.click("Sedges")
+  swamp = invent_core(first_seed).counts()[33..41]
+  grains = swamp.sum(counts => Plant.all.sum(plant => counts.of(plant)) - counts.of(:sedges))
+  percent = 100.0 * F64(swamp.sum(counts => counts.of(:oak))) / F64(grains)
+  expect tab.texts(css(".leaders span"))[0] == "Oak {percent.to_fixed(1)}%"
+}
