@@ -4,6 +4,7 @@
   <meta charset="utf-8">
   <meta name="viewport" content="width=device-width, initial-scale=1">
   <title>Pollen Core Zones</title>
+  <meta name="description" content="Choose plants and depths in an invented core of lake mud, and see which pollen zones survive.">
   %SCRIPTS%
   %STYLES%
 </head>
