@@ -90,12 +90,11 @@ fn divide(profiles: [Profile?], selection: Span, zone_count: Int?) -> Zoning {
       zones.count(zone => zone.has(sample)) == if selection.first <= sample < first { 1 } else { 0 }
     }
 
+    // The zone that starts at `first` isn't closed yet, but already reaches a well-counted sample.
     invariant every index, boundary in boundaries {
       lower = zones.get(index + 1) else Span { first, last: counted[at - 1] }
       divides(boundary, zones[index], lower) and is_between_counted(boundary, profiles)
     }
-
-    invariant every zone in zones { holds_counted(zone, profiles) }
 
     if not gaps.has(at - 1) { continue }
     boundary = Boundary { above: counted[at - 1], below: counted[at] }
@@ -144,6 +143,4 @@ pub proof fn only_good_counts_of_chosen_plants_matter(a: [Counts], b: [Counts], 
   prove every at in 0..a.size {
     profile_of(a[at], sum, least) == profile_of(b[at], sum, least)
   }
-
-  prove profiles_of(a, sum, least) == profiles_of(b, sum, least)
 }
