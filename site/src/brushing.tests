@@ -102,3 +102,12 @@ test "the ruler's window and the ribbon show the selection" {
   // The edges, at 188 and 572 cm, are 2,200 and 10,054 years old, on a ruler from -41 to 14,295.
   expect tab.attribute(css(".band"), "d") == "M0,25L1,15.63V70.42L0,75Z"
 }
+
+test "a double click on a ruler selects all depths again" {
+  tab = open_tab("/")
+  start_drag(tab, ".by-age", 0.3, 0.7)
+  tab.pointer_up()
+  expect tab.is_enabled("All depths")
+  tab.double_click(css(".by-age"))
+  expect tab.is_disabled("All depths")
+}
