@@ -9,10 +9,28 @@ data Cluster { last: Int, size: F64, mean: List<F64> }
 
 // The merges are in the order that they're made. Of equally good ones, the highest goes first.
 pub fn cluster(points: [List<F64>]) -> List<Merge> {
+  // Each gap is closed just once.
+  claim result.size == max(points.size - 1, 0)
+  claim every merge in result { 0 <= merge.gap < points.size - 1 }
+  claim result.all_distinct(merge => merge.gap)
+
   var clusters =
     List.filled_by(points.size, at => Cluster { last: at, size: 1.0, mean: points[at] })
   var merges = List<Merge>(), scatter = 0.0
   while clusters.size > 1 {
+    invariant merges.size + clusters.size == points.size
+      and (clusters.size > 0 or points.is_empty())
+    invariant every lower, group in clusters {
+      0 <= group.last < points.size
+        and every upper in 0..lower { clusters[upper].last < group.last }
+    }
+
+    // A gap that's been closed is no longer at the end of a cluster, so it can't be closed again.
+    invariant merges.all_distinct(merge => merge.gap)
+    invariant every merge in merges {
+      0 <= merge.gap < points.size - 1 and clusters.all(group => group.last != merge.gap)
+    }
+
     (at, added) = cheapest_pair(clusters)
     scatter += added
     merges.push(Merge { gap: clusters[at].last, added, scatter })
@@ -24,6 +42,9 @@ pub fn cluster(points: [List<F64>]) -> List<Merge> {
 }
 
 fn cheapest_pair(clusters: [Cluster]) -> (Int, F64) {
+  require clusters.size > 1
+  claim 0 <= result.0 < clusters.size - 1
+
   var best = 0, least = F64.infinity()
   for at in 0..clusters.size - 1 {
     added = added_scatter(clusters[at], clusters[at + 1])
@@ -41,6 +62,8 @@ fn added_scatter(a: Cluster, b: Cluster) -> F64 {
 }
 
 fn Cluster.absorb(edit self, lower: Cluster) {
+  claim @last == lower.last
+
   @last = lower.last
   @size += lower.size
   for axis, value in lower.mean { @mean[axis] += (value - @mean[axis]) * lower.size / @size }
@@ -48,6 +71,8 @@ fn Cluster.absorb(edit self, lower: Cluster) {
 
 // The gaps that are still open when `count` clusters are left.
 pub fn open_gaps(merges: [Merge], count: Int) -> List<Int> {
+  claim result.size == max(min(count - 1, merges.size), 0)
+
   merges[(merges.size + 1 - count).clamp(0, merges.size)..].map(merge => merge.gap)
 }
 

@@ -35,6 +35,10 @@ spec fn is_sparse(counts: Counts, choice: Choice) -> Bool {
   counts.total(choice.sum) < choice.min_grains
 }
 
+spec fn is_counted(sample: Int, samples: [Counts], choice: Choice) -> Bool {
+  choice.selection.has(sample) and not is_sparse(samples[sample], choice)
+}
+
 pub fn find_zones(samples: [Counts], choice: Choice) -> Zoning {
   require choice.selection.last < samples.size
 
@@ -55,6 +59,20 @@ pub fn find_zones(samples: [Counts], choice: Choice) -> Zoning {
     any sample in zone.first..=zone.last { not is_sparse(samples[sample], choice) }
   }
 
+  // The samples that are clustered are just the selected ones that have enough grains.
+  claim every sample: Int {
+    result.counted.has(sample) == is_counted(sample, samples, choice)
+  }
+
+  claim every at in 1..result.counted.size { result.counted[at - 1] < result.counted[at] }
+
+  // There are as many zones as were asked for, unless there are too few well-counted samples.
+  claim if choice.zone_count is some(asked) {
+    result.zones.size == max(min(asked, result.counted.size), 1)
+  }
+
+  claim result.zones.size <= max_zones
+
   profiles = profiles_of(samples, choice.sum, choice.min_grains)
   divide(profiles, choice.selection, choice.zone_count)
 }
@@ -74,9 +92,15 @@ fn divide(profiles: [Profile?], selection: Span, zone_count: Int?) -> Zoning {
   require selection.last < profiles.size
   claim every boundary in result.boundaries { is_between_counted(boundary, profiles) }
   claim result.zones.size == 1 or every zone in result.zones { holds_counted(zone, profiles) }
+  claim if zone_count is some(asked) {
+    result.zones.size == max(min(asked, result.counted.size), 1)
+  }
+
+  claim if zone_count is none { result.zones.size <= max_zones }
 
   counted = well_counted(profiles, selection)
   merges = cluster(counted.filter_map(sample => profiles[sample]?.roots()))
+  prove merges.size == max(counted.size - 1, 0)
   gaps = open_gaps(merges, zone_count else min(significant_clusters(merges), max_zones))
 
   if counted.is_empty() {
@@ -96,6 +120,9 @@ fn divide(profiles: [Profile?], selection: Span, zone_count: Int?) -> Zoning {
       divides(boundary, zones[index], lower) and is_between_counted(boundary, profiles)
     }
 
+    invariant boundaries.size == gaps.count(gap => gap < at - 1)
+
+    proof count_one_more(gaps, at - 1)
     if not gaps.has(at - 1) { continue }
     boundary = Boundary { above: counted[at - 1], below: counted[at] }
     boundaries.push(boundary)
@@ -103,12 +130,29 @@ fn divide(profiles: [Profile?], selection: Span, zone_count: Int?) -> Zoning {
     first = boundary.cut()
   }
 
+  prove every gap in gaps { gap < counted.size - 1 }
+  prove boundaries.size == gaps.size
   zones.push(Span { first, last: selection.last })
   Zoning { zones, boundaries, counted, merges }
 }
 
+// Each open gap makes one boundary, since none is listed twice.
+proof fn count_one_more(gaps: [Int], next: Int) {
+  require gaps.all_distinct(gap => gap)
+  claim gaps.count(gap => gap < next + 1) == gaps.count(gap => gap < next) + Int(gaps.has(next))
+
+  if gaps.find(next) is some(at) {
+    count_differs_at(gaps, at, gap => gap < next + 1, gap => gap < next)
+  } else {
+    count_same(gaps, gap => gap < next + 1, gap => gap < next)
+  }
+}
+
 fn well_counted(profiles: [Profile?], selection: Span) -> List<Int> {
-  claim every sample in result { selection.has(sample) and profiles[sample] is not none }
+  claim every sample: Int {
+    result.has(sample) == (selection.has(sample) and profiles[sample] is not none)
+  }
+
   claim every at in 1..result.size {
     result[at - 1] < result[at]
       and every sample in result[at - 1] + 1..result[at] { profiles[sample] is none }
