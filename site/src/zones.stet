@@ -39,6 +39,14 @@ spec fn is_counted(sample: Int, samples: [Counts], choice: Choice) -> Bool {
   choice.selection.has(sample) and not is_sparse(samples[sample], choice)
 }
 
+// Of two that are equally far from a sample, the upper one counts as the nearer.
+spec fn is_nearest(nearest: Int, sample: Int, counted: [Int]) -> Bool {
+  every other in counted {
+    (distance, other_distance) = ((nearest - sample).abs(), (other - sample).abs())
+    distance < other_distance or (distance == other_distance and nearest <= other)
+  }
+}
+
 pub fn find_zones(samples: [Counts], choice: Choice) -> Zoning {
   require choice.selection.last < samples.size
 
@@ -72,6 +80,15 @@ pub fn find_zones(samples: [Counts], choice: Choice) -> Zoning {
   }
 
   claim result.zones.size <= max_zones
+
+  // A sample is in the zone of the nearest well-counted one.
+  claim every zone in result.zones {
+    every sample in zone.first..=zone.last {
+      every nearest in result.counted {
+        if is_nearest(nearest, sample, result.counted) { zone.has(nearest) }
+      }
+    }
+  }
 
   profiles = profiles_of(samples, choice.sum, choice.min_grains)
   divide(profiles, choice.selection, choice.zone_count)
