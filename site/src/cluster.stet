@@ -9,6 +9,9 @@ data Cluster { last: Int, size: F64, mean: List<F64> }
 
 // The merges are in the order that they're made. Of equally good ones, the highest goes first.
 pub fn cluster(points: [List<F64>]) -> List<Merge> {
+  proved require every point in points { point.size == points[0].size }
+  claim never panics
+
   // Each gap is closed just once.
   claim result.size == max(points.size - 1, 0)
   claim every merge in result { 0 <= merge.gap < points.size - 1 }
@@ -20,6 +23,7 @@ pub fn cluster(points: [List<F64>]) -> List<Merge> {
   while clusters.size > 1 {
     invariant merges.size + clusters.size == points.size
       and (clusters.size > 0 or points.is_empty())
+    invariant every group in clusters { group.mean.size == points[0].size }
     invariant every lower, group in clusters {
       0 <= group.last < points.size
         and every upper in 0..lower { clusters[upper].last < group.last }
@@ -43,6 +47,8 @@ pub fn cluster(points: [List<F64>]) -> List<Merge> {
 
 fn cheapest_pair(clusters: [Cluster]) -> (Int, F64) {
   require clusters.size > 1
+  proved require every group in clusters { group.mean.size == clusters[0].mean.size }
+  claim never panics
   claim 0 <= result.0 < clusters.size - 1
 
   var best = 0, least = F64.infinity()
@@ -62,7 +68,9 @@ fn added_scatter(a: Cluster, b: Cluster) -> F64 {
 }
 
 fn Cluster.absorb(edit self, lower: Cluster) {
-  claim @last == lower.last
+  require @mean.size == lower.mean.size
+  claim never panics
+  claim @last == lower.last and @mean.size == old @mean.size
 
   @last = lower.last
   @size += lower.size
@@ -71,6 +79,7 @@ fn Cluster.absorb(edit self, lower: Cluster) {
 
 // The gaps that are still open when `count` clusters are left.
 pub fn open_gaps(merges: [Merge], count: Int) -> List<Int> {
+  require count >= 1
   claim result.size == max(min(count - 1, merges.size), 0)
 
   merges[(merges.size + 1 - count).clamp(0, merges.size)..].map(merge => merge.gap)
@@ -81,6 +90,8 @@ pub fn open_gaps(merges: [Merge], count: Int) -> List<Int> {
 // broken at random. An episode that comes and goes takes two splits to cut out, and the first alone
 // explains little, so a split that falls short is tried again together with the next.
 pub fn significant_clusters(merges: [Merge]) -> Int {
+  claim result >= 1
+
   splits = merges.reversed()
   var accepted = 0
   loop {

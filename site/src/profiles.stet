@@ -1,12 +1,13 @@
 // A profile is the make-up of a well-counted sample. A sample with too few grains has none, so
 // whatever works from profiles can't be swayed by it.
 import ./counts { Counts, Share }
-import ./plants { Plant, PollenSum }
+import ./plants { Plant, PollenSum, plant_count }
 
 // The fewest grains of the chosen plants that a sample needs.
 pub type MinGrains = Int where 10 <= it <= 400
 
 pub type Profile { shares: List<Share?> }
+  claim @shares.size == plant_count
 
 pub fn profile_of(counts: Counts, sum: PollenSum, min_grains: MinGrains) -> Profile? {
   claim (result is none) == (counts.total(sum) < min_grains)

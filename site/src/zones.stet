@@ -1,6 +1,6 @@
 // Divides the selected samples into zones. Only well-counted samples are clustered, and then each
 // sparse one joins the zone of the nearest that was.
-import ./choice { Choice, max_zones }
+import ./choice { Choice, ZoneCount, max_zones }
 import ./cluster { Merge, cluster, open_gaps, significant_clusters }
 import ./core { Span }
 import ./counts { Counts }
@@ -11,7 +11,12 @@ import ./profiles { Profile, profile_of, profiles_of }
 pub data Boundary { above: Int, below: Int } where 0 <= above < below
 
 // The first sample of the lower zone. A sparse sample that's just halfway goes with the upper one.
-pub fn Boundary.cut(self) -> Int { (@above + @below) / 2 + 1 }
+pub fn Boundary.cut(self) -> Int {
+  claim never panics
+  claim @above < result <= @below
+
+  @above + (@below - @above) / 2 + 1
+}
 
 pub type Zoning {
   // From the top down. Each boundary is under the zone with the same index.
@@ -49,6 +54,8 @@ spec fn is_nearest(nearest: Int, sample: Int, counted: [Int]) -> Bool {
 
 pub fn find_zones(samples: [Counts], choice: Choice) -> Zoning {
   require choice.selection.last < samples.size
+  claim never panics
+  claim terminates
 
   // Each selected sample is in exactly one zone, and no other sample is in any.
   claim every sample: Int {
@@ -91,7 +98,30 @@ pub fn find_zones(samples: [Counts], choice: Choice) -> Zoning {
   }
 
   profiles = profiles_of(samples, choice.sum, choice.min_grains)
-  divide(profiles, choice.selection, choice.zone_count)
+  zoning = divide(profiles, choice.selection, choice.zone_count)
+  proof nearest_stays_in_zone(zoning)
+  zoning
+}
+
+// Each cut is halfway between two well-counted samples, so what's beyond it is farther away.
+proof fn nearest_stays_in_zone(zoning: Zoning) {
+  spec zones = zoning.zones
+  spec counted = zoning.counted
+
+  require every sample in counted { zones[0].first <= sample <= zones[zones.size - 1].last }
+  require every boundary in zoning.boundaries {
+    counted.has(boundary.above)
+      and counted.has(boundary.below)
+      and every sample in counted { not boundary.above < sample < boundary.below }
+  }
+
+  claim every zone in zones {
+    every sample in zone.first..=zone.last {
+      every nearest in counted {
+        if is_nearest(nearest, sample, counted) { zone.has(nearest) }
+      }
+    }
+  }
 }
 
 spec fn is_between_counted(boundary: Boundary, profiles: [Profile?]) -> Bool {
@@ -105,8 +135,9 @@ spec fn holds_counted(zone: Span, profiles: [Profile?]) -> Bool {
   any sample in zone.first..=zone.last { sample < profiles.size and profiles[sample] is not none }
 }
 
-fn divide(profiles: [Profile?], selection: Span, zone_count: Int?) -> Zoning {
+fn divide(profiles: [Profile?], selection: Span, zone_count: ZoneCount?) -> Zoning {
   require selection.last < profiles.size
+  claim never panics
   claim every boundary in result.boundaries { is_between_counted(boundary, profiles) }
   claim result.zones.size == 1 or every zone in result.zones { holds_counted(zone, profiles) }
   claim if zone_count is some(asked) {
@@ -149,6 +180,7 @@ fn divide(profiles: [Profile?], selection: Span, zone_count: Int?) -> Zoning {
 
   prove every gap in gaps { gap < counted.size - 1 }
   prove boundaries.size == gaps.size
+  prove 0 <= first <= selection.last
   zones.push(Span { first, last: selection.last })
   Zoning { zones, boundaries, counted, merges }
 }
@@ -166,6 +198,8 @@ proof fn count_one_more(gaps: [Int], next: Int) {
 }
 
 fn well_counted(profiles: [Profile?], selection: Span) -> List<Int> {
+  require selection.last < profiles.size
+  claim never panics
   claim every sample: Int {
     result.has(sample) == (selection.has(sample) and profiles[sample] is not none)
   }
