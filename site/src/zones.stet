@@ -3,7 +3,7 @@
 import ./choice { Choice, ZoneCount, max_zones }
 import ./cluster { Merge, cluster, open_gaps, significant_clusters }
 import ./core { Span }
-import ./counts { Counts }
+import ./counts { Counts, left_out_plants_distort_nothing }
 import ./plants { Plant }
 import ./profiles { Profile, profile_of, profiles_of }
 
@@ -98,7 +98,8 @@ pub fn find_zones(samples: [Counts], choice: Choice) -> Zoning {
   }
 
   profiles = profiles_of(samples, choice.sum, choice.min_grains)
-  zoning = divide(profiles, choice.selection, choice.zone_count)
+  counted = well_counted(profiles, choice.selection)
+  zoning = divide(choice.selection, counted, points_of(profiles, counted), choice.zone_count)
   proof nearest_stays_in_zone(zoning)
   zoning
 }
@@ -124,31 +125,36 @@ proof fn nearest_stays_in_zone(zoning: Zoning) {
   }
 }
 
-spec fn is_between_counted(boundary: Boundary, profiles: [Profile?]) -> Bool {
-  boundary.below < profiles.size
-    and profiles[boundary.above] is not none
-    and profiles[boundary.below] is not none
-    and every sample in boundary.above + 1..boundary.below { profiles[sample] is none }
+// No well-counted sample comes between the two that a boundary names.
+spec fn parts_neighbors(boundary: Boundary, counted: [Int]) -> Bool {
+  any at in 1..counted.size {
+    boundary.above == counted[at - 1] and boundary.below == counted[at]
+  }
 }
 
-spec fn holds_counted(zone: Span, profiles: [Profile?]) -> Bool {
-  any sample in zone.first..=zone.last { sample < profiles.size and profiles[sample] is not none }
-}
-
-fn divide(profiles: [Profile?], selection: Span, zone_count: ZoneCount?) -> Zoning {
-  require selection.last < profiles.size
-  claim never panics
-  claim every boundary in result.boundaries { is_between_counted(boundary, profiles) }
-  claim result.zones.size == 1 or every zone in result.zones { holds_counted(zone, profiles) }
-  claim if zone_count is some(asked) {
-    result.zones.size == max(min(asked, result.counted.size), 1)
+// This sees only the well-counted samples, each with its point to cluster.
+fn divide(selection: Span, counted: [Int], points: [List<F64>], zone_count: ZoneCount?) -> Zoning {
+  proved require every later, sample in counted {
+    selection.has(sample) and every earlier in 0..later { counted[earlier] < sample }
   }
 
+  proved require points.size == counted.size
+    and every point in points { point.size == points[0].size }
+  claim never panics
+  claim result.counted == counted
+  claim every sample: Int {
+    result.zones.count(zone => zone.has(sample)) == if selection.has(sample) { 1 } else { 0 }
+  }
+
+  claim result.zones[0].first == selection.first
+    and result.zones[result.zones.size - 1].last == selection.last
+  claim every boundary in result.boundaries { parts_neighbors(boundary, counted) }
+  claim result.zones.size == 1
+    or every zone in result.zones { counted.any(sample => zone.has(sample)) }
+  claim if zone_count is some(asked) { result.zones.size == max(min(asked, counted.size), 1) }
   claim if zone_count is none { result.zones.size <= max_zones }
 
-  counted = well_counted(profiles, selection)
-  merges = cluster(counted.filter_map(sample => profiles[sample]?.roots()))
-  prove merges.size == max(counted.size - 1, 0)
+  merges = cluster(points)
   gaps = open_gaps(merges, zone_count else min(significant_clusters(merges), max_zones))
 
   if counted.is_empty() {
@@ -165,7 +171,7 @@ fn divide(profiles: [Profile?], selection: Span, zone_count: ZoneCount?) -> Zoni
     // The zone that starts at `first` isn't closed yet, but already reaches a well-counted sample.
     invariant every index, boundary in boundaries {
       lower = zones.get(index + 1) else Span { first, last: counted[at - 1] }
-      divides(boundary, zones[index], lower) and is_between_counted(boundary, profiles)
+      divides(boundary, zones[index], lower) and parts_neighbors(boundary, counted)
     }
 
     invariant boundaries.size == gaps.count(gap => gap < at - 1)
@@ -200,6 +206,8 @@ proof fn count_one_more(gaps: [Int], next: Int) {
 fn well_counted(profiles: [Profile?], selection: Span) -> List<Int> {
   require selection.last < profiles.size
   claim never panics
+  claim result == range_list(selection.first, selection.last + 1)
+    .filter(sample => profiles[sample] is not none)
   claim every sample: Int {
     result.has(sample) == (selection.has(sample) and profiles[sample] is not none)
   }
@@ -217,25 +225,63 @@ fn well_counted(profiles: [Profile?], selection: Span) -> List<Int> {
   counted
 }
 
+fn points_of(profiles: [Profile?], counted: [Int]) -> List<List<F64>> {
+  proved require every sample in counted {
+    0 <= sample < profiles.size and profiles[sample] is not none
+  }
+
+  claim never panics
+
+  counted.map(sample => profiles[sample]?.roots() else panic("it's well counted"))
+}
+
 // The index of the zone that a sample is in, if it's selected.
 pub fn Zoning.zone_of(self, sample: Int) -> Int? { @zones.find_where(zone => zone.has(sample)) }
 
-// Whatever is in the sparse samples, and however many grains the plants that are left out have,
-// the zones come out the same.
+spec fn are_alike(a: Counts, b: Counts, choice: Choice) -> Bool {
+  (is_sparse(a, choice) and is_sparse(b, choice)) or every plant: Plant {
+    if choice.sum.has(plant) { a.of(plant) == b.of(plant) }
+  }
+}
+
+// Whatever is in the sparse samples or outside the selection, and however many grains the plants
+// that are left out have, the zones come out the same.
 pub proof fn only_good_counts_of_chosen_plants_matter(a: [Counts], b: [Counts], choice: Choice) {
   require a.size == b.size and choice.selection.last < a.size
-  require every at in 0..a.size {
-    (is_sparse(a[at], choice) and is_sparse(b[at], choice)) or every plant: Plant {
-      if choice.sum.has(plant) { a[at].of(plant) == b[at].of(plant) }
-    }
+  require every at in choice.selection.first..=choice.selection.last {
+    are_alike(a[at], b[at], choice)
   }
 
-  claim if find_zones(a, choice) returns one and find_zones(b, choice) returns other {
-    one.zones == other.zones
+  claim find_zones(a, choice).zones == find_zones(b, choice).zones
+  claim find_zones(a, choice).boundaries == find_zones(b, choice).boundaries
+
+  (in_a, in_b) =
+    (profiles_of(a, choice.sum, choice.min_grains), profiles_of(b, choice.sum, choice.min_grains))
+  prove every at in choice.selection.first..=choice.selection.last {
+    identical(in_a[at], in_b[at])
+  } by {
+    alike_samples_have_one_profile(a[at], b[at], choice)
   }
 
-  (sum, least) = (choice.sum, choice.min_grains)
-  prove every at in 0..a.size {
-    profile_of(a[at], sum, least) == profile_of(b[at], sum, least)
+  counted = well_counted(in_a, choice.selection)
+  filter_same(
+    range_list(choice.selection.first, choice.selection.last + 1),
+    at => in_a[at] is not none,
+    at => in_b[at] is not none,
+  )
+  prove identical(counted, well_counted(in_b, choice.selection))
+  prove every at in counted { identical(in_a[at], in_b[at]) }
+  prove identical(points_of(in_a, counted), points_of(in_b, counted))
+}
+
+proof fn alike_samples_have_one_profile(a: Counts, b: Counts, choice: Choice) {
+  require are_alike(a, b, choice)
+  claim identical(
+    profile_of(a, choice.sum, choice.min_grains),
+    profile_of(b, choice.sum, choice.min_grains),
+  )
+
+  if not is_sparse(a, choice) or not is_sparse(b, choice) {
+    left_out_plants_distort_nothing(a, b, choice.sum)
   }
 }
