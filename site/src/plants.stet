@@ -42,6 +42,8 @@ pub fn PollenSum.of(plants: [Plant]) -> PollenSum {
 }
 
 pub fn PollenSum.of_groups(groups: [Group]) -> PollenSum {
+  claim every plant: Plant { result.has(plant) == groups.has(plant.group) }
+
   PollenSum.of(Plant.all.filter(plant => groups.has(plant.group)))
 }
 

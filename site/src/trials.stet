@@ -1,8 +1,8 @@
 // Other choices that the analyst could have made, against which the boundaries are tried.
 import ./choice { Choice }
-import ./core { Span, whole_core }
+import ./core { Span, sample_count, whole_core }
 import ./counts { Counts }
-import ./plants { Group, PollenSum }
+import ./plants { Group, Plant, PollenSum }
 import ./zones { Zoning, find_zones }
 
 pub type Kind = plants | depths | pinned
@@ -19,7 +19,78 @@ const usual_sums: List<(Text, List<Group>)> = [
   ("Shrubs and herbs", [:shrubs, :herbs]),
 ]
 
+// What a trial's name promises. Apart from a pin, it changes one thing about the present choice.
+spec fn is_as_named(
+  label: Str,
+  kind: Kind,
+  choice: Choice,
+  present: Choice,
+  pinned: [Choice],
+) -> Bool {
+  match kind {
+    :plants => choice == Choice { ..present, sum: choice.sum }
+      and every plant: Plant { choice.sum.has(plant) == is_in_sum_named(label, plant.group) }
+    :depths => choice == Choice { ..present, selection: choice.selection }
+      and is_span_named(label, choice.selection, present.selection)
+    :pinned => any at, pin in pinned { label == "Pin {at + 1}" and choice == pin }
+  }
+}
+
+spec fn is_in_sum_named(label: Str, group: Group) -> Bool {
+  match label {
+    "All plants" => true
+    "No water plants" => group != :aquatics
+    "Dry land only" => group != :aquatics and group != :marsh
+    "Trees and shrubs" => group == :trees or group == :shrubs
+    "Trees only" => group == :trees
+    "Shrubs and herbs" => group == :shrubs or group == :herbs
+    else => false
+  }
+}
+
+spec fn usual_names(selection: Span) -> [Text] {
+  [
+    "All plants", "No water plants", "Dry land only", "Trees and shrubs", "Trees only",
+    "Shrubs and herbs",
+  ]
+    + (if selection.last - selection.first >= 2 {
+      ["Upper two thirds", "Lower two thirds"]
+    } else {
+      []
+    })
+    + (if selection.first > 0 or selection.last < sample_count - 1 { ["Whole core"] } else { [] })
+}
+
+// Two thirds are rounded up to a whole sample.
+spec fn is_span_named(label: Str, span: Span, selection: Span) -> Bool {
+  is_two_thirds =
+    0 <= 3 * (span.last - span.first + 1) - 2 * (selection.last - selection.first + 1) < 3
+  match label {
+    "Upper two thirds" => is_two_thirds and span.first == selection.first
+    "Lower two thirds" => is_two_thirds and span.last == selection.last
+    "Whole core" => span.first == 0 and span.last == sample_count - 1
+    else => false
+  }
+}
+
 pub fn run_trials(samples: [Counts], present: Choice, pinned: [Choice]) -> List<Trial> {
+  require samples.size == sample_count
+  claim every trial in result {
+    is_as_named(trial.label, trial.kind, trial.choice, present, pinned)
+  }
+
+  claim every trial in result { identical(trial.zoning, find_zones(samples, trial.choice)) }
+
+  // None is missed, apart from depths that would be just the present ones.
+  claim every label in usual_names(present.selection) { result.any(trial => trial.label == label) }
+  claim every pin in pinned { result.any(trial => trial.choice == pin) }
+
+  // Every choice but the present one has exactly one vote, however often it comes up.
+  claim every trial in result {
+    result.count(other => other.has_vote and other.choice == trial.choice)
+      == Int(trial.choice != present)
+  }
+
   var trials = List<Trial>()
   for (label, kind, choice) in alternatives(present, pinned) {
     has_vote = choice != present and not trials.any(earlier => earlier.choice == choice)
@@ -31,6 +102,10 @@ pub fn run_trials(samples: [Counts], present: Choice, pinned: [Choice]) -> List<
 
 // Apart from the pinned ones, each differs from the present choice in just one way.
 fn alternatives(present: Choice, pinned: [Choice]) -> List<(Text, Kind, Choice)> {
+  claim every (label, kind, choice) in result { is_as_named(label, kind, choice, present, pinned) }
+  claim every label in usual_names(present.selection) { result.any(found => found.0 == label) }
+  claim every pin in pinned { result.any(found => found.2 == pin) }
+
   var found = List<(Text, Kind, Choice)>()
   for (label, groups) in usual_sums {
     found.push((label, :plants, Choice { ..present, sum: PollenSum.of_groups(groups) }))
