@@ -12,6 +12,8 @@ pub table Verdict | label: Str {
 }
 
 pub fn verdict_on(boundary: Boundary, other: Zoning) -> Verdict {
+  claim never panics
+
   // A zoning that has left out or barely counted the samples on one side has no say.
   claim if result != :unseen {
     other.counted.any(sample => sample <= boundary.above)
@@ -21,6 +23,18 @@ pub fn verdict_on(boundary: Boundary, other: Zoning) -> Verdict {
   // A boundary that's found again in the same place is never said to vanish.
   claim if other.boundaries.has(boundary) { result != :vanishes }
   claim if other.boundaries.is_empty() { result != :survives }
+
+  // It's judged whenever both sides have a well-counted sample within two samples.
+  claim (result != :unseen)
+    == ((any sample in boundary.above - 2..=boundary.above { other.counted.has(sample) })
+      and (any sample in boundary.below..=boundary.below + 2 { other.counted.has(sample) }))
+
+  // It then survives if a boundary there touches it, by sharing a sample or what lies between.
+  claim if result != :unseen {
+    (result == :survives) == any found in other.boundaries {
+      any sample in found.above..=found.below { boundary.above <= sample <= boundary.below }
+    }
+  }
 
   sees_above = other.counted.any(sample => 0 <= boundary.above - sample <= reach)
   sees_below = other.counted.any(sample => 0 <= sample - boundary.below <= reach)
@@ -35,6 +49,11 @@ fn are_close(a: Boundary, b: Boundary) -> Bool { a.above <= b.below and b.above 
 pub data Support { found: Int, judged: Int } where 0 <= found <= judged
 
 pub fn support_for(boundary: Boundary, trials: [Trial]) -> Support {
+  claim result.found
+    == trials.count(trial => trial.has_vote and verdict_on(boundary, trial.zoning) == :survives)
+  claim result.judged - result.found
+    == trials.count(trial => trial.has_vote and verdict_on(boundary, trial.zoning) == :vanishes)
+
   verdicts = trials.filter(trial => trial.has_vote).map(trial => verdict_on(boundary, trial.zoning))
   Support {
     found: verdicts.count(verdict => verdict == :survives),
@@ -50,6 +69,13 @@ pub table Standing | label: Str | meaning: Str {
 }
 
 pub fn Support.standing(self) -> Standing {
+  claim match result {
+    :firm => @judged > 0 and 100 * @found >= 75 * @judged
+    :shaky => 50 * @judged < 100 * @found < 75 * @judged
+    :fragile => @judged > 0 and 100 * @found <= 50 * @judged
+    :untried => @judged == 0
+  }
+
   if @judged == 0 { return :untried }
   if 4 * @found >= 3 * @judged { return :firm }
   if 2 * @found > @judged { :shaky } else { :fragile }

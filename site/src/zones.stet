@@ -27,6 +27,7 @@ pub type Zoning {
   pub readonly merges: List<Merge>,
 }
   claim @zones.size == @boundaries.size + 1
+  claim every sample in @counted { sample >= 0 }
   claim every at, boundary in @boundaries { divides(boundary, @zones[at], @zones[at + 1]) }
 
 spec fn divides(boundary: Boundary, upper: Span, lower: Span) -> Bool {
