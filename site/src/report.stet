@@ -1,9 +1,10 @@
 // What's reported about the zones, in the table and in the file to download.
 import csv
 import ./choice { Choice }
-import ./core { Core, Span }
+import ./core { Core, Sample, Span }
 import ./counts { Counts, Share, pooled }
 import ./plants { Plant, PollenSum }
+import ./profiles { profile_of }
 import ./words { zone_letter }
 import ./zones { find_zones }
 
@@ -25,21 +26,54 @@ pub fn samples_csv(core: Core, choice: Choice) -> Text {
       + choice.sum.plants().flat_map(plant => ["{plant.label} grains", "{plant.label} %"])
   )
 
-  for at, zone in find_zones(core.counts(), choice).zones {
-    for sample in core.samples[zone.first..zone.last + 1] {
-      total = sample.counts.total(choice.sum)
-      mark = if total < choice.min_grains { "yes" } else { "no" }
-      writer.write_row(
-        ["{sample.depth}", "{sample.age}", zone_letter(at), "{total}", mark]
-          + plant_cells(sample.counts, choice.sum)
-      )
-    }
-  }
-
+  for row in sample_rows(core, choice) { writer.write_row(row) }
   writer.take_text()
 }
 
+fn sample_rows(core: Core, choice: Choice) -> List<List<Text>> {
+  require choice.selection.last < core.samples.size
+
+  // The selected samples come once each, from the top down, with the zone that they're in.
+  claim result.size == choice.selection.last - choice.selection.first + 1
+  claim every at, row in result {
+    sample = choice.selection.first + at
+    any zone, span in find_zones(core.counts(), choice).zones {
+      span.has(sample) and row == sample_row(core.samples[sample], zone, choice)
+    }
+  }
+
+  zoning = find_zones(core.counts(), choice)
+  choice.selection.samples().map(at => {
+    zone = zoning.zone_of(at) else panic("every selected sample is in a zone")
+    sample_row(core.samples[at], zone, choice)
+  })
+}
+
+fn sample_row(sample: Sample, zone: Int, choice: Choice) -> List<Text> {
+  spec total = sample.counts.total(choice.sum)
+  claim result[0] == "{sample.depth}" and result[1] == "{sample.age}"
+  claim result[2] == zone_letter(zone) and result[3] == "{total}"
+  claim result[4] == if total < choice.min_grains { "yes" } else { "no" }
+  claim result[5..] == plant_cells(sample.counts, choice.sum)
+
+  Sample { depth, age, counts } = sample
+  mark = if profile_of(counts, choice.sum, choice.min_grains) is none { "yes" } else { "no" }
+  ["{depth}", "{age}", zone_letter(zone), "{counts.total(choice.sum)}", mark]
+    + plant_cells(counts, choice.sum)
+}
+
 fn plant_cells(counts: Counts, sum: PollenSum) -> List<Text> {
-  sum.plants()
-    .flat_map(plant => ["{counts.of(plant)}", counts.share(plant, sum)?.percent() else ""])
+  claim result.size == 2 * sum.plants().size
+  claim every at, plant in sum.plants() {
+    result[2 * at] == "{counts.of(plant)}"
+      and result[2 * at + 1] == (counts.share(plant, sum)?.percent() else "")
+  }
+
+  var cells = List<Text>()
+  for plant in sum.plants() {
+    cells.push("{counts.of(plant)}")
+    cells.push(counts.share(plant, sum)?.percent() else "")
+  }
+
+  cells
 }

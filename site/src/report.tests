@@ -1,4 +1,5 @@
-import ./made_up { core_of, samples_of }
+import ./made_up { all_of, core_of, samples_of }
+import ./profiles { MinGrains }
 
 fn leaders(letters: Str, plants: [Plant]) -> List<Text> {
   zone = Span { first: 1, last: letters.size - 1 }
@@ -25,4 +26,16 @@ test "the file has the selected samples and the chosen plants" {
     "16,160,A,0,yes,0,,0,",
     "24,400,B,150,no,150,100.0,0,0.0",
   ]
+}
+
+fn marks(min_grains: MinGrains) -> List<Text> {
+  choice = Choice { ..all_of("og."), sum: PollenSum.of([:oak, :heather]), min_grains }
+  csv.rows(samples_csv(core_of("og."), choice), ',')[1..].map(row => "{row[3]} {row[4]}")
+}
+
+test "the file marks the samples under the analyst's minimum, and not one that just meets it" {
+  expect marks(20) == ["150 no", "20 no", "9 yes"]
+  expect marks(21) == ["150 no", "20 yes", "9 yes"]
+  expect marks(150) == ["150 no", "20 yes", "9 yes"]
+  expect marks(151) == ["150 yes", "20 yes", "9 yes"]
 }
