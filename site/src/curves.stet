@@ -1,12 +1,33 @@
 // The outlines in the pollen diagram, as SVG paths. Across is a percentage of the pollen sum, and
 // down is a place on the scale.
+import ./choice { Choice }
 import ./core { Span }
+import ./counts { Counts }
 import ./plants { Plant }
-import ./profiles { Profile }
+import ./profiles { Profile, profiles_of }
 import ./scale { Scale }
 
+// What's hatched, wherever a choice is drawn.
+pub fn sparse_runs(samples: [Counts], choice: Choice) -> List<Span> {
+  require choice.selection.last < samples.size
+  claim every sample: Int {
+    result.any(run => run.has(sample))
+      == (choice.selection.has(sample) and samples[sample].total(choice.sum) < choice.min_grains)
+  }
+
+  runs(profiles_of(samples, choice.sum, choice.min_grains), choice.selection, true)
+}
+
 // The longest runs of selected samples that are all sparse, or all well counted.
-pub fn runs(profiles: [Profile?], selection: Span, is_sparse: Bool) -> List<Span> {
+fn runs(profiles: [Profile?], selection: Span, is_sparse: Bool) -> List<Span> {
+  require selection.last < profiles.size
+  claim every sample: Int {
+    result.any(run => run.has(sample))
+      == (selection.has(sample) and (profiles[sample] is none) == is_sparse)
+  }
+
+  claim every at in 1..result.size { result[at - 1].last + 1 < result[at].first }
+
   var found = List<Span>()
   for sample in selection.first..=selection.last {
     if (profiles[sample] is none) != is_sparse { continue }

@@ -1,5 +1,5 @@
 // The pollen diagram. Its columns all share one scale, which runs down the core.
-import ./curves { bars, column_width, runs, silhouette }
+import ./curves { bars, column_width, silhouette }
 import ./plants { Plant }
 import ./probe { Probe }
 import ./score { Score }
@@ -154,7 +154,7 @@ view BoundaryLines() {
 }
 
 view SparseBands() {
-  for run in runs(study.profiles, study.choice.selection, true) key run.first {
+  for run in study.hatching key run.first {
     <div
       class="sparse hatched"
       style.top="{study.scale.top(run.first)}%"

@@ -1,6 +1,5 @@
 // The similarity grid, which compares every selected sample with every other.
 import ./core { depth_of }
-import ./curves { runs }
 import ./similarity { compare, grid_of }
 import ./study
 import ./words { zone_letter }
@@ -85,7 +84,7 @@ view Cells() {
 }
 
 view SparseLines() {
-  for run in runs(study.profiles, study.choice.selection, true) key run.first {
+  for run in study.hatching key run.first {
     (start, size) = (study.scale.top(run.first), study.scale.extent(run))
     <div class="hatched" style.top="{start}%" style.height="{size}%"></div>
     <div class="hatched" style.left="{start}%" style.width="{size}%"></div>

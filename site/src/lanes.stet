@@ -2,9 +2,8 @@
 import icons { Icon }
 import ./choice { Choice }
 import ./core { whole_core }
-import ./curves { runs }
+import ./curves { sparse_runs }
 import ./plants { Group }
-import ./profiles { profiles_of }
 import ./scale { Scale }
 import ./score { Score }
 import ./study
@@ -103,9 +102,6 @@ view TrialLane(trial: Trial) {
 }
 
 view Blocks(choice: Choice, zoning: Zoning, has_letters: Bool) {
-  live sparse =
-    runs(profiles_of(study.counts, choice.sum, choice.min_grains), choice.selection, true)
-
   for at, zone in zoning.zones key at {
     <div
       class="stretch"
@@ -115,7 +111,7 @@ view Blocks(choice: Choice, zoning: Zoning, has_letters: Bool) {
       if has_letters { {zone_letter(at)} }
     </div>
   }
-  for run in @sparse key run.first {
+  for run in sparse_runs(study.counts, choice) key run.first {
     <div
       class="hatched"
       style.left="{@ruler.top(run.first)}%"

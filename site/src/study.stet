@@ -4,6 +4,7 @@ import extra/undo
 import widgets/toasts
 import ./choice { Choice, ZoneCount }
 import ./core { Span, whole_core }
+import ./curves { sparse_runs }
 import ./invent { invent_core, max_seed }
 import ./link { read_setup, write_setup }
 import ./plants { Group, Plant }
@@ -28,6 +29,7 @@ pub live core = invent_core(@seed)
 pub live counts = @core.counts()
 pub live totals = @counts.map(found => found.total(@choice.sum))
 pub live profiles = profiles_of(@counts, @choice.sum, @choice.min_grains)
+pub live hatching = sparse_runs(@counts, @choice)
 pub live zoning = find_zones(@counts, @choice)
 pub live trials = run_trials(@counts, @choice, @current.pinned)
 pub live supports = @zoning.boundaries.map(boundary => support_for(boundary, @trials))
