@@ -5,6 +5,10 @@ import ./plants { Plant, PollenSum, plant_count }
 pub type Counts { grains: [u32; plant_count] = [0; plant_count] }
 
 pub fn Counts.new(found: [(Plant, u32)]) -> Counts {
+  claim every plant: Plant {
+    result.of(plant) == found.sum(((other, grains)) => if other == plant { Int(grains) } else { 0 })
+  }
+
   var counts = Counts {}
   for (plant, grains) in found { counts.grains[Int(plant)] += grains }
   counts
@@ -12,7 +16,11 @@ pub fn Counts.new(found: [(Plant, u32)]) -> Counts {
 
 pub fn Counts.of(self, plant: Plant) -> Int { @grains[Int(plant)] }
 
-pub fn Counts.add_grain(edit self, plant: Plant) { @grains[Int(plant)] += 1 }
+pub fn Counts.add_grain(edit self, plant: Plant) {
+  claim every other: Plant { @of(other) == (old self).of(other) + Int(other == plant) }
+
+  @grains[Int(plant)] += 1
+}
 
 // The grains of several samples, tipped into one heap.
 pub fn pooled(samples: [Counts]) -> Counts {

@@ -49,7 +49,11 @@ pub fn PollenSum.of_groups(groups: [Group]) -> PollenSum {
 
 pub fn PollenSum.has(self, plant: Plant) -> Bool { @is_chosen[Int(plant)] }
 
-pub fn PollenSum.plants(self) -> List<Plant> { Plant.all.filter(plant => @has(plant)) }
+pub fn PollenSum.plants(self) -> List<Plant> {
+  claim every plant: Plant { result.count_of(plant) == Int(@has(plant)) }
+
+  Plant.all.filter(plant => @has(plant))
+}
 
 pub type Coverage = nothing | part | whole
 
@@ -67,6 +71,11 @@ pub fn PollenSum.toggle(edit self, plant: Plant) {
 
 // A group that's wholly in is taken out, and any other is put in whole.
 pub fn PollenSum.toggle_group(edit self, group: Group) {
+  spec was_whole = every plant: Plant { plant.group != group or (old self).has(plant) }
+  claim every plant: Plant {
+    @has(plant) == if plant.group == group { not was_whole } else { (old self).has(plant) }
+  }
+
   is_wanted = @coverage(group) != :whole
   for plant in group.plants() { @is_chosen[Int(plant)] = is_wanted }
 }

@@ -10,11 +10,38 @@ import ./zones { find_zones }
 
 // The three commonest of the chosen plants, when all of a zone's grains are taken together.
 pub fn leading_plants(samples: [Counts], zone: Span, sum: PollenSum) -> List<(Plant, Share)> {
-  heap = pooled(samples[zone.first..zone.last + 1])
-  var shares = Plant.all.filter_map(plant => heap.share(plant, sum).map(share => (plant, share)))
-  shares.retain(((_, share)) => share.grains > 0)
+  require zone.last < samples.size
+  spec grains = pooled(samples[zone.first..zone.last + 1])
+  claim every (plant, share) in result { grains.share(plant, sum) == share and share.grains > 0 }
+
+  // They go from the commonest down, and no plant that's missing is commoner than one that's there.
+  claim result.size <= 3 and result.all_distinct(leader => leader.0)
+  claim every at in 1..result.size { result[at - 1].1.grains >= result[at].1.grains }
+  claim every plant: Plant {
+    if sum.has(plant) and not result.any(leader => leader.0 == plant) {
+      grains.of(plant) <= if result.size == 3 { result[2].1.grains } else { 0 }
+    }
+  }
+
+  var shares = shares_found(pooled(samples[zone.first..zone.last + 1]), sum)
   shares.sort_by(((_, share)) => -share.grains)
   shares.truncate(min(shares.size, 3))
+  shares
+}
+
+// The chosen plants that have any grains.
+fn shares_found(counts: Counts, sum: PollenSum) -> List<(Plant, Share)> {
+  claim every (plant, share) in result { counts.share(plant, sum) == share and share.grains > 0 }
+  claim result.all_distinct(found => found.0)
+  claim every plant: Plant {
+    if sum.has(plant) and counts.of(plant) > 0 { result.any(found => found.0 == plant) }
+  }
+
+  var shares = List<(Plant, Share)>()
+  for plant in Plant.all {
+    if counts.share(plant, sum) is some(share) and share.grains > 0 { shares.push((plant, share)) }
+  }
+
   shares
 }
 
