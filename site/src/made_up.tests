@@ -1,8 +1,10 @@
 // Small cores for tests, which are written with a letter for each sample.
+import random
 import ./ages { AgeModel, Dating }
 import ./choice { Choice, ZoneCount }
 import ./core { Core, Sample, Span, depth_of }
 import ./counts { Counts }
+import ./plants { Plant, PollenSum }
 
 // `o` is oak wood, `p` is pine wood, `g` is grassland, and `s` is oak wood around a sedge swamp.
 // A dot is a sparse sample, whose few grains are unlike any other's.
@@ -32,4 +34,21 @@ pub fn core_of(letters: Str) -> Core {
   })
 
   Core { lake: "Test Pond", ages, samples }
+}
+
+// A choice such as an analyst might make on an invented core. Those that Stet generates lean toward
+// a few samples or none that's well counted.
+pub fn likely_choice(number: Int) -> Choice {
+  var rng = random.new(number), plants = List<Plant>()
+  for plant in Plant.all {
+    if rng.chance(0.7) { plants.push(plant) }
+  }
+
+  (one_end, other_end) = (rng.below(96), rng.below(96))
+  Choice {
+    sum: PollenSum.of(plants),
+    selection: Span { first: min(one_end, other_end), last: max(one_end, other_end) },
+    min_grains: 10 + rng.below(391),
+    zone_count: if rng.chance(0.5) { 1 + rng.below(12) } else { none },
+  }
 }
