@@ -4,5 +4,18 @@
 .zone-sparse { color: var(--sparse); font-size: 0.78rem; }
 .base { white-space: nowrap; }
 
-.leaders { display: grid; grid-template-columns: repeat(3, minmax(0, 11rem)); gap: 0.6rem; width: 100%; font-size: 0.8rem; }
+/* Each leading plant has room for the longest name and figure. */
+.leaders { display: grid; grid-template-columns: repeat(3, minmax(7rem, 11rem)); gap: 0.2rem 0.6rem; width: 100%; font-size: 0.8rem; }
 .leaders i { display: block; height: 4px; margin-top: 1px; border-radius: 2px; }
+
+/* Between a laptop's width and the table's cards, the longer cells take two lines. */
+@media (768px < width < 1260px) {
+  .panel :global(:is(td, th):not(:first-child, :last-child)) { padding-inline: 0.35rem; }
+  .zone-ages { display: block; min-width: 6.6rem; white-space: normal; }
+  .zone-sparse { display: block; }
+}
+
+/* Where three won't fit side by side, they go one above another. */
+@media (width < 560px), (768px < width < 1100px) {
+  .leaders { grid-template-columns: minmax(7rem, 11rem); padding-block: 0.25rem; }
+}

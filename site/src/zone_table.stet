@@ -25,15 +25,18 @@ fn download() {
 
 pub view ZonesPanel() {
   live columns = [
-    data_table.column("zone", "Zone", width: 76),
-    data_table.column("depths", "Depth", sortable: false, width: 116, has_data: false),
-    data_table.column("ages", "Age", sortable: false, width: 196, has_data: false),
-    data_table.column("samples", "Samples", width: 200),
+    data_table.column("zone", "Zone"),
+    data_table.column("depths", "Depth", sortable: false, has_data: false),
+    data_table.column("ages", "Age", sortable: false, has_data: false),
+    data_table.column("samples", "Samples"),
     data_table.column("plants", "Leading plants", sortable: false, has_data: false),
-    data_table.column("boundary", "Boundary below", sortable: false, width: 136, has_data: false),
+    data_table.column("boundary", "Boundary below", sortable: false, has_data: false),
     data_table.actions_column("Zoom"),
   ]
-  live table = data_table.table(@rows, row => row.zone, @columns, is_paged: false)
+
+  // Every zone fits on the first page. A table without pages wouldn't fit its columns to their
+  // cells.
+  live table = data_table.table(@rows, row => row.zone, @columns)
 
   <section class="panel" aria-labelledby="zones-title">
     <header>
@@ -45,7 +48,7 @@ pub view ZonesPanel() {
         <Icon name={icons.download}/>"Download samples"
       </button>
     </header>
-    <data_table.Table table={@table} label="Table of zones">
+    <data_table.Table table={@table} label="Table of zones" class="zone-table">
       view cell(row, field) {
         zone = study.zoning.zones.get(row.index) else return
         match field {

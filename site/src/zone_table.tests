@@ -1,4 +1,5 @@
 import test_tabs { css, open_tab }
+import ./choice { max_zones }
 import ./invent { invent_core }
 import ./setup { first_seed }
 import ./plants { Plant }
@@ -40,4 +41,10 @@ test "a zone's leading plants are out of the chosen plants" {
   grains = swamp.sum(counts => Plant.all.sum(plant => counts.of(plant)) - counts.of(:sedges))
   percent = 100.0 * F64(swamp.sum(counts => counts.of(:oak))) / F64(grains)
   expect tab.texts(css(".leaders span"))[0] == "Oak {percent.to_fixed(1)}%"
+}
+
+test "even the most zones that there can be are all listed" {
+  tab = open_tab("/")
+  tab.type("Zones", "{max_zones}")
+  expect tab.count(css(".zone-depths")) == max_zones
 }
