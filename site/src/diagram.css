@@ -115,3 +115,7 @@
 
 .key-line { width: 1.6rem; border-top: var(--line); }
 .key-box { width: 1.6rem; height: 0.75rem; outline: 1px solid var(--stripe); }
+
+/* The diagram scrolls once its least width won't fit beside the rulers, which take 8.8rem. */
+.scroll-hint { display: none; margin: 0; }
+@container (width < 53.8rem) { .scroll-hint { display: block; } }

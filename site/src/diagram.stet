@@ -168,7 +168,7 @@ pub view Legend() {
   live sparse = @selection.size() - study.zoning.counted.size
 
   <ul class="legend">
-    <li class="narrow-only">"Scroll the diagram sideways for each plant and the zones."</li>
+    <li class="scroll-hint">"Scroll the diagram sideways for each plant and the zones."</li>
     for standing in [Standing.firm, :shaky, :fragile] {
       <li class="standing-{standing.name}">
         <span class="key-line"></span>"{standing.label} boundary"

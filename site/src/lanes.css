@@ -34,8 +34,16 @@
 .is-vanishes { color: var(--fragile); box-shadow: inset 0 0 0 1px; }
 .is-unseen { color: var(--muted-foreground); box-shadow: inset 0 0 0 1px var(--rule); }
 
+/* A score starts at its boundary's column, and drops to another row if its neighbor is in the way.
+   --room is how many columns the widest score takes, on the narrowest track that it's used for. */
+.scores { --room: 17; display: grid; grid-template-columns: repeat(400, 0.25%); grid-auto-columns: 0; grid-auto-flow: dense; row-gap: 2px; min-height: 1.2rem; align-content: center; }
+.scores > span { grid-column: var(--column) / span var(--room); justify-self: start; display: flex; translate: -50% 0; }
+
+@media (width < 1260px) { .scores { --room: 24; } }
+@media (width < 940px) { .scores { --room: 46; } }
+
 @media (width < 640px) {
   .lanes { min-width: 0; padding-left: 0.4rem; }
   .lane { grid-template-columns: minmax(0, 1fr); }
-  .track > span { scale: 0.82; }
+  .track > span, .scores > span { scale: 0.82; }
 }

@@ -123,9 +123,11 @@ view Blocks(choice: Choice, zoning: Zoning, has_letters: Bool) {
 view Scores() {
   <div class="lane">
     <span class="caption">"Survives"</span>
-    <div class="track bare">
+    <div class="scores">
       for at, boundary in study.zoning.boundaries key at {
-        <span style.left="{@ruler.top(boundary.cut())}%">
+        <span
+          style.--column={1 + (4.0 * @ruler.top(boundary.cut())).round().to_int_clamped(0, 400)}
+        >
           <Score support={study.supports[at]}/>
         </span>
       }

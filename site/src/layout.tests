@@ -5,7 +5,7 @@ with test_tabs
 
 // These are common screens, and both sides of each width where the layout changes.
 const widths = [
-  360, 559, 560, 639, 640, 700, 768, 769, 820, 899, 900, 940, 1024, 1099, 1100, 1259, 1260, 1440,
+  360, 559, 560, 639, 640, 700, 768, 769, 820, 939, 940, 1024, 1099, 1100, 1259, 1260, 1440,
 ]
 
 const addresses = [
@@ -43,9 +43,41 @@ fn faults(tab: BrowserTab, must_fit: [Str], must_be_apart: [Str]) -> List<Text> 
 }
 
 test "at every width, the table of zones shows each cell whole" {
+  set_time_limit(3m)
   tab = open_tab(each(addresses))
 
   // The last cell has no text, and on a card the data table lets its button hang into the margin.
   parts = ["html", ".zone-table", ".zone-table td:not(:last-child)", ".leaders", ".leaders span"]
   expect faults(tab, parts, [".leaders span"]) == []
+}
+
+test "at every width, the controls, panels and labels keep clear of one another" {
+  set_time_limit(3m)
+  tab = open_tab(each(addresses))
+  must_fit = [".masthead", ".controls", ".panel", ".tally li", ".facts", ".lane .name"]
+  must_be_apart = [
+    ".masthead :is(h1, p, button)", ".control", ".panel", ".legend li", ".diagram .foot span",
+    ".axis .tick", ".facts, .slide", ".lanes .track .caption", ".lanes .score",
+  ]
+  expect faults(tab, must_fit, must_be_apart) == []
+}
+
+test "the diagram says that it scrolls, just when it does" {
+  tab = open_tab("/")
+  hint = "Scroll the diagram sideways for each plant and the zones."
+  for width in widths {
+    tab.resize(width, 900)
+    expect tab.is_visible(hint) == tab.overflows_horizontally(css(".core-panel .scroller"))
+  }
+}
+
+test "a score that has moved to another row is still under its boundary" {
+  tab = open_tab(addresses[1])
+  tab.resize(700, 900)
+  scores = tab.bounding_boxes(css(".lanes .score"))
+  zones = tab.bounding_boxes(css(".present .stretch"))
+  expect scores.size == 11 and scores.any(score => score.y > scores[0].y)
+  for at, score in scores {
+    expect (score.x + score.width / 2.0).is_near(zones[at + 1].x, 1.0)
+  }
 }
