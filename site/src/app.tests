@@ -99,6 +99,16 @@ test "a reload or a link shows the same core, choice and pins" {
   }
 }
 
+test "undoing every change clears the address, so that a reload doesn't bring one back" {
+  tab = open_tab("/")
+  tab.click("Herbs")
+  wait(1s)
+  expect tab.address() != "/"
+  tab.click("Undo")
+  wait(1s)
+  expect tab.address() == "/"
+}
+
 test "a damaged link says so, and shows the first core" {
   tab = open_tab("/?setup=15_depth_1-0-999")
   expect tab.is_visible("That link couldn't be read, so this is the first core.")

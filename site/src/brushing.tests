@@ -111,3 +111,10 @@ test "a double click on a ruler selects all depths again" {
   tab.double_click(css(".by-age"))
   expect tab.is_disabled("All depths")
 }
+
+test "a click that slips by a pixel or two selects nothing" {
+  tab = open_tab("/")
+  start_drag(tab, ".by-depth", 0.499, 0.501)
+  tab.pointer_up()
+  expect tab.is_disabled("All depths")
+}

@@ -60,3 +60,13 @@ test "dragging over the diagram zooms in on release, unless Escape comes first" 
   tab.pointer_up()
   expect tab.texts(css("#selection"))[0].starts_with("160–560 cm")
 }
+
+test "a sweep that stays within one sample doesn't zoom" {
+  tab = open_tab("/")
+  tab.type("Bottom depth", "80")
+  tab.point_at(css(".probe"), 40.0, 5.0)
+  tab.pointer_down()
+  tab.point_at(css(".probe"), 40.0, 25.0)
+  tab.pointer_up()
+  expect tab.texts(css("#selection"))[0].starts_with("0–80 cm")
+}

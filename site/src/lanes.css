@@ -36,7 +36,7 @@
 
 /* A score starts at its boundary's column, and drops to another row if its neighbor is in the way.
    --room is how many columns the widest score takes, on the narrowest track that it's used for. */
-.scores { --room: 17; display: grid; grid-template-columns: repeat(400, 0.25%); grid-auto-columns: 0; grid-auto-flow: dense; row-gap: 2px; min-height: 1.2rem; align-content: center; }
+.scores { --room: 17; display: grid; grid-template-columns: repeat(400, minmax(0, 1fr)); grid-auto-columns: 0; grid-auto-flow: dense; row-gap: 2px; min-height: 1.2rem; align-content: center; }
 .scores > span { grid-column: var(--column) / span var(--room); justify-self: start; display: flex; translate: -50% 0; }
 
 @media (width < 1260px) { .scores { --room: 24; } }

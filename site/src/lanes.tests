@@ -56,3 +56,24 @@ test "the button says why a ninth choice can't be pinned" {
   tab.click("Remove Pin 3")
   expect tab.is_enabled("Pin this choice")
 }
+
+test "a lane keeps the analyst's minimum and number of zones, and a pin brings back its own" {
+  tab = open_tab("/?setup=15_depth_111111111111111-0-95-40-3_111110000000000-8-70-250-5")
+  expect stretches(tab, "[aria-label='Lane of Trees only']").size == 3
+  tab.click("Trees only")
+  expect tab.value("Fewest grains") == "40" and tab.value("Zones") == "3"
+  tab.click("Pin 1")
+  expect tab.value("Fewest grains") == "250" and tab.value("Zones") == "5"
+  expect tab.value("Top depth") == "64" and tab.value("Bottom depth") == "560"
+}
+
+test "removing a pin leaves the others" {
+  tab = open_tab("/")
+  for zones in ["2", "3", "4"] {
+    tab.type("Zones", zones)
+    tab.click("Pin this choice")
+  }
+
+  tab.click("Remove Pin 2")
+  expect [1, 2, 3].map(pin => stretches(tab, "[aria-label='Lane of Pin {pin}']").size) == [2, 4, 0]
+}

@@ -1,6 +1,8 @@
 // Every part of the page that marks sparse samples is read back, and compared with the raw counts.
-import test_tabs { BoundingBox, BrowserTab, css, open_tab }
+import test_tabs { BrowserTab, css, open_tab }
+import ./core { Span, whole_core }
 import ./invent { invent_core }
+import ./measure { Drawing }
 import ./plants { Group, Plant }
 import ./setup { first_seed }
 
@@ -17,36 +19,14 @@ fn under(least: Int, groups: [Group], first: Int, last: Int) -> List<Int> {
   List.filled_by(96, at => at).filter(at => first <= at <= last and grains(at, groups) < least)
 }
 
-// Dry land from sample 20 to 67. The minimum is just what sample 34, in the swamp, has.
+// The sum is dry land, and the minimum is just what sample 34, in the swamp, has.
+const selection = Span { first: 20, last: 67 }
 const minimum = grains(34, dry_land)
 const sparse = under(minimum, dry_land, 20, 67)
 
 // The pin has the trees of the whole core, and a minimum of its own.
 fn open_strict() -> BrowserTab {
   open_tab("/?setup=15_depth_111111111110000-20-67-{minimum}-0_111110000000000-0-95-60-0")
-}
-
-type Direction = down | across
-
-// The samples whose middles are under a mark, in a drawing of those from `first` to `last`.
-fn covered(
-  tab: BrowserTab,
-  drawing: Str,
-  marks: Str,
-  direction: Direction,
-  first: Int,
-  last: Int,
-) -> List<Int> {
-  (start, length) = extent(tab.bounding_box(css(drawing)), direction)
-  boxes = tab.bounding_boxes(css("{drawing} {marks}")).map(box => extent(box, direction))
-  List.filled_by(last - first + 1, at => first + at).filter(sample => {
-    middle = start + length * (F64(sample - first) + 0.5) / F64(last - first + 1)
-    boxes.any(((from, size)) => from < middle < from + size)
-  })
-}
-
-fn extent(box: BoundingBox, direction: Direction) -> (F64, F64) {
-  if direction == :down { (box.y, box.height) } else { (box.x, box.width) }
 }
 
 test "these tests' choice tells the minimum from one more, and from the usual 100" {
@@ -56,15 +36,15 @@ test "these tests' choice tells the minimum from one more, and from the usual 10
 
 test "the diagram and the grid hatch just the samples under the minimum" {
   tab = open_strict()
-  expect covered(tab, ".overlay", ".sparse", :down, 20, 67) == sparse
-  expect covered(tab, ".grid", ".hatched[style*=top]", :down, 20, 67) == sparse
-  expect covered(tab, ".grid", ".hatched[style*=left]", :across, 20, 67) == sparse
+  expect Drawing(tab, ".overlay", :down, selection).covered_by(".sparse") == sparse
+  expect Drawing(tab, ".grid", :down, selection).covered_by(".hatched[style*=top]") == sparse
+  expect Drawing(tab, ".grid", :across, selection).covered_by(".hatched[style*=left]") == sparse
   expect tab.is_visible("{sparse.size} samples with too few grains")
 }
 
 test "each lane is hatched by its own plants, depths and minimum" {
   tab = open_strict()
-  expect covered(tab, ".present .track", ".hatched", :across, 0, 95) == sparse
+  expect Drawing(tab, ".present .track", :across, whole_core).covered_by(".hatched") == sparse
 
   lanes: List<(Text, List<Int>)> = [
     ("All plants", under(minimum, Group.all, 20, 67)),
@@ -77,7 +57,7 @@ test "each lane is hatched by its own plants, depths and minimum" {
 
   for (label, expected) in lanes {
     track = "[aria-label='Lane of {label}'] .track"
-    expect covered(tab, track, ".hatched", :across, 0, 95) == expected
+    expect Drawing(tab, track, :across, whole_core).covered_by(".hatched") == expected
   }
 }
 

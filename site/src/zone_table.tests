@@ -20,6 +20,9 @@ test "the table lists zones that follow one another, and hold every sample" {
   grains = swamp.sum(counts => Plant.all.sum(plant => counts.of(plant)))
   percent = 100.0 * F64(swamp.sum(counts => counts.of(:sedges))) / F64(grains)
   expect tab.texts(css(".leaders span"))[6] == "Sedges {percent.to_fixed(1)}%"
+  (bar, room) =
+    (tab.bounding_boxes(css(".leaders i"))[6], tab.bounding_boxes(css(".leaders span"))[6])
+  expect (100.0 * bar.width / room.width).is_near(percent, 0.1)
 }
 
 test "a zone can be zoomed to, and its samples downloaded" {

@@ -1,0 +1,43 @@
+// The proofs stop at the list of zones. These check that each part of the page shows that list.
+import test_tabs { css, open_tab }
+import ./core { whole_core }
+import ./invent { invent_core }
+import ./link { read_setup }
+import ./measure { Direction, Drawing }
+import ./setup { first_seed }
+import ./zones { find_zones }
+
+with test_tabs
+
+const code = "15_depth_111111111110000-20-67-400-6"
+const choice = read_setup(code)?.choice else panic("it's a good code")
+const zoning = find_zones(invent_core(first_seed).counts(), choice)
+
+test "the diagram, the grid, the lane and the table all show the same zones" {
+  tab = open_tab("/?setup={code}")
+  zones = zoning.zones
+  expect Drawing(tab, ".zones .plot", :down, choice.selection).spans_of(".zone") == zones
+  expect Drawing(tab, ".letters", :down, choice.selection).spans_of("span") == zones
+  for direction in Direction.all {
+    expect Drawing(tab, ".grid", direction, choice.selection).spans_of(".block") == zones
+  }
+
+  expect Drawing(tab, ".present .track", :across, whole_core).spans_of(".stretch") == zones
+  expect tab.texts(css(".zone-depths")) == zones.map(zone => "{8 * zone.first}–{8 * zone.last} cm")
+  for letters in [".zone", ".letters span", ".present .stretch", ".zone-table .letter"] {
+    expect tab.texts(css(letters)) == ["A", "B", "C", "D", "E", "F"]
+  }
+}
+
+test "a boundary's line, marks and score are where its zones meet, even among sparse samples" {
+  expect zoning.boundaries.any(boundary => boundary.below - boundary.above > 2)
+
+  tab = open_tab("/?setup={code}")
+  cuts = zoning.zones[1..].map(zone => zone.first)
+  lane = "[aria-label='Lane of Trees only'] .track"
+  expect Drawing(tab, ".overlay", :down, choice.selection).cuts_at(".boundary .score") == cuts
+  expect Drawing(tab, lane, :across, whole_core).cuts_at(".mark") == cuts
+  expect Drawing(tab, ".scores", :across, whole_core).cuts_at(".score") == cuts
+  expect tab.texts(css(".boundary .score")) == tab.texts(css(".scores .score"))
+  expect tab.texts(css(".boundary .score")) == tab.texts(css(".zone-table .score"))
+}
