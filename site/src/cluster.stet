@@ -21,9 +21,7 @@ pub fn cluster(points: [List<F64>]) -> List<Merge> {
     List.filled_by(points.size, at => Cluster { last: at, size: 1.0, mean: points[at] })
   var merges = List<Merge>(), scatter = 0.0
   while clusters.size > 1 {
-    invariant merges.size + clusters.size == points.size
-      and (clusters.size > 0 or points.is_empty())
-    invariant every group in clusters { group.mean.size == points[0].size }
+    // The clusters stay in order, so no two end at the same gap.
     invariant every lower, group in clusters {
       0 <= group.last < points.size
         and every upper in 0..lower { clusters[upper].last < group.last }

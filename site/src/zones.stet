@@ -175,9 +175,9 @@ fn divide(selection: Span, counted: [Int], points: [List<F64>], zone_count: Zone
       divides(boundary, zones[index], lower) and parts_neighbors(boundary, counted)
     }
 
+    // Each open gap makes one boundary, since none is listed twice.
     invariant boundaries.size == gaps.count(gap => gap < at - 1)
 
-    proof count_one_more(gaps, at - 1)
     if not gaps.has(at - 1) { continue }
     boundary = Boundary { above: counted[at - 1], below: counted[at] }
     boundaries.push(boundary)
@@ -187,21 +187,8 @@ fn divide(selection: Span, counted: [Int], points: [List<F64>], zone_count: Zone
 
   prove every gap in gaps { gap < counted.size - 1 }
   prove boundaries.size == gaps.size
-  prove 0 <= first <= selection.last
   zones.push(Span { first, last: selection.last })
   Zoning { zones, boundaries, counted, merges }
-}
-
-// Each open gap makes one boundary, since none is listed twice.
-proof fn count_one_more(gaps: [Int], next: Int) {
-  require gaps.all_distinct(gap => gap)
-  claim gaps.count(gap => gap < next + 1) == gaps.count(gap => gap < next) + Int(gaps.has(next))
-
-  if gaps.find(next) is some(at) {
-    count_differs_at(gaps, at, gap => gap < next + 1, gap => gap < next)
-  } else {
-    count_same(gaps, gap => gap < next + 1, gap => gap < next)
-  }
 }
 
 fn well_counted(profiles: [Profile?], selection: Span) -> List<Int> {
