@@ -38,39 +38,71 @@ Where the brief was silent, the page decides as follows.
   It's hatched, and left out of the curves, the grid and the clustering. It joins the zone of the
   nearest well-counted sample, or the upper one in a tie, and its grains count in that zone's
   percentages. If every selected sample is sparse, they make one zone.
-- Clustering is CONISS on square roots. "Automatic" picks up to 12 zones by the broken stick test.
+- Clustering is CONISS on square roots. There are as many zones as were asked for, or one for each
+  well-counted sample if that's fewer. "Automatic" picks up to 12 zones by the broken stick test.
   Unlike the published test, it retries a weak split together with the next, since an episode that
   comes and goes would otherwise be missed.
 - Similarity is the pollen in common: each plant's smaller percentage, added up.
 - Each boundary is tried against six usual pollen sums, the upper and lower two thirds of the
-  selection, the whole core and any pins. It survives one that has a boundary within one
-  well-counted sample of it. A choice has no vote if it's the present one, if it repeats another, or
-  if it lacks a well-counted sample within two samples on either side.
+  selection, the whole core and any pins. Apart from a pin, each of these trials changes only what
+  its name says, and keeps your minimum and your number of zones.
+- A boundary reaches from the well-counted sample above it to the one below. It survives a trial
+  that has a boundary which touches it, so it may move by one sample that's well counted in both. A
+  choice has no vote if it's the present one, if it repeats another, or if it lacks a well-counted
+  sample within two samples on either side.
 
 ## What's proved
 
-These hold for any counts and any choice, for calls that return.
+These hold for any counts and any choice. Zoning is also proved to end, and never to panic. The rest
+is about calls that return. No proof covers a view, or the values that the page passes to a rule.
 
 - **Zones** (zones.stet). Each zone is an unbroken run of samples. Every selected sample is in
-  exactly one, and no other sample is in any.
-- **Percentages** (counts.stet). A plant's share is its whole grains out of the chosen plants'
-  grains. A sample's shares come to exactly 100%, a plant that's left out changes none of them, and
-  each is rounded to the nearest tenth of a percent.
+  exactly one, and no other sample is in any. There are as many as were asked for, unless there are
+  too few well-counted samples, and never more than 12. Where the boundaries fall, and how many
+  zones "Automatic" picks, is only tested.
 - **Sparse samples** (profiles.stet, zones.stet). A sample is treated as sparse exactly when it's
-  under the minimum. Every boundary lies between two well-counted samples, and if there are several
-  zones, each has a well-counted sample. Changing the counts of samples that stay sparse, or of
-  plants that are left out, can't change the zones.
-- **Survival** (survival.stet). A choice can't judge a boundary unless it has well-counted samples
-  above and below it, and a boundary that it finds in the same place is never said to vanish.
+  under the minimum, and it joins the zone of the nearest well-counted one, or the upper in a tie.
+  Every boundary lies between two well-counted samples, and if there are several zones, each has a
+  well-counted sample. Changing the counts of samples that stay sparse, of samples outside the
+  selection, or of plants that are left out, can't change the zones.
+- **Hatching** (curves.stet). The stretches to hatch hold just the selected samples that are under
+  the choice's minimum. Drawing them is only tested.
+- **Percentages** (counts.stet, report.stet). A plant's share is its whole grains out of the chosen
+  plants' grains. A sample's shares come to exactly 100%, a plant that's left out changes none of
+  them, and each is rounded to the nearest tenth of a percent. A zone's leading plants are its three
+  commonest chosen ones, in order, out of all its grains together. Printing a figure is only tested.
+- **Choosing plants** (plants.stet). Toggling a plant or a group changes that one and no other.
+- **The downloaded rows** (report.stet). There's one for each selected sample, from the top down,
+  with its zone, its pollen sum, and each chosen plant's grains and percentage. It says "yes" for
+  too few grains exactly when the sample is under your minimum. The headings, the zones' letters and
+  writing the rows as CSV are only tested.
+- **Trials** (trials.stet). Each trial differs from the present choice only as its name says, and is
+  zoned by its own choice. None is missed, apart from depths that would be just the present ones.
+  Each choice among them has exactly one vote, and the present one has none.
+- **Survival** (survival.stet). A trial judges a boundary, and the boundary survives it, exactly as
+  the rule above says. A score counts just the trials that have a vote and can judge. It's firm from
+  three quarters up, and fragile at half or less.
 
 ## What's only tested
 
-- That the boundaries are in the best places, and that there are as many as were asked for. The
-  proofs would allow one big zone. Clustering is compared with a slow version that works from the
-  definition, but not with any other program.
-- The broken stick test, the survival scores, similarity, ages, links and the CSV file.
-- All that's drawn or printed, including the hatching. Page tests read back the curves, bars, grid,
-  lanes and table, and try interrupted drags, undo, damaged links and a random session.
+- That the boundaries are in the best places, and the broken stick test. On generated cores and
+  choices, both are compared with a slow version that works from the raw counts
+  (plain_zoning.tests), but not with any other program.
+- Similarity, ages, the tree of clusters, the invented cores and links.
+- All that's drawn or printed. Page tests measure where the zones, boundaries and hatching are in the
+  diagram, the grid and the lanes, and read back the curves, bars, table and file. They also try
+  interrupted drags, undo, damaged links and a random session.
+- That the page can be read, at 16 widths from 360 to 1,440 pixels (layout.tests). The table's cells
+  have to fit, and the controls, panels, axis labels and the scores under the lanes have to keep
+  apart. Below 940 pixels the diagram scrolls sideways, and says so. A zone of one or two samples is
+  too thin for its letter, and the marks and scores on its two boundaries can overlap in the lanes
+  and the diagram. Zooming in parts them in the diagram, and the table has every score.
+
+## What's checked as it runs
+
+A selection, a minimum and a number of zones are checked against their limits whenever one is made,
+and a link that breaks them is refused. Outside zoning, an index or a sum that isn't proved safe is
+checked each time. None of the three rules depends on such a check.
 
 ## The code
 
