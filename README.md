@@ -53,8 +53,9 @@ Where the brief was silent, the page decides as follows.
 
 ## What's proved
 
-These hold for any counts and any choice. Zoning is also proved to end, and never to panic. The rest
-is about calls that return. No proof covers a view, or the values that the page passes to a rule.
+These hold for any counts, and any choice whose selection lies within the core. Zoning is also
+proved to end, and never to panic. The rest is about calls that return. No proof covers a view, or
+the values that the page passes to a rule.
 
 - **Zones** (zones.stet). Each zone is an unbroken run of samples. Every selected sample is in
   exactly one, and no other sample is in any. There are as many as were asked for, unless there are
@@ -89,8 +90,8 @@ is about calls that return. No proof covers a view, or the values that the page 
   choices, both are compared with a slow version that works from the raw counts
   (plain_zoning.tests), but not with any other program.
 - Similarity, ages, the tree of clusters, the invented cores and links.
-- All that's drawn or printed. Page tests measure where the zones, boundaries and hatching are in the
-  diagram, the grid and the lanes, and read back the curves, bars, table and file. They also try
+- All that's drawn or printed. Page tests measure where the zones, boundaries and hatching are in
+  the diagram, the grid and the lanes, and read back the curves, bars, table and file. They also try
   interrupted drags, undo, damaged links and a random session.
 - That the page can be read, at 16 widths from 360 to 1,440 pixels (layout.tests). The table's cells
   have to fit, and the controls, panels, axis labels and the scores under the lanes have to keep
