@@ -77,3 +77,11 @@ test "removing a pin leaves the others" {
   tab.click("Remove Pin 2")
   expect [1, 2, 3].map(pin => stretches(tab, "[aria-label='Lane of Pin {pin}']").size) == [2, 4, 0]
 }
+
+test "a line in the midst of sparse samples isn't called firm, where no lane has one" {
+  // There are too few herbs from 216 to 640 cm, so the line between the zones falls at 428 cm.
+  tab = open_tab("/?setup=15_depth_000000001110000-0-95-100-0")
+  expect tab.texts(css(".zone-depths")) == ["0–424 cm", "432–760 cm"]
+  expect tab.texts(css(".base")) == ["0/0 Untried"]
+  expect tab.count(css(".trial .is-unseen")) == 8
+}
