@@ -24,6 +24,11 @@ pub fn verdict_on(boundary: Boundary, other: Zoning) -> Verdict {
   claim if other.boundaries.has(boundary) { result != :vanishes }
   claim if other.boundaries.is_empty() { result != :survives }
 
+  // It's never said to survive unless the other zoning draws a line within two samples of its own.
+  claim if result == :survives {
+    any at in 1..other.zones.size { (other.zones[at].first - boundary.cut()).abs() <= 2 }
+  }
+
   // It's judged whenever both sides have a well-counted sample within two samples.
   claim (result != :unseen)
     == ((any sample in boundary.above - 2..=boundary.above { other.counted.has(sample) })
