@@ -47,9 +47,10 @@ Where the brief was silent, the page decides as follows.
   selection, the whole core and any pins. Apart from a pin, each of these trials changes only what
   its name says, and keeps your minimum and your number of zones.
 - A boundary reaches from the well-counted sample above it to the one below. It survives a trial
-  that has a boundary which touches it, so it may move by one sample that's well counted in both. A
-  choice has no vote if it's the present one, if it repeats another, or if it lacks a well-counted
-  sample within two samples on either side.
+  that has a boundary which touches it, and whose line is within two samples of its own. It vanishes
+  if none touches it. A choice has no vote if it's the present one, if it repeats another, if it
+  lacks a well-counted sample within two samples on either side, or if its boundaries that touch are
+  all farther off, as they can be across a long run of sparse samples.
 
 ## What's proved
 

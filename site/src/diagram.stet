@@ -169,7 +169,7 @@ pub view Legend() {
 
   <ul class="legend">
     <li class="scroll-hint">"Scroll the diagram sideways for each plant and the zones."</li>
-    for standing in [Standing.firm, :shaky, :fragile] {
+    for standing in Standing.all {
       <li class="standing-{standing.name}">
         <span class="key-line"></span>"{standing.label} boundary"
       </li>

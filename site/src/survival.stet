@@ -5,6 +5,9 @@ import ./zones { Boundary, Zoning }
 // To judge a boundary, a zoning needs a well-counted sample on each side, this close or closer.
 const reach = 2
 
+// A boundary that survives has its line this many samples from where it was, at most.
+const max_drift = 2
+
 pub table Verdict | label: Str {
   survives        | "survives"
   vanishes        | "vanishes"
@@ -29,26 +32,37 @@ pub fn verdict_on(boundary: Boundary, other: Zoning) -> Verdict {
     any at in 1..other.zones.size { (other.zones[at].first - boundary.cut()).abs() <= 2 }
   }
 
-  // It's judged whenever both sides have a well-counted sample within two samples.
-  claim (result != :unseen)
-    == ((any sample in boundary.above - 2..=boundary.above { other.counted.has(sample) })
-      and (any sample in boundary.below..=boundary.below + 2 { other.counted.has(sample) }))
-
-  // It then survives if a boundary there touches it, by sharing a sample or what lies between.
-  claim if result != :unseen {
-    (result == :survives) == any found in other.boundaries {
-      any sample in found.above..=found.below { boundary.above <= sample <= boundary.below }
-    }
-  }
+  // Given a well-counted sample within two on each side, it vanishes if no boundary there touches
+  // it, and survives if one that does has its line within two samples.
+  spec is_seen = (any sample in boundary.above - 2..=boundary.above { other.counted.has(sample) })
+    and (any sample in boundary.below..=boundary.below + 2 { other.counted.has(sample) })
+  claim (result == :vanishes)
+    == (is_seen and every found in other.boundaries { not share_a_sample(boundary, found) })
+  claim (result == :survives)
+    == (is_seen and any found in other.boundaries {
+      share_a_sample(boundary, found) and -2 <= found.cut() - boundary.cut() <= 2
+    })
 
   sees_above = other.counted.any(sample => 0 <= boundary.above - sample <= reach)
   sees_below = other.counted.any(sample => 0 <= sample - boundary.below <= reach)
   if not sees_above or not sees_below { return :unseen }
-  if other.boundaries.any(found => are_close(boundary, found)) { :survives } else { :vanishes }
+  if other.boundaries.any(found => are_same(boundary, found)) { return :survives }
+
+  // Across a long run of sparse samples, two boundaries can touch and yet be far apart. There's no
+  // telling whether they mark the same change.
+  if other.boundaries.any(found => touch(boundary, found)) { :unseen } else { :vanishes }
 }
 
-// A boundary may move by one well-counted sample, and still be the same boundary.
-fn are_close(a: Boundary, b: Boundary) -> Bool { a.above <= b.below and b.above <= a.below }
+spec fn share_a_sample(a: Boundary, b: Boundary) -> Bool {
+  any sample in b.above..=b.below { a.above <= sample <= a.below }
+}
+
+fn touch(a: Boundary, b: Boundary) -> Bool { a.above <= b.below and b.above <= a.below }
+
+// A boundary may move by one well-counted sample, if that doesn't take its line far.
+fn are_same(a: Boundary, b: Boundary) -> Bool {
+  touch(a, b) and (a.cut() - b.cut()).abs() <= max_drift
+}
 
 // Of the trials that could judge a boundary, how many found it.
 pub data Support { found: Int, judged: Int } where 0 <= found <= judged

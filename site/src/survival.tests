@@ -22,6 +22,18 @@ test "a boundary isn't judged across a long run of sparse samples, or past the s
   expect verdict_of("ooopp") == :unseen
 }
 
+test "a boundary across sparse samples survives only where a line is within two samples of its own" {
+  // Its line is above sample 7.
+  wide = Boundary { above: 2, below: 11 }
+  verdicts = [1, 2, 4, 5, 7, 9, 10, 12, 13].map(oaks => {
+    letters = "o".repeat(oaks) + "p".repeat(14 - oaks)
+    verdict_on(wide, find_zones(samples_of(letters), all_of(letters)))
+  })
+
+  expect verdicts
+    == [:vanishes, :unseen, :unseen, :survives, :survives, :survives, :unseen, :unseen, :vanishes]
+}
+
 test "a swamp's boundaries are fragile, and a change of forest is firm" {
   letters = "o".repeat(20) + "s".repeat(20) + "o".repeat(10) + "p".repeat(46)
   samples = samples_of(letters)
