@@ -1,5 +1,5 @@
 // The address is the only place where the analyst's choices and pins are kept.
-import test_tabs { open_tab, wait }
+import test_tabs { BrowserTab, css, open_tab, wait }
 
 with test_tabs
 
@@ -15,4 +15,63 @@ test "a damaged link stays in the address, where it can be mended" {
   tab = open_tab(with_full_stop)
   wait(1m)
   expect tab.address() == with_full_stop
+}
+
+table Change | control: Str      | value: Str? {
+  group      | "Herbs"           | none
+  plant      | "Oak"             | none
+  top        | "Top depth"       | "200"
+  all_depths | "All depths"      | none
+  zoom       | "Zoom to zone A"  | none
+  minimum    | "Fewest grains"   | "250"
+  zones      | "Zones"           | "4"
+  axis       | "Age"             | none
+  lane       | "Trees only"      | none
+  pin        | "Pin this choice" | none
+  unpin      | "Remove Pin 1"    | none
+  new_core   | "New core"        | none
+  undo       | "Undo"            | none
+  redo       | "Redo"            | none
+}
+
+fn make(tab: BrowserTab, change: Change) {
+  if tab.count(change.control) == 0 or tab.is_disabled(change.control) { return }
+  if change.value is some(value) {
+    tab.type(change.control, value)
+  } else {
+    tab.click(change.control)
+  }
+}
+
+fn setup_shown(tab: BrowserTab) -> List<Text> {
+  tab.texts(css("#lake, output, .left-out button, .axis .head, .name")) + [tab.value("Zones")]
+}
+
+test "the address takes each change at once, and otherwise stays as it is" (changes: [Change; 4]) {
+  set_time_limit(2m)
+  tab = open_tab("/?setup=15_depth_111111111111111-0-95-100-0")
+  for change in changes {
+    before = tab.address()
+    wait(500ms)
+    expect tab.address() == before
+
+    make(tab, change)
+    expect setup_shown(open_tab(tab.address())) == setup_shown(tab)
+  }
+}
+
+// Safari allows 100 changes of address in 30 seconds.
+test "while a key is held, the address keeps up, but changes no faster than browsers allow" {
+  tab = open_tab("/")
+  var addresses = Set<Text>()
+  for _ in 0..60 {
+    tab.press_in("Top depth", "right")
+    addresses.add(tab.address())
+    wait(50ms)
+  }
+
+  expect 6 <= addresses.size < 10
+  wait(500ms)
+  tab.reload()
+  expect tab.value("Top depth") == "480"
 }
