@@ -1,5 +1,6 @@
 // The address is the only place where the analyst's choices and pins are kept.
-import test_tabs { BrowserTab, css, open_tab, wait }
+import random
+import test_tabs { BrowserTab, css, open_blank_tab, open_tab, wait }
 
 with test_tabs
 
@@ -47,16 +48,23 @@ fn setup_shown(tab: BrowserTab) -> List<Text> {
   tab.texts(css("#lake, output, .left-out button, .axis .head, .name")) + [tab.value("Zones")]
 }
 
-test "the address takes each change at once, and otherwise stays as it is" (changes: [Change; 4]) {
+test "the address takes each change at once, and otherwise stays as it is" {
   set_time_limit(2m)
+  var rng = random.new(each(1..=3))
+  var changes = Change.all.flat_map(change => [change, change])
+  rng.shuffle(edit changes)
+  changes.extend([Change.pin, :unpin, :undo, :redo])
+
   tab = open_tab("/?setup=15_depth_111111111111111-0-95-100-0")
+  friend = open_blank_tab(browser: "friend")
   for change in changes {
     before = tab.address()
     wait(500ms)
     expect tab.address() == before
 
     make(tab, change)
-    expect setup_shown(open_tab(tab.address())) == setup_shown(tab)
+    friend.visit(tab.address())
+    expect setup_shown(friend) == setup_shown(tab)
   }
 }
 

@@ -46,16 +46,21 @@ task report_damaged_link {
   }
 }
 
-// The address holds the setup, so that a reload or a shared link shows the same thing.
+// The address holds the setup, so that a reload or a shared link shows the same thing. It's left
+// alone until something changes, so that a damaged link can still be mended.
 task follow_in_address {
-  restart on @settled
+  var written = @settled
+  loop {
+    await until @settled != written
+    written = @settled
+    if written == Setup {} {
+      router.replace("/")
+    } else {
+      router.replace("/?setup={write_setup(written)}")
+    }
 
-  // A key that's held on a slider would change the address faster than browsers allow.
-  await sleep(300ms)
-  if @settled == Setup {} {
-    router.replace("/")
-  } else {
-    router.replace("/?setup={write_setup(@settled)}")
+    // A key that's held on a slider would change the address faster than browsers allow.
+    await sleep(400ms)
   }
 }
 
