@@ -17,8 +17,8 @@ It's written in Stet, whose pages are experimental, and has only been tried in C
 - **Drag along the core,** by depth or by age, to select samples. Drag the selection or its ends to
   adjust it, press Escape to take a drag back, and double-click for all depths. Dragging over the
   diagram zooms in.
-- **Point at the diagram** for a sample's grains, or focus it and use the arrow keys. Point at the
-  grid to compare two samples.
+- **Point at the diagram** for a sample's grains, or at the grid to compare two samples. Both take
+  the focus, and then the arrow keys do the same.
 - **Read the lanes** to see how other choices zone the core. Click one to take it up, or pin up to
   eight of your own.
 - Every change can be undone. The address holds the core and your choices, so it can be shared.

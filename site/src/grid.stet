@@ -1,5 +1,5 @@
 // The similarity grid, which compares every selected sample with every other.
-import ./core { depth_of }
+import ./core { Span, depth_of }
 import ./similarity { compare, grid_of }
 import ./study
 import ./words { zone_letter }
@@ -10,7 +10,7 @@ const shades: List<Literal> = [
   "#1b5a59", "#123f48",
 ]
 
-// The two samples whose cell is under the pointer.
+// The two samples whose cell the pointer or the keys have come to.
 var pair: (Int, Int)? = none
 
 live grid = grid_of(study.profiles, study.scale, shades.size)
@@ -25,6 +25,13 @@ live shown_pair = if @pair is some((row, column))
 fn point_at_cell(event: PointerEvent) {
   row = study.scale.sample_at(100.0 * event.y / event.height)
   @pair = (row, study.scale.sample_at(100.0 * event.x / event.width))
+}
+
+// The keys start from the top left corner.
+fn move_by(rows: Int, columns: Int) {
+  Span { first, last } = study.choice.selection
+  (row, column) = @shown_pair else (first, first)
+  @pair = ((row + rows).clamp(first, last), (column + columns).clamp(first, last))
 }
 
 pub view SimilarityPanel() {
@@ -43,15 +50,24 @@ pub view SimilarityPanel() {
       </div>
       <div
         class="grid"
+        tabindex="0"
+        role="application"
+        aria-label="Two samples to compare, by the arrow keys"
         on.pointerdown={point_at_cell(event)}
         on.pointermove={point_at_cell(event)}
         on.pointerleave={if not event.touch { @pair = none }}
+        on.focus={move_by(0, 0)}
+        on.blur={@pair = none}
+        on.keydown.up.prevent={move_by(-1, 0)}
+        on.keydown.down.prevent={move_by(1, 0)}
+        on.keydown.left.prevent={move_by(0, -1)}
+        on.keydown.right.prevent={move_by(0, 1)}
       >
         <Cells/>
         <SparseLines/>
       </div>
     </div>
-    <p id="pair" class="note">{describe(@shown_pair)}</p>
+    <p id="pair" class="note" aria-live="polite">{describe(@shown_pair)}</p>
   </section>
 }
 
