@@ -118,3 +118,10 @@ test "a click that slips by a pixel or two selects nothing" {
   tab.pointer_up()
   expect tab.is_disabled("All depths")
 }
+
+test "a selection of three samples can be slid by its middle" {
+  tab = open_tab("/?setup=15_depth_111111111111111-30-32-100-0")
+  start_drag(tab, ".by-depth", 31.5 / 96.0, 51.5 / 96.0)
+  tab.pointer_up()
+  expect selection(tab).starts_with("400–416 cm")
+}
