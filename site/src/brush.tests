@@ -1,4 +1,6 @@
+import ./invent { Seed, invent_core }
 import ./made_up { core_of }
+import ./scale { Axis }
 
 // Presses in the middle of one sample, and drags to another.
 fn dragged(selection: Span, from: Int, to: Int) -> (Int, Int) {
@@ -22,4 +24,23 @@ test "a drag at an end moves that end, even past the other" {
 test "a drag inside slides the selection, as far as the core goes" {
   expect dragged(middle, 40, 45) == (35, 55)
   expect dragged(middle, 40, 0) == (0, 20) and dragged(middle, 40, 95) == (75, 95)
+}
+
+test "every selection can be held by its middle, and by each end" (seed: Seed, axis: Axis) {
+  ruler = Scale(invent_core(seed), axis, whole_core)
+  for first in 0..sample_count {
+    for last in first..sample_count {
+      span = Span { first, last }
+      if span == whole_core { continue }
+
+      (top, bottom) = (ruler.top(first), ruler.bottom(last))
+      expect grip_at((top + bottom) / 2.0, ruler, span) is :slide(held, _) and held == span
+      expect grip_at(top, ruler, span) == :sweep(last)
+      expect grip_at(bottom, ruler, span) == :sweep(first)
+
+      // A handle sticks out by 4 pixels, which is under 1% of a ruler.
+      expect grip_at(top - 1.0, ruler, span) == :sweep(last)
+      expect grip_at(bottom + 1.0, ruler, span) == :sweep(first)
+    }
+  }
 }
