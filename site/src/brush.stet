@@ -16,7 +16,10 @@ pub fn grip_at(place: F64, ruler: Scale, selection: Span) -> Grip {
 
   from_top = (place - ruler.top(selection.first)).abs()
   from_bottom = (place - ruler.bottom(selection.last)).abs()
-  if min(from_top, from_bottom) <= handle_reach {
+
+  // However short the selection is, its ends leave the middle third to slide it by.
+  is_in_middle = max(from_top, from_bottom) < ruler.extent(selection) * 2.0 / 3.0
+  if min(from_top, from_bottom) <= handle_reach and not is_in_middle {
     return :sweep(if from_top < from_bottom { selection.last } else { selection.first })
   }
 
