@@ -85,3 +85,9 @@ test "a line in the midst of sparse samples isn't called firm, where no lane has
   expect tab.texts(css(".base")) == ["0/0 Untried"]
   expect tab.count(css(".trial .is-unseen")) == 8
 }
+
+test "a link that has the same pin twice is refused, since removing one would remove both" {
+  pin = "111110000000000-8-70-250-5"
+  tab = open_tab("/?setup=15_depth_111111111111111-0-95-40-3_{pin}_{pin}")
+  expect tab.is_visible("That link couldn't be read, so this is the first core.")
+}
