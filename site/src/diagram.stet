@@ -70,7 +70,12 @@ view PlantColumn(plant: Plant) {
     style.flex-grow={if @is_chosen { @width } else { 0 }}
   >
     <div class="head">
-      <button class="plain slanted" aria-pressed={@is_chosen} data-tip={plant.latin} on.click={study.toggle_plant(plant)}>
+      <button
+        class="plain slanted"
+        aria-pressed={@is_chosen}
+        data-tip={plant.latin}
+        on.click={study.toggle_plant(plant)}
+      >
         {plant.label}
       </button>
     </div>
