@@ -4,20 +4,21 @@
 import ./choice { Choice, ZoneCount }
 import ./core { Span, sample_count }
 import ./invent { Seed }
+import ./pins { Pins }
 import ./plants { Plant, PollenSum, plant_count }
 import ./profiles { MinGrains }
 import ./scale { Axis }
-import ./setup { Setup, max_pins }
+import ./setup { Setup }
 
 pub fn write_setup(setup: Setup) -> Text {
-  choices = [setup.choice] + setup.pinned
+  choices = [setup.choice] + setup.pinned.choices
   "{setup.seed}_{setup.axis.name}_{choices.map(write_choice).join("_")}"
 }
 
 // It's none for anything that the page couldn't show.
 pub fn read_setup(code: Str) -> Setup? {
   parts = code.split('_').list()
-  if not 3 <= parts.size <= 3 + max_pins { return none }
+  if parts.size < 3 { return none }
 
   var pinned = List<Choice>()
   for part in parts[3..] { pinned.push(try read_choice(part)) }
@@ -25,7 +26,7 @@ pub fn read_setup(code: Str) -> Setup? {
     seed: try Seed.of(try parts[0].to_int()),
     axis: try Axis.from_name(parts[1]),
     choice: try read_choice(parts[2]),
-    pinned,
+    pinned: try Pins.of(pinned),
   }
 }
 

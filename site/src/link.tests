@@ -1,10 +1,13 @@
+import ./pins { max_pins }
+
 test "a setup reads back as it was written" (
   seed: Seed,
   axis: Axis,
   choice: Choice,
-  pins: List<Choice>,
+  others: List<Choice>,
 ) {
-  setup = Setup { seed, axis, choice, pinned: pins[..min(pins.size, max_pins)] }
+  var setup = Setup { seed, axis, choice }
+  for other in others { _ = setup.pinned.add(other) }
   expect read_setup(write_setup(setup)) == setup
 }
 
@@ -28,5 +31,9 @@ test "a code that's damaged or out of range is refused" {
 }
 
 test "a code with too many pins is refused" {
-  expect read_setup(write_setup(Setup { pinned: List.filled(max_pins + 1, Choice {}) })) is none
+  var code = write_setup(Setup {})
+  for count in 1..=max_pins + 1 {
+    code.add("_111111111111111-0-95-100-{count}")
+    expect (read_setup(code) is none) == (count > max_pins)
+  }
 }

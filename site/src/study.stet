@@ -10,7 +10,7 @@ import ./link { read_setup, write_setup }
 import ./plants { Group, Plant }
 import ./profiles { MinGrains, profiles_of }
 import ./scale { Axis, Scale }
-import ./setup { Setup, max_pins }
+import ./setup { Setup }
 import ./survival { support_for }
 import ./trials { run_trials }
 import ./zones { find_zones }
@@ -31,12 +31,12 @@ pub live totals = @counts.map(found => found.total(@choice.sum))
 pub live profiles = profiles_of(@counts, @choice.sum, @choice.min_grains)
 pub live hatching = sparse_runs(@counts, @choice)
 pub live zoning = find_zones(@counts, @choice)
-pub live trials = run_trials(@counts, @choice, @current.pinned)
+pub live trials = run_trials(@counts, @choice, @current.pinned.choices)
 pub live supports = @zoning.boundaries.map(boundary => support_for(boundary, @trials))
 pub live scale = Scale(@core, @axis, @choice.selection)
 
-pub live are_pins_full = @current.pinned.size >= max_pins
-pub live can_pin = not @are_pins_full and not @current.pinned.has(@choice)
+pub live are_pins_full = @current.pinned.are_full()
+pub live can_pin = @current.pinned.can_add(@choice)
 pub live can_undo = @history.can_undo()
 pub live can_redo = @history.can_redo()
 
@@ -119,12 +119,12 @@ pub fn adopt(other: Choice) {
 }
 
 pub fn pin_choice() {
-  if @can_pin { @current.pinned.push(@choice) }
+  _ = @current.pinned.add(@choice)
   settle()
 }
 
 pub fn unpin(pin: Choice) {
-  @current.pinned.retain(other => other != pin)
+  @current.pinned.remove(pin)
   settle()
 }
 
