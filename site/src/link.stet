@@ -20,13 +20,16 @@ pub fn read_setup(code: Str) -> Setup? {
   parts = code.split('_').list()
   if parts.size < 3 { return none }
 
-  var pinned = List<Choice>()
-  for part in parts[3..] { pinned.push(try read_choice(part)) }
+  var pinned = Pins()
+  for part in parts[3..] {
+    if not pinned.add(try read_choice(part)) { return none }
+  }
+
   Setup {
     seed: try Seed.of(try parts[0].to_int()),
     axis: try Axis.from_name(parts[1]),
     choice: try read_choice(parts[2]),
-    pinned: try Pins.of(pinned),
+    pinned,
   }
 }
 

@@ -10,11 +10,6 @@ pub type Pins { pub readonly choices: List<Choice> }
 
 pub fn Pins.new() -> Pins { Pins { choices: [] } }
 
-pub fn Pins.of(choices: [Choice]) -> Pins? {
-  if choices.size > max_pins { return none }
-  Pins { choices }
-}
-
 pub fn Pins.are_full(self) -> Bool { @choices.size == max_pins }
 
 pub fn Pins.can_add(self, choice: Choice) -> Bool { not @are_full() and not @choices.has(choice) }
