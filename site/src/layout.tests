@@ -81,3 +81,9 @@ test "a score that has moved to another row is still under its boundary" {
     expect (score.x + score.width / 2.0).is_near(zones[at + 1].x, 1.0)
   }
 }
+
+test "the verdicts and scores on both sides of a thin zone can be read" {
+  tab = open_tab(addresses[2])
+  parts = ["[aria-label='Lane of All plants'] .mark", ".boundary .score"]
+  expect parts.filter(part => any_overlap(tab, part)) == []
+}
