@@ -123,7 +123,7 @@ view ZonesColumn() {
           style.top="{study.scale.top(zone.first)}%"
           style.height="{study.scale.extent(zone)}%"
         >
-          {zone_letter(at)}
+          <b>{zone_letter(at)}</b>
         </div>
       }
     </div>

@@ -44,7 +44,7 @@ pub view SimilarityPanel() {
             style.top="{study.scale.top(zone.first)}%"
             style.height="{study.scale.extent(zone)}%"
           >
-            {zone_letter(at)}
+            <b>{zone_letter(at)}</b>
           </span>
         }
       </div>

@@ -108,7 +108,7 @@ view Blocks(choice: Choice, zoning: Zoning, has_letters: Bool) {
       style.left="{@ruler.top(zone.first)}%"
       style.width="{@ruler.extent(zone)}%"
     >
-      if has_letters { {zone_letter(at)} }
+      if has_letters { <b>{zone_letter(at)}</b> }
     </div>
   }
   for run in sparse_runs(study.counts, choice) key run.first {

@@ -87,3 +87,17 @@ test "the verdicts and scores on both sides of a thin zone can be read" {
   parts = ["[aria-label='Lane of All plants'] .mark", ".boundary .score"]
   expect parts.filter(part => any_overlap(tab, part)) == []
 }
+
+test "at every width, crowded boundaries' verdicts and scores keep apart, and so do zones' letters" {
+  set_time_limit(3m)
+
+  // These have twelve zones of one sample at each end of the core, and thin zones among thick ones.
+  choice = each("111111111111111-0-11", "111111111111111-82-95", "000000001100011-0-95")
+  tab = open_tab("/?setup=15_age_{choice}-10-12")
+  must_be_apart = [
+    "[aria-label='Lane of Trees only'] .mark",
+    ".score",
+    ".zone b, .letters b, .stretch b",
+  ]
+  expect faults(tab, [".lanes"], must_be_apart) == []
+}
