@@ -51,6 +51,8 @@ Where the brief was silent, the page decides as follows.
   if none touches it. A choice has no vote if it's the present one, if it repeats another, if it
   lacks a well-counted sample within two samples on either side, or if its boundaries that touch are
   all farther off, as they can be across a long run of sparse samples.
+- Where boundaries are crowded, their verdicts and scores move apart, and keep their order. A zone
+  that's too thin for its letter is drawn without it.
 
 ## What's proved
 
@@ -84,6 +86,11 @@ the values that the page passes to a rule.
 - **Survival** (survival.stet). A trial judges a boundary, and the boundary survives it, exactly as
   the rule above says. A score counts just the trials that have a vote and can judge. It's firm from
   three quarters up, and fragile at half or less.
+- **Labels** (spacing.stet). Crowded ones are given places in order, apart by the room that's asked
+  for, and within the drawing. That the room is enough, and that they stay near their boundaries, is
+  only tested.
+- **Pins** (pins.stet). There are never more than eight, or two the same. Adding or removing one
+  leaves the others as they were.
 
 ## What's only tested
 
@@ -94,11 +101,9 @@ the values that the page passes to a rule.
 - All that's drawn or printed. Page tests measure where the zones, boundaries and hatching are in
   the diagram, the grid and the lanes, and read back the curves, bars, table and file. They also try
   interrupted drags, undo, damaged links and a random session.
-- That the page can be read, at 16 widths from 360 to 1,440 pixels (layout.tests). The table's cells
-  have to fit, and the controls, panels, axis labels and the scores under the lanes have to keep
-  apart. Below 940 pixels the diagram scrolls sideways, and says so. A zone of one or two samples is
-  too thin for its letter, and the marks and scores on its two boundaries can overlap in the lanes
-  and the diagram. Zooming in parts them in the diagram, and the table has every score.
+- That the page can be read, at 17 widths from 360 to 1,440 pixels and the usual size of text
+  (layout.tests). The table's cells have to fit, and the controls, panels, axis labels, verdicts,
+  scores and letters have to keep apart. Below 940 pixels the diagram scrolls sideways, and says so.
 
 ## What's checked as it runs
 

@@ -87,15 +87,17 @@
 
 .zones { width: var(--zones-width); }
 .zone {
+  container-type: size;
   position: absolute;
   inset-inline: 0;
   display: flex;
   align-items: center;
   padding-left: 0.35rem;
   background: color-mix(in srgb, var(--primary) 8%, transparent);
-  font: 600 0.9rem/1 var(--font-heading);
+  font: 600 0.9rem/0.7rem var(--font-heading);
 }
 .zone:nth-child(even) { background: color-mix(in srgb, var(--primary) 18%, transparent); }
+@container (height < 0.7rem) { .zone b { display: none; } }
 
 .tree { width: var(--tree-width); }
 .branches { fill: none; stroke: var(--muted-foreground); stroke-width: 0.8; }
@@ -111,7 +113,14 @@
 }
 
 /* On a narrow screen the scores stay in sight while the diagram scrolls. */
-.boundary > span { position: sticky; right: 0; display: flex; translate: 0 calc(-50% - 1px); }
+.boundary > span {
+  position: sticky;
+  right: 0;
+  z-index: 1;
+  display: flex;
+  translate: 0 calc(-50% - 1px + var(--shift) * var(--plot) / 100);
+  pointer-events: none;
+}
 
 .key-line { width: 1.6rem; border-top: var(--line); }
 .key-box { width: 1.6rem; height: 0.75rem; outline: 1px solid var(--stripe); }

@@ -3,10 +3,14 @@ import ./curves { bars, column_width, silhouette }
 import ./plants { Plant }
 import ./probe { Probe }
 import ./score { Score }
+import ./spacing { spread }
 import ./study
 import ./survival { Standing }
 import ./tree { tree_cut, tree_path }
 import ./words { zone_letter }
+
+// A score's height, as a percentage of the shortest that the diagram can be.
+const score_room = 3.4
 
 pub view Diagram() {
   <div class="scroller">
@@ -147,13 +151,12 @@ view TreeColumn() {
 }
 
 view BoundaryLines() {
-  for at, boundary in study.zoning.boundaries key at {
-    support = study.supports[at]
-    <div
-      class="boundary standing-{support.standing().name}"
-      style.top="{study.scale.top(boundary.cut())}%"
-    >
-      <span><Score support={support}/></span>
+  live lines = study.zoning.boundaries.map(boundary => study.scale.top(boundary.cut()))
+  live scores = spread(@lines, score_room)
+
+  for at, support in study.supports key at {
+    <div class="boundary standing-{support.standing().name}" style.top="{@lines[at]}%">
+      <span style.--shift={@scores[at] - @lines[at]}><Score support={support}/></span>
     </div>
   }
 }

@@ -1,7 +1,8 @@
 .frame { display: grid; grid-template-columns: 1rem minmax(0, 1fr); max-width: 24rem; margin-inline: auto; }
 
-.letters { position: relative; font: 600 0.72rem/1 var(--font-heading); }
-.letters span { position: absolute; display: flex; align-items: center; }
+.letters { position: relative; font: 600 0.72rem/0.55rem var(--font-heading); }
+.letters span { container-type: size; position: absolute; inset-inline: 0; display: flex; align-items: center; }
+@container (height < 0.55rem) { .letters b { display: none; } }
 
 .grid { position: relative; aspect-ratio: 1; cursor: crosshair; }
 .grid svg { display: block; width: 100%; height: 100%; }

@@ -18,6 +18,7 @@
 
 /* The gaps between a lane's stretches are its own boundaries. */
 .stretch {
+  container-type: inline-size;
   display: grid;
   place-items: center;
   border-inline: 1.5px solid transparent;
@@ -27,6 +28,7 @@
 }
 .stretch:nth-child(even) { background-color: color-mix(in srgb, var(--primary) 30%, transparent); }
 .present .stretch { background-color: var(--primary); color: var(--primary-foreground); }
+@container (width < 0.75rem) { .stretch b { display: none; } }
 
 .mark { display: grid; place-items: center; width: 1.05rem; height: 1.05rem; border-radius: 50%; background: var(--card); font-size: 0.7rem; font-weight: 600; line-height: 1; }
 .mark :global(svg) { width: 0.72rem; height: 0.72rem; stroke-width: 3.5; }
@@ -34,7 +36,7 @@
 .is-vanishes { color: var(--fragile); box-shadow: inset 0 0 0 1px; }
 .is-unseen { color: var(--muted-foreground); box-shadow: inset 0 0 0 1px var(--rule); }
 
-/* A score starts at its boundary's column, and drops to another row if its neighbor is in the way.
+/* A score starts at its marks' column, and drops to another row if its neighbor is in the way.
    --room is how many columns the widest score takes, on the narrowest track that it's used for. */
 .scores { --room: 17; display: grid; grid-template-columns: repeat(400, minmax(0, 1fr)); grid-auto-columns: 0; grid-auto-flow: dense; row-gap: 2px; min-height: 1.2rem; align-content: center; }
 .scores > span { grid-column: var(--column) / span var(--room); justify-self: start; display: flex; translate: -50% 0; }

@@ -6,6 +6,7 @@ import ./curves { sparse_runs }
 import ./plants { Group }
 import ./scale { Scale }
 import ./score { Score }
+import ./spacing { spread }
 import ./study
 import ./survival { Verdict, verdict_on }
 import ./trials { Trial }
@@ -13,6 +14,28 @@ import ./words { choice_text, zone_letter }
 import ./zones { Zoning }
 
 live ruler = Scale(study.core, study.axis, whole_core)
+
+var window_width = Window.size().0
+
+task follow_window {
+  loop {
+    await Window.wait_for(["resize"])
+    @window_width = Window.size().0
+  }
+}
+
+// A mark's width, as a percentage of the narrowest track in a window of this size.
+table mark_room(pixels: Int) -> F64 {
+  0..=939    => 5.2
+  940..=1259 => 2.8
+  else       => 1.9
+}
+
+// Where each boundary's marks and score go. That's beside it, if a neighbor's are in the way.
+live mark_places = spread(
+  study.zoning.boundaries.map(boundary => @ruler.top(boundary.cut())),
+  mark_room(@window_width),
+)
 
 pub view SurvivalPanel() {
   <section class="panel" aria-labelledby="survival-title">
@@ -93,7 +116,7 @@ view TrialLane(trial: Trial) {
     <div class="track">
       <Blocks choice={trial.choice} zoning={trial.zoning} has_letters={false}/>
       for at, boundary in study.zoning.boundaries if trial.has_vote key at {
-        <span style.left="{@ruler.top(boundary.cut())}%">
+        <span style.left="{@mark_places[at]}%">
           <Mark verdict={verdict_on(boundary, trial.zoning)}/>
         </span>
       }
@@ -124,10 +147,8 @@ view Scores() {
   <div class="lane">
     <span class="caption">"Survives"</span>
     <div class="scores">
-      for at, boundary in study.zoning.boundaries key at {
-        <span
-          style.--column={1 + (4.0 * @ruler.top(boundary.cut())).round().to_int_clamped(0, 400)}
-        >
+      for at, place in @mark_places key at {
+        <span style.--column={1 + (4.0 * place).round().to_int_clamped(0, 400)}>
           <Score support={study.supports[at]}/>
         </span>
       }

@@ -71,14 +71,14 @@ test "the diagram says that it scrolls, just when it does" {
   }
 }
 
-test "a score that has moved to another row is still under its boundary" {
+test "a score that has moved to another row is still under its boundary's marks" {
   tab = open_tab(addresses[1])
   tab.resize(700, 900)
   scores = tab.bounding_boxes(css(".lanes .score"))
-  zones = tab.bounding_boxes(css(".present .stretch"))
+  marks = tab.bounding_boxes(css("[aria-label='Lane of Trees only'] .mark"))
   expect scores.size == 11 and scores.any(score => score.y > scores[0].y)
   for at, score in scores {
-    expect (score.x + score.width / 2.0).is_near(zones[at + 1].x, 1.0)
+    expect (score.x + score.width / 2.0).is_near(marks[at].x + marks[at].width / 2.0, 1.0)
   }
 }
 
