@@ -28,6 +28,7 @@
 }
 .stretch:nth-child(even) { background-color: color-mix(in srgb, var(--primary) 30%, transparent); }
 .present .stretch { background-color: var(--primary); color: var(--primary-foreground); }
+.present .hatched { --stripe: color-mix(in srgb, var(--primary-foreground) 60%, transparent); }
 @container (width < 0.75rem) { .stretch b { display: none; } }
 
 .mark { display: grid; place-items: center; width: 1.05rem; height: 1.05rem; border-radius: 50%; background: var(--card); font-size: 0.7rem; font-weight: 600; line-height: 1; }
