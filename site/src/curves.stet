@@ -59,7 +59,8 @@ pub fn silhouette(profiles: [Profile?], scale: Scale, plants: [Plant]) -> Text {
 }
 
 fn percent(profile: Profile?, plants: [Plant]) -> F64 {
-  (100.0 * plants.sum(plant => profile?.fraction(plant) else 0.0)).round_to(2)
+  counted = profile else panic("curves only run through well-counted samples")
+  (100.0 * plants.sum(plant => counted.fraction(plant))).round_to(2)
 }
 
 // How wide a plant's column has to be, in whole tens of percent. Its name needs at least two.

@@ -97,8 +97,9 @@ view PlantColumn(plant: Plant) {
 view GrainsColumn() {
   live samples = study.choice.selection.samples()
   live sparse = @samples.filter(sample => study.profiles[sample] is none)
-  live most =
-    max(@samples.map(sample => study.totals[sample]).max() else 0, study.choice.min_grains)
+  live largest =
+    @samples.map(sample => study.totals[sample]).max() else panic("a selection is never empty")
+  live most = max(@largest, study.choice.min_grains)
 
   <div class="column grains">
     <div class="head"><b>"Grains"</b>"in sum"</div>

@@ -52,7 +52,8 @@ fn marsh_peak(samples: [Counts], choice: Choice, zoning: Zoning) -> Peak? {
   var peaks = List<Peak>()
   for sample in zoning.counted {
     for plant in Group.marsh.plants() {
-      peaks.push(Peak { plant, sample, share: try samples[sample].share(plant, choice.sum) })
+      share = samples[sample].share(plant, choice.sum) else panic("it's chosen, and well counted")
+      peaks.push(Peak { plant, sample, share })
     }
   }
 

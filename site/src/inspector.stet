@@ -12,7 +12,7 @@ var pointed_at: Int? = none
 live sedge_peak = study.choice.selection.samples()
   .max_by(at => study.counts[at].share(:sedges, PollenSum.of(Plant.all))?.tenths() else 0)
 
-pub live sample = (@pointed_at else @sedge_peak else 0).clamp(
+pub live sample = (@pointed_at else @sedge_peak else panic("a selection is never empty")).clamp(
   study.choice.selection.first, study.choice.selection.last,
 )
 
