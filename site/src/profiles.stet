@@ -22,6 +22,11 @@ pub fn profile_of(counts: Counts, sum: PollenSum, min_grains: MinGrains) -> Prof
 pub fn profiles_of(samples: [Counts], sum: PollenSum, min_grains: MinGrains) -> List<Profile?> {
   claim result.size == samples.size
   claim every at, counts in samples { (result[at] is none) == (counts.total(sum) < min_grains) }
+  claim every at, counts in samples {
+    if result[at] is some(profile) {
+      every plant: Plant { profile.share(plant) == counts.share(plant, sum) }
+    }
+  }
 
   samples.map(counts => profile_of(counts, sum, min_grains))
 }
