@@ -10,6 +10,24 @@ It's written in Stet, whose pages are experimental, and has only been tried in C
     stet prove          # proves the claims
     stet release        # writes the site to site/dist
 
+## Questions for the owner
+
+1. **Should a line that falls among sparse samples be scored?** It's drawn halfway through them,
+   though the change could be anywhere there. Another choice's boundary elsewhere in that stretch
+   counts neither for it nor against it, so with only herbs the first core's line is "Untried". A
+   choice with the same gap draws the same line, and does count for it. Such a line could instead be
+   a band with no score.
+2. **Should "Automatic" be stricter when few plants are chosen?** On 96 samples that differ only by
+   the luck of counting, it found zones in 54 of 100 tries with two plants, 10 with three, and none
+   with five. Short selections fare worse. Without the retry that's described below, those are 16, 5
+   and none, but it would miss some real episodes.
+3. **May one boundary vouch for two?** Both sides of a very thin zone can survive a trial that has
+   just one boundary there, as in `?setup=15_depth_111111111111111-20-50-100-12`. They could instead
+   be paired off, nearest first.
+4. **Should a fixed number of zones part samples that are alike?** It does now. With one plant,
+   every sample is 100%, and the lowest well-counted ones become zones of their own. The page could
+   instead give fewer zones than were asked for.
+
 ## Using it
 
 - **Click a plant group,** or a plant's name, to take it in or out of the pollen sum. Start with
@@ -21,8 +39,10 @@ It's written in Stet, whose pages are experimental, and has only been tried in C
   the focus, and then the arrow keys do the same.
 - **Read the lanes** to see how other choices zone the core. Click one to take it up, or pin up to
   eight of your own.
-- Every change can be undone. The address holds the core and your choices, so it can be shared.
-  "Download samples" gives the selection's counts, percentages and zones as CSV.
+- The last 1,000 changes can be undone, until a reload. The address holds the core, your choices and
+  your pins, so it can be shared. One that can't be read is left there until you change something.
+- "Download samples" gives the selection's zones, and the chosen plants' counts and percentages, as
+  CSV.
 
 ## The rules
 
@@ -71,10 +91,11 @@ the values that the page passes to a rule.
   selection, or of plants that are left out, can't change the zones.
 - **Hatching** (curves.stet). The stretches to hatch hold just the selected samples that are under
   the choice's minimum. Drawing them is only tested.
-- **Percentages** (counts.stet, report.stet). A plant's share is its whole grains out of the chosen
-  plants' grains. A sample's shares come to exactly 100%, a plant that's left out changes none of
-  them, and each is rounded to the nearest tenth of a percent. A zone's leading plants are its three
-  commonest chosen ones, in order, out of all its grains together. Printing a figure is only tested.
+- **Percentages** (counts.stet, profiles.stet, report.stet). A plant's share is its whole grains out
+  of the chosen plants' grains. A sample's shares come to exactly 100%, a plant that's left out
+  changes none of them, and each is rounded to the nearest tenth of a percent. A zone's leading
+  plants are its three commonest chosen ones, in order, out of all its grains together. Printing a
+  share, or turning it into a fraction to draw or cluster, is only tested.
 - **Choosing plants** (plants.stet). Toggling a plant or a group changes that one and no other.
 - **The downloaded rows** (report.stet). There's one for each selected sample, from the top down,
   with its zone, its pollen sum, and each chosen plant's grains and percentage. It says "yes" for
@@ -100,7 +121,7 @@ the values that the page passes to a rule.
 - Similarity, ages, the tree of clusters, the invented cores and links.
 - All that's drawn or printed. Page tests measure where the zones, boundaries and hatching are in
   the diagram, the grid and the lanes, and read back the curves, bars, table and file. They also try
-  interrupted drags, undo, damaged links and a random session.
+  interrupted drags, the keyboard, undo, reloads, damaged links and a random session.
 - That the page can be read, at 17 widths from 360 to 1,440 pixels and the usual size of text
   (layout.tests). The table's cells have to fit, and the controls, panels, axis labels, verdicts,
   scores and letters have to keep apart. Below 940 pixels the diagram scrolls sideways, and says so.
@@ -115,8 +136,8 @@ checked each time. None of the three rules depends on such a check.
 
 It's all in site/src. The rules have no vars or views, and run from `plants`, `counts` and
 `profiles` through `cluster` and `zones` to `trials` and `survival`. `invent` makes a core, and
-`scale`, `curves`, `tree`, `similarity` and `slide` work out the drawings. `study` holds the state,
-and `app` puts the views together.
+`scale`, `spacing`, `curves`, `tree`, `similarity` and `slide` work out the drawings. `study` holds
+the state, and `app` puts the views together.
 
 The page uses Stet's look, data table, range slider, dialog, tooltips, toasts, shortcuts, icons and
 undo. It leaves out extra/zoomable, since zooming here selects samples and zones them again, where

@@ -20,7 +20,8 @@ pub view Guide(on.close) {
     <p>
       "The most alike neighbors are joined, again and again, until the core is one cluster (CONISS, "
       "on square roots). The last few joins are the boundaries. “Automatic” keeps those that explain "
-      "more than chance would, by a broken stick test."
+      "more than chance would, by a broken stick test. With only a few plants or samples, chance "
+      "often passes that test too."
     </p>
     <h3>"Too few grains"</h3>
     <p>
