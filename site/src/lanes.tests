@@ -86,6 +86,21 @@ test "a line in the midst of sparse samples isn't called firm, where no lane has
   expect tab.count(css(".trial .is-unseen")) == 8
 }
 
+test "a line that's lost among sparse samples is unplaced, though other choices have it too" {
+  tab = open_tab("/?setup=3_depth_000000001110000-0-95-100-0")
+  expect tab.texts(css(".zone-depths")) == ["0–424 cm", "432–760 cm"]
+  expect tab.texts(css(".base")) == ["? Unplaced, between 184 and 672 cm"]
+  expect tab.texts(css(".boundary .score")) == ["?"] and tab.texts(css(".lanes .score")) == ["?"]
+  expect tab.count(css(".trial")) == 8 and tab.count(css(".trial .is-unseen")) == 8
+  expect tab.texts(css("#headline"))[0].starts_with("2 zones, with 0 of 1 boundary firm.")
+}
+
+test "a boundary keeps its score with four sparse samples in it, and is unplaced with five" {
+  tab = open_tab("/?setup=14_depth_111110000000000-0-95-150-0")
+  expect tab.texts(css(".base"))
+    == ["1/6 Fragile", "? Unplaced, between 312 and 360 cm", "6/7 Firm", "1/6 Fragile"]
+}
+
 test "a link that has the same pin twice is refused, since removing one would remove both" {
   pin = "111110000000000-8-70-250-5"
   tab = open_tab("/?setup=15_depth_111111111111111-0-95-40-3_{pin}_{pin}")
