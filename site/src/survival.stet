@@ -32,6 +32,12 @@ pub fn verdict_on(boundary: Boundary, other: Zoning) -> Verdict {
     any at in 1..other.zones.size { (other.zones[at].first - boundary.cut()).abs() <= 2 }
   }
 
+  // A line that's lost among five or more sparse samples neither gets a vote nor gives one.
+  claim if is_lost(boundary) { result == :unseen }
+  claim if result == :survives {
+    any found in other.boundaries { not is_lost(found) and share_a_sample(boundary, found) }
+  }
+
   // Given a well-counted sample within two on each side, it vanishes if no boundary there touches
   // it, and survives if one that does has its line within two samples.
   spec is_seen = (any sample in boundary.above - 2..=boundary.above { other.counted.has(sample) })
@@ -52,6 +58,9 @@ pub fn verdict_on(boundary: Boundary, other: Zoning) -> Verdict {
   // telling whether they mark the same change.
   if other.boundaries.any(found => touch(boundary, found)) { :unseen } else { :vanishes }
 }
+
+// Every sample between a boundary's two is sparse.
+spec fn is_lost(boundary: Boundary) -> Bool { boundary.above + 5 < boundary.below }
 
 spec fn share_a_sample(a: Boundary, b: Boundary) -> Bool {
   any sample in b.above..=b.below { a.above <= sample <= a.below }
