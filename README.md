@@ -12,19 +12,14 @@ It's written in Stet, whose pages are experimental, and has only been tried in C
 
 ## Questions for the owner
 
-1. **Should a line that falls among sparse samples be scored?** It's drawn halfway through them,
-   though the change could be anywhere there. Another choice's boundary elsewhere in that stretch
-   counts neither for it nor against it, so with only herbs the first core's line is "Untried". A
-   choice with the same gap draws the same line, and does count for it. Such a line could instead be
-   a band with no score.
-2. **Should "Automatic" be stricter when few plants are chosen?** On 96 samples that differ only by
+1. **Should "Automatic" be stricter when few plants are chosen?** On 96 samples that differ only by
    the luck of counting, it found zones in 54 of 100 tries with two plants, 10 with three, and none
    with five. Short selections fare worse. Without the retry that's described below, those are 16, 5
    and none, but it would miss some real episodes.
-3. **May one boundary vouch for two?** Both sides of a very thin zone can survive a trial that has
+2. **May one boundary vouch for two?** Both sides of a very thin zone can survive a trial that has
    just one boundary there, as in `?setup=15_depth_111111111111111-20-50-100-12`. They could instead
    be paired off, nearest first.
-4. **Should a fixed number of zones part samples that are alike?** It does now. With one plant,
+3. **Should a fixed number of zones part samples that are alike?** It does now. With one plant,
    every sample is 100%, and the lowest well-counted ones become zones of their own. The page could
    instead give fewer zones than were asked for.
 
@@ -66,11 +61,13 @@ Where the brief was silent, the page decides as follows.
 - Each boundary is tried against six usual pollen sums, the upper and lower two thirds of the
   selection, the whole core and any pins. Apart from a pin, each of these trials changes only what
   its name says, and keeps your minimum and your number of zones.
-- A boundary reaches from the well-counted sample above it to the one below. It survives a trial
-  that has a boundary which touches it, and whose line is within two samples of its own. It vanishes
-  if none touches it. A choice has no vote if it's the present one, if it repeats another, if it
-  lacks a well-counted sample within two samples on either side, or if its boundaries that touch are
-  all farther off, as they can be across a long run of sparse samples.
+- A boundary reaches from the well-counted sample above it to the one below. With five or more
+  sparse samples between those, it's *unplaced*. It still divides the zones, but no trial can judge
+  it. It has a double line and "?" for a score, and the table gives those two samples' depths.
+- A placed boundary survives a trial that has a placed one which touches it, and whose line is
+  within two samples of its own. It vanishes if none touches it. A choice has no vote if it's the
+  present one, if it repeats another, if it lacks a well-counted sample within two samples on either
+  side, or if its boundaries that touch are all unplaced or farther off.
 - Where boundaries are crowded, their verdicts and scores move apart, and keep their order. A zone
   that's too thin for its letter is drawn without it.
 

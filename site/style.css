@@ -40,6 +40,7 @@ main { display: grid; grid-template-columns: minmax(0, 1fr); gap: 0.9rem; max-wi
 .standing-shaky { --tone: light-dark(#4f55a8, #a9aef5); --line: 2px dashed var(--tone); }
 .standing-fragile { --tone: var(--fragile); --line: 2px dotted var(--tone); }
 .standing-untried { --tone: var(--muted-foreground); --line: 1px solid var(--tone); }
+.standing-unplaced { --tone: var(--sparse); --line: 4px double var(--tone); }
 
 /* This marks a dated depth. */
 .dating { width: 7px; height: 7px; rotate: 45deg; background: var(--foreground); }

@@ -104,13 +104,15 @@
 .cut { stroke: var(--primary-text); stroke-dasharray: 3 3; }
 
 .boundary {
+  --half-line: 1px;
   position: absolute;
   inset-inline: 0 calc(var(--tree-width) + 5px);
   display: flex;
   justify-content: end;
-  margin-top: -1px;
+  margin-top: calc(-1 * var(--half-line));
   border-top: var(--line);
 }
+.boundary.standing-unplaced { --half-line: 2px; }
 
 /* On a narrow screen the scores stay in sight while the diagram scrolls. */
 .boundary > span {
@@ -118,11 +120,11 @@
   right: 0;
   z-index: 1;
   display: flex;
-  translate: 0 calc(-50% - 1px + var(--shift) * var(--plot) / 100);
+  translate: 0 calc(-50% - var(--half-line) + var(--shift) * var(--plot) / 100);
   pointer-events: none;
 }
 
-.key-line { width: 1.6rem; border-top: var(--line); }
+.key-line { flex: none; width: 1.6rem; border-top: var(--line); }
 .key-box { width: 1.6rem; height: 0.75rem; outline: 1px solid var(--stripe); }
 
 /* The diagram scrolls once its least width won't fit beside the rulers, which take 8.8rem. */

@@ -181,6 +181,7 @@ pub view Legend() {
     for standing in Standing.all {
       <li class="standing-{standing.name}">
         <span class="key-line"></span>"{standing.label} boundary"
+        if standing == :unplaced { ", which {standing.meaning}" }
       </li>
     }
     <li><span class="dating"></span>"Dated depth"</li>

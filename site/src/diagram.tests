@@ -79,3 +79,12 @@ test "the tree has a fork for each join of well-counted samples, and is cut betw
   tab.type("Zones", "2")
   expect tab.count(css(".cut")) == 1
 }
+
+test "an unplaced boundary has a line of its own, which the legend and the guide explain" {
+  tab = open_tab("/?setup=14_depth_111110000000000-0-95-150-0")
+  expect tab.texts(css(".boundary.standing-unplaced")) == ["?"]
+  expect tab.texts(css(".legend .standing-unplaced"))
+    == ["Unplaced boundary, which could be anywhere among five or more hatched samples"]
+  tab.click("How to read it")
+  expect tab.texts(css(".guide"))[0].contains("as a double line")
+}

@@ -26,15 +26,17 @@ pub view Guide(on.close) {
     <h3>"Too few grains"</h3>
     <p>
       "A hatched sample has too few grains of the chosen plants to trust. It takes no part in the "
-      "clustering, and then joins the zone of the nearest sample that did."
+      "clustering, and then joins the zone of the nearest sample that did. A boundary with five or "
+      "more hatched samples in it is unplaced, and is drawn halfway through them as a double line. No "
+      "choice can judge it, so it has “?” for a score, and the table says between which depths it lies."
     </p>
     <h3>"Survival"</h3>
     <p>
       "The core is zoned again by other choices of plants and depths. A boundary survives one if it's "
       "found within a sample of the same place, or two beside hatching. So 5/6 means five of the six "
       "choices that can judge it. A choice can't if it lacks good counts on either side, or if its own "
-      "boundary is elsewhere in the same hatched stretch. A score shows how much a boundary depends "
-      "on your choice, and isn't a probability."
+      "boundary there is unplaced, or is elsewhere in the same hatched stretch. A score shows how much "
+      "a boundary depends on your choice, and isn't a probability."
     </p>
     <ul>
       for standing in Standing.all { <li><b>"{standing.label}: "</b>"{standing.meaning}."</li> }

@@ -82,7 +82,7 @@ test "a line in the midst of sparse samples isn't called firm, where no lane has
   // There are too few herbs from 216 to 640 cm, so the line between the zones falls at 428 cm.
   tab = open_tab("/?setup=15_depth_000000001110000-0-95-100-0")
   expect tab.texts(css(".zone-depths")) == ["0–424 cm", "432–760 cm"]
-  expect tab.texts(css(".base")) == ["0/0 Untried"]
+  expect tab.texts(css(".base")) == ["? Unplaced, between 208 and 648 cm"]
   expect tab.count(css(".trial .is-unseen")) == 8
 }
 

@@ -14,6 +14,8 @@ const addresses = [
   "/?setup=15_age_111111111111111-0-95-100-12",
   // The plants with the longest names, and a zone of a single sample.
   "/?setup=15_depth_000000001100011-0-95-10-12",
+  // An unplaced boundary, which takes the most words in the table.
+  "/?setup=14_depth_111110000000000-0-95-150-0",
 ]
 
 fn any_overlap(tab: BrowserTab, selector: Str) -> Bool {

@@ -8,6 +8,10 @@ const reach = 2
 // A boundary that survives has its line this many samples from where it was, at most.
 const max_drift = 2
 
+// With more sparse samples than this in it, there's no telling where a boundary's change took
+// place.
+const max_sparse = 4
+
 pub table Verdict | label: Str {
   survives        | "survives"
   vanishes        | "vanishes"
@@ -39,23 +43,28 @@ pub fn verdict_on(boundary: Boundary, other: Zoning) -> Verdict {
   }
 
   // Given a well-counted sample within two on each side, it vanishes if no boundary there touches
-  // it, and survives if one that does has its line within two samples.
-  spec is_seen = (any sample in boundary.above - 2..=boundary.above { other.counted.has(sample) })
+  // it, and survives if a placed one that does has its line within two samples.
+  spec is_seen = not is_lost(boundary)
+    and (any sample in boundary.above - 2..=boundary.above { other.counted.has(sample) })
     and (any sample in boundary.below..=boundary.below + 2 { other.counted.has(sample) })
   claim (result == :vanishes)
     == (is_seen and every found in other.boundaries { not share_a_sample(boundary, found) })
   claim (result == :survives)
     == (is_seen and any found in other.boundaries {
-      share_a_sample(boundary, found) and -2 <= found.cut() - boundary.cut() <= 2
+      not is_lost(found)
+        and share_a_sample(boundary, found)
+        and -2 <= found.cut() - boundary.cut() <= 2
     })
 
   sees_above = other.counted.any(sample => 0 <= boundary.above - sample <= reach)
   sees_below = other.counted.any(sample => 0 <= sample - boundary.below <= reach)
-  if not sees_above or not sees_below { return :unseen }
-  if other.boundaries.any(found => are_same(boundary, found)) { return :survives }
+  if not is_placed(boundary) or not sees_above or not sees_below { return :unseen }
+  if other.boundaries.any(found => is_placed(found) and are_same(boundary, found)) {
+    return :survives
+  }
 
-  // Across a long run of sparse samples, two boundaries can touch and yet be far apart. There's no
-  // telling whether they mark the same change.
+  // Across a run of sparse samples, a boundary that touches this one can be unplaced or far off.
+  // There's no telling whether they mark the same change.
   if other.boundaries.any(found => touch(boundary, found)) { :unseen } else { :vanishes }
 }
 
@@ -66,6 +75,8 @@ spec fn share_a_sample(a: Boundary, b: Boundary) -> Bool {
   any sample in b.above..=b.below { a.above <= sample <= a.below }
 }
 
+fn is_placed(boundary: Boundary) -> Bool { boundary.below - boundary.above - 1 <= max_sparse }
+
 fn touch(a: Boundary, b: Boundary) -> Bool { a.above <= b.below and b.above <= a.below }
 
 // A boundary may move by one well-counted sample, if that doesn't take its line far.
@@ -73,10 +84,12 @@ fn are_same(a: Boundary, b: Boundary) -> Bool {
   touch(a, b) and (a.cut() - b.cut()).abs() <= max_drift
 }
 
-// Of the trials that could judge a boundary, how many found it.
-pub data Support { found: Int, judged: Int } where 0 <= found <= judged
+// Of the trials that could judge a boundary, how many found it. None can judge an unplaced one.
+pub data Support { found: Int, judged: Int, is_placed: Bool = true }
+  where 0 <= found <= judged and (is_placed or judged == 0)
 
 pub fn support_for(boundary: Boundary, trials: [Trial]) -> Support {
+  claim result.is_placed == not is_lost(boundary)
   claim result.found
     == trials.count(trial => trial.has_vote and verdict_on(boundary, trial.zoning) == :survives)
   claim result.judged - result.found
@@ -86,6 +99,7 @@ pub fn support_for(boundary: Boundary, trials: [Trial]) -> Support {
   Support {
     found: verdicts.count(verdict => verdict == :survives),
     judged: verdicts.count(verdict => verdict != :unseen),
+    is_placed: is_placed(boundary),
   }
 }
 
@@ -94,6 +108,7 @@ pub table Standing | label: Str | meaning: Str {
   shaky            | "Shaky"    | "survives more than half"
   fragile          | "Fragile"  | "survives half or fewer"
   untried          | "Untried"  | "no other choice can judge it"
+  unplaced         | "Unplaced" | "could be anywhere among five or more hatched samples"
 }
 
 pub fn Support.standing(self) -> Standing {
@@ -101,9 +116,11 @@ pub fn Support.standing(self) -> Standing {
     :firm => @judged > 0 and 100 * @found >= 75 * @judged
     :shaky => 50 * @judged < 100 * @found < 75 * @judged
     :fragile => @judged > 0 and 100 * @found <= 50 * @judged
-    :untried => @judged == 0
+    :untried => @judged == 0 and @is_placed
+    :unplaced => not @is_placed
   }
 
+  if not @is_placed { return :unplaced }
   if @judged == 0 { return :untried }
   if 4 * @found >= 3 * @judged { return :firm }
   if 2 * @found > @judged { :shaky } else { :fragile }

@@ -22,16 +22,28 @@ test "a boundary isn't judged across a long run of sparse samples, or past the s
   expect verdict_of("ooopp") == :unseen
 }
 
+// What becomes of a boundary, as the change from oak to pine moves down past it.
+fn verdicts_as_oaks_spread(boundary: Boundary) -> List<Verdict> {
+  [1, 2, 4, 5, 7, 9, 10, 12, 13].map(oaks => {
+    letters = "o".repeat(oaks) + "p".repeat(14 - oaks)
+    verdict_on(boundary, find_zones(samples_of(letters), all_of(letters)))
+  })
+}
+
 test "a boundary across sparse samples survives only where a line is within two samples of its own" {
   // Its line is above sample 7.
-  wide = Boundary { above: 2, below: 11 }
-  verdicts = [1, 2, 4, 5, 7, 9, 10, 12, 13].map(oaks => {
-    letters = "o".repeat(oaks) + "p".repeat(14 - oaks)
-    verdict_on(wide, find_zones(samples_of(letters), all_of(letters)))
-  })
+  expect verdicts_as_oaks_spread(Boundary { above: 4, below: 9 }) == [
+    :vanishes, :vanishes, :unseen, :survives, :survives, :survives, :unseen, :vanishes, :vanishes,
+  ]
+}
 
-  expect verdicts
-    == [:vanishes, :unseen, :unseen, :survives, :survives, :survives, :unseen, :unseen, :vanishes]
+test "an unplaced boundary gets no vote either way" {
+  wide = each(Boundary { above: 3, below: 9 }, Boundary { above: 2, below: 11 })
+  expect verdicts_as_oaks_spread(wide).all(verdict => verdict == :unseen)
+}
+
+test "another choice's unplaced boundary vouches for nothing" {
+  expect verdict_of("ooo....ppp") == :survives and verdict_of("ooo.....pp") == :unseen
 }
 
 test "a swamp's boundaries are fragile, and a change of forest is firm" {

@@ -3,6 +3,7 @@
 .letter { font-family: var(--font-heading); }
 .zone-sparse { color: var(--sparse); font-size: 0.78rem; }
 .base { white-space: nowrap; }
+.between { display: block; font-size: 0.78rem; white-space: normal; }
 
 /* Each leading plant has room for the longest name and figure. */
 .leaders { display: grid; grid-template-columns: repeat(3, minmax(7rem, 11rem)); gap: 0.2rem 0.6rem; width: 100%; font-size: 0.8rem; }

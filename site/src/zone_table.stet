@@ -3,7 +3,7 @@ import browser
 import fields
 import icons { Icon }
 import extra/data_table
-import ./core { Span }
+import ./core { Span, depth_of }
 import ./report { leading_plants, samples_csv }
 import ./score { Score }
 import ./study
@@ -86,7 +86,17 @@ view Leaders(zone: Span) {
 // The lowest zone has no boundary under it.
 view Base(index: Int) {
   if study.supports.get(index) is some(support) {
-    <div class="base"><Score support={support}/>" {support.standing().label}"</div>
+    boundary = study.zoning.boundaries[index]
+    <div class="base">
+      <Score support={support}/>
+      " {support.standing().label}"
+      if not support.is_placed {
+        ", "
+        <span class="between">
+          "between {depth_of(boundary.above)} and {depth_of(boundary.below)} cm"
+        </span>
+      }
+    </div>
   }
 }
 
