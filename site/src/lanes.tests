@@ -101,6 +101,27 @@ test "a boundary keeps its score with four sparse samples in it, and is unplaced
     == ["1/6 Fragile", "? Unplaced, between 312 and 360 cm", "6/7 Firm", "1/6 Fragile"]
 }
 
+// Twelve zones from 160 to 400 cm, several of them a single sample thick.
+const crowded = "/?setup=15_depth_111111111111111-20-50-100-12"
+
+const crowded_scores: List<Text> = [
+  "7/7", "5/7", "6/8", "7/8", "6/7", "4/7", "6/7", "5/7", "6/6", "3/7", "7/7",
+]
+
+test "a lane's one line doesn't vouch for both sides of a thin zone" {
+  tab = open_tab(crowded)
+  lines = [212, 220, 244, 252, 260, 268, 292, 316, 324, 340, 388]
+  expect tab.texts(css(".zone-depths"))[1..].map(depths => depths.first_bytes(3).to_int())
+    == lines.map(depth => some(depth + 4))
+  expect tab.texts(css(".lanes .score")) == crowded_scores
+  expect tab.texts(css("#headline"))[0].starts_with("12 zones, with 7 of 11 boundaries firm.")
+  for at, depth in lines {
+    mark = css("[aria-label='Lane of Whole core'] .track > span:nth-of-type({at + 1}) .mark")
+    expect tab.attribute(mark, "aria-label")
+      == if [212, 260, 324, 388].has(depth) { "survives" } else { "vanishes" }
+  }
+}
+
 test "a link that has the same pin twice is refused, since removing one would remove both" {
   pin = "111110000000000-8-70-250-5"
   tab = open_tab("/?setup=15_depth_111111111111111-0-95-40-3_{pin}_{pin}")
