@@ -18,6 +18,30 @@ pub table Verdict | label: Str {
   unseen          | "can't be judged"
 }
 
+// What becomes of each of my boundaries in the other zoning, from the top down.
+pub fn verdicts_on(mine: Zoning, other: Zoning) -> List<Verdict> {
+  claim result.size == mine.boundaries.size
+
+  // Both sides of a zone survive only if the other zoning has a line for each.
+  claim every lower in 0..result.size {
+    every upper in 0..lower {
+      if result[upper] == :survives and result[lower] == :survives {
+        any one, a in other.boundaries {
+          any another, b in other.boundaries {
+            one != another
+              and is_near(mine.boundaries[upper], a)
+              and is_near(mine.boundaries[lower], b)
+          }
+        }
+      }
+    }
+  }
+
+  mine.boundaries.map(boundary => verdict_on(boundary, other))
+}
+
+spec fn is_near(a: Boundary, b: Boundary) -> Bool { -2 <= a.cut() - b.cut() <= 2 }
+
 pub fn verdict_on(boundary: Boundary, other: Zoning) -> Verdict {
   claim never panics
 
