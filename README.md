@@ -16,10 +16,7 @@ It's written in Stet, whose pages are experimental, and has only been tried in C
    the luck of counting, it found zones in 54 of 100 tries with two plants, 10 with three, and none
    with five. Short selections fare worse. Without the retry that's described below, those are 16, 5
    and none, but it would miss some real episodes.
-2. **May one boundary vouch for two?** Both sides of a very thin zone can survive a trial that has
-   just one boundary there, as in `?setup=15_depth_111111111111111-20-50-100-12`. They could instead
-   be paired off, nearest first.
-3. **Should a fixed number of zones part samples that are alike?** It does now. With one plant,
+2. **Should a fixed number of zones part samples that are alike?** It does now. With one plant,
    every sample is 100%, and the lowest well-counted ones become zones of their own. The page could
    instead give fewer zones than were asked for.
 
@@ -64,10 +61,13 @@ Where the brief was silent, the page decides as follows.
 - A boundary reaches from the well-counted sample above it to the one below. With five or more
   sparse samples between those, it's *unplaced*. It still divides the zones, but no trial can judge
   it. It has a double line and "?" for a score, and the table gives those two samples' depths.
-- A placed boundary survives a trial that has a placed one which touches it, and whose line is
-  within two samples of its own. It vanishes if none touches it. A choice has no vote if it's the
-  present one, if it repeats another, if it lacks a well-counted sample within two samples on either
-  side, or if its boundaries that touch are all unplaced or farther off.
+- Your boundaries are paired off with each trial's. Two can be paired if both are placed, they
+  touch, their lines are within two samples, and the trial has a well-counted sample within two
+  samples on each side of yours. The nearest lines are paired first. In a tie it's your upper
+  boundary, and then the trial's upper one. No boundary is in two pairs.
+- A paired boundary survives. An unpaired one can't be judged if it's unplaced, if the trial lacks
+  those well-counted samples, or if an unpaired boundary of the trial's touches it. Otherwise it
+  vanishes. A choice has no vote if it's the present one, or if it repeats another.
 - Where boundaries are crowded, their verdicts and scores move apart, and keep their order. A zone
   that's too thin for its letter is drawn without it.
 
@@ -101,9 +101,10 @@ the values that the page passes to a rule.
 - **Trials** (trials.stet). Each trial differs from the present choice only as its name says, and is
   zoned by its own choice. None is missed, apart from depths that would be just the present ones.
   Each choice among them has exactly one vote, and the present one has none.
-- **Survival** (survival.stet). A trial judges a boundary, and the boundary survives it, exactly as
-  the rule above says. A score counts just the trials that have a vote and can judge. It's firm from
-  three quarters up, and fragile at half or less.
+- **Survival** (survival.stet, pairing.stet). Boundaries are paired off, and each survives, vanishes
+  or can't be judged, exactly as the rules above say. So no boundary of a trial counts for two of
+  yours, and an unplaced one neither gets a vote nor vouches for one. A score counts just the trials
+  that have a vote and can judge. It's firm from three quarters up, and fragile at half or less.
 - **Labels** (spacing.stet). Crowded ones are given places in order, apart by the room that's asked
   for, and within the drawing. That the room is enough, and that they stay near their boundaries, is
   only tested.
@@ -132,7 +133,7 @@ checked each time. None of the three rules depends on such a check.
 ## The code
 
 It's all in site/src. The rules have no vars or views, and run from `plants`, `counts` and
-`profiles` through `cluster` and `zones` to `trials` and `survival`. `invent` makes a core, and
+`profiles` through `cluster` and `zones` to `trials`, `pairing` and `survival`. `invent` makes a core, and
 `scale`, `spacing`, `curves`, `tree`, `similarity` and `slide` work out the drawings. `study` holds
 the state, and `app` puts the views together.
 

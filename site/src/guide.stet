@@ -33,7 +33,8 @@ pub view Guide(on.close) {
     <h3>"Survival"</h3>
     <p>
       "The core is zoned again by other choices of plants and depths. A boundary survives one if it's "
-      "found within a sample of the same place, or two beside hatching. So 5/6 means five of the six "
+      "found within a sample of the same place, or two beside hatching. Boundaries are paired off, "
+      "nearest first, so one of theirs counts for only one of yours. So 5/6 means five of the six "
       "choices that can judge it. A choice can't if it lacks good counts on either side, or if its own "
       "boundary there is unplaced, or is elsewhere in the same hatched stretch. A score shows how much "
       "a boundary depends on your choice, and isn't a probability."

@@ -8,7 +8,7 @@ import ./scale { Scale }
 import ./score { Score }
 import ./spacing { spread }
 import ./study
-import ./survival { Verdict, verdict_on }
+import ./survival { Verdict, verdicts_on }
 import ./trials { Trial }
 import ./words { choice_text, zone_letter }
 import ./zones { Zoning }
@@ -115,10 +115,8 @@ view TrialLane(trial: Trial) {
     </div>
     <div class="track">
       <Blocks choice={trial.choice} zoning={trial.zoning} has_letters={false}/>
-      for at, boundary in study.zoning.boundaries if trial.has_vote key at {
-        <span style.left="{@mark_places[at]}%">
-          <Mark verdict={verdict_on(boundary, trial.zoning)}/>
-        </span>
+      for at, verdict in verdicts_on(study.zoning, trial.zoning) if trial.has_vote key at {
+        <span style.left="{@mark_places[at]}%"><Mark verdict={verdict}/></span>
       }
     </div>
   </div>

@@ -11,7 +11,7 @@ import ./plants { Group, Plant }
 import ./profiles { MinGrains, profiles_of }
 import ./scale { Axis, Scale }
 import ./setup { Setup }
-import ./survival { support_for }
+import ./survival { supports_for }
 import ./trials { run_trials }
 import ./zones { find_zones }
 
@@ -32,7 +32,7 @@ pub live profiles = profiles_of(@counts, @choice.sum, @choice.min_grains)
 pub live hatching = sparse_runs(@counts, @choice)
 pub live zoning = find_zones(@counts, @choice)
 pub live trials = run_trials(@counts, @choice, @current.pinned.choices)
-pub live supports = @zoning.boundaries.map(boundary => support_for(boundary, @trials))
+pub live supports = supports_for(@zoning, @trials)
 pub live scale = Scale(@core, @axis, @choice.selection)
 
 pub live are_pins_full = @current.pinned.are_full()

@@ -1,4 +1,5 @@
 // Whether a boundary is still there when the core is zoned by other choices.
+import ./pairing { Pair, pair_off }
 import ./trials { Trial }
 import ./zones { Boundary, Zoning }
 
@@ -20,6 +21,7 @@ pub table Verdict | label: Str {
 
 // What becomes of each of my boundaries in the other zoning, from the top down.
 pub fn verdicts_on(mine: Zoning, other: Zoning) -> List<Verdict> {
+  claim never panics
   claim result.size == mine.boundaries.size
 
   // Both sides of a zone survive only if the other zoning has a line for each.
@@ -37,60 +39,136 @@ pub fn verdicts_on(mine: Zoning, other: Zoning) -> List<Verdict> {
     }
   }
 
-  mine.boundaries.map(boundary => verdict_on(boundary, other))
-}
-
-spec fn is_near(a: Boundary, b: Boundary) -> Bool { -2 <= a.cut() - b.cut() <= 2 }
-
-pub fn verdict_on(boundary: Boundary, other: Zoning) -> Verdict {
-  claim never panics
-
   // A zoning that has left out or barely counted the samples on one side has no say.
-  claim if result != :unseen {
-    other.counted.any(sample => sample <= boundary.above)
-      and other.counted.any(sample => sample >= boundary.below)
+  claim every at, boundary in mine.boundaries {
+    if result[at] != :unseen {
+      other.counted.any(sample => sample <= boundary.above)
+        and other.counted.any(sample => sample >= boundary.below)
+    }
   }
 
   // A boundary that's found again in the same place is never said to vanish.
-  claim if other.boundaries.has(boundary) { result != :vanishes }
-  claim if other.boundaries.is_empty() { result != :survives }
+  claim every at, boundary in mine.boundaries {
+    if other.boundaries.has(boundary) { result[at] != :vanishes }
+  }
+
+  claim if other.boundaries.is_empty() { not result.has(:survives) }
 
   // It's never said to survive unless the other zoning draws a line within two samples of its own.
-  claim if result == :survives {
-    any at in 1..other.zones.size { (other.zones[at].first - boundary.cut()).abs() <= 2 }
+  claim every at, boundary in mine.boundaries {
+    if result[at] == :survives {
+      any zone in 1..other.zones.size { (other.zones[zone].first - boundary.cut()).abs() <= 2 }
+    }
   }
 
   // A line that's lost among five or more sparse samples neither gets a vote nor gives one.
-  claim if is_lost(boundary) { result == :unseen }
-  claim if result == :survives {
-    any found in other.boundaries { not is_lost(found) and share_a_sample(boundary, found) }
+  claim every at, boundary in mine.boundaries {
+    if is_lost(boundary) { result[at] == :unseen }
   }
 
-  // Given a well-counted sample within two on each side, it vanishes if no boundary there touches
-  // it, and survives if a placed one that does has its line within two samples.
-  spec is_seen = not is_lost(boundary)
-    and (any sample in boundary.above - 2..=boundary.above { other.counted.has(sample) })
-    and (any sample in boundary.below..=boundary.below + 2 { other.counted.has(sample) })
-  claim (result == :vanishes)
-    == (is_seen and every found in other.boundaries { not share_a_sample(boundary, found) })
-  claim (result == :survives)
-    == (is_seen and any found in other.boundaries {
-      not is_lost(found)
-        and share_a_sample(boundary, found)
-        and -2 <= found.cut() - boundary.cut() <= 2
-    })
-
-  sees_above = other.counted.any(sample => 0 <= boundary.above - sample <= reach)
-  sees_below = other.counted.any(sample => 0 <= sample - boundary.below <= reach)
-  if not is_placed(boundary) or not sees_above or not sees_below { return :unseen }
-  if other.boundaries.any(found => is_placed(found) and are_same(boundary, found)) {
-    return :survives
+  claim every at, boundary in mine.boundaries {
+    if result[at] == :survives {
+      any found in other.boundaries { not is_lost(found) and share_a_sample(boundary, found) }
+    }
   }
+
+  // It survives if it's paired. Otherwise, if it can be judged, it vanishes unless an unpaired
+  // boundary of theirs touches it.
+  spec paired = pair_off(possible_pairs(mine.boundaries, other))
+  claim every at in 0..result.size {
+    (result[at] == :survives) == any pair in paired { pair.mine == at }
+  }
+
+  claim every at, boundary in mine.boundaries {
+    (result[at] == :vanishes)
+      == (result[at] != :survives
+        and is_seen(boundary, other)
+        and every theirs, found in other.boundaries {
+          if share_a_sample(boundary, found) {
+            any pair in paired { pair.theirs == theirs }
+          }
+        })
+  }
+
+  possible = possible_pairs(mine.boundaries, other)
+  pairs = pair_off(possible)
+
+  // No two of my lines are in the same place, so nothing goes before a pair of equal boundaries.
+  prove every at, boundary in mine.boundaries {
+    every theirs, found in other.boundaries {
+      if found == boundary and is_seen(boundary, other) {
+        any pair in pairs { pair.mine == at }
+      }
+    }
+  } by {
+    prove possible.has(Pair { apart: 0, mine: at, theirs })
+  }
+
+  List.filled_by(mine.boundaries.size, at => verdict_on(mine.boundaries[at], at, other, pairs))
+}
+
+fn verdict_on(boundary: Boundary, at: Int, other: Zoning, pairs: [Pair]) -> Verdict {
+  if pairs.any(pair => pair.mine == at) { return :survives }
+  if not can_judge(other, boundary) { return :unseen }
 
   // Across a run of sparse samples, a boundary that touches this one can be unplaced or far off.
-  // There's no telling whether they mark the same change.
-  if other.boundaries.any(found => touch(boundary, found)) { :unseen } else { :vanishes }
+  // There's no telling whether they mark the same change, unless that one is spoken for.
+  for theirs, found in other.boundaries {
+    if touch(boundary, found) and not pairs.any(pair => pair.theirs == theirs) { return :unseen }
+  }
+
+  :vanishes
 }
+
+fn possible_pairs(mine: [Boundary], other: Zoning) -> List<Pair> {
+  claim never panics
+  claim every pair: Pair {
+    result.has(pair)
+      == (0 <= pair.mine < mine.size
+        and 0 <= pair.theirs < other.boundaries.size
+        and may_pair(mine[pair.mine], other.boundaries[pair.theirs], other)
+        and pair.apart == (mine[pair.mine].cut() - other.boundaries[pair.theirs].cut()).abs())
+  }
+
+  var pairs = List<Pair>()
+  for at, boundary in mine {
+    if not can_judge(other, boundary) { continue }
+    for theirs, found in other.boundaries {
+      // A boundary may move by one well-counted sample, if that doesn't take its line far.
+      apart = (boundary.cut() - found.cut()).abs()
+      if is_placed(found) and touch(boundary, found) and apart <= max_drift {
+        pairs.push(Pair { apart, mine: at, theirs })
+      }
+    }
+  }
+
+  pairs
+}
+
+fn can_judge(other: Zoning, boundary: Boundary) -> Bool {
+  claim never panics
+  claim result == is_seen(boundary, other)
+
+  is_placed(boundary)
+    and other.counted.any(sample => 0 <= boundary.above - sample <= reach)
+    and other.counted.any(sample => 0 <= sample - boundary.below <= reach)
+}
+
+spec fn may_pair(boundary: Boundary, found: Boundary, other: Zoning) -> Bool {
+  is_seen(boundary, other)
+    and not is_lost(found)
+    and share_a_sample(boundary, found)
+    and is_near(boundary, found)
+}
+
+// It's placed, and the other zoning has a well-counted sample within two on each side.
+spec fn is_seen(boundary: Boundary, other: Zoning) -> Bool {
+  not is_lost(boundary)
+    and (any sample in boundary.above - 2..=boundary.above { other.counted.has(sample) })
+    and (any sample in boundary.below..=boundary.below + 2 { other.counted.has(sample) })
+}
+
+spec fn is_near(a: Boundary, b: Boundary) -> Bool { -2 <= a.cut() - b.cut() <= 2 }
 
 // Every sample between a boundary's two is sparse.
 spec fn is_lost(boundary: Boundary) -> Bool { boundary.above + 5 < boundary.below }
@@ -103,28 +181,30 @@ fn is_placed(boundary: Boundary) -> Bool { boundary.below - boundary.above - 1 <
 
 fn touch(a: Boundary, b: Boundary) -> Bool { a.above <= b.below and b.above <= a.below }
 
-// A boundary may move by one well-counted sample, if that doesn't take its line far.
-fn are_same(a: Boundary, b: Boundary) -> Bool {
-  touch(a, b) and (a.cut() - b.cut()).abs() <= max_drift
-}
-
 // Of the trials that could judge a boundary, how many found it. None can judge an unplaced one.
 pub data Support { found: Int, judged: Int, is_placed: Bool = true }
   where 0 <= found <= judged and (is_placed or judged == 0)
 
-pub fn support_for(boundary: Boundary, trials: [Trial]) -> Support {
-  claim result.is_placed == not is_lost(boundary)
-  claim result.found
-    == trials.count(trial => trial.has_vote and verdict_on(boundary, trial.zoning) == :survives)
-  claim result.judged - result.found
-    == trials.count(trial => trial.has_vote and verdict_on(boundary, trial.zoning) == :vanishes)
-
-  verdicts = trials.filter(trial => trial.has_vote).map(trial => verdict_on(boundary, trial.zoning))
-  Support {
-    found: verdicts.count(verdict => verdict == :survives),
-    judged: verdicts.count(verdict => verdict != :unseen),
-    is_placed: is_placed(boundary),
+// The support for each of my boundaries, from the top down.
+pub fn supports_for(mine: Zoning, trials: [Trial]) -> List<Support> {
+  claim result.size == mine.boundaries.size
+  claim every at, support in result { support.is_placed == not is_lost(mine.boundaries[at]) }
+  claim every at, support in result {
+    support.found
+      == trials.count(trial => trial.has_vote and verdicts_on(mine, trial.zoning)[at] == :survives)
   }
+
+  claim every at, support in result {
+    support.judged - support.found
+      == trials.count(trial => trial.has_vote and verdicts_on(mine, trial.zoning)[at] == :vanishes)
+  }
+
+  votes = trials.filter(trial => trial.has_vote).map(trial => verdicts_on(mine, trial.zoning))
+  List.filled_by(mine.boundaries.size, at => Support {
+    found: votes.count(verdicts => verdicts[at] == :survives),
+    judged: votes.count(verdicts => verdicts[at] != :unseen),
+    is_placed: is_placed(mine.boundaries[at]),
+  })
 }
 
 pub table Standing | label: Str | meaning: Str {

@@ -5,10 +5,16 @@ import ./plants { PollenSum }
 import ./trials { run_trials }
 import ./zones { find_zones }
 
-fn verdict_of(letters: Str) -> Verdict {
-  zoning = find_zones(samples_of(letters), all_of(letters))
-  verdict_on(Boundary { above: 4, below: 5 }, zoning)
+// There's a boundary wherever oak gives way to pine, or pine to oak.
+fn zoned(letters: Str) -> Zoning {
+  counted = letters.replace(".", "")
+  runs = counted.split_text("op").size + counted.split_text("po").size - 1
+  find_zones(samples_of(letters), all_of(letters, zone_count: runs))
 }
+
+fn verdicts_of(mine: Str, theirs: Str) -> List<Verdict> { verdicts_on(zoned(mine), zoned(theirs)) }
+
+fn verdict_of(letters: Str) -> Verdict { verdicts_of("oooooppppp", letters)[0] }
 
 test "a boundary may move by one sample, but not by two" {
   expect verdict_of("oooooppppp") == :survives
@@ -23,22 +29,21 @@ test "a boundary isn't judged across a long run of sparse samples, or past the s
 }
 
 // What becomes of a boundary, as the change from oak to pine moves down past it.
-fn verdicts_as_oaks_spread(boundary: Boundary) -> List<Verdict> {
-  [1, 2, 4, 5, 7, 9, 10, 12, 13].map(oaks => {
-    letters = "o".repeat(oaks) + "p".repeat(14 - oaks)
-    verdict_on(boundary, find_zones(samples_of(letters), all_of(letters)))
-  })
+fn verdicts_as_oaks_spread(mine: Str) -> List<Verdict> {
+  [1, 2, 4, 5, 7, 9, 10, 12, 13].map(
+    oaks => verdicts_of(mine, "o".repeat(oaks) + "p".repeat(14 - oaks))[0]
+  )
 }
 
 test "a boundary across sparse samples survives only where a line is within two samples of its own" {
   // Its line is above sample 7.
-  expect verdicts_as_oaks_spread(Boundary { above: 4, below: 9 }) == [
+  expect verdicts_as_oaks_spread("ooooo....ppppp") == [
     :vanishes, :vanishes, :unseen, :survives, :survives, :survives, :unseen, :vanishes, :vanishes,
   ]
 }
 
 test "an unplaced boundary gets no vote either way" {
-  wide = each(Boundary { above: 3, below: 9 }, Boundary { above: 2, below: 11 })
+  wide = each("oooo.....ppppp", "ooo........ppp")
   expect verdicts_as_oaks_spread(wide).all(verdict => verdict == :unseen)
 }
 
@@ -46,15 +51,35 @@ test "another choice's unplaced boundary vouches for nothing" {
   expect verdict_of("ooo....ppp") == :survives and verdict_of("ooo.....pp") == :unseen
 }
 
+test "one line vouches for the nearer side of a thin zone, and the other side vanishes" {
+  expect verdicts_of("oooopoooo", "ooooppppp") == [:survives, :vanishes]
+  expect verdicts_of("oooopoooo", "ooooopppp") == [:vanishes, :survives]
+  expect verdicts_of("oooopoooo", "oooopoooo") == [:survives, :survives]
+}
+
+test "the nearest pair is taken first, even if that leaves fewer pairs" {
+  expect verdicts_of("oooopoooo", "ooooopooo") == [:vanishes, :survives]
+}
+
+test "in a tie, my upper boundary is paired first, and with their upper one" {
+  expect verdicts_of("ooooppooo", "ooooopppp") == [:survives, :vanishes]
+  expect verdicts_of("ooooppooo", "oooppoooo") == [:survives, :survives]
+}
+
+test "an unpaired line that touches a boundary keeps it from being judged, but a paired one doesn't" {
+  expect verdicts_of("ooo....poooo", "oooooooopppp") == [:vanishes, :survives]
+  expect verdicts_of("ooo....pppoo", "oooooooopppp") == [:unseen, :vanishes]
+}
+
 test "a swamp's boundaries are fragile, and a change of forest is firm" {
   letters = "o".repeat(20) + "s".repeat(20) + "o".repeat(10) + "p".repeat(46)
   samples = samples_of(letters)
   trials = run_trials(samples, Choice {}, [])
-  boundaries = find_zones(samples, Choice {}).boundaries
-  expect boundaries.map(boundary => boundary.cut()) == [20, 40, 50]
+  zoning = find_zones(samples, Choice {})
+  expect zoning.boundaries.map(boundary => boundary.cut()) == [20, 40, 50]
 
   // Shrubs and herbs have too few grains to judge any, and the lower two thirds start at sample 32.
-  supports = boundaries.map(boundary => support_for(boundary, trials))
+  supports = supports_for(zoning, trials)
   expect supports.map(support => (support.found, support.judged)) == [(2, 5), (3, 6), (6, 6)]
   expect supports.map(support => support.standing()) == [:fragile, :fragile, :firm]
 }

@@ -29,6 +29,9 @@ pub type Zoning {
   claim @zones.size == @boundaries.size + 1
   claim every sample in @counted { sample >= 0 }
   claim every at, boundary in @boundaries { divides(boundary, @zones[at], @zones[at + 1]) }
+  claim every lower, boundary in @boundaries {
+    every upper in 0..lower { @boundaries[upper].below <= boundary.above }
+  }
 
 spec fn divides(boundary: Boundary, upper: Span, lower: Span) -> Bool {
   upper.has(boundary.above)
