@@ -34,6 +34,23 @@ test "the number of zones can be fixed, and left to the page again" {
   expect tab.count(css(".zone")) == 7
 }
 
+test "with oak alone in the sum, every sample is the same, and there's one zone in every lane of oak" {
+  tab = open_tab("/?setup=15_depth_000100000000000-0-95-10-4")
+  expect tab.texts(css(".zone-depths")) == ["0–760 cm"] and tab.count(css(".boundary")) == 0
+  expect tab.texts(css("#headline"))[0]
+    .starts_with("Only 1 zone, since neighboring samples have the same percentages.")
+  expect tab.count(css("[aria-label='Lane of Upper two thirds'] .stretch")) == 1
+  expect tab.count(css("[aria-label='Lane of Trees only'] .stretch")) == 4
+}
+
+test "samples with the same percentages stay together, though their counts differ" {
+  // Oak and cereals have 194 and 3, 171 and 3, 168 and 0, 167 and 0, 185 and 0, and 178 and 0.
+  tab = open_tab("/?setup=15_depth_000100000010000-47-52-10-5")
+  expect tab.texts(css(".zone-depths")) == ["376 cm", "384 cm", "392–416 cm"]
+  expect tab.texts(css("#headline"))[0]
+    .starts_with("Only 3 zones, since neighboring samples have the same percentages.")
+}
+
 test "samples are marked by the minimum, and by the plants that are chosen" {
   tab = open_tab("/")
   expect tab.is_visible("4 samples with too few grains") and tab.count(css(".sparse")) == 3
