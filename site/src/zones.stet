@@ -48,6 +48,14 @@ spec fn is_counted(sample: Int, samples: [Counts], choice: Choice) -> Bool {
   choice.selection.has(sample) and not is_sparse(samples[sample], choice)
 }
 
+spec fn have_same_percentages(a: Counts, b: Counts, choice: Choice) -> Bool {
+  every plant: Plant {
+    if choice.sum.has(plant) {
+      a.of(plant) * b.total(choice.sum) == b.of(plant) * a.total(choice.sum)
+    }
+  }
+}
+
 // Of two that are equally far from a sample, the upper one counts as the nearer.
 spec fn is_nearest(nearest: Int, sample: Int, counted: [Int]) -> Bool {
   every other in counted {
@@ -71,6 +79,11 @@ pub fn find_zones(samples: [Counts], choice: Choice) -> Zoning {
     not is_sparse(samples[boundary.above], choice)
       and not is_sparse(samples[boundary.below], choice)
       and every sample in boundary.above + 1..boundary.below { is_sparse(samples[sample], choice) }
+  }
+
+  // No boundary parts two samples with the same percentages.
+  claim every boundary in result.boundaries {
+    not have_same_percentages(samples[boundary.above], samples[boundary.below], choice)
   }
 
   // Sparse samples are never split off as a zone of their own.
