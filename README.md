@@ -10,16 +10,6 @@ It's written in Stet, whose pages are experimental, and has only been tried in C
     stet prove          # proves the claims
     stet release        # writes the site to site/dist
 
-## Questions for the owner
-
-1. **Should "Automatic" be stricter when few plants are chosen?** On 96 samples that differ only by
-   the luck of counting, it found zones in 54 of 100 tries with two plants, 10 with three, and none
-   with five. Short selections fare worse. Without the retry that's described below, those are 16, 5
-   and none, but it would miss some real episodes.
-2. **Should a fixed number of zones part samples that are alike?** It does now. With one plant,
-   every sample is 100%, and the lowest well-counted ones become zones of their own. The page could
-   instead give fewer zones than were asked for.
-
 ## Using it
 
 - **Click a plant group,** or a plant's name, to take it in or out of the pollen sum. Start with
@@ -50,10 +40,12 @@ Where the brief was silent, the page decides as follows.
   It's hatched, and left out of the curves, the grid and the clustering. It joins the zone of the
   nearest well-counted sample, or the upper one in a tie, and its grains count in that zone's
   percentages. If every selected sample is sparse, they make one zone.
-- Clustering is CONISS on square roots. There are as many zones as were asked for, or one for each
-  well-counted sample if that's fewer. "Automatic" picks up to 12 zones by the broken stick test.
-  Unlike the published test, it retries a weak split together with the next, since an episode that
-  comes and goes would otherwise be missed.
+- Clustering is CONISS on square roots. No boundary parts two well-counted samples whose unrounded
+  percentages are the same for every chosen plant. There are as many zones as were asked for, or one
+  for each run of such samples if that's fewer, and then the headline says why. Sparse samples don't
+  break a run.
+- "Automatic" picks up to 12 zones by the broken stick test. Unlike the published test, it retries a
+  weak split together with the next, since an episode that comes and goes would otherwise be missed.
 - Similarity is the pollen in common: each plant's smaller percentage, added up.
 - Each boundary is tried against six usual pollen sums, the upper and lower two thirds of the
   selection, the whole core and any pins. Apart from a pin, each of these trials changes only what
@@ -71,6 +63,13 @@ Where the brief was silent, the page decides as follows.
 - Where boundaries are crowded, their verdicts and scores move apart, and keep their order. A zone
   that's too thin for its letter is drawn without it.
 
+## A limit of "Automatic"
+
+With few plants chosen, it can find zones in chance. On 96 samples that differ only by the luck of
+counting, it found zones in 54 of 100 tries with two plants, 10 with three, and none with five.
+Short selections fare worse. Without the retry, those are 16, 5 and none, but it would miss some
+real episodes.
+
 ## What's proved
 
 These hold for any counts, and any choice whose selection lies within the core. Zoning is also
@@ -78,9 +77,10 @@ proved to end, and never to panic. The rest is about calls that return. No proof
 the values that the page passes to a rule.
 
 - **Zones** (zones.stet). Each zone is an unbroken run of samples. Every selected sample is in
-  exactly one, and no other sample is in any. There are as many as were asked for, unless there are
-  too few well-counted samples, and never more than 12. Where the boundaries fall, and how many
-  zones "Automatic" picks, is only tested.
+  exactly one, and no other sample is in any. No boundary lies between two well-counted samples with
+  the same percentages. There are as many zones as were asked for, or one for each run of such
+  samples if that's fewer, and never more than 12. Which of the other places get the boundaries, and
+  how many zones "Automatic" picks, is only tested.
 - **Sparse samples** (profiles.stet, zones.stet). A sample is treated as sparse exactly when it's
   under the minimum, and it joins the zone of the nearest well-counted one, or the upper in a tie.
   Every boundary lies between two well-counted samples, and if there are several zones, each has a

@@ -65,6 +65,14 @@ pub fn Counts.share(self, plant: Plant, sum: PollenSum) -> Share? {
 
 pub fn Share.fraction(self) -> F64 { F64(@grains) / F64(@total) }
 
+// Whether two percentages are exactly the same, as 1 of 2 and 3 of 6 are.
+pub fn Share.is_same_as(self, other: Share) -> Bool {
+  claim never panics
+  claim result == (@grains * other.total == other.grains * @total)
+
+  i128(@grains) * other.total == i128(other.grains) * @total
+}
+
 // The nearest tenth of a percent, where a half rounds up.
 pub fn Share.tenths(self) -> Int {
   claim 0 <= result <= 1000

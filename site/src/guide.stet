@@ -21,7 +21,8 @@ pub view Guide(on.close) {
       "The most alike neighbors are joined, again and again, until the core is one cluster (CONISS, "
       "on square roots). The last few joins are the boundaries. “Automatic” keeps those that explain "
       "more than chance would, by a broken stick test. With only a few plants or samples, chance "
-      "often passes that test too."
+      "often passes that test too. Neighbors with just the same percentages are never parted, so "
+      "there may be fewer zones than you ask for."
     </p>
     <h3>"Too few grains"</h3>
     <p>

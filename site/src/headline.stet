@@ -18,13 +18,18 @@ pub fn headline(samples: [Counts], choice: Choice, zoning: Zoning, supports: [Su
     return "No selected sample has {choice.min_grains} grains in the sum. Add plants, or lower the minimum."
   }
 
-  "{zones_found(choice, supports)} {advice(samples, choice, zoning)}"
+  "{zones_found(choice, zoning, supports)} {advice(samples, choice, zoning)}"
 }
 
-fn zones_found(choice: Choice, supports: [Support]) -> Text {
+fn zones_found(choice: Choice, zoning: Zoning, supports: [Support]) -> Text {
   count = supports.size + 1
   zones = count.with_noun("zone", "zones")
-  if count < (choice.zone_count else 0) { return "Only {zones}, for lack of well-counted samples." }
+  asked = choice.zone_count else 0
+  if count < min(asked, zoning.counted.size) {
+    return "Only {zones}, since neighboring samples have the same percentages."
+  }
+
+  if count < asked { return "Only {zones}, for lack of well-counted samples." }
   if supports.is_empty() { return "1 zone, with no boundaries." }
 
   firm = supports.count(support => support.standing() == :firm)

@@ -17,6 +17,12 @@ test "it counts the firm boundaries, and points out a swamp while it's in the su
   expect not said("ooos", Group.marsh.plants(), 1).contains("squeezes")
 }
 
+test "it blames like samples only when they leave fewer zones than well-counted samples would" {
+  same = "Only 2 zones, since neighboring samples have the same percentages."
+  expect said("o.op", Plant.all, each(3, 5)).starts_with(same)
+  expect said("o.op", Plant.all, 2).starts_with("2 zones, with")
+}
+
 test "it says why there are fewer zones than were asked for" {
   expect said("o.p", Plant.all, 5).starts_with("Only 2 zones, for lack of well-counted samples.")
   expect said("..", Plant.all, 5).starts_with("No selected sample has 100 grains in the sum.")

@@ -5,7 +5,7 @@ import ./cluster { significant_clusters }
 import ./counts { Counts }
 import ./invent { Seed, invent_core }
 import ./made_up { likely_choice }
-import ./plants { Plant }
+import ./plants { Plant, PollenSum }
 import ./zones { find_zones }
 
 fn square_roots(counts: Counts, chosen: [Plant]) -> List<F64> {
@@ -66,13 +66,29 @@ fn expect_plain_zoning(samples: [Counts], choice: Choice) {
   }
 
   expect edges.size <= 2
-  count = choice.zone_count else broken_stick_count(gains)
+  var runs = 1
+  for at in 1..points.size { runs += Int(points[at] != points[at - 1]) }
+  count = choice.zone_count.map(asked => min(asked, runs)) else broken_stick_count(gains)
   expect zoning.boundaries.map(boundary => (boundary.above, boundary.below))
     == splits[..min(count - 1, splits.size)].sorted().map(at => (counted[at - 1], counted[at]))
 }
 
 test "the boundaries are those of CONISS and the broken stick" (seed: Seed, number: u16) {
   expect_plain_zoning(invent_core(seed).counts(), likely_choice(number))
+}
+
+test "so they are with two plants, when many samples are the same" (
+  seed: Seed,
+  number: u16,
+  plants: (Plant, Plant),
+) {
+  choice = Choice {
+    ..likely_choice(number),
+    sum: PollenSum.of([plants.0, plants.1]),
+    min_grains: 10,
+  }
+
+  expect_plain_zoning(invent_core(seed).counts(), choice)
 }
 
 test "so they are on a whole core, as the page first shows it" {

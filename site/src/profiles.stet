@@ -33,6 +33,15 @@ pub fn profiles_of(samples: [Counts], sum: PollenSum, min_grains: MinGrains) -> 
 
 pub fn Profile.share(self, plant: Plant) -> Share? { @shares[Int(plant)] }
 
+pub fn Profile.is_same_as(self, other: Profile) -> Bool {
+  claim never panics
+
+  Plant.all.all(plant => match (@share(plant), other.share(plant)) {
+    (some(mine), some(theirs)) => mine.is_same_as(theirs)
+    (mine, theirs) => mine == theirs
+  })
+}
+
 // A plant that's left out takes up none of the profile.
 pub fn Profile.fraction(self, plant: Plant) -> F64 { @share(plant)?.fraction() else 0.0 }
 

@@ -30,9 +30,9 @@ test "the cut crosses one branch for each zone" (seed: Seed, number: u16) {
   }
 }
 
-test "samples that are all alike make a flat tree" {
+test "samples that are all alike make a flat tree, with no cut" {
   (pond, choice) = (core_of("oo"), all_of("oo", zone_count: 2))
   zoning = find_zones(pond.counts(), choice)
   expect tree_path(zoning, Scale(pond, :depth, choice.selection)) == "M0,25H0V75H0"
-  expect tree_cut(zoning) == 0.0
+  expect tree_cut(zoning) is none
 }

@@ -56,6 +56,13 @@ spec fn have_same_percentages(a: Counts, b: Counts, choice: Choice) -> Bool {
   }
 }
 
+// With no well-counted samples, the sparse ones make a run.
+spec fn run_count(counted: [Int], samples: [Counts], choice: Choice) -> Int {
+  1 + range_list(0, counted.size - 1).count(
+    gap => not have_same_percentages(samples[counted[gap]], samples[counted[gap + 1]], choice)
+  )
+}
+
 // Of two that are equally far from a sample, the upper one counts as the nearer.
 spec fn is_nearest(nearest: Int, sample: Int, counted: [Int]) -> Bool {
   every other in counted {
@@ -98,9 +105,10 @@ pub fn find_zones(samples: [Counts], choice: Choice) -> Zoning {
 
   claim every at in 1..result.counted.size { result.counted[at - 1] < result.counted[at] }
 
-  // There are as many zones as were asked for, unless there are too few well-counted samples.
+  // There are as many zones as were asked for, or one for each run of well-counted samples with the
+  // same percentages if that's fewer.
   claim if choice.zone_count is some(asked) {
-    result.zones.size == max(min(asked, result.counted.size), 1)
+    result.zones.size == min(asked, run_count(result.counted, samples, choice))
   }
 
   claim result.zones.size <= max_zones
@@ -116,7 +124,22 @@ pub fn find_zones(samples: [Counts], choice: Choice) -> Zoning {
 
   profiles = profiles_of(samples, choice.sum, choice.min_grains)
   counted = well_counted(profiles, choice.selection)
-  zoning = divide(choice.selection, counted, points_of(profiles, counted), choice.zone_count)
+  changes = changes_in(profiles, counted)
+  prove every gap in 0..counted.size - 1 {
+    differ(profiles[counted[gap]], profiles[counted[gap + 1]])
+      == not have_same_percentages(samples[counted[gap]], samples[counted[gap + 1]], choice)
+  } by {
+    profiles_differ_as_percentages_do(samples[counted[gap]], samples[counted[gap + 1]], choice)
+  }
+
+  proof filter_same(
+    range_list(0, counted.size - 1),
+    gap => differ(profiles[counted[gap]], profiles[counted[gap + 1]]),
+    gap => not have_same_percentages(samples[counted[gap]], samples[counted[gap + 1]], choice),
+  )
+  prove changes.size + 1 == run_count(counted, samples, choice)
+  zoning =
+    divide(choice.selection, counted, points_of(profiles, counted), changes, choice.zone_count)
   proof nearest_stays_in_zone(zoning)
   zoning
 }
@@ -142,21 +165,30 @@ proof fn nearest_stays_in_zone(zoning: Zoning) {
   }
 }
 
-// No well-counted sample comes between the two that a boundary names.
-spec fn parts_neighbors(boundary: Boundary, counted: [Int]) -> Bool {
+// No well-counted sample comes between the two that a boundary names, and their percentages differ.
+spec fn is_at_change(boundary: Boundary, counted: [Int], changes: [Int]) -> Bool {
   any at in 1..counted.size {
-    boundary.above == counted[at - 1] and boundary.below == counted[at]
+    boundary.above == counted[at - 1] and boundary.below == counted[at] and changes.has(at - 1)
   }
 }
 
-// This sees only the well-counted samples, each with its point to cluster.
-fn divide(selection: Span, counted: [Int], points: [List<F64>], zone_count: ZoneCount?) -> Zoning {
+// This sees only the well-counted samples, each with its point to cluster. A boundary may only be
+// in one of the gaps that `changes` lists.
+fn divide(
+  selection: Span,
+  counted: [Int],
+  points: [List<F64>],
+  changes: [Int],
+  zone_count: ZoneCount?,
+) -> Zoning {
   proved require every later, sample in counted {
     selection.has(sample) and every earlier in 0..later { counted[earlier] < sample }
   }
 
   proved require points.size == counted.size
     and every point in points { point.size == points[0].size }
+  proved require changes.all_distinct(gap => gap)
+    and every gap in changes { 0 <= gap < counted.size - 1 }
   claim never panics
   claim result.counted == counted
   claim every sample: Int {
@@ -165,14 +197,15 @@ fn divide(selection: Span, counted: [Int], points: [List<F64>], zone_count: Zone
 
   claim result.zones[0].first == selection.first
     and result.zones[result.zones.size - 1].last == selection.last
-  claim every boundary in result.boundaries { parts_neighbors(boundary, counted) }
+  claim every boundary in result.boundaries { is_at_change(boundary, counted, changes) }
   claim result.zones.size == 1
     or every zone in result.zones { counted.any(sample => zone.has(sample)) }
-  claim if zone_count is some(asked) { result.zones.size == max(min(asked, counted.size), 1) }
+  claim if zone_count is some(asked) { result.zones.size == min(asked, changes.size + 1) }
   claim if zone_count is none { result.zones.size <= max_zones }
 
   merges = cluster(points)
-  gaps = open_gaps(merges, zone_count else min(significant_clusters(merges), max_zones))
+  splits = merges_across(changes, merges)
+  gaps = open_gaps(splits, zone_count else min(significant_clusters(merges), max_zones))
 
   if counted.is_empty() {
     return Zoning { zones: [selection], boundaries: [], counted, merges }
@@ -188,7 +221,7 @@ fn divide(selection: Span, counted: [Int], points: [List<F64>], zone_count: Zone
     // The zone that starts at `first` isn't closed yet, but already reaches a well-counted sample.
     invariant every index, boundary in boundaries {
       lower = zones.get(index + 1) else Span { first, last: counted[at - 1] }
-      divides(boundary, zones[index], lower) and parts_neighbors(boundary, counted)
+      divides(boundary, zones[index], lower) and is_at_change(boundary, counted, changes)
     }
 
     // Each open gap makes one boundary, since none is listed twice.
@@ -205,6 +238,29 @@ fn divide(selection: Span, counted: [Int], points: [List<F64>], zone_count: Zone
   prove boundaries.size == gaps.size
   zones.push(Span { first, last: selection.last })
   Zoning { zones, boundaries, counted, merges }
+}
+
+// The merges that close the given gaps, in the order that they were made.
+fn merges_across(gaps: [Int], merges: [Merge]) -> List<Merge> {
+  proved require gaps.all_distinct(gap => gap) and every gap in gaps { 0 <= gap < merges.size }
+  proved require merges.all_distinct(merge => merge.gap)
+    and every merge in merges { 0 <= merge.gap < merges.size }
+  claim never panics
+  claim result.size == gaps.size and result.all_distinct(merge => merge.gap)
+  claim every merge in result { gaps.has(merge.gap) }
+
+  found = merges.filter(merge => gaps.has(merge.gap))
+  proof pigeonhole_in_range(merges, merge => merge.gap, 0, merges.size)
+  proof pigeonhole(found, merge => merge.gap, gaps)
+  prove every gap in gaps { found.map(merge => merge.gap).has(gap) } by {
+    prove any merge in merges { merge.gap == gap }
+    if merges.first_where(merge => merge.gap == gap) is some(closing) {
+      prove any merge in found { identical(merge, closing) }
+    }
+  }
+
+  proof pigeonhole(gaps, gap => gap, found.map(merge => merge.gap))
+  found
 }
 
 fn well_counted(profiles: [Profile?], selection: Span) -> List<Int> {
@@ -227,6 +283,46 @@ fn well_counted(profiles: [Profile?], selection: Span) -> List<Int> {
   }
 
   counted
+}
+
+// The gaps where the percentages change. Gap 0 is between the first two well-counted samples.
+fn changes_in(profiles: [Profile?], counted: [Int]) -> List<Int> {
+  proved require every sample in counted {
+    0 <= sample < profiles.size and profiles[sample] is not none
+  }
+
+  claim never panics
+  claim result == range_list(0, counted.size - 1)
+    .filter(gap => differ(profiles[counted[gap]], profiles[counted[gap + 1]]))
+  claim result.all_distinct(gap => gap)
+  claim every gap: Int {
+    result.has(gap)
+      == (0 <= gap < counted.size - 1
+        and differ(profiles[counted[gap]], profiles[counted[gap + 1]]))
+  }
+
+  var changes = List<Int>()
+  for gap in 0..counted.size - 1 {
+    if differ(profiles[counted[gap]], profiles[counted[gap + 1]]) { changes.push(gap) }
+  }
+
+  changes
+}
+
+fn differ(a: Profile?, b: Profile?) -> Bool {
+  require a is not none and b is not none
+  claim never panics
+
+  (some(upper), some(lower)) = (a, b) else panic("they're well counted")
+  not upper.is_same_as(lower)
+}
+
+proof fn profiles_differ_as_percentages_do(a: Counts, b: Counts, choice: Choice) {
+  require not is_sparse(a, choice) and not is_sparse(b, choice)
+  claim differ(
+    profile_of(a, choice.sum, choice.min_grains),
+    profile_of(b, choice.sum, choice.min_grains),
+  ) == not have_same_percentages(a, b, choice)
 }
 
 fn points_of(profiles: [Profile?], counted: [Int]) -> List<List<F64>> {
@@ -276,6 +372,12 @@ pub proof fn only_good_counts_of_chosen_plants_matter(a: [Counts], b: [Counts], 
   prove identical(counted, well_counted(in_b, choice.selection))
   prove every at in counted { identical(in_a[at], in_b[at]) }
   prove identical(points_of(in_a, counted), points_of(in_b, counted))
+  filter_same(
+    range_list(0, counted.size - 1),
+    gap => differ(in_a[counted[gap]], in_a[counted[gap + 1]]),
+    gap => differ(in_b[counted[gap]], in_b[counted[gap + 1]]),
+  )
+  prove identical(changes_in(in_a, counted), changes_in(in_b, counted))
 }
 
 proof fn alike_samples_have_one_profile(a: Counts, b: Counts, choice: Choice) {

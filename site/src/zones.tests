@@ -37,6 +37,24 @@ test "there are never more zones than well-counted samples, but always one" {
   expect split("o") == "o"
 }
 
+test "a run of samples with the same percentages is never parted, even across sparse ones" {
+  expect split("ooo", zone_count: 3) == "ooo"
+  expect split("oo..opp.oo", zone_count: 12) == "oo..o|pp.|oo"
+  expect zoned("osp", Choice {
+    ..all_of("osp", zone_count: 3),
+    sum: PollenSum.of([:hazel, :oak, :pine]),
+  }) == "os|p"
+}
+
+test "percentages are compared unrounded, whatever the counts that they come from" {
+  samples = [(300, 100), (150, 50), (3001, 1000)].map(((oak, pine)) => Counts([
+    (:oak, u32(oak)),
+    (:pine, u32(pine)),
+  ]))
+  expect find_zones(samples, all_of("...", zone_count: 3)).boundaries
+    == [Boundary { above: 1, below: 2 }]
+}
+
 test "there are as many zones as were asked for" (seed: Seed, zone_count: ZoneCount) {
   zoning = find_zones(invent_core(seed).counts(), Choice { zone_count })
   expect zoning.zones.size == zone_count
@@ -51,9 +69,16 @@ test "samples outside the selection don't sway the zones" (seed: Seed) {
 }
 
 test "any choice on any core can be zoned" (seed: Seed, choice: Choice) {
-  zoning = find_zones(invent_core(seed).counts(), choice)
+  samples = invent_core(seed).counts()
+  zoning = find_zones(samples, choice)
   expect zoning.zones.flat_map(zone => zone.samples()) == choice.selection.samples()
   if choice.zone_count is some(count) {
-    expect zoning.zones.size == zoning.counted.size.clamp(1, count)
+    // The counts are small enough for two percentages that differ to be different as floats.
+    percentages = zoning.counted.map(
+      at => Plant.all.map(plant => samples[at].share(plant, choice.sum)?.fraction())
+    )
+    var runs = 1
+    for at in 1..percentages.size { runs += Int(percentages[at] != percentages[at - 1]) }
+    expect zoning.zones.size == min(runs, count)
   }
 }
