@@ -1,4 +1,6 @@
 import test_tabs { BrowserTab, css, open_tab }
+import ./core { Span, whole_core }
+import ./measure { Drawing }
 
 with test_tabs
 
@@ -120,6 +122,46 @@ test "a lane's one line doesn't vouch for both sides of a thin zone" {
     expect tab.attribute(mark, "aria-label")
       == if [212, 260, 324, 388].has(depth) { "survives" } else { "vanishes" }
   }
+}
+
+test "zoomed in, the selection fills each lane, and every mark is on its own boundary" {
+  tab = open_tab(crowded)
+  tab.resize(1440, 900)
+  shown = Span { first: 20, last: 50 }
+  cuts = [27, 28, 31, 32, 33, 34, 37, 40, 41, 43, 49]
+  expect Drawing(tab, ".present .track", :across, shown).covered_by(".stretch") == shown.samples()
+  expect Drawing(tab, ".scores", :across, shown).cuts_at(".score") == cuts
+  for lane in ["Trees only", "Upper two thirds", "Whole core"] {
+    track = Drawing(tab, "[aria-label='Lane of {lane}'] .track", :across, shown)
+    expect track.cuts_at(".mark") == cuts
+  }
+
+  // Its lines are at 212, 260, 324 and 388 cm.
+  whole = Drawing(tab, "[aria-label='Lane of Whole core'] .track", :across, shown)
+  expect whole.spans_of(".stretch").map(span => (span.first, span.last))
+    == [(20, 26), (27, 32), (33, 40), (41, 48), (49, 50)]
+}
+
+test "a pin that's wholly outside the selection has an empty lane, which still works" {
+  tab = open_tab("{crowded}_111111111111111-60-95-100-0")
+  expect tab.texts(css(".lanes .score")) == crowded_scores
+  expect tab.count(css("[aria-label='Lane of Pin 1'] :is(.stretch, .hatched)")) == 0
+  expect marks(tab, "Pin 1", "unseen") == 11
+
+  tab.click("Pin 1")
+  expect tab.value("Top depth") == "480" and tab.value("Bottom depth") == "760"
+  tab.click("Undo")
+  tab.click("Remove Pin 1")
+  expect not tab.is_visible("Pin 1") and tab.texts(css(".lanes .score")) == crowded_scores
+}
+
+test "as the page opens, the lanes span the whole core" {
+  tab = open_tab("/")
+  expect Drawing(tab, ".present .track", :across, whole_core)
+      .spans_of(".stretch")
+      .map(span => span.size())
+    == [27, 6, 8, 22, 12, 6, 15]
+  expect tab.texts(css(".lanes .track .caption")) == [0, 1, 2, 3, 4, 5, 6, 7].map(n => "{100 * n}")
 }
 
 test "a link that has the same pin twice is refused, since removing one would remove both" {
