@@ -20,7 +20,8 @@ It's written in Stet, whose pages are experimental, and has only been tried in C
 - **Point at the diagram** for a sample's grains, or at the grid to compare two samples. Both take
   the focus, and then the arrow keys do the same.
 - **Read the lanes** to see how other choices zone the core. Click one to take it up, or pin up to
-  eight of your own.
+  eight of your own. They span just the selection, as the diagram does. Each choice is zoned and
+  judged whole, and a zone that goes on beyond the selection is cut off square.
 - The last 1,000 changes can be undone, until a reload. The address holds the core, your choices and
   your pins, so it can be shared. One that can't be read is left there until you change something.
 - "Download samples" gives the selection's zones, and the chosen plants' counts and percentages, as

@@ -21,5 +21,16 @@ pub fn Span.samples(self) -> List<Int> { List.filled_by(@size(), at => @first + 
 
 pub fn Span.has(self, sample: Int) -> Bool { @first <= sample <= @last }
 
+// The samples that are in both, or none if there aren't any.
+pub fn Span.overlap(self, other: Span) -> Span? {
+  claim every sample: Int {
+    (result?.has(sample) else false) == (@has(sample) and other.has(sample))
+  }
+
+  (first, last) = (max(@first, other.first), min(@last, other.last))
+  if first > last { return none }
+  Span { first, last }
+}
+
 // The counts of every sample, from the top down.
 pub fn Core.counts(self) -> List<Counts> { @samples.map(sample => sample.counts) }

@@ -1,6 +1,5 @@
 // The proofs stop at the list of zones. These check that each part of the page shows that list.
 import test_tabs { css, open_tab }
-import ./core { whole_core }
 import ./invent { invent_core }
 import ./link { read_setup }
 import ./measure { Direction, Drawing }
@@ -22,7 +21,7 @@ test "the diagram, the grid, the lane and the table all show the same zones" {
     expect Drawing(tab, ".grid", direction, choice.selection).spans_of(".block") == zones
   }
 
-  expect Drawing(tab, ".present .track", :across, whole_core).spans_of(".stretch") == zones
+  expect Drawing(tab, ".present .track", :across, choice.selection).spans_of(".stretch") == zones
   expect tab.texts(css(".zone-depths")) == zones.map(zone => "{8 * zone.first}–{8 * zone.last} cm")
   for letters in [".zone", ".letters span", ".present .stretch", ".zone-table .letter"] {
     expect tab.texts(css(letters)) == ["A", "B", "C", "D", "E", "F"]
@@ -36,8 +35,8 @@ test "a boundary's line, marks and score are where its zones meet, even among sp
   cuts = zoning.zones[1..].map(zone => zone.first)
   lane = "[aria-label='Lane of Trees only'] .track"
   expect Drawing(tab, ".overlay", :down, choice.selection).cuts_at(".boundary .score") == cuts
-  expect Drawing(tab, lane, :across, whole_core).cuts_at(".mark") == cuts
-  expect Drawing(tab, ".scores", :across, whole_core).cuts_at(".score") == cuts
+  expect Drawing(tab, lane, :across, choice.selection).cuts_at(".mark") == cuts
+  expect Drawing(tab, ".scores", :across, choice.selection).cuts_at(".score") == cuts
   expect tab.texts(css(".boundary .score")) == tab.texts(css(".scores .score"))
   expect tab.texts(css(".boundary .score")) == tab.texts(css(".zone-table .score"))
 }

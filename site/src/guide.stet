@@ -35,7 +35,7 @@ pub view Guide(on.close) {
     <p>
       "The core is zoned again by other choices of plants and depths. A boundary survives one if it's "
       "found within a sample of the same place, or two beside hatching. Boundaries are paired off, "
-      "nearest first, so one of theirs counts for only one of yours. So 5/6 means five of the six "
+      "nearest first, so one of theirs counts for only one of yours. 5/6 means five of the six "
       "choices that can judge it. A choice can't if it lacks good counts on either side, or if its own "
       "boundary there is unplaced, or is elsewhere in the same hatched stretch. A score shows how much "
       "a boundary depends on your choice, and isn't a probability."

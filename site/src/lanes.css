@@ -1,5 +1,6 @@
-.scroller { overflow-x: auto; }
-.lanes { display: grid; gap: 4px; min-width: 36rem; padding: 0 0.8rem 0.4rem 0; font-size: 0.85rem; outline: none; }
+/* It reaches into the panel's padding, to make room for a label at either end of the scale. */
+.scroller { overflow-x: auto; margin-inline: -0.7rem; }
+.lanes { display: grid; gap: 4px; min-width: 37.4rem; padding: 0 1.5rem 0.4rem 0.7rem; font-size: 0.85rem; outline: none; }
 .lane { display: grid; grid-template-columns: 13rem minmax(0, 1fr); align-items: center; }
 .present { margin-bottom: 0.3rem; }
 
@@ -27,6 +28,9 @@
   font: 600 0.9rem/1 var(--font-heading);
 }
 .stretch:nth-child(even) { background-color: color-mix(in srgb, var(--primary) 30%, transparent); }
+/* A zone that goes on beyond the selection ends square, so that it doesn't seem to end there. */
+.cut-left { border-left: 0; border-top-left-radius: 0; border-bottom-left-radius: 0; }
+.cut-right { border-right: 0; border-top-right-radius: 0; border-bottom-right-radius: 0; }
 .present .stretch { background-color: var(--primary); color: var(--primary-foreground); }
 .present .hatched { --stripe: color-mix(in srgb, var(--primary-foreground) 60%, transparent); }
 @container (width < 0.75rem) { .stretch b { display: none; } }
@@ -46,7 +50,7 @@
 @media (width < 940px) { .scores { --room: 46; } }
 
 @media (width < 640px) {
-  .lanes { min-width: 0; padding-left: 0.4rem; }
+  .lanes { min-width: 0; padding-left: 1.1rem; }
   .lane { grid-template-columns: minmax(0, 1fr); }
   .track > span, .scores > span { scale: 0.82; }
 }

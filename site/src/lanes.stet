@@ -1,10 +1,9 @@
 // Shows how other choices zone the core, a lane for each, and what becomes of the boundaries there.
+// The lanes span the selection, on the diagram's scale.
 import icons { Icon }
 import ./choice { Choice }
-import ./core { whole_core }
 import ./curves { sparse_runs }
 import ./plants { Group }
-import ./scale { Scale }
 import ./score { Score }
 import ./spacing { spread }
 import ./study
@@ -12,8 +11,6 @@ import ./survival { Verdict, verdicts_on }
 import ./trials { Trial }
 import ./words { choice_text, zone_letter }
 import ./zones { Zoning }
-
-live ruler = Scale(study.core, study.axis, whole_core)
 
 var window_width = Window.size().0
 
@@ -33,7 +30,7 @@ table mark_room(pixels: Int) -> F64 {
 
 // Where each boundary's marks and score go. That's beside it, if a neighbor's are in the way.
 live mark_places = spread(
-  study.zoning.boundaries.map(boundary => @ruler.top(boundary.cut())),
+  study.zoning.boundaries.map(boundary => study.scale.top(boundary.cut())),
   mark_room(@window_width),
 )
 
@@ -71,8 +68,8 @@ view Ticks() {
   <div class="lane">
     <span class="caption">"{study.axis.label}, {study.axis.unit}"</span>
     <div class="track bare">
-      for tick in @ruler.ticks(9) {
-        <span class="caption" style.left="{@ruler.place(tick)}%">{tick.with_commas()}</span>
+      for tick in study.scale.ticks(9) {
+        <span class="caption" style.left="{study.scale.place(tick)}%">{tick.with_commas()}</span>
       }
     </div>
   </div>
@@ -122,21 +119,26 @@ view TrialLane(trial: Trial) {
   </div>
 }
 
+// A choice is zoned whole, and then cut off where it goes beyond the selection.
 view Blocks(choice: Choice, zoning: Zoning, has_letters: Bool) {
   for at, zone in zoning.zones key at {
+    shown = zone.overlap(study.scale.selection) else continue
     <div
       class="stretch"
-      style.left="{@ruler.top(zone.first)}%"
-      style.width="{@ruler.extent(zone)}%"
+      class.cut-left={shown.first != zone.first}
+      class.cut-right={shown.last != zone.last}
+      style.left="{study.scale.top(shown.first)}%"
+      style.width="{study.scale.extent(shown)}%"
     >
       if has_letters { <b>{zone_letter(at)}</b> }
     </div>
   }
   for run in sparse_runs(study.counts, choice) key run.first {
+    shown = run.overlap(study.scale.selection) else continue
     <div
       class="hatched"
-      style.left="{@ruler.top(run.first)}%"
-      style.width="{@ruler.extent(run)}%"
+      style.left="{study.scale.top(shown.first)}%"
+      style.width="{study.scale.extent(shown)}%"
     ></div>
   }
 }

@@ -20,11 +20,14 @@ test "the marks in the lanes add up to the scores" {
 test "taking up a lane gives just the zones that it showed" {
   lane = each("Dry land only", "Trees only", "Lower two thirds")
   tab = open_tab("/")
-  shown = stretches(tab, "[aria-label='Lane of {lane}']")
-  expect stretches(tab, ".present") != shown
+  shown =
+    Drawing(tab, "[aria-label='Lane of {lane}'] .track", :across, whole_core).spans_of(".stretch")
+  expect Drawing(tab, ".present .track", :across, whole_core).spans_of(".stretch") != shown
   hatched = tab.count(css("[aria-label='Lane of {lane}'] .hatched"))
   tab.click(lane)
-  expect stretches(tab, ".present") == shown and tab.count(css(".sparse")) == hatched
+  selection = Span { first: if lane == "Lower two thirds" { 32 } else { 0 }, last: 95 }
+  expect Drawing(tab, ".present .track", :across, selection).spans_of(".stretch") == shown
+  expect tab.count(css(".sparse")) == hatched
 }
 
 fn stretches(tab: BrowserTab, lane: Str) -> List<Text?> {
@@ -140,6 +143,7 @@ test "zoomed in, the selection fills each lane, and every mark is on its own bou
   whole = Drawing(tab, "[aria-label='Lane of Whole core'] .track", :across, shown)
   expect whole.spans_of(".stretch").map(span => (span.first, span.last))
     == [(20, 26), (27, 32), (33, 40), (41, 48), (49, 50)]
+  expect whole.spans_of(":is(.cut-left, .cut-right)").map(span => span.first) == [20, 49]
 }
 
 test "a pin that's wholly outside the selection has an empty lane, which still works" {

@@ -93,8 +93,14 @@ test "the verdicts and scores on both sides of a thin zone can be read" {
 test "at every width, crowded boundaries' verdicts and scores keep apart, and so do zones' letters" {
   set_time_limit(3m)
 
-  // These have twelve zones of one sample at each end of the core, and thin zones among thick ones.
-  choice = each("111111111111111-0-11", "111111111111111-82-95", "000000001100011-0-95")
+  // These have twelve zones of one sample at each end of the core, thin zones among thick ones, and
+  // thin zones that crowd the end of the lanes.
+  choice = each(
+    "111111111111111-0-11",
+    "111111111111111-82-95",
+    "000000001100011-0-95",
+    "000000100001000-0-95",
+  )
   tab = open_tab("/?setup=15_age_{choice}-10-12")
   must_be_apart = [
     "[aria-label='Lane of Trees only'] .mark",
@@ -102,4 +108,17 @@ test "at every width, crowded boundaries' verdicts and scores keep apart, and so
     ".zone b, .letters b, .stretch b",
   ]
   expect faults(tab, [".lanes"], must_be_apart) == []
+}
+
+test "at every width, a label at the very end of the lanes' scale is shown whole" {
+  set_time_limit(3m)
+  tab = open_tab("/?setup=15_age_111111111111111-{each("50-62", "86-86")}-100-0")
+  for width in widths {
+    tab.resize(width, 900)
+    (frame, labels) = (tab.bounding_box(css(".lanes")), ".lanes .track .caption")
+    expect not any_overlap(tab, labels)
+    for label in tab.bounding_boxes(css(labels)) {
+      expect frame.x <= label.x and label.x + label.width <= frame.x + frame.width
+    }
+  }
 }

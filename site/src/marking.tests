@@ -1,6 +1,6 @@
 // Every part of the page that marks sparse samples is read back, and compared with the raw counts.
 import test_tabs { BrowserTab, css, open_tab }
-import ./core { Span, whole_core }
+import ./core { Span }
 import ./invent { invent_core }
 import ./measure { Drawing }
 import ./plants { Group, Plant }
@@ -42,22 +42,22 @@ test "the diagram and the grid hatch just the samples under the minimum" {
   expect tab.is_visible("{sparse.size} samples with too few grains")
 }
 
-test "each lane is hatched by its own plants, depths and minimum" {
+test "each lane is hatched by its own plants, depths and minimum, as far as the selection goes" {
   tab = open_strict()
-  expect Drawing(tab, ".present .track", :across, whole_core).covered_by(".hatched") == sparse
+  expect Drawing(tab, ".present .track", :across, selection).covered_by(".hatched") == sparse
 
   lanes: List<(Text, List<Int>)> = [
     ("All plants", under(minimum, Group.all, 20, 67)),
     ("Trees only", under(minimum, [:trees], 20, 67)),
     ("Upper two thirds", under(minimum, dry_land, 20, 51)),
     ("Lower two thirds", under(minimum, dry_land, 36, 67)),
-    ("Whole core", under(minimum, dry_land, 0, 95)),
-    ("Pin 1", under(60, [:trees], 0, 95)),
+    ("Whole core", under(minimum, dry_land, 20, 67)),
+    ("Pin 1", under(60, [:trees], 20, 67)),
   ]
 
   for (label, expected) in lanes {
     track = "[aria-label='Lane of {label}'] .track"
-    expect Drawing(tab, track, :across, whole_core).covered_by(".hatched") == expected
+    expect Drawing(tab, track, :across, selection).covered_by(".hatched") == expected
   }
 }
 

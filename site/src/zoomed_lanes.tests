@@ -1,5 +1,5 @@
 // Whatever is selected, by depth or by age, the lanes and their scale show just those samples.
-import test_tabs { BrowserTab, css, open_tab }
+import test_tabs { BoundingBox, BrowserTab, css, open_tab }
 import ./core { Span }
 import ./invent { invent_core }
 import ./link { write_setup }
@@ -18,8 +18,7 @@ fn top_of(sample: Int, setup: Setup) -> F64 {
 }
 
 // How many pixels from the window's edge a depth or an age belongs.
-fn pixels_to(value: F64, tab: BrowserTab, setup: Setup) -> F64 {
-  track = tab.bounding_box(css(".present .track"))
+fn pixels_to(value: F64, track: BoundingBox, setup: Setup) -> F64 {
   Span { first, last } = setup.choice.selection
   (start, end) = (top_of(first, setup), top_of(last + 1, setup))
   track.x + track.width * (value - start) / (end - start)
@@ -29,12 +28,15 @@ fn expect_zones(tab: BrowserTab, setup: Setup, lane: Str, zones: [Span]) {
   shown = zones
     .map(zone => zone.samples().filter(sample => setup.choice.selection.has(sample)))
     .filter(samples => not samples.is_empty())
-  boxes = tab.bounding_boxes(css("{lane} .stretch"))
-  expect boxes.size == shown.size
+  expect tab.count(css("{lane} .stretch")) == shown.size
+  if shown.is_empty() { return }
+
+  (track, boxes) =
+    (tab.bounding_box(css("{lane} .track")), tab.bounding_boxes(css("{lane} .stretch")))
   for at, samples in shown {
     (top, bottom) = (top_of(samples[0], setup), top_of(samples[0] + samples.size, setup))
-    expect boxes[at].x.is_near(pixels_to(top, tab, setup), 1.0)
-    expect (boxes[at].x + boxes[at].width).is_near(pixels_to(bottom, tab, setup), 1.0)
+    expect boxes[at].x.is_near(pixels_to(top, track, setup), 1.0)
+    expect (boxes[at].x + boxes[at].width).is_near(pixels_to(bottom, track, setup), 1.0)
   }
 }
 
@@ -55,7 +57,7 @@ test "each lane is its own choice's zones, cut off at the selection, under a sca
   expect labels.size >= 2
   for at, box in tab.bounding_boxes(ticks) {
     place =
-      pixels_to(labels[at].replace(",", "").to_float() else panic("it's a number"), tab, setup)
+      pixels_to(labels[at].replace(",", "").to_float() else panic("it's a number"), track, setup)
     expect (box.x + box.width / 2.0).is_near(place, 1.0)
     expect track.x - 1.0 <= place <= track.x + track.width + 1.0
   }
