@@ -235,7 +235,6 @@ fn divide(
   }
 
   prove every gap in gaps { gap < counted.size - 1 }
-  prove boundaries.size == gaps.size
   zones.push(Span { first, last: selection.last })
   Zoning { zones, boundaries, counted, merges }
 }
@@ -370,7 +369,6 @@ pub proof fn only_good_counts_of_chosen_plants_matter(a: [Counts], b: [Counts], 
     at => in_b[at] is not none,
   )
   prove identical(counted, well_counted(in_b, choice.selection))
-  prove every at in counted { identical(in_a[at], in_b[at]) }
   prove identical(points_of(in_a, counted), points_of(in_b, counted))
   filter_same(
     range_list(0, counted.size - 1),
