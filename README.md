@@ -41,10 +41,10 @@ Where the brief was silent, the page decides as follows.
   It's hatched, and left out of the curves, the grid and the clustering. It joins the zone of the
   nearest well-counted sample, or the upper one in a tie, and its grains count in that zone's
   percentages. If every selected sample is sparse, they make one zone.
-- Clustering is CONISS on square roots. No boundary parts two well-counted samples whose unrounded
-  percentages are the same for every chosen plant. There are as many zones as were asked for, or one
-  for each run of such samples if that's fewer, and then the headline says why. Sparse samples don't
-  break a run.
+- Clustering is CONISS on square roots. No boundary parts two neighboring well-counted samples whose
+  unrounded percentages are the same for every chosen plant. There are as many zones as were asked
+  for, or one for each run of such samples if that's fewer, and then the headline says why. Sparse
+  samples don't break a run.
 - "Automatic" picks up to 12 zones by the broken stick test. Unlike the published test, it retries a
   weak split together with the next, since an episode that comes and goes would otherwise be missed.
 - Similarity is the pollen in common: each plant's smaller percentage, added up.
@@ -78,10 +78,10 @@ proved to end, and never to panic. The rest is about calls that return. No proof
 the values that the page passes to a rule.
 
 - **Zones** (zones.stet). Each zone is an unbroken run of samples. Every selected sample is in
-  exactly one, and no other sample is in any. No boundary lies between two well-counted samples with
-  the same percentages. There are as many zones as were asked for, or one for each run of such
-  samples if that's fewer, and never more than 12. Which of the other places get the boundaries, and
-  how many zones "Automatic" picks, is only tested.
+  exactly one, and no other sample is in any. The well-counted samples on a boundary's two sides
+  never have the same percentages. There are as many zones as were asked for, or one for each run of
+  like samples if that's fewer, and never more than 12. Which of the possible places get the
+  boundaries, and how many zones "Automatic" picks, is only tested.
 - **Sparse samples** (profiles.stet, zones.stet). A sample is treated as sparse exactly when it's
   under the minimum, and it joins the zone of the nearest well-counted one, or the upper in a tie.
   Every boundary lies between two well-counted samples, and if there are several zones, each has a
@@ -106,6 +106,7 @@ the values that the page passes to a rule.
   or can't be judged, exactly as the rules above say. So no boundary of a trial counts for two of
   yours, and an unplaced one neither gets a vote nor vouches for one. A score counts just the trials
   that have a vote and can judge. It's firm from three quarters up, and fragile at half or less.
+  Verdicts are also compared with a slow version (plain_survival.tests).
 - **Labels** (spacing.stet). Crowded ones are given places in order, apart by the room that's asked
   for, and within the drawing. That the room is enough, and that they stay near their boundaries, is
   only tested.
@@ -119,8 +120,9 @@ the values that the page passes to a rule.
   (plain_zoning.tests), but not with any other program.
 - Similarity, ages, the tree of clusters, the invented cores and links.
 - All that's drawn or printed. Page tests measure where the zones, boundaries and hatching are in
-  the diagram, the grid and the lanes, and read back the curves, bars, table and file. They also try
-  interrupted drags, the keyboard, undo, reloads, damaged links and a random session.
+  the diagram, the grid and the lanes, and that the lanes span the selection by depth and by age.
+  They read back the headline, curves, bars, table and file, and also try interrupted drags, the
+  keyboard, undo, reloads, damaged links and a random session.
 - That the page can be read, at 17 widths from 360 to 1,440 pixels and the usual size of text
   (layout.tests). The table's cells have to fit, and the controls, panels, axis labels, verdicts,
   scores and letters have to keep apart. Below 940 pixels the diagram scrolls sideways, and says so.
@@ -134,9 +136,9 @@ checked each time. None of the three rules depends on such a check.
 ## The code
 
 It's all in site/src. The rules have no vars or views, and run from `plants`, `counts` and
-`profiles` through `cluster` and `zones` to `trials`, `pairing` and `survival`. `invent` makes a core, and
-`scale`, `spacing`, `curves`, `tree`, `similarity` and `slide` work out the drawings. `study` holds
-the state, and `app` puts the views together.
+`profiles` through `cluster` and `zones` to `trials`, `pairing` and `survival`. `invent` makes a
+core, and `scale`, `spacing`, `curves`, `tree`, `similarity` and `slide` work out the drawings.
+`study` holds the state, and `app` puts the views together.
 
 The page uses Stet's look, data table, range slider, dialog, tooltips, toasts, shortcuts, icons and
 undo. It leaves out extra/zoomable, since zooming here selects samples and zones them again, where
