@@ -1,7 +1,8 @@
 # Pollen Core Zones
 
-A pollen dashboard for an invented core of lake mud. It recalculates every percentage as you choose
-plants and depths, divides the core into zones, and shows which boundaries survive other choices.
+A pollen dashboard for a core of lake mud, invented or your own. It recalculates every percentage as
+you choose plants and depths, divides the core into zones, and shows which boundaries survive other
+choices.
 
 It's written in Stet, whose pages are experimental, and has only been tried in Chromium.
 
@@ -26,6 +27,49 @@ It's written in Stet, whose pages are experimental, and has only been tried in C
   your pins, so it can be shared. One that can't be read is left there until you change something.
 - "Download samples" gives the selection's zones, and the chosen plants' counts and percentages, as
   CSV.
+- "Open core" reads your own core from a CSV file. "Save core" downloads the whole present core in
+  the same form, whatever is chosen.
+
+## A core's file
+
+    Depth,Age,Sedges,Beech,Oak
+    Group,,Marsh plants,Trees,Trees
+    0,-50,,,
+    0.5,,10,40,70
+    38.5,,2,10,
+    100,2950,600,108,72
+
+- The first row is "Depth", "Age" and the names of 1 to 60 plants. A name has 1 to 40 characters,
+  and names have to differ by more than case.
+- The second is "Group", an empty cell, and each plant's group: Trees, Shrubs, Herbs, Marsh plants
+  or Water plants.
+- Each later row has a depth in centimeters, from 0 to 9999.9, with one decimal at most. Depths
+  increase, at any spacing.
+- At least two rows have an age, in whole years from -999 to 999999. Ages increase too.
+- A row with an age and no counts is only a date. Any other is a sample, in which an empty count is
+  0. Counts are whole, and never negative. There are 2 to 300 samples, each with 10,000 grains at
+  most.
+- A byte order mark, spaces around cells, rows with only empty cells, and the case of headings and
+  groups are ignored. Every other row has as many cells as the first.
+
+A file is taken whole and exactly, or it's refused and nothing changes. The message says what's
+wrong, with the first bad line and its column, and stays until it's dismissed or another file is
+tried. Saving any core and opening that file gives the same plants, groups, depths, dates and counts.
+
+An opened core works as an invented one does.
+
+- Its plants come by group, and then in the file's order, in shades of their group's color. A group
+  with no plants has no button, and the six usual sums go by the file's groups.
+- Samples are drawn at their true depths. A sample's band reaches halfway to each neighbor, and at
+  the core's ends as far outward as inward. The depth slider moves a sample at a time.
+- Ages follow straight lines between the dates, carried on past both ends. Every date within the
+  drawn core is marked. A range with a negative age has "to" for its dash.
+- Opening a file chooses all of its plants and depths, and drops the pins. The minimum, the number
+  of zones and the axis stay. "New core" does the same when it leaves an opened core. Either is one
+  step to undo.
+- The browser keeps the opened core that was last shown, or the page says that it can't. Counts
+  never leave the device, or go in the address. So a link to an opened core works only where that
+  same core is kept. Anywhere else, the page says that it needs its file, and shows the first core.
 
 ## The rules
 
@@ -39,8 +83,9 @@ Where the brief was silent, the page decides as follows.
   time, so those shown may not add up to exactly 100.
 - A sample is *sparse* if the chosen plants have fewer grains than the minimum, which starts at 100.
   It's hatched, and left out of the curves, the grid and the clustering. It joins the zone of the
-  nearest well-counted sample, or the upper one in a tie, and its grains count in that zone's
-  percentages. If every selected sample is sparse, they make one zone.
+  well-counted sample that's nearest in centimeters, or the upper one in a tie, and its grains count
+  in that zone's percentages. If every selected sample is sparse, they make one zone. The other
+  rules count samples, whatever their spacing.
 - Clustering is CONISS on square roots. No boundary parts two neighboring well-counted samples whose
   unrounded percentages are the same for every chosen plant. There are as many zones as were asked
   for, or one for each run of such samples if that's fewer, and then the headline says why. Sparse
