@@ -1,7 +1,8 @@
 // Only a few depths are dated. The ages between them are read off straight lines.
+import ./depth { Depth }
 
-// A depth in centimeters below the lake bed, and its age in years before today.
-pub data Dating { depth: Int, age: Int }
+// A depth below the lake bed, and its age in years before today.
+pub data Dating { depth: Depth, age: Int }
 
 // Deeper mud is older.
 pub type AgeModel { pub readonly datings: List<Dating> }
@@ -22,11 +23,23 @@ pub fn AgeModel.of(datings: [Dating]) -> AgeModel? {
   AgeModel { datings }
 }
 
-// The age at a depth, rounded toward the dating above. Past either end, the last line carries on.
-pub fn AgeModel.age_at(self, depth: Int) -> Int {
-  var at = 1
-  while at < @datings.size - 1 and @datings[at].depth < depth { at += 1 }
-  interpolate(@datings[at - 1], @datings[at], depth)
+// The two datings whose line gives the age at a depth. Past either end, the last line carries on.
+fn AgeModel.line_at(self, millimeters: F64) -> (Dating, Dating) {
+  at = @datings[1..@datings.size - 1].partition_point(dating => F64(dating.depth) < millimeters)
+  (@datings[at], @datings[at + 1])
+}
+
+// The age at a depth, rounded to a whole year toward its line's upper dating.
+pub fn AgeModel.age_at(self, depth: Depth) -> Int {
+  (upper, lower) = @line_at(F64(depth))
+  interpolate(upper, lower, depth)
+}
+
+// Samples can be less than a year apart, so a drawing needs their ages unrounded.
+pub fn AgeModel.exact_age_at(self, millimeters: F64) -> F64 {
+  (upper, lower) = @line_at(millimeters)
+  years = F64(lower.age - upper.age) * (millimeters - F64(upper.depth))
+  F64(upper.age) + years / F64(lower.depth - upper.depth)
 }
 
 fn interpolate(upper: Dating, lower: Dating, depth: Int) -> Int {

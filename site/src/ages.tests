@@ -3,7 +3,13 @@ fn dated(depth: Int, age: Int) -> Dating { Dating { depth, age } }
 test "an age comes from the two datings around its depth" {
   model = AgeModel.of([dated(0, 0), dated(100, 1000), dated(200, 4000)]) else panic("in order")
   expect [0, 40, 100, 150, 200].map(depth => model.age_at(depth)) == [0, 400, 1000, 2500, 4000]
-  expect model.age_at(-4) == -40 and model.age_at(204) == 4120
+  expect model.exact_age_at(-4.0) == -40.0 and model.age_at(204) == 4120
+}
+
+test "ages are carried on above the first dating, and only a drawing's keep their fractions" {
+  model = AgeModel.of([dated(100, -10), dated(400, 0), dated(500, 900)]) else panic("in order")
+  expect [10, 100, 175].map(depth => model.age_at(depth)) == [-13, -10, -8]
+  expect model.exact_age_at(175.0) == -7.5
 }
 
 test "datings that are too few or out of order make no model" {

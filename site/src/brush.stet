@@ -1,5 +1,5 @@
 // What a drag along a ruler does to the selection.
-import ./core { Span, sample_count, whole_core }
+import ./core { Span }
 import ./scale { Scale }
 
 // A press this close to an end of the selection takes hold of it, in percent of the ruler.
@@ -12,7 +12,7 @@ pub type Grip = sweep(anchor: Int) | slide(span: Span, held: Int)
 // While the whole core is selected there's nothing to move, so any press starts a new selection.
 pub fn grip_at(place: F64, ruler: Scale, selection: Span) -> Grip {
   sample = ruler.sample_at(place)
-  if selection == whole_core { return :sweep(sample) }
+  if selection == ruler.selection { return :sweep(sample) }
 
   from_top = (place - ruler.top(selection.first)).abs()
   from_bottom = (place - ruler.bottom(selection.last)).abs()
@@ -26,18 +26,18 @@ pub fn grip_at(place: F64, ruler: Scale, selection: Span) -> Grip {
   if selection.has(sample) { :slide(selection, sample) } else { :sweep(sample) }
 }
 
-pub fn Grip.drag_to(self, sample: Int) -> Span {
+pub fn Grip.drag_to(self, sample: Int, whole_core: Span) -> Span {
   match self {
     :sweep(anchor) => Span { first: min(anchor, sample), last: max(anchor, sample) }
-    :slide(span, held) => slid(span, sample - held)
+    :slide(span, held) => slid(span, sample - held, whole_core)
   }
 }
 
 // A span that's pushed against an end of the core stops there, and keeps its size.
-fn slid(span: Span, distance: Int) -> Span {
-  require span.last < sample_count
-  claim result.size() == span.size() and result.last < sample_count
+fn slid(span: Span, distance: Int, whole_core: Span) -> Span {
+  require span.last <= whole_core.last
+  claim result.size() == span.size() and result.last <= whole_core.last
 
-  shift = distance.clamp(-span.first, sample_count - 1 - span.last)
+  shift = distance.clamp(-span.first, whole_core.last - span.last)
   Span { first: span.first + shift, last: span.last + shift }
 }

@@ -1,11 +1,12 @@
 import ./invent { Seed, invent_core }
-import ./made_up { core_of }
 import ./scale { Axis }
+
+const whole_core = Span { first: 0, last: 95 }
 
 // Presses in the middle of one sample, and drags to another.
 fn dragged(selection: Span, from: Int, to: Int) -> (Int, Int) {
-  ruler = Scale(core_of(""), :depth, whole_core)
-  span = grip_at(ruler.middle(from), ruler, selection).drag_to(to)
+  ruler = Scale(invent_core(1), :depth, whole_core)
+  span = grip_at(ruler.middle(from), ruler, selection).drag_to(to, whole_core)
   (span.first, span.last)
 }
 
@@ -28,8 +29,8 @@ test "a drag inside slides the selection, as far as the core goes" {
 
 test "every selection can be held by its middle, and by each end" (seed: Seed, axis: Axis) {
   ruler = Scale(invent_core(seed), axis, whole_core)
-  for first in 0..sample_count {
-    for last in first..sample_count {
+  for first in 0..96 {
+    for last in first..96 {
       span = Span { first, last }
       if span == whole_core { continue }
 

@@ -99,8 +99,9 @@ test "the ruler's window and the ribbon show the selection" {
   tab.type("Bottom depth", "568")
   expect tab.attribute(css(".by-depth .window"), "style") == "top: 25%; height: 50%;"
 
-  // The edges, at 188 and 572 cm, are 2,200 and 10,054 years old, on a ruler from -41 to 14,295.
-  expect tab.attribute(css(".band"), "d") == "M0,25L1,15.63V70.42L0,75Z"
+  // The edges, at 188 and 572 cm, are 2,200.2 and 10,054.7 years old, on a ruler from -41.4 to
+  // 14,295.3.
+  expect tab.attribute(css(".band"), "d") == "M0,25L1,15.64V70.42L0,75Z"
 }
 
 test "a double click on a ruler selects all depths again" {

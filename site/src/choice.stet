@@ -1,5 +1,5 @@
 // Everything that the analyst chooses which can change the zones.
-import ./core { Span, sample_count, whole_core }
+import ./core { Core, Span }
 import ./plants { Plant, PollenSum }
 import ./profiles { MinGrains }
 
@@ -9,8 +9,13 @@ pub type ZoneCount = Int where 1 <= it <= max_zones
 
 // With no `zone_count`, there are as many zones as stand out from chance.
 pub data Choice {
-  sum: PollenSum = PollenSum.of(Plant.all),
-  selection: Span = whole_core,
+  sum: PollenSum,
+  selection: Span,
   min_grains: MinGrains = 100,
   zone_count: ZoneCount? = none,
-} where selection.last < sample_count
+}
+
+// All of a core's plants and depths.
+pub fn Choice.of_whole(core: Core) -> Choice {
+  Choice { sum: PollenSum.of(Plant.all), selection: core.whole() }
+}

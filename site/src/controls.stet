@@ -2,7 +2,8 @@
 import icons { Icon }
 import widgets/range_slider { Range }
 import ./choice { ZoneCount, max_zones }
-import ./core { Span, depth_of, spacing_cm, whole_core }
+import ./core { Span }
+import ./invent { spacing_cm }
 import ./plants { Coverage, Group }
 import ./profiles { MinGrains }
 import ./scale { Axis }
@@ -44,24 +45,26 @@ table pressed_state(coverage: Coverage) -> Literal {
 // This does what the rulers do, for a keyboard too.
 pub view DepthSlider() {
   live selection = study.choice.selection
-  var depths = Range { low: depth_of(@selection.first), high: depth_of(@selection.last) }
+  var depths = Range { low: spacing_cm * @selection.first, high: spacing_cm * @selection.last }
 
   task follow_selection {
     restart on @selection
 
-    @depths = Range { low: depth_of(@selection.first), high: depth_of(@selection.last) }
+    @depths = Range { low: spacing_cm * @selection.first, high: spacing_cm * @selection.last }
   }
 
   <div class="control depths">
     <span class="control-label">
-      <output id="selection">"{depths_of(@selection)}, {ages_of(@selection, study.core)}"</output>
+      <output id="selection">
+        "{depths_of(@selection, study.core)}, {ages_of(@selection, study.core)}"
+      </output>
     </span>
     <div class="depths-row">
       <range_slider.Slider
         aria-label="Depths"
         low_label="Top depth"
         high_label="Bottom depth"
-        max={depth_of(whole_core.last)}
+        max={spacing_cm * study.whole_core.last}
         step={spacing_cm}
         value={edit @depths}
         on.change={study.settle()}
@@ -70,7 +73,11 @@ pub view DepthSlider() {
           last: @depths.high / spacing_cm,
         })}
       />
-      <button class="small" disabled={@selection == whole_core} on.click={study.select(whole_core)}>
+      <button
+        class="small"
+        disabled={@selection == study.whole_core}
+        on.click={study.select(study.whole_core)}
+      >
         "All depths"
       </button>
     </div>

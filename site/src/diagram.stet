@@ -31,7 +31,7 @@ view AxisColumn() {
     <div class="head"><b>{study.axis.label}</b>{study.axis.unit}</div>
     <div class="plot">
       for tick in study.scale.ticks(11) {
-        <span class="tick" style.top="{study.scale.place(tick)}%">{tick.with_commas()}</span>
+        <span class="tick" style.top="{tick.place}%">{tick.label}</span>
       }
     </div>
   </div>
@@ -152,7 +152,7 @@ view TreeColumn() {
 }
 
 view BoundaryLines() {
-  live lines = study.zoning.boundaries.map(boundary => study.scale.top(boundary.cut()))
+  live lines = study.zoning.boundaries.map(boundary => study.scale.top(boundary.cut))
   live scores = spread(@lines, score_room)
 
   for at, support in study.supports key at {

@@ -10,7 +10,7 @@ with test_tabs
 
 const code = "15_depth_111111111110000-20-67-400-6"
 const choice = read_setup(code)?.choice else panic("it's a good code")
-const zoning = find_zones(invent_core(first_seed).counts(), choice)
+const zoning = find_zones(invent_core(first_seed), choice)
 
 test "the diagram, the grid, the lane and the table all show the same zones" {
   tab = open_tab("/?setup={code}")

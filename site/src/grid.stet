@@ -1,8 +1,8 @@
 // The similarity grid, which compares every selected sample with every other.
-import ./core { Span, depth_of }
+import ./core { Span }
 import ./similarity { compare, grid_of }
 import ./study
-import ./words { zone_letter }
+import ./words { depth_text, zone_letter }
 
 // These run from the least alike to the most.
 const shades: List<Literal> = [
@@ -110,7 +110,7 @@ view SparseLines() {
 fn describe(cell: (Int, Int)?) -> Text {
   (row, column) = cell
     else return "Each sample against every other. Dark pairs are alike, and zones are outlined."
-  both = "{depth_of(row)} cm and {depth_of(column)} cm"
+  both = "{depth_text(row, study.core)} cm and {depth_text(column, study.core)} cm"
   common = compare(study.profiles[row], study.profiles[column])
     else return "{both} can't be compared, for lack of grains."
   "{both} have {common.to_fixed(0)}% of their pollen in common."

@@ -1,15 +1,16 @@
 // A sentence or two that say what the present choice shows, and what to try next.
 import ./choice { Choice }
-import ./core { depth_of }
-import ./counts { Counts, Share }
+import ./core { Core }
+import ./counts { Share }
 import ./plants { Group, Plant }
 import ./survival { Support }
+import ./words { depth_text }
 import ./zones { Zoning }
 
 // A marsh plant is pointed out once it takes this much of a sample's sum.
 const swamping_fraction = 0.4
 
-pub fn headline(samples: [Counts], choice: Choice, zoning: Zoning, supports: [Support]) -> Text {
+pub fn headline(core: Core, choice: Choice, zoning: Zoning, supports: [Support]) -> Text {
   if choice.sum.plants().is_empty() {
     return "No plants are in the sum, so there are no percentages. Click a group to put it back."
   }
@@ -18,7 +19,7 @@ pub fn headline(samples: [Counts], choice: Choice, zoning: Zoning, supports: [Su
     return "No selected sample has {choice.min_grains} grains in the sum. Add plants, or lower the minimum."
   }
 
-  "{zones_found(choice, zoning, supports)} {advice(samples, choice, zoning)}"
+  "{zones_found(choice, zoning, supports)} {advice(core, choice, zoning)}"
 }
 
 fn zones_found(choice: Choice, zoning: Zoning, supports: [Support]) -> Text {
@@ -36,10 +37,9 @@ fn zones_found(choice: Choice, zoning: Zoning, supports: [Support]) -> Text {
   "{zones}, with {firm} of {supports.size.with_noun("boundary", "boundaries")} firm."
 }
 
-fn advice(samples: [Counts], choice: Choice, zoning: Zoning) -> Text {
-  if marsh_peak(samples, choice, zoning) is some(peak)
-      and peak.share.fraction() >= swamping_fraction {
-    return "At {depth_of(peak.sample)} cm, {peak.share.percent()}% of the sum is {peak.plant.label.lower_ascii()}, "
+fn advice(core: Core, choice: Choice, zoning: Zoning) -> Text {
+  if marsh_peak(core, choice, zoning) is some(peak) and peak.share.fraction() >= swamping_fraction {
+    return "At {depth_text(peak.sample, core)} cm, {peak.share.percent()}% of the sum is {peak.plant.label.lower_ascii()}, "
       + "which squeezes every other percentage. Click “Marsh plants” to see the core without them."
   }
 
@@ -49,7 +49,7 @@ fn advice(samples: [Counts], choice: Choice, zoning: Zoning) -> Text {
 data Peak { plant: Plant, sample: Int, share: Share }
 
 // With only marsh plants in the sum, there's nothing for them to squeeze.
-fn marsh_peak(samples: [Counts], choice: Choice, zoning: Zoning) -> Peak? {
+fn marsh_peak(core: Core, choice: Choice, zoning: Zoning) -> Peak? {
   if choice.sum.coverage(:marsh) != :whole or choice.sum.plants() == Group.marsh.plants() {
     return none
   }
@@ -57,7 +57,8 @@ fn marsh_peak(samples: [Counts], choice: Choice, zoning: Zoning) -> Peak? {
   var peaks = List<Peak>()
   for sample in zoning.counted {
     for plant in Group.marsh.plants() {
-      share = samples[sample].share(plant, choice.sum) else panic("it's chosen, and well counted")
+      share = core.samples[sample].counts.share(plant, choice.sum)
+        else panic("it's chosen, and well counted")
       peaks.push(Peak { plant, sample, share })
     }
   }

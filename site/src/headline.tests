@@ -1,13 +1,13 @@
 import ./choice { ZoneCount }
-import ./made_up { all_of, samples_of }
+import ./made_up { all_of, core_of }
 import ./plants { PollenSum }
 import ./zones { find_zones }
 
 fn said(letters: Str, plants: [Plant], zone_count: ZoneCount) -> Text {
   choice = Choice { ..all_of(letters, zone_count: zone_count), sum: PollenSum.of(plants) }
-  zoning = find_zones(samples_of(letters), choice)
+  zoning = find_zones(core_of(letters), choice)
   supports = zoning.boundaries.map(boundary => Support { found: boundary.above, judged: 4 })
-  headline(samples_of(letters), choice, zoning, supports)
+  headline(core_of(letters), choice, zoning, supports)
 }
 
 test "it counts the firm boundaries, and points out a swamp while it's in the sum" {

@@ -27,7 +27,7 @@ pub view SamplePanel() {
   <section class="panel" aria-labelledby="sample-title">
     <div class="summary">
       <div class="facts">
-        <h2 id="sample-title">"Sample at {depths_of(@span)}"</h2>
+        <h2 id="sample-title">"Sample at {depths_of(@span, study.core)}"</h2>
         <p class="note">{ages_of(@span, study.core)}</p>
         if study.zoning.zone_of(@sample) is some(zone) {
           <p class="note">"In zone {zone_letter(zone)}"</p>

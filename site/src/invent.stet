@@ -1,12 +1,16 @@
 // Invents a core from a number. The same number always gives the same core.
 import random { Rng }
 import ./ages { AgeModel, Dating }
-import ./core { Core, Sample, Span, depth_of, sample_count }
+import ./core { Core, Sample, Span }
 import ./counts { Counts }
+import ./depth { Depth }
 import ./plants { Plant }
 import ./vegetation
 
 pub const max_seed = 9999
+pub const spacing_cm = 8
+
+const sample_count = 96
 
 pub type Seed = Int where 1 <= it <= max_seed
 
@@ -31,11 +35,13 @@ pub fn invent_core(seed: Seed) -> Core {
   var samples = List<Sample>()
   for at in 0..sample_count {
     age = ages.age_at(depth_of(at))
-    samples.push(Sample { depth: depth_of(at), age, counts: count_grains(edit rng, lake, at, age) })
+    samples.push(Sample { depth: depth_of(at), counts: count_grains(edit rng, lake, at, age) })
   }
 
-  Core { lake: name, ages, samples }
+  Core.of(name, ages, samples) else panic("the samples are evenly spaced")
 }
+
+fn depth_of(sample: Int) -> Depth { 10 * spacing_cm * sample }
 
 // The lake bed is today, and five deeper samples are dated. Old mud is packed tighter than new.
 fn invent_ages(edit rng: Rng) -> AgeModel {

@@ -8,9 +8,9 @@ test "a number always gives the same core, and the next gives another" {
 test "a core gets older all the way down, and keeps its dated ages" (seed: Seed) {
   core = invent_core(seed)
   expect core.samples.size == sample_count and core.ages.datings.size == 6
-  for at in 1..sample_count { expect core.samples[at - 1].age < core.samples[at].age }
+  for at in 1..sample_count { expect core.age_of(at - 1) < core.age_of(at) }
   for dating in core.ages.datings {
-    expect core.samples.any(sample => sample.depth == dating.depth and sample.age == dating.age)
+    expect core.depths().find(dating.depth).map(at => core.age_of(at)) == dating.age
   }
 }
 

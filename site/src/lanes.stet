@@ -30,7 +30,7 @@ table mark_room(pixels: Int) -> F64 {
 
 // Where each boundary's marks and score go. That's beside it, if a neighbor's are in the way.
 live mark_places = spread(
-  study.zoning.boundaries.map(boundary => study.scale.top(boundary.cut())),
+  study.zoning.boundaries.map(boundary => study.scale.top(boundary.cut)),
   mark_room(@window_width),
 )
 
@@ -69,7 +69,7 @@ view Ticks() {
     <span class="caption">"{study.axis.label}, {study.axis.unit}"</span>
     <div class="track bare">
       for tick in study.scale.ticks(9) {
-        <span class="caption" style.left="{study.scale.place(tick)}%">{tick.with_commas()}</span>
+        <span class="caption" style.left="{tick.place}%">{tick.label}</span>
       }
     </div>
   </div>
@@ -90,7 +90,7 @@ view TrialLane(trial: Trial) {
       <GroupDots choice={trial.choice}/>
       <button
         class="link"
-        data-tip={choice_text(trial.choice)}
+        data-tip={choice_text(trial.choice, study.core)}
         on.click={study.adopt(trial.choice)}
       >
         {trial.label}

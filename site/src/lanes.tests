@@ -1,8 +1,10 @@
 import test_tabs { BrowserTab, css, open_tab }
-import ./core { Span, whole_core }
+import ./core { Span }
 import ./measure { Drawing }
 
 with test_tabs
+
+const whole_core = Span { first: 0, last: 95 }
 
 fn marks(tab: BrowserTab, lane: Str, verdict: Str) -> Int {
   tab.count(css("[aria-label='Lane of {lane}'] .is-{verdict}"))

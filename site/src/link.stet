@@ -2,8 +2,8 @@
 // core's number, the axis, the choice and then any pinned choices, as in
 // "15_depth_111111111110000-0-95-100-0".
 import ./choice { Choice, ZoneCount }
-import ./core { Span, sample_count }
-import ./invent { Seed }
+import ./core { Core, Span }
+import ./invent { Seed, invent_core }
 import ./pins { Pins }
 import ./plants { Plant, PollenSum, plant_count }
 import ./profiles { MinGrains }
@@ -20,15 +20,17 @@ pub fn read_setup(code: Str) -> Setup? {
   parts = code.split('_').list()
   if parts.size < 3 { return none }
 
+  seed = try Seed.of(try parts[0].to_int())
+  core = invent_core(seed)
   var pinned = Pins()
   for part in parts[3..] {
-    if not pinned.add(try read_choice(part)) { return none }
+    if not pinned.add(try read_choice(part, core)) { return none }
   }
 
   Setup {
-    seed: try Seed.of(try parts[0].to_int()),
+    seed,
     axis: try Axis.from_name(parts[1]),
-    choice: try read_choice(parts[2]),
+    choice: try read_choice(parts[2], core),
     pinned,
   }
 }
@@ -39,10 +41,10 @@ fn write_choice(choice: Choice) -> Text {
   "{flags}-{first}-{last}-{choice.min_grains}-{choice.zone_count else 0}"
 }
 
-fn read_choice(code: Str) -> Choice? {
+fn read_choice(code: Str, core: Core) -> Choice? {
   [flags, top, bottom, least, zones] = code.split('-').list() else return none
   (first, last) = (try top.to_int(), try bottom.to_int())
-  if not 0 <= first <= last < sample_count { return none }
+  if not 0 <= first <= last < core.samples.size { return none }
 
   Choice {
     sum: try read_sum(flags),

@@ -1,10 +1,11 @@
+import ./made_up { InventedChoice }
 import ./pins { max_pins }
 
 test "a setup reads back as it was written" (
   seed: Seed,
   axis: Axis,
-  choice: Choice,
-  others: List<Choice>,
+  choice: InventedChoice,
+  others: List<InventedChoice>,
 ) {
   var setup = Setup { seed, axis, choice }
   for other in others { _ = setup.pinned.add(other) }

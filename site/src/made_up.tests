@@ -2,9 +2,10 @@
 import random
 import ./ages { AgeModel, Dating }
 import ./choice { Choice, ZoneCount }
-import ./core { Core, Sample, Span, depth_of }
+import ./core { Core, Sample, Span }
 import ./counts { Counts }
 import ./plants { Plant, PollenSum }
+import ./setup { first_choice }
 
 // `o` is oak wood, `p` is pine wood, `g` is grassland, and `s` is oak wood around a sedge swamp.
 // A dot is a sparse sample, whose few grains are unlike any other's.
@@ -19,22 +20,24 @@ pub fn samples_of(letters: Str) -> List<Counts> {
 }
 
 pub fn all_of(letters: Str, zone_count: ZoneCount? = none) -> Choice {
-  Choice { selection: Span { first: 0, last: letters.size - 1 }, zone_count }
+  Choice { ..first_choice, selection: Span { first: 0, last: letters.size - 1 }, zone_count }
 }
 
-// Down to 16 cm its mud took 10 years a centimeter, and below that 30.
-pub fn core_of(letters: Str) -> Core {
-  datings = [(0, 0), (16, 160), (116, 3160)].map(((depth, age)) => Dating { depth, age })
+// The depths are in millimeters. Down to 16 cm the mud took 10 years a centimeter, and below
+// that 30.
+pub fn core_at(depths: [Int], counts: [Counts]) -> Core {
+  datings = [(0, 0), (160, 160), (1160, 3160)].map(((depth, age)) => Dating { depth, age })
   ages = AgeModel.of(datings) else panic("they're in order")
-  counts = samples_of(letters)
-  samples = List.filled_by(counts.size, at => Sample {
-    depth: depth_of(at),
-    age: ages.age_at(depth_of(at)),
-    counts: counts[at],
-  })
-
-  Core { lake: "Test Pond", ages, samples }
+  samples = List.filled_by(counts.size, at => Sample { depth: depths[at], counts: counts[at] })
+  Core.of("Test Pond", ages, samples) else panic("they're in order")
 }
+
+// Its samples are 8 cm apart.
+pub fn core_with(counts: [Counts]) -> Core {
+  core_at(List.filled_by(counts.size, at => 80 * at), counts)
+}
+
+pub fn core_of(letters: Str) -> Core { core_with(samples_of(letters)) }
 
 // A choice such as an analyst might make on an invented core. Those that Stet generates lean toward
 // a few samples or none that's well counted.
@@ -52,3 +55,6 @@ pub fn likely_choice(number: Int) -> Choice {
     zone_count: if rng.chance(0.5) { 1 + rng.below(12) } else { none },
   }
 }
+
+// Any choice that fits an invented core.
+pub type InventedChoice = Choice where it.selection.last < 96

@@ -10,7 +10,7 @@ pub view Masthead() {
   <header class="masthead">
     <hgroup>
       <h1>"Pollen Core Zones"</h1>
-      <p id="lake">"{study.core.lake}, invented core no. {study.seed}"</p>
+      <p id="lake">"{study.core.name}, invented core no. {study.seed}"</p>
     </hgroup>
     <div class="row">
       <button
@@ -38,7 +38,7 @@ pub view Masthead() {
         <Icon name={icons.dices}/>"New core"
       </button>
     </div>
-    <p id="headline">{headline(study.counts, study.choice, study.zoning, study.supports)}</p>
+    <p id="headline">{headline(study.core, study.choice, study.zoning, study.supports)}</p>
   </header>
   if @is_guide_open { <Guide on.close={@is_guide_open = false}/> }
 }

@@ -2,7 +2,7 @@
 import random
 import ./choice { Choice }
 import ./invent { Seed, invent_core }
-import ./made_up { all_of, likely_choice, samples_of }
+import ./made_up { all_of, core_of, likely_choice }
 import ./survival { Verdict, verdicts_on }
 import ./trials { run_trials }
 import ./zones { Boundary, Zoning, find_zones }
@@ -49,9 +49,9 @@ fn plain_verdicts(mine: Zoning, other: Zoning) -> List<Verdict> {
 }
 
 test "every lane's verdicts come from pairing the boundaries off" (seed: Seed, number: u16) {
-  (samples, choice) = (invent_core(seed).counts(), likely_choice(number))
-  mine = find_zones(samples, choice)
-  for trial in run_trials(samples, choice, [Choice { ..choice, min_grains: 10, zone_count: 12 }]) {
+  (core, choice) = (invent_core(seed), likely_choice(number))
+  mine = find_zones(core, choice)
+  for trial in run_trials(core, choice, [Choice { ..choice, min_grains: 10, zone_count: 12 }]) {
     expect verdicts_on(mine, trial.zoning) == plain_verdicts(mine, trial.zoning)
   }
 }
@@ -63,7 +63,7 @@ fn crowded_zoning(number: Int) -> Zoning {
     letters.add(["o", "p", "o", "p", ".", "..."][rng.below(6)].repeat(1 + rng.below(2)))
   }
 
-  find_zones(samples_of(letters), all_of(letters, zone_count: 12))
+  find_zones(core_of(letters), all_of(letters, zone_count: 12))
 }
 
 test "so they do where thin zones and sparse runs crowd together" (one: u16, another: u16) {

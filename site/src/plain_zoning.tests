@@ -2,10 +2,12 @@
 // shares no arithmetic with the page.
 import ./choice { Choice }
 import ./cluster { significant_clusters }
+import ./core { Core }
 import ./counts { Counts }
 import ./invent { Seed, invent_core }
-import ./made_up { likely_choice }
+import ./made_up { core_with, likely_choice }
 import ./plants { Plant, PollenSum }
+import ./setup { first_choice }
 import ./zones { find_zones }
 
 fn square_roots(counts: Counts, chosen: [Plant]) -> List<F64> {
@@ -48,12 +50,13 @@ fn broken_stick_count(gains: [F64]) -> Int {
 
 // Two joins can be equally good, so this follows the page's order and checks that each is a best
 // one.
-fn expect_plain_zoning(samples: [Counts], choice: Choice) {
+fn expect_plain_zoning(core: Core, choice: Choice) {
+  samples = core.counts()
   chosen = Plant.all.filter(plant => choice.sum.has(plant))
   counted = choice.selection.samples()
     .filter(at => chosen.sum(plant => samples[at].of(plant)) >= choice.min_grains)
   points = counted.map(at => square_roots(samples[at], chosen))
-  zoning = find_zones(samples, choice)
+  zoning = find_zones(core, choice)
 
   var edges = List.filled_by(points.size + 1, at => at)
   var gains = List<F64>(), splits = List<Int>()
@@ -74,7 +77,7 @@ fn expect_plain_zoning(samples: [Counts], choice: Choice) {
 }
 
 test "the boundaries are those of CONISS and the broken stick" (seed: Seed, number: u16) {
-  expect_plain_zoning(invent_core(seed).counts(), likely_choice(number))
+  expect_plain_zoning(invent_core(seed), likely_choice(number))
 }
 
 test "so they are with two plants, when many samples are the same" (
@@ -88,16 +91,16 @@ test "so they are with two plants, when many samples are the same" (
     min_grains: 10,
   }
 
-  expect_plain_zoning(invent_core(seed).counts(), choice)
+  expect_plain_zoning(invent_core(seed), choice)
 }
 
 test "so they are on a whole core, as the page first shows it" {
-  expect_plain_zoning(invent_core(each(1, 15, 9999)).counts(), Choice {})
+  expect_plain_zoning(invent_core(each(1, 15, 9999)), first_choice)
 }
 
 test "no more than 12 zones are picked, however many stand out" {
   // Each of the 15 plants has the lake to itself in turn.
   stands = List.filled_by(96, at => Counts([(Plant.all[at * 15 / 96], 200)]))
-  zoning = find_zones(stands, Choice {})
+  zoning = find_zones(core_with(stands), first_choice)
   expect significant_clusters(zoning.merges) == 15 and zoning.zones.size == 12
 }

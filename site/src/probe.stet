@@ -1,7 +1,8 @@
 // The layer over the diagram that hears the pointer and the keys. Pointing inspects a sample, and
 // dragging zooms in.
 import ./brush { Grip }
-import ./core { Span, depth_of }
+import ./core { Span }
+import ./depth { centimeters }
 import ./inspector
 import ./rulers { least_drag, place_of }
 import ./study
@@ -26,7 +27,7 @@ fn follow(event: PointerEvent) {
   inspector.inspect(sample)
   held = @sweep else return
   if held.swept is none and (event.y - held.start_y).abs() < least_drag { return }
-  @sweep = Sweep { ..held, swept: held.grip.drag_to(sample) }
+  @sweep = Sweep { ..held, swept: held.grip.drag_to(sample, study.whole_core) }
 }
 
 // A sweep within one sample is most likely a click that slipped.
@@ -46,9 +47,9 @@ pub view Probe() {
     role="slider"
     aria-label="Sample to inspect"
     aria-orientation="vertical"
-    aria-valuemin={depth_of(@selection.first)}
-    aria-valuemax={depth_of(@selection.last)}
-    aria-valuenow={depth_of(inspector.sample)}
+    aria-valuemin={centimeters(study.core.depth_of(@selection.first))}
+    aria-valuemax={centimeters(study.core.depth_of(@selection.last))}
+    aria-valuenow={centimeters(study.core.depth_of(inspector.sample))}
     on.pointerdown={press(event)}
     on.pointermove={follow(event)}
     on.pointerup={release()}

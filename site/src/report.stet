@@ -3,6 +3,7 @@ import csv
 import ./choice { Choice }
 import ./core { Core, Sample, Span }
 import ./counts { Counts, Share, pooled }
+import ./depth { write_depth }
 import ./plants { Plant, PollenSum }
 import ./profiles { profile_of }
 import ./words { zone_letter }
@@ -64,28 +65,29 @@ fn sample_rows(core: Core, choice: Choice) -> List<List<Text>> {
   claim result.size == choice.selection.last - choice.selection.first + 1
   claim every at, row in result {
     sample = choice.selection.first + at
-    any zone, span in find_zones(core.counts(), choice).zones {
-      span.has(sample) and row == sample_row(core.samples[sample], zone, choice)
+    any zone, span in find_zones(core, choice).zones {
+      span.has(sample)
+        and row == sample_row(core.samples[sample], core.age_of(sample), zone, choice)
     }
   }
 
-  zoning = find_zones(core.counts(), choice)
+  zoning = find_zones(core, choice)
   choice.selection.samples().map(at => {
     zone = zoning.zone_of(at) else panic("every selected sample is in a zone")
-    sample_row(core.samples[at], zone, choice)
+    sample_row(core.samples[at], core.age_of(at), zone, choice)
   })
 }
 
-fn sample_row(sample: Sample, zone: Int, choice: Choice) -> List<Text> {
+fn sample_row(sample: Sample, age: Int, zone: Int, choice: Choice) -> List<Text> {
   spec total = sample.counts.total(choice.sum)
-  claim result[0] == "{sample.depth}" and result[1] == "{sample.age}"
+  claim result[0] == write_depth(sample.depth) and result[1] == "{age}"
   claim result[2] == zone_letter(zone) and result[3] == "{total}"
   claim result[4] == if total < choice.min_grains { "yes" } else { "no" }
   claim result[5..] == plant_cells(sample.counts, choice.sum)
 
-  Sample { depth, age, counts } = sample
+  Sample { depth, counts } = sample
   mark = if profile_of(counts, choice.sum, choice.min_grains) is none { "yes" } else { "no" }
-  ["{depth}", "{age}", zone_letter(zone), "{counts.total(choice.sum)}", mark]
+  [write_depth(depth), "{age}", zone_letter(zone), "{counts.total(choice.sum)}", mark]
     + plant_cells(counts, choice.sum)
 }
 

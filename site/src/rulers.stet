@@ -1,9 +1,11 @@
 // The whole core, drawn once by depth and once by age. Dragging along either one selects samples.
 import ./brush { Grip, grip_at }
-import ./core { Sample, Span, whole_core }
+import ./core { Sample, Span }
+import ./depth { centimeters }
 import ./plants { Plant, PollenSum }
 import ./scale { Axis, Scale }
 import ./study
+import ./words { tenths_text }
 
 // A press that moves fewer pixels than this is a click, and selects nothing.
 pub const least_drag = 3.0
@@ -12,8 +14,8 @@ data Drag { pointer: Int, start_y: F64, grip: Grip, before: Span, has_moved: Boo
 
 var drag: Drag? = none
 
-live by_depth = Scale(study.core, :depth, whole_core)
-live by_age = Scale(study.core, :age, whole_core)
+live by_depth = Scale(study.core, :depth, study.whole_core)
+live by_age = Scale(study.core, :age, study.whole_core)
 
 pub fn place_of(event: PointerEvent) -> F64 { 100.0 * event.y / event.height }
 
@@ -32,7 +34,7 @@ fn continue_drag(event: PointerEvent, ruler: Scale) {
   held = @drag else return
   if held.pointer != event.id { return }
   if not held.has_moved and (event.y - held.start_y).abs() < least_drag { return }
-  study.preview_selection(held.grip.drag_to(ruler.sample_at(place_of(event))))
+  study.preview_selection(held.grip.drag_to(ruler.sample_at(place_of(event)), ruler.selection))
   @drag = Drag { ..held, has_moved: true }
 }
 
@@ -66,10 +68,10 @@ view Ruler(axis: Axis, ruler: Scale) {
     on.pointermove={continue_drag(event, ruler)}
     on.pointerup={finish_drag(event)}
     on.pointercancel={cancel_drag()}
-    on.dblclick={study.select(whole_core)}
+    on.dblclick={study.select(study.whole_core)}
   >
     for tick in ruler.ticks(9) {
-      <span class="tick" style.top="{ruler.place(tick)}%">{tick.with_commas()}</span>
+      <span class="tick" style.top="{tick.place}%">{tick.label}</span>
     }
     <svg class="mud" viewBox="0 0 1 100" preserveAspectRatio="none" aria-hidden="true">
       for at, sample in study.core.samples key at {
@@ -80,7 +82,7 @@ view Ruler(axis: Axis, ruler: Scale) {
         d="M0,0H1V{ruler.top(@selection.first)}H0ZM0,{ruler.bottom(@selection.last)}H1V100H0Z"
       />
     </svg>
-    if @selection != whole_core {
+    if @selection != study.whole_core {
       <div
         class="window"
         style.top="{ruler.top(@selection.first)}%"
@@ -102,8 +104,9 @@ view Ribbon() {
   live selection = study.choice.selection
   live tops = (@by_depth.top(@selection.first), @by_age.top(@selection.first))
   live bottoms = (@by_depth.bottom(@selection.last), @by_age.bottom(@selection.last))
-  live datings =
-    study.core.ages.datings[1..].map(it => (it, @by_depth.place(it.depth), @by_age.place(it.age)))
+  live datings = study.core.ages.datings[1..].map(
+    it => (it, @by_depth.place(centimeters(it.depth)), @by_age.place(F64(it.age)))
+  )
 
   <div class="ribbon">
     <svg viewBox="0 0 1 100" preserveAspectRatio="none" aria-hidden="true">
@@ -111,7 +114,7 @@ view Ribbon() {
       <path class="ties" d={@datings.map(((_, left, right)) => "M0,{left}L1,{right}").join("")}/>
     </svg>
     for at, (dating, left, right) in @datings key at {
-      label = "Dated: {dating.depth} cm is {dating.age.with_commas()} years old"
+      label = "Dated: {tenths_text(dating.depth)} cm is {dating.age.with_commas()} years old"
       <span
         class="dating"
         role="img"

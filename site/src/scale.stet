@@ -1,35 +1,51 @@
 // Where each selected sample goes along a drawing. A place is a percentage of the drawing's length.
-import ./core { Core, Span, depth_of, spacing_cm }
+import ./core { Core, Span }
+import ./words { tenths_text }
 
 pub table Axis | label: Str | unit: Str {
   depth        | "Depth"    | "cm"
   age          | "Age"      | "years ago"
 }
 
-fn Axis.value_at(self, core: Core, depth: Int) -> Int {
+fn Axis.value_at(self, core: Core, millimeters: F64) -> F64 {
   match self {
-    :depth => depth
-    :age => core.ages.age_at(depth)
+    :depth => millimeters / 10.0
+    :age => core.ages.exact_age_at(millimeters)
   }
 }
 
-// A sample takes up the band that reaches halfway to each of its neighbors.
-pub type Scale { pub readonly selection: Span, edges: List<Int>, middles: List<Int> }
+// A sample takes up the band that reaches halfway to each of its neighbors. At an end of the core,
+// it reaches as far outward as inward. This is the top of a band, or the bottom of the last.
+fn edge_above(core: Core, sample: Int) -> F64 {
+  last = core.samples.size - 1
+  if sample == 0 { return 2.0 * F64(core.depth_of(0)) - edge_above(core, 1) }
+  if sample > last {
+    return 2.0 * F64(core.depth_of(last)) - edge_above(core, last)
+  }
+
+  F64(core.depth_of(sample - 1) + core.depth_of(sample)) / 2.0
+}
+
+pub type Scale { pub readonly selection: Span, edges: List<F64>, middles: List<F64> }
 
 pub fn Scale.new(core: Core, axis: Axis, selection: Span) -> Scale {
-  depths = List.filled_by(selection.size() + 1, at => depth_of(selection.first + at))
+  edges = List.filled_by(selection.size() + 1, at => edge_above(core, selection.first + at))
   Scale {
     selection,
-    edges: depths.map(depth => axis.value_at(core, depth - spacing_cm / 2)),
-    middles: depths[..selection.size()].map(depth => axis.value_at(core, depth)),
+    edges: edges.map(edge => axis.value_at(core, edge)),
+    middles: selection.samples().map(sample => axis.value_at(core, F64(core.depth_of(sample)))),
   }
 }
 
-fn Scale.length(self) -> Int { @edges[@edges.size - 1] - @edges[0] }
+fn Scale.end(self) -> F64 { @edges[@edges.size - 1] }
 
-// The place of a depth or an age, whichever the scale is of.
-pub fn Scale.place(self, value: Int) -> F64 {
-  (100.0 * F64(value - @edges[0]) / F64(@length())).round_to(2)
+fn Scale.length(self) -> F64 { @end() - @edges[0] }
+
+// Whether a depth in centimeters or an age in years, whichever the scale is of, is on it.
+pub fn Scale.has(self, value: F64) -> Bool { @edges[0] <= value <= @end() }
+
+pub fn Scale.place(self, value: F64) -> F64 {
+  (100.0 * (value - @edges[0]) / @length()).round_to(2)
 }
 
 pub fn Scale.top(self, sample: Int) -> F64 { @place(@edges[sample - @selection.first]) }
@@ -47,11 +63,24 @@ pub fn Scale.sample_at(self, place: F64) -> Int {
   sample
 }
 
-// Round values to label, of which there are no more than `most`.
-pub fn Scale.ticks(self, most: Int) -> List<Int> {
-  steps = [2, 5, 10, 20, 50, 100, 200, 500, 1000, 2000, 5000]
-  step = steps.first_where(size => @length() / size < most) else 10_000
-  first = max(@edges[0], 0).ceil_div(step)
-  last = @edges[@edges.size - 1] / step
-  List.filled_by(max(last - first + 1, 0), at => (first + at) * step)
+pub data Tick { key label: Text, place: F64 }
+
+// Round values to label, of which there are no more than `most`. They're worked in tenths.
+pub fn Scale.ticks(self, most: Int) -> List<Tick> {
+  // Only a very short scale needs steps of less than 2 cm or 2 years.
+  var step = if @length() < 8.0 { 1 } else { 20 }
+  while 10.0 * @length() >= F64(step * most) { step = next_round_number(step) }
+
+  // A band may stick out above the lake bed, where there's nothing to label.
+  start = if @middles[0] < 0.0 { @edges[0] } else { max(@edges[0], 0.0) }
+  first = (10.0 * start / F64(step)).ceil().to_int() else panic("ages are finite")
+  last = (10.0 * @end() / F64(step)).floor().to_int() else panic("ages are finite")
+  List
+    .filled_by(last - first + 1, at => (first + at) * step)
+    .map(tenths => Tick { label: tenths_text(tenths), place: @place(F64(tenths) / 10.0) })
+}
+
+// They go 1, 2, 5, 10, 20, 50 and so on.
+fn next_round_number(number: Int) -> Int {
+  if "{number}".starts_with("2") { number / 2 * 5 } else { number * 2 }
 }

@@ -1,4 +1,5 @@
-import ./made_up { core_of }
+import ./made_up { core_at, core_of, samples_of }
+import ./ages { AgeModel, Dating }
 
 const pond = core_of("oooooo")
 
@@ -16,6 +17,39 @@ test "by depth the samples are equally tall, and by age the slow mud is taller" 
 }
 
 test "ticks are round, and stay on the scale" {
-  expect Scale(pond, :depth, Span { first: 0, last: 5 }).ticks(6) == [0, 10, 20, 30, 40]
-  expect Scale(pond, :age, Span { first: 1, last: 4 }).ticks(5) == [200, 400, 600]
+  expect Scale(pond, :depth, Span { first: 0, last: 5 }).ticks(6).map(tick => tick.label)
+    == ["0", "10", "20", "30", "40"]
+  expect Scale(pond, :age, Span { first: 1, last: 4 }).ticks(5).map(tick => tick.label)
+    == ["200", "400", "600"]
+}
+
+test "a band reaches halfway to each neighbor, and at the core's ends as far outward as inward" {
+  // The edges are at 0, 20, 45, 70 and 90 cm.
+  uneven = core_at([100, 300, 600, 800], samples_of("oooo"))
+  scale = Scale(uneven, :depth, uneven.whole())
+  expect [0, 1, 2, 3].map(sample => scale.top(sample)) == [0.0, 22.22, 50.0, 77.78]
+  expect scale.middle(1) == 33.33 and scale.has(90.0) and not scale.has(90.1)
+  expect Scale(uneven, :depth, Span { first: 1, last: 1 }).middle(1) == 40.0
+}
+
+fn dated_core(depths: [Int], top: Int, age_at_a_meter: Int) -> Core {
+  ages = AgeModel.of([Dating { depth: 0, age: top }, Dating { depth: 1000, age: age_at_a_meter }])
+    else panic("they're in order")
+  Core.of("", ages, core_at(depths, samples_of("ooo")).samples) else panic("they're in order")
+}
+
+fn labels(core: Core, axis: Axis) -> List<Text> {
+  Scale(core, axis, core.whole()).ticks(5).map(tick => tick.label)
+}
+
+test "samples from the same year still have bands of their own" {
+  fresh = dated_core([10, 20, 30], 5, 6)
+  scale = Scale(fresh, :age, fresh.whole())
+  expect [0, 1, 2].map(sample => scale.top(sample)) == [0.0, 33.33, 66.67]
+}
+
+test "ticks suit a core that's very short, very old or younger than the present" {
+  expect labels(dated_core([10, 11, 12], 0, 100), :depth) == ["1", "1.1", "1.2"]
+  expect labels(dated_core([0, 500, 1000], 0, 900_000), :age) == ["0", "500,000", "1,000,000"]
+  expect labels(dated_core([0, 500, 1000], -60, -20), :age) == ["-60", "-40", "-20"]
 }

@@ -3,7 +3,7 @@ import router
 import extra/undo
 import widgets/toasts
 import ./choice { Choice, ZoneCount }
-import ./core { Span, whole_core }
+import ./core { Span }
 import ./curves { sparse_runs }
 import ./invent { invent_core, max_seed }
 import ./link { read_setup, write_setup }
@@ -26,12 +26,13 @@ pub live choice = @current.choice
 pub live axis = @current.axis
 
 pub live core = invent_core(@seed)
+pub live whole_core = @core.whole()
 pub live counts = @core.counts()
 pub live totals = @counts.map(found => found.total(@choice.sum))
 pub live profiles = profiles_of(@counts, @choice.sum, @choice.min_grains)
 pub live hatching = sparse_runs(@counts, @choice)
-pub live zoning = find_zones(@counts, @choice)
-pub live trials = run_trials(@counts, @choice, @current.pinned.choices)
+pub live zoning = find_zones(@core, @choice)
+pub live trials = run_trials(@core, @choice, @current.pinned.choices)
 pub live supports = supports_for(@zoning, @trials)
 pub live scale = Scale(@core, @axis, @choice.selection)
 
@@ -131,5 +132,5 @@ pub fn unpin(pin: Choice) {
 // Any core but the present one may come up. It's shown whole, with the same plants chosen.
 pub fn take_new_core() {
   @current.seed = (@seed + Random.below(max_seed - 1)) % max_seed + 1
-  select(whole_core)
+  select(@whole_core)
 }

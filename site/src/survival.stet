@@ -57,7 +57,7 @@ pub fn verdicts_on(mine: Zoning, other: Zoning) -> List<Verdict> {
   // It's never said to survive unless the other zoning draws a line within two samples of its own.
   claim every at, boundary in mine.boundaries {
     if result[at] == :survives {
-      any zone in 1..other.zones.size { (other.zones[zone].first - boundary.cut()).abs() <= 2 }
+      any zone in 1..other.zones.size { (other.zones[zone].first - boundary.cut).abs() <= 2 }
     }
   }
 
@@ -127,7 +127,7 @@ fn possible_pairs(mine: [Boundary], other: Zoning) -> List<Pair> {
       == (0 <= pair.mine < mine.size
         and 0 <= pair.theirs < other.boundaries.size
         and may_pair(mine[pair.mine], other.boundaries[pair.theirs], other)
-        and pair.apart == (mine[pair.mine].cut() - other.boundaries[pair.theirs].cut()).abs())
+        and pair.apart == (mine[pair.mine].cut - other.boundaries[pair.theirs].cut).abs())
   }
 
   var pairs = List<Pair>()
@@ -135,7 +135,7 @@ fn possible_pairs(mine: [Boundary], other: Zoning) -> List<Pair> {
     if not can_judge(other, boundary) { continue }
     for theirs, found in other.boundaries {
       // A boundary may move by one well-counted sample, if that doesn't take its line far.
-      apart = (boundary.cut() - found.cut()).abs()
+      apart = (boundary.cut - found.cut).abs()
       if is_placed(found) and touch(boundary, found) and apart <= max_drift {
         pairs.push(Pair { apart, mine: at, theirs })
       }
@@ -168,7 +168,7 @@ spec fn is_seen(boundary: Boundary, other: Zoning) -> Bool {
     and (any sample in boundary.below..=boundary.below + 2 { other.counted.has(sample) })
 }
 
-spec fn is_near(a: Boundary, b: Boundary) -> Bool { -2 <= a.cut() - b.cut() <= 2 }
+spec fn is_near(a: Boundary, b: Boundary) -> Bool { -2 <= a.cut - b.cut <= 2 }
 
 // Every sample between a boundary's two is sparse.
 spec fn is_lost(boundary: Boundary) -> Bool { boundary.above + 5 < boundary.below }

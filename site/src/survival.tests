@@ -1,7 +1,8 @@
 import ./choice { Choice }
 import ./core { Span }
-import ./made_up { all_of, samples_of }
+import ./made_up { all_of, core_of }
 import ./plants { PollenSum }
+import ./setup { first_choice }
 import ./trials { run_trials }
 import ./zones { find_zones }
 
@@ -9,7 +10,7 @@ import ./zones { find_zones }
 fn zoned(letters: Str) -> Zoning {
   counted = letters.replace(".", "")
   runs = counted.split_text("op").size + counted.split_text("po").size - 1
-  find_zones(samples_of(letters), all_of(letters, zone_count: runs))
+  find_zones(core_of(letters), all_of(letters, zone_count: runs))
 }
 
 fn verdicts_of(mine: Str, theirs: Str) -> List<Verdict> { verdicts_on(zoned(mine), zoned(theirs)) }
@@ -73,10 +74,10 @@ test "an unpaired line that touches a boundary keeps it from being judged, but a
 
 test "a swamp's boundaries are fragile, and a change of forest is firm" {
   letters = "o".repeat(20) + "s".repeat(20) + "o".repeat(10) + "p".repeat(46)
-  samples = samples_of(letters)
-  trials = run_trials(samples, Choice {}, [])
-  zoning = find_zones(samples, Choice {})
-  expect zoning.boundaries.map(boundary => boundary.cut()) == [20, 40, 50]
+  core = core_of(letters)
+  trials = run_trials(core, first_choice, [])
+  zoning = find_zones(core, first_choice)
+  expect zoning.boundaries.map(boundary => boundary.cut) == [20, 40, 50]
 
   // Shrubs and herbs have too few grains to judge any, and the lower two thirds start at sample 32.
   supports = supports_for(zoning, trials)
@@ -85,9 +86,9 @@ test "a swamp's boundaries are fragile, and a change of forest is firm" {
 }
 
 test "no choice votes twice, and the present one doesn't vote for itself" {
-  trees = Choice { sum: PollenSum.of_groups([:trees]) }
-  short = Choice { selection: Span { first: 3, last: 50 } }
-  trials = run_trials(samples_of("o".repeat(96)), Choice {}, [trees, short, Choice {}])
+  trees = Choice { ..first_choice, sum: PollenSum.of_groups([:trees]) }
+  short = Choice { ..first_choice, selection: Span { first: 3, last: 50 } }
+  trials = run_trials(core_of("o".repeat(96)), first_choice, [trees, short, first_choice])
   expect trials.filter(trial => not trial.has_vote).map(trial => trial.label)
     == ["All plants", "Pin 1", "Pin 3"]
 }

@@ -1,7 +1,6 @@
 // Other choices that the analyst could have made, against which the boundaries are tried.
 import ./choice { Choice }
-import ./core { Span, sample_count, whole_core }
-import ./counts { Counts }
+import ./core { Core, Span }
 import ./plants { Group, Plant, PollenSum }
 import ./zones { Zoning, find_zones }
 
@@ -26,12 +25,13 @@ spec fn is_as_named(
   choice: Choice,
   present: Choice,
   pinned: [Choice],
+  core: Core,
 ) -> Bool {
   match kind {
     :plants => choice == Choice { ..present, sum: choice.sum }
       and every plant: Plant { choice.sum.has(plant) == is_in_sum_named(label, plant.group) }
     :depths => choice == Choice { ..present, selection: choice.selection }
-      and is_span_named(label, choice.selection, present.selection)
+      and is_span_named(label, choice.selection, present.selection, core)
     :pinned => any at, pin in pinned { label == "Pin {at + 1}" and choice == pin }
   }
 }
@@ -48,7 +48,7 @@ spec fn is_in_sum_named(label: Str, group: Group) -> Bool {
   }
 }
 
-spec fn usual_names(selection: Span) -> [Text] {
+spec fn usual_names(selection: Span, core: Core) -> [Text] {
   [
     "All plants", "No water plants", "Dry land only", "Trees and shrubs", "Trees only",
     "Shrubs and herbs",
@@ -58,31 +58,37 @@ spec fn usual_names(selection: Span) -> [Text] {
     } else {
       []
     })
-    + (if selection.first > 0 or selection.last < sample_count - 1 { ["Whole core"] } else { [] })
+    + (if selection.first > 0 or selection.last < core.samples.size - 1 {
+      ["Whole core"]
+    } else {
+      []
+    })
 }
 
 // Two thirds are rounded up to a whole sample.
-spec fn is_span_named(label: Str, span: Span, selection: Span) -> Bool {
+spec fn is_span_named(label: Str, span: Span, selection: Span, core: Core) -> Bool {
   is_two_thirds =
     0 <= 3 * (span.last - span.first + 1) - 2 * (selection.last - selection.first + 1) < 3
   match label {
     "Upper two thirds" => is_two_thirds and span.first == selection.first
     "Lower two thirds" => is_two_thirds and span.last == selection.last
-    "Whole core" => span.first == 0 and span.last == sample_count - 1
+    "Whole core" => span.first == 0 and span.last == core.samples.size - 1
     else => false
   }
 }
 
-pub fn run_trials(samples: [Counts], present: Choice, pinned: [Choice]) -> List<Trial> {
-  require samples.size == sample_count
+pub fn run_trials(core: Core, present: Choice, pinned: [Choice]) -> List<Trial> {
   claim every trial in result {
-    is_as_named(trial.label, trial.kind, trial.choice, present, pinned)
+    is_as_named(trial.label, trial.kind, trial.choice, present, pinned, core)
   }
 
-  claim every trial in result { identical(trial.zoning, find_zones(samples, trial.choice)) }
+  claim every trial in result { identical(trial.zoning, find_zones(core, trial.choice)) }
 
   // None is missed, apart from depths that would be just the present ones.
-  claim every label in usual_names(present.selection) { result.any(trial => trial.label == label) }
+  claim every label in usual_names(present.selection, core) {
+    result.any(trial => trial.label == label)
+  }
+
   claim every pin in pinned { result.any(trial => trial.choice == pin) }
 
   // Every choice but the present one has exactly one vote, however often it comes up.
@@ -92,18 +98,24 @@ pub fn run_trials(samples: [Counts], present: Choice, pinned: [Choice]) -> List<
   }
 
   var trials = List<Trial>()
-  for (label, kind, choice) in alternatives(present, pinned) {
+  for (label, kind, choice) in alternatives(core, present, pinned) {
     has_vote = choice != present and not trials.any(earlier => earlier.choice == choice)
-    trials.push(Trial { label, kind, choice, zoning: find_zones(samples, choice), has_vote })
+    trials.push(Trial { label, kind, choice, zoning: find_zones(core, choice), has_vote })
   }
 
   trials
 }
 
 // Apart from the pinned ones, each differs from the present choice in just one way.
-fn alternatives(present: Choice, pinned: [Choice]) -> List<(Text, Kind, Choice)> {
-  claim every (label, kind, choice) in result { is_as_named(label, kind, choice, present, pinned) }
-  claim every label in usual_names(present.selection) { result.any(found => found.0 == label) }
+fn alternatives(core: Core, present: Choice, pinned: [Choice]) -> List<(Text, Kind, Choice)> {
+  claim every (label, kind, choice) in result {
+    is_as_named(label, kind, choice, present, pinned, core)
+  }
+
+  claim every label in usual_names(present.selection, core) {
+    result.any(found => found.0 == label)
+  }
+
   claim every pin in pinned { result.any(found => found.2 == pin) }
 
   var found = List<(Text, Kind, Choice)>()
@@ -111,7 +123,7 @@ fn alternatives(present: Choice, pinned: [Choice]) -> List<(Text, Kind, Choice)>
     found.push((label, :plants, Choice { ..present, sum: PollenSum.of_groups(groups) }))
   }
 
-  for (label, selection) in other_selections(present.selection) {
+  for (label, selection) in other_selections(present.selection, core.whole()) {
     found.push((label, :depths, Choice { ..present, selection }))
   }
 
@@ -119,7 +131,7 @@ fn alternatives(present: Choice, pinned: [Choice]) -> List<(Text, Kind, Choice)>
   found
 }
 
-fn other_selections(selection: Span) -> List<(Text, Span)> {
+fn other_selections(selection: Span, whole_core: Span) -> List<(Text, Span)> {
   third = selection.size() / 3
   var others = List<(Text, Span)>()
   if third > 0 {

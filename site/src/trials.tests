@@ -1,5 +1,8 @@
-import ./made_up { samples_of }
+import ./made_up { core_of }
+import ./setup { first_choice }
 import ./words { choice_text }
+
+const oak_wood = core_of("o".repeat(96))
 
 // Nothing in it is as the page starts, so a trial that fell back on a default would show.
 const unusual = Choice {
@@ -10,12 +13,12 @@ const unusual = Choice {
 }
 
 fn listed(present: Choice, pinned: [Choice]) -> List<Text> {
-  run_trials(samples_of("o".repeat(96)), present, pinned)
-    .map(trial => "{trial.label}: {choice_text(trial.choice)}")
+  run_trials(oak_wood, present, pinned)
+    .map(trial => "{trial.label}: {choice_text(trial.choice, oak_wood)}")
 }
 
 test "each trial changes just what its name says" {
-  expect listed(unusual, [Choice { min_grains: 30 }]) == [
+  expect listed(unusual, [Choice { ..first_choice, min_grains: 30 }]) == [
     "All plants: 15 of 15 plants, 80–160 cm, at least 170 grains, 3 zones",
     "No water plants: 13 of 15 plants, 80–160 cm, at least 170 grains, 3 zones",
     "Dry land only: 11 of 15 plants, 80–160 cm, at least 170 grains, 3 zones",
@@ -31,13 +34,13 @@ test "each trial changes just what its name says" {
 
 test "a trial is zoned by its own plants and depths, and the analyst's minimum" {
   // Each sample has 150 grains of trees and 50 of shrubs.
-  trials = run_trials(samples_of("o".repeat(96)), unusual, [])
+  trials = run_trials(oak_wood, unusual, [])
   expect trials.map(trial => trial.zoning.counted.size) == [11, 11, 11, 11, 0, 0, 0, 0, 0]
   expect trials[6..].map(trial => trial.zoning.zones[0].size()) == [8, 8, 96]
 }
 
 fn depth_trials(first: Int, last: Int) -> List<Text> {
-  run_trials(samples_of("o".repeat(96)), Choice { selection: Span { first, last } }, [])
+  run_trials(oak_wood, Choice { ..first_choice, selection: Span { first, last } }, [])
     .filter(trial => trial.kind == :depths)
     .map(trial => trial.label)
 }

@@ -1,25 +1,42 @@
 // How samples, zones and boundaries are named on the page.
 import ./choice { Choice }
-import ./core { Core, Span, depth_of }
+import ./core { Core, Span }
 import ./plants { plant_count }
 
 // Zones have letters, from the top down, so that they aren't mistaken for figures.
 pub fn zone_letter(index: Int) -> Text { "{Char(u8('A' + index))}" }
 
-pub fn depths_of(span: Span) -> Text { "{range(depth_of(span.first), depth_of(span.last))} cm" }
+// A number of tenths, as in "38.5" and "1,040".
+pub fn tenths_text(tenths: Int) -> Text {
+  if tenths < 0 { return "-{tenths_text(-tenths)}" }
+  whole = (tenths / 10).with_commas()
+  if tenths % 10 == 0 { whole } else { "{whole}.{tenths % 10}" }
+}
+
+// A sample's depth in centimeters, without the unit.
+pub fn depth_text(sample: Int, core: Core) -> Text { tenths_text(core.depth_of(sample)) }
+
+pub fn depths_of(span: Span, core: Core) -> Text {
+  "{range(depth_text(span.first, core), depth_text(span.last, core))} cm"
+}
+
+pub fn ages_of(span: Span, core: Core) -> Text {
+  "{range(age_text(span.first, core), age_text(span.last, core))} years ago"
+}
 
 // Ages between the dated depths are estimates, so they're rounded to ten years.
-pub fn ages_of(span: Span, core: Core) -> Text {
-  (newest, oldest) = (core.samples[span.first].age, core.samples[span.last].age)
-  "{range((newest + 5) / 10 * 10, (oldest + 5) / 10 * 10)} years ago"
+fn age_text(sample: Int, core: Core) -> Text {
+  ((core.age_of(sample) + 5).floor_div(10) * 10).with_commas()
 }
 
-fn range(low: Int, high: Int) -> Text {
-  if low == high { low.with_commas() } else { "{low.with_commas()}–{high.with_commas()}" }
+// A dash would be hard to tell from a minus sign.
+fn range(low: Str, high: Str) -> Text {
+  if low == high { return low }
+  if low.starts_with("-") { "{low} to {high}" } else { "{low}–{high}" }
 }
 
-pub fn choice_text(choice: Choice) -> Text {
+pub fn choice_text(choice: Choice, core: Core) -> Text {
   plants = "{choice.sum.plants().size} of {plant_count} plants"
   zones = choice.zone_count?.with_noun("zone", "zones") else "automatic zones"
-  "{plants}, {depths_of(choice.selection)}, at least {choice.min_grains} grains, {zones}"
+  "{plants}, {depths_of(choice.selection, core)}, at least {choice.min_grains} grains, {zones}"
 }

@@ -3,11 +3,11 @@ import browser
 import fields
 import icons { Icon }
 import extra/data_table
-import ./core { Span, depth_of }
+import ./core { Span }
 import ./report { leading_plants, samples_csv }
 import ./score { Score }
 import ./study
-import ./words { ages_of, depths_of, zone_letter }
+import ./words { ages_of, depth_text, depths_of, zone_letter }
 
 data ZoneRow { zone: Text, index: Int, samples: Int }
 ZoneRow is fields.Fields
@@ -53,7 +53,7 @@ pub view ZonesPanel() {
         zone = study.zoning.zones.get(row.index) else return
         match field {
           "zone" => <b class="letter">{row.zone}</b>
-          "depths" => <span class="zone-depths">{depths_of(zone)}</span>
+          "depths" => <span class="zone-depths">{depths_of(zone, study.core)}</span>
           "ages" => <span class="zone-ages">{ages_of(zone, study.core)}</span>
           "samples" => <SampleCount zone={zone}/>
           "plants" => <Leaders zone={zone}/>
@@ -93,7 +93,7 @@ view Base(index: Int) {
       if not support.is_placed {
         ", "
         <span class="between">
-          "between {depth_of(boundary.above)} and {depth_of(boundary.below)} cm"
+          "between {depth_text(boundary.above, study.core)} and {depth_text(boundary.below, study.core)} cm"
         </span>
       }
     </div>

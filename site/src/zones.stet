@@ -2,20 +2,29 @@
 // sparse one joins the zone of the nearest that was.
 import ./choice { Choice, ZoneCount, max_zones }
 import ./cluster { Merge, cluster, open_gaps, significant_clusters }
-import ./core { Span }
+import ./core { Core, Span }
 import ./counts { Counts, left_out_plants_distort_nothing }
+import ./depth { Depth }
 import ./plants { Plant }
 import ./profiles { Profile, profile_of, profiles_of }
 
-// A boundary lies between two well-counted samples.
-pub data Boundary { above: Int, below: Int } where 0 <= above < below
+// A boundary lies between two well-counted samples. `cut` is the first sample of the lower zone.
+pub data Boundary { above: Int, cut: Int, below: Int } where 0 <= above < cut <= below
 
-// The first sample of the lower zone. A sparse sample that's just halfway goes with the upper one.
-pub fn Boundary.cut(self) -> Int {
+// The samples down to halfway, in centimeters, go with the upper zone, and the rest with the lower.
+spec fn is_cut_halfway(boundary: Boundary, depths: [Depth]) -> Bool {
+  twice_halfway = depths[boundary.above] + depths[boundary.below]
+  2 * depths[boundary.cut - 1] <= twice_halfway < 2 * depths[boundary.cut]
+}
+
+fn boundary_between(above: Int, below: Int, depths: [Depth]) -> Boundary {
+  proved require 0 <= above < below < depths.size and depths[above] < depths[below]
   claim never panics
-  claim @above < result <= @below
+  claim result.above == above and result.below == below and is_cut_halfway(result, depths)
 
-  @above + (@below - @above) / 2 + 1
+  var cut = above + 1
+  while depths[cut] - depths[above] <= depths[below] - depths[cut] { cut += 1 }
+  Boundary { above, cut, below }
 }
 
 pub type Zoning {
@@ -36,8 +45,8 @@ pub type Zoning {
 spec fn divides(boundary: Boundary, upper: Span, lower: Span) -> Bool {
   upper.has(boundary.above)
     and lower.has(boundary.below)
-    and upper.last + 1 == boundary.cut()
-    and lower.first == boundary.cut()
+    and upper.last + 1 == boundary.cut
+    and lower.first == boundary.cut
 }
 
 spec fn is_sparse(counts: Counts, choice: Choice) -> Bool {
@@ -64,15 +73,17 @@ spec fn run_count(counted: [Int], samples: [Counts], choice: Choice) -> Int {
 }
 
 // Of two that are equally far from a sample, the upper one counts as the nearer.
-spec fn is_nearest(nearest: Int, sample: Int, counted: [Int]) -> Bool {
+spec fn is_nearest(nearest: Int, sample: Int, counted: [Int], core: Core) -> Bool {
   every other in counted {
-    (distance, other_distance) = ((nearest - sample).abs(), (other - sample).abs())
+    distance = (core.samples[nearest].depth - core.samples[sample].depth).abs()
+    other_distance = (core.samples[other].depth - core.samples[sample].depth).abs()
     distance < other_distance or (distance == other_distance and nearest <= other)
   }
 }
 
-pub fn find_zones(samples: [Counts], choice: Choice) -> Zoning {
-  require choice.selection.last < samples.size
+pub fn find_zones(core: Core, choice: Choice) -> Zoning {
+  spec samples = core.counts()
+  require choice.selection.last < core.samples.size
   claim never panics
   claim terminates
 
@@ -113,16 +124,16 @@ pub fn find_zones(samples: [Counts], choice: Choice) -> Zoning {
 
   claim result.zones.size <= max_zones
 
-  // A sample is in the zone of the nearest well-counted one.
+  // A sample is in the zone of the well-counted one that's nearest in centimeters.
   claim every zone in result.zones {
     every sample in zone.first..=zone.last {
       every nearest in result.counted {
-        if is_nearest(nearest, sample, result.counted) { zone.has(nearest) }
+        if is_nearest(nearest, sample, result.counted, core) { zone.has(nearest) }
       }
     }
   }
 
-  profiles = profiles_of(samples, choice.sum, choice.min_grains)
+  profiles = profiles_of(core.counts(), choice.sum, choice.min_grains)
   counted = well_counted(profiles, choice.selection)
   changes = changes_in(profiles, counted)
   prove every gap in 0..counted.size - 1 {
@@ -138,28 +149,30 @@ pub fn find_zones(samples: [Counts], choice: Choice) -> Zoning {
     gap => not have_same_percentages(samples[counted[gap]], samples[counted[gap + 1]], choice),
   )
   prove changes.size + 1 == run_count(counted, samples, choice)
-  zoning =
-    divide(choice.selection, counted, points_of(profiles, counted), changes, choice.zone_count)
-  proof nearest_stays_in_zone(zoning)
+  points = points_of(profiles, counted)
+  zoning = divide(choice.selection, core.depths(), counted, points, changes, choice.zone_count)
+  proof nearest_stays_in_zone(zoning, core)
   zoning
 }
 
 // Each cut is halfway between two well-counted samples, so what's beyond it is farther away.
-proof fn nearest_stays_in_zone(zoning: Zoning) {
+proof fn nearest_stays_in_zone(zoning: Zoning, core: Core) {
   spec zones = zoning.zones
   spec counted = zoning.counted
 
+  require every zone in zones { zone.last < core.samples.size }
   require every sample in counted { zones[0].first <= sample <= zones[zones.size - 1].last }
   require every boundary in zoning.boundaries {
     counted.has(boundary.above)
       and counted.has(boundary.below)
+      and is_cut_halfway(boundary, core.depths())
       and every sample in counted { not boundary.above < sample < boundary.below }
   }
 
   claim every zone in zones {
     every sample in zone.first..=zone.last {
       every nearest in counted {
-        if is_nearest(nearest, sample, counted) { zone.has(nearest) }
+        if is_nearest(nearest, sample, counted, core) { zone.has(nearest) }
       }
     }
   }
@@ -176,11 +189,17 @@ spec fn is_at_change(boundary: Boundary, counted: [Int], changes: [Int]) -> Bool
 // in one of the gaps that `changes` lists.
 fn divide(
   selection: Span,
+  depths: [Depth],
   counted: [Int],
   points: [List<F64>],
   changes: [Int],
   zone_count: ZoneCount?,
 ) -> Zoning {
+  proved require selection.last < depths.size
+  proved require every lower, depth in depths {
+    every upper in 0..lower { depths[upper] < depth }
+  }
+
   proved require every later, sample in counted {
     selection.has(sample) and every earlier in 0..later { counted[earlier] < sample }
   }
@@ -198,6 +217,7 @@ fn divide(
   claim result.zones[0].first == selection.first
     and result.zones[result.zones.size - 1].last == selection.last
   claim every boundary in result.boundaries { is_at_change(boundary, counted, changes) }
+  claim every boundary in result.boundaries { is_cut_halfway(boundary, depths) }
   claim result.zones.size == 1
     or every zone in result.zones { counted.any(sample => zone.has(sample)) }
   claim if zone_count is some(asked) { result.zones.size == min(asked, changes.size + 1) }
@@ -228,10 +248,10 @@ fn divide(
     invariant boundaries.size == gaps.count(gap => gap < at - 1)
 
     if not gaps.has(at - 1) { continue }
-    boundary = Boundary { above: counted[at - 1], below: counted[at] }
+    boundary = boundary_between(counted[at - 1], counted[at], depths)
     boundaries.push(boundary)
-    zones.push(Span { first, last: boundary.cut() - 1 })
-    first = boundary.cut()
+    zones.push(Span { first, last: boundary.cut - 1 })
+    first = boundary.cut
   }
 
   prove every gap in gaps { gap < counted.size - 1 }
@@ -345,14 +365,17 @@ spec fn are_alike(a: Counts, b: Counts, choice: Choice) -> Bool {
 
 // Whatever is in the sparse samples or outside the selection, and however many grains the plants
 // that are left out have, the zones come out the same.
-pub proof fn only_good_counts_of_chosen_plants_matter(a: [Counts], b: [Counts], choice: Choice) {
-  require a.size == b.size and choice.selection.last < a.size
+pub proof fn only_good_counts_of_chosen_plants_matter(one: Core, other: Core, choice: Choice) {
+  spec a = one.counts()
+  spec b = other.counts()
+
+  require one.depths() == other.depths() and choice.selection.last < one.samples.size
   require every at in choice.selection.first..=choice.selection.last {
     are_alike(a[at], b[at], choice)
   }
 
-  claim find_zones(a, choice).zones == find_zones(b, choice).zones
-  claim find_zones(a, choice).boundaries == find_zones(b, choice).boundaries
+  claim find_zones(one, choice).zones == find_zones(other, choice).zones
+  claim find_zones(one, choice).boundaries == find_zones(other, choice).boundaries
 
   (in_a, in_b) =
     (profiles_of(a, choice.sum, choice.min_grains), profiles_of(b, choice.sum, choice.min_grains))

@@ -1,10 +1,11 @@
 import ./choice { ZoneCount }
 import ./invent { Seed, invent_core }
-import ./made_up { all_of, samples_of }
+import ./made_up { InventedChoice, all_of, core_at, core_of, core_with, samples_of }
 import ./plants { PollenSum }
+import ./setup { first_choice }
 
 fn zoned(letters: Str, choice: Choice) -> Text {
-  zones = find_zones(samples_of(letters), choice).zones
+  zones = find_zones(core_of(letters), choice).zones
   zones.map(zone => letters[zone.first..zone.last + 1]).join("|")
 }
 
@@ -22,7 +23,8 @@ test "a sedge swamp is a zone only while sedges are in the sum" {
 }
 
 test "only the selected samples are zoned" {
-  expect zoned("gggooopppggg", Choice { selection: Span { first: 4, last: 8 } }) == "oo|ppp"
+  expect zoned("gggooopppggg", Choice { ..first_choice, selection: Span { first: 4, last: 8 } })
+    == "oo|ppp"
 }
 
 test "an odd sparse sample makes no boundary, and joins the nearer zone" {
@@ -31,10 +33,21 @@ test "an odd sparse sample makes no boundary, and joins the nearer zone" {
   expect split("ooo.ppp") == "ooo.|ppp"
 }
 
+test "nearer is by centimeters, and not by samples" {
+  (depths, cut) = each(
+    ([0, 10, 20, 30, 1000], 4),
+    ([0, 970, 980, 990, 1000], 1),
+    ([0, 10, 500, 501, 1000], 3),
+    ([0, 10, 501, 502, 1001], 2),
+  )
+  expect find_zones(core_at(depths, samples_of("o...p")), all_of("o...p", zone_count: 2)).zones
+    == [Span { first: 0, last: cut - 1 }, Span { first: cut, last: 4 }]
+}
+
 test "there are never more zones than well-counted samples, but always one" {
   expect split("o..p.", zone_count: 5) == "o.|.p."
   expect split("....", zone_count: 3) == "...."
-  expect split("o") == "o"
+  expect zoned("op", all_of("o")) == "o"
 }
 
 test "a run of samples with the same percentages is never parted, even across sparse ones" {
@@ -51,26 +64,26 @@ test "percentages are compared unrounded, whatever the counts that they come fro
     (:oak, u32(oak)),
     (:pine, u32(pine)),
   ]))
-  expect find_zones(samples, all_of("...", zone_count: 3)).boundaries
-    == [Boundary { above: 1, below: 2 }]
+  expect find_zones(core_with(samples), all_of("...", zone_count: 3)).boundaries
+    == [Boundary { above: 1, cut: 2, below: 2 }]
 }
 
 test "there are as many zones as were asked for" (seed: Seed, zone_count: ZoneCount) {
-  zoning = find_zones(invent_core(seed).counts(), Choice { zone_count })
+  zoning = find_zones(invent_core(seed), Choice { ..first_choice, zone_count })
   expect zoning.zones.size == zone_count
 }
 
 test "samples outside the selection don't sway the zones" (seed: Seed) {
-  choice = Choice { selection: Span { first: 20, last: 60 } }
+  choice = Choice { ..first_choice, selection: Span { first: 20, last: 60 } }
   samples = invent_core(seed).counts()
   others = invent_core(seed % 9999 + 1).counts()
   spliced = others[..20] + samples[20..61] + others[61..]
-  expect find_zones(spliced, choice).zones == find_zones(samples, choice).zones
+  expect find_zones(core_with(spliced), choice).zones == find_zones(invent_core(seed), choice).zones
 }
 
-test "any choice on any core can be zoned" (seed: Seed, choice: Choice) {
+test "any choice on any core can be zoned" (seed: Seed, choice: InventedChoice) {
   samples = invent_core(seed).counts()
-  zoning = find_zones(samples, choice)
+  zoning = find_zones(invent_core(seed), choice)
   expect zoning.zones.flat_map(zone => zone.samples()) == choice.selection.samples()
   if choice.zone_count is some(count) {
     // The counts are small enough for two percentages that differ to be different as floats.

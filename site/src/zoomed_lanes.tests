@@ -13,8 +13,8 @@ with test_tabs
 
 // The depth or the age at the top of a sample.
 fn top_of(sample: Int, setup: Setup) -> F64 {
-  depth = 8 * sample - 4
-  F64(if setup.axis == :depth { depth } else { invent_core(setup.seed).ages.age_at(depth) })
+  depth = F64(8 * sample - 4)
+  if setup.axis == :depth { depth } else { invent_core(setup.seed).ages.exact_age_at(10.0 * depth) }
 }
 
 // How many pixels from the window's edge a depth or an age belongs.
@@ -48,7 +48,7 @@ test "each lane is its own choice's zones, cut off at the selection, under a sca
   setup = Setup { seed: number, axis: each(Axis.all), choice: likely_choice(number), pinned }
   tab = open_tab("/?setup={write_setup(setup)}")
 
-  for trial in run_trials(invent_core(setup.seed).counts(), setup.choice, pinned.choices) {
+  for trial in run_trials(invent_core(setup.seed), setup.choice, pinned.choices) {
     expect_zones(tab, setup, "[aria-label='Lane of {trial.label}']", trial.zoning.zones)
   }
 
