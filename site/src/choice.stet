@@ -1,6 +1,6 @@
 // Everything that the analyst chooses which can change the zones.
 import ./core { Core, Span }
-import ./plants { Plant, PollenSum }
+import ./plants { PollenSum }
 import ./profiles { MinGrains }
 
 pub const max_zones = 12
@@ -17,5 +17,5 @@ pub data Choice {
 
 // All of a core's plants and depths.
 pub fn Choice.of_whole(core: Core) -> Choice {
-  Choice { sum: PollenSum.of(Plant.all), selection: core.whole() }
+  Choice { sum: PollenSum.of(core.flora.plants()), selection: core.whole() }
 }

@@ -14,13 +14,13 @@ pub view GroupButtons() {
   <div class="control" role="group" aria-labelledby="sum-label">
     <span id="sum-label" class="control-label">"Plants in the pollen sum"</span>
     <div class="groups">
-      for group in Group.all { <GroupButton group={group}/> }
+      for group in study.flora.groups() { <GroupButton group={group}/> }
     </div>
   </div>
 }
 
 view GroupButton(group: Group) {
-  live coverage = study.choice.sum.coverage(group)
+  live coverage = study.choice.sum.coverage(group, study.flora)
 
   <button
     class="plain group"

@@ -2,6 +2,7 @@
 import ./ages { AgeModel }
 import ./counts { Counts }
 import ./depth { Depth }
+import ./plants { Flora }
 
 pub const max_samples = 300
 
@@ -9,6 +10,7 @@ pub data Sample { depth: Depth, counts: Counts }
 
 pub type Core {
   pub readonly name: Text,
+  pub readonly flora: Flora,
   pub readonly ages: AgeModel,
   pub readonly samples: List<Sample>,
 }
@@ -18,13 +20,13 @@ pub type Core {
   }
 
 // It's none if the samples are too few, too many or out of order.
-pub fn Core.of(name: Str, ages: AgeModel, samples: [Sample]) -> Core? {
+pub fn Core.of(name: Str, flora: Flora, ages: AgeModel, samples: [Sample]) -> Core? {
   if not 2 <= samples.size <= max_samples { return none }
   for at in 1..samples.size {
     if samples[at - 1].depth >= samples[at].depth { return none }
   }
 
-  Core { name, ages, samples }
+  Core { name, flora, ages, samples }
 }
 
 pub fn Core.whole(self) -> Span { Span { first: 0, last: @samples.size - 1 } }

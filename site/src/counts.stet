@@ -1,8 +1,8 @@
 // Whole grain counts, and the percentages that come from them.
-import ./plants { Plant, PollenSum, plant_count }
+import ./plants { Plant, PollenSum, max_plants }
 
 // How many grains of each plant were found.
-pub type Counts { grains: [u32; plant_count] = [0; plant_count] }
+pub type Counts { grains: [u32; max_plants] = [0; max_plants] }
 
 pub fn Counts.new(found: [(Plant, u32)]) -> Counts {
   claim every plant: Plant {
@@ -28,23 +28,20 @@ pub fn pooled(samples: [Counts]) -> Counts {
 
   var heap = Counts {}
   for counts in samples {
-    for at in 0..plant_count { heap.grains[at] += counts.grains[at] }
+    for at in 0..max_plants { heap.grains[at] += counts.grains[at] }
   }
 
   heap
 }
 
 pub fn Counts.total(self, sum: PollenSum) -> Int {
-  claim result == Plant.all.sum(plant => if sum.has(plant) { @of(plant) } else { 0 })
+  claim result == sum.plants.sum(plant => @of(plant))
   claim every plant: Plant {
     if sum.has(plant) { @of(plant) <= result }
   }
 
   var total = 0
-  for plant in Plant.all {
-    if sum.has(plant) { total += @of(plant) }
-  }
-
+  for plant in sum.plants { total += @of(plant) }
   total
 }
 
@@ -61,6 +58,16 @@ pub fn Counts.share(self, plant: Plant, sum: PollenSum) -> Share? {
   total = @total(sum)
   if not sum.has(plant) or total == 0 { return none }
   Share { grains: @of(plant), total }
+}
+
+// The share of each chosen plant, in their order.
+pub fn Counts.shares(self, sum: PollenSum) -> List<Share> {
+  require @total(sum) > 0
+  claim result.size == sum.plants.size
+  claim every at, plant in sum.plants { @share(plant, sum) == result[at] }
+
+  total = @total(sum)
+  sum.plants.map(plant => Share { grains: @of(plant), total })
 }
 
 pub fn Share.fraction(self) -> F64 { F64(@grains) / F64(@total) }
@@ -85,7 +92,7 @@ pub fn Share.percent(self) -> Text { "{@tenths() / 10}.{@tenths() % 10}" }
 
 // Before they're rounded, the shares of a sample come to exactly 100%.
 pub proof fn shares_make_a_whole(counts: Counts, sum: PollenSum) {
-  claim Plant.all.sum(plant => counts.share(plant, sum)?.grains else 0) == counts.total(sum)
+  claim sum.plants.sum(plant => counts.share(plant, sum)?.grains else 0) == counts.total(sum)
 }
 
 // However abundant a plant is, it moves no percentage once it's left out.

@@ -3,7 +3,6 @@
 import ./choice { Choice }
 import ./core { Span }
 import ./counts { Counts }
-import ./plants { Plant }
 import ./profiles { Profile, profiles_of }
 import ./scale { Scale }
 
@@ -41,31 +40,32 @@ fn runs(profiles: [Profile?], selection: Span, is_sparse: Bool) -> List<Span> {
   found
 }
 
-// The area from zero to the plants' combined percentage. It breaks off at sparse samples, so that
-// it never shows a figure that can't be trusted.
-pub fn silhouette(profiles: [Profile?], scale: Scale, plants: [Plant]) -> Text {
+// The area from zero to the combined percentage of the chosen plants numbered `from` up to `to`. It
+// breaks off at sparse samples, so that it never shows a figure that can't be trusted.
+pub fn silhouette(profiles: [Profile?], scale: Scale, from: Int, to: Int) -> Text {
   var path = ""
   for run in runs(profiles, scale.selection, false) {
     (top, bottom) = (scale.top(run.first), scale.bottom(run.last))
-    path.add("M0,{top}L{percent(profiles[run.first], plants)},{top}")
+    path.add("M0,{top}L{percent(profiles[run.first], from, to)},{top}")
     for sample in run.first..=run.last {
-      path.add("L{percent(profiles[sample], plants)},{scale.middle(sample)}")
+      path.add("L{percent(profiles[sample], from, to)},{scale.middle(sample)}")
     }
 
-    path.add("L{percent(profiles[run.last], plants)},{bottom}L0,{bottom}Z")
+    path.add("L{percent(profiles[run.last], from, to)},{bottom}L0,{bottom}Z")
   }
 
   path
 }
 
-fn percent(profile: Profile?, plants: [Plant]) -> F64 {
+fn percent(profile: Profile?, from: Int, to: Int) -> F64 {
   counted = profile else panic("curves only run through well-counted samples")
-  (100.0 * plants.sum(plant => counted.fraction(plant))).round_to(2)
+  (100.0 * counted.shares[from..to].sum(share => share.fraction())).round_to(2)
 }
 
-// How wide a plant's column has to be, in whole tens of percent. Its name needs at least two.
-pub fn column_width(profiles: [Profile?], selection: Span, plant: Plant) -> Int {
-  shares = profiles[selection.first..selection.last + 1].filter_map(it => it?.share(plant))
+// How wide the column of the chosen plant numbered `at` has to be, in whole tens of percent. Its
+// name needs at least two.
+pub fn column_width(profiles: [Profile?], selection: Span, at: Int) -> Int {
+  shares = profiles[selection.first..selection.last + 1].filter_map(it => it?.shares[at])
   tens = shares.map(share => (10 * share.grains).ceil_div(share.total)).max() else 0
   10 * max(tens, 2)
 }

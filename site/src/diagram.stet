@@ -1,6 +1,6 @@
 // The pollen diagram. Its columns all share one scale, which runs down the core.
 import ./curves { bars, column_width, silhouette }
-import ./plants { Plant }
+import ./plants { Plant, Taxon }
 import ./probe { Probe }
 import ./score { Score }
 import ./spacing { spread }
@@ -17,7 +17,7 @@ pub view Diagram() {
     <div class="diagram">
       <AxisColumn/>
       <StackColumn/>
-      for plant in Plant.all { <PlantColumn plant={plant}/> }
+      for plant, taxon in study.flora.taxa key plant { <PlantColumn plant={plant} taxon={taxon}/> }
       <GrainsColumn/>
       <ZonesColumn/>
       <TreeColumn/>
@@ -38,8 +38,6 @@ view AxisColumn() {
 }
 
 view StackColumn() {
-  live plants = study.choice.sum.plants()
-
   <div class="column stack-column">
     <div class="head"><b>"Pollen sum"</b>"stacked to 100%"</div>
     <svg
@@ -50,12 +48,11 @@ view StackColumn() {
       aria-label="The chosen plants, stacked"
     >
       // Each layer starts at zero, so the widest has to be painted first.
-      for plant in @plants.reversed() {
-        below = @plants.filter(other => Int(other) <= Int(plant))
+      for at, plant in reverse study.choice.sum.plants key plant {
         <path
-          class="layer-{plant.name}"
-          fill={plant.color}
-          d={silhouette(study.profiles, study.scale, below)}
+          class="layer-{plant}"
+          fill={study.flora.taxa[plant].color}
+          d={silhouette(study.profiles, study.scale, 0, at + 1)}
         />
       }
     </svg>
@@ -64,28 +61,26 @@ view StackColumn() {
 }
 
 // A column's width follows its range, so a percent is equally wide in all of them.
-view PlantColumn(plant: Plant) {
-  live is_chosen = study.choice.sum.has(plant)
-  live width = column_width(study.profiles, study.choice.selection, plant)
+view PlantColumn(plant: Plant, taxon: Taxon) {
+  live place_in_sum = study.choice.sum.plants.find(plant)
+  live is_chosen = @place_in_sum is not none
+  live width =
+    @place_in_sum.map(at => column_width(study.profiles, study.choice.selection, at)) else 0
 
-  <div
-    class="column plant plant-{plant.name}"
-    class.left-out={not @is_chosen}
-    style.flex-grow={if @is_chosen { @width } else { 0 }}
-  >
+  <div class="column plant plant-{plant}" class.left-out={not @is_chosen} style.flex-grow={@width}>
     <div class="head">
       <button
         class="plain slanted"
         aria-pressed={@is_chosen}
-        data-tip={plant.latin}
+        data-tip={taxon.latin}
         on.click={study.toggle_plant(plant)}
       >
-        {plant.label}
+        {taxon.label}
       </button>
     </div>
     <svg class="plot" viewBox="0 0 {@width} 100" preserveAspectRatio="none" aria-hidden="true">
-      if @is_chosen {
-        <path fill={plant.color} d={silhouette(study.profiles, study.scale, [plant])}/>
+      if @place_in_sum is some(at) {
+        <path fill={taxon.color} d={silhouette(study.profiles, study.scale, at, at + 1)}/>
       }
     </svg>
     <div class="foot">

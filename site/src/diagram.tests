@@ -2,11 +2,12 @@
 import test_tabs { BrowserTab, css, open_tab }
 import ./invent { invent_core }
 import ./setup { first_seed }
+import ./species { Species }
 
 with test_tabs
 
 const sampled = invent_core(first_seed).counts()[36..40]
-const dry_land = Plant.all.filter(plant => plant.group != :marsh and plant.group != :aquatics)
+const dry_land = Species.all.filter(plant => plant.group != :marsh and plant.group != :aquatics)
 
 // Four samples from the swamp, without the marsh and water plants.
 fn open_swamp() -> BrowserTab {
@@ -18,11 +19,12 @@ fn open_swamp() -> BrowserTab {
   tab
 }
 
-fn expect_curve(tab: BrowserTab, selector: Str, plants: [Plant]) {
+fn expect_curve(tab: BrowserTab, selector: Str, plants: [Species]) {
   path = tab.attribute(css(selector), "d") else panic("it's drawn")
   points = path.split('L').list()[2..6]
   for at, counts in sampled {
-    percent = 100.0 * F64(plants.sum(it => counts.of(it))) / F64(dry_land.sum(it => counts.of(it)))
+    percent = 100.0 * F64(plants.sum(it => counts.of(it.plant())))
+      / F64(dry_land.sum(it => counts.of(it.plant())))
     expect points[at] == "{percent.round_to(2)},{25.0 * F64(at) + 12.5}"
   }
 }
@@ -30,25 +32,28 @@ fn expect_curve(tab: BrowserTab, selector: Str, plants: [Plant]) {
 test "each curve, and each layer of the stack, is drawn from the chosen plants' counts" {
   tab = open_swamp()
   for at, plant in dry_land {
-    expect_curve(tab, ".plant-{plant.name} path", [plant])
-    expect_curve(tab, ".layer-{plant.name}", dry_land[..at + 1])
+    expect_curve(tab, ".plant-{plant.plant()} path", [plant])
+    expect_curve(tab, ".layer-{plant.plant()}", dry_land[..at + 1])
   }
 
-  expect tab.count(css(".plant-sedges path")) == 0 and tab.count(css(".layer-sedges")) == 0
+  sedges = Species.sedges.plant()
+  expect tab.count(css(".plant-{sedges} path")) == 0 and tab.count(css(".layer-{sedges}")) == 0
 }
 
 test "a column's label is the percentage at its right edge" {
   tab = open_swamp()
-  highest = sampled.map(counts => 100 * counts.of(:oak) / dry_land.sum(it => counts.of(it))).max()
+  highest = sampled
+    .map(counts => 100 * counts.of(Species.oak.plant()) / dry_land.sum(it => counts.of(it.plant())))
+    .max()
   width = ((highest else 0) / 10 + 1) * 10
-  expect tab.texts(css(".plant-oak .foot")) == ["{width}"]
-  expect tab.attribute(css(".plant-oak svg"), "viewBox") == "0 0 {width} 100"
+  expect tab.texts(css(".plant-{Species.oak.plant()} .foot")) == ["{width}"]
+  expect tab.attribute(css(".plant-{Species.oak.plant()} svg"), "viewBox") == "0 0 {width} 100"
 }
 
 test "the bars are the pollen sums, and those under the minimum are marked" {
   tab = open_swamp()
   tab.type("Fewest grains", "160")
-  totals = sampled.map(counts => dry_land.sum(it => counts.of(it)))
+  totals = sampled.map(counts => dry_land.sum(it => counts.of(it.plant())))
   var enough = "", too_few = ""
   for at, total in totals {
     bar = "M0,{25 * at}H{total}V{25 * at + 25}H0Z"
@@ -72,7 +77,7 @@ test "hatching covers just the silt, and the dated depths are labeled" {
 test "the tree has a fork for each join of well-counted samples, and is cut between the zones" {
   tab = open_swamp()
   tab.type("Fewest grains", "160")
-  counted = sampled.count(counts => dry_land.sum(it => counts.of(it)) >= 160)
+  counted = sampled.count(counts => dry_land.sum(it => counts.of(it.plant())) >= 160)
   forks = tab.attribute(css(".branches"), "d")?.bytes.count(byte => byte == 'V')
   expect forks == counted - 1 and tab.count(css(".cut")) == 0
   tab.type("Fewest grains", "100")

@@ -1,15 +1,17 @@
 import test_tabs { css, open_tab }
 import ./invent { invent_core }
 import ./setup { first_seed }
-import ./plants { Plant }
+import ./species { Species }
 
 with test_tabs
 
 // The pollen that two samples of the first core have in common, straight from their counts.
-fn in_common(a: Int, b: Int, plants: [Plant]) -> Text {
+fn in_common(a: Int, b: Int, plants: [Species]) -> Text {
   counts = invent_core(first_seed).counts()
-  (total_a, total_b) = (plants.sum(it => counts[a].of(it)), plants.sum(it => counts[b].of(it)))
-  common = plants.sum(it => min(counts[a].of(it) * total_b, counts[b].of(it) * total_a))
+  (total_a, total_b) =
+    (plants.sum(it => counts[a].of(it.plant())), plants.sum(it => counts[b].of(it.plant())))
+  common =
+    plants.sum(it => min(counts[a].of(it.plant()) * total_b, counts[b].of(it.plant()) * total_a))
   (100.0 * F64(common) / F64(total_a * total_b)).to_fixed(0)
 }
 
@@ -17,12 +19,12 @@ test "a cell says how alike its samples are, by the chosen plants" {
   tab = open_tab("/")
   cells = css(".grid svg")
   tab.point_at(cells, 100.0 * 45.5 / 96.0, 100.0 * 36.5 / 96.0)
-  with_marsh = in_common(36, 45, Plant.all)
+  with_marsh = in_common(36, 45, Species.all)
   expect tab.is_visible("288 cm and 360 cm have {with_marsh}% of their pollen in common.")
 
   tab.click("Marsh plants")
   tab.point_at(cells, 100.0 * 45.5 / 96.0, 100.0 * 36.5 / 96.0)
-  without = in_common(36, 45, Plant.all.filter(plant => plant.group != :marsh))
+  without = in_common(36, 45, Species.all.filter(plant => plant.group != :marsh))
   expect tab.is_visible("288 cm and 360 cm have {without}% of their pollen in common.")
   expect with_marsh != without
 
@@ -46,7 +48,7 @@ test "each cell has the shade for its two samples" {
   tab.type("Bottom depth", "264")
 
   // The last sample before the swamp and the first in it are about half alike.
-  common = in_common(32, 33, Plant.all).to_int() else panic("it's a number")
+  common = in_common(32, 33, Species.all).to_int() else panic("it's a number")
   lowest = common / 10 * 10
   shade = 10 * (common - lowest) / (100 - lowest)
   expect tab.texts(css("#least-alike")) == ["{lowest}%"]

@@ -1,8 +1,9 @@
 // A sentence or two that say what the present choice shows, and what to try next.
+import unicode
 import ./choice { Choice }
 import ./core { Core }
 import ./counts { Share }
-import ./plants { Group, Plant }
+import ./plants { Plant }
 import ./survival { Support }
 import ./words { depth_text }
 import ./zones { Zoning }
@@ -11,7 +12,7 @@ import ./zones { Zoning }
 const swamping_fraction = 0.4
 
 pub fn headline(core: Core, choice: Choice, zoning: Zoning, supports: [Support]) -> Text {
-  if choice.sum.plants().is_empty() {
+  if choice.sum.plants.is_empty() {
     return "No plants are in the sum, so there are no percentages. Click a group to put it back."
   }
 
@@ -39,7 +40,8 @@ fn zones_found(choice: Choice, zoning: Zoning, supports: [Support]) -> Text {
 
 fn advice(core: Core, choice: Choice, zoning: Zoning) -> Text {
   if marsh_peak(core, choice, zoning) is some(peak) and peak.share.fraction() >= swamping_fraction {
-    return "At {depth_text(peak.sample, core)} cm, {peak.share.percent()}% of the sum is {peak.plant.label.lower_ascii()}, "
+    name = unicode.lower(core.flora.taxa[peak.plant].label)
+    return "At {depth_text(peak.sample, core)} cm, {peak.share.percent()}% of the sum is {name}, "
       + "which squeezes every other percentage. Click “Marsh plants” to see the core without them."
   }
 
@@ -50,13 +52,12 @@ data Peak { plant: Plant, sample: Int, share: Share }
 
 // With only marsh plants in the sum, there's nothing for them to squeeze.
 fn marsh_peak(core: Core, choice: Choice, zoning: Zoning) -> Peak? {
-  if choice.sum.coverage(:marsh) != :whole or choice.sum.plants() == Group.marsh.plants() {
-    return none
-  }
+  marsh = core.flora.plants_in([:marsh])
+  if choice.sum.coverage(:marsh, core.flora) != :whole or choice.sum.plants == marsh { return none }
 
   var peaks = List<Peak>()
   for sample in zoning.counted {
-    for plant in Group.marsh.plants() {
+    for plant in marsh {
       share = core.samples[sample].counts.share(plant, choice.sum)
         else panic("it's chosen, and well counted")
       peaks.push(Peak { plant, sample, share })

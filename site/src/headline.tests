@@ -1,30 +1,30 @@
 import ./choice { ZoneCount }
-import ./made_up { all_of, core_of }
-import ./plants { PollenSum }
+import ./made_up { all_of, core_of, sum_of }
+import ./species { Species }
 import ./zones { find_zones }
 
-fn said(letters: Str, plants: [Plant], zone_count: ZoneCount) -> Text {
-  choice = Choice { ..all_of(letters, zone_count: zone_count), sum: PollenSum.of(plants) }
+fn said(letters: Str, plants: [Species], zone_count: ZoneCount) -> Text {
+  choice = Choice { ..all_of(letters, zone_count: zone_count), sum: sum_of(plants) }
   zoning = find_zones(core_of(letters), choice)
   supports = zoning.boundaries.map(boundary => Support { found: boundary.above, judged: 4 })
   headline(core_of(letters), choice, zoning, supports)
 }
 
 test "it counts the firm boundaries, and points out a swamp while it's in the sum" {
-  expect said("ooosppp", Plant.all, 3)
+  expect said("ooosppp", Species.all, 3)
     .starts_with("3 zones, with 1 of 2 boundaries firm. At 24 cm, 80.0% of the sum is sedges,")
   expect said("ooos", [:oak], 1).starts_with("1 zone, with no boundaries. Drag along")
-  expect not said("ooos", Group.marsh.plants(), 1).contains("squeezes")
+  expect not said("ooos", [:sedges, :bulrush], 1).contains("squeezes")
 }
 
 test "it blames like samples only when they leave fewer zones than well-counted samples would" {
   same = "Only 2 zones, since neighboring samples have the same percentages."
-  expect said("o.op", Plant.all, each(3, 5)).starts_with(same)
-  expect said("o.op", Plant.all, 2).starts_with("2 zones, with")
+  expect said("o.op", Species.all, each(3, 5)).starts_with(same)
+  expect said("o.op", Species.all, 2).starts_with("2 zones, with")
 }
 
 test "it says why there are fewer zones than were asked for" {
-  expect said("o.p", Plant.all, 5).starts_with("Only 2 zones, for lack of well-counted samples.")
-  expect said("..", Plant.all, 5).starts_with("No selected sample has 100 grains in the sum.")
+  expect said("o.p", Species.all, 5).starts_with("Only 2 zones, for lack of well-counted samples.")
+  expect said("..", Species.all, 5).starts_with("No selected sample has 100 grains in the sum.")
   expect said("op", [], 5).starts_with("No plants are in the sum")
 }

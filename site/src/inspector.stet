@@ -1,18 +1,24 @@
 // One sample's grains, and the percentages that come from them.
 import ./core { Span }
 import ./counts { Counts }
-import ./plants { Plant, PollenSum }
+import ./plants { Plant, Taxon }
 import ./slide { scatter_grains }
 import ./study
 import ./words { ages_of, depths_of, zone_letter }
 
 var pointed_at: Int? = none
 
-// Until a sample is pointed at, it's the one with the most sedge, where the choice matters most.
-live sedge_peak = study.choice.selection.samples()
-  .max_by(at => study.counts[at].share(:sedges, PollenSum.of(Plant.all))?.tenths() else 0)
+// Until a sample is pointed at, it's the one with the most of the first marsh plant, where the
+// choice matters most. In an invented core that's sedge.
+live marsh_peak = study.flora.plants_in([:marsh])
+  .first()
+  .map(
+    plant => study.choice.selection.samples()
+        .max_by(at => study.counts[at].share(plant, study.all_plants)?.tenths() else 0)
+      else panic("a selection is never empty")
+  )
 
-pub live sample = (@pointed_at else @sedge_peak else panic("a selection is never empty")).clamp(
+pub live sample = (@pointed_at else @marsh_peak else 0).clamp(
   study.choice.selection.first, study.choice.selection.last,
 )
 
@@ -22,7 +28,7 @@ pub view SamplePanel() {
   live span = Span { first: @sample, last: @sample }
   live counts = study.counts[@sample]
   live total = study.totals[@sample]
-  live left_out = @counts.total(PollenSum.of(Plant.all)) - @total
+  live left_out = @counts.total(study.all_plants) - @total
 
   <section class="panel" aria-labelledby="sample-title">
     <div class="summary">
@@ -39,31 +45,29 @@ pub view SamplePanel() {
       <Slide counts={@counts}/>
     </div>
     <ul class="tally" aria-label="Grains and percentage of each plant">
-      for plant in Plant.all { <PlantCount plant={plant} counts={@counts}/> }
+      for plant, taxon in study.flora.taxa key plant {
+        <PlantCount plant={plant} taxon={taxon} counts={@counts}/>
+      }
     </ul>
   </section>
 }
 
 view Slide(counts: Counts) {
-  live dots = scatter_grains(counts)
+  live dots = scatter_grains(counts, study.flora)
 
   <svg class="slide" viewBox="-52 -52 104 104" role="img" aria-label="A dot for each grain">
-    for plant in Plant.all {
-      <path
-        stroke={plant.color}
-        class.left-out={not study.choice.sum.has(plant)}
-        d={@dots[Int(plant)]}
-      />
+    for plant, taxon in study.flora.taxa key plant {
+      <path stroke={taxon.color} class.left-out={not study.choice.sum.has(plant)} d={@dots[plant]}/>
     }
   </svg>
 }
 
-view PlantCount(plant: Plant, counts: Counts) {
+view PlantCount(plant: Plant, taxon: Taxon, counts: Counts) {
   live share = counts.share(plant, study.choice.sum)
 
-  <li class="count-{plant.name}" class.left-out={not study.choice.sum.has(plant)}>
-    <i style.background-color={plant.color}></i>
-    <span data-tip={plant.latin}>{plant.label}</span>
+  <li class="count-{plant}" class.left-out={not study.choice.sum.has(plant)}>
+    <i style.background-color={taxon.color}></i>
+    <span data-tip={taxon.latin}>{taxon.label}</span>
     <span class="grains">"{counts.of(plant)}"</span>
     <b>
       if @share is some(share) { "{share.percent()}%" } else { "–" }

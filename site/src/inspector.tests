@@ -1,6 +1,7 @@
 import test_tabs { BrowserTab, css, open_tab }
 import ./invent { invent_core }
 import ./setup { first_seed }
+import ./species { Species }
 
 with test_tabs
 
@@ -9,15 +10,15 @@ fn point_at_sample(tab: BrowserTab, at: Int) {
   tab.point_at(css(".probe"), 40.0, height * (F64(at) + 0.5) / 96.0)
 }
 
-fn expect_tally(tab: BrowserTab, at: Int, chosen: [Plant]) {
+fn expect_tally(tab: BrowserTab, at: Int, chosen: [Species]) {
   counts = invent_core(first_seed).counts()[at]
-  total = chosen.sum(plant => counts.of(plant))
+  total = chosen.sum(plant => counts.of(plant.plant()))
   expect tab.is_visible("{total} grains in the sum")
-  others = Plant.all.sum(plant => counts.of(plant)) - total
+  others = Species.all.sum(plant => counts.of(plant.plant())) - total
   expect tab.is_visible("{others} left out") == (others > 0)
-  expect tab.texts(css(".tally .grains")) == Plant.all.map(plant => "{counts.of(plant)}")
-  expect tab.texts(css(".tally b")) == Plant.all.map(plant => {
-    percent = 100.0 * F64(counts.of(plant)) / F64(total)
+  expect tab.texts(css(".tally .grains")) == Species.all.map(plant => "{counts.of(plant.plant())}")
+  expect tab.texts(css(".tally b")) == Species.all.map(plant => {
+    percent = 100.0 * F64(counts.of(plant.plant())) / F64(total)
     if chosen.has(plant) { "{percent.to_fixed(1)}%" } else { "–" }
   })
 }
@@ -26,11 +27,11 @@ test "a sample shows its whole counts, and percentages of the chosen plants" {
   tab = open_tab("/")
   point_at_sample(tab, 36)
   expect tab.is_visible("Sample at 288 cm") and tab.is_visible("In zone C")
-  expect_tally(tab, 36, Plant.all)
+  expect_tally(tab, 36, Species.all)
 
   tab.click("Marsh plants")
   tab.click("Oak")
-  expect_tally(tab, 36, Plant.all.filter(plant => plant.group != :marsh and plant != :oak))
+  expect_tally(tab, 36, Species.all.filter(plant => plant.group != :marsh and plant != :oak))
 }
 
 test "the arrow keys step through the selected samples, and a sparse one is marked" {

@@ -4,7 +4,7 @@ import ./ages { AgeModel, Dating }
 import ./core { Core, Sample, Span }
 import ./counts { Counts }
 import ./depth { Depth }
-import ./plants { Plant }
+import ./species { Species, invented_flora }
 import ./vegetation
 
 pub const max_seed = 9999
@@ -21,7 +21,7 @@ const lake_names: List<Text> = [
 const lake_kinds: List<Text> = ["Mere", "Tarn", "Water", "Pool", "Loch"]
 
 // For a while, a plant by the shore floods the lake with its own pollen.
-data Bloom { plant: Plant, span: Span, pollen: F64 }
+data Bloom { plant: Species, span: Span, pollen: F64 }
 
 // What sets one lake apart from the next.
 data Lake { vigor: List<F64>, lag_years: F64, blooms: List<Bloom>, silt_layers: List<Span> }
@@ -38,7 +38,7 @@ pub fn invent_core(seed: Seed) -> Core {
     samples.push(Sample { depth: depth_of(at), counts: count_grains(edit rng, lake, at, age) })
   }
 
-  Core.of(name, ages, samples) else panic("the samples are evenly spaced")
+  Core.of(name, invented_flora, ages, samples) else panic("the samples are evenly spaced")
 }
 
 fn depth_of(sample: Int) -> Depth { 10 * spacing_cm * sample }
@@ -57,7 +57,7 @@ fn invent_ages(edit rng: Rng) -> AgeModel {
 
 fn invent_lake(edit rng: Rng) -> Lake {
   var vigor = List<F64>()
-  for _ in Plant.all { vigor.push((0.22 * rng.normal()).exp()) }
+  for _ in Species.all { vigor.push((0.22 * rng.normal()).exp()) }
 
   swamp = random_span(edit rng, top: 28 + rng.below(22), least: 8)
   reeds = random_span(edit rng, top: if rng.chance(0.5) { 5 + rng.below(8) } else { 62 }, least: 4)
@@ -86,7 +86,7 @@ fn random_span(edit rng: Rng, top: Int, least: Int) -> Span {
 // Draws grains one at a time, as an analyst meets them on a slide. Silt holds very few.
 fn count_grains(edit rng: Rng, lake: Lake, sample: Int, age: Int) -> Counts {
   var weights = List<F64>()
-  for plant in Plant.all {
+  for plant in Species.all {
     weights.push(lake.pollen(plant, sample, age) * (0.14 * rng.normal()).exp())
   }
 
@@ -95,13 +95,15 @@ fn count_grains(edit rng: Rng, lake: Lake, sample: Int, age: Int) -> Counts {
 
   var counts = Counts([])
   for _ in 0..grains {
-    counts.add_grain(Plant.all[rng.weighted(weights) else panic("something always grows")])
+    counts.add_grain(
+      Species.all[rng.weighted(weights) else panic("something always grows")].plant()
+    )
   }
 
   counts
 }
 
-fn Lake.pollen(self, plant: Plant, sample: Int, age: Int) -> F64 {
+fn Lake.pollen(self, plant: Species, sample: Int, age: Int) -> F64 {
   var pollen = @vigor[Int(plant)] * vegetation.pollen_shed(plant, F64(age) + @lag_years)
   for bloom in @blooms {
     if bloom.plant != plant or not bloom.span.has(sample) { continue }

@@ -1,4 +1,5 @@
-import ./plants { PollenSum }
+import ./made_up { sum_of }
+import ./species { Species }
 
 test "a number always gives the same core, and the next gives another" {
   expect invent_core(7) == invent_core(7)
@@ -16,7 +17,7 @@ test "a core gets older all the way down, and keeps its dated ages" (seed: Seed)
 
 test "every core has a sedge swamp, and a few samples with little pollen" (seed: Seed) {
   counts = invent_core(seed).counts()
-  everything = PollenSum.of(Plant.all)
-  expect counts.count(found => 3 * found.of(:sedges) > found.total(everything)) >= 5
+  everything = sum_of(Species.all)
+  expect counts.count(found => 3 * found.of(Species.sedges.plant()) > found.total(everything)) >= 5
   expect 4 <= counts.count(found => found.total(everything) < 50) <= 5
 }

@@ -3,7 +3,6 @@
 import icons { Icon }
 import ./choice { Choice }
 import ./curves { sparse_runs }
-import ./plants { Group }
 import ./score { Score }
 import ./spacing { spread }
 import ./study
@@ -158,8 +157,8 @@ view Scores() {
 
 view GroupDots(choice: Choice) {
   <span class="dots" aria-hidden="true">
-    for group in Group.all {
-      <i class="has-{choice.sum.coverage(group).name}" style.--color={group.color}></i>
+    for group in study.flora.groups() {
+      <i class="has-{choice.sum.coverage(group, study.flora).name}" style.--color={group.color}></i>
     }
   </span>
 }

@@ -5,14 +5,15 @@ import ./choice { Choice, ZoneCount }
 import ./core { Core, Span }
 import ./invent { Seed, invent_core }
 import ./pins { Pins }
-import ./plants { Plant, PollenSum, plant_count }
+import ./plants { Flora, PollenSum }
 import ./profiles { MinGrains }
 import ./scale { Axis }
 import ./setup { Setup }
 
 pub fn write_setup(setup: Setup) -> Text {
   choices = [setup.choice] + setup.pinned.choices
-  "{setup.seed}_{setup.axis.name}_{choices.map(write_choice).join("_")}"
+  flora = invent_core(setup.seed).flora
+  "{setup.seed}_{setup.axis.name}_{choices.map(choice => write_choice(choice, flora)).join("_")}"
 }
 
 // It's none for anything that the page couldn't show.
@@ -35,8 +36,8 @@ pub fn read_setup(code: Str) -> Setup? {
   }
 }
 
-fn write_choice(choice: Choice) -> Text {
-  flags = Plant.all.map(plant => if choice.sum.has(plant) { "1" } else { "0" }).join("")
+fn write_choice(choice: Choice, flora: Flora) -> Text {
+  flags = flora.plants().map(plant => if choice.sum.has(plant) { "1" } else { "0" }).join("")
   Span { first, last } = choice.selection
   "{flags}-{first}-{last}-{choice.min_grains}-{choice.zone_count else 0}"
 }
@@ -47,14 +48,14 @@ fn read_choice(code: Str, core: Core) -> Choice? {
   if not 0 <= first <= last < core.samples.size { return none }
 
   Choice {
-    sum: try read_sum(flags),
+    sum: try read_sum(flags, core.flora),
     selection: Span { first, last },
     min_grains: try MinGrains.of(try least.to_int()),
     zone_count: if zones == "0" { none } else { try ZoneCount.of(try zones.to_int()) },
   }
 }
 
-fn read_sum(flags: Str) -> PollenSum? {
-  if flags.size != plant_count or not flags.bytes.all(flag => flag is '0' | '1') { return none }
-  PollenSum.of(Plant.all.filter(plant => flags[Int(plant)] == '1'))
+fn read_sum(flags: Str, flora: Flora) -> PollenSum? {
+  if flags.size != flora.taxa.size or not flags.bytes.all(flag => flag is '0' | '1') { return none }
+  PollenSum.of(flora.plants().filter(plant => flags[plant] == '1'))
 }

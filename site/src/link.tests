@@ -1,4 +1,4 @@
-import ./made_up { InventedChoice }
+import ./made_up { InventedChoice, sum_of_groups }
 import ./pins { max_pins }
 
 test "a setup reads back as it was written" (
@@ -14,7 +14,7 @@ test "a setup reads back as it was written" (
 
 test "a code that's damaged or out of range is refused" {
   good = "15_depth_111111111110000-3-95-100-0"
-  expect read_setup(good)?.choice.sum == PollenSum.of_groups([:trees, :shrubs, :herbs])
+  expect read_setup(good)?.choice.sum == sum_of_groups([:trees, :shrubs, :herbs])
 
   (part, damaged) = each(
     ("15_", "0_"),

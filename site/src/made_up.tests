@@ -4,18 +4,28 @@ import ./ages { AgeModel, Dating }
 import ./choice { Choice, ZoneCount }
 import ./core { Core, Sample, Span }
 import ./counts { Counts }
-import ./plants { Plant, PollenSum }
+import ./plants { Group, PollenSum }
 import ./setup { first_choice }
+import ./species { Species, invented_flora }
+
+// Unless they say otherwise, they have an invented core's plants.
+pub fn counts_of(found: [(Species, u32)]) -> Counts {
+  Counts(found.map(((species, grains)) => (species.plant(), grains)))
+}
+
+pub fn sum_of(chosen: [Species]) -> PollenSum { PollenSum.of(chosen.map(it => it.plant())) }
+
+pub fn sum_of_groups(groups: [Group]) -> PollenSum { PollenSum.of_groups(groups, invented_flora) }
 
 // `o` is oak wood, `p` is pine wood, `g` is grassland, and `s` is oak wood around a sedge swamp.
 // A dot is a sparse sample, whose few grains are unlike any other's.
 pub fn samples_of(letters: Str) -> List<Counts> {
   letters.bytes.map(letter => match letter {
-    'o' => Counts([(:oak, 150), (:hazel, 50)])
-    'p' => Counts([(:pine, 150), (:hazel, 50)])
-    'g' => Counts([(:grasses, 180), (:oak, 20)])
-    's' => Counts([(:oak, 150), (:hazel, 50), (:sedges, 800)])
-    else => Counts([(:heather, 9)])
+    'o' => counts_of([(:oak, 150), (:hazel, 50)])
+    'p' => counts_of([(:pine, 150), (:hazel, 50)])
+    'g' => counts_of([(:grasses, 180), (:oak, 20)])
+    's' => counts_of([(:oak, 150), (:hazel, 50), (:sedges, 800)])
+    else => counts_of([(:heather, 9)])
   })
 }
 
@@ -29,7 +39,7 @@ pub fn core_at(depths: [Int], counts: [Counts]) -> Core {
   datings = [(0, 0), (160, 160), (1160, 3160)].map(((depth, age)) => Dating { depth, age })
   ages = AgeModel.of(datings) else panic("they're in order")
   samples = List.filled_by(counts.size, at => Sample { depth: depths[at], counts: counts[at] })
-  Core.of("Test Pond", ages, samples) else panic("they're in order")
+  Core.of("Test Pond", invented_flora, ages, samples) else panic("they're in order")
 }
 
 // Its samples are 8 cm apart.
@@ -42,14 +52,14 @@ pub fn core_of(letters: Str) -> Core { core_with(samples_of(letters)) }
 // A choice such as an analyst might make on an invented core. Those that Stet generates lean toward
 // a few samples or none that's well counted.
 pub fn likely_choice(number: Int) -> Choice {
-  var rng = random.new(number), plants = List<Plant>()
-  for plant in Plant.all {
+  var rng = random.new(number), plants = List<Species>()
+  for plant in Species.all {
     if rng.chance(0.7) { plants.push(plant) }
   }
 
   (one_end, other_end) = (rng.below(96), rng.below(96))
   Choice {
-    sum: PollenSum.of(plants),
+    sum: sum_of(plants),
     selection: Span { first: min(one_end, other_end), last: max(one_end, other_end) },
     min_grains: 10 + rng.below(391),
     zone_count: if rng.chance(0.5) { 1 + rng.below(12) } else { none },
@@ -57,4 +67,5 @@ pub fn likely_choice(number: Int) -> Choice {
 }
 
 // Any choice that fits an invented core.
-pub type InventedChoice = Choice where it.selection.last < 96
+pub type InventedChoice = Choice
+  where it.selection.last < 96 and it.sum.plants.all(plant => plant < 15)

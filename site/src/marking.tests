@@ -3,8 +3,9 @@ import test_tabs { BrowserTab, css, open_tab }
 import ./core { Span }
 import ./invent { invent_core }
 import ./measure { Drawing }
-import ./plants { Group, Plant }
+import ./plants { Group }
 import ./setup { first_seed }
+import ./species { Species }
 
 with test_tabs
 
@@ -12,7 +13,9 @@ const sampled = invent_core(first_seed).counts()
 const dry_land: List<Group> = [:trees, :shrubs, :herbs]
 
 fn grains(sample: Int, groups: [Group]) -> Int {
-  Plant.all.filter(plant => groups.has(plant.group)).sum(plant => sampled[sample].of(plant))
+  Species.all
+    .filter(plant => groups.has(plant.group))
+    .sum(plant => sampled[sample].of(plant.plant()))
 }
 
 fn under(least: Int, groups: [Group], first: Int, last: Int) -> List<Int> {

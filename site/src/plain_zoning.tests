@@ -5,14 +5,14 @@ import ./cluster { significant_clusters }
 import ./core { Core }
 import ./counts { Counts }
 import ./invent { Seed, invent_core }
-import ./made_up { core_with, likely_choice }
-import ./plants { Plant, PollenSum }
+import ./made_up { core_with, counts_of, likely_choice, sum_of }
 import ./setup { first_choice }
+import ./species { Species }
 import ./zones { find_zones }
 
-fn square_roots(counts: Counts, chosen: [Plant]) -> List<F64> {
-  total = chosen.sum(plant => counts.of(plant))
-  chosen.map(plant => (F64(counts.of(plant)) / F64(total)).sqrt())
+fn square_roots(counts: Counts, chosen: [Species]) -> List<F64> {
+  total = chosen.sum(plant => counts.of(plant.plant()))
+  chosen.map(plant => (F64(counts.of(plant.plant())) / F64(total)).sqrt())
 }
 
 fn scatter(points: [List<F64>]) -> F64 {
@@ -52,9 +52,9 @@ fn broken_stick_count(gains: [F64]) -> Int {
 // one.
 fn expect_plain_zoning(core: Core, choice: Choice) {
   samples = core.counts()
-  chosen = Plant.all.filter(plant => choice.sum.has(plant))
+  chosen = Species.all.filter(plant => choice.sum.has(plant.plant()))
   counted = choice.selection.samples()
-    .filter(at => chosen.sum(plant => samples[at].of(plant)) >= choice.min_grains)
+    .filter(at => chosen.sum(plant => samples[at].of(plant.plant())) >= choice.min_grains)
   points = counted.map(at => square_roots(samples[at], chosen))
   zoning = find_zones(core, choice)
 
@@ -83,13 +83,9 @@ test "the boundaries are those of CONISS and the broken stick" (seed: Seed, numb
 test "so they are with two plants, when many samples are the same" (
   seed: Seed,
   number: u16,
-  plants: (Plant, Plant),
+  plants: (Species, Species),
 ) {
-  choice = Choice {
-    ..likely_choice(number),
-    sum: PollenSum.of([plants.0, plants.1]),
-    min_grains: 10,
-  }
+  choice = Choice { ..likely_choice(number), sum: sum_of([plants.0, plants.1]), min_grains: 10 }
 
   expect_plain_zoning(invent_core(seed), choice)
 }
@@ -100,7 +96,7 @@ test "so they are on a whole core, as the page first shows it" {
 
 test "no more than 12 zones are picked, however many stand out" {
   // Each of the 15 plants has the lake to itself in turn.
-  stands = List.filled_by(96, at => Counts([(Plant.all[at * 15 / 96], 200)]))
+  stands = List.filled_by(96, at => counts_of([(Species.all[at * 15 / 96], 200)]))
   zoning = find_zones(core_with(stands), first_choice)
   expect significant_clusters(zoning.merges) == 15 and zoning.zones.size == 12
 }

@@ -1,4 +1,5 @@
 // The plants whose pollen is counted, and the analyst's choice of them.
+import colors { Color }
 
 pub table Group | label: Str     | color: Literal {
   trees         | "Trees"        | "#3c7d54"
@@ -8,57 +9,75 @@ pub table Group | label: Str     | color: Literal {
   aquatics      | "Water plants" | "#3f88b5"
 }
 
-pub table Plant | label: Str   | latin: Str    | group: Group | color: Literal {
-  birch         | "Birch"      | "Betula"      | :trees       | "#9cc48a"
-  pine          | "Pine"       | "Pinus"       | :trees       | "#27604a"
-  elm           | "Elm"        | "Ulmus"       | :trees       | "#7fb8a0"
-  oak           | "Oak"        | "Quercus"     | :trees       | "#3c7d54"
-  alder         | "Alder"      | "Alnus"       | :trees       | "#6ba35f"
-  hazel         | "Hazel"      | "Corylus"     | :shrubs      | "#a9773f"
-  juniper       | "Juniper"    | "Juniperus"   | :shrubs      | "#cfa878"
-  heather       | "Heather"    | "Calluna"     | :shrubs      | "#7d5536"
-  grasses       | "Grasses"    | "Poaceae"     | :herbs       | "#e3bd45"
-  mugwort       | "Mugwort"    | "Artemisia"   | :herbs       | "#c4921a"
-  cereals       | "Cereals"    | "Cerealia"    | :herbs       | "#e98f35"
-  sedges        | "Sedges"     | "Cyperaceae"  | :marsh       | "#c2506b"
-  bulrush       | "Bulrush"    | "Typha"       | :marsh       | "#e195a6"
-  pondweed      | "Pondweed"   | "Potamogeton" | :aquatics    | "#3f88b5"
-  water_lily    | "Water lily" | "Nymphaea"    | :aquatics    | "#8bbcd9"
+pub const max_plants = 60
+
+// A plant is known by its place among its core's plants.
+pub type Plant = Int where 0 <= it < max_plants
+
+pub data Taxon { label: Text, group: Group, color: Color, latin: Text? = none }
+
+// The plants of one core, which come by group.
+pub type Flora { pub readonly taxa: List<Taxon> }
+  claim 1 <= @taxa.size <= max_plants
+  claim every at in 1..@taxa.size { Int(@taxa[at - 1].group) <= Int(@taxa[at].group) }
+
+// It's none if the plants are too few, too many or out of order.
+pub fn Flora.of(taxa: [Taxon]) -> Flora? {
+  if not 1 <= taxa.size <= max_plants { return none }
+  for at in 1..taxa.size {
+    if Int(taxa[at - 1].group) > Int(taxa[at].group) { return none }
+  }
+
+  Flora { taxa }
 }
 
-pub const plant_count = 15
+pub fn Flora.plants(self) -> List<Plant> { List.filled_by(@taxa.size, plant => plant) }
 
-pub fn Group.plants(self) -> List<Plant> { Plant.all.filter(plant => plant.group == self) }
+// The groups that have any plants.
+pub fn Flora.groups(self) -> List<Group> {
+  Group.all.filter(group => @taxa.any(taxon => taxon.group == group))
+}
+
+pub fn Flora.plants_in(self, groups: [Group]) -> List<Plant> {
+  claim every plant: Plant {
+    result.has(plant) == (plant < @taxa.size and groups.has(@taxa[plant].group))
+  }
+
+  @plants().filter(plant => groups.has(@taxa[plant].group))
+}
 
 // The plants whose grains make up the total that percentages are taken of.
-pub type PollenSum { is_chosen: [Bool; plant_count] }
+pub type PollenSum { pub readonly plants: List<Plant> }
+  claim @plants.size <= max_plants
+  claim every later, plant in @plants {
+    every earlier in 0..later { @plants[earlier] < plant }
+  }
 
-pub fn PollenSum.of(plants: [Plant]) -> PollenSum {
-  claim every plant: Plant { result.has(plant) == plants.has(plant) }
+pub fn PollenSum.of(chosen: [Plant]) -> PollenSum {
+  claim every plant: Plant { result.has(plant) == chosen.has(plant) }
 
-  var is_chosen = [false; plant_count]
-  for plant in plants { is_chosen[Int(plant)] = true }
-  PollenSum { is_chosen }
+  var plants = List<Plant>()
+  for plant in 0..max_plants {
+    if chosen.has(plant) { plants.push(plant) }
+  }
+
+  PollenSum { plants }
 }
 
-pub fn PollenSum.of_groups(groups: [Group]) -> PollenSum {
-  claim every plant: Plant { result.has(plant) == groups.has(plant.group) }
+pub fn PollenSum.of_groups(groups: [Group], flora: Flora) -> PollenSum {
+  claim every plant: Plant {
+    result.has(plant) == (plant < flora.taxa.size and groups.has(flora.taxa[plant].group))
+  }
 
-  PollenSum.of(Plant.all.filter(plant => groups.has(plant.group)))
+  PollenSum.of(flora.plants_in(groups))
 }
 
-pub fn PollenSum.has(self, plant: Plant) -> Bool { @is_chosen[Int(plant)] }
-
-pub fn PollenSum.plants(self) -> List<Plant> {
-  claim every plant: Plant { result.count_of(plant) == Int(@has(plant)) }
-
-  Plant.all.filter(plant => @has(plant))
-}
+pub fn PollenSum.has(self, plant: Plant) -> Bool { @plants.has(plant) }
 
 pub type Coverage = nothing | part | whole
 
-pub fn PollenSum.coverage(self, group: Group) -> Coverage {
-  members = group.plants()
+pub fn PollenSum.coverage(self, group: Group, flora: Flora) -> Coverage {
+  members = flora.plants_in([group])
   if members.all(plant => @has(plant)) { return :whole }
   if members.any(plant => @has(plant)) { :part } else { :nothing }
 }
@@ -66,16 +85,29 @@ pub fn PollenSum.coverage(self, group: Group) -> Coverage {
 pub fn PollenSum.toggle(edit self, plant: Plant) {
   claim every other: Plant { (@has(other) == (old self).has(other)) == (other != plant) }
 
-  @is_chosen[Int(plant)] = not @has(plant)
+  @set([plant], not @has(plant))
 }
 
 // A group that's wholly in is taken out, and any other is put in whole.
-pub fn PollenSum.toggle_group(edit self, group: Group) {
-  spec was_whole = every plant: Plant { plant.group != group or (old self).has(plant) }
-  claim every plant: Plant {
-    @has(plant) == if plant.group == group { not was_whole } else { (old self).has(plant) }
+pub fn PollenSum.toggle_group(edit self, group: Group, flora: Flora) {
+  spec was_whole = every plant, taxon in flora.taxa {
+    taxon.group != group or (old self).has(plant)
   }
 
-  is_wanted = @coverage(group) != :whole
-  for plant in group.plants() { @is_chosen[Int(plant)] = is_wanted }
+  claim every plant: Plant {
+    is_member = plant < flora.taxa.size and flora.taxa[plant].group == group
+    @has(plant) == if is_member { not was_whole } else { (old self).has(plant) }
+  }
+
+  @set(flora.plants_in([group]), @coverage(group, flora) != :whole)
+}
+
+fn PollenSum.set(edit self, changed: [Plant], is_wanted: Bool) {
+  claim every plant: Plant {
+    @has(plant) == if changed.has(plant) { is_wanted } else { (old self).has(plant) }
+  }
+
+  self = PollenSum.of(
+    if is_wanted { @plants + changed } else { @plants.filter(plant => not changed.has(plant)) }
+  )
 }

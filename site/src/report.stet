@@ -39,7 +39,7 @@ fn shares_found(counts: Counts, sum: PollenSum) -> List<(Plant, Share)> {
   }
 
   var shares = List<(Plant, Share)>()
-  for plant in Plant.all {
+  for plant in sum.plants {
     if counts.share(plant, sum) is some(share) and share.grains > 0 { shares.push((plant, share)) }
   }
 
@@ -48,10 +48,11 @@ fn shares_found(counts: Counts, sum: PollenSum) -> List<(Plant, Share)> {
 
 // A row for each selected sample, with the grains and percentage of each chosen plant.
 pub fn samples_csv(core: Core, choice: Choice) -> Text {
+  taxa = choice.sum.plants.map(plant => core.flora.taxa[plant])
   var writer = csv.Writer.for_people(',')
   writer.write_row(
     ["Depth (cm)", "Age (years ago)", "Zone", "Pollen sum", "Too few grains"]
-      + choice.sum.plants().flat_map(plant => ["{plant.label} grains", "{plant.label} %"])
+      + taxa.flat_map(taxon => ["{taxon.label} grains", "{taxon.label} %"])
   )
 
   for row in sample_rows(core, choice) { writer.write_row(row) }
@@ -92,14 +93,14 @@ fn sample_row(sample: Sample, age: Int, zone: Int, choice: Choice) -> List<Text>
 }
 
 fn plant_cells(counts: Counts, sum: PollenSum) -> List<Text> {
-  claim result.size == 2 * sum.plants().size
-  claim every at, plant in sum.plants() {
+  claim result.size == 2 * sum.plants.size
+  claim every at, plant in sum.plants {
     result[2 * at] == "{counts.of(plant)}"
       and result[2 * at + 1] == (counts.share(plant, sum)?.percent() else "")
   }
 
   var cells = List<Text>()
-  for plant in sum.plants() {
+  for plant in sum.plants {
     cells.push("{counts.of(plant)}")
     cells.push(counts.share(plant, sum)?.percent() else "")
   }

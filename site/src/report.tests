@@ -1,21 +1,22 @@
-import ./made_up { all_of, core_of, samples_of }
+import ./made_up { all_of, core_of, samples_of, sum_of }
 import ./profiles { MinGrains }
+import ./species { Species }
 
-fn leaders(letters: Str, plants: [Plant]) -> List<Text> {
+fn leaders(letters: Str, plants: [Species]) -> List<Text> {
   zone = Span { first: 1, last: letters.size - 1 }
-  leading_plants(samples_of(letters), zone, PollenSum.of(plants))
-    .map(((plant, share)) => "{plant.label} {share.percent()}")
+  leading_plants(samples_of(letters), zone, sum_of(plants))
+    .map(((plant, share)) => "{Species.all[plant].label} {share.percent()}")
 }
 
 test "a zone's leading plants come from its pooled grains" {
-  expect leaders("pgos", Plant.all) == ["Sedges 57.1", "Oak 22.9", "Grasses 12.9"]
+  expect leaders("pgos", Species.all) == ["Sedges 57.1", "Oak 22.9", "Grasses 12.9"]
   expect leaders("pgos", [:oak, :hazel, :pine]) == ["Oak 76.2", "Hazel 23.8"]
   expect leaders("pgos", []) == []
 }
 
 test "the file has the selected samples and the chosen plants" {
   choice = Choice {
-    sum: PollenSum.of([:oak, :pine]),
+    sum: sum_of([:oak, :pine]),
     selection: Span { first: 1, last: 3 },
     zone_count: 2,
   }
@@ -29,7 +30,7 @@ test "the file has the selected samples and the chosen plants" {
 }
 
 fn marks(min_grains: MinGrains) -> List<Text> {
-  choice = Choice { ..all_of("og."), sum: PollenSum.of([:oak, :heather]), min_grains }
+  choice = Choice { ..all_of("og."), sum: sum_of([:oak, :heather]), min_grains }
   csv.rows(samples_csv(core_of("og."), choice), ',')[1..].map(row => "{row[3]} {row[4]}")
 }
 

@@ -2,7 +2,7 @@
 import ./brush { Grip, grip_at }
 import ./core { Sample, Span }
 import ./depth { centimeters }
-import ./plants { Plant, PollenSum }
+import ./plants { PollenSum }
 import ./scale { Axis, Scale }
 import ./study
 import ./words { tenths_text }
@@ -14,6 +14,7 @@ data Drag { pointer: Int, start_y: F64, grip: Grip, before: Span, has_moved: Boo
 
 var drag: Drag? = none
 
+live herbs = PollenSum.of_groups([:herbs], study.flora)
 live by_depth = Scale(study.core, :depth, study.whole_core)
 live by_age = Scale(study.core, :age, study.whole_core)
 
@@ -94,9 +95,9 @@ view Ruler(axis: Axis, ruler: Scale) {
 
 // Mud from under a forest is dark, and silt with hardly any pollen is pale.
 fn mud_lightness(sample: Sample) -> Int {
-  grains = sample.counts.total(PollenSum.of(Plant.all))
+  grains = sample.counts.total(study.all_plants)
   if grains < 100 { return 78 }
-  22 + 50 * sample.counts.total(PollenSum.of_groups([:herbs])) / grains
+  22 + 50 * sample.counts.total(@herbs) / grains
 }
 
 // Joins the selection, and each dated depth, to its place on the ruler of ages.

@@ -35,7 +35,8 @@ test "a band reaches halfway to each neighbor, and at the core's ends as far out
 fn dated_core(depths: [Int], top: Int, age_at_a_meter: Int) -> Core {
   ages = AgeModel.of([Dating { depth: 0, age: top }, Dating { depth: 1000, age: age_at_a_meter }])
     else panic("they're in order")
-  Core.of("", ages, core_at(depths, samples_of("ooo")).samples) else panic("they're in order")
+  Core.of("", pond.flora, ages, core_at(depths, samples_of("ooo")).samples)
+    else panic("they're in order")
 }
 
 fn labels(core: Core, axis: Axis) -> List<Text> {

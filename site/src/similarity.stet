@@ -1,12 +1,13 @@
 // How alike two samples are, and the grid that shows it for every pair.
-import ./plants { Plant }
 import ./profiles { Profile }
 import ./scale { Scale }
 
 // The percentage of their pollen that two samples have in common. For each plant, that's the
 // smaller of its two percentages.
-pub fn similarity(a: Profile, b: Profile) -> F64 {
-  100.0 * Plant.all.sum(plant => min(a.fraction(plant), b.fraction(plant)))
+fn similarity(a: [F64], b: [F64]) -> F64 {
+  var common = 0.0
+  for at, fraction in a { common += min(fraction, b[at]) }
+  100.0 * common
 }
 
 // The shades divide the range from `lowest` to 100% equally, and each has an SVG path of its cells.
@@ -15,7 +16,8 @@ pub data Grid { lowest: Int, paths: List<Text> }
 // Sparse samples get no cells.
 pub fn grid_of(profiles: [Profile?], scale: Scale, shades: Int) -> Grid {
   samples = scale.selection.samples()
-  rows = samples.map(row => samples.map(column => compare(profiles[row], profiles[column])))
+  fractions = samples.map(sample => profiles[sample]?.fractions())
+  rows = fractions.map(row => fractions.map(column => some(similarity(try row, try column))))
   least = rows.flat_map(row => row.filter_map(cell => cell)).min() else 0.0
   lowest = 10 * (least / 10.0).floor().to_int_clamped(0, 9)
 
@@ -28,7 +30,9 @@ pub fn grid_of(profiles: [Profile?], scale: Scale, shades: Int) -> Grid {
   Grid { lowest, paths }
 }
 
-pub fn compare(a: Profile?, b: Profile?) -> F64? { similarity(try a, try b) }
+pub fn compare(a: Profile?, b: Profile?) -> F64? {
+  similarity(try a?.fractions(), try b?.fractions())
+}
 
 fn shade_of(value: F64, lowest: Int, shades: Int) -> Int {
   (F64(shades) * (value - F64(lowest)) / F64(100 - lowest)).floor().to_int_clamped(0, shades - 1)

@@ -1,4 +1,7 @@
+import ./made_up { counts_of }
+import ./species { invented_flora }
+
 test "there's one dot for each grain" {
-  paths = scatter_grains(Counts([(:birch, 3), (:elm, 40)]))
+  paths = scatter_grains(counts_of([(:birch, 3), (:elm, 40)]), invented_flora)
   expect paths.map(path => path.bytes.count(byte => byte == 'M'))[..4] == [3, 0, 40, 0]
 }

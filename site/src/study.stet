@@ -7,7 +7,7 @@ import ./core { Span }
 import ./curves { sparse_runs }
 import ./invent { invent_core, max_seed }
 import ./link { read_setup, write_setup }
-import ./plants { Group, Plant }
+import ./plants { Group, Plant, PollenSum }
 import ./profiles { MinGrains, profiles_of }
 import ./scale { Axis, Scale }
 import ./setup { Setup }
@@ -26,6 +26,8 @@ pub live choice = @current.choice
 pub live axis = @current.axis
 
 pub live core = invent_core(@seed)
+pub live flora = @core.flora
+pub live all_plants = PollenSum.of(@flora.plants())
 pub live whole_core = @core.whole()
 pub live counts = @core.counts()
 pub live totals = @counts.map(found => found.total(@choice.sum))
@@ -90,7 +92,7 @@ pub fn step_forward() {
 }
 
 pub fn toggle_group(group: Group) {
-  @current.choice.sum.toggle_group(group)
+  @current.choice.sum.toggle_group(group, @flora)
   settle()
 }
 

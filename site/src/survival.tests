@@ -1,7 +1,6 @@
 import ./choice { Choice }
 import ./core { Span }
-import ./made_up { all_of, core_of }
-import ./plants { PollenSum }
+import ./made_up { all_of, core_of, sum_of_groups }
 import ./setup { first_choice }
 import ./trials { run_trials }
 import ./zones { find_zones }
@@ -86,7 +85,7 @@ test "a swamp's boundaries are fragile, and a change of forest is firm" {
 }
 
 test "no choice votes twice, and the present one doesn't vote for itself" {
-  trees = Choice { ..first_choice, sum: PollenSum.of_groups([:trees]) }
+  trees = Choice { ..first_choice, sum: sum_of_groups([:trees]) }
   short = Choice { ..first_choice, selection: Span { first: 3, last: 50 } }
   trials = run_trials(core_of("o".repeat(96)), first_choice, [trees, short, first_choice])
   expect trials.filter(trial => not trial.has_vote).map(trial => trial.label)

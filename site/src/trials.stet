@@ -28,8 +28,10 @@ spec fn is_as_named(
   core: Core,
 ) -> Bool {
   match kind {
-    :plants => choice == Choice { ..present, sum: choice.sum }
-      and every plant: Plant { choice.sum.has(plant) == is_in_sum_named(label, plant.group) }
+    :plants => choice == Choice { ..present, sum: choice.sum } and every plant: Plant {
+      choice.sum.has(plant)
+        == (plant < core.flora.taxa.size and is_in_sum_named(label, core.flora.taxa[plant].group))
+    }
     :depths => choice == Choice { ..present, selection: choice.selection }
       and is_span_named(label, choice.selection, present.selection, core)
     :pinned => any at, pin in pinned { label == "Pin {at + 1}" and choice == pin }
@@ -120,7 +122,7 @@ fn alternatives(core: Core, present: Choice, pinned: [Choice]) -> List<(Text, Ki
 
   var found = List<(Text, Kind, Choice)>()
   for (label, groups) in usual_sums {
-    found.push((label, :plants, Choice { ..present, sum: PollenSum.of_groups(groups) }))
+    found.push((label, :plants, Choice { ..present, sum: PollenSum.of_groups(groups, core.flora) }))
   }
 
   for (label, selection) in other_selections(present.selection, core.whole()) {

@@ -1,4 +1,4 @@
-import ./made_up { core_of }
+import ./made_up { core_of, sum_of }
 import ./setup { first_choice }
 import ./words { choice_text }
 
@@ -6,7 +6,7 @@ const oak_wood = core_of("o".repeat(96))
 
 // Nothing in it is as the page starts, so a trial that fell back on a default would show.
 const unusual = Choice {
-  sum: PollenSum.of([:oak, :pine]),
+  sum: sum_of([:oak, :pine]),
   selection: Span { first: 10, last: 20 },
   min_grains: 170,
   zone_count: 3,

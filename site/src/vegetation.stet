@@ -1,11 +1,11 @@
 // The story that invented cores tell. It's loosely that of northwest Europe since the last ice age.
-import ./plants { Plant }
+import ./species { Species }
 
 // How much pollen a plant shed, in arbitrary units, a number of years ago.
 data Moment { age: F64, pollen: F64 }
 
 // Each row lists (years ago, pollen), from today backward.
-fn history(plant: Plant) -> List<(Int, Int)> {
+fn history(plant: Species) -> List<(Int, Int)> {
   match plant {
     :birch => [
       (0, 9), (8500, 7), (10300, 18), (10700, 52), (11500, 46), (11800, 7), (12700, 8), (13000, 36),
@@ -39,7 +39,7 @@ fn history(plant: Plant) -> List<(Int, Int)> {
   }
 }
 
-pub fn pollen_shed(plant: Plant, age: F64) -> F64 {
+pub fn pollen_shed(plant: Species, age: F64) -> F64 {
   moments = history(plant).map(((years, pollen)) => Moment { age: F64(years), pollen: F64(pollen) })
   for at in 1..moments.size {
     (later, earlier) = (moments[at - 1], moments[at])

@@ -1,7 +1,6 @@
 // How samples, zones and boundaries are named on the page.
 import ./choice { Choice }
 import ./core { Core, Span }
-import ./plants { plant_count }
 
 // Zones have letters, from the top down, so that they aren't mistaken for figures.
 pub fn zone_letter(index: Int) -> Text { "{Char(u8('A' + index))}" }
@@ -36,7 +35,7 @@ fn range(low: Str, high: Str) -> Text {
 }
 
 pub fn choice_text(choice: Choice, core: Core) -> Text {
-  plants = "{choice.sum.plants().size} of {plant_count} plants"
+  plants = "{choice.sum.plants.size} of {core.flora.taxa.size} plants"
   zones = choice.zone_count?.with_noun("zone", "zones") else "automatic zones"
   "{plants}, {depths_of(choice.selection, core)}, at least {choice.min_grains} grains, {zones}"
 }

@@ -1,11 +1,16 @@
 import ./ages { AgeModel, Dating }
 import ./made_up { core_at, samples_of }
+import ./species { invented_flora }
 
 const model = AgeModel.of([Dating { depth: 0, age: -66 }, Dating { depth: 100, age: 34 }])
   else panic("they're in order")
 
-const pond = Core.of("", model, core_at([0, 25, 62, 385, 10_400], samples_of("ooooo")).samples)
-  else panic("they're in order")
+const pond = Core.of(
+  "",
+  invented_flora,
+  model,
+  core_at([0, 25, 62, 385, 10_400], samples_of("ooooo")).samples,
+) else panic("they're in order")
 
 fn span(first: Int, last: Int) -> Span { Span { first, last } }
 

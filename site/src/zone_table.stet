@@ -75,9 +75,10 @@ view SampleCount(zone: Span) {
 view Leaders(zone: Span) {
   <div class="leaders">
     for (plant, share) in leading_plants(study.counts, zone, study.choice.sum) key plant {
+      taxon = study.flora.taxa[plant]
       <span>
-        "{plant.label} {share.percent()}%"
-        <i style.background-color={plant.color} style.width="{100.0 * share.fraction()}%"></i>
+        "{taxon.label} {share.percent()}%"
+        <i style.background-color={taxon.color} style.width="{100.0 * share.fraction()}%"></i>
       </span>
     }
   </div>

@@ -2,7 +2,7 @@ import test_tabs { css, open_tab }
 import ./choice { max_zones }
 import ./invent { invent_core }
 import ./setup { first_seed }
-import ./plants { Plant }
+import ./species { Species }
 
 with test_tabs
 
@@ -17,8 +17,8 @@ test "the table lists zones that follow one another, and hold every sample" {
   expect tab.texts(css(".base"))[..4] == ["6/6 Firm", "2/6 Fragile", "3/6 Fragile", "5/7 Shaky"]
 
   swamp = invent_core(first_seed).counts()[33..41]
-  grains = swamp.sum(counts => Plant.all.sum(plant => counts.of(plant)))
-  percent = 100.0 * F64(swamp.sum(counts => counts.of(:sedges))) / F64(grains)
+  grains = swamp.sum(counts => Species.all.sum(plant => counts.of(plant.plant())))
+  percent = 100.0 * F64(swamp.sum(counts => counts.of(Species.sedges.plant()))) / F64(grains)
   expect tab.texts(css(".leaders span"))[6] == "Sedges {percent.to_fixed(1)}%"
   (bar, room) =
     (tab.bounding_boxes(css(".leaders i"))[6], tab.bounding_boxes(css(".leaders span"))[6])
@@ -41,8 +41,10 @@ test "a zone's leading plants are out of the chosen plants" {
   tab.type("Zones", "1")
   tab.click("Sedges")
   swamp = invent_core(first_seed).counts()[33..41]
-  grains = swamp.sum(counts => Plant.all.sum(plant => counts.of(plant)) - counts.of(:sedges))
-  percent = 100.0 * F64(swamp.sum(counts => counts.of(:oak))) / F64(grains)
+  grains = swamp.sum(
+    counts => Species.all.sum(plant => counts.of(plant.plant())) - counts.of(Species.sedges.plant())
+  )
+  percent = 100.0 * F64(swamp.sum(counts => counts.of(Species.oak.plant()))) / F64(grains)
   expect tab.texts(css(".leaders span"))[0] == "Oak {percent.to_fixed(1)}%"
 }
 

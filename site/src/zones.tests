@@ -1,8 +1,10 @@
 import ./choice { ZoneCount }
 import ./invent { Seed, invent_core }
-import ./made_up { InventedChoice, all_of, core_at, core_of, core_with, samples_of }
-import ./plants { PollenSum }
+import ./made_up {
+  InventedChoice, all_of, core_at, core_of, core_with, counts_of, samples_of, sum_of, sum_of_groups,
+}
 import ./setup { first_choice }
+import ./species { Species }
 
 fn zoned(letters: Str, choice: Choice) -> Text {
   zones = find_zones(core_of(letters), choice).zones
@@ -18,7 +20,7 @@ test "a wood that comes back is a new zone" { expect split("oooopppoooo") == "oo
 test "a sedge swamp is a zone only while sedges are in the sum" {
   letters = "ooossssooopppp"
   expect split(letters) == "ooo|ssss|ooo|pppp"
-  dry_land = Choice { ..all_of(letters), sum: PollenSum.of_groups([:trees, :shrubs, :herbs]) }
+  dry_land = Choice { ..all_of(letters), sum: sum_of_groups([:trees, :shrubs, :herbs]) }
   expect zoned(letters, dry_land) == "ooossssooo|pppp"
 }
 
@@ -53,14 +55,12 @@ test "there are never more zones than well-counted samples, but always one" {
 test "a run of samples with the same percentages is never parted, even across sparse ones" {
   expect split("ooo", zone_count: 3) == "ooo"
   expect split("oo..opp.oo", zone_count: 12) == "oo..o|pp.|oo"
-  expect zoned("osp", Choice {
-    ..all_of("osp", zone_count: 3),
-    sum: PollenSum.of([:hazel, :oak, :pine]),
-  }) == "os|p"
+  expect zoned("osp", Choice { ..all_of("osp", zone_count: 3), sum: sum_of([:hazel, :oak, :pine]) })
+    == "os|p"
 }
 
 test "percentages are compared unrounded, whatever the counts that they come from" {
-  samples = [(300, 100), (150, 50), (3001, 1000)].map(((oak, pine)) => Counts([
+  samples = [(300, 100), (150, 50), (3001, 1000)].map(((oak, pine)) => counts_of([
     (:oak, u32(oak)),
     (:pine, u32(pine)),
   ]))
@@ -88,7 +88,7 @@ test "any choice on any core can be zoned" (seed: Seed, choice: InventedChoice) 
   if choice.zone_count is some(count) {
     // The counts are small enough for two percentages that differ to be different as floats.
     percentages = zoning.counted.map(
-      at => Plant.all.map(plant => samples[at].share(plant, choice.sum)?.fraction())
+      at => Species.all.map(plant => samples[at].share(plant.plant(), choice.sum)?.fraction())
     )
     var runs = 1
     for at in 1..percentages.size { runs += Int(percentages[at] != percentages[at - 1]) }
