@@ -1,5 +1,6 @@
 // The page's title, and the buttons that apply to all of it.
 import icons { Icon }
+import ./files { SaveButton }
 import ./guide { Guide }
 import ./headline { headline }
 import ./study
@@ -34,6 +35,7 @@ pub view Masthead() {
       <button class="ghost" on.click={@is_guide_open = true}>
         <Icon name={icons.book_open}/>"How to read it"
       </button>
+      <SaveButton/>
       <button class="primary" on.click={study.take_new_core()}>
         <Icon name={icons.dices}/>"New core"
       </button>
