@@ -1,8 +1,10 @@
 // Only a few depths are dated. The ages between them are read off straight lines.
 import ./depth { Depth }
 
-// A depth below the lake bed, and its age in years before today.
-pub data Dating { depth: Depth, age: Int }
+// In years before today. Only a dating's age is limited, and not one that's read off a line.
+pub type Age = Int where -999 <= it <= 999_999
+
+pub data Dating { depth: Depth, age: Age }
 
 // Deeper mud is older.
 pub type AgeModel { pub readonly datings: List<Dating> }

@@ -9,6 +9,20 @@ pub table Group | label: Str     | color: Literal {
   aquatics      | "Water plants" | "#3f88b5"
 }
 
+// The group's own color for its first plant, and lighter or darker ones for the rest. Steps of the
+// golden ratio keep each far from the one before, however many there are.
+pub fn Group.shade(self, number: Int) -> Color {
+  color = colors.parse(@color) else panic("it's a color")
+  lift = ((0.5 + 0.618034 * F64(number)) % 1.0) - 0.5
+  colors.rgb(lifted(color.red(), lift), lifted(color.green(), lift), lifted(color.blue(), lift))
+}
+
+// Mixes in that much white, or black if it's negative.
+fn lifted(channel: u8, lift: F64) -> u8 {
+  room = if lift > 0.0 { 255 - channel } else { channel }
+  u8((F64(channel) + lift * F64(room)).round().to_int_clamped(0, 255))
+}
+
 pub const max_plants = 60
 
 // A plant is known by its place among its core's plants.

@@ -1,0 +1,75 @@
+// Files for tests to open.
+import random
+
+pub const mere = """
+  Depth,Age,Sedges,Beech,Oak,Grasses
+  Group,,Marsh plants,Trees,Trees,Herbs
+  0,-50,,,,
+  0.5,,10,40,70,280
+  10,,12,48,62,278
+  20,,8,36,76,280
+  38.5,,2,10,8,
+  40,,10,110,70,10
+  50,950,,,,
+  60,,14,104,70,12
+  100,2950,600,108,72,10
+  120,,560,112,66,12
+
+  """
+
+pub const group_names: List<Text> = ["Trees", "Shrubs", "Herbs", "Marsh plants", "Water plants"]
+
+// The depth is in millimeters. A line that's only a date has no counts.
+pub data Line { depth: Int, age: Int?, counts: List<Int>? }
+
+// What a good file says, in the file's order.
+pub data Sheet { names: List<Text>, groups: List<Text>, lines: List<Line> }
+
+const odd_names: List<Text> = [
+  "Age", "depth", "=1+1", "'=1+1", "Oak, \"cork\"", "Two\r\nlines", "Épicéa", "ブナ", "-5", "<b>",
+]
+
+// Its depths are uneven, some samples are sparse, and the vegetation changes now and then.
+pub fn random_sheet(number: Int, plants: Int, samples: Int) -> Sheet {
+  var rng = random.new(number), sheet = Sheet { names: [], groups: [], lines: [] }
+  for at in 0..plants {
+    is_odd = at < odd_names.size and rng.chance(0.4)
+    sheet.names.push(if is_odd { odd_names[at] } else { "Plant {at}" })
+    sheet.groups.push(group_names[rng.below(5)])
+  }
+
+  var depth = rng.below(3), age = rng.below(2000) - 999, usual = List<Int>()
+  for at in 0..samples {
+    if at == 0 or rng.chance(0.05) { usual = List.filled_by(plants, _ => 1 + rng.below(1 + rng.below(1500 / plants))) }
+
+    is_dated = at == 0 or at == samples - 1 or rng.chance(0.1)
+    is_dated_apart = is_dated and rng.chance(0.5)
+    if is_dated { age += 1 + rng.below([1, 3000][rng.below(2)]) }
+    if is_dated_apart {
+      sheet.lines.push(Line { depth, age, counts: none })
+      depth += 1 + rng.below(20)
+    }
+
+    is_sparse = rng.chance(0.2)
+    counts = usual.map(grains => if is_sparse { rng.below(2) } else { grains + rng.below(1 + grains / 2) })
+    sheet.lines.push(Line { depth, age: if is_dated and not is_dated_apart { age } else { none }, counts })
+    depth += 1 + rng.below([3, 300][rng.below(2)])
+  }
+
+  sheet
+}
+
+pub fn Sheet.rows(self) -> List<List<Text>> {
+  var rows: List<List<Text>> = [["Depth", "Age"] + @names, ["Group", ""] + @groups]
+  for line in @lines {
+    counts: List<Text> = line.counts?.map(grains => "{grains}") else @names.map(_ => "")
+    rows.push(["{line.depth / 10}.{line.depth % 10}", line.age.map(age => "{age}") else ""] + counts)
+  }
+
+  rows
+}
+
+// Every cell is in quotes, with spaces around.
+pub fn text_of(rows: [List<Text>]) -> Text {
+  rows.map(row => row.map(cell => " \"{cell.replace("\"", "\"\"")}\" ").join(",")).join("\n")
+}
