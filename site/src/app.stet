@@ -3,6 +3,7 @@ import widgets/toasts
 import widgets/tooltips
 import ./controls { AxisSwitch, DepthSlider, GroupButtons, MinGrainsSlider, ZoneCountSelect }
 import ./diagram { Diagram, Legend }
+import ./files { FileProblem }
 import ./grid { SimilarityPanel }
 import ./inspector { SamplePanel }
 import ./lanes { SurvivalPanel }
@@ -33,6 +34,7 @@ view Page() {
 
   <main on.keydown={if @listener.press(event, commands) is some(shortcut) { run(shortcut) }}>
     <Masthead/>
+    <FileProblem/>
     <div class="controls">
       <GroupButtons/><DepthSlider/><MinGrainsSlider/><ZoneCountSelect/><AxisSwitch/>
     </div>

@@ -44,13 +44,15 @@ table pressed_state(coverage: Coverage) -> Literal {
 
 // This does what the rulers do, for a keyboard too.
 pub view DepthSlider() {
+  // A step is one sample. An invented core's are evenly spaced, so there it counts centimeters.
+  live step = if study.source is :invented(_) { spacing_cm } else { 1 }
   live selection = study.choice.selection
-  var depths = Range { low: spacing_cm * @selection.first, high: spacing_cm * @selection.last }
+  var depths = Range { low: @step * @selection.first, high: @step * @selection.last }
 
   task follow_selection {
-    restart on @selection
+    restart on @selection, @step
 
-    @depths = Range { low: spacing_cm * @selection.first, high: spacing_cm * @selection.last }
+    @depths = Range { low: @step * @selection.first, high: @step * @selection.last }
   }
 
   <div class="control depths">
@@ -64,13 +66,13 @@ pub view DepthSlider() {
         aria-label="Depths"
         low_label="Top depth"
         high_label="Bottom depth"
-        max={spacing_cm * study.whole_core.last}
-        step={spacing_cm}
+        max={@step * study.whole_core.last}
+        step={@step}
         value={edit @depths}
         on.change={study.settle()}
         on.input={study.preview_selection(Span {
-          first: @depths.low / spacing_cm,
-          last: @depths.high / spacing_cm,
+          first: @depths.low / @step,
+          last: @depths.high / @step,
         })}
       />
       <button

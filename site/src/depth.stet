@@ -21,6 +21,4 @@ pub fn read_depth(text: Str) -> Depth? {
   Depth.of(10 * units + try tenths.parse_digits(10))
 }
 
-pub proof fn a_depth_reads_back(depth: Depth) {
-  claim read_depth(write_depth(depth)) == depth
-}
+pub proof fn a_depth_reads_back(depth: Depth) { claim read_depth(write_depth(depth)) == depth }

@@ -1,13 +1,60 @@
-// The buttons that save a core as a file, and open one.
+// Opening a core from a file, and saving one.
 import browser
 import icons { Icon }
+import uploads
+import ./core_reader { read_core }
 import ./core_writer { write_core }
 import ./study
 
-fn save_core() {
-  Files.download(File([write_core(study.core)], "{study.core.name} {study.seed}.csv"))
+// Why the last file that was tried wasn't opened.
+var problem: Text? = none
+
+action open_core(file: File) {
+  restart if running
+
+  @problem = none
+  name = Files.name(file)
+  bytes = await Files.read_bytes(file) else {
+    @problem = "{name} wasn't opened. The browser couldn't read it."
+    return
+  }
+
+  core = read_core(name, bytes) catch refusal {
+    @problem = "{name} wasn't opened. {refusal.sentence()}"
+    return
+  }
+
+  study.show_opened(core)
 }
 
-pub view SaveButton() {
+fn save_core() {
+  name = if study.source is :invented(seed) { "{study.core.name} {seed}" } else { name_stem() }
+  Files.download(File([write_core(study.core)], "{name}.csv"))
+}
+
+// The opened file's name, without its ".csv".
+pub fn name_stem() -> Text {
+  (stem, ending) = study.core.name.cut_last('.')
+  if ending?.lower_ascii() == "csv" { stem } else { study.core.name }
+}
+
+pub view FileButtons() {
+  <uploads.FileButton
+    class="ghost"
+    accept=".csv,text/csv"
+    multiple={false}
+    on.files={for file in value { open_core(file) }}
+  >
+    <Icon name={icons.folder_open}/>"Open core"
+  </uploads.FileButton>
   <button class="ghost" on.click={save_core()}><Icon name={icons.download}/>"Save core"</button>
+}
+
+pub view FileProblem() {
+  if @problem is some(message) {
+    <div id="file-problem" class="alert danger">
+      <p role="alert">{message}</p>
+      <button class="small" on.click={@problem = none}>"Dismiss"</button>
+    </div>
+  }
 }

@@ -12,8 +12,8 @@ import ./setup { Setup }
 
 pub fn write_setup(setup: Setup) -> Text {
   choices = [setup.choice] + setup.pinned.choices
-  flora = invent_core(setup.seed).flora
-  "{setup.seed}_{setup.axis.name}_{choices.map(choice => write_choice(choice, flora)).join("_")}"
+  flora = setup.source.core().flora
+  "{setup.source.code()}_{setup.axis.name}_{choices.map(choice => write_choice(choice, flora)).join("_")}"
 }
 
 // It's none for anything that the page couldn't show.
@@ -29,7 +29,7 @@ pub fn read_setup(code: Str) -> Setup? {
   }
 
   Setup {
-    seed,
+    source: :invented(seed),
     axis: try Axis.from_name(parts[1]),
     choice: try read_choice(parts[2], core),
     pinned,

@@ -7,7 +7,7 @@ test "a setup reads back as it was written" (
   choice: InventedChoice,
   others: List<InventedChoice>,
 ) {
-  var setup = Setup { seed, axis, choice }
+  var setup = Setup { source: :invented(seed), axis, choice }
   for other in others { _ = setup.pinned.add(other) }
   expect read_setup(write_setup(setup)) == setup
 }

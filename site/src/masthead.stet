@@ -1,6 +1,6 @@
 // The page's title, and the buttons that apply to all of it.
 import icons { Icon }
-import ./files { SaveButton }
+import ./files { FileButtons }
 import ./guide { Guide }
 import ./headline { headline }
 import ./study
@@ -11,7 +11,10 @@ pub view Masthead() {
   <header class="masthead">
     <hgroup>
       <h1>"Pollen Core Zones"</h1>
-      <p id="lake">"{study.core.name}, invented core no. {study.seed}"</p>
+      <p id="lake">
+        {study.core.name}
+        if study.source is :invented(seed) { ", invented core no. {seed}" }
+      </p>
     </hgroup>
     <div class="row">
       <button
@@ -35,7 +38,7 @@ pub view Masthead() {
       <button class="ghost" on.click={@is_guide_open = true}>
         <Icon name={icons.book_open}/>"How to read it"
       </button>
-      <SaveButton/>
+      <FileButtons/>
       <button class="primary" on.click={study.take_new_core()}>
         <Icon name={icons.dices}/>"New core"
       </button>

@@ -12,6 +12,12 @@ data Sweep { start_y: F64, grip: Grip, swept: Span? = none }
 
 var sweep: Sweep? = none
 
+task let_go_of_old_core {
+  restart on study.source
+
+  cancel_sweep()
+}
+
 fn press(event: PointerEvent) {
   sample = study.scale.sample_at(place_of(event))
   inspector.inspect(sample)

@@ -49,14 +49,16 @@ fn shares_found(counts: Counts, sum: PollenSum) -> List<(Plant, Share)> {
 // A row for each selected sample, with the grains and percentage of each chosen plant.
 pub fn samples_csv(core: Core, choice: Choice) -> Text {
   taxa = choice.sum.plants.map(plant => core.flora.taxa[plant])
-  var writer = csv.Writer.for_people(',')
-  writer.write_row(
+  var headings = csv.Writer.for_people(',')
+  headings.write_row(
     ["Depth (cm)", "Age (years ago)", "Zone", "Pollen sum", "Too few grains"]
       + taxa.flat_map(taxon => ["{taxon.label} grains", "{taxon.label} %"])
   )
 
-  for row in sample_rows(core, choice) { writer.write_row(row) }
-  writer.take_text()
+  // Only a name could run as a formula, and a writer for people quotes a row with a negative age.
+  var rows = csv.Writer.for_programs(',')
+  for row in sample_rows(core, choice) { rows.write_row(row) }
+  headings.take_text() + rows.take_text()
 }
 
 fn sample_rows(core: Core, choice: Choice) -> List<List<Text>> {

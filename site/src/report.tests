@@ -1,5 +1,7 @@
+import ./core_reader { read_core }
 import ./made_up { all_of, core_of, samples_of, sum_of }
 import ./profiles { MinGrains }
+import ./sheets { mere }
 import ./species { Species }
 
 fn leaders(letters: Str, plants: [Species]) -> List<Text> {
@@ -39,4 +41,9 @@ test "the file marks the samples under the analyst's minimum, and not one that j
   expect marks(21) == ["150 no", "20 yes", "9 yes"]
   expect marks(150) == ["150 no", "20 yes", "9 yes"]
   expect marks(151) == ["150 yes", "20 yes", "9 yes"]
+}
+
+test "a plant's name can't run as a formula in the file of samples" {
+  core = read_core("", mere.replace("Beech", "=1+1"))
+  expect csv.rows(samples_csv(core, Choice.of_whole(core)), ',')[0][5] == "'=1+1 grains"
 }

@@ -18,6 +18,13 @@ live herbs = PollenSum.of_groups([:herbs], study.flora)
 live by_depth = Scale(study.core, :depth, study.whole_core)
 live by_age = Scale(study.core, :age, study.whole_core)
 
+// A drag has hold of samples, which another core may not have.
+task let_go_of_old_core {
+  restart on study.source
+
+  @drag = none
+}
+
 pub fn place_of(event: PointerEvent) -> F64 { 100.0 * event.y / event.height }
 
 fn start_drag(event: PointerEvent, ruler: Scale) {
@@ -105,9 +112,13 @@ view Ribbon() {
   live selection = study.choice.selection
   live tops = (@by_depth.top(@selection.first), @by_age.top(@selection.first))
   live bottoms = (@by_depth.bottom(@selection.last), @by_age.bottom(@selection.last))
-  live datings = study.core.ages.datings[1..].map(
-    it => (it, @by_depth.place(centimeters(it.depth)), @by_age.place(F64(it.age)))
+
+  // An invented core's first date is only the lake bed, which is today.
+  live dated = study.core.ages.datings[Int(study.source is :invented(_))..].filter(
+    it => @by_depth.has(centimeters(it.depth))
   )
+  live datings =
+    @dated.map(it => (it, @by_depth.place(centimeters(it.depth)), @by_age.place(F64(it.age))))
 
   <div class="ribbon">
     <svg viewBox="0 0 1 100" preserveAspectRatio="none" aria-hidden="true">

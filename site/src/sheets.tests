@@ -1,5 +1,6 @@
 // Files for tests to open.
 import random
+import test_tabs { BrowserTab, css, wait }
 
 pub const mere = """
   Depth,Age,Sedges,Beech,Oak,Grasses
@@ -16,6 +17,12 @@ pub const mere = """
   120,,560,112,66,12
 
   """
+
+pub fn open_file(tab: BrowserTab, text: Str, name: Str = "mere.csv") {
+  tab.add_file(name, "text/csv", text.bytes)
+  tab.type(css("input[type=file]"), name)
+  wait(100ms)
+}
 
 pub const group_names: List<Text> = ["Trees", "Shrubs", "Herbs", "Marsh plants", "Water plants"]
 
@@ -40,7 +47,9 @@ pub fn random_sheet(number: Int, plants: Int, samples: Int) -> Sheet {
 
   var depth = rng.below(3), age = rng.below(2000) - 999, usual = List<Int>()
   for at in 0..samples {
-    if at == 0 or rng.chance(0.05) { usual = List.filled_by(plants, _ => 1 + rng.below(1 + rng.below(1500 / plants))) }
+    if at == 0 or rng.chance(0.05) {
+      usual = List.filled_by(plants, _ => 1 + rng.below(1 + rng.below(1500 / plants)))
+    }
 
     is_dated = at == 0 or at == samples - 1 or rng.chance(0.1)
     is_dated_apart = is_dated and rng.chance(0.5)
@@ -51,8 +60,14 @@ pub fn random_sheet(number: Int, plants: Int, samples: Int) -> Sheet {
     }
 
     is_sparse = rng.chance(0.2)
-    counts = usual.map(grains => if is_sparse { rng.below(2) } else { grains + rng.below(1 + grains / 2) })
-    sheet.lines.push(Line { depth, age: if is_dated and not is_dated_apart { age } else { none }, counts })
+    counts =
+      usual.map(grains => if is_sparse { rng.below(2) } else { grains + rng.below(1 + grains / 2) })
+    sheet.lines.push(Line {
+      depth,
+      age: if is_dated and not is_dated_apart { age } else { none },
+      counts,
+    })
+
     depth += 1 + rng.below([3, 300][rng.below(2)])
   }
 
@@ -63,7 +78,9 @@ pub fn Sheet.rows(self) -> List<List<Text>> {
   var rows: List<List<Text>> = [["Depth", "Age"] + @names, ["Group", ""] + @groups]
   for line in @lines {
     counts: List<Text> = line.counts?.map(grains => "{grains}") else @names.map(_ => "")
-    rows.push(["{line.depth / 10}.{line.depth % 10}", line.age.map(age => "{age}") else ""] + counts)
+    rows.push(
+      ["{line.depth / 10}.{line.depth % 10}", line.age.map(age => "{age}") else ""] + counts
+    )
   }
 
   rows

@@ -3,14 +3,15 @@ import router
 import extra/undo
 import widgets/toasts
 import ./choice { Choice, ZoneCount }
-import ./core { Span }
+import ./core { Core, Span }
 import ./curves { sparse_runs }
-import ./invent { invent_core, max_seed }
+import ./invent { max_seed }
 import ./link { read_setup, write_setup }
 import ./plants { Group, Plant, PollenSum }
 import ./profiles { MinGrains, profiles_of }
 import ./scale { Axis, Scale }
 import ./setup { Setup }
+import ./source { Source }
 import ./survival { supports_for }
 import ./trials { run_trials }
 import ./zones { find_zones }
@@ -21,11 +22,11 @@ var current = read_setup(router.query("setup") else "") else Setup {}
 var settled = @current
 var history = undo.History<Setup>.new()
 
-pub live seed = @current.seed
+pub live source = @current.source
 pub live choice = @current.choice
 pub live axis = @current.axis
 
-pub live core = invent_core(@seed)
+pub live core = @source.core()
 pub live flora = @core.flora
 pub live all_plants = PollenSum.of(@flora.plants())
 pub live whole_core = @core.whole()
@@ -131,8 +132,19 @@ pub fn unpin(pin: Choice) {
   settle()
 }
 
-// Any core but the present one may come up. It's shown whole, with the same plants chosen.
+pub fn show_opened(opened: Core) {
+  @current.start_on(Source.of_file(opened))
+  settle()
+}
+
+// Any core but the present one may come up. It's shown whole, and after another invented one, with
+// the same plants chosen.
 pub fn take_new_core() {
-  @current.seed = (@seed + Random.below(max_seed - 1)) % max_seed + 1
+  if @source is :invented(seed) {
+    @current.source = :invented((seed + Random.below(max_seed - 1)) % max_seed + 1)
+  } else {
+    @current.start_on(:invented(1 + Random.below(max_seed)))
+  }
+
   select(@whole_core)
 }

@@ -4,6 +4,7 @@ import fields
 import icons { Icon }
 import extra/data_table
 import ./core { Span }
+import ./files { name_stem }
 import ./report { leading_plants, samples_csv }
 import ./score { Score }
 import ./study
@@ -20,7 +21,13 @@ live rows = List.filled_by(study.zoning.zones.size, index => ZoneRow {
 
 fn download() {
   text = samples_csv(study.core, study.choice)
-  Files.download(File([text], "pollen-core-{study.seed}.csv"))
+  name = if study.source is :invented(seed) {
+    "pollen-core-{seed}"
+  } else {
+    "{name_stem()}-samples"
+  }
+
+  Files.download(File([text], "{name}.csv"))
 }
 
 pub view ZonesPanel() {

@@ -1,7 +1,6 @@
 // Whatever is selected, by depth or by age, the lanes and their scale show just those samples.
 import test_tabs { BoundingBox, BrowserTab, css, open_tab }
 import ./core { Span }
-import ./invent { invent_core }
 import ./link { write_setup }
 import ./made_up { likely_choice }
 import ./pins { Pins }
@@ -14,7 +13,7 @@ with test_tabs
 // The depth or the age at the top of a sample.
 fn top_of(sample: Int, setup: Setup) -> F64 {
   depth = F64(8 * sample - 4)
-  if setup.axis == :depth { depth } else { invent_core(setup.seed).ages.exact_age_at(10.0 * depth) }
+  if setup.axis == :depth { depth } else { setup.source.core().ages.exact_age_at(10.0 * depth) }
 }
 
 // How many pixels from the window's edge a depth or an age belongs.
@@ -45,10 +44,16 @@ test "each lane is its own choice's zones, cut off at the selection, under a sca
   number = each(1..=4)
   var pinned = Pins()
   for pin in 1..=3 { _ = pinned.add(likely_choice(100 * number + pin)) }
-  setup = Setup { seed: number, axis: each(Axis.all), choice: likely_choice(number), pinned }
+  setup = Setup {
+    source: :invented(number),
+    axis: each(Axis.all),
+    choice: likely_choice(number),
+    pinned,
+  }
+
   tab = open_tab("/?setup={write_setup(setup)}")
 
-  for trial in run_trials(invent_core(setup.seed), setup.choice, pinned.choices) {
+  for trial in run_trials(setup.source.core(), setup.choice, pinned.choices) {
     expect_zones(tab, setup, "[aria-label='Lane of {trial.label}']", trial.zoning.zones)
   }
 
