@@ -1,14 +1,15 @@
 // Writes a setup as a short code for the page's address, and reads it back. The parts are the
-// core's number, the axis, the choice and then any pinned choices, as in
+// core's number or fingerprint, the axis, the choice and then any pinned choices, as in
 // "15_depth_111111111110000-0-95-100-0".
 import ./choice { Choice, ZoneCount }
 import ./core { Core, Span }
-import ./invent { Seed, invent_core }
+import ./invent { Seed }
 import ./pins { Pins }
 import ./plants { Flora, PollenSum }
 import ./profiles { MinGrains }
 import ./scale { Axis }
 import ./setup { Setup }
+import ./source { Source, file_prefix }
 
 pub fn write_setup(setup: Setup) -> Text {
   choices = [setup.choice] + setup.pinned.choices
@@ -16,24 +17,33 @@ pub fn write_setup(setup: Setup) -> Text {
   "{setup.source.code()}_{setup.axis.name}_{choices.map(choice => write_choice(choice, flora)).join("_")}"
 }
 
+// Whether the code was made with an opened core, other than the one that's kept.
+pub fn needs_its_file(code: Str, kept: Source?) -> Bool {
+  code.starts_with(file_prefix) and kept?.code() != code.cut('_').0
+}
+
 // It's none for anything that the page couldn't show.
-pub fn read_setup(code: Str) -> Setup? {
+pub fn read_setup(code: Str, kept: Source? = none) -> Setup? {
   parts = code.split('_').list()
   if parts.size < 3 { return none }
 
-  seed = try Seed.of(try parts[0].to_int())
-  core = invent_core(seed)
+  source = try read_source(parts[0], kept)
+  core = source.core()
   var pinned = Pins()
   for part in parts[3..] {
     if not pinned.add(try read_choice(part, core)) { return none }
   }
 
   Setup {
-    source: :invented(seed),
+    source,
     axis: try Axis.from_name(parts[1]),
     choice: try read_choice(parts[2], core),
     pinned,
   }
+}
+
+fn read_source(code: Str, kept: Source?) -> Source? {
+  if kept?.code() == code { kept } else { :invented(try Seed.of(try code.to_int())) }
 }
 
 fn write_choice(choice: Choice, flora: Flora) -> Text {

@@ -5,9 +5,11 @@ import ./core { Core }
 import ./core_writer { write_core }
 import ./invent { Seed, invent_core }
 
+pub const file_prefix = "file-"
+
 // The fingerprint stands for the core in a link. It's the same for any file with the same plants,
 // groups, depths, dates and counts, whatever the file is called.
-pub type Opened { pub readonly fingerprint: Text, core: Core }
+pub type Opened { fingerprint: Text, core: Core }
 
 pub type Source = invented(Seed) | opened(Frozen<Opened>)
 
@@ -27,6 +29,6 @@ pub fn Source.core(self) -> Core {
 pub fn Source.code(self) -> Text {
   match self {
     :invented(seed) => "{seed}"
-    :opened(file) => "file-{file.fingerprint}"
+    :opened(file) => "{file_prefix}{file.fingerprint}"
   }
 }

@@ -6,7 +6,8 @@ import ./choice { Choice, ZoneCount }
 import ./core { Core, Span }
 import ./curves { sparse_runs }
 import ./invent { max_seed }
-import ./link { read_setup, write_setup }
+import ./kept { keep, kept_source }
+import ./link { needs_its_file, read_setup, write_setup }
 import ./plants { Group, Plant, PollenSum }
 import ./profiles { MinGrains, profiles_of }
 import ./scale { Axis, Scale }
@@ -16,7 +17,7 @@ import ./survival { supports_for }
 import ./trials { run_trials }
 import ./zones { find_zones }
 
-var current = read_setup(router.query("setup") else "") else Setup {}
+var current = linked_setup()
 
 // This lags behind `current` during a drag, so that the whole drag is one step to undo.
 var settled = @current
@@ -44,9 +45,41 @@ pub live can_pin = @current.pinned.can_add(@choice)
 pub live can_undo = @history.can_undo()
 pub live can_redo = @history.can_redo()
 
-task report_damaged_link {
-  if router.query("setup") is some(code) and read_setup(code) is none {
+fn linked_setup() -> Setup {
+  code = router.query("setup") else return Setup {}
+  read_setup(code, kept: kept_source()) else Setup {}
+}
+
+task report_bad_link {
+  code = router.query("setup") else return
+  kept = kept_source()
+  if needs_its_file(code, kept) {
+    toasts.show(
+      "That link needs its file, so this is the first core. Open the file, and follow the link again.",
+      kind: :warning,
+      duration: 20s,
+    )
+  } else if read_setup(code, kept: kept) is none {
     toasts.show("That link couldn't be read, so this is the first core.", kind: :warning)
+  }
+}
+
+// Whether a reload would lose the opened core that's shown.
+pub var is_unkept = false
+
+fn keep_shown_core() { @is_unkept = @source is :opened(_) and not keep(@core) }
+
+// Another tab may have kept its own core since this one was last used.
+task keep_on_change {
+  restart on @settled
+
+  keep_shown_core()
+}
+
+task keep_on_return {
+  loop {
+    await Window.wait_for(["visibilitychange", "focus"])
+    if Window.is_visible() { keep_shown_core() }
   }
 }
 
