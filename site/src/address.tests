@@ -83,3 +83,20 @@ test "while a key is held, the address keeps up, but changes no faster than brow
   tab.reload()
   expect tab.value("Top depth") == "480"
 }
+
+test "nor does a key that's held on a button change the address faster than browsers allow" {
+  tab = open_tab("/?setup=15_depth_111111111111111-0-3-100-0")
+  var changes = 0, address = tab.address()
+  for _ in 0..60 {
+    tab.press_in("Oak", "enter")
+    changes += Int(tab.address() != address)
+    address = tab.address()
+    wait(50ms)
+  }
+
+  // After the first 20, there's at most one every 400 ms.
+  expect 20 < changes <= 25
+  wait(500ms)
+  tab.reload()
+  expect tab.attribute("Oak", "aria-pressed") == "true"
+}

@@ -31,7 +31,6 @@ test "a reload shows the opened core, with its choices" {
     and tab.is_visible("Pin 1")
   for control in ["Redo", "Marsh plants"] { tab.click(control) }
 
-  wait(1s)
   tab.reload()
   expect tab.texts(css("#lake, .left-out button")) == ["mere.csv", "Sedges"]
   expect tab.texts(css(".zone-depths")) == ["0.5–10 cm", "20 cm", "38.5–120 cm"]

@@ -86,9 +86,12 @@ task keep_on_return {
 // The address holds the setup, so that a reload or a shared link shows the same thing. It's left
 // alone until something changes, so that a damaged link can still be mended.
 task follow_in_address {
-  var written = @settled
+  var written = @settled, hurried = List<Moment>()
   loop {
     await until @settled != written
+    may_be_slider = @settled.source == written.source
+      and (@settled.choice.selection != written.choice.selection
+        or @settled.choice.min_grains != written.choice.min_grains)
     written = @settled
     if written == Setup {} {
       router.replace("/")
@@ -96,8 +99,11 @@ task follow_in_address {
       router.replace("/?setup={write_setup(written)}")
     }
 
-    // A key that's held on a slider would change the address faster than browsers allow.
-    await sleep(400ms)
+    // Safari allows 100 changes in 30 seconds, and a held key would make more. The pause allows 75,
+    // so a few quick clicks can do without it, and a reload straight after them loses nothing.
+    now = Clock.now()
+    hurried.retain(time => now - time < 30s)
+    if may_be_slider or hurried.size == 20 { await sleep(400ms) } else { hurried.push(now) }
   }
 }
 
