@@ -45,7 +45,7 @@ main { display: grid; grid-template-columns: minmax(0, 1fr); gap: 0.9rem; max-wi
 /* This marks a dated depth. */
 .dating { width: 7px; height: 7px; rotate: 45deg; background: var(--foreground); }
 
-.core-panel { container-type: inline-size; display: grid; grid-template-columns: auto minmax(0, 1fr); gap: 0.3rem 0.4rem; align-content: start; padding-top: 0.3rem; }
+.core-panel { display: grid; grid-template-columns: auto minmax(0, 1fr); gap: 0.3rem 0.4rem; align-content: start; padding-top: 0.3rem; }
 
 .side-panels { display: grid; gap: 0.9rem; grid-template-rows: auto 1fr; }
 
@@ -54,7 +54,7 @@ main { display: grid; grid-template-columns: minmax(0, 1fr); gap: 0.9rem; max-wi
 .note { margin: 0; color: var(--muted-foreground); font-size: 0.8rem; line-height: 1.35; }
 
 .legend { grid-column: 1 / -1; display: flex; flex-wrap: wrap; gap: 0.2rem 1.2rem; margin: 0; padding: 0; list-style: none; color: var(--muted-foreground); font-size: 0.78rem; }
-.legend li:not(.scroll-hint) { display: flex; align-items: center; gap: 0.4rem; margin: 0; }
+.legend li { display: flex; align-items: center; gap: 0.4rem; margin: 0; }
 
 @media (width < 1260px) {
   :root { --plot: 30rem; }

@@ -38,5 +38,6 @@
 .control select, .segmented { height: 2.15rem; min-height: 0; }
 .control select { padding-block: 0; background-color: var(--card); }
 
-.depths { width: 16rem; }
+/* It keeps room for its longest wording, so that the rulers don't move during a drag. */
+.depths { width: max(16rem, var(--length) * 0.39rem); max-width: 100%; }
 .depths-row { display: grid; grid-template-columns: minmax(0, 1fr) auto; align-items: center; gap: 0.6rem; height: 2.15rem; }

@@ -8,7 +8,7 @@ import ./plants { Coverage, Group }
 import ./profiles { MinGrains }
 import ./scale { Axis }
 import ./study
-import ./words { ages_of, depths_of }
+import ./words { ages_of, depths_of, longest_span_text }
 
 pub view GroupButtons() {
   <div class="control" role="group" aria-labelledby="sum-label">
@@ -55,7 +55,7 @@ pub view DepthSlider() {
     @depths = Range { low: @step * @selection.first, high: @step * @selection.last }
   }
 
-  <div class="control depths">
+  <div class="control depths" style.--length={longest_span_text(study.core)}>
     <span class="control-label">
       <output id="selection">
         "{depths_of(@selection, study.core)}, {ages_of(@selection, study.core)}"

@@ -1,13 +1,23 @@
+.frame {
+  container-type: inline-size;
+  --axis-width: max(4.1rem, var(--label-length) * 0.46rem + 0.9rem);
+  --stack-width: calc(0.12 * max(45rem, 100cqw));
+  --zones-width: 3.4rem;
+  --tree-width: 4.6rem;
+
+  /* At its narrowest, a column of 20% still keeps its name clear of the next. The grains, zones and
+     tree take 13.6rem, with their gaps. */
+  --plants-width: calc(var(--percent) * 0.032rem + var(--left-out) * 11px + var(--plants) * 5px);
+  --least-width: max(45rem, var(--axis-width) + var(--stack-width) + var(--plants-width) + 13.6rem);
+}
+
 .scroller { overflow-x: auto; overflow-y: hidden; }
 
 .diagram {
-  --axis-width: 4.1rem;
-  --zones-width: 3.4rem;
-  --tree-width: 4.6rem;
   position: relative;
   display: flex;
   gap: 5px;
-  min-width: 45rem;
+  min-width: var(--least-width);
   font-size: 0.72rem;
   font-variant-numeric: tabular-nums;
   user-select: none;
@@ -15,12 +25,13 @@
 
 .column {
   display: grid;
-  grid-template: var(--head) var(--plot) var(--foot) / minmax(0, 1fr);
+  grid-template: 1fr var(--plot) var(--foot) / minmax(0, 1fr);
   flex: none;
   min-width: 0;
 }
 
 .head {
+  grid-area: 1 / 1;
   position: relative;
   display: flex;
   flex-direction: column;
@@ -49,7 +60,7 @@
 .tick { position: absolute; right: 0; translate: 0 -50%; color: var(--muted-foreground); }
 .tick::after { content: ""; display: inline-block; width: 4px; margin-left: 3px; border-top: 1px solid; vertical-align: middle; }
 
-.stack-column { width: 12%; margin-right: 0.5rem; }
+.stack-column { width: var(--stack-width); margin-right: 0.5rem; }
 
 .plant { flex-basis: 0; transition: flex-grow 0.3s, flex-basis 0.3s; }
 .plant .plot { box-shadow: -1px 0 var(--rule); }
@@ -82,8 +93,8 @@
 .too-few { fill: var(--sparse); }
 .minimum { stroke: var(--sparse); stroke-dasharray: 2 2; }
 
-.overlay { position: absolute; inset: var(--head) 0 var(--foot) var(--axis-width); }
-.sparse { position: absolute; inset-inline: 0; }
+.overlay { position: absolute; inset: auto 0 var(--foot) var(--axis-width); height: var(--plot); }
+.sparse { position: absolute; inset-inline: 0; min-height: 2px; }
 
 .zones { width: var(--zones-width); }
 .zone {
@@ -127,6 +138,7 @@
 .key-line { flex: none; width: 1.6rem; border-top: var(--line); }
 .key-box { width: 1.6rem; height: 0.75rem; outline: 1px solid var(--stripe); }
 
-/* The diagram scrolls once its least width won't fit beside the rulers, which take 8.8rem. */
-.scroll-hint { display: none; margin: 0; }
-@container (width < 53.8rem) { .scroll-hint { display: block; } }
+/* The hint has no width while the diagram fits, and all of it once the diagram scrolls. */
+.scroll-hint { container-type: inline-size; width: clamp(0px, (var(--least-width) - 100%) * 999, 100%); }
+.scroll-hint p { display: none; margin: 0; color: var(--muted-foreground); font-size: 0.78rem; }
+@container (width > 0) { .scroll-hint p { display: block; } }

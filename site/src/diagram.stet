@@ -1,7 +1,9 @@
 // The pollen diagram. Its columns all share one scale, which runs down the core.
 import ./curves { bars, column_width, silhouette }
+import ./name_room { NameRoom }
 import ./plants { Plant, Taxon }
 import ./probe { Probe }
+import ./scale { longest_label }
 import ./score { Score }
 import ./spacing { spread }
 import ./study
@@ -12,16 +14,37 @@ import ./words { zone_letter }
 // A score's height, as a percentage of the shortest that the diagram can be.
 const score_room = 3.4
 
+live ticks = study.scale.ticks(11)
+
+// The width of each chosen plant's column, in percent.
+live widths = List.filled_by(
+  study.choice.sum.plants.size,
+  at => column_width(study.profiles, study.choice.selection, at),
+)
+
 pub view Diagram() {
-  <div class="scroller">
-    <div class="diagram">
-      <AxisColumn/>
-      <StackColumn/>
-      for plant, taxon in study.flora.taxa key plant { <PlantColumn plant={plant} taxon={taxon}/> }
-      <GrainsColumn/>
-      <ZonesColumn/>
-      <TreeColumn/>
-      <div class="overlay"><SparseBands/><BoundaryLines/><Probe/></div>
+  <div
+    class="frame"
+    style.--label-length={longest_label(@ticks)}
+    style.--plants={study.flora.taxa.size}
+    style.--left-out={study.flora.taxa.size - @widths.size}
+    style.--percent={@widths.sum()}
+  >
+    <div class="scroller">
+      <div class="diagram">
+        <AxisColumn/>
+        <StackColumn/>
+        for plant, taxon in study.flora.taxa key plant {
+          <PlantColumn plant={plant} taxon={taxon}/>
+        }
+        <GrainsColumn/>
+        <ZonesColumn/>
+        <TreeColumn/>
+        <div class="overlay"><SparseBands/><BoundaryLines/><Probe/></div>
+      </div>
+    </div>
+    <div class="scroll-hint">
+      <p>"Scroll the diagram sideways for each plant and the zones."</p>
     </div>
   </div>
 }
@@ -29,8 +52,9 @@ pub view Diagram() {
 view AxisColumn() {
   <div class="column axis">
     <div class="head"><b>{study.axis.label}</b>{study.axis.unit}</div>
+    <NameRoom/>
     <div class="plot">
-      for tick in study.scale.ticks(11) {
+      for tick in @ticks {
         <span class="tick" style.top="{tick.place}%">{tick.label}</span>
       }
     </div>
@@ -64,8 +88,7 @@ view StackColumn() {
 view PlantColumn(plant: Plant, taxon: Taxon) {
   live place_in_sum = study.choice.sum.plants.find(plant)
   live is_chosen = @place_in_sum is not none
-  live width =
-    @place_in_sum.map(at => column_width(study.profiles, study.choice.selection, at)) else 0
+  live width = @place_in_sum.map(at => @widths[at]) else 0
 
   <div class="column plant plant-{plant}" class.left-out={not @is_chosen} style.flex-grow={@width}>
     <div class="head">
@@ -172,7 +195,6 @@ pub view Legend() {
   live sparse = @selection.size() - study.zoning.counted.size
 
   <ul class="legend">
-    <li class="scroll-hint">"Scroll the diagram sideways for each plant and the zones."</li>
     for standing in Standing.all {
       <li class="standing-{standing.name}">
         <span class="key-line"></span>"{standing.label} boundary"

@@ -6,7 +6,7 @@
 
 .grid { position: relative; aspect-ratio: 1; cursor: crosshair; }
 .grid svg { display: block; width: 100%; height: 100%; }
-.grid .hatched { position: absolute; top: 0; left: 0; width: 100%; height: 100%; pointer-events: none; }
+.grid .hatched { position: absolute; top: 0; left: 0; width: 100%; height: 100%; min-width: 1px; min-height: 1px; pointer-events: none; }
 
 .cells { shape-rendering: crispEdges; }
 .block, .crosshair { fill: none; vector-effect: non-scaling-stroke; }

@@ -2,7 +2,7 @@
 import ./core { Span }
 import ./counts { Counts }
 import ./plants { Plant, Taxon }
-import ./slide { scatter_grains }
+import ./slide { dot_width, scatter_grains }
 import ./study
 import ./words { ages_of, depths_of, zone_letter }
 
@@ -44,18 +44,30 @@ pub view SamplePanel() {
       </div>
       <Slide counts={@counts}/>
     </div>
-    <ul class="tally" aria-label="Grains and percentage of each plant">
-      for plant, taxon in study.flora.taxa key plant {
-        <PlantCount plant={plant} taxon={taxon} counts={@counts}/>
-      }
-    </ul>
+    <div class="tally-box">
+      <ul
+        class="tally"
+        class.long-names={study.flora.taxa.any(taxon => taxon.label.char_count() > 10)}
+        aria-label="Grains and percentage of each plant"
+      >
+        for plant, taxon in study.flora.taxa key plant {
+          <PlantCount plant={plant} taxon={taxon} counts={@counts}/>
+        }
+      </ul>
+    </div>
   </section>
 }
 
 view Slide(counts: Counts) {
   live dots = scatter_grains(counts, study.flora)
 
-  <svg class="slide" viewBox="-52 -52 104 104" role="img" aria-label="A dot for each grain">
+  <svg
+    class="slide"
+    style.--dot={dot_width(counts.total(study.all_plants))}
+    viewBox="-52 -52 104 104"
+    role="img"
+    aria-label="A dot for each grain"
+  >
     for plant, taxon in study.flora.taxa key plant {
       <path stroke={taxon.color} class.left-out={not study.choice.sum.has(plant)} d={@dots[plant]}/>
     }
@@ -67,7 +79,7 @@ view PlantCount(plant: Plant, taxon: Taxon, counts: Counts) {
 
   <li class="count-{plant}" class.left-out={not study.choice.sum.has(plant)}>
     <i style.background-color={taxon.color}></i>
-    <span data-tip={taxon.latin}>{taxon.label}</span>
+    <span class="label" data-tip={taxon.latin}>{taxon.label}</span>
     <span class="grains">"{counts.of(plant)}"</span>
     <b>
       if @share is some(share) { "{share.percent()}%" } else { "–" }

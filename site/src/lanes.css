@@ -1,6 +1,6 @@
 /* It reaches into the panel's padding, to make room for a label at either end of the scale. */
 .scroller { overflow-x: auto; margin-inline: -0.7rem; }
-.lanes { display: grid; gap: 4px; min-width: 37.4rem; padding: 0 1.5rem 0.4rem 0.7rem; font-size: 0.85rem; outline: none; }
+.lanes { --half-label: calc(var(--label-length) * 0.23rem); display: grid; gap: 4px; min-width: 37.4rem; padding: 0 max(1.5rem, var(--half-label)) 0.4rem 0.7rem; font-size: 0.85rem; outline: none; }
 .lane { display: grid; grid-template-columns: 13rem minmax(0, 1fr); align-items: center; }
 .present { margin-bottom: 0.3rem; }
 
@@ -15,6 +15,7 @@
 .track { position: relative; height: 1.7rem; }
 .track.bare { height: 1.2rem; }
 .track > div { position: absolute; inset-block: 0; }
+.track > .hatched { min-width: 1.5px; }
 .track > span { position: absolute; top: 50%; display: flex; translate: -50% -50%; }
 
 /* The gaps between a lane's stretches are its own boundaries. */
@@ -50,7 +51,7 @@
 @media (width < 940px) { .scores { --room: 46; } }
 
 @media (width < 640px) {
-  .lanes { min-width: 0; padding-left: 1.1rem; }
+  .lanes { min-width: 0; padding-left: max(1.1rem, var(--half-label) - 0.3rem); }
   .lane { grid-template-columns: minmax(0, 1fr); }
   .track > span, .scores > span { scale: 0.82; }
 }

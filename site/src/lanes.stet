@@ -3,6 +3,7 @@
 import icons { Icon }
 import ./choice { Choice }
 import ./curves { sparse_runs }
+import ./scale { longest_label }
 import ./score { Score }
 import ./spacing { spread }
 import ./study
@@ -33,6 +34,9 @@ live mark_places = spread(
   mark_room(@window_width),
 )
 
+// There's room for nine labels of six characters.
+live ticks = study.scale.ticks(54 / max(longest_label(study.scale.ticks(9)), 6))
+
 pub view SurvivalPanel() {
   <section class="panel" aria-labelledby="survival-title">
     <header>
@@ -48,7 +52,7 @@ pub view SurvivalPanel() {
       </button>
     </header>
     <div class="scroller">
-      <div class="lanes" tabindex="-1">
+      <div class="lanes" tabindex="-1" style.--label-length={longest_label(@ticks)}>
         <Ticks/>
         <PresentLane/>
         for trial in study.trials { <TrialLane trial={trial}/> }
@@ -67,7 +71,7 @@ view Ticks() {
   <div class="lane">
     <span class="caption">"{study.axis.label}, {study.axis.unit}"</span>
     <div class="track bare">
-      for tick in study.scale.ticks(9) {
+      for tick in @ticks {
         <span class="caption" style.left="{tick.place}%">{tick.label}</span>
       }
     </div>

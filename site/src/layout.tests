@@ -1,5 +1,6 @@
 // Whether the page can be read, from a phone's width to a laptop's.
-import test_tabs { BrowserTab, css, open_tab }
+import test_tabs { BrowserTab, css, open_tab, wait }
+import ./sheets { mere, open_file, wide_file }
 
 with test_tabs
 
@@ -121,4 +122,66 @@ test "at every width, a label at the very end of the lanes' scale is shown whole
       expect frame.x <= label.x and label.x + label.width <= frame.x + frame.width
     }
   }
+}
+
+// Two dates a millimeter apart carry the ages on to a hundred billion years.
+const ancient = "Depth,Age,Oak\nGroup,,Trees\n0,-999,\n0.1,999999,200\n9999.9,,300"
+
+test "at every width, an opened core's long names and figures fit, and keep apart" {
+  set_time_limit(3m)
+  tab = open_tab("/?setup=15_age_111111111111111-0-95-100-0")
+  open_file(tab, each(wide_file(20), ancient), name: "core".repeat(30))
+  open_file(tab, "x".repeat(99), name: "bad".repeat(30))
+  must_fit = [
+    "html", ".masthead", ".alert", ".controls", ".panel", ".tally li", ".facts", ".lanes",
+    ".rulers .foot", ".zone-table td:not(:last-child)", ".leaders span",
+  ]
+  must_be_apart = [
+    ".masthead :is(h1, p, button)",
+    ".control",
+    ".diagram .foot span",
+    ".facts, .slide",
+    ".ruler .tick, .axis .tick, .stack-column",
+    ".lanes .track .caption",
+  ]
+  expect faults(tab, must_fit, must_be_apart) == []
+}
+
+test "each of 60 plants' names is whole, clear of the next, and can be clicked" {
+  set_time_limit(3m)
+  tab = open_tab("/")
+  tab.resize(each(390, 1440), 900)
+  open_file(tab, wide_file(3))
+  expect tab.is_visible("Scroll the diagram sideways for each plant and the zones.")
+
+  // That's so with all of them in the sum, and with all left out.
+  for is_chosen in [true, false] {
+    wait(1s)
+    frame = tab.bounding_box(css(".diagram"))
+    for name in tab.bounding_boxes(css(".plant button")) {
+      expect frame.y <= name.y and name.x + name.width <= frame.x + frame.width
+    }
+
+    // A name is 13.7 pixels high, and slants at 68 degrees.
+    columns = tab.bounding_boxes(css(".plant"))
+    for at in 1..60 { expect columns[at].x - columns[at - 1].x >= 14.8 }
+    expect not tab.overflows_horizontally(css("html"))
+    expect tab.bounding_box(css(".by-depth")).y == tab.bounding_box(css(".overlay")).y
+    if is_chosen {
+      for plant in 0..60 {
+        tab.click(css(".plant-{plant} button"))
+        expect tab.attribute(css(".plant-{plant} button"), "aria-pressed") == "false"
+      }
+    }
+  }
+
+  open_file(tab, mere)
+  expect tab.bounding_box(css(".plant-0 .head")).height == 80.0
+}
+
+test "a sparse sample is hatched where it can be seen, however thin it is" {
+  tab = open_tab("/")
+  open_file(tab, "Depth,Age,Oak\nGroup,,Trees\n0,0,200\n0.1,,5\n0.2,,200\n9000,9000,200")
+  expect tab.bounding_box(css(".sparse")).height >= 2.0
+  expect tab.bounding_box(css(".present .hatched")).width >= 1.0
 }

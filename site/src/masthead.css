@@ -5,8 +5,8 @@ h1 { font-size: 1.75rem; letter-spacing: -0.01em; }
 .row { --gap: 0.25rem; }
 
 /* It keeps room for its longest wording, so that the rulers don't move during a drag. */
-#headline { flex-basis: 100%; min-height: 1lh; margin: -0.3rem 0 0; }
+#headline { flex-basis: 100%; --lines: 1; min-height: calc((var(--lines) + var(--spare)) * 1lh); margin: -0.3rem 0 0; overflow-wrap: anywhere; }
 
-@media (width < 1200px) { #headline { min-height: 2lh; } }
-@media (width < 640px) { #headline { min-height: 4lh; } }
-@media (width < 370px) { #headline { min-height: 5lh; } }
+@media (width < 1200px) { #headline { --lines: 2; } }
+@media (width < 640px) { #headline { --lines: 4; } }
+@media (width < 370px) { #headline { --lines: 5; } }

@@ -1,6 +1,9 @@
 .rulers {
   display: grid;
-  grid-template: var(--head) var(--plot) var(--foot) / 2.9rem 1.6rem 3.9rem;
+  grid-template:
+    auto var(--plot) var(--foot)
+    / max(2.9rem, 1.45rem + var(--depth-length) * 0.9ch) 1.6rem max(3.9rem, 1.45rem + var(--age-length) * 0.9ch);
+  align-self: start;
   font-size: 0.68rem;
   font-variant-numeric: tabular-nums;
   color: var(--muted-foreground);
@@ -8,7 +11,7 @@
 }
 
 .head, .foot { grid-column: 1 / -1; display: flex; }
-.head { flex-direction: column; justify-content: end; padding-bottom: 0.4rem; font-size: 0.72rem; line-height: 1.25; }
+.head { grid-row: 1; flex-direction: column; justify-content: end; padding-bottom: 0.4rem; font-size: 0.72rem; line-height: 1.25; }
 .head b { color: var(--foreground); font-size: 0.78rem; font-weight: 600; }
 .foot { justify-content: space-between; padding-top: 0.4rem; }
 

@@ -2,8 +2,9 @@
 import ./brush { Grip, grip_at }
 import ./core { Sample, Span }
 import ./depth { centimeters }
+import ./name_room { NameRoom }
 import ./plants { PollenSum }
-import ./scale { Axis, Scale }
+import ./scale { Axis, Scale, longest_label }
 import ./study
 import ./words { tenths_text }
 
@@ -58,7 +59,8 @@ pub fn cancel_drag() {
 }
 
 pub view Rulers() {
-  <div class="rulers">
+  <div class="rulers" style.--depth-length={longest_label(@by_depth.ticks(9))} style.--age-length={longest_label(@by_age.ticks(9))}>
+    <NameRoom/>
     <div class="head"><b>"Whole core"</b>"Drag to select"</div>
     <Ruler axis={:depth} ruler={@by_depth}/>
     <Ribbon/>

@@ -80,6 +80,9 @@ pub fn Scale.ticks(self, most: Int) -> List<Tick> {
     .map(tenths => Tick { label: tenths_text(tenths), place: @place(F64(tenths) / 10.0) })
 }
 
+// How many characters the longest label has.
+pub fn longest_label(ticks: [Tick]) -> Int { ticks.map(tick => tick.label.size).max() else 0 }
+
 // They go 1, 2, 5, 10, 20, 50 and so on.
 fn next_round_number(number: Int) -> Int {
   if "{number}".starts_with("2") { number / 2 * 5 } else { number * 2 }

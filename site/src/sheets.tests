@@ -74,6 +74,21 @@ pub fn random_sheet(number: Int, plants: Int, samples: Int) -> Sheet {
   sheet
 }
 
+// It has the most plants and grains, the longest names, and the deepest and oldest mud.
+pub fn wide_file(samples: Int) -> Text {
+  var sheet = random_sheet(1, 60, samples)
+  sheet.names = List.filled_by(60, at => match at % 3 {
+    0 => "Ranunculus acris-type (cf. bulbosus) {100 + at}"
+    1 => "Plant {at}"
+    else => if at == 59 { "W".repeat(40) } else { "Caryophyllaceae undiff. {at}" }
+  })
+
+  last = sheet.lines.size - 1
+  sheet.lines[last] = Line { depth: 99_999, age: 999_999, counts: [10_000] + List.filled(59, 0) }
+  for edit line in sheet.lines[..last] { line.depth *= 3 }
+  text_of(sheet.rows())
+}
+
 pub fn Sheet.rows(self) -> List<List<Text>> {
   var rows: List<List<Text>> = [["Depth", "Age"] + @names, ["Group", ""] + @groups]
   for line in @lines {

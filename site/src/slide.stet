@@ -22,3 +22,6 @@ pub fn scatter_grains(counts: Counts, flora: Flora) -> List<Text> {
 
   paths
 }
+
+// The dots shrink once there are too many to fit.
+pub fn dot_width(grains: Int) -> F64 { (2.8 * (720.0 / F64(max(grains, 720))).sqrt()).round_to(2) }

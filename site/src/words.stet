@@ -23,6 +23,14 @@ pub fn ages_of(span: Span, core: Core) -> Text {
   "{range(age_text(span.first, core), age_text(span.last, core))} years ago"
 }
 
+// No span's depths and ages together take more characters than this.
+pub fn longest_span_text(core: Core) -> Int {
+  samples = core.whole().samples()
+  depth = samples.map(at => depth_text(at, core).size).max() else panic("a core has samples")
+  age = samples.map(at => age_text(at, core).size).max() else panic("a core has samples")
+  2 * (depth + age) + "- cm,  to  years ago".size
+}
+
 // Ages between the dated depths are estimates, so they're rounded to ten years.
 fn age_text(sample: Int, core: Core) -> Text {
   ((core.age_of(sample) + 5).floor_div(10) * 10).with_commas()

@@ -5,8 +5,9 @@
 .base { white-space: nowrap; }
 .between { display: block; font-size: 0.78rem; white-space: normal; }
 
-/* Each leading plant has room for the longest name and figure. */
+/* Each leading plant has room for an invented name and its figure. A longer name wraps. */
 .leaders { display: grid; grid-template-columns: repeat(3, minmax(7rem, 11rem)); gap: 0.2rem 0.6rem; width: 100%; font-size: 0.8rem; }
+.leaders span { white-space: normal; overflow-wrap: anywhere; }
 .leaders i { display: block; height: 4px; margin-top: 1px; border-radius: 2px; }
 
 /* Between a laptop's width and the table's cards, the longer cells take two lines. */
