@@ -209,7 +209,13 @@ fn read_age(cell: Str) -> Age? {
   if cell.starts_with("+") { none } else { Age.of(try cell.to_int()) }
 }
 
+spec fn is_count_in(cell: Str, grains: Int) -> Bool {
+  if cell.is_empty() { grains == 0 } else { parsed_int(cell) == grains }
+}
+
 fn read_count(cell: Str) -> u32? {
+  claim if result is some(grains) { grains <= 10_000 and is_count_in(cell, grains) }
+
   grains = if cell.is_empty() { 0 } else { try cell.parse_digits(10) }
   if grains <= max_grains { u32(grains) } else { none }
 }
@@ -233,6 +239,8 @@ fn check_counts(row: Row, columns: [Column]) {
 }
 
 fn counts_in(row: Row, plants: [Column]) -> Counts {
+  claim every plant, column in plants { is_count_in(row.cells[column.at], result.of(plant)) }
+
   Counts(List.filled_by(plants.size, plant => {
     (Plant(plant), read_count(row.cells[plants[plant].at]) else panic("it's been checked"))
   }))

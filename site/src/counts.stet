@@ -102,4 +102,6 @@ pub proof fn left_out_plants_distort_nothing(a: Counts, b: Counts, sum: PollenSu
   }
 
   claim every plant: Plant { a.share(plant, sum) == b.share(plant, sum) }
+
+  sum_same(sum.plants, plant => a.of(plant), plant => b.of(plant))
 }

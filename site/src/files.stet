@@ -53,7 +53,9 @@ pub view FileButtons() {
 pub view FileProblem() {
   if study.is_unkept {
     <div class="alert warning">
-      <p role="alert">"This browser can't keep {study.core.name}, so you'll have to open it again after a reload."</p>
+      <p role="alert">
+        "This browser can't keep {study.core.name}, so you'll have to open it again after a reload."
+      </p>
     </div>
   }
   if @problem is some(message) {

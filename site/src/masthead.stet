@@ -7,7 +7,8 @@ import ./study
 
 pub view Masthead() {
   var is_guide_open = false
-  live may_name_long_plant = study.flora.taxa.any(taxon => taxon.group == :marsh and taxon.label.char_count() > 10)
+  live may_name_long_plant =
+    study.flora.taxa.any(taxon => taxon.group == :marsh and taxon.label.char_count() > 10)
 
   <header class="masthead">
     <hgroup>
@@ -44,7 +45,9 @@ pub view Masthead() {
         <Icon name={icons.dices}/>"New core"
       </button>
     </div>
-    <p id="headline" style.--spare={Int(@may_name_long_plant)}>{headline(study.core, study.choice, study.zoning, study.supports)}</p>
+    <p id="headline" style.--spare={Int(@may_name_long_plant)}>
+      {headline(study.core, study.choice, study.zoning, study.supports)}
+    </p>
   </header>
   if @is_guide_open { <Guide on.close={@is_guide_open = false}/> }
 }

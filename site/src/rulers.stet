@@ -59,7 +59,11 @@ pub fn cancel_drag() {
 }
 
 pub view Rulers() {
-  <div class="rulers" style.--depth-length={longest_label(@by_depth.ticks(9))} style.--age-length={longest_label(@by_age.ticks(9))}>
+  <div
+    class="rulers"
+    style.--depth-length={longest_label(@by_depth.ticks(9))}
+    style.--age-length={longest_label(@by_age.ticks(9))}
+  >
     <NameRoom/>
     <div class="head"><b>"Whole core"</b>"Drag to select"</div>
     <Ruler axis={:depth} ruler={@by_depth}/>

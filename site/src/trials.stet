@@ -129,6 +129,7 @@ fn alternatives(core: Core, present: Choice, pinned: [Choice]) -> List<(Text, Ki
     found.push((label, :depths, Choice { ..present, selection }))
   }
 
+  prove every label in usual_names(present.selection, core) { found.any(it => it.0 == label) }
   for at, choice in pinned { found.push(("Pin {at + 1}", :pinned, choice)) }
   found
 }
