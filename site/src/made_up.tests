@@ -3,9 +3,11 @@ import random
 import ./ages { AgeModel, Dating }
 import ./choice { Choice, ZoneCount }
 import ./core { Core, Sample, Span }
+import ./core_reader { read_core }
 import ./counts { Counts }
-import ./plants { Group, PollenSum }
+import ./plants { Group, Plant, PollenSum }
 import ./setup { first_choice }
+import ./sheets { random_sheet, text_of }
 import ./species { Species, invented_flora }
 
 // Unless they say otherwise, they have an invented core's plants.
@@ -51,15 +53,17 @@ pub fn core_of(letters: Str) -> Core { core_with(samples_of(letters)) }
 
 // A choice such as an analyst might make on an invented core. Those that Stet generates lean toward
 // a few samples or none that's well counted.
-pub fn likely_choice(number: Int) -> Choice {
-  var rng = random.new(number), plants = List<Species>()
-  for plant in Species.all {
+pub fn likely_choice(number: Int) -> Choice { choice_among(number, 15, 96) }
+
+fn choice_among(number: Int, plant_count: Int, sample_count: Int) -> Choice {
+  var rng = random.new(number), plants = List<Plant>()
+  for plant in 0..plant_count {
     if rng.chance(0.7) { plants.push(plant) }
   }
 
-  (one_end, other_end) = (rng.below(96), rng.below(96))
+  (one_end, other_end) = (rng.below(sample_count), rng.below(sample_count))
   Choice {
-    sum: sum_of(plants),
+    sum: PollenSum.of(plants),
     selection: Span { first: min(one_end, other_end), last: max(one_end, other_end) },
     min_grains: 10 + rng.below(391),
     zone_count: if rng.chance(0.5) { 1 + rng.below(12) } else { none },
@@ -69,3 +73,14 @@ pub fn likely_choice(number: Int) -> Choice {
 // Any choice that fits an invented core.
 pub type InventedChoice = Choice
   where it.selection.last < 96 and it.sum.plants.all(plant => plant < 15)
+
+// An opened core of any width, with uneven depths, and a likely choice on it.
+pub fn opened_study(number: Int) -> (Core, Choice) {
+  var rng = random.new(number)
+  (plants, samples) = (1 + rng.below(60), 2 + rng.below(70))
+  core = read_core("", text_of(random_sheet(number, plants, samples).rows())) catch refusal {
+    panic("{refusal.sentence()}")
+  }
+
+  (core, choice_among(number, plants, samples))
+}

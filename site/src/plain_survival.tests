@@ -2,7 +2,7 @@
 import random
 import ./choice { Choice }
 import ./invent { Seed, invent_core }
-import ./made_up { all_of, core_of, likely_choice }
+import ./made_up { all_of, core_of, likely_choice, opened_study }
 import ./survival { Verdict, verdicts_on }
 import ./trials { run_trials }
 import ./zones { Boundary, Zoning, find_zones }
@@ -50,6 +50,14 @@ fn plain_verdicts(mine: Zoning, other: Zoning) -> List<Verdict> {
 
 test "every lane's verdicts come from pairing the boundaries off" (seed: Seed, number: u16) {
   (core, choice) = (invent_core(seed), likely_choice(number))
+  mine = find_zones(core, choice)
+  for trial in run_trials(core, choice, [Choice { ..choice, min_grains: 10, zone_count: 12 }]) {
+    expect verdicts_on(mine, trial.zoning) == plain_verdicts(mine, trial.zoning)
+  }
+}
+
+test "so they do in an opened core, where lines are still counted in samples" (number: u16) {
+  (core, choice) = opened_study(number)
   mine = find_zones(core, choice)
   for trial in run_trials(core, choice, [Choice { ..choice, min_grains: 10, zone_count: 12 }]) {
     expect verdicts_on(mine, trial.zoning) == plain_verdicts(mine, trial.zoning)

@@ -5,14 +5,14 @@ import ./cluster { significant_clusters }
 import ./core { Core }
 import ./counts { Counts }
 import ./invent { Seed, invent_core }
-import ./made_up { core_with, counts_of, likely_choice, sum_of }
+import ./made_up { core_with, counts_of, likely_choice, opened_study, sum_of }
 import ./setup { first_choice }
 import ./species { Species }
 import ./zones { find_zones }
 
-fn square_roots(counts: Counts, chosen: [Species]) -> List<F64> {
-  total = chosen.sum(plant => counts.of(plant.plant()))
-  chosen.map(plant => (F64(counts.of(plant.plant())) / F64(total)).sqrt())
+fn square_roots(counts: Counts, chosen: [Int]) -> List<F64> {
+  total = chosen.sum(plant => counts.of(plant))
+  chosen.map(plant => (F64(counts.of(plant)) / F64(total)).sqrt())
 }
 
 fn scatter(points: [List<F64>]) -> F64 {
@@ -52,9 +52,9 @@ fn broken_stick_count(gains: [F64]) -> Int {
 // one.
 fn expect_plain_zoning(core: Core, choice: Choice) {
   samples = core.counts()
-  chosen = Species.all.filter(plant => choice.sum.has(plant.plant()))
+  chosen = core.flora.plants().filter(plant => choice.sum.has(plant))
   counted = choice.selection.samples()
-    .filter(at => chosen.sum(plant => samples[at].of(plant.plant())) >= choice.min_grains)
+    .filter(at => chosen.sum(plant => samples[at].of(plant)) >= choice.min_grains)
   points = counted.map(at => square_roots(samples[at], chosen))
   zoning = find_zones(core, choice)
 
@@ -74,6 +74,18 @@ fn expect_plain_zoning(core: Core, choice: Choice) {
   count = choice.zone_count.map(asked => min(asked, runs)) else broken_stick_count(gains)
   expect zoning.boundaries.map(boundary => (boundary.above, boundary.below))
     == splits[..min(count - 1, splits.size)].sorted().map(at => (counted[at - 1], counted[at]))
+
+  // Of two that are equally near, `min_by` gives the upper.
+  for sample in choice.selection.samples() {
+    nearest = counted.min_by(at => (core.samples[at].depth - core.samples[sample].depth).abs())
+    expect zoning.zones.count(zone => zone.has(sample)) == 1
+    expect zoning.zone_of(sample) == zoning.zone_of(nearest else choice.selection.first)
+  }
+}
+
+test "an opened core is zoned in just the same way" (number: u16) {
+  (core, choice) = opened_study(number)
+  expect_plain_zoning(core, choice)
 }
 
 test "the boundaries are those of CONISS and the broken stick" (seed: Seed, number: u16) {

@@ -1,0 +1,177 @@
+// The three rules, read back from the page for an opened core, and compared with its file.
+import csv
+import test_tabs { BrowserTab, css, open_tab, role }
+import ./measure { Direction }
+import ./sheets { group_names, mere, open_file, random_sheet, text_of, wide_file }
+
+with test_tabs
+
+const sheet = random_sheet(7, 20, 30)
+const samples = sheet.lines.filter(line => line.counts is not none)
+const minimum = 300
+
+// The file's columns, in the order that the page has them.
+const columns = group_names.flat_map(
+  group => List.filled_by(20, at => at).filter(at => sheet.groups[at] == group)
+)
+
+const chosen = columns.filter(column => sheet.groups[column] != "Herbs")
+
+// The herbs are left out, and so are the top two samples.
+const selected = List.filled_by(28, at => at + 2)
+
+fn grains(sample: Int, column: Int) -> Int {
+  samples[sample].counts?.get(column) else panic("it's a sample")
+}
+
+fn total(sample: Int) -> Int { chosen.sum(column => grains(sample, column)) }
+
+fn percent(sample: Int, column: Int) -> Text {
+  tenths = (1000.0 * F64(grains(sample, column)) / F64(total(sample))).round()
+  (tenths / 10.0).to_fixed(1)
+}
+
+fn open_sheet() -> BrowserTab {
+  tab = open_tab("/?setup=15_depth_111111111111111-0-95-{minimum}-8")
+  open_file(tab, text_of(sheet.rows()))
+  tab.click("Herbs")
+  tab.type("Top depth", "2")
+  tab
+}
+
+fn downloaded_rows(tab: BrowserTab) -> List<List<Text>> {
+  tab.click("Download samples")
+  csv.rows(tab.downloads()[0].text(), ',')[1..]
+}
+
+// In millimeters.
+fn top_of(sample: Int) -> F64 {
+  if sample == 30 { return 2.0 * F64(samples[29].depth) - top_of(29) }
+  F64(samples[sample - 1].depth + samples[sample].depth) / 2.0
+}
+
+// The first and last samples of each longest run that `is_together` allows.
+fn runs_of(members: [Int], is_together: fn(Int, Int) -> Bool) -> List<(Int, Int)> {
+  var runs = List<(Int, Int)>()
+  for sample in members {
+    if runs.last() is some((first, last)) and last == sample - 1 and is_together(last, sample) {
+      runs[runs.size - 1] = (first, sample)
+    } else {
+      runs.push((sample, sample))
+    }
+  }
+
+  runs
+}
+
+// A part that's thinner than 2 pixels may be drawn that thick.
+fn expect_drawn(
+  tab: BrowserTab,
+  drawing: Str,
+  parts: Str,
+  direction: Direction,
+  runs: [(Int, Int)],
+) {
+  [frame] = extents(tab, drawing, direction) else panic("there's one drawing")
+  drawn = extents(tab, "{drawing} {parts}", direction)
+  per_millimeter = frame.1 / (top_of(30) - top_of(2))
+  expect drawn.size == runs.size
+  for at, (first, last) in runs {
+    expect drawn[at].0.is_near(frame.0 + (top_of(first) - top_of(2)) * per_millimeter, 1.0)
+    expect drawn[at].1.is_near((top_of(last + 1) - top_of(first)) * per_millimeter, 2.0)
+  }
+}
+
+fn extents(tab: BrowserTab, parts: Str, direction: Direction) -> List<(F64, F64)> {
+  tab.bounding_boxes(css(parts))
+    .map(box => if direction == :down { (box.y, box.height) } else { (box.x, box.width) })
+}
+
+test "every selected sample is in one zone, which is drawn at its true depths everywhere" {
+  tab = open_sheet()
+  rows = downloaded_rows(tab)
+  expect rows.map(row => row[0].to_float())
+    == selected.map(at => some(F64(samples[at].depth) / 10.0))
+  zones = runs_of(selected, (upper, lower) => rows[upper - 2][2] == rows[lower - 2][2])
+  expect zones.map(zone => rows[zone.0 - 2][2]).join("") == "ABCDEFGH"
+  expect tab.texts(css(".zone-size"))
+    == zones.map(zone => (zone.1 - zone.0 + 1).with_noun("sample", "samples"))
+
+  expect_drawn(tab, ".zones .plot", ".zone", :down, zones)
+  expect_drawn(tab, ".letters", "span", :down, zones)
+  expect_drawn(tab, ".present .track", ".stretch", :across, zones)
+}
+
+test "the samples under the minimum are marked everywhere, and no zone has only those" {
+  tab = open_sheet()
+  sparse = selected.filter(sample => total(sample) < minimum)
+  expect sparse.size >= 4 and tab.is_visible("{sparse.size} samples with too few grains")
+  runs = runs_of(sparse, (_, _) => true)
+  expect_drawn(tab, ".overlay", ".sparse", :down, runs)
+  expect_drawn(tab, ".grid", ".hatched[style*=top]", :down, runs)
+  expect_drawn(tab, ".grid", ".hatched[style*=left]", :across, runs)
+  expect_drawn(tab, ".present .track", ".hatched", :across, runs)
+
+  rows = downloaded_rows(tab)
+  expect selected.filter(sample => rows[sample - 2][4] == "yes") == sparse
+  expect rows.all(row => rows.any(other => other[2] == row[2] and other[4] == "no"))
+}
+
+test "every percentage comes from the file's counts of the chosen plants" {
+  tab = open_sheet()
+  rows = downloaded_rows(tab)
+  for _ in selected { tab.press_in("Sample to inspect", "up") }
+  for sample in selected {
+    expect rows[sample - 2][5..]
+      == chosen.flat_map(column => ["{grains(sample, column)}", percent(sample, column)])
+    expect tab.texts(css(".tally .grains")) == columns.map(column => "{grains(sample, column)}")
+    expect tab.texts(css(".tally li:not(.left-out) b"))
+      == chosen.map(column => "{percent(sample, column)}%")
+    expect tab.is_visible("Too few to trust") == (total(sample) < minimum)
+    tab.press("down")
+  }
+
+  for plant, column in columns {
+    if not chosen.has(column) { continue }
+    path = tab.attribute(css(".plant-{plant} path"), "d") else panic("it's drawn")
+    for sample in selected {
+      across = (100.0 * F64(grains(sample, column)) / F64(total(sample))).round_to(2)
+      down = 100.0 * (F64(samples[sample].depth) - top_of(2)) / (top_of(30) - top_of(2))
+      expect path.contains("L{across},{down.round_to(2)}L") == (total(sample) >= minimum)
+    }
+  }
+}
+
+test "the largest core can be brushed and zoned, and a larger one is refused" {
+  set_time_limit(3m)
+  tab = open_tab("/")
+  tab.resize(each(390, 1440), 900)
+  open_file(tab, wide_file(300))
+  expect tab.count(css(".plant")) == 60 and tab.value("Bottom depth") == "299"
+  expect not tab.overflows_horizontally(css("html"))
+
+  tab.point_at(css(".by-depth"), 20.0, 50.0)
+  tab.pointer_down()
+  tab.point_at(css(".by-depth"), 20.0, 150.0)
+  tab.pointer_up()
+  tab.click(css(".plant-59 button"))
+  tab.type("Zones", "5")
+  expect tab.is_enabled("All depths") and tab.count(css(".zone")) == 5
+  expect tab.count(css(".plant.left-out")) == 1
+
+  open_file(tab, text_of(random_sheet(1, 60, 301).rows()))
+  expect tab.has_text(role(:alert), "more than 300 samples")
+  open_file(tab, text_of(random_sheet(1, 61, 300).rows()))
+  expect tab.has_text(role(:alert), "more than 60 plants") and tab.count(css(".zone")) == 5
+}
+
+test "no run of clicks, keys and reloads breaks the page with a core open" {
+  set_time_limit(3m)
+  tab = open_tab("/")
+  open_file(tab, mere)
+  open_file(
+    tab,
+    each(text_of(sheet.rows()), "Depth,Age,Reed\nGroup,,Marsh plants\n0,0,0\n0.1,1,10"),
+  )
+  tab.run_random_steps(50)
+}
