@@ -1,4 +1,5 @@
 // The controls above the diagram.
+import browser
 import icons { Icon }
 import widgets/range_slider { Range }
 import ./choice { ZoneCount, max_zones }
@@ -8,7 +9,7 @@ import ./plants { Coverage, Group }
 import ./profiles { MinGrains }
 import ./scale { Axis }
 import ./study
-import ./words { ages_of, depths_of, longest_span_text }
+import ./words { ages_of, depth_text, depths_of, longest_span_text }
 
 pub view GroupButtons() {
   <div class="control" role="group" aria-labelledby="sum-label">
@@ -55,13 +56,25 @@ pub view DepthSlider() {
     @depths = Range { low: @step * @selection.first, high: @step * @selection.last }
   }
 
+  var thumbs = List<HTMLInputElement>()
+
+  // A screen reader would otherwise read out a sample's number as its depth.
+  task name_depths {
+    restart on @selection, study.source, @thumbs.size
+
+    for at, thumb in @thumbs {
+      sample = if at == 0 { @selection.first } else { @selection.last }
+      thumb.aria_value_text = "{depth_text(sample, study.core)} cm"
+    }
+  }
+
   <div class="control depths" style.--length={longest_span_text(study.core)}>
     <span class="control-label">
       <output id="selection">
         "{depths_of(@selection, study.core)}, {ages_of(@selection, study.core)}"
       </output>
     </span>
-    <div class="depths-row">
+    <div class="depths-row" on.mount={@thumbs = element.query_selector_all("input")}>
       <range_slider.Slider
         aria-label="Depths"
         low_label="Top depth"

@@ -66,6 +66,11 @@ test "the slider moves a sample at a time, and the whole core is still saved" {
   tab.press_in("Top depth", "right")
   for _ in 0..2 { tab.press_in("Bottom depth", "left") }
   expect tab.texts(css("#selection")) == ["10–60 cm, 150–1,350 years ago"]
+  expect tab.attribute("Top depth", "aria-valuetext") == "10 cm"
+  expect tab.attribute("Bottom depth", "aria-valuetext") == "60 cm"
+  wait(1s)
+  tab.reload()
+  expect tab.attribute("Top depth", "aria-valuetext") == "10 cm"
 
   tab.click("Save core")
   file = tab.downloads()[0]
