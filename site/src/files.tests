@@ -177,3 +177,14 @@ test "only the dates within the drawn core are marked" {
   open_file(tab, "Depth,Age,Oak\nGroup,,Trees\n4.9,1,\n5,2,\n10,,200\n20,,0\n25,3,\n25.1,4,")
   expect tab.count(css(".ribbon .dating")) == 2 and tab.texts(css(".group")) == ["Trees"]
 }
+
+test "the guide's example of a file can be opened" {
+  tab = open_tab("/")
+  tab.click("How to read it")
+  example = tab.texts(css(".guide pre"))[0]
+  tab.press("escape")
+
+  // A test reads a line break as a space.
+  open_file(tab, example.replace(" ", "\n").replace("Marsh\n", "Marsh "))
+  expect tab.texts(css(".plant button")) == ["Beech", "Oak", "Sedges"]
+}

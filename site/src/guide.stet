@@ -7,8 +7,8 @@ pub view Guide(on.close) {
     <h2 id="guide-title" tabindex="-1" autofocus>"How to read a pollen core"</h2>
     <p>
       "Every year, pollen settles on a lake and is buried in its mud. So the deeper a sample, the "
-      "older the landscape that it records. These counts are invented, but loosely follow northwest "
-      "Europe since the ice age. Five depths are dated, and the ages between lie on straight lines."
+      "older the landscape that it records. An invented core loosely follows northwest Europe since "
+      "the ice age, and has five dated depths. The ages between dates lie on straight lines."
     </p>
     <h3>"The pollen sum"</h3>
     <p>
@@ -27,9 +27,10 @@ pub view Guide(on.close) {
     <h3>"Too few grains"</h3>
     <p>
       "A hatched sample has too few grains of the chosen plants to trust. It takes no part in the "
-      "clustering, and then joins the zone of the nearest sample that did. A boundary with five or "
-      "more hatched samples in it is unplaced, and is drawn halfway through them as a double line. No "
-      "choice can judge it, so it has “?” for a score, and the table says between which depths it lies."
+      "clustering, and then joins the zone of the nearest sample that did, in centimeters. "
+      "A boundary with five or more hatched samples in it is unplaced, and is drawn halfway through "
+      "them as a double line. No choice can judge it, so it has “?” for a score, and the table says "
+      "between which depths it lies."
     </p>
     <h3>"Survival"</h3>
     <p>
@@ -43,6 +44,49 @@ pub view Guide(on.close) {
     <ul>
       for standing in Standing.all { <li><b>"{standing.label}: "</b>"{standing.meaning}."</li> }
     </ul>
+    <OwnCore/>
     <footer><button class="primary" on.click={on.close()}>"Back to the core"</button></footer>
   </dialog.Dialog>
+}
+
+const example_file = """
+  Depth,Age,Sedges,Beech,Oak
+  Group,,Marsh plants,Trees,Trees
+  0,-50,,,
+  0.5,,10,40,70
+  38.5,,2,10,
+  100,2950,600,108,72
+  """
+
+view OwnCore() {
+  <h3>"Your own core"</h3>
+  <p>"“Open core” reads a CSV file like this one, and “Save core” writes the whole core as one."</p>
+  <pre>{example_file}</pre>
+  <ul>
+    <li>
+      "The first row is “Depth”, “Age” and the names of 1 to 60 plants. A name has 1 to 40 "
+      "characters, and names have to differ by more than case."
+    </li>
+    <li>
+      "The second is “Group”, an empty cell, and each plant's group: Trees, Shrubs, Herbs, Marsh "
+      "plants or Water plants."
+    </li>
+    <li>
+      "Each later row has a depth in centimeters, from 0 to 9999.9, with one decimal at most. At "
+      "least two have an age, in whole years from -999 to 999999. Depths and ages both increase."
+    </li>
+    <li>
+      "A row with an age and no counts is only a date. Any other is a sample, in which an empty "
+      "count is 0. Counts are whole, and never negative. There are 2 to 300 samples, each with "
+      "10,000 grains at most."
+    </li>
+    <li>
+      "Spaces around cells, empty rows, and the case of headings and groups are ignored. Every "
+      "other row has as many cells as the first."
+    </li>
+  </ul>
+  <p>
+    "Your counts never leave this device. The browser keeps the opened core that was last shown, "
+    "and a link to it works only in a browser that keeps the same one."
+  </p>
 }
