@@ -51,10 +51,14 @@ It's written in Stet, whose pages are experimental, and has only been tried in C
   most.
 - A byte order mark, spaces around cells, rows with only empty cells, and the case of headings and
   groups are ignored. Every other row has as many cells as the first.
+- The file is UTF-8. A name with a comma, a quote or a line break goes in quotes, as usual in CSV.
+  Numbers are plain digits, so "1,200", "+5", "1e3" and a count of "62.0" are refused.
 
 A file is taken whole and exactly, or it's refused and nothing changes. The message says what's
 wrong, with the first bad line and its column, and stays until it's dismissed or another file is
-tried. Saving any core and opening that file gives the same plants, groups, depths, dates and counts.
+tried. Saving any core and opening that file gives the same plants, groups, depths, dates and
+counts. So "Save core" writes each name just as it is, even one such as "=Oak" that a spreadsheet
+would run. "Download samples" puts a mark before that.
 
 An opened core works as an invented one does.
 
@@ -63,13 +67,17 @@ An opened core works as an invented one does.
 - Samples are drawn at their true depths. A sample's band reaches halfway to each neighbor, and at
   the core's ends as far outward as inward. The depth slider moves a sample at a time.
 - Ages follow straight lines between the dates, carried on past both ends. Every date within the
-  drawn core is marked. A range with a negative age has "to" for its dash.
+  drawn core is marked, where an invented core leaves out its lake bed's. A range with a negative
+  age has "to" for its dash. The page rounds ages to ten years, and "Download samples" cuts them to
+  whole years.
 - Opening a file chooses all of its plants and depths, and drops the pins. The minimum, the number
   of zones and the axis stay. "New core" does the same when it leaves an opened core. Either is one
   step to undo.
 - The browser keeps the opened core that was last shown, or the page says that it can't. Counts
   never leave the device, or go in the address. So a link to an opened core works only where that
   same core is kept. Anywhere else, the page says that it needs its file, and shows the first core.
+  Two files hold the same core if "Save core" would give the same text, whatever they're called. Of
+  several tabs, it's the one that was last changed or returned to whose core is kept.
 
 ## The rules
 
@@ -118,9 +126,9 @@ real episodes.
 
 ## What's proved
 
-These hold for any counts, and any choice whose selection lies within the core. Zoning is also
-proved to end, and never to panic. The rest is about calls that return. No proof covers a view, or
-the values that the page passes to a rule.
+These hold for any core, invented or opened, and any choice whose selection lies within it. Zoning
+is also proved to end, and never to panic. The rest is about calls that return. No proof covers a
+view, or the values that the page passes to a rule.
 
 - **Zones** (zones.stet). Each zone is an unbroken run of samples. Every selected sample is in
   exactly one, and no other sample is in any. The well-counted samples on a boundary's two sides
@@ -128,10 +136,10 @@ the values that the page passes to a rule.
   like samples if that's fewer, and never more than 12. Which of the possible places get the
   boundaries, and how many zones "Automatic" picks, is only tested.
 - **Sparse samples** (profiles.stet, zones.stet). A sample is treated as sparse exactly when it's
-  under the minimum, and it joins the zone of the nearest well-counted one, or the upper in a tie.
-  Every boundary lies between two well-counted samples, and if there are several zones, each has a
-  well-counted sample. Changing the counts of samples that stay sparse, of samples outside the
-  selection, or of plants that are left out, can't change the zones.
+  under the minimum, and it joins the zone of the well-counted one that's nearest in centimeters, or
+  the upper in a tie. Every boundary lies between two well-counted samples, and if there are several
+  zones, each has a well-counted sample. Changing the counts of samples that stay sparse, of samples
+  outside the selection, or of plants that are left out, can't change the zones.
 - **Hatching** (curves.stet). The stretches to hatch hold just the selected samples that are under
   the choice's minimum. Drawing them is only tested.
 - **Percentages** (counts.stet, profiles.stet, report.stet). A plant's share is its whole grains out
@@ -157,36 +165,51 @@ the values that the page passes to a rule.
   only tested.
 - **Pins** (pins.stet). There are never more than eight, or two the same. Adding or removing one
   leaves the others as they were.
+- **Changing cores** (setup.stet). Starting on another core chooses all of its plants and depths,
+  drops the pins, and keeps the minimum, the number of zones and the axis. That "Open core" and
+  "New core" do so, and can be undone, is only tested.
+- **Files** (depth.stet, core_reader.stet). A depth reads back as it was written. A plant's count is
+  the number in its column's cell, or 0 if that's empty. Finding the rows and each plant's column is
+  only tested.
 
 ## What's only tested
 
 - That the boundaries are in the best places, and the broken stick test. On generated cores and
   choices, both are compared with a slow version that works from the raw counts
-  (plain_zoning.tests), but not with any other program.
-- Similarity, ages, the tree of clusters, the invented cores and links.
+  (plain_zoning.tests), but not with any other program. Those cores are both invented and opened.
+- That a file is taken exactly or refused, and that a saved core opens the same. Generated files
+  with awkward names are compared with what they say, and each limit is tried (core_reader.tests).
+- Similarity, ages, the tree of clusters, the invented cores, links and keeping a core.
 - All that's drawn or printed. Page tests measure where the zones, boundaries and hatching are in
   the diagram, the grid and the lanes, and that the lanes span the selection by depth and by age.
   They read back the headline, curves, bars, table and file, and also try interrupted drags, the
-  keyboard, undo, reloads, damaged links and a random session.
+  keyboard, undo, reloads, damaged links and a random session. For an opened core with uneven
+  depths, the three rules are read back and compared with its file (opened.tests).
 - That the page can be read, at 17 widths from 360 to 1,440 pixels and the usual size of text
   (layout.tests). The table's cells have to fit, and the controls, panels, axis labels, verdicts,
-  scores and letters have to keep apart. Below 940 pixels the diagram scrolls sideways, and says so.
+  scores and letters have to keep apart. Where its plants don't fit, as below 940 pixels, the
+  diagram scrolls sideways, and says so. Each of 60 plants' names is clicked at 390 and 1,440.
 
 ## What's checked as it runs
 
 A selection, a minimum and a number of zones are checked against their limits whenever one is made,
-and a link that breaks them is refused. Outside zoning, an index or a sum that isn't proved safe is
-checked each time. None of the three rules depends on such a check.
+and a link that breaks them is refused. A core is checked as it's made, for 1 to 60 plants and 2 to
+300 samples whose depths increase, and the proofs start from that. A kept core is checked like any
+file. Outside zoning, an index or a sum that isn't proved safe is checked each time, and none of the
+three rules depends on that.
 
 ## The code
 
 It's all in site/src. The rules have no vars or views, and run from `plants`, `counts` and
-`profiles` through `cluster` and `zones` to `trials`, `pairing` and `survival`. `invent` makes a
-core, and `scale`, `spacing`, `curves`, `tree`, `similarity` and `slide` work out the drawings.
-`study` holds the state, and `app` puts the views together.
+`profiles` through `cluster` and `zones` to `trials`, `pairing` and `survival`. `invent` and
+`core_reader` make a core, and `core_writer` saves one. `scale`, `spacing`, `curves`, `tree`,
+`similarity` and `slide` work out the drawings. `study` holds the state, `kept` keeps a core in the
+browser, and `app` puts the views together.
 
-The page uses Stet's look, data table, range slider, dialog, tooltips, toasts, shortcuts, icons and
-undo. It leaves out extra/zoomable, since zooming here selects samples and zones them again, where
-that part magnifies a picture. It leaves out extra/panes, since the page scrolls and doesn't fill
-the window. The rulers are drawn by hand, since the range slider can't sweep out or slide a range
-along a scale of ages, and that slider is beside them for the keyboard.
+The page uses Stet's look, data table, range slider, dialog, tooltips, toasts, shortcuts, icons,
+undo and the file button of uploads. It leaves out the rest of uploads, since nothing is sent, and a
+refusal isn't a toast, since the next file has to clear it. It leaves out extra/zoomable, since
+zooming here selects samples and zones them again, where that part magnifies a picture. It leaves
+out extra/panes, since the page scrolls and doesn't fill the window. The rulers are drawn by hand,
+since the range slider can't sweep out or slide a range along a scale of ages, and that slider is
+beside them for the keyboard.
