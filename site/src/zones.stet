@@ -234,6 +234,8 @@ fn divide(
   var zones = List<Span>(), boundaries = List<Boundary>(), first = selection.first
   for at in 1..counted.size {
     invariant zones.size == boundaries.size and selection.first <= first <= counted[at - 1]
+
+    // The zones so far hold each sample above `first` exactly once.
     invariant every sample: Int {
       zones.count(zone => zone.has(sample)) == if selection.first <= sample < first { 1 } else { 0 }
     }
@@ -408,6 +410,7 @@ proof fn alike_samples_have_one_profile(a: Counts, b: Counts, choice: Choice) {
     profile_of(b, choice.sum, choice.min_grains),
   )
 
+  // Two sparse samples have no profile. Otherwise they differ only in plants that are left out.
   if not is_sparse(a, choice) or not is_sparse(b, choice) {
     left_out_plants_distort_nothing(a, b, choice.sum)
   }
