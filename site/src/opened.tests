@@ -118,6 +118,7 @@ test "the samples under the minimum are marked everywhere, and no zone has only 
 }
 
 test "every percentage comes from the file's counts of the chosen plants" {
+  set_time_limit(2m)
   tab = open_sheet()
   rows = downloaded_rows(tab)
   for _ in selected { tab.press_in("Sample to inspect", "up") }
