@@ -23,6 +23,7 @@ It's written in Stet, whose pages are experimental, and has only been tried in C
 - **Read the lanes** to see how other choices zone the core. Click one to take it up, or pin up to
   eight of your own. They span just the selection, as the diagram does. Each choice is zoned and
   judged whole, and a zone that goes on beyond the selection is cut off square.
+- **Tick "Combine rare plants"** to show those that never reach 2% as one, and make room for the rest.
 - The last 1,000 changes can be undone, until a reload. The address holds the core, your choices and
   your pins, so it can be shared. One that can't be read is left there until you change something.
 - "Download samples" gives the selection's zones, and the chosen plants' counts and percentages, as
@@ -71,8 +72,8 @@ An opened core works as an invented one does.
   age has "to" for its dash. The page rounds ages to ten years, and "Download samples" cuts them to
   whole years.
 - Opening a file chooses all of its plants and depths, and drops the pins. The minimum, the number
-  of zones and the axis stay. "New core" does the same when it leaves an opened core. Either is one
-  step to undo.
+  of zones, the axis and "Combine rare plants" stay. "New core" does the same when it leaves an
+  opened core. Either is one step to undo.
 - The browser keeps the opened core that was last shown, or the page says that it can't. Counts
   never leave the device, or go in the address. So a link to an opened core works only where that
   same core is kept. Anywhere else, the page says that it needs its file, and shows the first core.
@@ -116,6 +117,31 @@ Where the brief was silent, the page decides as follows.
   vanishes. A choice has no vote if it's the present one, or if it repeats another.
 - Where boundaries are crowded, their verdicts and scores move apart, and keep their order. A zone
   that's too thin for its letter is drawn without it.
+
+## Rare plants
+
+A plant is *rare* if it's under 2% in every selected sample that isn't hatched, so the rare plants
+change with your choices. With "Combine rare plants" ticked, they give way to a single entry, "Rare
+plants", after the other plants. Its grains and its percentage are theirs added together.
+
+- In the diagram it's one gray curve, on the same scale as the others, and its name isn't a button.
+  A line under the diagram names the plants in it, in their usual order. It's one row in the
+  sample's list, and the last two columns of "Download samples".
+- If fewer than two plants are rare, or every selected sample is hatched, nothing is combined, and
+  the line says "No plants to combine."
+- The stacked column, the dots and the zones' leading plants still show each plant by itself.
+- The box starts unticked, and then there's no line. Like the axis, it's kept in the address, is one
+  step to undo, stays when the core changes, and is no part of a pin or a lane.
+- Ticking it never changes the zones or their scores. No plant goes missing: each is shown by itself
+  or among the rare plants, and never both.
+
+Where the ticket was silent, the page decides as follows.
+
+- A plant that's left out of the sum has no percentage, so it's never rare. It keeps its row, and
+  its name can be clicked to bring it back. To leave out just one rare plant, untick the box first.
+- Nothing is rounded until it's shown. A plant at 1.96% is rare, though it reads 2.0%, and the
+  entry's percentage comes from its grains, and not from its plants' rounded percentages.
+- A file's own plant that's called "Rare plants" is a plant like any other, and keeps that name.
 
 ## A limit of "Automatic"
 
