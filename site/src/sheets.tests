@@ -18,6 +18,17 @@ pub const mere = """
 
   """
 
+pub const tarn = """
+  Depth,Age,Oak,Yew,Hazel,Ivy,Grasses,Nettle,Sedges
+  Group,,Trees,Trees,Shrubs,Shrubs,Herbs,Herbs,Marsh plants
+  0,0,60,1,30,2,100,1,6
+  10,,62,0,28,3,96,3,8
+  20,,8,1,4,0,6,0,1
+  30,,110,3,60,1,16,0,10
+  40,,106,2,62,4,14,0,12
+  50,1000,112,3,58,0,18,1,8
+  """
+
 pub fn open_file(tab: BrowserTab, text: Str, name: Str = "mere.csv") {
   tab.add_file(name, "text/csv", text.bytes)
   tab.type(css("input[type=file]"), name)

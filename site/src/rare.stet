@@ -1,0 +1,73 @@
+// Which plants are shown by themselves, and which are combined as "Rare plants".
+import ./choice { Choice }
+import ./core { Core }
+import ./plants { Plant }
+
+pub const rare_label = "Rare plants"
+
+// Both are in the plants' usual order. If nothing is combined, `rare` is empty.
+pub type Listing { pub readonly alone: List<Plant>, pub readonly rare: List<Plant> }
+
+// A plant that's left out has no percentage, so it's never rare.
+spec fn is_rare(plant: Plant, core: Core, choice: Choice) -> Bool {
+  choice.sum.has(plant) and every at, sample in core.samples {
+    total = sample.counts.total(choice.sum)
+    if choice.selection.has(at) and total >= choice.min_grains {
+      100 * sample.counts.of(plant) < 2 * total
+    }
+  }
+}
+
+spec fn is_all_hatched(core: Core, choice: Choice) -> Bool {
+  every at, sample in core.samples {
+    if choice.selection.has(at) { sample.counts.total(choice.sum) < choice.min_grains }
+  }
+}
+
+spec fn is_in_order(plants: [Plant]) -> Bool {
+  every later, plant in plants {
+    every earlier in 0..later { plants[earlier] < plant }
+  }
+}
+
+pub fn list_plants(core: Core, choice: Choice, combines_rare: Bool) -> Listing {
+  require choice.selection.last < core.samples.size
+  spec plant_count = core.flora.taxa.size
+  spec are_two_rare = any first: Plant {
+    any second: Plant {
+      first < second < plant_count
+        and is_rare(first, core, choice)
+        and is_rare(second, core, choice)
+    }
+  }
+
+  spec is_combined = combines_rare and are_two_rare and not is_all_hatched(core, choice)
+  claim every plant: Plant {
+    result.rare.has(plant) == (is_combined and plant < plant_count and is_rare(plant, core, choice))
+  }
+
+  // No plant goes missing or is shown twice, and one that's left out can always be clicked back in.
+  claim every plant: Plant {
+    Int(result.alone.has(plant)) + Int(result.rare.has(plant)) == Int(plant < plant_count)
+  }
+
+  claim is_in_order(result.alone) and is_in_order(result.rare)
+  claim every plant in result.rare { choice.sum.has(plant) }
+
+  plants = core.flora.plants()
+  rare: List<Plant> = if combines_rare { plants_to_combine(core, choice) } else { [] }
+  Listing { alone: plants.filter(plant => not rare.has(plant)), rare }
+}
+
+fn plants_to_combine(core: Core, choice: Choice) -> List<Plant> {
+  var rare = core.flora.plants().filter(plant => choice.sum.has(plant)), is_any_counted = false
+  for at in choice.selection.first..=choice.selection.last {
+    counts = core.samples[at].counts
+    total = counts.total(choice.sum)
+    if total < choice.min_grains { continue }
+    is_any_counted = true
+    rare.retain(plant => 100 * counts.of(plant) < 2 * total)
+  }
+
+  if is_any_counted and rare.size >= 2 { rare } else { [] }
+}
