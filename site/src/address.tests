@@ -18,21 +18,22 @@ test "a damaged link stays in the address, where it can be mended" {
   expect tab.address() == with_full_stop
 }
 
-table Change | control: Str      | value: Str? {
-  group      | "Herbs"           | none
-  plant      | "Oak"             | none
-  top        | "Top depth"       | "200"
-  all_depths | "All depths"      | none
-  zoom       | "Zoom to zone A"  | none
-  minimum    | "Fewest grains"   | "250"
-  zones      | "Zones"           | "4"
-  axis       | "Age"             | none
-  lane       | "Trees only"      | none
-  pin        | "Pin this choice" | none
-  unpin      | "Remove Pin 1"    | none
-  new_core   | "New core"        | none
-  undo       | "Undo"            | none
-  redo       | "Redo"            | none
+table Change | control: Str          | value: Str? {
+  group      | "Herbs"               | none
+  plant      | "Oak"                 | none
+  top        | "Top depth"           | "200"
+  all_depths | "All depths"          | none
+  zoom       | "Zoom to zone A"      | none
+  minimum    | "Fewest grains"       | "250"
+  zones      | "Zones"               | "4"
+  axis       | "Age"                 | none
+  rare       | "Combine rare plants" | none
+  lane       | "Trees only"          | none
+  pin        | "Pin this choice"     | none
+  unpin      | "Remove Pin 1"        | none
+  new_core   | "New core"            | none
+  undo       | "Undo"                | none
+  redo       | "Redo"                | none
 }
 
 fn make(tab: BrowserTab, change: Change) {
@@ -45,7 +46,8 @@ fn make(tab: BrowserTab, change: Change) {
 }
 
 fn setup_shown(tab: BrowserTab) -> List<Text> {
-  tab.texts(css("#lake, output, .left-out button, .axis .head, .name")) + [tab.value("Zones")]
+  tab.texts(css("#lake, output, .left-out button, .axis .head, .name, #rare-line"))
+    + [tab.value("Zones")]
 }
 
 test "the address takes each change at once, and otherwise stays as it is" {

@@ -1,8 +1,8 @@
 import widgets/shortcuts { Command }
 import widgets/toasts
 import widgets/tooltips
-import ./controls { AxisSwitch, DepthSlider, GroupButtons, MinGrainsSlider, ZoneCountSelect }
-import ./diagram { Diagram, Legend }
+import ./controls { AxisSwitch, DepthSlider, GroupButtons, MinGrainsSlider, RareCheckbox, ZoneCountSelect }
+import ./diagram { Diagram, Legend, RareLine }
 import ./files { FileProblem }
 import ./grid { SimilarityPanel }
 import ./inspector { SamplePanel }
@@ -36,11 +36,11 @@ view Page() {
     <Masthead/>
     <FileProblem/>
     <div class="controls">
-      <GroupButtons/><DepthSlider/><MinGrainsSlider/><ZoneCountSelect/><AxisSwitch/>
+      <GroupButtons/><DepthSlider/><MinGrainsSlider/><ZoneCountSelect/><AxisSwitch/><RareCheckbox/>
     </div>
     <div class="dashboard">
       <section class="panel core-panel" aria-label="Pollen diagram">
-        <Rulers/><Diagram/><Legend/>
+        <Rulers/><Diagram/><RareLine/><Legend/>
       </section>
       <div class="side-panels"><SimilarityPanel/><SamplePanel/></div>
     </div>

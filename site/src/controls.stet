@@ -142,3 +142,10 @@ pub view AxisSwitch() {
     </div>
   </div>
 }
+
+pub view RareCheckbox() {
+  <label class="control rare-box">
+    <input type="checkbox" checked={study.combines_rare} on.change={study.combine_rare(checked)}/>
+    "Combine rare plants"
+  </label>
+}

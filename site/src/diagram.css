@@ -135,6 +135,8 @@
   pointer-events: none;
 }
 
+#rare-line { grid-column: 1 / -1; color: var(--foreground); overflow-wrap: anywhere; }
+
 .key-line { flex: none; width: 1.6rem; border-top: var(--line); }
 .key-box { width: 1.6rem; height: 0.75rem; outline: 1px solid var(--stripe); }
 

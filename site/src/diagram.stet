@@ -3,6 +3,7 @@ import ./curves { bars, column_width, silhouette }
 import ./name_room { NameRoom }
 import ./plants { Plant, Taxon }
 import ./probe { Probe }
+import ./rare { rare_label }
 import ./scale { longest_label }
 import ./score { Score }
 import ./spacing { spread }
@@ -187,6 +188,16 @@ view SparseBands() {
       style.top="{study.scale.top(run.first)}%"
       style.height="{study.scale.extent(run)}%"
     ></div>
+  }
+}
+
+pub view RareLine() {
+  live names = study.listing.rare.map(plant => study.flora.taxa[plant].label)
+
+  if study.combines_rare {
+    <p id="rare-line" class="note">
+      if @names.is_empty() { "No plants to combine." } else { "{rare_label}: {@names.join(", ")}" }
+    </p>
   }
 }
 

@@ -1,6 +1,6 @@
 // Writes a setup as a short code for the page's address, and reads it back. The parts are the
 // core's number or fingerprint, the axis, the choice and then any pinned choices, as in
-// "15_depth_111111111110000-0-95-100-0".
+// "15_depth_111111111110000-0-95-100-0". If rare plants are combined, the axis is "depth-rare".
 import ./choice { Choice, ZoneCount }
 import ./core { Core, Span }
 import ./invent { Seed }
@@ -11,10 +11,13 @@ import ./scale { Axis }
 import ./setup { Setup }
 import ./source { Source, file_prefix }
 
+const rare_mark = "-rare"
+
 pub fn write_setup(setup: Setup) -> Text {
   choices = [setup.choice] + setup.pinned.choices
   flora = setup.source.core().flora
-  "{setup.source.code()}_{setup.axis.name}_{choices.map(choice => write_choice(choice, flora)).join("_")}"
+  mark = if setup.combines_rare { rare_mark } else { "" }
+  "{setup.source.code()}_{setup.axis.name}{mark}_{choices.map(choice => write_choice(choice, flora)).join("_")}"
 }
 
 // Whether the code was made with an opened core, other than the one that's kept.
@@ -34,9 +37,11 @@ pub fn read_setup(code: Str, kept: Source? = none) -> Setup? {
     if not pinned.add(try read_choice(part, core)) { return none }
   }
 
+  marked_axis = parts[1].strip_suffix(rare_mark)
   Setup {
     source,
-    axis: try Axis.from_name(parts[1]),
+    axis: try Axis.from_name(marked_axis else parts[1]),
+    combines_rare: marked_axis is not none,
     choice: try read_choice(parts[2], core),
     pinned,
   }

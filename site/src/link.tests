@@ -4,12 +4,18 @@ import ./pins { max_pins }
 test "a setup reads back as it was written" (
   seed: Seed,
   axis: Axis,
+  combines_rare: Bool,
   choice: InventedChoice,
   others: List<InventedChoice>,
 ) {
-  var setup = Setup { source: :invented(seed), axis, choice }
+  var setup = Setup { source: :invented(seed), axis, combines_rare, choice }
   for other in others { _ = setup.pinned.add(other) }
   expect read_setup(write_setup(setup)) == setup
+}
+
+test "a code mentions rare plants only if they're combined" {
+  expect write_setup(Setup {}) == "15_depth_111111111111111-0-95-100-0"
+  expect write_setup(Setup { combines_rare: true }) == "15_depth-rare_111111111111111-0-95-100-0"
 }
 
 test "a code that's damaged or out of range is refused" {
@@ -19,6 +25,9 @@ test "a code that's damaged or out of range is refused" {
   (part, damaged) = each(
     ("15_", "0_"),
     ("depth", "time"),
+    ("depth", "-rare"),
+    ("depth", "depth-"),
+    ("depth", "depth-rare-rare"),
     ("0000-", "000-"),
     ("0000-", "0002-"),
     ("-95-", "-96-"),

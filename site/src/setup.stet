@@ -14,6 +14,7 @@ pub data Setup {
   choice: Choice = first_choice,
   pinned: Pins = Pins(),
   axis: Axis = :depth,
+  combines_rare: Bool = false,
 }
 
 // The plants, depths and pins of one core mean nothing in another that has different ones.
@@ -25,7 +26,8 @@ pub fn Setup.start_on(edit self, source: Source) {
   claim @choice.min_grains == old @choice.min_grains
     and @choice.zone_count == old @choice.zone_count
     and @axis == old @axis
+    and @combines_rare == old @combines_rare
 
   Choice { sum, selection, .. } = Choice.of_whole(source.core())
-  self = Setup { source, choice: Choice { ..@choice, sum, selection }, axis: @axis }
+  self = Setup { ..self, source, choice: Choice { ..@choice, sum, selection }, pinned: Pins() }
 }

@@ -10,6 +10,7 @@ import ./kept { keep, kept_source }
 import ./link { needs_its_file, read_setup, write_setup }
 import ./plants { Group, Plant, PollenSum }
 import ./profiles { MinGrains, profiles_of }
+import ./rare { list_plants }
 import ./scale { Axis, Scale }
 import ./setup { Setup }
 import ./source { Source }
@@ -26,6 +27,7 @@ var history = undo.History<Setup>.new()
 pub live source = @current.source
 pub live choice = @current.choice
 pub live axis = @current.axis
+pub live combines_rare = @current.combines_rare
 
 pub live core = @source.core()
 pub live flora = @core.flora
@@ -35,6 +37,7 @@ pub live counts = @core.counts()
 pub live totals = @counts.map(found => found.total(@choice.sum))
 pub live profiles = profiles_of(@counts, @choice.sum, @choice.min_grains)
 pub live hatching = sparse_runs(@counts, @choice)
+pub live listing = list_plants(@core, @choice, @combines_rare)
 pub live zoning = find_zones(@core, @choice)
 pub live trials = run_trials(@core, @choice, @current.pinned.choices)
 pub live supports = supports_for(@zoning, @trials)
@@ -153,6 +156,11 @@ pub fn set_zone_count(count: ZoneCount?) {
 
 pub fn plot_against(new_axis: Axis) {
   @current.axis = new_axis
+  settle()
+}
+
+pub fn combine_rare(is_wanted: Bool) {
+  @current.combines_rare = is_wanted
   settle()
 }
 
