@@ -16,13 +16,27 @@ fn open_ticked(file: Str = tarn) -> BrowserTab {
 
 fn line(tab: BrowserTab) -> Text? { tab.texts(css("#rare-line")).first() }
 
+fn downloaded(tab: BrowserTab) -> List<Text> {
+  tab.click("Download samples")
+  text = tab.downloads().last()?.text() else panic("it was downloaded")
+  text.lines().map(row => copy row)
+}
+
+fn headings(names: [Text]) -> Text {
+  "Depth (cm),Age (years ago),Zone,Pollen sum,Too few grains,"
+    + names.map(name => "{name} grains,{name} %").join(",")
+}
+
 fn expect_combined(tab: BrowserTab) {
+  names: List<Text> = ["Oak", "Hazel", "Ivy", "Grasses", "Sedges", "Rare plants"]
   expect tab.is_checked(box) and line(tab) == "Rare plants: Yew, Nettle"
+  expect downloaded(tab)[0] == headings(names)
 }
 
 fn expect_all_seven(tab: BrowserTab) {
   names: List<Text> = ["Oak", "Yew", "Hazel", "Ivy", "Grasses", "Nettle", "Sedges"]
   expect tab.texts(css(".plant .head")) == names and tab.texts(css(".tally .label")) == names
+  expect downloaded(tab)[0] == headings(names)
 }
 
 test "ticking the box combines the rare plants, and leaves the zones and their scores" {
@@ -39,10 +53,18 @@ test "ticking the box combines the rare plants, and leaves the zones and their s
   expect_combined(tab)
 }
 
+test "the rare plants are the file's last two columns, in hatched samples too" {
+  lines = downloaded(open_ticked())
+  expect lines[0].ends_with("Sedges grains,Sedges %,Rare plants grains,Rare plants %")
+  expect lines[1] == "0,0,A,200,no,60,30.0,30,15.0,2,1.0,100,50.0,6,3.0,2,1.0"
+  expect lines[3] == "20,400,A,20,yes,8,40.0,4,20.0,0,0.0,6,30.0,1,5.0,1,5.0"
+}
+
 test "the rare plants follow the selection, and none is combined if it's all hatched" {
   tab = open_ticked()
   tab.type("Bottom depth", "3")
   expect line(tab) == "Rare plants: Yew, Ivy, Nettle"
+  expect downloaded(tab)[2] == "10,200,A,200,no,62,31.0,28,14.0,96,48.0,8,4.0,6,3.0"
 
   tab.type("Top depth", "2")
   tab.type("Bottom depth", "2")

@@ -70,6 +70,35 @@ pub fn Counts.shares(self, sum: PollenSum) -> List<Share> {
   sum.plants.map(plant => Share { grains: @of(plant), total })
 }
 
+// The grains of those chosen plants that are among `plants`.
+pub fn Counts.joint_grains(self, plants: [Plant], sum: PollenSum) -> Int {
+  claim result == sum.plants.filter(plant => plants.has(plant)).sum(plant => @of(plant))
+
+  // With the other chosen plants' grains, they make up the whole sum.
+  claim result + sum.plants.filter(plant => not plants.has(plant)).sum(plant => @of(plant))
+    == @total(sum)
+  claim 0 <= result <= @total(sum)
+
+  var grains = 0
+  for plant in sum.plants {
+    if plants.has(plant) { grains += @of(plant) }
+  }
+
+  grains
+}
+
+// Their shares added together, with none of them rounded first.
+pub fn Counts.joint_share(self, plants: [Plant], sum: PollenSum) -> Share? {
+  claim (result is none) == (@total(sum) == 0)
+  claim if result is some(share) {
+    share.grains == @joint_grains(plants, sum) and share.total == @total(sum)
+  }
+
+  total = @total(sum)
+  if total == 0 { return none }
+  Share { grains: @joint_grains(plants, sum), total }
+}
+
 pub fn Share.fraction(self) -> F64 { F64(@grains) / F64(@total) }
 
 // Whether two percentages are exactly the same, as 1 of 2 and 3 of 6 are.

@@ -1,12 +1,21 @@
 // Which plants are shown by themselves, and which are combined as "Rare plants".
 import ./choice { Choice }
 import ./core { Core }
-import ./plants { Plant }
+import ./plants { Plant, PollenSum }
 
 pub const rare_label = "Rare plants"
 
 // Both are in the plants' usual order. If nothing is combined, `rare` is empty.
 pub type Listing { pub readonly alone: List<Plant>, pub readonly rare: List<Plant> }
+
+// The chosen plants that aren't combined.
+pub fn Listing.chosen_alone(self, sum: PollenSum) -> List<Plant> {
+  claim every plant: Plant { result.has(plant) == (sum.has(plant) and not @rare.has(plant)) }
+  claim is_in_order(result)
+  claim if @rare.is_empty() { result == sum.plants }
+
+  sum.plants.filter(plant => not @rare.has(plant))
+}
 
 // A plant that's left out has no percentage, so it's never rare.
 spec fn is_rare(plant: Plant, core: Core, choice: Choice) -> Bool {

@@ -6,6 +6,7 @@ import ./counts { Counts, Share, pooled }
 import ./depth { write_depth }
 import ./plants { Plant, PollenSum }
 import ./profiles { profile_of }
+import ./rare { Listing, list_plants, rare_label }
 import ./words { zone_letter }
 import ./zones { find_zones }
 
@@ -46,22 +47,25 @@ fn shares_found(counts: Counts, sum: PollenSum) -> List<(Plant, Share)> {
   shares
 }
 
-// A row for each selected sample, with the grains and percentage of each chosen plant.
-pub fn samples_csv(core: Core, choice: Choice) -> Text {
-  taxa = choice.sum.plants.map(plant => core.flora.taxa[plant])
+// A row for each selected sample, with the grains and percentage of each chosen plant. Any rare
+// plants that are combined come last, as one.
+pub fn samples_csv(core: Core, choice: Choice, combines_rare: Bool = false) -> Text {
+  listing = list_plants(core, choice, combines_rare)
+  var names = listing.chosen_alone(choice.sum).map(plant => core.flora.taxa[plant].label)
+  if not listing.rare.is_empty() { names.push(rare_label) }
   var headings = csv.Writer.for_people(',')
   headings.write_row(
     ["Depth (cm)", "Age (years ago)", "Zone", "Pollen sum", "Too few grains"]
-      + taxa.flat_map(taxon => ["{taxon.label} grains", "{taxon.label} %"])
+      + names.flat_map(name => ["{name} grains", "{name} %"])
   )
 
   // Only a name could run as a formula, and a writer for people quotes a row with a negative age.
   var rows = csv.Writer.for_programs(',')
-  for row in sample_rows(core, choice) { rows.write_row(row) }
+  for row in sample_rows(core, choice, listing) { rows.write_row(row) }
   headings.take_text() + rows.take_text()
 }
 
-fn sample_rows(core: Core, choice: Choice) -> List<List<Text>> {
+fn sample_rows(core: Core, choice: Choice, listing: Listing) -> List<List<Text>> {
   require choice.selection.last < core.samples.size
 
   // The selected samples come once each, from the top down, with the zone that they're in.
@@ -70,41 +74,52 @@ fn sample_rows(core: Core, choice: Choice) -> List<List<Text>> {
     sample = choice.selection.first + at
     any zone, span in find_zones(core, choice).zones {
       span.has(sample)
-        and row == sample_row(core.samples[sample], core.age_of(sample), zone, choice)
+        and row == sample_row(core.samples[sample], core.age_of(sample), zone, choice, listing)
     }
   }
 
   zoning = find_zones(core, choice)
   choice.selection.samples().map(at => {
     zone = zoning.zone_of(at) else panic("every selected sample is in a zone")
-    sample_row(core.samples[at], core.age_of(at), zone, choice)
+    sample_row(core.samples[at], core.age_of(at), zone, choice, listing)
   })
 }
 
-fn sample_row(sample: Sample, age: Int, zone: Int, choice: Choice) -> List<Text> {
+fn sample_row(sample: Sample, age: Int, zone: Int, choice: Choice, listing: Listing) -> List<Text> {
   spec total = sample.counts.total(choice.sum)
   claim result[0] == write_depth(sample.depth) and result[1] == "{age}"
   claim result[2] == zone_letter(zone) and result[3] == "{total}"
   claim result[4] == if total < choice.min_grains { "yes" } else { "no" }
-  claim result[5..] == plant_cells(sample.counts, choice.sum)
+  claim result[5..] == plant_cells(sample.counts, choice.sum, listing)
 
   Sample { depth, counts } = sample
   mark = if profile_of(counts, choice.sum, choice.min_grains) is none { "yes" } else { "no" }
   [write_depth(depth), "{age}", zone_letter(zone), "{counts.total(choice.sum)}", mark]
-    + plant_cells(counts, choice.sum)
+    + plant_cells(counts, choice.sum, listing)
 }
 
-fn plant_cells(counts: Counts, sum: PollenSum) -> List<Text> {
-  claim result.size == 2 * sum.plants.size
-  claim every at, plant in sum.plants {
+fn plant_cells(counts: Counts, sum: PollenSum, listing: Listing) -> List<Text> {
+  spec alone = listing.chosen_alone(sum)
+  claim result.size == 2 * alone.size + if listing.rare.is_empty() { 0 } else { 2 }
+  claim every at, plant in alone {
     result[2 * at] == "{counts.of(plant)}"
       and result[2 * at + 1] == (counts.share(plant, sum)?.percent() else "")
   }
 
+  claim if not listing.rare.is_empty() {
+    result[2 * alone.size] == "{counts.joint_grains(listing.rare, sum)}"
+      and result[2 * alone.size + 1] == (counts.joint_share(listing.rare, sum)?.percent() else "")
+  }
+
   var cells = List<Text>()
-  for plant in sum.plants {
+  for plant in listing.chosen_alone(sum) {
     cells.push("{counts.of(plant)}")
     cells.push(counts.share(plant, sum)?.percent() else "")
+  }
+
+  if not listing.rare.is_empty() {
+    cells.push("{counts.joint_grains(listing.rare, sum)}")
+    cells.push(counts.joint_share(listing.rare, sum)?.percent() else "")
   }
 
   cells

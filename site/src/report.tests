@@ -1,5 +1,5 @@
 import ./core_reader { read_core }
-import ./made_up { all_of, core_of, samples_of, sum_of }
+import ./made_up { all_of, core_of, opened_study, samples_of, sum_of }
 import ./profiles { MinGrains }
 import ./sheets { mere }
 import ./species { Species }
@@ -46,4 +46,28 @@ test "the file marks the samples under the analyst's minimum, and not one that j
 test "a plant's name can't run as a formula in the file of samples" {
   core = read_core("", mere.replace("Beech", "=1+1"))
   expect csv.rows(samples_csv(core, Choice.of_whole(core)), ',')[0][5] == "'=1+1 grains"
+}
+
+test "rare plants' percentage is rounded once, and is empty where there are no grains" {
+  // Elm and Ash have 0.14% each, and Reed is left out.
+  core = read_core(
+    "",
+    "Depth,Age,Elm,Oak,Ash,Reed\nGroup,,Trees,Trees,Trees,Herbs\n0,0,7,4986,7,1\n1,1,0,0,0,1",
+  )
+  choice = Choice { ..Choice.of_whole(core), sum: PollenSum.of([0, 1, 2]) }
+  expect csv.rows(samples_csv(core, choice, combines_rare: true), ',')
+      .map(row => row[5..].join(","))
+    == ["Oak grains,Oak %,Rare plants grains,Rare plants %", "4986,99.7,14,0.3", "0,,0,"]
+}
+
+test "combining keeps each sample's zone, and its columns of grains still make up its pollen sum" {
+  (core, choice) = opened_study(each(0..20))
+  apart = csv.rows(samples_csv(core, choice), ',')
+  combined = csv.rows(samples_csv(core, choice, combines_rare: true), ',')
+  expect combined.map(row => row[..5].join(",")) == apart.map(row => row[..5].join(","))
+  for row in combined[1..] {
+    expect row.size == combined[0].size
+    grains = row[5..].chunks(2).map(cells => cells[0].to_int() else panic("it's a count"))
+    expect "{grains.sum()}" == row[3]
+  }
 }

@@ -20,7 +20,7 @@ live rows = List.filled_by(study.zoning.zones.size, index => ZoneRow {
 })
 
 fn download() {
-  text = samples_csv(study.core, study.choice)
+  text = samples_csv(study.core, study.choice, combines_rare: study.combines_rare)
   name = if study.source is :invented(seed) {
     "pollen-core-{seed}"
   } else {
