@@ -30,6 +30,7 @@ fn headings(names: [Text]) -> Text {
 fn expect_combined(tab: BrowserTab) {
   names: List<Text> = ["Oak", "Hazel", "Ivy", "Grasses", "Sedges", "Rare plants"]
   expect tab.is_checked(box) and line(tab) == "Rare plants: Yew, Nettle"
+  expect tab.texts(css(".plant .head")) == names and tab.texts(css(".tally .label")) == names
   expect downloaded(tab)[0] == headings(names)
 }
 
@@ -51,6 +52,78 @@ test "ticking the box combines the rare plants, and leaves the zones and their s
   }
 
   expect_combined(tab)
+}
+
+test "the rare plants are one curve, which breaks off at hatching, and has no button" {
+  tab = open_ticked()
+
+  // They have 2, 3, 3, 2 and 4 of 200 grains.
+  expect tab.attribute(css(".plant.rare path"), "d")
+    == "M0,0L1,0L1,8.33L1.5,25L1.5,33.33L0,33.33Z"
+      + "M0,50L1.5,50L1.5,58.33L1,75L2,91.67L2,100L0,100Z"
+  expect tab.texts(css(".plant button")) == ["Oak", "Hazel", "Ivy", "Grasses", "Sedges"]
+}
+
+test "the rare plants are the last row of a sample's list" {
+  tab = open_ticked()
+  for _ in 0..5 { tab.press_in("Sample to inspect", "down") }
+  expect tab.is_visible("Sample at 50 cm")
+  expect tab.texts(css(".tally .grains")) == ["112", "58", "0", "18", "8", "4"]
+  expect tab.texts(css(".tally b")) == ["56.0%", "29.0%", "0.0%", "9.0%", "4.0%", "2.0%"]
+}
+
+test "the stack, the dots, the leading plants, the lanes and the saved core don't change" {
+  // Elm and Ash are rare, and yet among the leading plants.
+  tab = open_ticked("Depth,Age,Oak,Elm,Ash\nGroup,,Trees,Trees,Trees\n0,0,197,2,1\n9,9,196,3,1")
+  expect line(tab) == "Rare plants: Elm, Ash"
+  expect tab.texts(css(".leaders span")) == ["Oak 98.3%", "Elm 1.3%", "Ash 0.5%"]
+  ticked = each_plant_shown(tab)
+  tab.click(box)
+  expect each_plant_shown(tab) == ticked
+}
+
+fn each_plant_shown(tab: BrowserTab) -> List<Text> {
+  tab.click("Save core")
+  var shown = tab.texts(css("#headline, .zone-table td, .lane"))
+  shown.push(tab.downloads().last()?.text() else panic("it was saved"))
+  for plant in 0..3 {
+    for path in [".layer-{plant}", ".slide path:nth-child({plant + 1})"] {
+      shown.push(tab.attribute(css(path), "d") else panic("it's drawn"))
+    }
+  }
+
+  shown
+}
+
+test "a plant that's left out keeps its name and its row, and can be brought back" {
+  tab = open_tab("/")
+  open_file(tab, tarn)
+  tab.type("Bottom depth", "3")
+  tab.click("Yew")
+  tab.click(box)
+  expect line(tab) == "Rare plants: Ivy, Nettle"
+  expect tab.texts(css(".left-out button, .left-out .label")) == ["Yew", "Yew"]
+  expect downloaded(tab)[0] == headings(["Oak", "Hazel", "Grasses", "Sedges", "Rare plants"])
+
+  // Its button goes as it's pressed, and the keys still work.
+  tab.press_in("Yew", "enter")
+  expect line(tab) == "Rare plants: Yew, Ivy, Nettle" and tab.count(css(".left-out")) == 0
+  tab.press("ctrl+z")
+  expect line(tab) == "Rare plants: Ivy, Nettle"
+}
+
+// Each of its 60 plants has 1.7% in both samples.
+fn meadow() -> Text {
+  names = List.filled_by(60, at => ",Herb {at}").join("")
+  "Depth,Age{names}\nGroup,{",Herbs".repeat(60)}\n0,0{",2".repeat(60)}\n9,9{",3".repeat(60)}"
+}
+
+test "if every plant is rare, there's one curve, at 100%" {
+  tab = open_ticked(meadow())
+  expect tab.texts(css(".plant .head, .plant .foot")) == ["Rare plants", "100"]
+  expect tab.attribute(css(".plant svg"), "viewBox") == "0 0 100 100"
+  expect tab.texts(css(".tally :is(span, b)")) == ["Rare plants", "120", "100.0%"]
+  expect downloaded(tab)[1..] == ["0,0,A,120,no,120,100.0", "9,9,A,180,no,180,100.0"]
 }
 
 test "the rare plants are the file's last two columns, in hatched samples too" {

@@ -67,6 +67,7 @@
 .plant .foot { justify-content: end; }
 .plant.left-out { flex-basis: 11px; }
 .plant.left-out .plot { background: var(--muted); box-shadow: none; }
+.rare path { fill: var(--rare); }
 
 .slanted {
   position: absolute;
@@ -82,10 +83,10 @@
   line-height: 1.1;
   color: var(--foreground);
   white-space: nowrap;
-  cursor: pointer;
 }
+button.slanted { cursor: pointer; }
 .slanted[aria-pressed="true"] { background: none; }
-.slanted:hover { text-decoration: underline; }
+button.slanted:hover { text-decoration: underline; }
 .left-out .slanted { color: var(--muted-foreground); text-decoration: line-through; }
 
 .grains { width: 4rem; margin-left: auto; padding-left: 1.2rem; }

@@ -3,6 +3,7 @@ import ./curves { bars, column_width, silhouette }
 import ./name_room { NameRoom }
 import ./plants { Plant, Taxon }
 import ./probe { Probe }
+import ./profiles { joint_profiles }
 import ./rare { rare_label }
 import ./scale { longest_label }
 import ./score { Score }
@@ -23,21 +24,34 @@ live widths = List.filled_by(
   at => column_width(study.profiles, study.choice.selection, at),
 )
 
+live rare_profiles = if study.listing.rare.is_empty() {
+  none
+} else {
+  some(joint_profiles(study.counts, study.listing.rare, study.choice.sum, study.choice.min_grains))
+}
+
+live rare_width = @rare_profiles.map(it => column_width(it, study.choice.selection, 0)) else 0
+
+fn width_of(plant: Plant) -> Int {
+  study.choice.sum.plants.find(plant).map(at => @widths[at]) else 0
+}
+
 pub view Diagram() {
   <div
     class="frame"
     style.--label-length={longest_label(@ticks)}
-    style.--plants={study.flora.taxa.size}
+    style.--plants={study.listing.alone.size + Int(@rare_profiles is not none)}
     style.--left-out={study.flora.taxa.size - @widths.size}
-    style.--percent={@widths.sum()}
+    style.--percent={study.listing.alone.sum(plant => width_of(plant)) + @rare_width}
   >
     <div class="scroller">
       <div class="diagram">
         <AxisColumn/>
         <StackColumn/>
-        for plant, taxon in study.flora.taxa key plant {
-          <PlantColumn plant={plant} taxon={taxon}/>
+        for plant in study.listing.alone {
+          <PlantColumn plant={plant} taxon={study.flora.taxa[plant]}/>
         }
+        <RareColumn/>
         <GrainsColumn/>
         <ZonesColumn/>
         <TreeColumn/>
@@ -89,7 +103,7 @@ view StackColumn() {
 view PlantColumn(plant: Plant, taxon: Taxon) {
   live place_in_sum = study.choice.sum.plants.find(plant)
   live is_chosen = @place_in_sum is not none
-  live width = @place_in_sum.map(at => @widths[at]) else 0
+  live width = width_of(plant)
 
   <div class="column plant plant-{plant}" class.left-out={not @is_chosen} style.flex-grow={@width}>
     <div class="head">
@@ -110,6 +124,18 @@ view PlantColumn(plant: Plant, taxon: Taxon) {
     <div class="foot">
       if @is_chosen { <span>"{@width}"</span> }
     </div>
+  </div>
+}
+
+view RareColumn() {
+  profiles = @rare_profiles else return
+
+  <div class="column plant rare" style.flex-grow={@rare_width}>
+    <div class="head"><span class="slanted">{rare_label}</span></div>
+    <svg class="plot" viewBox="0 0 {@rare_width} 100" preserveAspectRatio="none" aria-hidden="true">
+      <path d={silhouette(profiles, study.scale, 0, 1)}/>
+    </svg>
+    <div class="foot"><span>"{@rare_width}"</span></div>
   </div>
 }
 

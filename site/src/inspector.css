@@ -18,3 +18,4 @@
 .tally .grains { padding-right: 0.15rem; color: var(--muted-foreground); }
 .tally .left-out { color: var(--muted-foreground); }
 .tally .left-out i { visibility: hidden; }
+.tally .rare i { background-color: var(--rare); }

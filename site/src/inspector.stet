@@ -1,7 +1,8 @@
 // One sample's grains, and the percentages that come from them.
 import ./core { Span }
-import ./counts { Counts }
+import ./counts { Counts, Share }
 import ./plants { Plant, Taxon }
+import ./rare { rare_label }
 import ./slide { dot_width, scatter_grains }
 import ./study
 import ./words { ages_of, depths_of, zone_letter }
@@ -50,9 +51,10 @@ pub view SamplePanel() {
         class.long-names={study.flora.taxa.any(taxon => taxon.label.char_count() > 10)}
         aria-label="Grains and percentage of each plant"
       >
-        for plant, taxon in study.flora.taxa key plant {
-          <PlantCount plant={plant} taxon={taxon} counts={@counts}/>
+        for plant in study.listing.alone {
+          <PlantCount plant={plant} taxon={study.flora.taxa[plant]} counts={@counts}/>
         }
+        if not study.listing.rare.is_empty() { <RareCount counts={@counts}/> }
       </ul>
     </div>
   </section>
@@ -75,14 +77,27 @@ view Slide(counts: Counts) {
 }
 
 view PlantCount(plant: Plant, taxon: Taxon, counts: Counts) {
-  live share = counts.share(plant, study.choice.sum)
-
   <li class="count-{plant}" class.left-out={not study.choice.sum.has(plant)}>
     <i style.background-color={taxon.color}></i>
     <span class="label" data-tip={taxon.latin}>{taxon.label}</span>
-    <span class="grains">"{counts.of(plant)}"</span>
-    <b>
-      if @share is some(share) { "{share.percent()}%" } else { "–" }
-    </b>
+    <Figures grains={counts.of(plant)} share={counts.share(plant, study.choice.sum)}/>
   </li>
+}
+
+view RareCount(counts: Counts) {
+  <li class="rare">
+    <i></i>
+    <span class="label">{rare_label}</span>
+    <Figures
+      grains={counts.joint_grains(study.listing.rare, study.choice.sum)}
+      share={counts.joint_share(study.listing.rare, study.choice.sum)}
+    />
+  </li>
+}
+
+view Figures(grains: Int, share: Share?) {
+  <span class="grains">"{grains}"</span>
+  <b>
+    if share is some(known) { "{known.percent()}%" } else { "–" }
+  </b>
 }

@@ -1,12 +1,12 @@
 // A profile is the make-up of a well-counted sample. A sample with too few grains has none, so
 // whatever works from profiles can't be swayed by it.
 import ./counts { Counts, Share }
-import ./plants { PollenSum }
+import ./plants { Plant, PollenSum }
 
 // The fewest grains of the chosen plants that a sample needs.
 pub type MinGrains = Int where 10 <= it <= 400
 
-// It has a share for each chosen plant, in their order.
+// It has a share for each chosen plant, in their order, or just one if it's from `joint_profiles`.
 pub type Profile { pub readonly shares: List<Share> }
 
 spec fn has_shares_of(profile: Profile, counts: Counts, sum: PollenSum) -> Bool {
@@ -30,6 +30,27 @@ pub fn profiles_of(samples: [Counts], sum: PollenSum, min_grains: MinGrains) -> 
   }
 
   samples.map(counts => profile_of(counts, sum, min_grains))
+}
+
+// Profiles of several plants taken as one, to be drawn as any other plant is.
+pub fn joint_profiles(
+  samples: [Counts],
+  plants: [Plant],
+  sum: PollenSum,
+  min_grains: MinGrains,
+) -> List<Profile?> {
+  claim result.size == samples.size
+  claim every at, counts in samples { (result[at] is none) == (counts.total(sum) < min_grains) }
+  claim every at, counts in samples {
+    if result[at] is some(profile) {
+      profile.shares.size == 1 and counts.joint_share(plants, sum) == profile.shares[0]
+    }
+  }
+
+  samples.map(counts => {
+    if counts.total(sum) < min_grains { return none }
+    some(Profile { shares: [try counts.joint_share(plants, sum)] })
+  })
 }
 
 pub fn Profile.is_same_as(self, other: Profile) -> Bool {
