@@ -1,6 +1,6 @@
 // "Combine rare plants", read back from the page.
 import test_tabs { BrowserTab, css, open_tab, wait }
-import ./sheets { open_file, tarn }
+import ./sheets { open_file, tarn, weedy_tarn }
 
 with test_tabs
 
@@ -197,4 +197,47 @@ test "an invented core has rare plants in its oldest zone, and an old link doesn
   tab.visit(old_link)
   expect tab.texts(css("#selection"))[0].starts_with("648–760 cm")
   expect not tab.is_checked(box) and line(tab) is none and tab.count(css(".plant path")) == 15
+}
+
+test "with 42 rare plants, the zones and clusters are in sight on a laptop, and the line on a phone" {
+  tab = open_ticked(weedy_tarn())
+  herbs = List.filled_by(40, at => "Herb {at + 1}").join(", ")
+  expect line(tab) == "Rare plants: Yew, Nettle, {herbs}"
+  expect tab.texts(css(".plant .head"))
+    == ["Oak", "Hazel", "Ivy", "Grasses", "Sedges", "Rare plants"]
+
+  tab.resize(1440, 900)
+  scroller = css(".core-panel .scroller")
+  expect not tab.overflows_horizontally(scroller) and not tab.is_visible(css(".scroll-hint p"))
+  tab.click(box)
+  expect tab.overflows_horizontally(scroller) and tab.is_visible(css(".scroll-hint p"))
+  tab.click(box)
+
+  tab.resize(390, 800)
+  (words, diagram) = (tab.bounding_box(css("#rare-line")), tab.bounding_box(scroller))
+  expect words.y >= diagram.y + diagram.height and 0.0 <= words.x and words.x + words.width <= 390.0
+  for part in ["html", "#rare-line"] { expect not tab.overflows_horizontally(css(part)) }
+}
+
+test "a percent is as wide in the rare plants' column as in any other" {
+  tab = open_ticked()
+  tab.resize(each(390, 1440), 900)
+  wait(1s)
+  expect tab.texts(css(".plant .foot")) == ["60", "40", "20", "50", "20", "20"]
+  columns = tab.bounding_boxes(css(".plant svg"))
+  expect (3.0 * columns[5].width).is_near(columns[0].width, 0.5)
+}
+
+test "the rulers stay still while a drag changes which plants are rare" {
+  tab = open_tab("/")
+  tab.click(box)
+
+  // It's tall enough that pointing at the ruler's foot doesn't scroll the page.
+  tab.resize(1280, 1100)
+  before = tab.bounding_box(css(".by-depth"))
+  tab.point_at(css(".by-depth"), 20.0, before.height - 2.0)
+  tab.pointer_down()
+  tab.point_at(css(".by-depth"), 20.0, before.height - 60.0)
+  expect tab.count(css(".plant.rare")) == 1 and tab.bounding_box(css(".by-depth")) == before
+  tab.pointer_up()
 }

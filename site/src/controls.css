@@ -38,8 +38,8 @@
 .control select, .segmented { height: 2.15rem; min-height: 0; }
 .control select { padding-block: 0; background-color: var(--card); }
 
-/* Its words take two lines, so that the controls still make one row on a laptop. */
-.rare-box { display: flex; align-items: center; align-self: end; width: 7rem; min-height: 2.15rem; font-size: 0.875rem; line-height: 1.15; }
+/* Its words take two lines, so that the controls still make one row at 1,440 pixels. */
+.rare-box { display: flex; align-items: center; align-self: end; width: 6.3rem; min-height: 2.15rem; font-size: 0.875rem; line-height: 1.15; }
 
 /* It keeps room for its longest wording, so that the rulers don't move during a drag. */
 .depths { width: max(16rem, var(--length) * 0.39rem); max-width: 100%; }

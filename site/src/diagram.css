@@ -137,6 +137,7 @@ button.slanted:hover { text-decoration: underline; }
 }
 
 #rare-line { grid-column: 1 / -1; color: var(--foreground); overflow-wrap: anywhere; }
+#rare-line span { display: inline-block; }
 
 .key-line { flex: none; width: 1.6rem; border-top: var(--line); }
 .key-box { width: 1.6rem; height: 0.75rem; outline: 1px solid var(--stripe); }

@@ -218,11 +218,18 @@ view SparseBands() {
 }
 
 pub view RareLine() {
-  live names = study.listing.rare.map(plant => study.flora.taxa[plant].label)
+  live rare = study.listing.rare
 
   if study.combines_rare {
     <p id="rare-line" class="note">
-      if @names.is_empty() { "No plants to combine." } else { "{rare_label}: {@names.join(", ")}" }
+      if @rare.is_empty() { "No plants to combine." } else { "{rare_label}:" }
+      for plant in @rare {
+        " "
+        <span>
+          {study.flora.taxa[plant].label}
+          if plant != @rare.last() { "," }
+        </span>
+      }
     </p>
   }
 }

@@ -1,6 +1,6 @@
 // Whether the page can be read, from a phone's width to a laptop's.
 import test_tabs { BrowserTab, css, open_tab, wait }
-import ./sheets { mere, open_file, wide_file }
+import ./sheets { mere, open_file, weedy_tarn, wide_file }
 
 with test_tabs
 
@@ -17,6 +17,8 @@ const addresses = [
   "/?setup=15_depth_000000001100011-0-95-10-12",
   // An unplaced boundary, which takes the most words in the table.
   "/?setup=14_depth_111110000000000-0-95-150-0",
+  // Seven rare plants, combined.
+  "/?setup=15_depth-rare_111111111111111-81-95-100-0",
 ]
 
 fn any_overlap(tab: BrowserTab, selector: Str) -> Bool {
@@ -145,6 +147,14 @@ test "at every width, an opened core's long names and figures fit, and keep apar
     ".lanes .track .caption",
   ]
   expect faults(tab, must_fit, must_be_apart) == []
+}
+
+test "at every width, the line of rare plants fits, however long their names" {
+  set_time_limit(3m)
+  tab = open_tab(addresses[4])
+  open_file(tab, weedy_tarn(name: "W".repeat(38)))
+  must_fit = ["html", ".panel", "#rare-line", ".rare-box", ".tally li"]
+  expect faults(tab, must_fit, ["#rare-line, .legend, .frame, .rulers"]) == []
 }
 
 test "each of 60 plants' names is whole, clear of the next, and can be clicked" {

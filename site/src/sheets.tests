@@ -29,6 +29,14 @@ pub const tarn = """
   50,1000,112,3,58,0,18,1,8
   """
 
+// It has 40 more herbs, which have no grains.
+pub fn weedy_tarn(name: Str = "Herb ") -> Text {
+  lines = tarn.lines()
+  names = List.filled_by(40, at => ",{name}{at + 1}").join("")
+  samples = lines[2..].map(line => "{line}{",0".repeat(40)}").join("\n")
+  "{lines[0]}{names}\n{lines[1]}{",Herbs".repeat(40)}\n{samples}"
+}
+
 pub fn open_file(tab: BrowserTab, text: Str, name: Str = "mere.csv") {
   tab.add_file(name, "text/csv", text.bytes)
   tab.type(css("input[type=file]"), name)
