@@ -241,3 +241,9 @@ test "the rulers stay still while a drag changes which plants are rare" {
   expect tab.count(css(".plant.rare")) == 1 and tab.bounding_box(css(".by-depth")) == before
   tab.pointer_up()
 }
+
+test "the guide explains the box" {
+  tab = open_tab("/")
+  tab.click("How to read it")
+  expect tab.has_text(css(".guide"), "under 2%") and tab.has_text(css(".guide"), box)
+}

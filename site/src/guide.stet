@@ -16,6 +16,15 @@ pub view Guide(on.close) {
       "can shed so much that the forest seems to fall, when nothing has happened to it. The number "
       "under a plant's column is the percentage at its right edge."
     </p>
+    <h3>"Rare plants"</h3>
+    <p>
+      "A chosen plant is rare if it's under 2% in every selected sample that isn't hatched, so the "
+      "rare plants change with your choices. If there are two or more, “Combine rare plants” adds "
+      "them together as one gray curve, one row in the sample's list and the last two columns of "
+      "“Download samples”. A line under the diagram names them. They're still counted one by one "
+      "for the zones and their scores, the stacked column, the dots and the leading plants. To "
+      "leave just one of them out of the sum, untick the box first."
+    </p>
     <h3>"Zones"</h3>
     <p>
       "The most alike neighbors are joined, again and again, until the core is one cluster (CONISS, "
