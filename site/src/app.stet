@@ -1,7 +1,9 @@
 import widgets/shortcuts { Command }
 import widgets/toasts
 import widgets/tooltips
-import ./controls { AxisSwitch, DepthSlider, GroupButtons, MinGrainsSlider, RareCheckbox, ZoneCountSelect }
+import ./controls {
+  AxisSwitch, DepthSlider, GroupButtons, MinGrainsSlider, RareCheckbox, ZoneCountSelect,
+}
 import ./diagram { Diagram, Legend, RareLine }
 import ./files { FileProblem }
 import ./grid { SimilarityPanel }

@@ -1,6 +1,7 @@
 // Which plants are shown by themselves, and which are combined as "Rare plants".
 import ./choice { Choice }
 import ./core { Core }
+import ./counts { Counts }
 import ./plants { Plant, PollenSum }
 
 pub const rare_label = "Rare plants"
@@ -10,20 +11,26 @@ pub type Listing { pub readonly alone: List<Plant>, pub readonly rare: List<Plan
 
 // The chosen plants that aren't combined.
 pub fn Listing.chosen_alone(self, sum: PollenSum) -> List<Plant> {
-  claim every plant: Plant { result.has(plant) == (sum.has(plant) and not @rare.has(plant)) }
+  claim every plant: Plant {
+    result.has(plant) == (sum.has(plant) and not @rare.has(plant))
+  }
+
   claim is_in_order(result)
   claim if @rare.is_empty() { result == sum.plants }
 
   sum.plants.filter(plant => not @rare.has(plant))
 }
 
+// Whether the sample is hatched, or has under 2% of the plant.
+spec fn is_scarce_in(counts: Counts, plant: Plant, choice: Choice) -> Bool {
+  total = counts.total(choice.sum)
+  total < choice.min_grains or 100 * counts.of(plant) < 2 * total
+}
+
 // A plant that's left out has no percentage, so it's never rare.
 spec fn is_rare(plant: Plant, core: Core, choice: Choice) -> Bool {
   choice.sum.has(plant) and every at, sample in core.samples {
-    total = sample.counts.total(choice.sum)
-    if choice.selection.has(at) and total >= choice.min_grains {
-      100 * sample.counts.of(plant) < 2 * total
-    }
+    if choice.selection.has(at) { is_scarce_in(sample.counts, plant, choice) }
   }
 }
 
@@ -63,14 +70,41 @@ pub fn list_plants(core: Core, choice: Choice, combines_rare: Bool) -> Listing {
   claim is_in_order(result.alone) and is_in_order(result.rare)
   claim every plant in result.rare { choice.sum.has(plant) }
 
-  plants = core.flora.plants()
-  rare: List<Plant> = if combines_rare { plants_to_combine(core, choice) } else { [] }
-  Listing { alone: plants.filter(plant => not rare.has(plant)), rare }
+  var rare = List<Plant>()
+  if combines_rare and rare_plants(core, choice) is some(found) and found.size >= 2 {
+    prove found.has(found[0]) and found.has(found[1]) and found[0] < found[1]
+    rare = found
+  }
+
+  Listing { alone: core.flora.plants().filter(plant => not rare.has(plant)), rare }
 }
 
-fn plants_to_combine(core: Core, choice: Choice) -> List<Plant> {
+// It's none if there's no sample to judge by.
+fn rare_plants(core: Core, choice: Choice) -> List<Plant>? {
+  require choice.selection.last < core.samples.size
+  claim (result is none) == is_all_hatched(core, choice)
+  claim if result is some(rare) {
+    is_in_order(rare) and every plant: Plant {
+      rare.has(plant) == (plant < core.flora.taxa.size and is_rare(plant, core, choice))
+    }
+  }
+
   var rare = core.flora.plants().filter(plant => choice.sum.has(plant)), is_any_counted = false
   for at in choice.selection.first..=choice.selection.last {
+    invariant is_in_order(rare)
+    invariant is_any_counted == any upper in choice.selection.first..at {
+      core.samples[upper].counts.total(choice.sum) >= choice.min_grains
+    }
+
+    invariant every plant: Plant {
+      rare.has(plant)
+        == (plant < core.flora.taxa.size
+          and choice.sum.has(plant)
+          and every upper in choice.selection.first..at {
+            is_scarce_in(core.samples[upper].counts, plant, choice)
+          })
+    }
+
     counts = core.samples[at].counts
     total = counts.total(choice.sum)
     if total < choice.min_grains { continue }
@@ -78,5 +112,5 @@ fn plants_to_combine(core: Core, choice: Choice) -> List<Plant> {
     rare.retain(plant => 100 * counts.of(plant) < 2 * total)
   }
 
-  if is_any_counted and rare.size >= 2 { rare } else { [] }
+  if is_any_counted { rare } else { none }
 }
