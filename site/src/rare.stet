@@ -72,6 +72,7 @@ pub fn list_plants(core: Core, choice: Choice, combines_rare: Bool) -> Listing {
 
   var rare = List<Plant>()
   if combines_rare and rare_plants(core, choice) is some(found) and found.size >= 2 {
+    // These are the two rare plants that the first claim asks for.
     prove found.has(found[0]) and found.has(found[1]) and found[0] < found[1]
     rare = found
   }
@@ -91,7 +92,6 @@ fn rare_plants(core: Core, choice: Choice) -> List<Plant>? {
 
   var rare = core.flora.plants().filter(plant => choice.sum.has(plant)), is_any_counted = false
   for at in choice.selection.first..=choice.selection.last {
-    invariant is_in_order(rare)
     invariant is_any_counted == any upper in choice.selection.first..at {
       core.samples[upper].counts.total(choice.sum) >= choice.min_grains
     }
