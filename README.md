@@ -23,7 +23,7 @@ It's written in Stet, whose pages are experimental, and has only been tried in C
 - **Read the lanes** to see how other choices zone the core. Click one to take it up, or pin up to
   eight of your own. They span just the selection, as the diagram does. Each choice is zoned and
   judged whole, and a zone that goes on beyond the selection is cut off square.
-- **Tick "Combine rare plants"** to show those that never reach 2% as one, and make room for the rest.
+- **Tick "Combine rare plants"** to show those that never reach 2% as one, and make room.
 - The last 1,000 changes can be undone, until a reload. The address holds the core, your choices and
   your pins, so it can be shared. One that can't be read is left there until you change something.
 - "Download samples" gives the selection's zones, and the chosen plants' counts and percentages, as
@@ -174,10 +174,16 @@ view, or the values that the page passes to a rule.
   plants are its three commonest chosen ones, in order, out of all its grains together. Printing a
   share, or turning it into a fraction to draw or cluster, is only tested.
 - **Choosing plants** (plants.stet). Toggling a plant or a group changes that one and no other.
+- **Rare plants** (rare.stet, counts.stet, profiles.stet). The plants that are combined are exactly
+  the rare ones, if the box is ticked, two or more are rare and some selected sample isn't hatched.
+  Otherwise there are none. Each plant is listed by itself or among them, never both, and in the
+  usual order. Their share is their grains together, out of the pollen sum. Drawing the curve, the
+  row and the line is only tested.
 - **The downloaded rows** (report.stet). There's one for each selected sample, from the top down,
-  with its zone, its pollen sum, and each chosen plant's grains and percentage. It says "yes" for
-  too few grains exactly when the sample is under your minimum. The headings, the zones' letters and
-  writing the rows as CSV are only tested.
+  with its zone, its pollen sum, and each chosen plant's grains and percentage. Plants that are
+  combined have one pair of cells in place of their own, at the end. It says "yes" for too few
+  grains exactly when the sample is under your minimum. The headings, the zones' letters, passing on
+  which plants are combined, and writing the rows as CSV are only tested.
 - **Trials** (trials.stet). Each trial differs from the present choice only as its name says, and is
   zoned by its own choice. None is missed, apart from depths that would be just the present ones.
   Each choice among them has exactly one vote, and the present one has none.
@@ -192,8 +198,8 @@ view, or the values that the page passes to a rule.
 - **Pins** (pins.stet). There are never more than eight, or two the same. Adding or removing one
   leaves the others as they were.
 - **Changing cores** (setup.stet). Starting on another core chooses all of its plants and depths,
-  drops the pins, and keeps the minimum, the number of zones and the axis. That "Open core" and
-  "New core" do so, and can be undone, is only tested.
+  drops the pins, and keeps the minimum, the number of zones, the axis and "Combine rare plants".
+  That "Open core" and "New core" do so, and can be undone, is only tested.
 - **Files** (depth.stet, core_reader.stet). A depth reads back as it was written. A plant's count is
   the number in its column's cell, or 0 if that's empty. Finding the rows and each plant's column is
   only tested.
@@ -205,6 +211,8 @@ view, or the values that the page passes to a rule.
   (plain_zoning.tests), but not with any other program. Those cores are both invented and opened.
 - That a file is taken exactly or refused, and that a saved core opens the same. Generated files
   with awkward names are compared with what they say, and each limit is tried (core_reader.tests).
+- That ticking "Combine rare plants" leaves the zones and their scores alone (combining.tests,
+  report.tests). The box is no part of a choice, so zoning and the trials are never told of it.
 - Similarity, ages, the tree of clusters, the invented cores, links and keeping a core.
 - All that's drawn or printed. Page tests measure where the zones, boundaries and hatching are in
   the diagram, the grid and the lanes, and that the lanes span the selection by depth and by age.
@@ -228,9 +236,9 @@ three rules depends on that.
 
 It's all in site/src. The rules have no vars or views, and run from `plants`, `counts` and
 `profiles` through `cluster` and `zones` to `trials`, `pairing` and `survival`. `invent` and
-`core_reader` make a core, and `core_writer` saves one. `scale`, `spacing`, `curves`, `tree`,
-`similarity` and `slide` work out the drawings. `study` holds the state, `kept` keeps a core in the
-browser, and `app` puts the views together.
+`core_reader` make a core, and `core_writer` saves one. `rare` says which plants are combined.
+`scale`, `spacing`, `curves`, `tree`, `similarity` and `slide` work out the drawings. `study` holds
+the state, `kept` keeps a core in the browser, and `app` puts the views together.
 
 The page uses Stet's look, data table, range slider, dialog, tooltips, toasts, shortcuts, icons,
 undo and the file button of uploads. It leaves out the rest of uploads, since nothing is sent, and a
