@@ -1,9 +1,7 @@
 import widgets/shortcuts { Command }
 import widgets/toasts
 import widgets/tooltips
-import ./controls {
-  AxisSwitch, DepthSlider, GroupButtons, MinGrainsSlider, RareCheckbox, ZoneCountSelect,
-}
+import ./controls { AxisSwitch, DepthSlider, GroupButtons, MinGrainsSlider, ZoneCountSelect }
 import ./diagram { Diagram, Legend, RareLine }
 import ./files { FileProblem }
 import ./grid { SimilarityPanel }
@@ -38,7 +36,7 @@ view Page() {
     <Masthead/>
     <FileProblem/>
     <div class="controls">
-      <GroupButtons/><DepthSlider/><MinGrainsSlider/><ZoneCountSelect/><AxisSwitch/><RareCheckbox/>
+      <GroupButtons/><DepthSlider/><MinGrainsSlider/><ZoneCountSelect/><AxisSwitch/>
     </div>
     <div class="dashboard">
       <section class="panel core-panel" aria-label="Pollen diagram">

@@ -1,6 +1,11 @@
 .control { display: grid; gap: 0.35rem; align-content: start; }
 .control-label { font-size: 0.78rem; font-weight: 500; color: var(--muted-foreground); }
 
+/* The box shares the caption's line, since a row of its own would push the diagram down. */
+.plants-head { display: flex; flex-wrap: wrap; gap: 0 1.4rem; }
+.rare-box { display: flex; align-items: center; gap: 0.35rem; margin-block: -0.3rem; font-size: 0.78rem; font-weight: 500; }
+.rare-box input { margin: 0; }
+
 .groups { display: flex; flex-wrap: wrap; gap: 0.4rem; }
 
 .group {
@@ -37,9 +42,6 @@
 .control > input[type="range"] { width: 9.2rem; height: 2.15rem; margin: 0; }
 .control select, .segmented { height: 2.15rem; min-height: 0; }
 .control select { padding-block: 0; background-color: var(--card); }
-
-/* Its words take two lines, so that the controls still make one row at 1,440 pixels. */
-.rare-box { display: flex; align-items: center; align-self: end; width: 6.3rem; min-height: 2.15rem; font-size: 0.875rem; line-height: 1.15; }
 
 /* It keeps room for its longest wording, so that the rulers don't move during a drag. */
 .depths { width: max(16rem, var(--length) * 0.39rem); max-width: 100%; }

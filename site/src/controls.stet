@@ -12,12 +12,22 @@ import ./study
 import ./words { ages_of, depth_text, depths_of, longest_span_text }
 
 pub view GroupButtons() {
-  <div class="control" role="group" aria-labelledby="sum-label">
-    <span id="sum-label" class="control-label">"Plants in the pollen sum"</span>
-    <div class="groups">
+  <div class="control">
+    <div class="plants-head">
+      <span id="sum-label" class="control-label">"Plants in the pollen sum"</span>
+      <RareCheckbox/>
+    </div>
+    <div class="groups" role="group" aria-labelledby="sum-label">
       for group in study.flora.groups() { <GroupButton group={group}/> }
     </div>
   </div>
+}
+
+view RareCheckbox() {
+  <label class="rare-box">
+    <input type="checkbox" checked={study.combines_rare} on.change={study.combine_rare(checked)}/>
+    "Combine rare plants"
+  </label>
 }
 
 view GroupButton(group: Group) {
@@ -141,11 +151,4 @@ pub view AxisSwitch() {
       }
     </div>
   </div>
-}
-
-pub view RareCheckbox() {
-  <label class="control rare-box">
-    <input type="checkbox" checked={study.combines_rare} on.change={study.combine_rare(checked)}/>
-    "Combine rare plants"
-  </label>
 }

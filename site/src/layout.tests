@@ -67,6 +67,13 @@ test "at every width, the controls, panels and labels keep clear of one another"
   expect faults(tab, must_fit, must_be_apart) == []
 }
 
+test "on a laptop, the controls take one row" {
+  tab = open_tab("/")
+  tab.resize(each(1280, 1440), 800)
+  controls = tab.bounding_boxes(css(".control"))
+  expect controls.all(control => control.y == controls[0].y)
+}
+
 test "the diagram says that it scrolls, just when it does" {
   tab = open_tab("/")
   hint = "Scroll the diagram sideways for each plant and the zones."
