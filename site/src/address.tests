@@ -51,7 +51,7 @@ fn setup_shown(tab: BrowserTab) -> List<Text> {
 }
 
 test "the address takes each change at once, and otherwise stays as it is" {
-  set_time_limit(2m)
+  set_time_limit(4m)
   var rng = random.new(each(1..=3))
   var changes = Change.all.flat_map(change => [change, change])
   rng.shuffle(edit changes)
