@@ -152,57 +152,61 @@ real episodes.
 
 ## What's proved
 
-These hold for any core, invented or opened, and any choice whose selection lies within it. Zoning
-is also proved to end, and never to panic. The rest is about calls that return. No proof covers a
-view, or the values that the page passes to a rule.
+These hold for any core, invented or opened, and any choice of its plants and depths. The proofs
+cover the calculations. That the page gives them the right values, and draws or prints their answers
+rightly, is only tested. Zoning is also proved to finish without a crash. The other proofs hold
+whenever a calculation gives an answer.
 
 - **Zones** (zones.stet). Each zone is an unbroken run of samples. Every selected sample is in
-  exactly one, and no other sample is in any. The well-counted samples on a boundary's two sides
-  never have the same percentages. There are as many zones as were asked for, or one for each run of
-  like samples if that's fewer, and never more than 12. Which of the possible places get the
-  boundaries, and how many zones "Automatic" picks, is only tested.
-- **Sparse samples** (profiles.stet, zones.stet). A sample is treated as sparse exactly when it's
-  under the minimum, and it joins the zone of the well-counted one that's nearest in centimeters, or
-  the upper in a tie. Every boundary lies between two well-counted samples, and if there are several
-  zones, each has a well-counted sample. Changing the counts of samples that stay sparse, of samples
-  outside the selection, or of plants that are left out, can't change the zones.
-- **Hatching** (curves.stet). The stretches to hatch hold just the selected samples that are under
-  the choice's minimum. Drawing them is only tested.
-- **Percentages** (counts.stet, profiles.stet, report.stet). A plant's share is its whole grains out
-  of the chosen plants' grains. A sample's shares come to exactly 100%, a plant that's left out
-  changes none of them, and each is rounded to the nearest tenth of a percent. A zone's leading
-  plants are its three commonest chosen ones, in order, out of all its grains together. Printing a
-  share, or turning it into a fraction to draw or cluster, is only tested.
-- **Choosing plants** (plants.stet). Toggling a plant or a group changes that one and no other.
+  exactly one, and no other sample is in any. A boundary never parts two neighboring well-counted
+  samples with the same percentages. You get as many zones as you ask for, unless there are too few
+  places left for a boundary, and then every such place gets one. There are never more than 12
+  zones. Which places are picked, and how many zones "Automatic" finds, is only tested.
+- **Sparse samples** (profiles.stet, zones.stet, curves.stet). A selected sample is treated as
+  sparse, and picked for hatching, exactly when it's under the minimum. It joins the zone of the
+  well-counted sample that's nearest in centimeters, or the upper in a tie. Every boundary lies
+  between two well-counted samples, and if there are several zones, each has a well-counted sample.
+  Changing the counts of samples that stay sparse, of samples outside the selection, or of plants
+  that are left out, can't change the zones.
+- **Percentages** (counts.stet, profiles.stet, report.stet). A plant's percentage is its whole
+  grains out of the chosen plants' grains, so a plant that's left out changes none. Before rounding,
+  a sample's percentages come to exactly 100. Each is rounded to the nearest tenth, so those shown
+  may not. A zone's leading plants are its three commonest chosen ones, in order, out of all its
+  grains together. Turning a percentage into the number that's drawn or clustered is only tested.
+- **Choosing plants** (plants.stet). Taking a plant or a group in or out changes no other.
 - **Rare plants** (rare.stet, counts.stet, profiles.stet). The plants that are combined are exactly
   the rare ones, if the box is ticked, two or more are rare and some selected sample isn't hatched.
   Otherwise there are none. Each plant is listed by itself or among them, never both, and in the
-  usual order. Their share is their grains together, out of the pollen sum. Drawing the curve, the
-  row and the line is only tested.
-- **The downloaded rows** (report.stet). There's one for each selected sample, from the top down,
-  with its zone, its pollen sum, and each chosen plant's grains and percentage. Plants that are
-  combined have one pair of cells in place of their own, at the end. It says "yes" for too few
-  grains exactly when the sample is under your minimum. The headings, the zones' letters, passing on
-  which plants are combined, and writing the rows as CSV are only tested.
-- **Trials** (trials.stet). Each trial differs from the present choice only as its name says, and is
-  zoned by its own choice. None is missed, apart from depths that would be just the present ones.
-  Each choice among them has exactly one vote, and the present one has none.
+  usual order. Their percentage is their grains together, out of the pollen sum.
+- **The rows of "Download samples"** (report.stet). There's one for each selected sample, from the
+  top down, with its zone, its pollen sum, and each chosen plant's grains and percentage. Plants
+  that are combined have one pair of cells in place of their own, at the end. It says "yes" for too
+  few grains exactly when the sample is under your minimum. The ages, the zones' letters, that the
+  right plants are combined in the file, and that each heading is over its own column, are only
+  tested.
+- **Trials** (trials.stet). Each trial differs from your choice only as its name says, and is zoned
+  by its own choice. All the trials in the rules above are run, apart from those of depths that
+  would be just yours. A choice that comes up twice has one vote, and yours has none. Two choices
+  that differ only in a plant with no grains still count as different, so a column of zeros can
+  raise a score.
 - **Survival** (survival.stet, pairing.stet). Boundaries are paired off, and each survives, vanishes
   or can't be judged, exactly as the rules above say. So no boundary of a trial counts for two of
-  yours, and an unplaced one neither gets a vote nor vouches for one. A score counts just the trials
-  that have a vote and can judge. It's firm from three quarters up, and fragile at half or less.
-  Verdicts are also compared with a slow version (plain_survival.tests).
-- **Labels** (spacing.stet). Crowded ones are given places in order, apart by the room that's asked
-  for, and within the drawing. That the room is enough, and that they stay near their boundaries, is
+  yours, and an unplaced one is never paired. A score counts just the trials that have a vote and
+  can judge. It's firm from three quarters up, and fragile at half or less. Verdicts are also
+  compared with a slow version (plain_survival.tests).
+- **Crowded scores and verdicts** (spacing.stet). Their places are in order, a set distance apart,
+  and within the drawing. That the distance is enough, and that they stay near their boundaries, is
   only tested.
 - **Pins** (pins.stet). There are never more than eight, or two the same. Adding or removing one
   leaves the others as they were.
-- **Changing cores** (setup.stet). Starting on another core chooses all of its plants and depths,
-  drops the pins, and keeps the minimum, the number of zones, the axis and "Combine rare plants".
-  That "Open core" and "New core" do so, and can be undone, is only tested.
-- **Files** (depth.stet, core_reader.stet). A depth reads back as it was written. A plant's count is
-  the number in its column's cell, or 0 if that's empty. Finding the rows and each plant's column is
-  only tested.
+- **Opening or leaving your own core** (setup.stet). This chooses all of the next core's plants and
+  depths, drops the pins, and keeps the minimum, the number of zones, the axis and "Combine rare
+  plants". Undoing it is only tested. So is "New core" from one invented core to another, which
+  keeps your plants and pins.
+- **Files** (depth.stet, core_reader.stet). A depth that the page writes is read back as the same
+  depth. A plant's count is the number in its column's cell, or 0 if that's empty. The rest is only
+  tested, including reading the depths and ages that you wrote, finding the rows and each plant's
+  column, and refusing a bad file.
 
 ## What's only tested
 
