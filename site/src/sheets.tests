@@ -37,6 +37,17 @@ pub fn weedy_tarn(name: Str = "Herb ") -> Text {
   "{lines[0]}{names}\n{lines[1]}{",Herbs".repeat(40)}\n{samples}"
 }
 
+pub const swamp = """
+  Depth,Age,Oak,Pine,Grasses,Sedges,Pondweed
+  Group,,Trees,Trees,Herbs,Marsh plants,Water plants
+  0,0,100,50,50,0,0
+  10,,100,50,50,0,0
+  20,,100,50,50,0,0
+  30,,100,50,50,300,0
+  40,,100,50,50,300,0
+  50,1000,100,50,50,300,0
+  """
+
 pub fn open_file(tab: BrowserTab, text: Str, name: Str = "mere.csv") {
   tab.add_file(name, "text/csv", text.bytes)
   tab.type(css("input[type=file]"), name)
