@@ -79,6 +79,17 @@ spec fn is_span_named(label: Str, span: Span, selection: Span, core: Core) -> Bo
   }
 }
 
+// They differ at most in plants that have no grains in their selected samples.
+spec fn are_repeats(a: Choice, b: Choice, core: Core) -> Bool {
+  a == Choice { ..b, sum: a.sum } and every plant: Plant {
+    a.sum.has(plant) == b.sum.has(plant) or not has_grains(plant, a.selection, core)
+  }
+}
+
+spec fn has_grains(plant: Plant, selection: Span, core: Core) -> Bool {
+  any at, sample in core.samples { selection.has(at) and sample.counts.of(plant) > 0 }
+}
+
 pub fn run_trials(core: Core, present: Choice, pinned: [Choice]) -> List<Trial> {
   claim every trial in result {
     is_as_named(trial.label, trial.kind, trial.choice, present, pinned, core)
@@ -93,10 +104,11 @@ pub fn run_trials(core: Core, present: Choice, pinned: [Choice]) -> List<Trial> 
 
   claim every pin in pinned { result.any(trial => trial.choice == pin) }
 
-  // Every choice but the present one has exactly one vote, however often it comes up.
-  claim every trial in result {
-    result.count(other => other.has_vote and other.choice == trial.choice)
-      == Int(trial.choice != present)
+  // Of several repeats only the first has a vote, and none has if one is the present choice.
+  claim every at, trial in result {
+    trial.has_vote
+      == (not are_repeats(trial.choice, present, core)
+        and every earlier in 0..at { not are_repeats(trial.choice, result[earlier].choice, core) })
   }
 
   var trials = List<Trial>()
