@@ -114,7 +114,12 @@ Where the brief was silent, the page decides as follows.
   boundary, and then the trial's upper one. No boundary is in two pairs.
 - A paired boundary survives. An unpaired one can't be judged if it's unplaced, if the trial lacks
   those well-counted samples, or if an unpaired boundary of the trial's touches it. Otherwise it
-  vanishes. A choice has no vote if it's the present one, or if it repeats another.
+  vanishes.
+- Two choices are *repeats* if they differ only in plants that have no grains in their selected
+  samples. Only the first has a vote, and neither has if one is yours. That goes for pins too. A
+  lane with no vote says "repeat", or "yours" if it's exactly your choice. So adding a plant with no
+  grains changes no zone and no score. But one grain makes a plant count, even in a sparse sample,
+  so a single stray grain can give a lane a vote and change a score.
 - Where boundaries are crowded, their verdicts and scores move apart, and keep their order. A zone
   that's too thin for its letter is drawn without it.
 
@@ -186,9 +191,8 @@ whenever a calculation gives an answer.
   tested.
 - **Trials** (trials.stet). Each trial differs from your choice only as its name says, and is zoned
   by its own choice. All the trials in the rules above are run, apart from those of depths that
-  would be just yours. A choice that comes up twice has one vote, and yours has none. Two choices
-  that differ only in a plant with no grains still count as different, so a column of zeros can
-  raise a score.
+  would be just yours. A trial has a vote exactly when it repeats neither your choice nor an earlier
+  trial.
 - **Survival** (survival.stet, pairing.stet). Boundaries are paired off, and each survives, vanishes
   or can't be judged, exactly as the rules above say. So no boundary of a trial counts for two of
   yours, and an unplaced one is never paired. A score counts just the trials that have a vote and
@@ -215,6 +219,8 @@ whenever a calculation gives an answer.
   (plain_zoning.tests), but not with any other program. Those cores are both invented and opened.
 - That a file is taken exactly or refused, and that a saved core opens the same. Generated files
   with awkward names are compared with what they say, and each limit is tried (core_reader.tests).
+- That adding a plant with no grains changes no zone and no score, on generated cores, choices and
+  pins (empty_plants.tests).
 - That ticking "Combine rare plants" leaves the zones and their scores alone (combining.tests,
   report.tests). The box is no part of a choice, so zoning and the trials are never told of it.
 - Similarity, ages, the tree of clusters, the invented cores, links and keeping a core.

@@ -50,6 +50,11 @@ pub view Guide(on.close) {
       "boundary there is unplaced, or is elsewhere in the same hatched stretch. A score shows how much "
       "a boundary depends on your choice, and isn't a probability."
     </p>
+    <p>
+      "Two choices are repeats if they differ only in plants that have no grains in their selected "
+      "samples. Only the first has a vote, and neither has if one is yours. A lane with no vote says "
+      "“repeat”, or “yours” if it's exactly your choice. One grain is enough to make a plant count."
+    </p>
     <ul>
       for standing in Standing.all { <li><b>"{standing.label}: "</b>"{standing.meaning}."</li> }
     </ul>

@@ -79,17 +79,20 @@ test "a swamp's boundaries are fragile, and a change of forest is firm" {
   expect zoning.boundaries.map(boundary => boundary.cut) == [20, 40, 50]
 
   // Shrubs and herbs have too few grains to judge any, and the lower two thirds start at sample 32.
+  // There are no water plants or herbs, so two of the sums are repeats.
   supports = supports_for(zoning, trials)
-  expect supports.map(support => (support.found, support.judged)) == [(2, 5), (3, 6), (6, 6)]
+  expect supports.map(support => (support.found, support.judged)) == [(1, 3), (2, 4), (4, 4)]
   expect supports.map(support => support.standing()) == [:fragile, :fragile, :firm]
 }
 
 test "no choice votes twice, and the present one doesn't vote for itself" {
   trees = Choice { ..first_choice, sum: sum_of_groups([:trees]) }
   short = Choice { ..first_choice, selection: Span { first: 3, last: 50 } }
+
+  // Only oak and hazel have grains, so the first four sums are all the same as the present one.
   trials = run_trials(core_of("o".repeat(96)), first_choice, [trees, short, first_choice])
   expect trials.filter(trial => not trial.has_vote).map(trial => trial.label)
-    == ["All plants", "Pin 1", "Pin 3"]
+    == ["All plants", "No water plants", "Dry land only", "Trees and shrubs", "Pin 1", "Pin 3"]
 }
 
 test "a standing changes at three quarters and at a half" {

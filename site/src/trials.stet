@@ -111,13 +111,52 @@ pub fn run_trials(core: Core, present: Choice, pinned: [Choice]) -> List<Trial> 
         and every earlier in 0..at { not are_repeats(trial.choice, result[earlier].choice, core) })
   }
 
-  var trials = List<Trial>()
+  var trials = List<Trial>(), tried: List<Choice> = [without_empty_plants(present, core)]
   for (label, kind, choice) in alternatives(core, present, pinned) {
-    has_vote = choice != present and not trials.any(earlier => earlier.choice == choice)
+    invariant tried
+      == [without_empty_plants(present, core)]
+        + trials.map(trial => without_empty_plants(trial.choice, core))
+
+    trimmed = without_empty_plants(choice, core)
+    proof repeats_zone_the_same_grains(choice, present, core)
+    prove every earlier in trials {
+      (trimmed == without_empty_plants(earlier.choice, core))
+        == are_repeats(choice, earlier.choice, core)
+    } by {
+      repeats_zone_the_same_grains(choice, earlier.choice, core)
+    }
+
+    has_vote = not tried.has(trimmed)
+    tried.push(trimmed)
     trials.push(Trial { label, kind, choice, zoning: find_zones(core, choice), has_vote })
   }
 
   trials
+}
+
+// It zones the very same grains. One grain keeps a plant in, even in a sparse sample.
+fn without_empty_plants(choice: Choice, core: Core) -> Choice {
+  require choice.selection.last < core.samples.size
+  claim result == Choice { ..choice, sum: result.sum }
+  claim every plant: Plant {
+    result.sum.has(plant) == (choice.sum.has(plant) and has_grains(plant, choice.selection, core))
+  }
+
+  selected = core.samples[choice.selection.first..choice.selection.last + 1]
+  found = choice.sum.plants.filter(plant => selected.any(sample => sample.counts.of(plant) > 0))
+  Choice { ..choice, sum: PollenSum.of(found) }
+}
+
+proof fn repeats_zone_the_same_grains(a: Choice, b: Choice, core: Core) {
+  require a.selection.last < core.samples.size and b.selection.last < core.samples.size
+
+  spec one = without_empty_plants(a, core)
+  spec other = without_empty_plants(b, core)
+  claim (one == other) == are_repeats(a, b, core)
+
+  if are_repeats(a, b, core) {
+    same_members_sorted(one.sum.plants, other.sum.plants, (x, y) => x < y)
+  }
 }
 
 // Apart from the pinned ones, each differs from the present choice in just one way.
