@@ -4,6 +4,23 @@ import ./sheets { open_file, swamp }
 
 with test_tabs
 
+const sharp = """
+  Depth,Age,Oak,Grasses
+  Group,,Trees,Herbs
+  0,0,900,100
+  10,,900,100
+  20,,900,100
+  30,,100,900
+  40,,100,900
+  50,1000,100,900
+  """
+
+// It has one more tree, with these grains from the top down.
+fn sharp_with_pine(grains: [Int]) -> Text {
+  cells = ["Pine", "Trees"] + grains.map(count => "{count}")
+  List.filled_by(cells.size, at => "{sharp.lines()[at]},{cells[at]}").join("\n")
+}
+
 fn open_core(file: Str) -> BrowserTab {
   tab = open_tab("/")
   open_file(tab, file)
@@ -60,4 +77,27 @@ test "of two pins that differ only in a plant with no grains, just the first vot
   tab.click("All plants")
   expect word_of(tab, "Pin 1") == "survives" and word_of(tab, "Pin 2") == "repeat"
   expect scores(tab) == ["3/5 Shaky"]
+}
+
+test "a trial of one plant can't judge a boundary, even beside a plant with no grains" {
+  tab = open_core(each(sharp, sharp_with_pine([0, 0, 0, 0, 0, 0])))
+  expect tab.texts(css(".zone-depths")) == ["0–20 cm", "30–50 cm"]
+  expect scores(tab) == ["2/2 Firm"]
+  expect word_of(tab, "Trees and shrubs") == "can't be judged"
+  expect word_of(tab, "Shrubs and herbs") == "can't be judged"
+}
+
+test "a trial of two plants judges, even if their percentages never change" {
+  tab = open_core(sharp_with_pine([90, 90, 90, 10, 10, 10]))
+  expect word_of(tab, "Trees and shrubs") == "vanishes" and scores(tab) == ["2/3 Shaky"]
+}
+
+test "a trial's second plant counts only if it has a grain in that trial's samples" {
+  tab = open_core(sharp_with_pine([1, 0, 0, 0, 0, 0]))
+  tab.click("Herbs")
+  tab.click("Pin this choice")
+  tab.click("Herbs")
+  tab.type("Top depth", "1")
+  expect word_of(tab, "Trees and shrubs") == "can't be judged"
+  expect word_of(tab, "Pin 1") != "can't be judged"
 }
