@@ -7,7 +7,7 @@ import ./scale { longest_label }
 import ./score { Score }
 import ./spacing { spread }
 import ./study
-import ./survival { Verdict, verdicts_on }
+import ./survival { Verdict, verdicts_in }
 import ./trials { Trial }
 import ./words { choice_text, zone_letter }
 import ./zones { Zoning }
@@ -115,7 +115,7 @@ view TrialLane(trial: Trial) {
     </div>
     <div class="track">
       <Blocks choice={trial.choice} zoning={trial.zoning} has_letters={false}/>
-      for at, verdict in verdicts_on(study.zoning, trial.zoning) if trial.has_vote key at {
+      for at, verdict in verdicts_in(trial, study.zoning) if trial.has_vote key at {
         <span style.left="{@mark_places[at]}%"><Mark verdict={verdict}/></span>
       }
     </div>

@@ -1,10 +1,11 @@
 // Verdicts are checked by slow code that follows README.md, and shares none with survival.stet.
 import random
 import ./choice { Choice }
+import ./core { Core, Span }
 import ./invent { Seed, invent_core }
 import ./made_up { all_of, core_of, likely_choice, opened_study }
-import ./survival { Verdict, verdicts_on }
-import ./trials { run_trials }
+import ./survival { Verdict, verdicts_in }
+import ./trials { Trial, run_trials }
 import ./zones { Boundary, Zoning, find_zones }
 
 fn is_unplaced(boundary: Boundary, zoning: Zoning) -> Bool {
@@ -23,7 +24,15 @@ fn can_judge(boundary: Boundary, mine: Zoning, other: Zoning) -> Bool {
     and [0, 1, 2].any(step => other.counted.has(boundary.below + step))
 }
 
-fn plain_verdicts(mine: Zoning, other: Zoning) -> List<Verdict> {
+fn has_one_plant(choice: Choice, core: Core) -> Bool {
+  samples = choice.selection.samples().map(at => core.samples[at].counts)
+  choice.sum.plants.count(plant => samples.sum(counts => counts.of(plant)) > 0) == 1
+}
+
+fn plain_verdicts(mine: Zoning, trial: Trial, core: Core) -> List<Verdict> {
+  if has_one_plant(trial.choice, core) { return mine.boundaries.map(_ => Verdict.unseen) }
+
+  other = trial.zoning
   var my_unpaired = mine.boundaries, their_unpaired = other.boundaries
   for apart in 0..=2 {
     for at, boundary in mine.boundaries {
@@ -48,33 +57,48 @@ fn plain_verdicts(mine: Zoning, other: Zoning) -> List<Verdict> {
   })
 }
 
-test "every lane's verdicts come from pairing the boundaries off" (seed: Seed, number: u16) {
-  (core, choice) = (invent_core(seed), likely_choice(number))
+fn expect_plain_verdicts(core: Core, choice: Choice) {
   mine = find_zones(core, choice)
   for trial in run_trials(core, choice, [Choice { ..choice, min_grains: 10, zone_count: 12 }]) {
-    expect verdicts_on(mine, trial.zoning) == plain_verdicts(mine, trial.zoning)
+    expect verdicts_in(trial, mine) == plain_verdicts(mine, trial, core)
   }
+}
+
+test "every lane's verdicts come from pairing the boundaries off" (seed: Seed, number: u16) {
+  expect_plain_verdicts(invent_core(seed), likely_choice(number))
 }
 
 test "so they do in an opened core, where lines are still counted in samples" (number: u16) {
   (core, choice) = opened_study(number)
-  mine = find_zones(core, choice)
-  for trial in run_trials(core, choice, [Choice { ..choice, min_grains: 10, zone_count: 12 }]) {
-    expect verdicts_on(mine, trial.zoning) == plain_verdicts(mine, trial.zoning)
-  }
+  expect_plain_verdicts(core, choice)
 }
 
 // Twenty samples, in short runs of oak, pine and sparse ones.
-fn crowded_zoning(number: Int) -> Zoning {
+fn crowded_study(number: Int) -> (Core, Choice) {
   var rng = random.new(number), letters = ""
   while letters.size < 20 {
     letters.add(["o", "p", "o", "p", ".", "..."][rng.below(6)].repeat(1 + rng.below(2)))
   }
 
-  find_zones(core_of(letters), all_of(letters, zone_count: 12))
+  (core_of(letters), all_of(letters, zone_count: 12))
 }
 
 test "so they do where thin zones and sparse runs crowd together" (one: u16, another: u16) {
-  (mine, other) = (crowded_zoning(one), crowded_zoning(another))
-  expect verdicts_on(mine, other) == plain_verdicts(mine, other)
+  (my_core, my_choice) = crowded_study(one)
+  mine = find_zones(my_core, my_choice)
+  (core, choice) = crowded_study(another)
+  for trial in run_trials(core, choice, []) {
+    expect verdicts_in(trial, mine) == plain_verdicts(mine, trial, core)
+  }
+}
+
+// With so low a minimum, hazel is well counted by itself, and heather is only in sparse samples.
+test "a trial of one plant has no say, where each stretch of the core has only a few" (
+  number: u16,
+) {
+  var rng = random.new(number)
+  (core, choice) = crowded_study(number)
+  first = rng.below(12)
+  selection = Span { first, last: first + 1 + rng.below(8) }
+  expect_plain_verdicts(core, Choice { ..choice, selection, min_grains: 10 })
 }

@@ -19,8 +19,20 @@ pub table Verdict | label: Str {
   unseen          | "can't be judged"
 }
 
+// What a trial says of each of my boundaries, from the top down.
+pub fn verdicts_in(trial: Trial, mine: Zoning) -> List<Verdict> {
+  claim result.size == mine.boundaries.size
+
+  // It takes two plants for a percentage to change, and with two, only the zonings matter.
+  spec plants = trial.with_grains.plants
+  claim if result.any(verdict => verdict != :unseen) { plants.size != 1 }
+  claim if plants.size != 1 { result == verdicts_on(mine, trial.zoning) }
+
+  verdicts_on(mine, trial.zoning)
+}
+
 // What becomes of each of my boundaries in the other zoning, from the top down.
-pub fn verdicts_on(mine: Zoning, other: Zoning) -> List<Verdict> {
+fn verdicts_on(mine: Zoning, other: Zoning) -> List<Verdict> {
   claim never panics
   claim result.size == mine.boundaries.size
 
@@ -191,15 +203,15 @@ pub fn supports_for(mine: Zoning, trials: [Trial]) -> List<Support> {
   claim every at, support in result { support.is_placed == not is_lost(mine.boundaries[at]) }
   claim every at, support in result {
     support.found
-      == trials.count(trial => trial.has_vote and verdicts_on(mine, trial.zoning)[at] == :survives)
+      == trials.count(trial => trial.has_vote and verdicts_in(trial, mine)[at] == :survives)
   }
 
   claim every at, support in result {
     support.judged - support.found
-      == trials.count(trial => trial.has_vote and verdicts_on(mine, trial.zoning)[at] == :vanishes)
+      == trials.count(trial => trial.has_vote and verdicts_in(trial, mine)[at] == :vanishes)
   }
 
-  votes = trials.filter(trial => trial.has_vote).map(trial => verdicts_on(mine, trial.zoning))
+  votes = trials.filter(trial => trial.has_vote).map(trial => verdicts_in(trial, mine))
   List.filled_by(mine.boundaries.size, at => Support {
     found: votes.count(verdicts => verdicts[at] == :survives),
     judged: votes.count(verdicts => verdicts[at] != :unseen),

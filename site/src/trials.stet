@@ -6,8 +6,16 @@ import ./zones { Zoning, find_zones }
 
 pub type Kind = plants | depths | pinned
 
-// A trial has no vote if it repeats the present choice or an earlier trial.
-pub data Trial { key label: Text, kind: Kind, choice: Choice, zoning: Zoning, has_vote: Bool }
+pub data Trial {
+  key label: Text,
+  kind: Kind,
+  choice: Choice,
+  // Those of its plants that have grains in its selected samples.
+  with_grains: PollenSum,
+  zoning: Zoning,
+  // It has none if it repeats the present choice or an earlier trial.
+  has_vote: Bool,
+}
 
 const usual_sums: List<(Text, List<Group>)> = [
   ("All plants", [:trees, :shrubs, :herbs, :marsh, :aquatics]),
@@ -96,6 +104,12 @@ pub fn run_trials(core: Core, present: Choice, pinned: [Choice]) -> List<Trial> 
   }
 
   claim every trial in result { identical(trial.zoning, find_zones(core, trial.choice)) }
+  claim every trial in result {
+    every plant: Plant {
+      trial.with_grains.has(plant)
+        == (trial.choice.sum.has(plant) and has_grains(plant, trial.choice.selection, core))
+    }
+  }
 
   // None is missed, apart from depths that would be just the present ones.
   claim every label in usual_names(present.selection, core) {
@@ -128,7 +142,8 @@ pub fn run_trials(core: Core, present: Choice, pinned: [Choice]) -> List<Trial> 
 
     has_vote = not tried.has(trimmed)
     tried.push(trimmed)
-    trials.push(Trial { label, kind, choice, zoning: find_zones(core, choice), has_vote })
+    zoning = find_zones(core, choice)
+    trials.push(Trial { label, kind, choice, with_grains: trimmed.sum, zoning, has_vote })
   }
 
   trials
