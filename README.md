@@ -115,6 +115,9 @@ Where the brief was silent, the page decides as follows.
 - A paired boundary survives. An unpaired one can't be judged if it's unplaced, if the trial lacks
   those well-counted samples, or if an unpaired boundary of the trial's touches it. Otherwise it
   vanishes.
+- If only one of a trial's plants has grains in its selected samples, sparse ones included, it can't
+  judge any boundary, since that plant is 100% throughout. A trial with two such plants judges as
+  usual, even if their percentages never change.
 - Two choices are *repeats* if they differ only in plants that have no grains in their selected
   samples. Only the first has a vote, and neither has if one is yours. That goes for pins too. A
   lane with no vote says "repeat", or "yours" if it's exactly your choice. So adding a plant with no
@@ -195,9 +198,10 @@ whenever a calculation gives an answer.
   trial.
 - **Survival** (survival.stet, pairing.stet). Boundaries are paired off, and each survives, vanishes
   or can't be judged, exactly as the rules above say. So no boundary of a trial counts for two of
-  yours, and an unplaced one is never paired. A score counts just the trials that have a vote and
-  can judge. It's firm from three quarters up, and fragile at half or less. Verdicts are also
-  compared with a slow version (plain_survival.tests).
+  yours, an unplaced one is never paired, and a trial in which only one plant has grains judges
+  none. A score counts just the trials that have a vote and can judge. It's firm from three quarters
+  up, and fragile at half or less. Verdicts are also compared with a slow version
+  (plain_survival.tests).
 - **Crowded scores and verdicts** (spacing.stet). Their places are in order, a set distance apart,
   and within the drawing. That the distance is enough, and that they stay near their boundaries, is
   only tested.

@@ -47,8 +47,9 @@ pub view Guide(on.close) {
       "found within a sample of the same place, or two beside hatching. Boundaries are paired off, "
       "nearest first, so one of theirs counts for only one of yours. 5/6 means five of the six "
       "choices that can judge it. A choice can't if it lacks good counts on either side, or if its own "
-      "boundary there is unplaced, or is elsewhere in the same hatched stretch. A score shows how much "
-      "a boundary depends on your choice, and isn't a probability."
+      "boundary there is unplaced, or is elsewhere in the same hatched stretch. Nor can it if only one "
+      "of its plants has grains in its samples, since that plant is 100% throughout. A score shows how "
+      "much a boundary depends on your choice, and isn't a probability."
     </p>
     <p>
       "Two choices are repeats if they differ only in plants that have no grains in their selected "

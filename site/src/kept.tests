@@ -34,7 +34,7 @@ test "a reload shows the opened core, with its choices" {
   tab.reload()
   expect tab.texts(css("#lake, .left-out button")) == ["mere.csv", "Sedges"]
   expect tab.texts(css(".zone-depths")) == ["0.5–10 cm", "20 cm", "38.5–120 cm"]
-  expect tab.texts(css(".boundary .score")) == ["2/4", "4/4"] and not tab.is_visible(needs_file)
+  expect tab.texts(css(".boundary .score")) == ["2/3", "4/4"] and not tab.is_visible(needs_file)
 }
 
 test "a link needs the very same core to be kept, under any name" {

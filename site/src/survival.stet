@@ -23,11 +23,13 @@ pub table Verdict | label: Str {
 pub fn verdicts_in(trial: Trial, mine: Zoning) -> List<Verdict> {
   claim result.size == mine.boundaries.size
 
-  // It takes two plants for a percentage to change, and with two, only the zonings matter.
+  // A lone plant is 100% throughout, so it could never find a boundary. Any other trial judges by
+  // its zoning.
   spec plants = trial.with_grains.plants
   claim if result.any(verdict => verdict != :unseen) { plants.size != 1 }
   claim if plants.size != 1 { result == verdicts_on(mine, trial.zoning) }
 
+  if trial.with_grains.plants.size == 1 { return List.filled(mine.boundaries.size, Verdict.unseen) }
   verdicts_on(mine, trial.zoning)
 }
 
