@@ -31,8 +31,22 @@ fn AgeModel.line_at(self, millimeters: F64) -> (Dating, Dating) {
   (@datings[at], @datings[at + 1])
 }
 
-// The age at a depth, rounded to a whole year toward its line's upper dating.
+// The exact age on the line through two datings is `years` or more, and less than a year more.
+spec fn is_rounded_down(years: Int, upper: Dating, lower: Dating, depth: Int) -> Bool {
+  rise = (lower.age - upper.age) * (depth - upper.depth)
+  run = lower.depth - upper.depth
+  (years - upper.age) * run <= rise < (years + 1 - upper.age) * run
+}
+
+// The age at a depth, rounded down to a whole year.
 pub fn AgeModel.age_at(self, depth: Depth) -> Int {
+  // The line is that of the datings on either side, or else of the two at the nearer end.
+  claim any at in 1..@datings.size {
+    (at == 1 or @datings[at - 1].depth <= depth)
+      and (at == @datings.size - 1 or depth <= @datings[at].depth)
+      and is_rounded_down(result, @datings[at - 1], @datings[at], depth)
+  }
+
   (upper, lower) = @line_at(F64(depth))
   interpolate(upper, lower, depth)
 }
@@ -47,6 +61,7 @@ pub fn AgeModel.exact_age_at(self, millimeters: F64) -> F64 {
 fn interpolate(upper: Dating, lower: Dating, depth: Int) -> Int {
   require is_above(upper, lower)
   claim if upper.depth <= depth <= lower.depth { upper.age <= result <= lower.age }
+  claim is_rounded_down(result, upper, lower, depth)
 
   upper.age + (lower.age - upper.age) * (depth - upper.depth) / (lower.depth - upper.depth)
 }

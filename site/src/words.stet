@@ -32,8 +32,13 @@ pub fn longest_span_text(core: Core) -> Int {
 }
 
 // Ages between the dated depths are estimates, so they're rounded to ten years.
-fn age_text(sample: Int, core: Core) -> Text {
-  ((core.age_of(sample) + 5).floor_div(10) * 10).with_commas()
+fn age_text(sample: Int, core: Core) -> Text { nearest_ten(core.age_of(sample)).with_commas() }
+
+// It's the older in a tie. That's just as true of an exact age that was rounded down to `years`.
+fn nearest_ten(years: Int) -> Int {
+  claim result % 10 == 0 and result - 5 <= years and years + 1 <= result + 5
+
+  (years + 5).floor_div(10) * 10
 }
 
 // A dash would be hard to tell from a minus sign.
