@@ -69,8 +69,8 @@ An opened core works as an invented one does.
   the core's ends as far outward as inward. The depth slider moves a sample at a time.
 - Ages follow straight lines between the dates, carried on past both ends. Every date within the
   drawn core is marked, where an invented core leaves out its lake bed's. A range with a negative
-  age has "to" for its dash. The page rounds ages to ten years, and "Download samples" cuts them to
-  whole years.
+  age has "to" for its dash. At every depth, "Download samples" rounds the exact age down to a whole
+  year, so -75.7 is -76. The page gives the nearest ten years, and the older in a tie.
 - Opening a file chooses all of its plants and depths, and drops the pins. The minimum, the number
   of zones, the axis and "Combine rare plants" stay. "New core" does the same when it leaves an
   opened core. Either is one step to undo.
@@ -186,12 +186,16 @@ whenever a calculation gives an answer.
   the rare ones, if the box is ticked, two or more are rare and some selected sample isn't hatched.
   Otherwise there are none. Each plant is listed by itself or among them, never both, and in the
   usual order. Their percentage is their grains together, out of the pollen sum.
+- **Ages** (ages.stet, words.stet). A sample's age is read off the line through the dates on either
+  side of it, or the nearest two if it's past an end, and rounded down to a whole year. From that,
+  the page's figure is the exact age's nearest ten years, and the older in a tie. The unrounded ages
+  that place things in a drawing are only tested.
 - **The rows of "Download samples"** (report.stet). There's one for each selected sample, from the
   top down, with its zone, its pollen sum, and each chosen plant's grains and percentage. Plants
   that are combined have one pair of cells in place of their own, at the end. It says "yes" for too
-  few grains exactly when the sample is under your minimum. The ages, the zones' letters, that the
-  right plants are combined in the file, and that each heading is over its own column, are only
-  tested.
+  few grains exactly when the sample is under your minimum, and has the sample's age. The zones'
+  letters, that the right plants are combined in the file, and that each heading is over its own
+  column, are only tested.
 - **Trials** (trials.stet). Each trial differs from your choice only as its name says, and is zoned
   by its own choice. All the trials in the rules above are run, apart from those of depths that
   would be just yours. A trial has a vote exactly when it repeats neither your choice nor an earlier
@@ -227,7 +231,7 @@ whenever a calculation gives an answer.
   pins (empty_plants.tests).
 - That ticking "Combine rare plants" leaves the zones and their scores alone (combining.tests,
   report.tests). The box is no part of a choice, so zoning and the trials are never told of it.
-- Similarity, ages, the tree of clusters, the invented cores, links and keeping a core.
+- Similarity, the tree of clusters, the invented cores, links and keeping a core.
 - All that's drawn or printed. Page tests measure where the zones, boundaries and hatching are in
   the diagram, the grid and the lanes, and that the lanes span the selection by depth and by age.
   They read back the headline, curves, bars, table and file, and also try interrupted drags, the

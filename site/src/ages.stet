@@ -63,5 +63,5 @@ fn interpolate(upper: Dating, lower: Dating, depth: Int) -> Int {
   claim if upper.depth <= depth <= lower.depth { upper.age <= result <= lower.age }
   claim is_rounded_down(result, upper, lower, depth)
 
-  upper.age + (lower.age - upper.age) * (depth - upper.depth) / (lower.depth - upper.depth)
+  upper.age + ((lower.age - upper.age) * (depth - upper.depth)).floor_div(lower.depth - upper.depth)
 }

@@ -8,7 +8,9 @@ pub view Guide(on.close) {
     <p>
       "Every year, pollen settles on a lake and is buried in its mud. So the deeper a sample, the "
       "older the landscape that it records. An invented core loosely follows northwest Europe since "
-      "the ice age, and has five dated depths. The ages between dates lie on straight lines."
+      "the ice age, and has five dated depths. The ages between dates lie on straight lines, which "
+      "carry on past both ends. The page gives them to the nearest ten years, and the older in a tie. "
+      "“Download samples” rounds them down to a whole year."
     </p>
     <h3>"The pollen sum"</h3>
     <p>
