@@ -1,0 +1,68 @@
+#!/usr/bin/env python3
+"""Prints the page with Chromium's default settings, and reads the PDF back. That it all fits the
+paper's width is measured in site/src/printing.tests."""
+import re
+import sys
+import zlib
+
+sys.dont_write_bytecode = True
+from support.chromium import open_tab
+
+faults = []
+
+
+def sheets_of(pdf):
+    """The commands that draw each sheet, with those of the forms that it uses."""
+    def commands(number):
+        head = re.search(rb"\n%s 0 obj\n(.*?/Length (\d+).*?)stream\n" % number, pdf, re.S)
+        if b"/Subtype /Image" in head[1]:
+            return b""
+        text = pdf[head.end():head.end() + int(head[2])]
+        if b"/FlateDecode" in head[1]:
+            text = zlib.decompress(text)
+        return re.sub(rb"/X(\d+) Do", lambda form: commands(form[1]), text)
+
+    return [commands(number) for number in re.findall(rb"/Contents (\d+) 0 R", pdf)]
+
+
+def count_sheets(tab, paper, selectors):
+    """On how many sheets each match's background is printed, which is told by dyeing it."""
+    dyes = tab.run("""selectors => {
+      let last = 0
+      return selectors.map(selector => [...document.querySelectorAll(selector)].map(match => {
+        match.style.setProperty("background", `rgb(255 ${++last} 0)`, "important")
+        match.style.transition = "none"
+        return last
+      }))
+    }""", selectors)
+    sheets = [
+        {round(255 * float(green)) for green in re.findall(rb"\b1 ([\d.]+) 0 rg", sheet)}
+        for sheet in sheets_of(tab.print(paper))
+    ]
+    return {
+        selector: [sum(dye in sheet for sheet in sheets) for dye in its_dyes]
+        for selector, its_dyes in zip(selectors, dyes)
+    }
+
+
+def the_first_cores_marks_print(tab, paper):
+    lane = "[aria-label='Lane of No water plants']"
+
+    # The 4 samples with too few grains are in 3 runs.
+    marks = {
+        ".group .tick:has(svg)": 5, ".sparse": 3, ".grid .hatched": 6, ".present .hatched": 3,
+        f"{lane} .stretch": 7, f"{lane} .is-survives": 6, ".ribbon .dating": 5,
+        ".legend :is(.dating, .hatched)": 2, ".swatches i": 10, ".tally i": 15,
+        ".score.standing-firm": 6,
+    }
+    tab.load()
+    for selector, found in count_sheets(tab, paper, list(marks)).items():
+        if found != [1] * marks[selector]:
+            faults.append(f"On {paper}, the {marks[selector]} of {selector} are on {found} sheets.")
+
+
+with open_tab() as tab:
+    for paper in ["A4", "Letter"]:
+        the_first_cores_marks_print(tab, paper)
+
+sys.exit("\n".join(faults) or None)
