@@ -1,6 +1,7 @@
 #!/usr/bin/env python3
 """Prints the page with Chromium's default settings, and reads the PDF back. That it all fits the
 paper's width is measured in site/src/printing.tests."""
+import random
 import re
 import sys
 import zlib
@@ -61,8 +62,38 @@ def the_first_cores_marks_print(tab, paper):
             faults.append(f"On {paper}, the {marks[selector]} of {selector} are on {found} sheets.")
 
 
+def random_file(seed):
+    """The plants, their names and the table's rows all vary, so the sheets end in new places."""
+    rng = random.Random(seed)
+    plants, longest = [60, 3, 25][seed % 3], [38, 6, 24, 38][seed % 4]
+    groups = ["Trees", "Shrubs", "Herbs", "Marsh plants", "Water plants"]
+    rows = [
+        ["Depth", "Age", *(f"{'W' * rng.randint(1, longest)}{at}" for at in range(plants))],
+        ["Group", "", *rng.choices(groups, k=plants)],
+    ]
+    for at in range(30):
+        most = 1 if at % 7 == 3 else 160
+        age = 400 * at if at % 9 == 0 else ""
+        rows.append([10 * at, age, *(rng.randint(0, most) for _ in range(plants))])
+    return "\n".join(",".join(map(str, row)) for row in rows)
+
+
+def any_core_prints_whole(tab, paper, seed):
+    tab.load("?setup=15_depth_111111111111111-0-95-100-12", theme=["light", "dark"][seed % 2])
+    tab.open_file(random_file(seed))
+    if sheets_of(tab.print(paper)) != sheets_of(tab.print(paper, printBackground=True)):
+        faults.append(f"On {paper}, core {seed} loses something with the default settings.")
+
+    parts = [".diagram", ".by-depth", ".grid", ".tally li", ".lane", "tbody td:first-child"]
+    for selector, found in count_sheets(tab, paper, parts).items():
+        if set(found) != {1}:
+            faults.append(f"On {paper}, those of {selector} in core {seed} are on {found} sheets.")
+
+
 with open_tab() as tab:
     for paper in ["A4", "Letter"]:
         the_first_cores_marks_print(tab, paper)
+    for seed, paper in enumerate(["Letter", "Letter", "A4", "A4"]):
+        any_core_prints_whole(tab, paper, seed)
 
 sys.exit("\n".join(faults) or None)

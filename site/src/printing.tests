@@ -1,6 +1,6 @@
 // Whether the page fits the paper's width. What reaches the sheets is read back by test/paper.py.
 import test_tabs { BoundingBox, BrowserTab, css, open_tab }
-import ./sheets { open_file, swamp }
+import ./sheets { open_file, random_sheet, swamp, text_of, wide_file }
 
 with test_tabs
 
@@ -45,4 +45,46 @@ test "so are the curves of 60 plants" {
   tab = open_tab("/")
   open_file(tab, "{lines[0]}{names}\n{lines[1]}{",Herbs".repeat(55)}\n{samples}")
   expect_whole_diagram(tab, 60)
+}
+
+// In the last, two dates a millimeter apart carry the ages on to a hundred billion years.
+const files: List<(Text, Int)> = [
+  (text_of(random_sheet(1, 2, 40).rows()), 2),
+  (text_of(random_sheet(2, 31, 300).rows()), 31),
+  (wide_file(20), 60),
+  ("Depth,Age,Oak,Ash\nGroup,,Trees,Trees\n0,-999,,\n0.1,999999,200,0\n9999.9,,0,300", 2),
+]
+
+test "whatever the core, nothing on paper is cut off or has to be scrolled to" {
+  set_time_limit(3m)
+  (file, plants) = files[each(0..files.size)]
+  tab = open_tab("/?setup=15_{each("depth", "age")}_111111111111111-0-95-100-12")
+  open_file(tab, file)
+  expect_whole_diagram(tab, plants)
+
+  for (width, height) in papers {
+    tab.resize(width, height)
+    must_fit = [".panel", ".scroller", ".zone-table", ".zone-table td:not(:last-child)"]
+    expect must_fit.filter(part => tab.overflows_horizontally(css(part))) == []
+    list = tab.bounding_box(css(".tally-box"))
+    expect tab.bounding_boxes(css(".tally li")).all(row => is_within(row, list))
+  }
+}
+
+// Where the marks are along a lane, with twelve zones of which several are thin.
+fn mark_styles(tab: BrowserTab) -> List<Text?> {
+  marks = "[aria-label='Lane of Trees only'] .track > span"
+  List.filled_by(11, at => tab.attribute(css("{marks}:nth-of-type({at + 1})"), "style"))
+}
+
+test "crowded verdicts are spaced for the paper, and not for the window that it's printed from" {
+  tab = open_tab("/?setup=15_age_000000001100011-0-95-10-12")
+  tab.resize(papers[0].0, papers[0].1)
+  narrow = mark_styles(tab)
+  tab.resize(1440, 900)
+  wide = mark_styles(tab)
+  tab.set_printing(true)
+  expect mark_styles(tab) == narrow and narrow != wide
+  tab.set_printing(false)
+  expect mark_styles(tab) == wide
 }
