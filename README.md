@@ -8,6 +8,7 @@ It's written in Stet, whose pages are experimental, and has only been tried in C
 
     stet run --watch    # serves it at http://127.0.0.1:8080, and needs Node 22.15 or later
     stet test           # runs the tests, some of them in Chromium
+                        # with --scripts, it runs those in test/ too, which need Python 3.10
     stet prove          # proves the claims
     stet release        # writes the site to site/dist
 
@@ -30,6 +31,9 @@ It's written in Stet, whose pages are experimental, and has only been tried in C
   CSV.
 - "Open core" reads your own core from a CSV file. "Save core" downloads the whole present core in
   the same form, whatever is chosen.
+- **Print it** with Chromium's default settings, on upright A4 or Letter, and it has every mark that
+  the screen does. The whole diagram is shrunk to the paper's width, so with many plants its names
+  are very small. "Combine rare plants" makes room. No row of the table is split between sheets.
 
 ## A core's file
 
@@ -241,6 +245,9 @@ whenever a calculation gives an answer.
   (layout.tests). The table's cells have to fit, and the controls, panels, axis labels, verdicts,
   scores and letters have to keep apart. Where its plants don't fit, as below 940 pixels, the
   diagram scrolls sideways, and says so. Each of 60 plants' names is clicked at 390 and 1,440.
+- Printouts. For the first core and some generated ones, Chromium's PDF is read back for the marks,
+  and for a diagram, lane or row that's split between sheets (test/paper.py). The widths are
+  measured with the print styles on (printing.tests). No real printer has been tried.
 
 ## What's checked as it runs
 

@@ -67,3 +67,17 @@ main { display: grid; grid-template-columns: minmax(0, 1fr); gap: 0.9rem; max-wi
   main { padding: 0.8rem 0.6rem; }
   .panel { padding-inline: 0.7rem; }
 }
+
+@media print {
+  /* Many of the marks are backgrounds, which a browser would otherwise leave off the paper. */
+  :root { print-color-adjust: exact; }
+  :root, body { background: none; }
+
+  /* Where grids within grids run over several sheets, Chromium overlaps panels and splits rows. */
+  main, .dashboard { display: block; padding: 0; }
+  :is(main, .dashboard) > * + * { margin-top: 0.9rem; }
+  .panel, .legend { break-inside: avoid; }
+}
+
+/* This leaves room on one sheet for the longest names. */
+@media print and (orientation: portrait) { :root { --plot: 27rem; } }

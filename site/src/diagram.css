@@ -146,3 +146,29 @@ button.slanted:hover { text-decoration: underline; }
 .scroll-hint { container-type: inline-size; width: clamp(0px, (var(--least-width) - 100%) * 999, 100%); }
 .scroll-hint p { display: none; margin: 0; color: var(--muted-foreground); font-size: 0.78rem; }
 @container (width > 0) { .scroll-hint p { display: block; } }
+
+/* Paper can't scroll, so the diagram is laid out at the width that it needs, and then shrunk to fit.
+   It's first made taller by as much, so that it still lines up with the rulers. */
+@media print {
+  .frame {
+    /* This divides one length by the other. */
+    --fit: min(1, tan(atan2(100cqw, var(--least-width))));
+    --tall-plot: calc(var(--plot) / var(--fit));
+    --tall-foot: calc(var(--foot) / var(--fit));
+  }
+
+  /* Containing its size keeps it on one sheet, however tall it is before it's shrunk. */
+  .scroller { position: relative; height: 100%; contain: size; overflow: visible; }
+  .diagram {
+    --plot: var(--tall-plot);
+    --foot: var(--tall-foot);
+    position: absolute;
+    inset: auto 0 0;
+    scale: var(--fit);
+    transform-origin: bottom left;
+  }
+
+  .sparse { min-height: calc(2px / var(--fit)); background-size: calc(6px / var(--fit)) calc(6px / var(--fit)); }
+  .boundary > span { position: static; }
+  .scroll-hint { display: none; }
+}

@@ -10,7 +10,7 @@
 
 .tally { columns: 2; column-gap: 4%; margin: 0; padding: 0; font-size: 0.74rem; font-variant-numeric: tabular-nums; }
 .tally.long-names { columns: 1; }
-.tally-box { max-height: 26rem; overflow-y: auto; }
+@media screen { .tally-box { max-height: 26rem; overflow-y: auto; } }
 .tally li { display: grid; grid-template-columns: 0.6rem 1fr auto minmax(3.2em, auto); align-items: center; margin: 0; line-height: 1.55; white-space: nowrap; break-inside: avoid; }
 .tally .label { white-space: normal; overflow-wrap: anywhere; }
 .tally i { width: 0.42rem; height: 0.42rem; border-radius: 50%; }

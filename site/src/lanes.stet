@@ -21,6 +21,20 @@ task follow_window {
   }
 }
 
+var is_printing = false
+
+task follow_printing {
+  loop {
+    await Window.wait_for(["beforeprint"])
+    @is_printing = true
+    await Window.wait_for(["afterprint"])
+    @is_printing = false
+  }
+}
+
+// A sheet of A4 is this many pixels wide, between its margins, whatever the window's size.
+const paper_width = 717
+
 // A mark's width, as a percentage of the narrowest track in a window of this size.
 table mark_room(pixels: Int) -> F64 {
   0..=939    => 5.2
@@ -31,7 +45,7 @@ table mark_room(pixels: Int) -> F64 {
 // Where each boundary's marks and score go. That's beside it, if a neighbor's are in the way.
 live mark_places = spread(
   study.zoning.boundaries.map(boundary => study.scale.top(boundary.cut)),
-  mark_room(@window_width),
+  mark_room(if @is_printing { paper_width } else { @window_width }),
 )
 
 // There's room for nine labels of six characters.

@@ -10,14 +10,16 @@
 .leaders span { white-space: normal; overflow-wrap: anywhere; }
 .leaders i { display: block; height: 4px; margin-top: 1px; border-radius: 2px; }
 
-/* Between a laptop's width and the table's cards, the longer cells take two lines. */
-@media (768px < width < 1260px) {
+/* Between a laptop's width and the table's cards, and on paper, the longer cells take two lines. */
+@media print, (768px < width < 1260px) {
   .panel :global(:is(td, th):not(:first-child, :last-child)) { padding-inline: 0.35rem; }
   .zone-ages { display: block; min-width: 6.6rem; white-space: normal; }
   .zone-sparse { display: block; }
 }
 
 /* Where three won't fit side by side, they go one above another. */
-@media (width < 560px), (768px < width < 1100px) {
+@media print, (width < 560px), (768px < width < 1100px) {
   .leaders { grid-template-columns: minmax(7rem, 11rem); padding-block: 0.25rem; }
 }
+
+@media print { .panel :global(tr) { break-inside: avoid; } }
