@@ -51,6 +51,18 @@ WRAP_TEXT = """() => {
   }
 }"""
 
+# A mark is an empty element with a background. This gives a selector for each kind on the page.
+KINDS_OF_MARK = """() => {
+  const name = element => element.classList.length ? `.${element.classList[0]}` : element.localName
+  const marks = [...document.querySelectorAll(".panel :empty")].filter(element => {
+    const { backgroundColor, backgroundImage } = getComputedStyle(element)
+    return backgroundColor != "rgba(0, 0, 0, 0)" || backgroundImage != "none"
+  })
+  return [...new Set(marks.map(
+    mark => `${name(mark.parentElement.closest("[class]:not(li)"))} ${name(mark)}`
+  ))]
+}"""
+
 HIDDEN, NO_BACKGROUND = "visibility: hidden", "background: none !important"
 
 
@@ -89,8 +101,32 @@ def the_first_core_can_be_read(tab, theme):
             faults.append(f"In the {theme} theme, the contrasts of {selector} are {shown}.")
 
 
+def nothing_is_lost(tab, theme):
+    # One group is partly chosen and one left out, rare plants are combined, the sample that's
+    # shown has too few grains, and there's a pin.
+    query = "?setup=15_age-rare_111111110110011-81-95-400-3_111110000000000-8-90-250-5"
+    tab.load(query, theme)
+    ordinary = {selector: contrasts(tab, selector) for selector in tab.run(KINDS_OF_MARK)}
+    assert {".track .hatched", ".ribbon .dating", ".swatches i"} <= ordinary.keys(), ordinary.keys()
+
+    # A mark that's pale on purpose, as at one end of the grid's key, may stay so.
+    tab.load(query, theme, forced_colors="active")
+    for selector, usual in ordinary.items():
+        pairs = zip(contrasts(tab, selector), usual, strict=True)
+        if any(forced - 1 < (min(contrast, 3) - 1) / 2 for forced, contrast in pairs):
+            faults.append(f"In the {theme} theme, {selector} is lost.")
+
+    tab.run(WRAP_TEXT)
+    texts = tab.run("() => [...document.querySelectorAll('some-text')].map(it => it.textContent)")
+    assert "Too few to trust" in texts and "Rare plants" in texts
+    for text, contrast in zip(texts, contrasts(tab, "some-text"), strict=True):
+        if contrast < 4.5:
+            faults.append(f"In the {theme} theme, “{text}” has a contrast of {contrast:.1f}.")
+
+
 with open_tab() as tab:
     for theme in ["light", "dark"]:
         the_first_core_can_be_read(tab, theme)
+        nothing_is_lost(tab, theme)
 
 sys.exit("\n".join(faults) or None)
