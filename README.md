@@ -34,6 +34,9 @@ It's written in Stet, whose pages are experimental, and has only been tried in C
 - **Print it** with Chromium's default settings, on upright A4 or Letter, and it has every mark that
   the screen does. The whole diagram is shrunk to the paper's width, so with many plants its names
   are very small. "Combine rare plants" makes room. No row of the table is split between sheets.
+- **In high contrast,** the groups' buttons take the theme's colors, and the chosen ones are ticked.
+  The hatching, the diamonds, the grid's key and the plants' colors stay, and the lanes' zones are
+  outlined.
 
 ## A core's file
 
@@ -248,6 +251,9 @@ whenever a calculation gives an answer.
 - Printouts. For the first core and some generated ones, Chromium's PDF is read back for the marks,
   and for a diagram, lane or row that's split between sheets (test/paper.py). The widths are
   measured with the print styles on (printing.tests). No real printer has been tried.
+- High contrast, in Chromium's imitation of it, light and dark. Pictures of the first core are
+  measured for marks that are lost, and for text under 4.5 to 1 (test/high_contrast.py). It hasn't
+  been tried on Windows itself.
 
 ## What's checked as it runs
 

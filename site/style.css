@@ -81,3 +81,10 @@ main { display: grid; grid-template-columns: minmax(0, 1fr); gap: 0.9rem; max-wi
 
 /* This leaves room on one sheet for the longest names. */
 @media print and (orientation: portrait) { :root { --plot: 27rem; } }
+
+/* A contrast theme takes away backgrounds, so a mark that's only a background has to keep its own. */
+@media (forced-colors: active) {
+  .hatched, .dating { forced-color-adjust: none; }
+  .hatched { --stripe: var(--sparse); color: CanvasText; }
+  .dating { background: CanvasText; }
+}

@@ -46,3 +46,9 @@
 /* It keeps room for its longest wording, so that the rulers don't move during a drag. */
 .depths { width: max(16rem, var(--length) * 0.39rem); max-width: 100%; }
 .depths-row { display: grid; grid-template-columns: minmax(0, 1fr) auto; align-items: center; gap: 0.6rem; height: 2.15rem; }
+
+/* The look gives a pressed button the theme's text for a highlight, which can't be read on a tint. */
+@media (forced-colors: active) {
+  .group { border-color: ButtonText; background: ButtonFace; color: ButtonText; }
+  .tick { forced-color-adjust: none; background: ButtonText; color: ButtonFace; }
+}

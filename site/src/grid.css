@@ -15,7 +15,7 @@
 
 .ramp { display: flex; align-items: center; gap: 0.35rem; color: var(--muted-foreground); font-size: 0.7rem; }
 .swatches { display: flex; }
-.swatches i { width: 0.5rem; height: 0.6rem; }
+.swatches i { width: 0.5rem; height: 0.6rem; forced-color-adjust: none; }
 
 /* There's room for two lines, so that nothing below moves as the pointer does. */
 #pair { min-height: 2lh; margin-top: 0.5rem; }

@@ -61,10 +61,11 @@ pub view Guide(on.close) {
     <ul>
       for standing in Standing.all { <li><b>"{standing.label}: "</b>"{standing.meaning}."</li> }
     </ul>
-    <h3>"On paper"</h3>
+    <h3>"On paper, and in high contrast"</h3>
     <p>
       "A printout has all the marks that the screen does, and the whole diagram is shrunk to fit the "
-      "paper's width. Close this guide before you print."
+      "paper's width. Close this guide before you print. In a contrast theme, the chosen groups are "
+      "ticked, the hatching and the diamonds stay, and the lanes' zones are outlined."
     </p>
     <OwnCore/>
     <footer><button class="primary" on.click={on.close()}>"Back to the core"</button></footer>

@@ -13,9 +13,12 @@
 @media screen { .tally-box { max-height: 26rem; overflow-y: auto; } }
 .tally li { display: grid; grid-template-columns: 0.6rem 1fr auto minmax(3.2em, auto); align-items: center; margin: 0; line-height: 1.55; white-space: nowrap; break-inside: avoid; }
 .tally .label { white-space: normal; overflow-wrap: anywhere; }
-.tally i { width: 0.42rem; height: 0.42rem; border-radius: 50%; }
+.tally i { width: 0.42rem; height: 0.42rem; border-radius: 50%; forced-color-adjust: none; }
 .tally b { font-weight: 600; text-align: right; }
 .tally .grains { padding-right: 0.15rem; color: var(--muted-foreground); }
 .tally .left-out { color: var(--muted-foreground); }
 .tally .left-out i { visibility: hidden; }
 .tally .rare i { background-color: var(--rare); }
+
+/* Its words couldn't be read over stripes at full strength. */
+@media (forced-colors: active) { .too-few { --stripe: color-mix(in srgb, var(--sparse) 38%, transparent); } }

@@ -8,7 +8,7 @@
 .caption { color: var(--muted-foreground); font-size: 0.72rem; }
 
 .dots { display: flex; gap: 2px; }
-.dots i { width: 5px; height: 12px; border-radius: 2px; background: var(--muted); }
+.dots i { width: 5px; height: 12px; border-radius: 2px; background: var(--muted); forced-color-adjust: none; }
 .dots .has-whole { background: var(--color); }
 .dots .has-part { background: linear-gradient(var(--muted) 50%, var(--color) 50%); }
 
@@ -54,4 +54,10 @@
   .lanes { min-width: 0; padding-left: max(1.1rem, var(--half-label) - 0.3rem); }
   .lane { grid-template-columns: minmax(0, 1fr); }
   .track > span, .scores > span { scale: 0.82; }
+}
+
+/* A contrast theme takes away the zones' fill, so they're outlined, and hatched alike in every lane. */
+@media (forced-colors: active) {
+  .stretch { border-block: 1px solid; }
+  .present .hatched { --stripe: var(--sparse); }
 }

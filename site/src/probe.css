@@ -9,6 +9,7 @@
   left: -5px;
   border: 5px solid transparent;
   border-left: 7px solid var(--foreground);
+  forced-color-adjust: none;
 }
 
 .swept { border-block: 1px solid var(--primary-text); background: color-mix(in srgb, var(--primary) 18%, transparent); }

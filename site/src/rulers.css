@@ -35,6 +35,7 @@
   height: 6px;
   border-radius: 3px;
   background: var(--primary-text);
+  forced-color-adjust: none;
   cursor: ns-resize;
 }
 .window::before { top: -4px; }

@@ -8,7 +8,7 @@
 /* Each leading plant has room for an invented name and its figure. A longer name wraps. */
 .leaders { display: grid; grid-template-columns: repeat(3, minmax(7rem, 11rem)); gap: 0.2rem 0.6rem; width: 100%; font-size: 0.8rem; }
 .leaders span { white-space: normal; overflow-wrap: anywhere; }
-.leaders i { display: block; height: 4px; margin-top: 1px; border-radius: 2px; }
+.leaders i { display: block; height: 4px; margin-top: 1px; border-radius: 2px; forced-color-adjust: none; }
 
 /* Between a laptop's width and the table's cards, and on paper, the longer cells take two lines. */
 @media print, (768px < width < 1260px) {
