@@ -90,7 +90,16 @@ def any_core_prints_whole(tab, paper, seed):
             faults.append(f"On {paper}, those of {selector} in core {seed} are on {found} sheets.")
 
 
+def sheets_are_white(tab, theme, forced_colors):
+    tab.load(theme=theme, forced_colors=forced_colors)
+    first_fills = {re.search(rb"\S+ \S+ \S+ rg", sheet)[0] for sheet in sheets_of(tab.print("A4"))}
+    if first_fills != {b"1 1 1 rg"}:
+        faults.append(f"In the {theme} theme, the sheets are filled with {first_fills}.")
+
+
 with open_tab() as tab:
+    sheets_are_white(tab, "light", forced_colors="none")
+    sheets_are_white(tab, "dark", forced_colors="active")
     for paper in ["A4", "Letter"]:
         the_first_cores_marks_print(tab, paper)
     for seed, paper in enumerate(["Letter", "Letter", "A4", "A4"]):
