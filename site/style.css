@@ -71,7 +71,10 @@ main { display: grid; grid-template-columns: minmax(0, 1fr); gap: 0.9rem; max-wi
 @media print {
   /* Many of the marks are backgrounds, which a browser would otherwise leave off the paper. */
   :root { print-color-adjust: exact; }
-  :root, body { background: none; }
+
+  /* With no color of its own, a sheet would be black in a dark contrast theme. */
+  @page { background: white; }
+  :root, body { background: white; }
 
   /* Where grids within grids run over several sheets, Chromium overlaps panels and splits rows. */
   main, .dashboard { display: block; padding: 0; }
@@ -85,6 +88,5 @@ main { display: grid; grid-template-columns: minmax(0, 1fr); gap: 0.9rem; max-wi
 /* A contrast theme takes away backgrounds, so a mark that's only a background has to keep its own. */
 @media (forced-colors: active) {
   .hatched, .dating { forced-color-adjust: none; }
-  .hatched { --stripe: var(--sparse); color: CanvasText; }
-  .dating { background: CanvasText; }
+  .hatched { --stripe: var(--sparse); }
 }

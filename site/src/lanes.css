@@ -57,7 +57,7 @@
 }
 
 /* A contrast theme takes away the zones' fill, so they're outlined, and hatched alike in every lane. */
-@media (forced-colors: active) {
+@media screen and (forced-colors: active) {
   .stretch { border-block: 1px solid; }
   .present .hatched { --stripe: var(--sparse); }
 }
