@@ -101,3 +101,10 @@ test "a trial's second plant counts only if it has a grain in that trial's sampl
   expect word_of(tab, "Trees and shrubs") == "can't be judged"
   expect word_of(tab, "Pin 1") != "can't be judged"
 }
+
+test "the guide explains repeats, and trials of one plant" {
+  tab = open_tab("/")
+  tab.click("How to read it")
+  expect tab.has_text(css(".guide"), "One grain is enough to make a plant count.")
+  expect tab.has_text(css(".guide"), "only one of its plants has grains")
+}
