@@ -132,12 +132,12 @@ pub fn run_trials(core: Core, present: Choice, pinned: [Choice]) -> List<Trial> 
         + trials.map(trial => without_empty_plants(trial.choice, core))
 
     trimmed = without_empty_plants(choice, core)
+
+    // Comparing trimmed choices finds the repeats, of the present choice and of each earlier trial.
     proof repeats_zone_the_same_grains(choice, present, core)
     prove every earlier in trials {
       (trimmed == without_empty_plants(earlier.choice, core))
         == are_repeats(choice, earlier.choice, core)
-    } by {
-      repeats_zone_the_same_grains(choice, earlier.choice, core)
     }
 
     has_vote = not tried.has(trimmed)
