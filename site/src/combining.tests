@@ -1,6 +1,6 @@
 // "Combine rare plants", read back from the page.
 import test_tabs { BrowserTab, css, open_tab, wait }
-import ./sheets { open_file, tarn, weedy_tarn }
+import ./helpers/csv_files { numbered, open_file, tarn, weedy_tarn, with_plants }
 
 with test_tabs
 
@@ -114,8 +114,7 @@ test "a plant that's left out keeps its name and its row, and can be brought bac
 
 // Each of its 60 plants has 1.7% in both samples.
 fn meadow() -> Text {
-  names = List.filled_by(60, at => ",Herb {at}").join("")
-  "Depth,Age{names}\nGroup,{",Herbs".repeat(60)}\n0,0{",2".repeat(60)}\n9,9{",3".repeat(60)}"
+  with_plants("Depth,Age\nGroup,\n0,0\n9,9", numbered("Herb ", 60), "Herbs", [2, 3])
 }
 
 test "if every plant is rare, there's one curve, at 100%" {
@@ -201,7 +200,7 @@ test "an invented core has rare plants in its oldest zone, and an old link doesn
 
 test "with 42 rare plants, the zones and clusters are in sight on a laptop, and the line on a phone" {
   tab = open_ticked(weedy_tarn())
-  herbs = List.filled_by(40, at => "Herb {at + 1}").join(", ")
+  herbs = numbered("Herb ", 40).join(", ")
   expect line(tab) == "Rare plants: Yew, Nettle, {herbs}"
   expect tab.texts(css(".plant .head"))
     == ["Oak", "Hazel", "Ivy", "Grasses", "Sedges", "Rare plants"]

@@ -1,6 +1,6 @@
 import ./core_writer { write_core }
+import ./helpers/csv_files { group_names, mere, random_csv, text_of }
 import ./invent { Seed, invent_core }
-import ./sheets { group_names, mere, random_sheet, text_of }
 
 type PlantCount = Int where 1 <= it <= 60
 type SampleCount = Int where 2 <= it <= 40
@@ -20,21 +20,21 @@ test "every name, group, depth, date and count is taken as the file has it" (
   plants: PlantCount,
   samples: SampleCount,
 ) {
-  sheet = random_sheet(number, plants, samples)
-  core = read_core("", text_of(sheet.rows()))
+  file = random_csv(number, plants, samples)
+  core = read_core("", file.text())
 
   var order = List<Int>()
   for group in group_names {
     for at in 0..plants {
-      if sheet.groups[at] == group { order.push(at) }
+      if file.groups[at] == group { order.push(at) }
     }
   }
 
   expect core.flora.taxa.map(taxon => (taxon.label, "{taxon.group.label}"))
-    == order.map(at => (sheet.names[at], sheet.groups[at]))
+    == order.map(at => (file.names[at], file.groups[at]))
   expect core.ages.datings
-    == sheet.lines.filter_map(line => some(Dating { depth: line.depth, age: try line.age }))
-  lines = sheet.lines.filter(line => line.counts is not none)
+    == file.lines.filter_map(line => some(Dating { depth: line.depth, age: try line.age }))
+  lines = file.lines.filter(line => line.counts is not none)
   expect core.depths() == lines.map(line => line.depth)
   for at, line in lines {
     expect core.flora.plants().map(plant => core.samples[at].counts.of(plant))
@@ -165,10 +165,10 @@ test "broken quotes and other encodings are refused" {
 }
 
 test "the limits on plants, samples and names are exact" {
-  expect read_core("", text_of(random_sheet(1, 60, 300).rows())).samples.size == 300
-  expect refusal_of(text_of(random_sheet(1, 61, 2).rows()))
+  expect read_core("", random_csv(1, 60, 300).text()).samples.size == 300
+  expect refusal_of(random_csv(1, 61, 2).text())
     == "On line 1, in column 63, there are more than 60 plants."
-  too_long = text_of(random_sheet(1, 1, 301).rows())
+  too_long = random_csv(1, 1, 301).text()
   expect refusal_of(too_long) == "On line {too_long.lines().size}, there are more than 300 samples."
 
   letter = each("x", "é", "e\u{301}", "🌳")

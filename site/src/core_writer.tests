@@ -1,4 +1,4 @@
-import ./made_up { core_at, samples_of }
+import ./helpers/made_up { core_at, samples_of }
 
 test "samples and dates are written in order of depth, and share a row where they meet" {
   // It's dated at 0, 16 and 116 cm.

@@ -1,4 +1,4 @@
-import ./made_up { counts_of, sum_of, sum_of_groups }
+import ./helpers/made_up { counts_of, sum_of, sum_of_groups }
 import ./species { Species }
 
 const swamp = counts_of([(:oak, 20), (:hazel, 10), (:sedges, 170)])

@@ -1,8 +1,8 @@
 // The proofs stop at the list of zones. These check that each part of the page shows that list.
 import test_tabs { css, open_tab }
+import ./helpers/measure { Direction, Drawing }
 import ./invent { invent_core }
 import ./link { read_setup }
-import ./measure { Direction, Drawing }
 import ./setup { first_seed }
 import ./zones { find_zones }
 

@@ -3,8 +3,8 @@ import random
 import ./choice { Choice }
 import ./core { Span }
 import ./core_reader { read_core }
+import ./helpers/csv_files { CsvFile, group_names, random_csv }
 import ./plants { PollenSum }
-import ./sheets { Sheet, group_names, random_sheet, text_of }
 import ./survival { Support, supports_for }
 import ./trials { run_trials }
 import ./zones { find_zones }
@@ -13,8 +13,8 @@ import ./zones { find_zones }
 data Wish { names: List<Text>, selection: Span, zone_count: Int }
 
 // The first wish is the present choice, and the rest are pins.
-fn findings(sheet: Sheet, wishes: [Wish]) -> (List<Span>, List<Support>) {
-  core = read_core("", text_of(sheet.rows())) catch refusal { panic("{refusal.sentence()}") }
+fn findings(file: CsvFile, wishes: [Wish]) -> (List<Span>, List<Support>) {
+  core = read_core("", file.text()) catch refusal { panic("{refusal.sentence()}") }
   choices = wishes.map(wish => Choice {
     sum: PollenSum.of(core.flora.plants().filter(it => wish.names.has(core.flora.taxa[it].label))),
     selection: wish.selection,
@@ -30,16 +30,16 @@ test "empty plants change no zone or score, in any group, and whichever choices 
 ) {
   // With so few plants, groups are often missing, and pins often repeat another choice.
   var rng = random.new(number)
-  sheet = random_sheet(number, 1 + rng.below(5), 20)
+  file = random_csv(number, 1 + rng.below(5), 20)
   selection = Span { first: rng.below(2), last: 19 }
   zone_count = 2 + rng.below(4)
   wishes = List.filled_by(1 + rng.below(4), _ => Wish {
-    names: sheet.names.filter(_ => rng.chance(0.8)),
+    names: file.names.filter(_ => rng.chance(0.8)),
     selection,
     zone_count,
   })
 
-  var padded = copy sheet, padded_wishes = copy wishes
+  var padded = copy file, padded_wishes = copy wishes
   for added in 0..=rng.below(3) {
     column = rng.below(padded.names.size + 1)
     padded.names.insert(column, "Empty {added}")
@@ -53,5 +53,5 @@ test "empty plants change no zone or score, in any group, and whichever choices 
     }
   }
 
-  expect findings(padded, padded_wishes) == findings(sheet, wishes)
+  expect findings(padded, padded_wishes) == findings(file, wishes)
 }

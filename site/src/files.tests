@@ -1,6 +1,6 @@
 import test_tabs { BrowserTab, css, open_tab, role, wait }
+import ./helpers/csv_files { mere, open_file }
 import ./invent { invent_core }
-import ./sheets { mere, open_file }
 
 with test_tabs
 

@@ -1,5 +1,5 @@
 import ./choice { ZoneCount }
-import ./made_up { all_of, core_of, sum_of }
+import ./helpers/made_up { all_of, core_of, sum_of }
 import ./species { Species }
 import ./zones { find_zones }
 

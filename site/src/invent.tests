@@ -1,4 +1,4 @@
-import ./made_up { sum_of }
+import ./helpers/made_up { sum_of }
 import ./species { Species }
 
 test "a number always gives the same core, and the next gives another" {

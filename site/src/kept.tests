@@ -1,5 +1,5 @@
 import test_tabs { BrowserTab, css, open_tab, role, wait }
-import ./sheets { mere, open_file }
+import ./helpers/csv_files { mere, open_file }
 
 with test_tabs
 

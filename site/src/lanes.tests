@@ -1,6 +1,6 @@
 import test_tabs { BrowserTab, css, open_tab }
 import ./core { Span }
-import ./measure { Drawing }
+import ./helpers/measure { Drawing }
 
 with test_tabs
 

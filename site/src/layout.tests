@@ -1,6 +1,6 @@
 // Whether the page can be read, from a phone's width to a laptop's.
 import test_tabs { BrowserTab, css, open_tab, wait }
-import ./sheets { mere, open_file, weedy_tarn, wide_file }
+import ./helpers/csv_files { mere, open_file, weedy_tarn, wide_file }
 
 with test_tabs
 

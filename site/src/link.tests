@@ -1,4 +1,4 @@
-import ./made_up { InventedChoice, sum_of_groups }
+import ./helpers/made_up { InventedChoice, sum_of_groups }
 import ./pins { max_pins }
 
 test "a setup reads back as it was written" (

@@ -1,8 +1,8 @@
 // Every part of the page that marks sparse samples is read back, and compared with the raw counts.
 import test_tabs { BrowserTab, css, open_tab }
 import ./core { Span }
+import ./helpers/measure { Drawing }
 import ./invent { invent_core }
-import ./measure { Drawing }
 import ./plants { Group }
 import ./setup { first_seed }
 import ./species { Species }

@@ -1,21 +1,21 @@
 // The three rules, read back from the page for an opened core, and compared with its file.
 import csv
 import test_tabs { BrowserTab, css, open_tab, role }
-import ./measure { Direction }
-import ./sheets { group_names, mere, open_file, random_sheet, text_of, wide_file }
+import ./helpers/csv_files { group_names, mere, open_file, random_csv, wide_file }
+import ./helpers/measure { Direction }
 
 with test_tabs
 
-const sheet = random_sheet(7, 20, 30)
-const samples = sheet.lines.filter(line => line.counts is not none)
+const uneven = random_csv(7, 20, 30)
+const samples = uneven.lines.filter(line => line.counts is not none)
 const minimum = 300
 
 // The file's columns, in the order that the page has them.
 const columns = group_names.flat_map(
-  group => List.filled_by(20, at => at).filter(at => sheet.groups[at] == group)
+  group => List.filled_by(20, at => at).filter(at => uneven.groups[at] == group)
 )
 
-const chosen = columns.filter(column => sheet.groups[column] != "Herbs")
+const chosen = columns.filter(column => uneven.groups[column] != "Herbs")
 
 // The herbs are left out, and so are the top two samples.
 const selected = List.filled_by(28, at => at + 2)
@@ -31,9 +31,9 @@ fn percent(sample: Int, column: Int) -> Text {
   (tenths / 10.0).to_fixed(1)
 }
 
-fn open_sheet() -> BrowserTab {
+fn open_selection() -> BrowserTab {
   tab = open_tab("/?setup=15_depth_111111111111111-0-95-{minimum}-8")
-  open_file(tab, text_of(sheet.rows()))
+  open_file(tab, uneven.text())
   tab.click("Herbs")
   tab.type("Top depth", "2")
   tab
@@ -88,7 +88,7 @@ fn extents(tab: BrowserTab, parts: Str, direction: Direction) -> List<(F64, F64)
 }
 
 test "every selected sample is in one zone, which is drawn at its true depths everywhere" {
-  tab = open_sheet()
+  tab = open_selection()
   rows = downloaded_rows(tab)
   expect rows.map(row => row[0].to_float())
     == selected.map(at => some(F64(samples[at].depth) / 10.0))
@@ -103,7 +103,7 @@ test "every selected sample is in one zone, which is drawn at its true depths ev
 }
 
 test "the samples under the minimum are marked everywhere, and no zone has only those" {
-  tab = open_sheet()
+  tab = open_selection()
   sparse = selected.filter(sample => total(sample) < minimum)
   expect sparse.size >= 4 and tab.is_visible("{sparse.size} samples with too few grains")
   runs = runs_of(sparse, (_, _) => true)
@@ -119,7 +119,7 @@ test "the samples under the minimum are marked everywhere, and no zone has only 
 
 test "every percentage comes from the file's counts of the chosen plants" {
   set_time_limit(2m)
-  tab = open_sheet()
+  tab = open_selection()
   rows = downloaded_rows(tab)
   for _ in selected { tab.press_in("Sample to inspect", "up") }
   for sample in selected {
@@ -160,9 +160,9 @@ test "the largest core can be brushed and zoned, and a larger one is refused" {
   expect tab.is_enabled("All depths") and tab.count(css(".zone")) == 5
   expect tab.count(css(".plant.left-out")) == 1
 
-  open_file(tab, text_of(random_sheet(1, 60, 301).rows()))
+  open_file(tab, random_csv(1, 60, 301).text())
   expect tab.has_text(role(:alert), "more than 300 samples")
-  open_file(tab, text_of(random_sheet(1, 61, 300).rows()))
+  open_file(tab, random_csv(1, 61, 300).text())
   expect tab.has_text(role(:alert), "more than 60 plants") and tab.count(css(".zone")) == 5
 }
 
@@ -170,9 +170,6 @@ test "no run of clicks, keys and reloads breaks the page with a core open" {
   set_time_limit(3m)
   tab = open_tab("/")
   open_file(tab, mere)
-  open_file(
-    tab,
-    each(text_of(sheet.rows()), "Depth,Age,Reed\nGroup,,Marsh plants\n0,0,0\n0.1,1,10"),
-  )
+  open_file(tab, each(uneven.text(), "Depth,Age,Reed\nGroup,,Marsh plants\n0,0,0\n0.1,1,10"))
   tab.run_random_steps(50)
 }

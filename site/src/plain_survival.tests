@@ -2,8 +2,8 @@
 import random
 import ./choice { Choice }
 import ./core { Core, Span }
+import ./helpers/made_up { all_of, core_of, likely_choice, opened_study }
 import ./invent { Seed, invent_core }
-import ./made_up { all_of, core_of, likely_choice, opened_study }
 import ./survival { Verdict, verdicts_in }
 import ./trials { Trial, run_trials }
 import ./zones { Boundary, Zoning, find_zones }

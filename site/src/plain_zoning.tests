@@ -4,8 +4,8 @@ import ./choice { Choice }
 import ./cluster { significant_clusters }
 import ./core { Core }
 import ./counts { Counts }
+import ./helpers/made_up { core_with, counts_of, likely_choice, opened_study, sum_of }
 import ./invent { Seed, invent_core }
-import ./made_up { core_with, counts_of, likely_choice, opened_study, sum_of }
 import ./setup { first_choice }
 import ./species { Species }
 import ./zones { find_zones }

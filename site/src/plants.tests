@@ -1,4 +1,4 @@
-import ./made_up { sum_of, sum_of_groups }
+import ./helpers/made_up { sum_of, sum_of_groups }
 import ./species { invented_flora }
 
 test "a group goes out when it's wholly in, and otherwise comes in whole" {

@@ -1,6 +1,6 @@
 // Whether the page fits the paper's width. What reaches the sheets is read back by test/paper.py.
 import test_tabs { BoundingBox, BrowserTab, css, open_tab }
-import ./sheets { open_file, random_sheet, swamp, text_of, wide_file }
+import ./helpers/csv_files { numbered, open_file, random_csv, swamp, wide_file, with_plants }
 
 with test_tabs
 
@@ -39,18 +39,15 @@ test "the first core's diagram is printed whole, clusters and all" {
 }
 
 test "so are the curves of 60 plants" {
-  lines = swamp.lines()
-  names = List.filled_by(55, at => ",Herb {at + 1}").join("")
-  samples = lines[2..].map(line => "{line}{",1".repeat(55)}").join("\n")
   tab = open_tab("/")
-  open_file(tab, "{lines[0]}{names}\n{lines[1]}{",Herbs".repeat(55)}\n{samples}")
+  open_file(tab, with_plants(swamp, numbered("Herb ", 55), "Herbs", [1, 1, 1, 1, 1, 1]))
   expect_whole_diagram(tab, 60)
 }
 
 // In the last, two dates a millimeter apart carry the ages on to a hundred billion years.
 const files: List<(Text, Int)> = [
-  (text_of(random_sheet(1, 2, 40).rows()), 2),
-  (text_of(random_sheet(2, 31, 300).rows()), 31),
+  (random_csv(1, 2, 40).text(), 2),
+  (random_csv(2, 31, 300).text(), 31),
   (wide_file(20), 60),
   ("Depth,Age,Oak,Ash\nGroup,,Trees,Trees\n0,-999,,\n0.1,999999,200,0\n9999.9,,0,300", 2),
 ]

@@ -1,4 +1,4 @@
-import ./made_up { counts_of, sum_of_groups }
+import ./helpers/made_up { counts_of, sum_of_groups }
 
 const trees = sum_of_groups([:trees])
 

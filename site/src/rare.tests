@@ -1,7 +1,7 @@
 import ./core { Span }
 import ./core_reader { read_core }
-import ./made_up { opened_study }
-import ./sheets { tarn }
+import ./helpers/csv_files { tarn }
+import ./helpers/made_up { opened_study }
 
 fn rare_names(core: Core, choice: Choice) -> List<Text> {
   list_plants(core, choice, true).rare.map(plant => core.flora.taxa[plant].label)

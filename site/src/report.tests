@@ -1,7 +1,7 @@
 import ./core_reader { read_core }
-import ./made_up { all_of, core_of, opened_study, samples_of, sum_of }
+import ./helpers/csv_files { mere }
+import ./helpers/made_up { all_of, core_of, opened_study, samples_of, sum_of }
 import ./profiles { MinGrains }
-import ./sheets { mere }
 import ./species { Species }
 
 fn leaders(letters: Str, plants: [Species]) -> List<Text> {

@@ -1,5 +1,5 @@
-import ./made_up { core_at, core_of, samples_of }
 import ./ages { AgeModel, Dating }
+import ./helpers/made_up { core_at, core_of, samples_of }
 
 const pond = core_of("oooooo")
 

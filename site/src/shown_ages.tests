@@ -1,6 +1,6 @@
 // The ages on the page and in "Download samples".
 import test_tabs { css, open_tab }
-import ./sheets { open_file }
+import ./helpers/csv_files { open_file }
 
 test "an age above the first date is rounded like any other" with test_tabs {
   // The top sample is 714.3 years old, and then -75.7.

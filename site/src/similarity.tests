@@ -1,5 +1,5 @@
 import ./core { Span }
-import ./made_up { core_of, samples_of, sum_of }
+import ./helpers/made_up { core_of, samples_of, sum_of }
 import ./profiles { profiles_of }
 import ./species { Species }
 

@@ -1,4 +1,4 @@
-import ./made_up { counts_of }
+import ./helpers/made_up { counts_of }
 import ./species { invented_flora }
 
 test "there's one dot for each grain" {

@@ -1,6 +1,6 @@
 import ./choice { Choice }
 import ./core { Span }
-import ./made_up { all_of, core_of, sum_of_groups }
+import ./helpers/made_up { all_of, core_of, sum_of_groups }
 import ./setup { first_choice }
 import ./trials { run_trials }
 import ./zones { find_zones }

@@ -1,5 +1,5 @@
+import ./helpers/made_up { all_of, core_of, likely_choice }
 import ./invent { Seed, invent_core }
-import ./made_up { all_of, core_of, likely_choice }
 import ./zones { find_zones }
 
 test "the tree joins like neighbors first, and passes over sparse samples" {

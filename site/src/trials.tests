@@ -1,4 +1,4 @@
-import ./made_up { core_of, sum_of }
+import ./helpers/made_up { core_of, sum_of }
 import ./setup { first_choice }
 import ./words { choice_text }
 

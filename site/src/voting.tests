@@ -1,6 +1,6 @@
 // Which lanes have a vote and what they say, read back from the page.
 import test_tabs { BrowserTab, css, open_tab }
-import ./sheets { open_file, swamp }
+import ./helpers/csv_files { open_file, swamp, with_plants }
 
 with test_tabs
 
@@ -14,12 +14,6 @@ const sharp = """
   40,,100,900
   50,1000,100,900
   """
-
-// It has one more tree, with these grains from the top down.
-fn sharp_with_pine(grains: [Int]) -> Text {
-  cells = ["Pine", "Trees"] + grains.map(count => "{count}")
-  List.filled_by(cells.size, at => "{sharp.lines()[at]},{cells[at]}").join("\n")
-}
 
 fn open_core(file: Str) -> BrowserTab {
   tab = open_tab("/")
@@ -80,7 +74,7 @@ test "of two pins that differ only in a plant with no grains, just the first vot
 }
 
 test "a trial of one plant can't judge a boundary, even beside a plant with no grains" {
-  tab = open_core(each(sharp, sharp_with_pine([0, 0, 0, 0, 0, 0])))
+  tab = open_core(each(sharp, with_plants(sharp, ["Pine"], "Trees", [0, 0, 0, 0, 0, 0])))
   expect tab.texts(css(".zone-depths")) == ["0–20 cm", "30–50 cm"]
   expect scores(tab) == ["2/2 Firm"]
   expect word_of(tab, "Trees and shrubs") == "can't be judged"
@@ -88,12 +82,12 @@ test "a trial of one plant can't judge a boundary, even beside a plant with no g
 }
 
 test "a trial of two plants judges, even if their percentages never change" {
-  tab = open_core(sharp_with_pine([90, 90, 90, 10, 10, 10]))
+  tab = open_core(with_plants(sharp, ["Pine"], "Trees", [90, 90, 90, 10, 10, 10]))
   expect word_of(tab, "Trees and shrubs") == "vanishes" and scores(tab) == ["2/3 Shaky"]
 }
 
 test "a trial's second plant counts only if it has a grain in that trial's samples" {
-  tab = open_core(sharp_with_pine([1, 0, 0, 0, 0, 0]))
+  tab = open_core(with_plants(sharp, ["Pine"], "Trees", [1, 0, 0, 0, 0, 0]))
   tab.click("Herbs")
   tab.click("Pin this choice")
   tab.click("Herbs")

@@ -1,5 +1,5 @@
 import ./ages { AgeModel, Dating }
-import ./made_up { core_at, samples_of }
+import ./helpers/made_up { core_at, samples_of }
 import ./species { invented_flora }
 
 const model = AgeModel.of([Dating { depth: 0, age: -66 }, Dating { depth: 100, age: 34 }])

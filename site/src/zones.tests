@@ -1,8 +1,8 @@
 import ./choice { ZoneCount }
-import ./invent { Seed, invent_core }
-import ./made_up {
+import ./helpers/made_up {
   InventedChoice, all_of, core_at, core_of, core_with, counts_of, samples_of, sum_of, sum_of_groups,
 }
+import ./invent { Seed, invent_core }
 import ./setup { first_choice }
 import ./species { Species }
 

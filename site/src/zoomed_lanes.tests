@@ -1,8 +1,8 @@
 // Whatever is selected, by depth or by age, the lanes and their scale show just those samples.
 import test_tabs { BoundingBox, BrowserTab, css, open_tab }
 import ./core { Span }
+import ./helpers/made_up { likely_choice }
 import ./link { write_setup }
-import ./made_up { likely_choice }
 import ./pins { Pins }
 import ./scale { Axis }
 import ./setup { Setup }

@@ -1,14 +1,14 @@
 // Small cores for tests, which are written with a letter for each sample.
 import random
-import ./ages { AgeModel, Dating }
-import ./choice { Choice, ZoneCount }
-import ./core { Core, Sample, Span }
-import ./core_reader { read_core }
-import ./counts { Counts }
-import ./plants { Group, Plant, PollenSum }
-import ./setup { first_choice }
-import ./sheets { random_sheet, text_of }
-import ./species { Species, invented_flora }
+import ../ages { AgeModel, Dating }
+import ../choice { Choice, ZoneCount }
+import ../core { Core, Sample, Span }
+import ../core_reader { read_core }
+import ../counts { Counts }
+import ../plants { Group, Plant, PollenSum }
+import ../setup { first_choice }
+import ./csv_files { random_csv }
+import ../species { Species, invented_flora }
 
 // Unless they say otherwise, they have an invented core's plants.
 pub fn counts_of(found: [(Species, u32)]) -> Counts {
@@ -78,7 +78,7 @@ pub type InventedChoice = Choice
 pub fn opened_study(number: Int) -> (Core, Choice) {
   var rng = random.new(number)
   (plants, samples) = (1 + rng.below(60), 2 + rng.below(70))
-  core = read_core("", text_of(random_sheet(number, plants, samples).rows())) catch refusal {
+  core = read_core("", random_csv(number, plants, samples).text()) catch refusal {
     panic("{refusal.sentence()}")
   }
 

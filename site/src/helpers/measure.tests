@@ -1,7 +1,7 @@
 // Reads a drawing that's plotted against depth back into samples, from where its parts are on
 // screen.
 import test_tabs { BoundingBox, BrowserTab, css }
-import ./core { Span }
+import ../core { Span }
 
 pub type Direction = down | across
 

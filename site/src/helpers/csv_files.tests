@@ -1,4 +1,4 @@
-// Files for tests to open.
+// Cores as CSV files, for tests to open.
 import random
 import test_tabs { BrowserTab, css, wait }
 
@@ -31,10 +31,7 @@ pub const tarn = """
 
 // It has 40 more herbs, which have no grains.
 pub fn weedy_tarn(name: Str = "Herb ") -> Text {
-  lines = tarn.lines()
-  names = List.filled_by(40, at => ",{name}{at + 1}").join("")
-  samples = lines[2..].map(line => "{line}{",0".repeat(40)}").join("\n")
-  "{lines[0]}{names}\n{lines[1]}{",Herbs".repeat(40)}\n{samples}"
+  with_plants(tarn, numbered(name, 40), "Herbs", [0, 0, 0, 0, 0, 0])
 }
 
 pub const swamp = """
@@ -48,6 +45,22 @@ pub const swamp = """
   50,1000,100,50,50,300,0
   """
 
+// Adds a column for each of the names. They all have these grains, from the top down.
+pub fn with_plants(file: Str, names: [Text], group: Str, grains: [Int]) -> Text {
+  var lines = file.lines().map(line => "{line}")
+  for name in names {
+    cells: List<Text> = [name, group] + grains.map(count => "{count}")
+    for at, edit line in lines { line.add(",{cells[at]}") }
+  }
+
+  lines.join("\n")
+}
+
+// Such as "Herb 1", "Herb 2" and "Herb 3".
+pub fn numbered(name: Str, count: Int) -> List<Text> {
+  List.filled_by(count, at => "{name}{at + 1}")
+}
+
 pub fn open_file(tab: BrowserTab, text: Str, name: Str = "mere.csv") {
   tab.add_file(name, "text/csv", text.bytes)
   tab.type(css("input[type=file]"), name)
@@ -60,19 +73,19 @@ pub const group_names: List<Text> = ["Trees", "Shrubs", "Herbs", "Marsh plants",
 pub data Line { depth: Int, age: Int?, counts: List<Int>? }
 
 // What a good file says, in the file's order.
-pub data Sheet { names: List<Text>, groups: List<Text>, lines: List<Line> }
+pub data CsvFile { names: List<Text>, groups: List<Text>, lines: List<Line> }
 
 const odd_names: List<Text> = [
   "Age", "depth", "=1+1", "'=1+1", "Oak, \"cork\"", "Two\r\nlines", "Épicéa", "ブナ", "-5", "<b>",
 ]
 
 // Its depths are uneven, some samples are sparse, and the vegetation changes now and then.
-pub fn random_sheet(number: Int, plants: Int, samples: Int) -> Sheet {
-  var rng = random.new(number), sheet = Sheet { names: [], groups: [], lines: [] }
+pub fn random_csv(number: Int, plants: Int, samples: Int) -> CsvFile {
+  var rng = random.new(number), file = CsvFile { names: [], groups: [], lines: [] }
   for at in 0..plants {
     is_odd = at < odd_names.size and rng.chance(0.4)
-    sheet.names.push(if is_odd { odd_names[at] } else { "Plant {at}" })
-    sheet.groups.push(group_names[rng.below(5)])
+    file.names.push(if is_odd { odd_names[at] } else { "Plant {at}" })
+    file.groups.push(group_names[rng.below(5)])
   }
 
   var depth = rng.below(3), age = rng.below(2000) - 999, usual = List<Int>()
@@ -85,14 +98,14 @@ pub fn random_sheet(number: Int, plants: Int, samples: Int) -> Sheet {
     is_dated_apart = is_dated and rng.chance(0.5)
     if is_dated { age += 1 + rng.below([1, 3000][rng.below(2)]) }
     if is_dated_apart {
-      sheet.lines.push(Line { depth, age, counts: none })
+      file.lines.push(Line { depth, age, counts: none })
       depth += 1 + rng.below(20)
     }
 
     is_sparse = rng.chance(0.2)
     counts =
       usual.map(grains => if is_sparse { rng.below(2) } else { grains + rng.below(1 + grains / 2) })
-    sheet.lines.push(Line {
+    file.lines.push(Line {
       depth,
       age: if is_dated and not is_dated_apart { age } else { none },
       counts,
@@ -101,25 +114,27 @@ pub fn random_sheet(number: Int, plants: Int, samples: Int) -> Sheet {
     depth += 1 + rng.below([3, 300][rng.below(2)])
   }
 
-  sheet
+  file
 }
 
 // It has the most plants and grains, the longest names, and the deepest and oldest mud.
 pub fn wide_file(samples: Int) -> Text {
-  var sheet = random_sheet(1, 60, samples)
-  sheet.names = List.filled_by(60, at => match at % 3 {
+  var file = random_csv(1, 60, samples)
+  file.names = List.filled_by(60, at => match at % 3 {
     0 => "Ranunculus acris-type (cf. bulbosus) {100 + at}"
     1 => "Plant {at}"
     else => if at == 59 { "W".repeat(40) } else { "Caryophyllaceae undiff. {at}" }
   })
 
-  last = sheet.lines.size - 1
-  sheet.lines[last] = Line { depth: 99_999, age: 999_999, counts: [10_000] + List.filled(59, 0) }
-  for edit line in sheet.lines[..last] { line.depth *= 3 }
-  text_of(sheet.rows())
+  last = file.lines.size - 1
+  file.lines[last] = Line { depth: 99_999, age: 999_999, counts: [10_000] + List.filled(59, 0) }
+  for edit line in file.lines[..last] { line.depth *= 3 }
+  file.text()
 }
 
-pub fn Sheet.rows(self) -> List<List<Text>> {
+pub fn CsvFile.text(self) -> Text { text_of(@rows()) }
+
+fn CsvFile.rows(self) -> List<List<Text>> {
   var rows: List<List<Text>> = [["Depth", "Age"] + @names, ["Group", ""] + @groups]
   for line in @lines {
     counts: List<Text> = line.counts?.map(grains => "{grains}") else @names.map(_ => "")
