@@ -1,4 +1,5 @@
 import test_tabs { css, open_tab, wait }
+import ./helpers/tabs { in_lane }
 
 with test_tabs
 
@@ -39,8 +40,8 @@ test "with oak alone in the sum, every sample is the same, and there's one zone 
   expect tab.texts(css(".zone-depths")) == ["0–760 cm"] and tab.count(css(".boundary")) == 0
   expect tab.texts(css("#headline"))[0]
     .starts_with("Only 1 zone, since neighboring samples have the same percentages.")
-  expect tab.count(css("[aria-label='Lane of Upper two thirds'] .stretch")) == 1
-  expect tab.count(css("[aria-label='Lane of Trees only'] .stretch")) == 4
+  expect tab.count(css(in_lane("Upper two thirds", ".stretch"))) == 1
+  expect tab.count(css(in_lane("Trees only", ".stretch"))) == 4
 }
 
 test "samples with the same percentages stay together, though their counts differ" {

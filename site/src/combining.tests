@@ -1,26 +1,14 @@
 // "Combine rare plants", read back from the page.
 import test_tabs { BrowserTab, css, open_tab, wait }
-import ./helpers/csv_files { numbered, open_file, tarn, weedy_tarn, with_plants }
+import ./helpers/csv_files { numbered, tarn, weedy_tarn, with_plants }
+import ./helpers/tabs { download_by, downloaded_lines, open_core, open_file }
 
 with test_tabs
 
 const box = "Combine rare plants"
 const nothing = "No plants to combine."
 
-fn open_ticked(file: Str = tarn) -> BrowserTab {
-  tab = open_tab("/")
-  open_file(tab, file, name: "tarn.csv")
-  tab.click(box)
-  tab
-}
-
 fn line(tab: BrowserTab) -> Text? { tab.texts(css("#rare-line")).first() }
-
-fn downloaded(tab: BrowserTab) -> List<Text> {
-  tab.click("Download samples")
-  text = tab.downloads().last()?.text() else panic("it was downloaded")
-  text.lines().map(row => copy row)
-}
 
 fn headings(names: [Text]) -> Text {
   "Depth (cm),Age (years ago),Zone,Pollen sum,Too few grains,"
@@ -31,18 +19,17 @@ fn expect_combined(tab: BrowserTab) {
   names: List<Text> = ["Oak", "Hazel", "Ivy", "Grasses", "Sedges", "Rare plants"]
   expect tab.is_checked(box) and line(tab) == "Rare plants: Yew, Nettle"
   expect tab.texts(css(".plant .head")) == names and tab.texts(css(".tally .label")) == names
-  expect downloaded(tab)[0] == headings(names)
+  expect downloaded_lines(tab)[0] == headings(names)
 }
 
 fn expect_all_seven(tab: BrowserTab) {
   names: List<Text> = ["Oak", "Yew", "Hazel", "Ivy", "Grasses", "Nettle", "Sedges"]
   expect tab.texts(css(".plant .head")) == names and tab.texts(css(".tally .label")) == names
-  expect downloaded(tab)[0] == headings(names)
+  expect downloaded_lines(tab)[0] == headings(names)
 }
 
 test "ticking the box combines the rare plants, and leaves the zones and their scores" {
-  tab = open_tab("/")
-  open_file(tab, tarn)
+  tab = open_core(tarn)
   expect not tab.is_checked(box) and line(tab) is none
   expect_all_seven(tab)
   for _ in 0..2 {
@@ -55,7 +42,8 @@ test "ticking the box combines the rare plants, and leaves the zones and their s
 }
 
 test "the rare plants are one curve, which breaks off at hatching, and has no button" {
-  tab = open_ticked()
+  tab = open_core(tarn)
+  tab.click(box)
 
   // They have 2, 3, 3, 2 and 4 of 200 grains.
   expect tab.attribute(css(".plant.rare path"), "d")
@@ -65,7 +53,8 @@ test "the rare plants are one curve, which breaks off at hatching, and has no bu
 }
 
 test "the rare plants are the last row of a sample's list" {
-  tab = open_ticked()
+  tab = open_core(tarn)
+  tab.click(box)
   for _ in 0..5 { tab.press_in("Sample to inspect", "down") }
   expect tab.is_visible("Sample at 50 cm")
   expect tab.texts(css(".tally .grains")) == ["112", "58", "0", "18", "8", "4"]
@@ -74,7 +63,8 @@ test "the rare plants are the last row of a sample's list" {
 
 test "the stack, the dots, the leading plants, the lanes and the saved core don't change" {
   // Elm and Ash are rare, and yet among the leading plants.
-  tab = open_ticked("Depth,Age,Oak,Elm,Ash\nGroup,,Trees,Trees,Trees\n0,0,197,2,1\n9,9,196,3,1")
+  tab = open_core("Depth,Age,Oak,Elm,Ash\nGroup,,Trees,Trees,Trees\n0,0,197,2,1\n9,9,196,3,1")
+  tab.click(box)
   expect line(tab) == "Rare plants: Elm, Ash"
   expect tab.texts(css(".leaders span")) == ["Oak 98.3%", "Elm 1.3%", "Ash 0.5%"]
   ticked = each_plant_shown(tab)
@@ -83,9 +73,8 @@ test "the stack, the dots, the leading plants, the lanes and the saved core don'
 }
 
 fn each_plant_shown(tab: BrowserTab) -> List<Text> {
-  tab.click("Save core")
   var shown = tab.texts(css("#headline, .zone-table td, .lane"))
-  shown.push(tab.downloads().last()?.text() else panic("it was saved"))
+  shown.push(download_by(tab, "Save core").text())
   for plant in 0..3 {
     for path in [".layer-{plant}", ".slide path:nth-child({plant + 1})"] {
       shown.push(tab.attribute(css(path), "d") else panic("it's drawn"))
@@ -96,14 +85,13 @@ fn each_plant_shown(tab: BrowserTab) -> List<Text> {
 }
 
 test "a plant that's left out keeps its name and its row, and can be brought back" {
-  tab = open_tab("/")
-  open_file(tab, tarn)
+  tab = open_core(tarn)
   tab.type("Bottom depth", "3")
   tab.click("Yew")
   tab.click(box)
   expect line(tab) == "Rare plants: Ivy, Nettle"
   expect tab.texts(css(".left-out button, .left-out .label")) == ["Yew", "Yew"]
-  expect downloaded(tab)[0] == headings(["Oak", "Hazel", "Grasses", "Sedges", "Rare plants"])
+  expect downloaded_lines(tab)[0] == headings(["Oak", "Hazel", "Grasses", "Sedges", "Rare plants"])
 
   // Its button goes as it's pressed, and the keys still work.
   tab.press_in("Yew", "enter")
@@ -118,25 +106,29 @@ fn meadow() -> Text {
 }
 
 test "if every plant is rare, there's one curve, at 100%" {
-  tab = open_ticked(meadow())
+  tab = open_core(meadow())
+  tab.click(box)
   expect tab.texts(css(".plant .head, .plant .foot")) == ["Rare plants", "100"]
   expect tab.attribute(css(".plant svg"), "viewBox") == "0 0 100 100"
   expect tab.texts(css(".tally :is(span, b)")) == ["Rare plants", "120", "100.0%"]
-  expect downloaded(tab)[1..] == ["0,0,A,120,no,120,100.0", "9,9,A,180,no,180,100.0"]
+  expect downloaded_lines(tab)[1..] == ["0,0,A,120,no,120,100.0", "9,9,A,180,no,180,100.0"]
 }
 
 test "the rare plants are the file's last two columns, in hatched samples too" {
-  lines = downloaded(open_ticked())
+  tab = open_core(tarn)
+  tab.click(box)
+  lines = downloaded_lines(tab)
   expect lines[0].ends_with("Sedges grains,Sedges %,Rare plants grains,Rare plants %")
   expect lines[1] == "0,0,A,200,no,60,30.0,30,15.0,2,1.0,100,50.0,6,3.0,2,1.0"
   expect lines[3] == "20,400,A,20,yes,8,40.0,4,20.0,0,0.0,6,30.0,1,5.0,1,5.0"
 }
 
 test "the rare plants follow the selection, and none is combined if it's all hatched" {
-  tab = open_ticked()
+  tab = open_core(tarn)
+  tab.click(box)
   tab.type("Bottom depth", "3")
   expect line(tab) == "Rare plants: Yew, Ivy, Nettle"
-  expect downloaded(tab)[2] == "10,200,A,200,no,62,31.0,28,14.0,96,48.0,8,4.0,6,3.0"
+  expect downloaded_lines(tab)[2] == "10,200,A,200,no,62,31.0,28,14.0,96,48.0,8,4.0,6,3.0"
 
   tab.type("Top depth", "2")
   tab.type("Bottom depth", "2")
@@ -145,14 +137,16 @@ test "the rare plants follow the selection, and none is combined if it's all hat
 }
 
 test "one rare plant isn't combined" {
-  tab = open_ticked()
+  tab = open_core(tarn)
+  tab.click(box)
   tab.type("Fewest grains", "20")
   expect line(tab) == nothing
   expect_all_seven(tab)
 }
 
 test "the box is one step to undo, is kept in the address, and stays when the core changes" {
-  tab = open_ticked()
+  tab = open_core(tarn)
+  tab.click(box)
   if each(true, false) { tab.click("Undo") } else { tab.press("ctrl+z") }
   expect not tab.is_checked(box) and line(tab) is none
   expect_all_seven(tab)
@@ -167,7 +161,8 @@ test "the box is one step to undo, is kept in the address, and stays when the co
 }
 
 test "the box is no part of a pin or a lane" {
-  tab = open_ticked()
+  tab = open_core(tarn)
+  tab.click(box)
   tab.click("Pin this choice")
   tab.click(box)
   expect tab.is_disabled("Pin this choice")
@@ -199,7 +194,8 @@ test "an invented core has rare plants in its oldest zone, and an old link doesn
 }
 
 test "with 42 rare plants, the zones and clusters are in sight on a laptop, and the line on a phone" {
-  tab = open_ticked(weedy_tarn())
+  tab = open_core(weedy_tarn())
+  tab.click(box)
   herbs = numbered("Herb ", 40).join(", ")
   expect line(tab) == "Rare plants: Yew, Nettle, {herbs}"
   expect tab.texts(css(".plant .head"))
@@ -219,7 +215,8 @@ test "with 42 rare plants, the zones and clusters are in sight on a laptop, and 
 }
 
 test "a percent is as wide in the rare plants' column as in any other" {
-  tab = open_ticked()
+  tab = open_core(tarn)
+  tab.click(box)
   tab.resize(each(390, 1440), 900)
   wait(1s)
   expect tab.texts(css(".plant .foot")) == ["60", "40", "20", "50", "20", "20"]

@@ -1,6 +1,7 @@
 // The proofs stop at the list of zones. These check that each part of the page shows that list.
 import test_tabs { css, open_tab }
 import ./helpers/measure { Direction, Drawing }
+import ./helpers/tabs { in_lane }
 import ./invent { invent_core }
 import ./link { read_setup }
 import ./setup { first_seed }
@@ -33,7 +34,7 @@ test "a boundary's line, marks and score are where its zones meet, even among sp
 
   tab = open_tab("/?setup={code}")
   cuts = zoning.zones[1..].map(zone => zone.first)
-  lane = "[aria-label='Lane of Trees only'] .track"
+  lane = in_lane("Trees only", ".track")
   expect Drawing(tab, ".overlay", :down, choice.selection).cuts_at(".boundary .score") == cuts
   expect Drawing(tab, lane, :across, choice.selection).cuts_at(".mark") == cuts
   expect Drawing(tab, ".scores", :across, choice.selection).cuts_at(".score") == cuts

@@ -1,21 +1,15 @@
 import test_tabs { BrowserTab, css, open_tab, role, wait }
-import ./helpers/csv_files { mere, open_file }
+import ./helpers/csv_files { mere }
+import ./helpers/tabs { download_by, open_core, open_file }
 import ./invent { invent_core }
 
 with test_tabs
 
 test "an invented core is saved whole, whatever is chosen" {
   tab = open_tab("/?setup=15_depth_111110000000000-20-30-100-0")
-  tab.click("Save core")
-  file = tab.downloads()[0]
+  file = download_by(tab, "Save core")
   expect file.name == "Teal Water 15.csv" and file.text() == write_core(invent_core(15))
   expect file.text().lines().size == 98
-}
-
-fn open_mere() -> BrowserTab {
-  tab = open_tab("/")
-  open_file(tab, mere)
-  tab
 }
 
 fn expect_mere(tab: BrowserTab) {
@@ -35,7 +29,7 @@ fn expect_mere(tab: BrowserTab) {
 }
 
 test "an opened core is zoned, and drawn at its true depths" {
-  tab = open_mere()
+  tab = open_core(mere)
   expect_mere(tab)
 
   // The drawing goes from -4.25 to 130 cm, so these are 29.25 to 39.25 cm, and then 29.25 and 80.
@@ -47,13 +41,12 @@ test "an opened core is zoned, and drawn at its true depths" {
 }
 
 test "its plants can be left out, and its samples downloaded" {
-  tab = open_mere()
+  tab = open_core(mere)
   tab.click("Marsh plants")
   expect tab.texts(css(".zone-depths")) == ["0.5–20 cm", "38.5–120 cm"]
   expect tab.texts(css(".base")) == ["4/4 Firm"]
 
-  tab.click("Download samples")
-  file = tab.downloads()[0]
+  file = download_by(tab, "Download samples")
   lines = file.text().lines()
   expect file.name == "mere-samples.csv" and lines[1].starts_with("0.5,-40,A,390,")
   expect lines[4] == "38.5,720,B,18,yes,10,55.6,8,44.4,0,0.0"
@@ -61,7 +54,7 @@ test "its plants can be left out, and its samples downloaded" {
 }
 
 test "the slider moves a sample at a time, and the whole core is still saved" {
-  tab = open_mere()
+  tab = open_core(mere)
   tab.click("Marsh plants")
   tab.press_in("Top depth", "right")
   for _ in 0..2 { tab.press_in("Bottom depth", "left") }
@@ -72,8 +65,7 @@ test "the slider moves a sample at a time, and the whole core is still saved" {
   tab.reload()
   expect tab.attribute("Top depth", "aria-valuetext") == "10 cm"
 
-  tab.click("Save core")
-  file = tab.downloads()[0]
+  file = download_by(tab, "Save core")
   lines = file.text().lines()
   expect file.name == "mere.csv" and lines.size == 12 and lines[6] == "38.5,,10,8,0,2"
   expect lines[..4] == [
@@ -96,8 +88,7 @@ test "the first core is the same after it's saved and opened" {
   tab = open_tab("/")
   parts = "#selection, #headline, .plant, .zone-table td, .tally li, .facts, .tick"
   before = texts_of(tab, parts)
-  tab.click("Save core")
-  open_file(tab, tab.downloads()[0].text(), name: "teal.csv")
+  open_file(tab, download_by(tab, "Save core").text(), name: "teal.csv")
   expect texts_of(tab, "#lake") == ["teal.csv"] and texts_of(tab, parts) == before
   expect texts_of(tab, ".boundary .score") == ["6/6", "2/6", "3/6", "5/7", "5/6", "3/6"]
 }
@@ -158,7 +149,7 @@ test "a change of core starts with all plants and depths and no pins, and is one
 }
 
 test "a drag that's under way ends when the core changes" {
-  tab = open_mere()
+  tab = open_core(mere)
   tab.click("Undo")
   tab.focus("Redo")
   drawing = css(each(".by-depth", ".probe"))
@@ -173,8 +164,7 @@ test "a drag that's under way ends when the core changes" {
 
 test "only the dates within the drawn core are marked" {
   // The bands reach from 5 to 25 cm.
-  tab = open_tab("/")
-  open_file(tab, "Depth,Age,Oak\nGroup,,Trees\n4.9,1,\n5,2,\n10,,200\n20,,0\n25,3,\n25.1,4,")
+  tab = open_core("Depth,Age,Oak\nGroup,,Trees\n4.9,1,\n5,2,\n10,,200\n20,,0\n25,3,\n25.1,4,")
   expect tab.count(css(".ribbon .dating")) == 2 and tab.texts(css(".group")) == ["Trees"]
 }
 

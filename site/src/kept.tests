@@ -1,5 +1,6 @@
 import test_tabs { BrowserTab, css, open_tab, role, wait }
-import ./helpers/csv_files { mere, open_file }
+import ./helpers/csv_files { mere }
+import ./helpers/tabs { open_core, open_file }
 
 with test_tabs
 
@@ -10,14 +11,6 @@ const needs_file =
 
 fn shown(tab: BrowserTab) -> List<Text> {
   tab.texts(css("#lake, output, .left-out button, .name, .zone-depths, .base, .tally li"))
-}
-
-// It has waited for its address to catch up.
-fn tab_with(file: Str, browser: Str = "tab", name: Str = "mere.csv") -> BrowserTab {
-  tab = open_tab("/", browser: browser)
-  open_file(tab, file, name: name)
-  wait(1s)
-  tab
 }
 
 test "a reload shows the opened core, with its choices" {
@@ -38,34 +31,34 @@ test "a reload shows the opened core, with its choices" {
 }
 
 test "a link needs the very same core to be kept, under any name" {
-  tab = tab_with(mere)
+  tab = open_core(mere)
   for control in ["Marsh plants", "Pin this choice", "Zoom to zone B"] { tab.click(control) }
   wait(1s)
   link = tab.address()
   expect link.starts_with("/?setup=file-") and link[33..] == "_depth_1110-3-7-100-0_1110-0-7-100-0"
 
   first = shown(open_tab("/", browser: "fresh"))
-  for stranger in [open_tab("/", browser: "empty"), tab_with(other_mere, browser: "other")] {
+  for stranger in [open_tab("/", browser: "empty"), open_core(other_mere, browser: "other")] {
     stranger.visit(link)
     expect stranger.is_visible(needs_file)
       and shown(stranger) == first
       and stranger.address() == link
   }
 
-  friend = tab_with(mere.replace(",", ", "), browser: "friend", name: "copy.csv")
+  friend = open_core(mere.replace(",", ", "), name: "copy.csv", browser: "friend")
   friend.visit(link)
   expect shown(friend) == ["copy.csv"] + shown(tab)[1..]
 }
 
 test "a link that doesn't fit its own core is damaged" {
-  tab = tab_with(mere)
+  tab = open_core(mere)
   (good, bad) = each(("-0-7-", "-0-8-"), ("_1111-", "_11111-"))
   tab.visit(tab.address().replace(good, bad))
   expect tab.is_visible("That link couldn't be read, so this is the first core.")
 }
 
 test "it's the opened core that was last shown that's kept, even behind an invented one" {
-  tab = tab_with(mere)
+  tab = open_core(mere)
   (link, before) = (tab.address(), shown(tab))
   open_file(tab, other_mere, name: "other.csv")
   for control in ["Undo", "New core"] { tab.click(control) }
@@ -78,9 +71,9 @@ test "it's the opened core that was last shown that's kept, even behind an inven
 }
 
 test "each of two tabs can be reloaded once it's been shown again" {
-  one = tab_with(mere)
+  one = open_core(mere)
   one.hide()
-  another = tab_with(other_mere, name: "other.csv")
+  another = open_core(other_mere, name: "other.csv")
   for (tab, name) in [(one, "mere.csv"), (another, "other.csv")] {
     tab.hide()
     tab.show()
@@ -90,7 +83,7 @@ test "each of two tabs can be reloaded once it's been shown again" {
 }
 
 test "a core that can't be kept is still shown, and the page says so for as long as that's true" {
-  tab = tab_with(other_mere, name: "other.csv")
+  tab = open_core(other_mere, name: "other.csv")
   tab.set_storage_full(true)
   open_file(tab, mere)
   wait(1m)
@@ -109,7 +102,7 @@ test "a core that can't be kept is still shown, and the page says so for as long
 }
 
 test "a kept core that's been damaged is never shown" {
-  tab = tab_with(mere)
+  tab = open_core(mere)
   kept = tab.stored(:local, key) else panic("it's kept")
   tab.store(:local, key, each("\{", kept.replace(",62,", ",x,"), kept.replace(",62,", ",63,")))
   tab.reload()

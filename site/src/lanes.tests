@@ -1,13 +1,14 @@
 import test_tabs { BrowserTab, css, open_tab }
 import ./core { Span }
 import ./helpers/measure { Drawing }
+import ./helpers/tabs { in_lane }
 
 with test_tabs
 
 const whole_core = Span { first: 0, last: 95 }
 
 fn marks(tab: BrowserTab, lane: Str, verdict: Str) -> Int {
-  tab.count(css("[aria-label='Lane of {lane}'] .is-{verdict}"))
+  tab.count(css(in_lane(lane, ".is-{verdict}")))
 }
 
 test "the marks in the lanes add up to the scores" {
@@ -22,20 +23,16 @@ test "the marks in the lanes add up to the scores" {
 test "taking up a lane gives just the zones that it showed" {
   lane = each("Dry land only", "Trees only", "Lower two thirds")
   tab = open_tab("/")
-  shown =
-    Drawing(tab, "[aria-label='Lane of {lane}'] .track", :across, whole_core).spans_of(".stretch")
+  shown = Drawing(tab, in_lane(lane, ".track"), :across, whole_core).spans_of(".stretch")
   expect Drawing(tab, ".present .track", :across, whole_core).spans_of(".stretch") != shown
-  hatched = tab.count(css("[aria-label='Lane of {lane}'] .hatched"))
+  hatched = tab.count(css(in_lane(lane, ".hatched")))
   tab.click(lane)
   selection = Span { first: if lane == "Lower two thirds" { 32 } else { 0 }, last: 95 }
   expect Drawing(tab, ".present .track", :across, selection).spans_of(".stretch") == shown
   expect tab.count(css(".sparse")) == hatched
 }
 
-fn stretches(tab: BrowserTab, lane: Str) -> List<Text?> {
-  count = tab.count(css("{lane} .stretch"))
-  List.filled_by(count, at => tab.attribute(css("{lane} .stretch:nth-child({at + 1})"), "style"))
-}
+fn zone_count(tab: BrowserTab, lane: Str) -> Int { tab.count(css(in_lane(lane, ".stretch"))) }
 
 test "a pinned choice is kept once, votes when it differs, and can be taken up or removed" {
   tab = open_tab("/")
@@ -66,7 +63,7 @@ test "the button says why a ninth choice can't be pinned" {
 
 test "a lane keeps the analyst's minimum and number of zones, and a pin brings back its own" {
   tab = open_tab("/?setup=15_depth_111111111111111-0-95-40-3_111110000000000-8-70-250-5")
-  expect stretches(tab, "[aria-label='Lane of Trees only']").size == 3
+  expect zone_count(tab, "Trees only") == 3
   tab.click("Trees only")
   expect tab.value("Fewest grains") == "40" and tab.value("Zones") == "3"
   tab.click("Pin 1")
@@ -82,7 +79,7 @@ test "removing a pin leaves the others" {
   }
 
   tab.click("Remove Pin 2")
-  expect [1, 2, 3].map(pin => stretches(tab, "[aria-label='Lane of Pin {pin}']").size) == [2, 4, 0]
+  expect [1, 2, 3].map(pin => zone_count(tab, "Pin {pin}")) == [2, 4, 0]
 }
 
 test "a line in the midst of sparse samples isn't called firm, where no lane has one" {
@@ -123,7 +120,7 @@ test "a lane's one line doesn't vouch for both sides of a thin zone" {
   expect tab.texts(css(".lanes .score")) == crowded_scores
   expect tab.texts(css("#headline"))[0].starts_with("12 zones, with 7 of 11 boundaries firm.")
   for at, depth in lines {
-    mark = css("[aria-label='Lane of Whole core'] .track > span:nth-of-type({at + 1}) .mark")
+    mark = css(in_lane("Whole core", ".track > span:nth-of-type({at + 1}) .mark"))
     expect tab.attribute(mark, "aria-label")
       == if [212, 260, 324, 388].has(depth) { "survives" } else { "vanishes" }
   }
@@ -137,12 +134,12 @@ test "zoomed in, the selection fills each lane, and every mark is on its own bou
   expect Drawing(tab, ".present .track", :across, shown).covered_by(".stretch") == shown.samples()
   expect Drawing(tab, ".scores", :across, shown).cuts_at(".score") == cuts
   for lane in ["Trees only", "Upper two thirds", "Whole core"] {
-    track = Drawing(tab, "[aria-label='Lane of {lane}'] .track", :across, shown)
+    track = Drawing(tab, in_lane(lane, ".track"), :across, shown)
     expect track.cuts_at(".mark") == cuts
   }
 
   // Its lines are at 212, 260, 324 and 388 cm.
-  whole = Drawing(tab, "[aria-label='Lane of Whole core'] .track", :across, shown)
+  whole = Drawing(tab, in_lane("Whole core", ".track"), :across, shown)
   expect whole.spans_of(".stretch").map(span => (span.first, span.last))
     == [(20, 26), (27, 32), (33, 40), (41, 48), (49, 50)]
   expect whole.spans_of(":is(.cut-left, .cut-right)").map(span => span.first) == [20, 49]
@@ -151,7 +148,7 @@ test "zoomed in, the selection fills each lane, and every mark is on its own bou
 test "a pin that's wholly outside the selection has an empty lane, which still works" {
   tab = open_tab("{crowded}_111111111111111-60-95-100-0")
   expect tab.texts(css(".lanes .score")) == crowded_scores
-  expect tab.count(css("[aria-label='Lane of Pin 1'] :is(.stretch, .hatched)")) == 0
+  expect tab.count(css(in_lane("Pin 1", ":is(.stretch, .hatched)"))) == 0
   expect marks(tab, "Pin 1", "unseen") == 11
 
   tab.click("Pin 1")

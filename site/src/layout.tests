@@ -1,6 +1,7 @@
 // Whether the page can be read, from a phone's width to a laptop's.
 import test_tabs { BrowserTab, css, open_tab, wait }
-import ./helpers/csv_files { mere, open_file, weedy_tarn, wide_file }
+import ./helpers/csv_files { mere, weedy_tarn, wide_file }
+import ./helpers/tabs { in_lane, open_core, open_file }
 
 with test_tabs
 
@@ -87,7 +88,7 @@ test "a score that has moved to another row is still under its boundary's marks"
   tab = open_tab(addresses[1])
   tab.resize(700, 900)
   scores = tab.bounding_boxes(css(".lanes .score"))
-  marks = tab.bounding_boxes(css("[aria-label='Lane of Trees only'] .mark"))
+  marks = tab.bounding_boxes(css(in_lane("Trees only", ".mark")))
   expect scores.size == 11 and scores.any(score => score.y > scores[0].y)
   for at, score in scores {
     expect (score.x + score.width / 2.0).is_near(marks[at].x + marks[at].width / 2.0, 1.0)
@@ -96,7 +97,7 @@ test "a score that has moved to another row is still under its boundary's marks"
 
 test "the verdicts and scores on both sides of a thin zone can be read" {
   tab = open_tab(addresses[2])
-  parts = ["[aria-label='Lane of All plants'] .mark", ".boundary .score"]
+  parts = [in_lane("All plants", ".mark"), ".boundary .score"]
   expect parts.filter(part => any_overlap(tab, part)) == []
 }
 
@@ -112,11 +113,7 @@ test "at every width, crowded boundaries' verdicts and scores keep apart, and so
     "000000100001000-0-95",
   )
   tab = open_tab("/?setup=15_age_{choice}-10-12")
-  must_be_apart = [
-    "[aria-label='Lane of Trees only'] .mark",
-    ".score",
-    ".zone b, .letters b, .stretch b",
-  ]
+  must_be_apart = [in_lane("Trees only", ".mark"), ".score", ".zone b, .letters b, .stretch b"]
   expect faults(tab, [".lanes"], must_be_apart) == []
 }
 
@@ -138,8 +135,11 @@ const ancient = "Depth,Age,Oak\nGroup,,Trees\n0,-999,\n0.1,999999,200\n9999.9,,3
 
 test "at every width, an opened core's long names and figures fit, and keep apart" {
   set_time_limit(3m)
-  tab = open_tab("/?setup=15_age_111111111111111-0-95-100-0")
-  open_file(tab, each(wide_file(20), ancient), name: "core".repeat(30))
+  tab = open_core(
+    each(wide_file(20), ancient),
+    name: "core".repeat(30),
+    address: "/?setup=15_age_111111111111111-0-95-100-0",
+  )
   open_file(tab, "x".repeat(99), name: "bad".repeat(30))
   must_fit = [
     "html", ".masthead", ".alert", ".controls", ".panel", ".tally li", ".facts", ".lanes",
@@ -158,8 +158,7 @@ test "at every width, an opened core's long names and figures fit, and keep apar
 
 test "at every width, the line of rare plants fits, however long their names" {
   set_time_limit(3m)
-  tab = open_tab(addresses[4])
-  open_file(tab, weedy_tarn(name: "W".repeat(38)))
+  tab = open_core(weedy_tarn(name: "W".repeat(38)), address: addresses[4])
   must_fit = ["html", ".panel", "#rare-line", ".rare-box", ".tally li"]
   expect faults(tab, must_fit, ["#rare-line, .legend, .frame, .rulers"]) == []
 }
@@ -197,8 +196,7 @@ test "each of 60 plants' names is whole, clear of the next, and can be clicked" 
 }
 
 test "a sparse sample is hatched where it can be seen, however thin it is" {
-  tab = open_tab("/")
-  open_file(tab, "Depth,Age,Oak\nGroup,,Trees\n0,0,200\n0.1,,5\n0.2,,200\n9000,9000,200")
+  tab = open_core("Depth,Age,Oak\nGroup,,Trees\n0,0,200\n0.1,,5\n0.2,,200\n9000,9000,200")
   expect tab.bounding_box(css(".sparse")).height >= 2.0
   expect tab.bounding_box(css(".present .hatched")).width >= 1.0
 }

@@ -2,6 +2,7 @@
 import test_tabs { BrowserTab, css, open_tab }
 import ./core { Span }
 import ./helpers/measure { Drawing }
+import ./helpers/tabs { downloaded_rows, in_lane }
 import ./invent { invent_core }
 import ./plants { Group }
 import ./setup { first_seed }
@@ -59,7 +60,7 @@ test "each lane is hatched by its own plants, depths and minimum, as far as the 
   ]
 
   for (label, expected) in lanes {
-    track = "[aria-label='Lane of {label}'] .track"
+    track = in_lane(label, ".track")
     expect Drawing(tab, track, :across, selection).covered_by(".hatched") == expected
   }
 }
@@ -69,9 +70,7 @@ test "the table, the file and the sample's panel mark the same samples" {
   tab.type("Zones", "1")
   expect tab.texts(css(".zone-sparse")) == ["{sparse.size} hatched, of"]
 
-  tab.click("Download samples")
-  rows =
-    tab.downloads()[0].text().lines()[1..].map(line => line.split(',').list().map(cell => "{cell}"))
+  rows = downloaded_rows(tab)
   expect rows.filter(row => row[4] == "yes").map(row => row[0]) == sparse.map(at => "{8 * at}")
 
   height = tab.bounding_box(css(".probe")).height

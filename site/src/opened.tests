@@ -1,8 +1,8 @@
 // The three rules, read back from the page for an opened core, and compared with its file.
-import csv
 import test_tabs { BrowserTab, css, open_tab, role }
-import ./helpers/csv_files { group_names, mere, open_file, random_csv, wide_file }
+import ./helpers/csv_files { group_names, mere, random_csv, wide_file }
 import ./helpers/measure { Direction }
+import ./helpers/tabs { downloaded_rows, open_core, open_file }
 
 with test_tabs
 
@@ -32,16 +32,10 @@ fn percent(sample: Int, column: Int) -> Text {
 }
 
 fn open_selection() -> BrowserTab {
-  tab = open_tab("/?setup=15_depth_111111111111111-0-95-{minimum}-8")
-  open_file(tab, uneven.text())
+  tab = open_core(uneven.text(), address: "/?setup=15_depth_111111111111111-0-95-{minimum}-8")
   tab.click("Herbs")
   tab.type("Top depth", "2")
   tab
-}
-
-fn downloaded_rows(tab: BrowserTab) -> List<List<Text>> {
-  tab.click("Download samples")
-  csv.rows(tab.downloads()[0].text(), ',')[1..]
 }
 
 // In millimeters.
@@ -168,8 +162,7 @@ test "the largest core can be brushed and zoned, and a larger one is refused" {
 
 test "no run of clicks, keys and reloads breaks the page with a core open" {
   set_time_limit(3m)
-  tab = open_tab("/")
-  open_file(tab, mere)
+  tab = open_core(mere)
   open_file(tab, each(uneven.text(), "Depth,Age,Reed\nGroup,,Marsh plants\n0,0,0\n0.1,1,10"))
   tab.run_random_steps(50)
 }

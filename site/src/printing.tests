@@ -1,6 +1,7 @@
 // Whether the page fits the paper's width. What reaches the sheets is read back by test/paper.py.
 import test_tabs { BoundingBox, BrowserTab, css, open_tab }
-import ./helpers/csv_files { numbered, open_file, random_csv, swamp, wide_file, with_plants }
+import ./helpers/csv_files { numbered, random_csv, swamp, wide_file, with_plants }
+import ./helpers/tabs { in_lane, open_core }
 
 with test_tabs
 
@@ -39,8 +40,7 @@ test "the first core's diagram is printed whole, clusters and all" {
 }
 
 test "so are the curves of 60 plants" {
-  tab = open_tab("/")
-  open_file(tab, with_plants(swamp, numbered("Herb ", 55), "Herbs", [1, 1, 1, 1, 1, 1]))
+  tab = open_core(with_plants(swamp, numbered("Herb ", 55), "Herbs", [1, 1, 1, 1, 1, 1]))
   expect_whole_diagram(tab, 60)
 }
 
@@ -55,8 +55,7 @@ const files: List<(Text, Int)> = [
 test "whatever the core, nothing on paper is cut off or has to be scrolled to" {
   set_time_limit(3m)
   (file, plants) = files[each(0..files.size)]
-  tab = open_tab("/?setup=15_{each("depth", "age")}_111111111111111-0-95-100-12")
-  open_file(tab, file)
+  tab = open_core(file, address: "/?setup=15_{each("depth", "age")}_111111111111111-0-95-100-12")
   expect_whole_diagram(tab, plants)
 
   for (width, height) in papers {
@@ -70,7 +69,7 @@ test "whatever the core, nothing on paper is cut off or has to be scrolled to" {
 
 // Where the marks are along a lane, with twelve zones of which several are thin.
 fn mark_styles(tab: BrowserTab) -> List<Text?> {
-  marks = "[aria-label='Lane of Trees only'] .track > span"
+  marks = in_lane("Trees only", ".track > span")
   List.filled_by(11, at => tab.attribute(css("{marks}:nth-of-type({at + 1})"), "style"))
 }
 

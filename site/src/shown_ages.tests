@@ -1,6 +1,6 @@
 // The ages on the page and in "Download samples".
 import test_tabs { css, open_tab }
-import ./helpers/csv_files { open_file }
+import ./helpers/tabs { downloaded_lines, open_core }
 
 test "an age above the first date is rounded like any other" with test_tabs {
   // The top sample is 714.3 years old, and then -75.7.
@@ -8,11 +8,8 @@ test "an age above the first date is rounded like any other" with test_tabs {
     (1000, 2000, "710–2,000", "0,714,A,200,no,200,100.0"),
     (210, 1210, "-80 to 1,210", "0,-76,A,200,no,200,100.0"),
   )
-  tab = open_tab("/")
-  open_file(tab, "Depth,Age,Oak\nGroup,,Trees\n0,,200\n20,{upper},200\n90,{lower},200")
+  tab = open_core("Depth,Age,Oak\nGroup,,Trees\n0,,200\n20,{upper},200\n90,{lower},200")
   expect tab.texts(css(".zone-ages")) == ["{range} years ago"]
   expect tab.texts(css("#selection")) == ["0–90 cm, {range} years ago"]
-
-  tab.click("Download samples")
-  expect tab.downloads()[0].text().lines()[1] == row
+  expect downloaded_lines(tab)[1] == row
 }

@@ -1,6 +1,7 @@
 // Which lanes have a vote and what they say, read back from the page.
 import test_tabs { BrowserTab, css, open_tab }
-import ./helpers/csv_files { open_file, swamp, with_plants }
+import ./helpers/csv_files { swamp, with_plants }
+import ./helpers/tabs { in_lane, open_core }
 
 with test_tabs
 
@@ -15,20 +16,13 @@ const sharp = """
   50,1000,100,900
   """
 
-fn open_core(file: Str) -> BrowserTab {
-  tab = open_tab("/")
-  open_file(tab, file)
-  tab
-}
-
 fn scores(tab: BrowserTab) -> List<Text> { tab.texts(css(".base")) }
 
 // It's a lane's verdict on the only boundary, or else why it has no vote.
 fn word_of(tab: BrowserTab, label: Str) -> Text {
-  lane = "[aria-label='Lane of {label}']"
-  reasons = tab.texts(css("{lane} .caption"))
-  expect reasons.size + tab.count(css("{lane} .mark")) == 1
-  reasons.first() else tab.name_of(css("{lane} .mark"))
+  (reasons, mark) = (tab.texts(css(in_lane(label, ".caption"))), css(in_lane(label, ".mark")))
+  expect reasons.size + tab.count(mark) == 1
+  reasons.first() else tab.name_of(mark)
 }
 
 test "a column of zeros gives no lane a vote" {

@@ -1,5 +1,6 @@
 import test_tabs { css, open_tab }
 import ./choice { max_zones }
+import ./helpers/tabs { download_by }
 import ./invent { invent_core }
 import ./setup { first_seed }
 import ./species { Species }
@@ -28,8 +29,7 @@ test "the table lists zones that follow one another, and hold every sample" {
 test "a zone can be zoomed to, and its samples downloaded" {
   tab = open_tab("/")
   tab.click("Zoom to zone C")
-  tab.click("Download samples")
-  file = tab.downloads()[0]
+  file = download_by(tab, "Download samples")
   expect file.name == "pollen-core-15.csv"
   expect file.text().lines()[1..].map(line => "{line.cut(',').0}")
     == ["264", "272", "280", "288", "296", "304", "312", "320"]

@@ -2,6 +2,7 @@
 import test_tabs { BoundingBox, BrowserTab, css, open_tab }
 import ./core { Span }
 import ./helpers/made_up { likely_choice }
+import ./helpers/tabs { in_lane }
 import ./link { write_setup }
 import ./pins { Pins }
 import ./scale { Axis }
@@ -27,11 +28,13 @@ fn expect_zones(tab: BrowserTab, setup: Setup, lane: Str, zones: [Span]) {
   shown = zones
     .map(zone => zone.samples().filter(sample => setup.choice.selection.has(sample)))
     .filter(samples => not samples.is_empty())
-  expect tab.count(css("{lane} .stretch")) == shown.size
+  expect tab.count(css(in_lane(lane, ".stretch"))) == shown.size
   if shown.is_empty() { return }
 
-  (track, boxes) =
-    (tab.bounding_box(css("{lane} .track")), tab.bounding_boxes(css("{lane} .stretch")))
+  (track, boxes) = (
+    tab.bounding_box(css(in_lane(lane, ".track"))),
+    tab.bounding_boxes(css(in_lane(lane, ".stretch"))),
+  )
   for at, samples in shown {
     (top, bottom) = (top_of(samples[0], setup), top_of(samples[0] + samples.size, setup))
     expect boxes[at].x.is_near(pixels_to(top, track, setup), 1.0)
@@ -54,7 +57,7 @@ test "each lane is its own choice's zones, cut off at the selection, under a sca
   tab = open_tab("/?setup={write_setup(setup)}")
 
   for trial in run_trials(setup.source.core(), setup.choice, pinned.choices) {
-    expect_zones(tab, setup, "[aria-label='Lane of {trial.label}']", trial.zoning.zones)
+    expect_zones(tab, setup, trial.label, trial.zoning.zones)
   }
 
   ticks = css(".lanes .track .caption")

@@ -1,6 +1,5 @@
 // Cores as CSV files, for tests to open.
 import random
-import test_tabs { BrowserTab, css, wait }
 
 pub const mere = """
   Depth,Age,Sedges,Beech,Oak,Grasses
@@ -59,12 +58,6 @@ pub fn with_plants(file: Str, names: [Text], group: Str, grains: [Int]) -> Text 
 // Such as "Herb 1", "Herb 2" and "Herb 3".
 pub fn numbered(name: Str, count: Int) -> List<Text> {
   List.filled_by(count, at => "{name}{at + 1}")
-}
-
-pub fn open_file(tab: BrowserTab, text: Str, name: Str = "mere.csv") {
-  tab.add_file(name, "text/csv", text.bytes)
-  tab.type(css("input[type=file]"), name)
-  wait(100ms)
 }
 
 pub const group_names: List<Text> = ["Trees", "Shrubs", "Herbs", "Marsh plants", "Water plants"]
