@@ -4,6 +4,7 @@ import sys
 
 sys.dont_write_bytecode = True
 from support.chromium import open_tab
+from support.links import PLANTS, TREES, choice_of, link_to
 
 faults = []
 
@@ -104,7 +105,10 @@ def the_first_core_can_be_read(tab, theme):
 def nothing_is_lost(tab, theme):
     # One group is partly chosen and one left out, rare plants are combined, the sample that's
     # shown has too few grains, and there's a pin.
-    query = "?setup=15_age-rare_111111110110011-81-95-400-3_111110000000000-8-90-250-5"
+    plants = [plant for plant in PLANTS if plant not in ["Grasses", "Sedges", "Bulrush"]]
+    query = link_to(choice_of(plants, first=81, last=95, min_grains=400, zones=3),
+                    axis="age", combines_rare=True,
+                    pins=[choice_of(TREES, first=8, last=90, min_grains=250, zones=5)])
     tab.load(query, theme)
     ordinary = {selector: contrasts(tab, selector) for selector in tab.run(KINDS_OF_MARK)}
     assert {".track .hatched", ".ribbon .dating", ".swatches i"} <= ordinary.keys(), ordinary.keys()

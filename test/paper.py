@@ -8,6 +8,7 @@ import zlib
 
 sys.dont_write_bytecode = True
 from support.chromium import open_tab
+from support.links import choice_of, link_to
 
 faults = []
 
@@ -79,7 +80,7 @@ def random_file(seed):
 
 
 def any_core_prints_whole(tab, paper, seed):
-    tab.load("?setup=15_depth_111111111111111-0-95-100-12", theme=["light", "dark"][seed % 2])
+    tab.load(link_to(choice_of(zones=12)), theme=["light", "dark"][seed % 2])
     tab.open_file(random_file(seed))
     if sheets_of(tab.print(paper)) != sheets_of(tab.print(paper, printBackground=True)):
         faults.append(f"On {paper}, core {seed} loses something with the default settings.")

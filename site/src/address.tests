@@ -1,6 +1,7 @@
 // The address is the only place where the analyst's choices and pins are kept.
 import random
 import test_tabs { BrowserTab, css, open_blank_tab, open_tab, wait }
+import ./helpers/links { choice_of, link_to, trees, unusual_choice }
 
 with test_tabs
 
@@ -12,7 +13,8 @@ test "a pin is still there after a reload straight away" {
 }
 
 test "a damaged link stays in the address, where it can be mended" {
-  with_full_stop = "/?setup=77_depth_111111111111111-0-95-40-3_111110000000000-8-70-250-5."
+  link = link_to(choice_of(min_grains: 40, zones: 3), core: 77, pins: [unusual_choice])
+  with_full_stop = "{link}."
   tab = open_tab(with_full_stop)
   wait(1m)
   expect tab.address() == with_full_stop
@@ -57,7 +59,7 @@ test "the address takes each change at once, and otherwise stays as it is" {
   rng.shuffle(edit changes)
   changes.extend([Change.pin, :unpin, :undo, :redo])
 
-  tab = open_tab("/?setup=15_depth_111111111111111-0-95-100-0")
+  tab = open_tab(link_to(choice_of()))
   friend = open_blank_tab(browser: "friend")
   for change in changes {
     before = tab.address()
@@ -87,7 +89,7 @@ test "while a key is held, the address keeps up, but changes no faster than brow
 }
 
 test "nor does a key that's held on a button change the address faster than browsers allow" {
-  tab = open_tab("/?setup=15_depth_111111111111111-0-3-100-0")
+  tab = open_tab(link_to(choice_of(first: 0, last: 3)))
   var changes = 0, address = tab.address()
   for _ in 0..60 {
     tab.press_in("Oak", "enter")

@@ -1,4 +1,5 @@
 import test_tabs { css, open_tab, wait }
+import ./helpers/links { choice_of, link_to }
 import ./helpers/tabs { in_lane }
 
 with test_tabs
@@ -36,7 +37,7 @@ test "the number of zones can be fixed, and left to the page again" {
 }
 
 test "with oak alone in the sum, every sample is the same, and there's one zone in every lane of oak" {
-  tab = open_tab("/?setup=15_depth_000100000000000-0-95-10-4")
+  tab = open_tab(link_to(choice_of(plants: [:oak], min_grains: 10, zones: 4)))
   expect tab.texts(css(".zone-depths")) == ["0–760 cm"] and tab.count(css(".boundary")) == 0
   expect tab.texts(css("#headline"))[0]
     .starts_with("Only 1 zone, since neighboring samples have the same percentages.")
@@ -46,7 +47,9 @@ test "with oak alone in the sum, every sample is the same, and there's one zone 
 
 test "samples with the same percentages stay together, though their counts differ" {
   // Oak and cereals have 194 and 3, 171 and 3, 168 and 0, 167 and 0, 185 and 0, and 178 and 0.
-  tab = open_tab("/?setup=15_depth_000100000010000-47-52-10-5")
+  tab = open_tab(
+    link_to(choice_of(plants: [:oak, :cereals], first: 47, last: 52, min_grains: 10, zones: 5))
+  )
   expect tab.texts(css(".zone-depths")) == ["376 cm", "384 cm", "392–416 cm"]
   expect tab.texts(css("#headline"))[0]
     .starts_with("Only 3 zones, since neighboring samples have the same percentages.")

@@ -1,5 +1,6 @@
 // Page tests of choosing depths and ages.
 import test_tabs { BrowserTab, css, open_tab }
+import ./helpers/links { choice_of, link_to }
 
 with test_tabs
 
@@ -121,7 +122,7 @@ test "a click that slips by a pixel or two selects nothing" {
 }
 
 test "a selection of three samples can be slid by its middle" {
-  tab = open_tab("/?setup=15_depth_111111111111111-30-32-100-0")
+  tab = open_tab(link_to(choice_of(first: 30, last: 32)))
   start_drag(tab, ".by-depth", 31.5 / 96.0, 51.5 / 96.0)
   tab.pointer_up()
   expect selection(tab).starts_with("400–416 cm")

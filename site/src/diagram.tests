@@ -1,5 +1,6 @@
 // These read the drawings back, and compare them with figures worked out from the raw counts.
 import test_tabs { BrowserTab, css, open_tab }
+import ./helpers/links { choice_of, dry_land, link_to, trees }
 import ./invent { invent_core }
 import ./setup { first_seed }
 import ./species { Species }
@@ -7,7 +8,6 @@ import ./species { Species }
 with test_tabs
 
 const sampled = invent_core(first_seed).counts()[36..40]
-const dry_land = Species.all.filter(plant => plant.group != :marsh and plant.group != :aquatics)
 
 // Four samples from the swamp, without the marsh and water plants.
 fn open_swamp() -> BrowserTab {
@@ -86,7 +86,7 @@ test "the tree has a fork for each join of well-counted samples, and is cut betw
 }
 
 test "an unplaced boundary has a line of its own, which the legend and the guide explain" {
-  tab = open_tab("/?setup=14_depth_111110000000000-0-95-150-0")
+  tab = open_tab(link_to(choice_of(plants: trees, min_grains: 150), core: 14))
   expect tab.texts(css(".boundary.standing-unplaced")) == ["?"]
   expect tab.texts(css(".legend .standing-unplaced"))
     == ["Unplaced boundary, which could be anywhere among five or more hatched samples"]

@@ -1,20 +1,19 @@
 // The proofs stop at the list of zones. These check that each part of the page shows that list.
 import test_tabs { css, open_tab }
+import ./helpers/links { choice_of, dry_land, link_to }
 import ./helpers/measure { Direction, Drawing }
 import ./helpers/tabs { in_lane }
 import ./invent { invent_core }
-import ./link { read_setup }
 import ./setup { first_seed }
 import ./zones { find_zones }
 
 with test_tabs
 
-const code = "15_depth_111111111110000-20-67-400-6"
-const choice = read_setup(code)?.choice else panic("it's a good code")
+const choice = choice_of(plants: dry_land, first: 20, last: 67, min_grains: 400, zones: 6)
 const zoning = find_zones(invent_core(first_seed), choice)
 
 test "the diagram, the grid, the lane and the table all show the same zones" {
-  tab = open_tab("/?setup={code}")
+  tab = open_tab(link_to(choice))
   zones = zoning.zones
   expect Drawing(tab, ".zones .plot", :down, choice.selection).spans_of(".zone") == zones
   expect Drawing(tab, ".letters", :down, choice.selection).spans_of("span") == zones
@@ -32,7 +31,7 @@ test "the diagram, the grid, the lane and the table all show the same zones" {
 test "a boundary's line, marks and score are where its zones meet, even among sparse samples" {
   expect zoning.boundaries.any(boundary => boundary.below - boundary.above > 2)
 
-  tab = open_tab("/?setup={code}")
+  tab = open_tab(link_to(choice))
   cuts = zoning.zones[1..].map(zone => zone.first)
   lane = in_lane("Trees only", ".track")
   expect Drawing(tab, ".overlay", :down, choice.selection).cuts_at(".boundary .score") == cuts

@@ -1,12 +1,13 @@
 import test_tabs { BrowserTab, css, open_tab, role, wait }
 import ./helpers/csv_files { mere }
+import ./helpers/links { choice_of, link_to, species_in, trees, unusual_choice }
 import ./helpers/tabs { download_by, open_core, open_file }
 import ./invent { invent_core }
 
 with test_tabs
 
 test "an invented core is saved whole, whatever is chosen" {
-  tab = open_tab("/?setup=15_depth_111110000000000-20-30-100-0")
+  tab = open_tab(link_to(choice_of(plants: trees, first: 20, last: 30)))
   file = download_by(tab, "Save core")
   expect file.name == "Teal Water 15.csv" and file.text() == write_core(invent_core(15))
   expect file.text().lines().size == 98
@@ -128,7 +129,9 @@ test "a refused file changes nothing, and its message stays until it's dismissed
 }
 
 test "a change of core starts with all plants and depths and no pins, and is one step to undo" {
-  tab = open_tab("/?setup=15_age_111111111111100-50-90-20-3_111110000000000-8-70-250-5")
+  plants = species_in([:trees, :shrubs, :herbs, :marsh])
+  choice = choice_of(plants: plants, first: 50, last: 90, min_grains: 20, zones: 3)
+  tab = open_tab(link_to(choice, axis: :age, pins: [unusual_choice]))
   parts = "#lake, output, .left-out button, .axis .head, .name"
   first = texts_of(tab, parts)
   open_file(tab, mere)

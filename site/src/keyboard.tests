@@ -1,5 +1,6 @@
 // Whatever a pointer can find out on the page, the keyboard can too.
 import test_tabs { BrowserTab, css, open_tab, role, wait }
+import ./helpers/links { choice_of, dry_land, link_to, trees, unusual_choice }
 
 with test_tabs
 
@@ -18,7 +19,7 @@ test "a plant's Latin name shows when its button has the focus" {
 
 test "the arrow keys reach every cell of the grid, and read what the pointer does there" {
   // Sample 12 is sparse.
-  address = "/?setup=15_depth_111111111110000-10-13-100-0"
+  address = link_to(choice_of(plants: dry_land, first: 10, last: 13))
   (by_keys, by_pointer) = (open_tab(address), open_tab(address))
   by_keys.press_in("Sample to inspect", "tab")
   for row in 0..4 {
@@ -41,7 +42,7 @@ fn cell_shown(tab: BrowserTab) -> (List<Text>, Text?) {
 }
 
 test "the Tab key comes to every tooltip on the page" {
-  tab = open_tab("/?setup=15_depth_111111111110000-0-95-100-0_111110000000000-8-70-250-5")
+  tab = open_tab(link_to(choice_of(plants: dry_land), pins: [unusual_choice]))
   for control in ["Oak", "Elm", "Undo"] { tab.click(control) }
 
   var unreached = "[data-tip]"

@@ -1,5 +1,6 @@
 import test_tabs { BrowserTab, css, open_tab }
 import ./core { Span }
+import ./helpers/links { choice_of, link_to, trees, unusual_choice }
 import ./helpers/measure { Drawing }
 import ./helpers/tabs { in_lane }
 
@@ -62,7 +63,7 @@ test "the button says why a ninth choice can't be pinned" {
 }
 
 test "a lane keeps the analyst's minimum and number of zones, and a pin brings back its own" {
-  tab = open_tab("/?setup=15_depth_111111111111111-0-95-40-3_111110000000000-8-70-250-5")
+  tab = open_tab(link_to(choice_of(min_grains: 40, zones: 3), pins: [unusual_choice]))
   expect zone_count(tab, "Trees only") == 3
   tab.click("Trees only")
   expect tab.value("Fewest grains") == "40" and tab.value("Zones") == "3"
@@ -84,14 +85,14 @@ test "removing a pin leaves the others" {
 
 test "a line in the midst of sparse samples isn't called firm, where no lane has one" {
   // There are too few herbs from 216 to 640 cm, so the line between the zones falls at 428 cm.
-  tab = open_tab("/?setup=15_depth_000000001110000-0-95-100-0")
+  tab = open_tab(link_to(choice_of(plants: [:grasses, :mugwort, :cereals])))
   expect tab.texts(css(".zone-depths")) == ["0–424 cm", "432–760 cm"]
   expect tab.texts(css(".base")) == ["? Unplaced, between 208 and 648 cm"]
   expect tab.count(css(".trial .is-unseen")) == 8
 }
 
 test "a line that's lost among sparse samples is unplaced, though other choices have it too" {
-  tab = open_tab("/?setup=3_depth_000000001110000-0-95-100-0")
+  tab = open_tab(link_to(choice_of(plants: [:grasses, :mugwort, :cereals]), core: 3))
   expect tab.texts(css(".zone-depths")) == ["0–424 cm", "432–760 cm"]
   expect tab.texts(css(".base")) == ["? Unplaced, between 184 and 672 cm"]
   expect tab.texts(css(".boundary .score")) == ["?"] and tab.texts(css(".lanes .score")) == ["?"]
@@ -100,20 +101,20 @@ test "a line that's lost among sparse samples is unplaced, though other choices 
 }
 
 test "a boundary keeps its score with four sparse samples in it, and is unplaced with five" {
-  tab = open_tab("/?setup=14_depth_111110000000000-0-95-150-0")
+  tab = open_tab(link_to(choice_of(plants: trees, min_grains: 150), core: 14))
   expect tab.texts(css(".base"))
     == ["1/6 Fragile", "? Unplaced, between 312 and 360 cm", "6/7 Firm", "1/6 Fragile"]
 }
 
 // Twelve zones from 160 to 400 cm, several of them a single sample thick.
-const crowded = "/?setup=15_depth_111111111111111-20-50-100-12"
+const crowded = choice_of(first: 20, last: 50, zones: 12)
 
 const crowded_scores: List<Text> = [
   "7/7", "5/7", "6/8", "7/8", "6/7", "4/7", "6/7", "5/7", "6/6", "3/7", "7/7",
 ]
 
 test "a lane's one line doesn't vouch for both sides of a thin zone" {
-  tab = open_tab(crowded)
+  tab = open_tab(link_to(crowded))
   lines = [212, 220, 244, 252, 260, 268, 292, 316, 324, 340, 388]
   expect tab.texts(css(".zone-depths"))[1..].map(depths => depths.first_bytes(3).to_int())
     == lines.map(depth => some(depth + 4))
@@ -127,7 +128,7 @@ test "a lane's one line doesn't vouch for both sides of a thin zone" {
 }
 
 test "zoomed in, the selection fills each lane, and every mark is on its own boundary" {
-  tab = open_tab(crowded)
+  tab = open_tab(link_to(crowded))
   tab.resize(1440, 900)
   shown = Span { first: 20, last: 50 }
   cuts = [27, 28, 31, 32, 33, 34, 37, 40, 41, 43, 49]
@@ -146,7 +147,7 @@ test "zoomed in, the selection fills each lane, and every mark is on its own bou
 }
 
 test "a pin that's wholly outside the selection has an empty lane, which still works" {
-  tab = open_tab("{crowded}_111111111111111-60-95-100-0")
+  tab = open_tab(link_to(crowded, pins: [choice_of(first: 60, last: 95)]))
   expect tab.texts(css(".lanes .score")) == crowded_scores
   expect tab.count(css(in_lane("Pin 1", ":is(.stretch, .hatched)"))) == 0
   expect marks(tab, "Pin 1", "unseen") == 11
@@ -168,7 +169,8 @@ test "as the page opens, the lanes span the whole core" {
 }
 
 test "a link that has the same pin twice is refused, since removing one would remove both" {
-  pin = "111110000000000-8-70-250-5"
-  tab = open_tab("/?setup=15_depth_111111111111111-0-95-40-3_{pin}_{pin}")
+  link = link_to(choice_of(min_grains: 40, zones: 3), pins: [unusual_choice])
+  pin = link.cut_last('_').1 else panic("it ends with its pin")
+  tab = open_tab("{link}_{pin}")
   expect tab.is_visible("That link couldn't be read, so this is the first core.")
 }

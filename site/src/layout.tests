@@ -1,6 +1,8 @@
 // Whether the page can be read, from a phone's width to a laptop's.
 import test_tabs { BrowserTab, css, open_tab, wait }
+import ./choice { Choice }
 import ./helpers/csv_files { mere, weedy_tarn, wide_file }
+import ./helpers/links { choice_of, link_to, thin_zones, trees }
 import ./helpers/tabs { in_lane, open_core, open_file }
 
 with test_tabs
@@ -10,16 +12,18 @@ const widths = [
   360, 559, 560, 639, 640, 700, 768, 769, 820, 939, 940, 1024, 1099, 1100, 1259, 1260, 1440,
 ]
 
-const addresses = [
+const twelve_zones_by_age = link_to(choice_of(zones: 12), axis: :age)
+const seven_rare_plants = link_to(choice_of(first: 81, last: 95), combines_rare: true)
+
+// It takes the most words in the table.
+const unplaced_boundary = link_to(choice_of(plants: trees, min_grains: 150), core: 14)
+
+const addresses: List<Text> = [
   "/",
-  // Twelve zones, plotted against age.
-  "/?setup=15_age_111111111111111-0-95-100-12",
-  // The plants with the longest names, and a zone of a single sample.
-  "/?setup=15_depth_000000001100011-0-95-10-12",
-  // An unplaced boundary, which takes the most words in the table.
-  "/?setup=14_depth_111110000000000-0-95-150-0",
-  // Seven rare plants, combined.
-  "/?setup=15_depth-rare_111111111111111-81-95-100-0",
+  twelve_zones_by_age,
+  link_to(thin_zones),
+  unplaced_boundary,
+  seven_rare_plants,
 ]
 
 fn any_overlap(tab: BrowserTab, selector: Str) -> Bool {
@@ -85,7 +89,7 @@ test "the diagram says that it scrolls, just when it does" {
 }
 
 test "a score that has moved to another row is still under its boundary's marks" {
-  tab = open_tab(addresses[1])
+  tab = open_tab(twelve_zones_by_age)
   tab.resize(700, 900)
   scores = tab.bounding_boxes(css(".lanes .score"))
   marks = tab.bounding_boxes(css(in_lane("Trees only", ".mark")))
@@ -96,7 +100,7 @@ test "a score that has moved to another row is still under its boundary's marks"
 }
 
 test "the verdicts and scores on both sides of a thin zone can be read" {
-  tab = open_tab(addresses[2])
+  tab = open_tab(link_to(thin_zones))
   parts = [in_lane("All plants", ".mark"), ".boundary .score"]
   expect parts.filter(part => any_overlap(tab, part)) == []
 }
@@ -107,19 +111,20 @@ test "at every width, crowded boundaries' verdicts and scores keep apart, and so
   // These have twelve zones of one sample at each end of the core, thin zones among thick ones, and
   // thin zones that crowd the end of the lanes.
   choice = each(
-    "111111111111111-0-11",
-    "111111111111111-82-95",
-    "000000001100011-0-95",
-    "000000100001000-0-95",
+    choice_of(first: 0, last: 11),
+    choice_of(first: 82, last: 95),
+    thin_zones,
+    choice_of(plants: [:juniper, :sedges]),
   )
-  tab = open_tab("/?setup=15_age_{choice}-10-12")
+  tab = open_tab(link_to(Choice { ..choice, min_grains: 10, zone_count: 12 }, axis: :age))
   must_be_apart = [in_lane("Trees only", ".mark"), ".score", ".zone b, .letters b, .stretch b"]
   expect faults(tab, [".lanes"], must_be_apart) == []
 }
 
 test "at every width, a label at the very end of the lanes' scale is shown whole" {
   set_time_limit(3m)
-  tab = open_tab("/?setup=15_age_111111111111111-{each("50-62", "86-86")}-100-0")
+  (first, last) = each((50, 62), (86, 86))
+  tab = open_tab(link_to(choice_of(first: first, last: last), axis: :age))
   for width in widths {
     tab.resize(width, 900)
     (frame, labels) = (tab.bounding_box(css(".lanes")), ".lanes .track .caption")
@@ -138,7 +143,7 @@ test "at every width, an opened core's long names and figures fit, and keep apar
   tab = open_core(
     each(wide_file(20), ancient),
     name: "core".repeat(30),
-    address: "/?setup=15_age_111111111111111-0-95-100-0",
+    address: link_to(choice_of(), axis: :age),
   )
   open_file(tab, "x".repeat(99), name: "bad".repeat(30))
   must_fit = [
@@ -158,7 +163,7 @@ test "at every width, an opened core's long names and figures fit, and keep apar
 
 test "at every width, the line of rare plants fits, however long their names" {
   set_time_limit(3m)
-  tab = open_core(weedy_tarn(name: "W".repeat(38)), address: addresses[4])
+  tab = open_core(weedy_tarn(name: "W".repeat(38)), address: seven_rare_plants)
   must_fit = ["html", ".panel", "#rare-line", ".rare-box", ".tally li"]
   expect faults(tab, must_fit, ["#rare-line, .legend, .frame, .rulers"]) == []
 }

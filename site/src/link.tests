@@ -1,3 +1,4 @@
+import ./helpers/links { choice_of, dry_land, link_to, trees, unusual_choice }
 import ./helpers/made_up { InventedChoice, sum_of_groups }
 import ./pins { max_pins }
 
@@ -11,6 +12,32 @@ test "a setup reads back as it was written" (
   var setup = Setup { source: :invented(seed), axis, combines_rare, choice }
   for other in others { _ = setup.pinned.add(other) }
   expect read_setup(write_setup(setup)) == setup
+}
+
+// People have saved and shared codes like these, so each has to keep its meaning.
+test "an old code has the same meaning, and is still written the same way" {
+  (code, link) = each(
+    (
+      "77_depth_000100000010000-47-52-10-5",
+      link_to(
+        choice_of(plants: [:oak, :cereals], first: 47, last: 52, min_grains: 10, zones: 5),
+        core: 77,
+      ),
+    ),
+    (
+      "15_age-rare_111111111110000-0-95-400-12",
+      link_to(
+        choice_of(plants: dry_land, min_grains: 400, zones: 12),
+        axis: :age,
+        combines_rare: true,
+      ),
+    ),
+    (
+      "15_age_111111111111111-0-95-100-0_111110000000000-8-70-250-5_111111111111111-60-95-100-0",
+      link_to(choice_of(), axis: :age, pins: [unusual_choice, choice_of(first: 60, last: 95)]),
+    ),
+  )
+  expect link == "/?setup={code}" and read_setup(code).map(write_setup) == code
 }
 
 test "a code mentions rare plants only if they're combined" {

@@ -1,26 +1,23 @@
 // Every part of the page that marks sparse samples is read back, and compared with the raw counts.
 import test_tabs { BrowserTab, css, open_tab }
 import ./core { Span }
+import ./helpers/links { choice_of, dry_land, link_to, trees }
 import ./helpers/measure { Drawing }
 import ./helpers/tabs { downloaded_rows, in_lane }
 import ./invent { invent_core }
-import ./plants { Group }
 import ./setup { first_seed }
 import ./species { Species }
 
 with test_tabs
 
 const sampled = invent_core(first_seed).counts()
-const dry_land: List<Group> = [:trees, :shrubs, :herbs]
 
-fn grains(sample: Int, groups: [Group]) -> Int {
-  Species.all
-    .filter(plant => groups.has(plant.group))
-    .sum(plant => sampled[sample].of(plant.plant()))
+fn grains(sample: Int, plants: [Species]) -> Int {
+  plants.sum(plant => sampled[sample].of(plant.plant()))
 }
 
-fn under(least: Int, groups: [Group], first: Int, last: Int) -> List<Int> {
-  List.filled_by(96, at => at).filter(at => first <= at <= last and grains(at, groups) < least)
+fn under(least: Int, plants: [Species], first: Int, last: Int) -> List<Int> {
+  List.filled_by(96, at => at).filter(at => first <= at <= last and grains(at, plants) < least)
 }
 
 // The sum is dry land, and the minimum is just what sample 34, in the swamp, has.
@@ -30,12 +27,13 @@ const sparse = under(minimum, dry_land, 20, 67)
 
 // The pin has the trees of the whole core, and a minimum of its own.
 fn open_strict() -> BrowserTab {
-  open_tab("/?setup=15_depth_111111111110000-20-67-{minimum}-0_111110000000000-0-95-60-0")
+  choice = choice_of(plants: dry_land, first: 20, last: 67, min_grains: minimum)
+  open_tab(link_to(choice, pins: [choice_of(plants: trees, min_grains: 60)]))
 }
 
 test "these tests' choice tells the minimum from one more, and from the usual 100" {
   expect under(minimum + 1, dry_land, 20, 67) != sparse
-  expect under(100, dry_land, 20, 67) != sparse and under(minimum, Group.all, 20, 67) != sparse
+  expect under(100, dry_land, 20, 67) != sparse and under(minimum, Species.all, 20, 67) != sparse
 }
 
 test "the diagram and the grid hatch just the samples under the minimum" {
@@ -51,12 +49,12 @@ test "each lane is hatched by its own plants, depths and minimum, as far as the 
   expect Drawing(tab, ".present .track", :across, selection).covered_by(".hatched") == sparse
 
   lanes: List<(Text, List<Int>)> = [
-    ("All plants", under(minimum, Group.all, 20, 67)),
-    ("Trees only", under(minimum, [:trees], 20, 67)),
+    ("All plants", under(minimum, Species.all, 20, 67)),
+    ("Trees only", under(minimum, trees, 20, 67)),
     ("Upper two thirds", under(minimum, dry_land, 20, 51)),
     ("Lower two thirds", under(minimum, dry_land, 36, 67)),
     ("Whole core", under(minimum, dry_land, 20, 67)),
-    ("Pin 1", under(60, [:trees], 20, 67)),
+    ("Pin 1", under(60, trees, 20, 67)),
   ]
 
   for (label, expected) in lanes {

@@ -1,6 +1,7 @@
 // The three rules, read back from the page for an opened core, and compared with its file.
 import test_tabs { BrowserTab, css, open_tab, role }
 import ./helpers/csv_files { group_names, mere, random_csv, wide_file }
+import ./helpers/links { choice_of, link_to }
 import ./helpers/measure { Direction }
 import ./helpers/tabs { downloaded_rows, open_core, open_file }
 
@@ -32,7 +33,7 @@ fn percent(sample: Int, column: Int) -> Text {
 }
 
 fn open_selection() -> BrowserTab {
-  tab = open_core(uneven.text(), address: "/?setup=15_depth_111111111111111-0-95-{minimum}-8")
+  tab = open_core(uneven.text(), address: link_to(choice_of(min_grains: minimum, zones: 8)))
   tab.click("Herbs")
   tab.type("Top depth", "2")
   tab

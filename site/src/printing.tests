@@ -1,7 +1,9 @@
 // Whether the page fits the paper's width. What reaches the sheets is read back by test/paper.py.
 import test_tabs { BoundingBox, BrowserTab, css, open_tab }
 import ./helpers/csv_files { numbered, random_csv, swamp, wide_file, with_plants }
+import ./helpers/links { choice_of, link_to, thin_zones }
 import ./helpers/tabs { in_lane, open_core }
+import ./scale { Axis }
 
 with test_tabs
 
@@ -55,7 +57,7 @@ const files: List<(Text, Int)> = [
 test "whatever the core, nothing on paper is cut off or has to be scrolled to" {
   set_time_limit(3m)
   (file, plants) = files[each(0..files.size)]
-  tab = open_core(file, address: "/?setup=15_{each("depth", "age")}_111111111111111-0-95-100-12")
+  tab = open_core(file, address: link_to(choice_of(zones: 12), axis: each(Axis.all)))
   expect_whole_diagram(tab, plants)
 
   for (width, height) in papers {
@@ -74,7 +76,7 @@ fn mark_styles(tab: BrowserTab) -> List<Text?> {
 }
 
 test "crowded verdicts are spaced for the paper, and not for the window that it's printed from" {
-  tab = open_tab("/?setup=15_age_000000001100011-0-95-10-12")
+  tab = open_tab(link_to(thin_zones, axis: :age))
   tab.resize(papers[0].0, papers[0].1)
   narrow = mark_styles(tab)
   tab.resize(1440, 900)
