@@ -1,8 +1,9 @@
 // The three rules, read back from the page for an opened core, and compared with its file.
 import test_tabs { BrowserTab, css, open_tab, role }
+import ./core { Span }
 import ./helpers/csv_files { group_names, mere, random_csv, wide_file }
 import ./helpers/links { choice_of, link_to }
-import ./helpers/measure { Direction }
+import ./helpers/measure { Direction, Drawing }
 import ./helpers/tabs { downloaded_rows, open_core, open_file }
 
 with test_tabs
@@ -19,7 +20,8 @@ const columns = group_names.flat_map(
 const chosen = columns.filter(column => uneven.groups[column] != "Herbs")
 
 // The herbs are left out, and so are the top two samples.
-const selected = List.filled_by(28, at => at + 2)
+const selection = Span { first: 2, last: 29 }
+const selected = selection.samples()
 
 fn grains(sample: Int, column: Int) -> Int {
   samples[sample].counts?.get(column) else panic("it's a sample")
@@ -41,45 +43,27 @@ fn open_selection() -> BrowserTab {
 
 // In millimeters.
 fn top_of(sample: Int) -> F64 {
+  if sample == 0 { return 2.0 * F64(samples[0].depth) - top_of(1) }
   if sample == 30 { return 2.0 * F64(samples[29].depth) - top_of(29) }
   F64(samples[sample - 1].depth + samples[sample].depth) / 2.0
 }
 
-// The first and last samples of each longest run that `is_together` allows.
-fn runs_of(members: [Int], is_together: fn(Int, Int) -> Bool) -> List<(Int, Int)> {
-  var runs = List<(Int, Int)>()
+fn drawing(tab: BrowserTab, selector: Str, direction: Direction) -> Drawing {
+  Drawing(tab, selector, direction, selection, edges: List.filled_by(31, top_of))
+}
+
+// The longest runs that `is_together` allows.
+fn runs_of(members: [Int], is_together: fn(Int, Int) -> Bool) -> List<Span> {
+  var runs = List<Span>()
   for sample in members {
-    if runs.last() is some((first, last)) and last == sample - 1 and is_together(last, sample) {
-      runs[runs.size - 1] = (first, sample)
+    if runs.last()?.last == sample - 1 and is_together(sample - 1, sample) {
+      runs[runs.size - 1].last = sample
     } else {
-      runs.push((sample, sample))
+      runs.push(Span { first: sample, last: sample })
     }
   }
 
   runs
-}
-
-// A part that's thinner than 2 pixels may be drawn that thick.
-fn expect_drawn(
-  tab: BrowserTab,
-  drawing: Str,
-  parts: Str,
-  direction: Direction,
-  runs: [(Int, Int)],
-) {
-  [frame] = extents(tab, drawing, direction) else panic("there's one drawing")
-  drawn = extents(tab, "{drawing} {parts}", direction)
-  per_millimeter = frame.1 / (top_of(30) - top_of(2))
-  expect drawn.size == runs.size
-  for at, (first, last) in runs {
-    expect drawn[at].0.is_near(frame.0 + (top_of(first) - top_of(2)) * per_millimeter, 1.0)
-    expect drawn[at].1.is_near((top_of(last + 1) - top_of(first)) * per_millimeter, 2.0)
-  }
-}
-
-fn extents(tab: BrowserTab, parts: Str, direction: Direction) -> List<(F64, F64)> {
-  tab.bounding_boxes(css(parts))
-    .map(box => if direction == :down { (box.y, box.height) } else { (box.x, box.width) })
 }
 
 test "every selected sample is in one zone, which is drawn at its true depths everywhere" {
@@ -88,13 +72,13 @@ test "every selected sample is in one zone, which is drawn at its true depths ev
   expect rows.map(row => row[0].to_float())
     == selected.map(at => some(F64(samples[at].depth) / 10.0))
   zones = runs_of(selected, (upper, lower) => rows[upper - 2][2] == rows[lower - 2][2])
-  expect zones.map(zone => rows[zone.0 - 2][2]).join("") == "ABCDEFGH"
+  expect zones.map(zone => rows[zone.first - 2][2]).join("") == "ABCDEFGH"
   expect tab.texts(css(".zone-size"))
-    == zones.map(zone => (zone.1 - zone.0 + 1).with_noun("sample", "samples"))
+    == zones.map(zone => zone.size().with_noun("sample", "samples"))
 
-  expect_drawn(tab, ".zones .plot", ".zone", :down, zones)
-  expect_drawn(tab, ".letters", "span", :down, zones)
-  expect_drawn(tab, ".present .track", ".stretch", :across, zones)
+  drawing(tab, ".zones .plot", :down).expect_spans(".zone", zones)
+  drawing(tab, ".letters", :down).expect_spans("span", zones)
+  drawing(tab, ".present .track", :across).expect_spans(".stretch", zones)
 }
 
 test "the samples under the minimum are marked everywhere, and no zone has only those" {
@@ -102,10 +86,10 @@ test "the samples under the minimum are marked everywhere, and no zone has only 
   sparse = selected.filter(sample => total(sample) < minimum)
   expect sparse.size >= 4 and tab.is_visible("{sparse.size} samples with too few grains")
   runs = runs_of(sparse, (_, _) => true)
-  expect_drawn(tab, ".overlay", ".sparse", :down, runs)
-  expect_drawn(tab, ".grid", ".hatched[style*=top]", :down, runs)
-  expect_drawn(tab, ".grid", ".hatched[style*=left]", :across, runs)
-  expect_drawn(tab, ".present .track", ".hatched", :across, runs)
+  drawing(tab, ".overlay", :down).expect_spans(".sparse", runs)
+  drawing(tab, ".grid", :down).expect_spans(".hatched[style*=top]", runs)
+  drawing(tab, ".grid", :across).expect_spans(".hatched[style*=left]", runs)
+  drawing(tab, ".present .track", :across).expect_spans(".hatched", runs)
 
   rows = downloaded_rows(tab)
   expect selected.filter(sample => rows[sample - 2][4] == "yes") == sparse

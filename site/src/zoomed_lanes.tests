@@ -1,72 +1,49 @@
 // Whatever is selected, by depth or by age, the lanes and their scale show just those samples.
-import test_tabs { BoundingBox, BrowserTab, css, open_tab }
+import test_tabs { css, open_tab }
 import ./core { Span }
+import ./helpers/links { link_to }
 import ./helpers/made_up { likely_choice }
+import ./helpers/measure { Drawing, invented_edges }
 import ./helpers/tabs { in_lane }
-import ./link { write_setup }
-import ./pins { Pins }
+import ./invent { invent_core }
 import ./scale { Axis }
-import ./setup { Setup }
 import ./trials { run_trials }
 
 with test_tabs
 
-// The depth or the age at the top of a sample.
-fn top_of(sample: Int, setup: Setup) -> F64 {
-  depth = F64(8 * sample - 4)
-  if setup.axis == :depth { depth } else { setup.source.core().ages.exact_age_at(10.0 * depth) }
-}
-
-// How many pixels from the window's edge a depth or an age belongs.
-fn pixels_to(value: F64, track: BoundingBox, setup: Setup) -> F64 {
-  Span { first, last } = setup.choice.selection
-  (start, end) = (top_of(first, setup), top_of(last + 1, setup))
-  track.x + track.width * (value - start) / (end - start)
-}
-
-fn expect_zones(tab: BrowserTab, setup: Setup, lane: Str, zones: [Span]) {
-  shown = zones
-    .map(zone => zone.samples().filter(sample => setup.choice.selection.has(sample)))
-    .filter(samples => not samples.is_empty())
-  expect tab.count(css(in_lane(lane, ".stretch"))) == shown.size
-  if shown.is_empty() { return }
-
-  (track, boxes) = (
-    tab.bounding_box(css(in_lane(lane, ".track"))),
-    tab.bounding_boxes(css(in_lane(lane, ".stretch"))),
-  )
-  for at, samples in shown {
-    (top, bottom) = (top_of(samples[0], setup), top_of(samples[0] + samples.size, setup))
-    expect boxes[at].x.is_near(pixels_to(top, track, setup), 1.0)
-    expect (boxes[at].x + boxes[at].width).is_near(pixels_to(bottom, track, setup), 1.0)
-  }
+fn cut_off(zones: [Span], selection: Span) -> List<Span> {
+  zones.filter_map(zone => {
+    shown = zone.samples().filter(sample => selection.has(sample))
+    some(Span { first: try shown.first(), last: try shown.last() })
+  })
 }
 
 test "each lane is its own choice's zones, cut off at the selection, under a scale of the same" {
   set_time_limit(2m)
-  number = each(1..=4)
-  var pinned = Pins()
-  for pin in 1..=3 { _ = pinned.add(likely_choice(100 * number + pin)) }
-  setup = Setup {
-    source: :invented(number),
-    axis: each(Axis.all),
-    choice: likely_choice(number),
-    pinned,
-  }
+  (number, axis) = (each(1..=4), each(Axis.all))
+  (core, choice) = (invent_core(number), likely_choice(number))
+  pins = [1, 2, 3].map(pin => likely_choice(100 * number + pin))
+  edges = invented_edges.map(depth => if axis == :depth {
+    depth
+  } else {
+    core.ages.exact_age_at(10.0 * depth)
+  })
 
-  tab = open_tab("/?setup={write_setup(setup)}")
+  tab = open_tab(link_to(choice, core: number, axis: axis, pins: pins))
 
-  for trial in run_trials(setup.source.core(), setup.choice, pinned.choices) {
-    expect_zones(tab, setup, trial.label, trial.zoning.zones)
+  for trial in run_trials(core, choice, pins) {
+    Drawing(tab, in_lane(trial.label, ".track"), :across, choice.selection, edges: edges)
+      .expect_spans(".stretch", cut_off(trial.zoning.zones, choice.selection))
   }
 
   ticks = css(".lanes .track .caption")
-  (labels, track) = (tab.texts(ticks), tab.bounding_box(css(".present .track")))
-  expect labels.size >= 2
+  values =
+    tab.texts(ticks).map(label => label.replace(",", "").to_float() else panic("it's a number"))
+  track = Drawing(tab, ".present .track", :across, choice.selection, edges: edges)
+  (frame, places) = (track.frame(), track.pixels_at(values))
+  expect values.size >= 2
   for at, box in tab.bounding_boxes(ticks) {
-    place =
-      pixels_to(labels[at].replace(",", "").to_float() else panic("it's a number"), track, setup)
-    expect (box.x + box.width / 2.0).is_near(place, 1.0)
-    expect track.x - 1.0 <= place <= track.x + track.width + 1.0
+    expect (box.x + box.width / 2.0).is_near(places[at], 1.0)
+    expect frame.from - 1.0 <= places[at] <= frame.to + 1.0
   }
 }
