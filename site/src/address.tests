@@ -12,6 +12,45 @@ test "a pin is still there after a reload straight away" {
   expect tab.is_visible("Pin 1")
 }
 
+test "a reload or a link shows the same core, choice and pins" {
+  tab = open_tab("/")
+  tab.click("New core")
+  tab.click("Herbs")
+  tab.click("Pin this choice")
+  tab.type("Top depth", "200")
+  tab.click("Age")
+  wait(1s)
+  expect tab.is_focused("Age")
+
+  friend = open_tab(tab.address(), browser: "friend")
+  for part in ["#lake", "#selection", ".axis .tick", ".zone-depths", ".name", ".score"] {
+    expect friend.texts(css(part)) == tab.texts(css(part))
+  }
+}
+
+test "undoing every change clears the address, so that a reload doesn't bring one back" {
+  tab = open_tab("/")
+  tab.click("Herbs")
+  wait(1s)
+  expect tab.address() != "/"
+  tab.click("Undo")
+  wait(1s)
+  expect tab.address() == "/"
+}
+
+test "a damaged link says so, and shows the first core" {
+  tab = open_tab("/?setup=15_depth_1-0-999")
+  expect tab.is_visible("That link couldn't be read, so this is the first core.")
+  expect tab.count(css(".zone")) == 7
+}
+
+test "a link that has the same pin twice is refused, since removing one would remove both" {
+  link = link_to(choice_of(min_grains: 40, zones: 3), pins: [unusual_choice])
+  pin = link.cut_last('_').1 else panic("it ends with its pin")
+  tab = open_tab("{link}_{pin}")
+  expect tab.is_visible("That link couldn't be read, so this is the first core.")
+}
+
 test "a damaged link stays in the address, where it can be mended" {
   link = link_to(choice_of(min_grains: 40, zones: 3), core: 77, pins: [unusual_choice])
   with_full_stop = "{link}."

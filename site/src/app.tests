@@ -104,38 +104,6 @@ test "a new core is shown whole with the same plants, and Undo brings back the l
   expect tab.is_visible("Teal Water, invented core no. 15") and tab.is_enabled("All depths")
 }
 
-test "a reload or a link shows the same core, choice and pins" {
-  tab = open_tab("/")
-  tab.click("New core")
-  tab.click("Herbs")
-  tab.click("Pin this choice")
-  tab.type("Top depth", "200")
-  tab.click("Age")
-  wait(1s)
-  expect tab.is_focused("Age")
-
-  friend = open_tab(tab.address(), browser: "friend")
-  for part in ["#lake", "#selection", ".axis .tick", ".zone-depths", ".name", ".score"] {
-    expect friend.texts(css(part)) == tab.texts(css(part))
-  }
-}
-
-test "undoing every change clears the address, so that a reload doesn't bring one back" {
-  tab = open_tab("/")
-  tab.click("Herbs")
-  wait(1s)
-  expect tab.address() != "/"
-  tab.click("Undo")
-  wait(1s)
-  expect tab.address() == "/"
-}
-
-test "a damaged link says so, and shows the first core" {
-  tab = open_tab("/?setup=15_depth_1-0-999")
-  expect tab.is_visible("That link couldn't be read, so this is the first core.")
-  expect tab.count(css(".zone")) == 7
-}
-
 test "the headline's advice works, and the guide opens and closes" {
   tab = open_tab("/")
   expect tab.texts(css("#headline"))[0]

@@ -1,4 +1,4 @@
-// Page tests of choosing depths and ages.
+// The rulers, and choosing depths and ages on them, read back from the page.
 import test_tabs { BrowserTab, css, open_tab }
 import ./helpers/links { choice_of, link_to }
 
@@ -11,7 +11,7 @@ fn point(tab: BrowserTab, ruler: Str, fraction: F64) {
   tab.point_at(css(ruler), 20.0, fraction * tab.bounding_box(css(ruler)).height)
 }
 
-fn start_drag(tab: BrowserTab, ruler: Str, from: F64, to: F64) {
+fn hold_drag(tab: BrowserTab, ruler: Str, from: F64, to: F64) {
   point(tab, ruler, from)
   tab.pointer_down()
   point(tab, ruler, to)
@@ -19,12 +19,12 @@ fn start_drag(tab: BrowserTab, ruler: Str, from: F64, to: F64) {
 
 test "the diagram follows a drag along the depths, which can then be slid and cleared" {
   tab = open_tab("/")
-  start_drag(tab, ".by-depth", 24.5 / 96.0, 48.5 / 96.0)
+  hold_drag(tab, ".by-depth", 24.5 / 96.0, 48.5 / 96.0)
   expect selection(tab).starts_with("192–384 cm")
   expect tab.texts(css(".axis .tick")).first() == "200"
   tab.pointer_up()
 
-  start_drag(tab, ".by-depth", 36.5 / 96.0, 46.5 / 96.0)
+  hold_drag(tab, ".by-depth", 36.5 / 96.0, 46.5 / 96.0)
   tab.pointer_up()
   point(tab, ".by-depth", 0.9)
   expect selection(tab).starts_with("272–464 cm")
@@ -36,7 +36,7 @@ test "the diagram follows a drag along the depths, which can then be slid and cl
 
 test "a drag along the ages selects by age" {
   tab = open_tab("/")
-  start_drag(tab, ".by-age", 0.002, 0.5)
+  hold_drag(tab, ".by-age", 0.002, 0.5)
   tab.pointer_up()
 
   // Halfway is about 7,130 years ago. That's between the datings at 328 cm (4,460 years) and 496 cm
@@ -49,7 +49,7 @@ test "a click selects nothing, and Escape takes back a drag" {
   tab.click(css(".by-depth"))
   expect selection(tab).starts_with("0–760 cm")
 
-  start_drag(tab, ".by-depth", 0.2, 0.6)
+  hold_drag(tab, ".by-depth", 0.2, 0.6)
   expect not selection(tab).starts_with("0–760 cm")
   tab.press("escape")
   point(tab, ".by-depth", 0.7)
@@ -81,12 +81,12 @@ test "the slider can narrow the selection to one sample" {
 
 test "a whole drag is one step to undo, and one that's taken back is none" {
   tab = open_tab("/")
-  start_drag(tab, ".by-depth", 0.2, 0.6)
+  hold_drag(tab, ".by-depth", 0.2, 0.6)
   tab.press("escape")
   tab.pointer_up()
   expect tab.is_disabled("Undo")
 
-  start_drag(tab, ".by-depth", 0.2, 0.4)
+  hold_drag(tab, ".by-depth", 0.2, 0.4)
   point(tab, ".by-depth", 0.6)
   tab.pointer_up()
   tab.click("Undo")
@@ -107,7 +107,7 @@ test "the ruler's window and the ribbon show the selection" {
 
 test "a double click on a ruler selects all depths again" {
   tab = open_tab("/")
-  start_drag(tab, ".by-age", 0.3, 0.7)
+  hold_drag(tab, ".by-age", 0.3, 0.7)
   tab.pointer_up()
   expect tab.is_enabled("All depths")
   tab.double_click(css(".by-age"))
@@ -116,14 +116,14 @@ test "a double click on a ruler selects all depths again" {
 
 test "a click that slips by a pixel or two selects nothing" {
   tab = open_tab("/")
-  start_drag(tab, ".by-depth", 0.499, 0.501)
+  hold_drag(tab, ".by-depth", 0.499, 0.501)
   tab.pointer_up()
   expect tab.is_disabled("All depths")
 }
 
 test "a selection of three samples can be slid by its middle" {
   tab = open_tab(link_to(choice_of(first: 30, last: 32)))
-  start_drag(tab, ".by-depth", 31.5 / 96.0, 51.5 / 96.0)
+  hold_drag(tab, ".by-depth", 31.5 / 96.0, 51.5 / 96.0)
   tab.pointer_up()
   expect selection(tab).starts_with("400–416 cm")
 }
