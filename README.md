@@ -252,7 +252,7 @@ whenever a calculation gives an answer.
   and for a diagram, lane or row that's split between sheets (test/paper.py). The widths are
   measured with the print styles on (printing.tests). No real printer has been tried.
 - High contrast, in Chromium's imitation of it, light and dark. Pictures of the first core are
-  measured for marks that are lost, and for text under 4.5 to 1 (test/high_contrast.py). It hasn't
+  measured for marks that are lost, and for text under 4.5 to 1 (test/contrast.py). It hasn't
   been tried on Windows itself.
 
 ## What's checked as it runs

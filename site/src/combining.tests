@@ -61,6 +61,20 @@ test "the rare plants are the last row of a sample's list" {
   expect tab.texts(css(".tally b")) == ["56.0%", "29.0%", "0.0%", "9.0%", "4.0%", "2.0%"]
 }
 
+test "the rare plants' row and curve are out of the chosen plants" {
+  tab = open_core(tarn)
+  tab.click(box)
+  tab.click("Marsh plants")
+  expect line(tab) == "Rare plants: Yew, Nettle"
+
+  for _ in 0..5 { tab.press_in("Sample to inspect", "down") }
+  expect tab.is_visible("Sample at 50 cm") and tab.is_visible("192 grains in the sum")
+  expect tab.texts(css(".tally li:last-child :is(span, b)")) == ["Rare plants", "4", "2.1%"]
+  expect tab.attribute(css(".plant.rare path"), "d")
+    == "M0,0L1.03,0L1.03,8.33L1.56,25L1.56,33.33L0,33.33Z"
+      + "M0,50L1.58,50L1.58,58.33L1.06,75L2.08,91.67L2.08,100L0,100Z"
+}
+
 test "the stack, the dots, the leading plants, the lanes and the saved core don't change" {
   // Elm and Ash are rare, and yet among the leading plants.
   tab = open_core("Depth,Age,Oak,Elm,Ash\nGroup,,Trees,Trees,Trees\n0,0,197,2,1\n9,9,196,3,1")

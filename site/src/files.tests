@@ -83,6 +83,13 @@ test "the slider moves a sample at a time, and the whole core is still saved" {
   expect tab.count(role(:alert)) == 0
 }
 
+test "the downloads are named after the opened file, less any ending of .csv" {
+  (name, stem) = each(("Mere.2026.CSV", "Mere.2026"), ("mere.txt", "mere.txt"))
+  tab = open_core(mere, name: name)
+  expect download_by(tab, "Save core").name == "{stem}.csv"
+  expect download_by(tab, "Download samples").name == "{stem}-samples.csv"
+}
+
 fn texts_of(tab: BrowserTab, parts: Str) -> List<Text> { tab.texts(css(parts)) }
 
 test "the first core is the same after it's saved and opened" {

@@ -1,5 +1,7 @@
+import test_tabs { css }
 import ./choice { ZoneCount }
 import ./helpers/made_up { all_of, core_of, sum_of }
+import ./helpers/tabs { open_core }
 import ./species { Species }
 import ./zones { find_zones }
 
@@ -27,4 +29,15 @@ test "it says why there are fewer zones than were asked for" {
   expect said("o.p", Species.all, 5).starts_with("Only 2 zones, for lack of well-counted samples.")
   expect said("..", Species.all, 5).starts_with("No selected sample has 100 grains in the sum.")
   expect said("op", [], 5).starts_with("No plants are in the sum")
+}
+
+fn said_of_sedges(oak: Int, sedges: Int) -> Text {
+  file = "Depth,Age,Oak,Sedges\nGroup,,Trees,Marsh plants\n0,0,900,100\n10,100,{oak},{sedges}"
+  open_core(file).texts(css("#headline"))[0]
+}
+
+test "it points out a marsh plant from 40% of a sample's sum" with test_tabs {
+  expect said_of_sedges(600, 400).contains("At 10 cm, 40.0% of the sum is sedges")
+  just_under = said_of_sedges(601, 399)
+  expect just_under.contains("Drag along the core") and not just_under.contains("sedges")
 }

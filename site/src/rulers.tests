@@ -1,6 +1,8 @@
 // The rulers, and choosing depths and ages on them, read back from the page.
 import test_tabs { BrowserTab, css, open_tab }
 import ./helpers/links { choice_of, link_to }
+import ./invent { invent_core }
+import ./setup { first_choice, first_seed }
 
 with test_tabs
 
@@ -126,4 +128,37 @@ test "a selection of three samples can be slid by its middle" {
   hold_drag(tab, ".by-depth", 31.5 / 96.0, 51.5 / 96.0)
   tab.pointer_up()
   expect selection(tab).starts_with("400–416 cm")
+}
+
+const first_core = invent_core(first_seed)
+
+// An invented sample of silt has under 50 grains, and any other has hundreds.
+const silt = first_core.whole()
+  .samples()
+  .filter(at => first_core.samples[at].counts.total(first_choice.sum) < 50)
+
+fn expect_pale_silt(tab: BrowserTab) {
+  for ruler in [".by-depth", ".by-age"] {
+    lightness = List.filled_by(96, sample => {
+      fill = tab.attribute(css("{ruler} rect:nth-of-type({sample + 1})"), "fill")
+      fill?.cut_last(' ').1?.strip_suffix("%)")?.to_int() else panic("it's an hsl color")
+    })
+
+    expect first_core.whole().samples().filter(at => lightness[at] == lightness.max()) == silt
+  }
+}
+
+test "just the silt is drawn in the palest mud, whatever is chosen" {
+  expect silt.size == 4
+  tab = open_tab("/")
+  expect_pale_silt(tab)
+
+  tab.type("Fewest grains", "10")
+  expect tab.is_visible("1 sample with too few grains")
+  expect_pale_silt(tab)
+
+  tab.type("Fewest grains", "400")
+  tab.click("Marsh plants")
+  expect tab.is_visible("14 samples with too few grains")
+  expect_pale_silt(tab)
 }

@@ -90,6 +90,21 @@ test "a trial's second plant counts only if it has a grain in that trial's sampl
   expect word_of(tab, "Pin 1") != "can't be judged"
 }
 
+test "a boundary that no lane can judge is untried" {
+  tab = open_core("Depth,Age,Oak,Ash\nGroup,,Trees,Trees\n0,0,180,20\n10,100,20,180")
+  tab.type("Zones", "2")
+  expect tab.texts(css(".zone-depths")) == ["0 cm", "10 cm"] and scores(tab) == ["0/0 Untried"]
+  expect tab.texts(css(".boundary.standing-untried")) == ["0/0"]
+  expect tab.texts(css("#headline"))[0].starts_with("2 zones, with 0 of 1 boundary firm.")
+
+  expect tab.count(css(".trial")) == 6 and word_of(tab, "Shrubs and herbs") == "can't be judged"
+  for label in [
+    "All plants", "No water plants", "Dry land only", "Trees and shrubs", "Trees only",
+  ] {
+    expect word_of(tab, label) == "yours"
+  }
+}
+
 test "the guide explains repeats, and trials of one plant" {
   tab = open_tab("/")
   tab.click("How to read it")

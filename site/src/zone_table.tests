@@ -53,3 +53,19 @@ test "even the most zones that there can be are all listed" {
   tab.type("Zones", "{max_zones}")
   expect tab.count(css(".zone-depths")) == max_zones
 }
+
+test "sorted by their samples, the zones keep their own depths, boundaries and buttons" {
+  tab = open_tab("/")
+  tab.click("Samples")
+  expect tab.texts(css(".zone-table .letter")) == ["B", "F", "C", "E", "G", "D", "A"]
+  expect tab.texts(css(".zone-size")) == [6, 6, 8, 12, 15, 22, 27].map(n => "{n} samples")
+  expect tab.texts(css(".zone-depths")) == [
+    "216–256 cm", "600–640 cm", "264–320 cm", "504–592 cm", "648–760 cm", "328–496 cm", "0–208 cm",
+  ]
+
+  // Zone G is the lowest, and has no boundary below.
+  expect tab.texts(css(".base"))
+    == ["2/6 Fragile", "3/6 Fragile", "3/6 Fragile", "5/6 Firm", "5/7 Shaky", "6/6 Firm"]
+  tab.click("Zoom to zone C")
+  expect tab.texts(css("#selection"))[0].starts_with("264–320 cm")
+}

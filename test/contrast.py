@@ -1,5 +1,6 @@
 #!/usr/bin/env python3
-"""Loads the page with forced colors, as Windows' contrast themes do, and measures its pixels."""
+"""Measures the contrast of the page's pixels, on an ordinary screen and with forced colors, which
+Windows' contrast themes turn on."""
 import sys
 
 sys.dont_write_bytecode = True
@@ -78,6 +79,14 @@ def contrasts(tab, selector, erasure=HIDDEN):
     return tab.run(COMPARE, selector, *pictures)
 
 
+def hatching_shows_on_your_own_zones(tab, theme):
+    # They're much darker than the other lanes', or lighter in the dark theme.
+    tab.load(theme=theme)
+    found = contrasts(tab, ".present .hatched", NO_BACKGROUND)
+    if len(found) != 3 or min(found) < 3:
+        faults.append(f"In the ordinary {theme} theme, your lane's hatching has contrasts {found}.")
+
+
 def the_first_core_can_be_read(tab, theme):
     tab.load(theme=theme, forced_colors="active")
     tab.run("""() => [...document.querySelectorAll(".group")]
@@ -130,6 +139,7 @@ def nothing_is_lost(tab, theme):
 
 with open_tab() as tab:
     for theme in ["light", "dark"]:
+        hatching_shows_on_your_own_zones(tab, theme)
         the_first_core_can_be_read(tab, theme)
         nothing_is_lost(tab, theme)
 
