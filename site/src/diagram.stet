@@ -9,7 +9,7 @@ import ./scale { longest_label }
 import ./score { Score }
 import ./spacing { spread }
 import ./study
-import ./survival { Standing }
+import ./support { Standing }
 import ./tree { tree_cut, tree_path }
 import ./words { zone_letter }
 

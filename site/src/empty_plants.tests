@@ -5,7 +5,7 @@ import ./core { Span }
 import ./core_reader { read_core }
 import ./helpers/csv_files { CsvFile, group_names, random_csv }
 import ./plants { PollenSum }
-import ./survival { Support, supports_for }
+import ./support { Support, supports_for }
 import ./trials { run_trials }
 import ./zones { find_zones }
 

@@ -1,6 +1,6 @@
 // Explains the page to someone who has never seen a pollen diagram.
 import widgets/dialog
-import ./survival { Standing }
+import ./support { Standing }
 
 pub view Guide(on.close) {
   <dialog.Dialog class="guide" aria-labelledby="guide-title" on.close={on.close()}>

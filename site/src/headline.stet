@@ -4,7 +4,7 @@ import ./choice { Choice }
 import ./core { Core }
 import ./counts { Share }
 import ./plants { Plant }
-import ./survival { Support }
+import ./support { Support }
 import ./words { depth_text }
 import ./zones { Zoning }
 

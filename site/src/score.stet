@@ -1,5 +1,5 @@
 // A badge for how well a boundary survives, such as 5/6. An unplaced one has a question mark.
-import ./survival { Support }
+import ./support { Support }
 
 pub view Score(support: Support) {
   live standing = support.standing()

@@ -14,7 +14,7 @@ import ./rare { list_plants }
 import ./scale { Axis, Scale }
 import ./setup { Setup }
 import ./source { Source }
-import ./survival { supports_for }
+import ./support { supports_for }
 import ./trials { run_trials }
 import ./zones { find_zones }
 

@@ -1,8 +1,4 @@
-import ./choice { Choice }
-import ./core { Span }
 import ./helpers/made_up { all_of, core_of, sum_of_groups }
-import ./setup { first_choice }
-import ./trials { run_trials }
 import ./zones { find_zones }
 
 // There's a boundary wherever oak gives way to pine, or pine to oak.
@@ -69,34 +65,4 @@ test "in a tie, my upper boundary is paired first, and with their upper one" {
 test "an unpaired line that touches a boundary keeps it from being judged, but a paired one doesn't" {
   expect verdicts_of("ooo....poooo", "oooooooopppp") == [:vanishes, :survives]
   expect verdicts_of("ooo....pppoo", "oooooooopppp") == [:unseen, :vanishes]
-}
-
-test "a swamp's boundaries are fragile, and a change of forest is firm" {
-  letters = "o".repeat(20) + "s".repeat(20) + "o".repeat(10) + "p".repeat(46)
-  core = core_of(letters)
-  trials = run_trials(core, first_choice, [])
-  zoning = find_zones(core, first_choice)
-  expect zoning.boundaries.map(boundary => boundary.cut) == [20, 40, 50]
-
-  // Shrubs and herbs have too few grains to judge any, and the lower two thirds start at sample 32.
-  // There are no water plants or herbs, so two of the sums are repeats.
-  supports = supports_for(zoning, trials)
-  expect supports.map(support => (support.found, support.judged)) == [(1, 3), (2, 4), (4, 4)]
-  expect supports.map(support => support.standing()) == [:fragile, :fragile, :firm]
-}
-
-test "no choice votes twice, and the present one doesn't vote for itself" {
-  trees = Choice { ..first_choice, sum: sum_of_groups([:trees]) }
-  short = Choice { ..first_choice, selection: Span { first: 3, last: 50 } }
-
-  // Only oak and hazel have grains, so the first four sums are all the same as the present one.
-  trials = run_trials(core_of("o".repeat(96)), first_choice, [trees, short, first_choice])
-  expect trials.filter(trial => not trial.has_vote).map(trial => trial.label)
-    == ["All plants", "No water plants", "Dry land only", "Trees and shrubs", "Pin 1", "Pin 3"]
-}
-
-test "a standing changes at three quarters and at a half" {
-  standings =
-    [(6, 8), (5, 8), (4, 8), (0, 0)].map(((found, judged)) => Support { found, judged }.standing())
-  expect standings == [:firm, :shaky, :fragile, :untried]
 }

@@ -1,4 +1,4 @@
-import ./helpers/made_up { core_of, sum_of }
+import ./helpers/made_up { core_of, sum_of, sum_of_groups }
 import ./setup { first_choice }
 import ./words { choice_text }
 
@@ -49,4 +49,14 @@ test "depths that would be just the present ones aren't tried" {
   expect depth_trials(4, 5) == ["Whole core"]
   expect depth_trials(4, 6) == ["Upper two thirds", "Lower two thirds", "Whole core"]
   expect depth_trials(0, 95) == ["Upper two thirds", "Lower two thirds"]
+}
+
+test "no choice votes twice, and the present one doesn't vote for itself" {
+  trees = Choice { ..first_choice, sum: sum_of_groups([:trees]) }
+  short = Choice { ..first_choice, selection: Span { first: 3, last: 50 } }
+
+  // Only oak and hazel have grains, so the first four sums are all the same as the present one.
+  trials = run_trials(oak_wood, first_choice, [trees, short, first_choice])
+  expect trials.filter(trial => not trial.has_vote).map(trial => trial.label)
+    == ["All plants", "No water plants", "Dry land only", "Trees and shrubs", "Pin 1", "Pin 3"]
 }
