@@ -40,7 +40,7 @@
 .mark :global(svg) { width: 0.72rem; height: 0.72rem; stroke-width: 3.5; }
 .is-survives { background: var(--foreground); color: var(--card); }
 .is-vanishes { color: var(--fragile); box-shadow: inset 0 0 0 1px; }
-.is-unseen { color: var(--muted-foreground); box-shadow: inset 0 0 0 1px var(--rule); }
+.is-cannot_be_judged { color: var(--muted-foreground); box-shadow: inset 0 0 0 1px var(--rule); }
 
 /* A score starts at its marks' column, and drops to another row if its neighbor is in the way.
    --room is how many columns the widest score takes, on the narrowest track that it's used for. */

@@ -7,7 +7,7 @@ import ./scale { longest_label }
 import ./score { Score }
 import ./spacing { spread }
 import ./study
-import ./survival { Verdict, verdicts_in }
+import ./survival { Verdict, trial_verdicts }
 import ./trials { Trial }
 import ./words { choice_text, zone_letter }
 import ./zones { Zoning }
@@ -129,7 +129,7 @@ view TrialLane(trial: Trial) {
     </div>
     <div class="track">
       <Blocks choice={trial.choice} zoning={trial.zoning} has_letters={false}/>
-      for at, verdict in verdicts_in(trial, study.zoning) if trial.has_vote key at {
+      for at, verdict in trial_verdicts(study.zoning, trial) if trial.has_vote key at {
         <span style.left="{@mark_places[at]}%"><Mark verdict={verdict}/></span>
       }
     </div>
@@ -186,7 +186,7 @@ view Mark(verdict: Verdict) {
     match verdict {
       :survives => <Icon name={icons.check}/>
       :vanishes => <Icon name={icons.x}/>
-      :unseen => "?"
+      :cannot_be_judged => "?"
     }
   </span>
 }

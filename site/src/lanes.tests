@@ -21,7 +21,7 @@ test "the marks in the lanes add up to the scores" {
   expect tab.texts(css(".lanes .score")) == ["6/6", "2/6", "3/6", "5/7", "5/6", "3/6"]
   expect tab.count(css(".trial .is-survives")) == 24
   expect tab.count(css(".trial .is-vanishes")) == 13
-  expect tab.count(css(".trial .is-unseen")) == 5
+  expect tab.count(css(".trial .is-cannot_be_judged")) == 5
   expect marks(tab, "Dry land only", "vanishes") == 2 and marks(tab, "All plants", "survives") == 0
 }
 
@@ -92,7 +92,7 @@ test "a line in the midst of sparse samples isn't called firm, where no lane has
   tab = open_tab(link_to(choice_of(plants: [:grasses, :mugwort, :cereals])))
   expect tab.texts(css(".zone-depths")) == ["0–424 cm", "432–760 cm"]
   expect tab.texts(css(".base")) == ["? Unplaced, between 208 and 648 cm"]
-  expect tab.count(css(".trial .is-unseen")) == 8
+  expect tab.count(css(".trial .is-cannot_be_judged")) == 8
 }
 
 test "a line that's lost among sparse samples is unplaced, though other choices have it too" {
@@ -100,7 +100,7 @@ test "a line that's lost among sparse samples is unplaced, though other choices 
   expect tab.texts(css(".zone-depths")) == ["0–424 cm", "432–760 cm"]
   expect tab.texts(css(".base")) == ["? Unplaced, between 184 and 672 cm"]
   expect tab.texts(css(".boundary .score")) == ["?"] and tab.texts(css(".lanes .score")) == ["?"]
-  expect tab.count(css(".trial")) == 8 and tab.count(css(".trial .is-unseen")) == 8
+  expect tab.count(css(".trial")) == 8 and tab.count(css(".trial .is-cannot_be_judged")) == 8
   expect tab.texts(css("#headline"))[0].starts_with("2 zones, with 0 of 1 boundary firm.")
 }
 
@@ -154,7 +154,7 @@ test "a pin that's wholly outside the selection has an empty lane, which still w
   tab = open_tab(link_to(crowded, pins: [choice_of(first: 60, last: 95)]))
   expect tab.texts(css(".lanes .score")) == crowded_scores
   expect tab.count(css(in_lane("Pin 1", ":is(.stretch, .hatched)"))) == 0
-  expect marks(tab, "Pin 1", "unseen") == 11
+  expect marks(tab, "Pin 1", "cannot_be_judged") == 11
 
   tab.click("Pin 1")
   expect tab.value("Top depth") == "480" and tab.value("Bottom depth") == "760"

@@ -4,7 +4,7 @@ import ./choice { Choice }
 import ./core { Core, Span }
 import ./helpers/made_up { all_of, core_of, likely_choice, opened_study }
 import ./invent { Seed, invent_core }
-import ./survival { Verdict, verdicts_in }
+import ./survival { Verdict, trial_verdicts }
 import ./trials { Trial, run_trials }
 import ./zones { Boundary, Zoning, find_zones }
 
@@ -30,7 +30,7 @@ fn has_one_plant(choice: Choice, core: Core) -> Bool {
 }
 
 fn plain_verdicts(mine: Zoning, trial: Trial, core: Core) -> List<Verdict> {
-  if has_one_plant(trial.choice, core) { return mine.boundaries.map(_ => Verdict.unseen) }
+  if has_one_plant(trial.choice, core) { return mine.boundaries.map(_ => Verdict.cannot_be_judged) }
 
   other = trial.zoning
   var my_unpaired = mine.boundaries, their_unpaired = other.boundaries
@@ -52,15 +52,19 @@ fn plain_verdicts(mine: Zoning, trial: Trial, core: Core) -> List<Verdict> {
 
   mine.boundaries.map(boundary => {
     if not my_unpaired.has(boundary) { return Verdict.survives }
-    if not can_judge(boundary, mine, other) { return :unseen }
-    if their_unpaired.any(found => touches(boundary, found)) { :unseen } else { :vanishes }
+    if not can_judge(boundary, mine, other) { return :cannot_be_judged }
+    if their_unpaired.any(found => touches(boundary, found)) {
+      :cannot_be_judged
+    } else {
+      :vanishes
+    }
   })
 }
 
 fn expect_plain_verdicts(core: Core, choice: Choice) {
   mine = find_zones(core, choice)
   for trial in run_trials(core, choice, [Choice { ..choice, min_grains: 10, zone_count: 12 }]) {
-    expect verdicts_in(trial, mine) == plain_verdicts(mine, trial, core)
+    expect trial_verdicts(mine, trial) == plain_verdicts(mine, trial, core)
   }
 }
 
@@ -88,7 +92,7 @@ test "so they do where thin zones and sparse runs crowd together" (one: u16, ano
   mine = find_zones(my_core, my_choice)
   (core, choice) = crowded_study(another)
   for trial in run_trials(core, choice, []) {
-    expect verdicts_in(trial, mine) == plain_verdicts(mine, trial, core)
+    expect trial_verdicts(mine, trial) == plain_verdicts(mine, trial, core)
   }
 }
 

@@ -1,5 +1,5 @@
 // A boundary's score, which adds up the trials' verdicts on it, and the standing that it earns.
-import ./survival { is_lost, is_placed, verdicts_in }
+import ./survival { is_unplaced, is_placed, trial_verdicts }
 import ./trials { Trial }
 import ./zones { Zoning }
 
@@ -10,22 +10,22 @@ pub data Support { found: Int, judged: Int, is_placed: Bool = true }
 // The support for each of my boundaries, from the top down.
 pub fn supports_for(mine: Zoning, trials: [Trial]) -> List<Support> {
   claim result.size == mine.boundaries.size
-  claim every at, support in result { support.is_placed == not is_lost(mine.boundaries[at]) }
+  claim every at, support in result { support.is_placed == not is_unplaced(mine.boundaries[at]) }
 
   claim every at, support in result {
     support.found
-      == trials.count(trial => trial.has_vote and verdicts_in(trial, mine)[at] == :survives)
+      == trials.count(trial => trial.has_vote and trial_verdicts(mine, trial)[at] == :survives)
   }
 
   claim every at, support in result {
     support.judged - support.found
-      == trials.count(trial => trial.has_vote and verdicts_in(trial, mine)[at] == :vanishes)
+      == trials.count(trial => trial.has_vote and trial_verdicts(mine, trial)[at] == :vanishes)
   }
 
-  votes = trials.filter(trial => trial.has_vote).map(trial => verdicts_in(trial, mine))
+  votes = trials.filter(trial => trial.has_vote).map(trial => trial_verdicts(mine, trial))
   List.filled_by(mine.boundaries.size, at => Support {
     found: votes.count(verdicts => verdicts[at] == :survives),
-    judged: votes.count(verdicts => verdicts[at] != :unseen),
+    judged: votes.count(verdicts => verdicts[at] != :cannot_be_judged),
     is_placed: is_placed(mine.boundaries[at]),
   })
 }

@@ -13,28 +13,31 @@ const max_drift = 2
 // place.
 const max_sparse = 4
 
-pub table Verdict | label: Str {
-  survives        | "survives"
-  vanishes        | "vanishes"
-  unseen          | "can't be judged"
+pub table Verdict  | label: Str {
+  survives         | "survives"
+  vanishes         | "vanishes"
+  cannot_be_judged | "can't be judged"
 }
 
 // What a trial says of each of my boundaries, from the top down.
-pub fn verdicts_in(trial: Trial, mine: Zoning) -> List<Verdict> {
+pub fn trial_verdicts(mine: Zoning, trial: Trial) -> List<Verdict> {
   claim result.size == mine.boundaries.size
 
   // A lone plant is 100% throughout, so it could never find a boundary. Any other trial judges by
   // its zoning.
   spec plants = trial.with_grains.plants
-  claim if result.any(verdict => verdict != :unseen) { plants.size != 1 }
-  claim if plants.size != 1 { result == verdicts_on(mine, trial.zoning) }
+  claim if result.any(verdict => verdict != :cannot_be_judged) { plants.size != 1 }
+  claim if plants.size != 1 { result == compare_zonings(mine, trial.zoning) }
 
-  if trial.with_grains.plants.size == 1 { return List.filled(mine.boundaries.size, Verdict.unseen) }
-  verdicts_on(mine, trial.zoning)
+  if trial.with_grains.plants.size == 1 {
+    return List.filled(mine.boundaries.size, Verdict.cannot_be_judged)
+  }
+
+  compare_zonings(mine, trial.zoning)
 }
 
 // What becomes of each of my boundaries in the other zoning, from the top down.
-fn verdicts_on(mine: Zoning, other: Zoning) -> List<Verdict> {
+fn compare_zonings(mine: Zoning, other: Zoning) -> List<Verdict> {
   claim never panics
   claim result.size == mine.boundaries.size
 
@@ -55,7 +58,7 @@ fn verdicts_on(mine: Zoning, other: Zoning) -> List<Verdict> {
 
   // A zoning that has left out or barely counted the samples on one side has no say.
   claim every at, boundary in mine.boundaries {
-    if result[at] != :unseen {
+    if result[at] != :cannot_be_judged {
       other.counted.any(sample => sample <= boundary.above)
         and other.counted.any(sample => sample >= boundary.below)
     }
@@ -75,14 +78,14 @@ fn verdicts_on(mine: Zoning, other: Zoning) -> List<Verdict> {
     }
   }
 
-  // A line that's lost among five or more sparse samples neither gets a vote nor gives one.
+  // A line that's unplaced among five or more sparse samples neither gets a vote nor gives one.
   claim every at, boundary in mine.boundaries {
-    if is_lost(boundary) { result[at] == :unseen }
+    if is_unplaced(boundary) { result[at] == :cannot_be_judged }
   }
 
   claim every at, boundary in mine.boundaries {
     if result[at] == :survives {
-      any found in other.boundaries { not is_lost(found) and share_a_sample(boundary, found) }
+      any found in other.boundaries { not is_unplaced(found) and share_a_sample(boundary, found) }
     }
   }
 
@@ -96,7 +99,8 @@ fn verdicts_on(mine: Zoning, other: Zoning) -> List<Verdict> {
   claim every at, boundary in mine.boundaries {
     (result[at] == :vanishes)
       == (result[at] != :survives
-        and is_seen(boundary, other)
+        and not is_unplaced(boundary)
+        and has_counts_around(other, boundary)
         and every theirs, found in other.boundaries {
           if share_a_sample(boundary, found) {
             any pair in paired { pair.theirs == theirs }
@@ -110,7 +114,7 @@ fn verdicts_on(mine: Zoning, other: Zoning) -> List<Verdict> {
   // No two of my lines are in the same place, so nothing goes before a pair of equal boundaries.
   prove every at, boundary in mine.boundaries {
     every theirs, found in other.boundaries {
-      if found == boundary and is_seen(boundary, other) {
+      if found == boundary and can_judge(other, boundary) {
         any pair in pairs { pair.mine == at }
       }
     }
@@ -118,17 +122,19 @@ fn verdicts_on(mine: Zoning, other: Zoning) -> List<Verdict> {
     prove possible.has(Pair { apart: 0, mine: at, theirs })
   }
 
-  List.filled_by(mine.boundaries.size, at => verdict_on(mine.boundaries[at], at, other, pairs))
+  List.filled_by(mine.boundaries.size, at => judge_boundary(mine.boundaries[at], at, other, pairs))
 }
 
-fn verdict_on(boundary: Boundary, at: Int, other: Zoning, pairs: [Pair]) -> Verdict {
+fn judge_boundary(boundary: Boundary, at: Int, other: Zoning, pairs: [Pair]) -> Verdict {
   if pairs.any(pair => pair.mine == at) { return :survives }
-  if not can_judge(other, boundary) { return :unseen }
+  if not can_judge(other, boundary) { return :cannot_be_judged }
 
   // Across a run of sparse samples, a boundary that touches this one can be unplaced or far off.
   // There's no telling whether they mark the same change, unless that one is spoken for.
   for theirs, found in other.boundaries {
-    if touch(boundary, found) and not pairs.any(pair => pair.theirs == theirs) { return :unseen }
+    if touch(boundary, found) and not pairs.any(pair => pair.theirs == theirs) {
+      return :cannot_be_judged
+    }
   }
 
   :vanishes
@@ -161,7 +167,7 @@ fn possible_pairs(mine: [Boundary], other: Zoning) -> List<Pair> {
 
 fn can_judge(other: Zoning, boundary: Boundary) -> Bool {
   claim never panics
-  claim result == is_seen(boundary, other)
+  claim result == (not is_unplaced(boundary) and has_counts_around(other, boundary))
 
   is_placed(boundary)
     and other.counted.any(sample => 0 <= boundary.above - sample <= reach)
@@ -169,23 +175,23 @@ fn can_judge(other: Zoning, boundary: Boundary) -> Bool {
 }
 
 spec fn may_pair(boundary: Boundary, found: Boundary, other: Zoning) -> Bool {
-  is_seen(boundary, other)
-    and not is_lost(found)
+  not is_unplaced(boundary)
+    and not is_unplaced(found)
+    and has_counts_around(other, boundary)
     and share_a_sample(boundary, found)
     and is_near(boundary, found)
 }
 
-// It's placed, and the other zoning has a well-counted sample within two on each side.
-spec fn is_seen(boundary: Boundary, other: Zoning) -> Bool {
-  not is_lost(boundary)
-    and (any sample in boundary.above - 2..=boundary.above { other.counted.has(sample) })
+// The other zoning has a well-counted sample within two on each side.
+spec fn has_counts_around(other: Zoning, boundary: Boundary) -> Bool {
+  (any sample in boundary.above - 2..=boundary.above { other.counted.has(sample) })
     and (any sample in boundary.below..=boundary.below + 2 { other.counted.has(sample) })
 }
 
 spec fn is_near(a: Boundary, b: Boundary) -> Bool { -2 <= a.cut - b.cut <= 2 }
 
 // Every sample between a boundary's two is sparse.
-pub spec fn is_lost(boundary: Boundary) -> Bool { boundary.above + 5 < boundary.below }
+pub spec fn is_unplaced(boundary: Boundary) -> Bool { boundary.above + 5 < boundary.below }
 
 spec fn share_a_sample(a: Boundary, b: Boundary) -> Bool {
   any sample in b.above..=b.below { a.above <= sample <= a.below }

@@ -8,7 +8,9 @@ fn zoned(letters: Str) -> Zoning {
   find_zones(core_of(letters), all_of(letters, zone_count: runs))
 }
 
-fn verdicts_of(mine: Str, theirs: Str) -> List<Verdict> { verdicts_on(zoned(mine), zoned(theirs)) }
+fn verdicts_of(mine: Str, theirs: Str) -> List<Verdict> {
+  compare_zonings(zoned(mine), zoned(theirs))
+}
 
 fn verdict_of(letters: Str) -> Verdict { verdicts_of("oooooppppp", letters)[0] }
 
@@ -20,8 +22,9 @@ test "a boundary may move by one sample, but not by two" {
 
 test "a boundary isn't judged across a long run of sparse samples, or past the selection" {
   expect verdict_of("ooo....ppp") == :survives
-  expect verdict_of("oo...ppppp") == :unseen and verdict_of("ooooo...pp") == :unseen
-  expect verdict_of("ooopp") == :unseen
+  expect verdict_of("oo...ppppp") == :cannot_be_judged
+    and verdict_of("ooooo...pp") == :cannot_be_judged
+  expect verdict_of("ooopp") == :cannot_be_judged
 }
 
 // What becomes of a boundary, as the change from oak to pine moves down past it.
@@ -34,17 +37,18 @@ fn verdicts_as_oaks_spread(mine: Str) -> List<Verdict> {
 test "a boundary across sparse samples survives only where a line is within two samples of its own" {
   // Its line is above sample 7.
   expect verdicts_as_oaks_spread("ooooo....ppppp") == [
-    :vanishes, :vanishes, :unseen, :survives, :survives, :survives, :unseen, :vanishes, :vanishes,
+    :vanishes, :vanishes, :cannot_be_judged, :survives, :survives, :survives, :cannot_be_judged,
+    :vanishes, :vanishes,
   ]
 }
 
 test "an unplaced boundary gets no vote either way" {
   wide = each("oooo.....ppppp", "ooo........ppp")
-  expect verdicts_as_oaks_spread(wide).all(verdict => verdict == :unseen)
+  expect verdicts_as_oaks_spread(wide).all(verdict => verdict == :cannot_be_judged)
 }
 
 test "another choice's unplaced boundary vouches for nothing" {
-  expect verdict_of("ooo....ppp") == :survives and verdict_of("ooo.....pp") == :unseen
+  expect verdict_of("ooo....ppp") == :survives and verdict_of("ooo.....pp") == :cannot_be_judged
 }
 
 test "one line vouches for the nearer side of a thin zone, and the other side vanishes" {
@@ -64,5 +68,5 @@ test "in a tie, my upper boundary is paired first, and with their upper one" {
 
 test "an unpaired line that touches a boundary keeps it from being judged, but a paired one doesn't" {
   expect verdicts_of("ooo....poooo", "oooooooopppp") == [:vanishes, :survives]
-  expect verdicts_of("ooo....pppoo", "oooooooopppp") == [:unseen, :vanishes]
+  expect verdicts_of("ooo....pppoo", "oooooooopppp") == [:cannot_be_judged, :vanishes]
 }
