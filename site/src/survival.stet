@@ -19,6 +19,31 @@ pub table Verdict  | label: Str {
   cannot_be_judged | "can't be judged"
 }
 
+// These are README.md's rules, for the claims. They share no code or figure with what they check.
+
+// Five or more sparse samples lie between its two well-counted ones.
+pub spec fn is_unplaced(boundary: Boundary) -> Bool { boundary.above + 5 < boundary.below }
+
+// The other zoning has a well-counted sample within two on each side.
+spec fn has_counts_around(other: Zoning, boundary: Boundary) -> Bool {
+  (any sample in boundary.above - 2..=boundary.above { other.counted.has(sample) })
+    and (any sample in boundary.below..=boundary.below + 2 { other.counted.has(sample) })
+}
+
+spec fn share_a_sample(a: Boundary, b: Boundary) -> Bool {
+  any sample in b.above..=b.below { a.above <= sample <= a.below }
+}
+
+spec fn is_near(a: Boundary, b: Boundary) -> Bool { -2 <= a.cut - b.cut <= 2 }
+
+spec fn may_pair(boundary: Boundary, found: Boundary, other: Zoning) -> Bool {
+  not is_unplaced(boundary)
+    and not is_unplaced(found)
+    and share_a_sample(boundary, found)
+    and is_near(boundary, found)
+    and has_counts_around(other, boundary)
+}
+
 // What a trial says of each of my boundaries, from the top down.
 pub fn trial_verdicts(mine: Zoning, trial: Trial) -> List<Verdict> {
   claim result.size == mine.boundaries.size
@@ -41,56 +66,8 @@ fn compare_zonings(mine: Zoning, other: Zoning) -> List<Verdict> {
   claim never panics
   claim result.size == mine.boundaries.size
 
-  // Both sides of a zone survive only if the other zoning has a line for each.
-  claim every lower in 0..result.size {
-    every upper in 0..lower {
-      if result[upper] == :survives and result[lower] == :survives {
-        any one, a in other.boundaries {
-          any another, b in other.boundaries {
-            one != another
-              and is_near(mine.boundaries[upper], a)
-              and is_near(mine.boundaries[lower], b)
-          }
-        }
-      }
-    }
-  }
-
-  // A zoning that has left out or barely counted the samples on one side has no say.
-  claim every at, boundary in mine.boundaries {
-    if result[at] != :cannot_be_judged {
-      other.counted.any(sample => sample <= boundary.above)
-        and other.counted.any(sample => sample >= boundary.below)
-    }
-  }
-
-  // A boundary that's found again in the same place is never said to vanish.
-  claim every at, boundary in mine.boundaries {
-    if other.boundaries.has(boundary) { result[at] != :vanishes }
-  }
-
-  claim if other.boundaries.is_empty() { not result.has(:survives) }
-
-  // It's never said to survive unless the other zoning draws a line within two samples of its own.
-  claim every at, boundary in mine.boundaries {
-    if result[at] == :survives {
-      any zone in 1..other.zones.size { (other.zones[zone].first - boundary.cut).abs() <= 2 }
-    }
-  }
-
-  // A line that's unplaced among five or more sparse samples neither gets a vote nor gives one.
-  claim every at, boundary in mine.boundaries {
-    if is_unplaced(boundary) { result[at] == :cannot_be_judged }
-  }
-
-  claim every at, boundary in mine.boundaries {
-    if result[at] == :survives {
-      any found in other.boundaries { not is_unplaced(found) and share_a_sample(boundary, found) }
-    }
-  }
-
-  // It survives if it's paired. Otherwise, if it can be judged, it vanishes unless an unpaired
-  // boundary of theirs touches it.
+  // A paired boundary survives. An unpaired one vanishes, unless it's unplaced, the other zoning
+  // lacks counts around it, or an unpaired boundary of theirs touches it.
   spec paired = pair_off(possible_pairs(mine.boundaries, other))
   claim every at in 0..result.size {
     (result[at] == :survives) == any pair in paired { pair.mine == at }
@@ -106,6 +83,26 @@ fn compare_zonings(mine: Zoning, other: Zoning) -> List<Verdict> {
             any pair in paired { pair.theirs == theirs }
           }
         })
+  }
+
+  // Whatever the rule, both sides of a zone survive only if the other zoning has a line for each.
+  claim every lower in 0..result.size {
+    every upper in 0..lower {
+      if result[upper] == :survives and result[lower] == :survives {
+        any one, a in other.boundaries {
+          any another, b in other.boundaries {
+            one != another
+              and is_near(mine.boundaries[upper], a)
+              and is_near(mine.boundaries[lower], b)
+          }
+        }
+      }
+    }
+  }
+
+  // And a boundary that's found again in the same place is never said to vanish.
+  claim every at, boundary in mine.boundaries {
+    if other.boundaries.has(boundary) { result[at] != :vanishes }
   }
 
   possible = possible_pairs(mine.boundaries, other)
@@ -172,29 +169,6 @@ fn can_judge(other: Zoning, boundary: Boundary) -> Bool {
   is_placed(boundary)
     and other.counted.any(sample => 0 <= boundary.above - sample <= reach)
     and other.counted.any(sample => 0 <= sample - boundary.below <= reach)
-}
-
-spec fn may_pair(boundary: Boundary, found: Boundary, other: Zoning) -> Bool {
-  not is_unplaced(boundary)
-    and not is_unplaced(found)
-    and has_counts_around(other, boundary)
-    and share_a_sample(boundary, found)
-    and is_near(boundary, found)
-}
-
-// The other zoning has a well-counted sample within two on each side.
-spec fn has_counts_around(other: Zoning, boundary: Boundary) -> Bool {
-  (any sample in boundary.above - 2..=boundary.above { other.counted.has(sample) })
-    and (any sample in boundary.below..=boundary.below + 2 { other.counted.has(sample) })
-}
-
-spec fn is_near(a: Boundary, b: Boundary) -> Bool { -2 <= a.cut - b.cut <= 2 }
-
-// Every sample between a boundary's two is sparse.
-pub spec fn is_unplaced(boundary: Boundary) -> Bool { boundary.above + 5 < boundary.below }
-
-spec fn share_a_sample(a: Boundary, b: Boundary) -> Bool {
-  any sample in b.above..=b.below { a.above <= sample <= a.below }
 }
 
 pub fn is_placed(boundary: Boundary) -> Bool { boundary.below - boundary.above - 1 <= max_sparse }
