@@ -11,7 +11,6 @@
   --rule: light-dark(#cfc8b8, #4a483f);
   --fragile: light-dark(#b3264a, #ff8fa9);
   --sparse: light-dark(#c2571a, #f0925a);
-  --rare: #8c8c8c;
 
   /* The rulers and the diagram stand side by side, and share these heights. */
   --head: 5rem;

@@ -2,8 +2,9 @@
 // down is a place on the scale.
 import ./choice { Choice }
 import ./core { Span }
-import ./counts { Counts }
-import ./profiles { Profile, profiles_of }
+import ./counts { Counts, Share }
+import ./profiles { Profile, joint_shares, profiles_of }
+import ./rare { Entry }
 import ./scale { Scale }
 
 // What's hatched, wherever a choice is drawn.
@@ -17,19 +18,20 @@ pub fn sparse_runs(samples: [Counts], choice: Choice) -> List<Span> {
   runs(profiles_of(samples, choice.sum, choice.min_grains), choice.selection, true)
 }
 
-// The longest runs of selected samples that are all sparse, or all well counted.
-fn runs(profiles: [Profile?], selection: Span, is_sparse: Bool) -> List<Span> {
-  require selection.last < profiles.size
+// The longest runs of selected samples that are all sparse, or all well counted. A sparse sample is
+// one that has no figure.
+fn runs<T>(figures: [T?], selection: Span, is_sparse: Bool) -> List<Span> {
+  require selection.last < figures.size
   claim every sample: Int {
     result.any(run => run.has(sample))
-      == (selection.has(sample) and (profiles[sample] is none) == is_sparse)
+      == (selection.has(sample) and (figures[sample] is none) == is_sparse)
   }
 
   claim every at in 1..result.size { result[at - 1].last + 1 < result[at].first }
 
   var found = List<Span>()
   for sample in selection.first..=selection.last {
-    if (profiles[sample] is none) != is_sparse { continue }
+    if (figures[sample] is none) != is_sparse { continue }
     if found.last()?.last == sample - 1 {
       found[found.size - 1].last = sample
     } else {
@@ -40,32 +42,51 @@ fn runs(profiles: [Profile?], selection: Span, is_sparse: Bool) -> List<Span> {
   found
 }
 
-// The area from zero to the combined percentage of the chosen plants numbered `from` up to `to`. It
-// breaks off at sparse samples, so that it never shows a figure that can't be trusted.
-pub fn silhouette(profiles: [Profile?], scale: Scale, from: Int, to: Int) -> Text {
-  var path = ""
-  for run in runs(profiles, scale.selection, false) {
-    (top, bottom) = (scale.top(run.first), scale.bottom(run.last))
-    path.add("M0,{top}L{percent(profiles[run.first], from, to)},{top}")
-    for sample in run.first..=run.last {
-      path.add("L{percent(profiles[sample], from, to)},{scale.middle(sample)}")
-    }
+// A share of each of the core's samples, or none where it's sparse.
+pub type Curve = List<Share?>
 
-    path.add("L{percent(profiles[run.last], from, to)},{bottom}L0,{bottom}Z")
+// It's none for a plant that's left out. `profiles` are those of the samples, by the same choice.
+pub fn curve_of(entry: Entry, samples: [Counts], profiles: [Profile?], choice: Choice) -> Curve? {
+  match entry {
+    :single(plant) => {
+      at = try choice.sum.plants.find(plant)
+      some(profiles.map(profile => profile?.shares[at]))
+    }
+    :rare(plants) => joint_shares(samples, plants, choice.sum, choice.min_grains)
+  }
+}
+
+// The area from zero to the curve.
+pub fn silhouette(curve: Curve, scale: Scale) -> Text {
+  outline(curve, scale, share => share.fraction())
+}
+
+// The area from zero to the sum of the first `plants` chosen plants.
+pub fn stacked_silhouette(profiles: [Profile?], scale: Scale, plants: Int) -> Text {
+  outline(profiles, scale, profile => profile.shares[..plants].sum(share => share.fraction()))
+}
+
+// It breaks off at sparse samples, so that it never shows a figure that can't be trusted.
+fn outline<T>(figures: [T?], scale: Scale, fraction_of: fn(T) -> F64) -> Text {
+  var path = ""
+  for run in runs(figures, scale.selection, false) {
+    percents = run.samples().map(sample => {
+      figure = figures[sample] else panic("curves only run through well-counted samples")
+      (100.0 * fraction_of(figure)).round_to(2)
+    })
+
+    (top, bottom) = (scale.top(run.first), scale.bottom(run.last))
+    path.add("M0,{top}L{percents[0]},{top}")
+    for at, percent in percents { path.add("L{percent},{scale.middle(run.first + at)}") }
+    path.add("L{percents[percents.size - 1]},{bottom}L0,{bottom}Z")
   }
 
   path
 }
 
-fn percent(profile: Profile?, from: Int, to: Int) -> F64 {
-  counted = profile else panic("curves only run through well-counted samples")
-  (100.0 * counted.shares[from..to].sum(share => share.fraction())).round_to(2)
-}
-
-// How wide the column of the chosen plant numbered `at` has to be, in whole tens of percent. Its
-// name needs at least two.
-pub fn column_width(profiles: [Profile?], selection: Span, at: Int) -> Int {
-  shares = profiles[selection.first..selection.last + 1].filter_map(it => it?.shares[at])
+// How wide a curve's column has to be, in whole tens of percent. Its name needs at least two.
+pub fn column_width(curve: Curve, selection: Span) -> Int {
+  shares = curve[selection.first..selection.last + 1].filter_map(share => share)
   tens = shares.map(share => (10 * share.grains).ceil_div(share.total)).max() else 0
   10 * max(tens, 2)
 }

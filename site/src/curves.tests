@@ -5,17 +5,21 @@ import ./species { Species }
 const pond = core_of("og..s")
 const span = Span { first: 0, last: 4 }
 const made = profiles_of(pond.counts(), sum_of(Species.all), 100)
-const oak = Species.oak.plant()
+
+fn curve(plant: Species) -> Curve {
+  curve_of(:single(plant.plant()), pond.counts(), made, Choice.of_whole(pond))
+    else panic("it's chosen")
+}
 
 test "a silhouette follows the percentages, and breaks off at sparse samples" {
   expect runs(made, span, true) == [Span { first: 2, last: 3 }]
-  expect silhouette(made, Scale(pond, :depth, span), oak, oak + 1)
+  expect silhouette(curve(:oak), Scale(pond, :depth, span))
     == "M0,0L75,0L75,10L10,30L10,40L0,40Z" + "M0,80L15,80L15,90L15,100L0,100Z"
 }
 
 test "a column fits its plant's highest trusted percentage" {
-  expect [Species.oak, :sedges, :heather].map(plant => column_width(made, span, plant.plant()))
+  expect [Species.oak, :sedges, :heather].map(plant => column_width(curve(plant), span))
     == [80, 80, 20]
-  expect column_width(made, Span { first: 1, last: 4 }, oak) == 20
-  expect column_width(made, span, Species.hazel.plant()) == 30
+  expect column_width(curve(:oak), Span { first: 1, last: 4 }) == 20
+  expect column_width(curve(:hazel), span) == 30
 }

@@ -67,7 +67,6 @@
 .plant .foot { justify-content: end; }
 .plant.left-out { flex-basis: 11px; }
 .plant.left-out .plot { background: var(--muted); box-shadow: none; }
-.rare path { fill: var(--rare); }
 
 .slanted {
   position: absolute;

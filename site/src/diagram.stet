@@ -1,10 +1,8 @@
 // The pollen diagram. Its columns all share one scale, which runs down the core.
-import ./curves { bars, column_width, silhouette }
+import ./curves { Curve, bars, column_width, curve_of, silhouette, stacked_silhouette }
 import ./name_room { NameRoom }
-import ./plants { Plant, Taxon }
 import ./probe { Probe }
-import ./profiles { joint_profiles }
-import ./rare { rare_label }
+import ./rare { Entry, rare_label }
 import ./scale { longest_label }
 import ./score { Score }
 import ./spacing { spread }
@@ -18,40 +16,27 @@ const score_room = 3.4
 
 live ticks = study.scale.ticks(11)
 
-// The width of each chosen plant's column, in percent.
-live widths = List.filled_by(
-  study.choice.sum.plants.size,
-  at => column_width(study.profiles, study.choice.selection, at),
-)
+// The width is in percent. A plant that's left out has no curve, and takes none.
+data Column { entry: Entry, curve: Curve?, width: Int }
 
-live rare_profiles = if study.listing.rare.is_empty() {
-  none
-} else {
-  some(joint_profiles(study.counts, study.listing.rare, study.choice.sum, study.choice.min_grains))
-}
-
-live rare_width = @rare_profiles.map(it => column_width(it, study.choice.selection, 0)) else 0
-
-fn width_of(plant: Plant) -> Int {
-  study.choice.sum.plants.find(plant).map(at => @widths[at]) else 0
-}
+live columns = study.entries.map(entry => {
+  curve = curve_of(entry, study.counts, study.profiles, study.choice)
+  Column { entry, curve, width: curve.map(it => column_width(it, study.choice.selection)) else 0 }
+})
 
 pub view Diagram() {
   <div
     class="frame"
     style.--label-length={longest_label(@ticks)}
-    style.--plants={study.listing.alone.size + Int(@rare_profiles is not none)}
-    style.--left-out={study.flora.taxa.size - @widths.size}
-    style.--percent={study.listing.alone.sum(plant => width_of(plant)) + @rare_width}
+    style.--plants={@columns.size}
+    style.--left-out={@columns.count(column => column.curve is none)}
+    style.--percent={@columns.sum(column => column.width)}
   >
     <div class="scroller">
       <div class="diagram">
         <AxisColumn/>
         <StackColumn/>
-        for plant in study.listing.alone {
-          <PlantColumn plant={plant} taxon={study.flora.taxa[plant]}/>
-        }
-        <RareColumn/>
+        for column in @columns key column.entry.plant() { <EntryColumn column={column}/> }
         <GrainsColumn/>
         <ZonesColumn/>
         <TreeColumn/>
@@ -91,7 +76,7 @@ view StackColumn() {
         <path
           class="layer-{plant}"
           fill={study.flora.taxa[plant].color}
-          d={silhouette(study.profiles, study.scale, 0, at + 1)}
+          d={stacked_silhouette(study.profiles, study.scale, at + 1)}
         />
       }
     </svg>
@@ -100,43 +85,42 @@ view StackColumn() {
 }
 
 // A column's width follows its range, so a percent is equally wide in all of them.
-view PlantColumn(plant: Plant, taxon: Taxon) {
-  live place_in_sum = study.choice.sum.plants.find(plant)
-  live is_chosen = @place_in_sum is not none
-  live width = width_of(plant)
+view EntryColumn(column: Column) {
+  Column { entry, curve, width } = column
 
-  <div class="column plant plant-{plant}" class.left-out={not @is_chosen} style.flex-grow={@width}>
-    <div class="head">
-      <button
-        class="plain slanted"
-        aria-pressed={@is_chosen}
-        data-tip={taxon.latin}
-        on.click={study.toggle_plant(plant)}
-      >
-        {taxon.label}
-      </button>
-    </div>
-    <svg class="plot" viewBox="0 0 {@width} 100" preserveAspectRatio="none" aria-hidden="true">
-      if @place_in_sum is some(at) {
-        <path fill={taxon.color} d={silhouette(study.profiles, study.scale, at, at + 1)}/>
+  <div
+    class={if entry is :single(plant) { "column plant plant-{plant}" } else { "column plant rare" }}
+    class.left-out={curve is none}
+    style.flex-grow={width}
+  >
+    <div class="head"><EntryName entry={entry}/></div>
+    <svg class="plot" viewBox="0 0 {width} 100" preserveAspectRatio="none" aria-hidden="true">
+      if curve is some(shares) {
+        <path fill={entry.color(study.flora)} d={silhouette(shares, study.scale)}/>
       }
     </svg>
     <div class="foot">
-      if @is_chosen { <span>"{@width}"</span> }
+      if curve is not none { <span>"{width}"</span> }
     </div>
   </div>
 }
 
-view RareColumn() {
-  profiles = @rare_profiles else return
+// Only a single plant can be clicked in or out of the sum.
+view EntryName(entry: Entry) {
+  live label = entry.label(study.flora)
 
-  <div class="column plant rare" style.flex-grow={@rare_width}>
-    <div class="head"><span class="slanted">{rare_label}</span></div>
-    <svg class="plot" viewBox="0 0 {@rare_width} 100" preserveAspectRatio="none" aria-hidden="true">
-      <path d={silhouette(profiles, study.scale, 0, 1)}/>
-    </svg>
-    <div class="foot"><span>"{@rare_width}"</span></div>
-  </div>
+  if entry is :single(plant) {
+    <button
+      class="plain slanted"
+      aria-pressed={study.choice.sum.has(plant)}
+      data-tip={entry.latin(study.flora)}
+      on.click={study.toggle_plant(plant)}
+    >
+      {@label}
+    </button>
+  } else {
+    <span class="slanted">{@label}</span>
+  }
 }
 
 view GrainsColumn() {
@@ -218,17 +202,19 @@ view SparseBands() {
 }
 
 pub view RareLine() {
-  live rare = study.listing.rare
-
   if study.combines_rare {
     <p id="rare-line" class="note">
-      if @rare.is_empty() { "No plants to combine." } else { "{rare_label}:" }
-      for plant in @rare {
-        " "
-        <span>
-          {study.flora.taxa[plant].label}
-          if plant != @rare.last() { "," }
-        </span>
+      if study.entries.last() is some(:rare(plants)) {
+        "{rare_label}:"
+        for plant in plants {
+          " "
+          <span>
+            {study.flora.taxa[plant].label}
+            if plant != plants.last() { "," }
+          </span>
+        }
+      } else {
+        "No plants to combine."
       }
     </p>
   }

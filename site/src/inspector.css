@@ -18,7 +18,6 @@
 .tally .grains { padding-right: 0.15rem; color: var(--muted-foreground); }
 .tally .left-out { color: var(--muted-foreground); }
 .tally .left-out i { visibility: hidden; }
-.tally .rare i { background-color: var(--rare); }
 
 /* Its words couldn't be read over stripes at full strength. */
 @media (forced-colors: active) { .too-few { --stripe: color-mix(in srgb, var(--sparse) 38%, transparent); } }

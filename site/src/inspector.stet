@@ -1,8 +1,7 @@
 // One sample's grains, and the percentages that come from them.
 import ./core { Span }
-import ./counts { Counts, Share }
-import ./plants { Plant, Taxon }
-import ./rare { rare_label }
+import ./counts { Counts }
+import ./rare { Entry }
 import ./slide { dot_width, scatter_grains }
 import ./study
 import ./words { ages_of, depths_of, zone_letter }
@@ -51,10 +50,9 @@ pub view SamplePanel() {
         class.long-names={study.flora.taxa.any(taxon => taxon.label.char_count() > 10)}
         aria-label="Grains and percentage of each plant"
       >
-        for plant in study.listing.alone {
-          <PlantCount plant={plant} taxon={study.flora.taxa[plant]} counts={@counts}/>
+        for entry in study.entries key entry.plant() {
+          <EntryCount entry={entry} counts={@counts}/>
         }
-        if not study.listing.rare.is_empty() { <RareCount counts={@counts}/> }
       </ul>
     </div>
   </section>
@@ -76,28 +74,15 @@ view Slide(counts: Counts) {
   </svg>
 }
 
-view PlantCount(plant: Plant, taxon: Taxon, counts: Counts) {
-  <li class="count-{plant}" class.left-out={not study.choice.sum.has(plant)}>
-    <i style.background-color={taxon.color}></i>
-    <span class="label" data-tip={taxon.latin}>{taxon.label}</span>
-    <Figures grains={counts.of(plant)} share={counts.share(plant, study.choice.sum)}/>
-  </li>
-}
+view EntryCount(entry: Entry, counts: Counts) {
+  live sum = study.choice.sum
 
-view RareCount(counts: Counts) {
-  <li class="rare">
-    <i></i>
-    <span class="label">{rare_label}</span>
-    <Figures
-      grains={counts.joint_grains(study.listing.rare, study.choice.sum)}
-      share={counts.joint_share(study.listing.rare, study.choice.sum)}
-    />
+  <li class.left-out={entry.is_left_out(@sum)}>
+    <i style.background-color={entry.color(study.flora)}></i>
+    <span class="label" data-tip={entry.latin(study.flora)}>{entry.label(study.flora)}</span>
+    <span class="grains">"{entry.grains(counts, @sum)}"</span>
+    <b>
+      if entry.share(counts, @sum) is some(share) { "{share.percent()}%" } else { "–" }
+    </b>
   </li>
-}
-
-view Figures(grains: Int, share: Share?) {
-  <span class="grains">"{grains}"</span>
-  <b>
-    if share is some(known) { "{known.percent()}%" } else { "–" }
-  </b>
 }

@@ -6,7 +6,7 @@ import ./plants { Plant, PollenSum }
 // The fewest grains of the chosen plants that a sample needs.
 pub type MinGrains = Int where 10 <= it <= 400
 
-// It has a share for each chosen plant, in their order, or just one if it's from `joint_profiles`.
+// It has a share for each chosen plant, in their order.
 pub type Profile { pub readonly shares: List<Share> }
 
 spec fn has_shares_of(profile: Profile, counts: Counts, sum: PollenSum) -> Bool {
@@ -32,24 +32,23 @@ pub fn profiles_of(samples: [Counts], sum: PollenSum, min_grains: MinGrains) -> 
   samples.map(counts => profile_of(counts, sum, min_grains))
 }
 
-// Profiles of several plants taken as one, to be drawn as any other plant is.
-pub fn joint_profiles(
+// The share that several plants have together in each sample, or none where it's sparse.
+pub fn joint_shares(
   samples: [Counts],
   plants: [Plant],
   sum: PollenSum,
   min_grains: MinGrains,
-) -> List<Profile?> {
+) -> List<Share?> {
   claim result.size == samples.size
   claim every at, counts in samples { (result[at] is none) == (counts.total(sum) < min_grains) }
   claim every at, counts in samples {
-    if result[at] is some(profile) {
-      profile.shares.size == 1 and counts.joint_share(plants, sum) == profile.shares[0]
-    }
+    if result[at] is some(share) { counts.joint_share(plants, sum) == share }
   }
 
-  samples.map(counts => {
-    if counts.total(sum) < min_grains { return none }
-    some(Profile { shares: [try counts.joint_share(plants, sum)] })
+  samples.map(counts => if counts.total(sum) < min_grains {
+    none
+  } else {
+    counts.joint_share(plants, sum)
   })
 }
 

@@ -1,16 +1,89 @@
 // Which plants are shown by themselves, and which are combined as "Rare plants".
+import colors { Color }
 import ./choice { Choice }
 import ./core { Core }
-import ./counts { Counts }
-import ./plants { Plant, PollenSum }
+import ./counts { Counts, Share }
+import ./plants { Flora, Plant, PollenSum }
 
 pub const rare_label = "Rare plants"
+const rare_color = colors.rgb(140, 140, 140)
 
-// Both are in the plants' usual order. If nothing is combined, `rare` is empty.
-pub type Listing { pub readonly alone: List<Plant>, pub readonly rare: List<Plant> }
+// What has a column in the diagram, a row in a sample's list, and two cells in "Download samples".
+pub type Entry = single(Plant) | rare(List<Plant>)
+
+// It's none for the rare plants.
+pub fn Entry.plant(self) -> Plant? {
+  if self is :single(plant) { plant } else { none }
+}
+
+pub fn Entry.label(self, flora: Flora) -> Text {
+  if self is :single(plant) { flora.taxa[plant].label } else { rare_label }
+}
+
+pub fn Entry.color(self, flora: Flora) -> Color {
+  if self is :single(plant) { flora.taxa[plant].color } else { rare_color }
+}
+
+pub fn Entry.latin(self, flora: Flora) -> Text? { flora.taxa[try @plant()].latin }
+
+// Only chosen plants can be rare, so their entry is never left out.
+pub fn Entry.is_left_out(self, sum: PollenSum) -> Bool {
+  self is :single(plant) and not sum.has(plant)
+}
+
+pub fn Entry.grains(self, counts: Counts, sum: PollenSum) -> Int {
+  claim if self is :single(plant) { result == counts.of(plant) }
+  claim if self is :rare(plants) { result == counts.joint_grains(plants, sum) }
+
+  match self {
+    :single(plant) => counts.of(plant)
+    :rare(plants) => counts.joint_grains(plants, sum)
+  }
+}
+
+pub fn Entry.share(self, counts: Counts, sum: PollenSum) -> Share? {
+  claim if self is :single(plant) { result == counts.share(plant, sum) }
+  claim if self is :rare(plants) { result == counts.joint_share(plants, sum) }
+
+  match self {
+    :single(plant) => counts.share(plant, sum)
+    :rare(plants) => counts.joint_share(plants, sum)
+  }
+}
+
+// Both are in the plants' usual order. If nothing is combined, `rare` is empty. Other files only
+// see the entries.
+pub type Listing { alone: List<Plant>, rare: List<Plant> }
+
+// Each of `alone` has its own, in order, and then any rare plants share one.
+spec fn are_entries_for(entries: [Entry], alone: [Plant], rare: [Plant]) -> Bool {
+  entries.size == alone.size + (if rare.is_empty() { 0 } else { 1 })
+    and (every at, plant in alone { entries[at] == :single(plant) })
+    and (rare.is_empty() or (entries[alone.size] is :rare(plants) and plants == rare))
+}
+
+// Those of the diagram and a sample's list, which have the plants that are left out too.
+pub fn Listing.entries(self) -> List<Entry> {
+  claim are_entries_for(result, @alone, @rare)
+
+  @with_rare_last(@alone)
+}
+
+// Those of "Download samples".
+pub fn Listing.chosen_entries(self, sum: PollenSum) -> List<Entry> {
+  claim are_entries_for(result, @chosen_alone(sum), @rare)
+
+  @with_rare_last(@chosen_alone(sum))
+}
+
+fn Listing.with_rare_last(self, plants: [Plant]) -> List<Entry> {
+  var entries = plants.map(plant => Entry.single(plant))
+  if not @rare.is_empty() { entries.push(:rare(@rare)) }
+  entries
+}
 
 // The chosen plants that aren't combined.
-pub fn Listing.chosen_alone(self, sum: PollenSum) -> List<Plant> {
+fn Listing.chosen_alone(self, sum: PollenSum) -> List<Plant> {
   claim every plant: Plant {
     result.has(plant) == (sum.has(plant) and not @rare.has(plant))
   }

@@ -46,7 +46,7 @@ test "a percentage that only rounds to 2.0 is under 2" {
   expect rare_names(core, Choice.of_whole(core)) == ["Elm", "Ash"]
 }
 
-// This works from the ticket's words, a plant at a time.
+// This works from README.md's words, a plant at a time.
 fn plain_rare(core: Core, choice: Choice) -> List<Plant> {
   trusted = choice.selection.samples()
     .map(at => choice.sum.plants.map(plant => core.samples[at].counts.of(plant)))

@@ -6,7 +6,7 @@ import ./counts { Counts, Share, pooled }
 import ./depth { write_depth }
 import ./plants { Plant, PollenSum }
 import ./profiles { profile_of }
-import ./rare { Listing, list_plants, rare_label }
+import ./rare { Listing, list_plants }
 import ./words { zone_letter }
 import ./zones { find_zones }
 
@@ -51,8 +51,7 @@ fn shares_found(counts: Counts, sum: PollenSum) -> List<(Plant, Share)> {
 // plants that are combined come last, as one.
 pub fn samples_csv(core: Core, choice: Choice, combines_rare: Bool = false) -> Text {
   listing = list_plants(core, choice, combines_rare)
-  var names = listing.chosen_alone(choice.sum).map(plant => core.flora.taxa[plant].label)
-  if not listing.rare.is_empty() { names.push(rare_label) }
+  names = listing.chosen_entries(choice.sum).map(entry => entry.label(core.flora))
   var headings = csv.Writer.for_people(',')
   headings.write_row(
     ["Depth (cm)", "Age (years ago)", "Zone", "Pollen sum", "Too few grains"]
@@ -99,27 +98,17 @@ fn sample_row(sample: Sample, age: Int, zone: Int, choice: Choice, listing: List
 }
 
 fn plant_cells(counts: Counts, sum: PollenSum, listing: Listing) -> List<Text> {
-  spec alone = listing.chosen_alone(sum)
-  claim result.size == 2 * alone.size + if listing.rare.is_empty() { 0 } else { 2 }
-  claim every at, plant in alone {
-    result[2 * at] == "{counts.of(plant)}"
-      and result[2 * at + 1] == (counts.share(plant, sum)?.percent() else "")
-  }
-
-  claim if not listing.rare.is_empty() {
-    result[2 * alone.size] == "{counts.joint_grains(listing.rare, sum)}"
-      and result[2 * alone.size + 1] == (counts.joint_share(listing.rare, sum)?.percent() else "")
+  spec entries = listing.chosen_entries(sum)
+  claim result.size == 2 * entries.size
+  claim every at, entry in entries {
+    result[2 * at] == "{entry.grains(counts, sum)}"
+      and result[2 * at + 1] == (entry.share(counts, sum)?.percent() else "")
   }
 
   var cells = List<Text>()
-  for plant in listing.chosen_alone(sum) {
-    cells.push("{counts.of(plant)}")
-    cells.push(counts.share(plant, sum)?.percent() else "")
-  }
-
-  if not listing.rare.is_empty() {
-    cells.push("{counts.joint_grains(listing.rare, sum)}")
-    cells.push(counts.joint_share(listing.rare, sum)?.percent() else "")
+  for entry in listing.chosen_entries(sum) {
+    cells.push("{entry.grains(counts, sum)}")
+    cells.push(entry.share(counts, sum)?.percent() else "")
   }
 
   cells

@@ -37,7 +37,7 @@ pub live counts = @core.counts()
 pub live totals = @counts.map(found => found.total(@choice.sum))
 pub live profiles = profiles_of(@counts, @choice.sum, @choice.min_grains)
 pub live hatching = sparse_runs(@counts, @choice)
-pub live listing = list_plants(@core, @choice, @combines_rare)
+pub live entries = list_plants(@core, @choice, @combines_rare).entries()
 pub live zoning = find_zones(@core, @choice)
 pub live trials = run_trials(@core, @choice, @current.pinned.choices)
 pub live supports = supports_for(@zoning, @trials)
