@@ -4,7 +4,6 @@ import icons { Icon }
 import widgets/range_slider { Range }
 import ./choice { ZoneCount, max_zones }
 import ./core { Span }
-import ./invent { spacing_cm }
 import ./plants { Coverage, Group }
 import ./profiles { MinGrains }
 import ./scale { Axis }
@@ -55,8 +54,7 @@ table pressed_state(coverage: Coverage) -> Literal {
 
 // This does what the rulers do, for a keyboard too.
 pub view DepthSlider() {
-  // A step is one sample. An invented core's are evenly spaced, so there it counts centimeters.
-  live step = if study.source is :invented(_) { spacing_cm } else { 1 }
+  live step = study.traits.slider_step
   live selection = study.choice.selection
   var depths = Range { low: @step * @selection.first, high: @step * @selection.last }
 

@@ -28,14 +28,7 @@ action open_core(file: File) {
 }
 
 fn save_core() {
-  name = if study.source is :invented(seed) { "{study.core.name} {seed}" } else { name_stem() }
-  Files.download(File([write_core(study.core)], "{name}.csv"))
-}
-
-// The opened file's name, without its ".csv".
-pub fn name_stem() -> Text {
-  (stem, ending) = study.core.name.cut_last('.')
-  if ending?.lower_ascii() == "csv" { stem } else { study.core.name }
+  Files.download(File([write_core(study.core)], study.traits.saved_name))
 }
 
 pub view FileButtons() {

@@ -13,10 +13,7 @@ pub view Masthead() {
   <header class="masthead">
     <hgroup>
       <h1>"Pollen Core Zones"</h1>
-      <p id="lake">
-        {study.core.name}
-        if study.source is :invented(seed) { ", invented core no. {seed}" }
-      </p>
+      <p id="lake">{study.traits.title}</p>
     </hgroup>
     <div class="row">
       <button

@@ -118,11 +118,7 @@ view Ribbon() {
   live selection = study.choice.selection
   live tops = (@by_depth.top(@selection.first), @by_age.top(@selection.first))
   live bottoms = (@by_depth.bottom(@selection.last), @by_age.bottom(@selection.last))
-
-  // An invented core's first date is only the lake bed, which is today.
-  live dated = study.core.ages.datings[Int(study.source is :invented(_))..].filter(
-    it => @by_depth.has(centimeters(it.depth))
-  )
+  live dated = study.traits.marked_dates.filter(it => @by_depth.has(centimeters(it.depth)))
   live datings =
     @dated.map(it => (it, @by_depth.place(centimeters(it.depth)), @by_age.place(F64(it.age))))
 

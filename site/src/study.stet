@@ -30,6 +30,7 @@ pub live axis = @current.axis
 pub live combines_rare = @current.combines_rare
 
 pub live core = @source.core()
+pub live traits = @source.traits(@core)
 pub live flora = @core.flora
 pub live all_plants = PollenSum.of(@flora.plants())
 pub live whole_core = @core.whole()
@@ -70,7 +71,7 @@ task report_bad_link {
 // Whether a reload would lose the opened core that's shown.
 pub var is_unkept = false
 
-fn keep_shown_core() { @is_unkept = @source is :opened(_) and not keep(@core) }
+fn keep_shown_core() { @is_unkept = @traits.needs_keeping and not keep(@core) }
 
 // Another tab may have kept its own core since this one was last used.
 task keep_on_change {

@@ -4,7 +4,6 @@ import fields
 import icons { Icon }
 import extra/data_table
 import ./core { Span }
-import ./files { name_stem }
 import ./report { leading_plants, samples_csv }
 import ./score { Score }
 import ./study
@@ -21,13 +20,7 @@ live rows = List.filled_by(study.zoning.zones.size, index => ZoneRow {
 
 fn download() {
   text = samples_csv(study.core, study.choice, combines_rare: study.combines_rare)
-  name = if study.source is :invented(seed) {
-    "pollen-core-{seed}"
-  } else {
-    "{name_stem()}-samples"
-  }
-
-  Files.download(File([text], "{name}.csv"))
+  Files.download(File([text], study.traits.samples_name))
 }
 
 pub view ZonesPanel() {
