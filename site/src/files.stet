@@ -4,6 +4,7 @@ import icons { Icon }
 import uploads
 import ./core_reader { read_core }
 import ./core_writer { write_core }
+import ./kept
 import ./study
 
 // Why the last file that was tried wasn't opened.
@@ -44,7 +45,7 @@ pub view FileButtons() {
 }
 
 pub view FileProblem() {
-  if study.is_unkept {
+  if kept.is_unkept {
     <div class="alert warning">
       <p role="alert">
         "This browser can't keep {study.core.name}, so you'll have to open it again after a reload."

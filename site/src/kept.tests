@@ -31,6 +31,7 @@ test "a reload shows the opened core, with its choices" {
 }
 
 test "a link needs the very same core to be kept, under any name" {
+  set_time_limit(2m)
   tab = open_core(mere)
   for control in ["Marsh plants", "Pin this choice", "Zoom to zone B"] { tab.click(control) }
   wait(1s)

@@ -1,13 +1,10 @@
-// What the analyst has chosen, and all that follows from it.
-import router
+// What the analyst has chosen, all that follows from it, and the steps that can be undone.
 import extra/undo
-import widgets/toasts
+import ./address { linked_setup }
 import ./choice { Choice, ZoneCount }
 import ./core { Core, Span }
 import ./curves { sparse_runs }
 import ./invent { max_seed }
-import ./kept { keep, kept_source }
-import ./link { needs_its_file, read_setup, write_setup }
 import ./plants { Group, Plant, PollenSum }
 import ./profiles { MinGrains, profiles_of }
 import ./rare { list_plants }
@@ -21,7 +18,7 @@ import ./zones { find_zones }
 var current = linked_setup()
 
 // This lags behind `current` during a drag, so that the whole drag is one step to undo.
-var settled = @current
+pub var settled = @current
 var history = undo.History<Setup>.new()
 
 pub live source = @current.source
@@ -48,68 +45,6 @@ pub live are_pins_full = @current.pinned.are_full()
 pub live can_pin = @current.pinned.can_add(@choice)
 pub live can_undo = @history.can_undo()
 pub live can_redo = @history.can_redo()
-
-fn linked_setup() -> Setup {
-  code = router.query("setup") else return Setup {}
-  read_setup(code, kept: kept_source()) else Setup {}
-}
-
-task report_bad_link {
-  code = router.query("setup") else return
-  kept = kept_source()
-  if needs_its_file(code, kept) {
-    toasts.show(
-      "That link needs its file, so this is the first core. Open the file, and follow the link again.",
-      kind: :warning,
-      duration: 20s,
-    )
-  } else if read_setup(code, kept: kept) is none {
-    toasts.show("That link couldn't be read, so this is the first core.", kind: :warning)
-  }
-}
-
-// Whether a reload would lose the opened core that's shown.
-pub var is_unkept = false
-
-fn keep_shown_core() { @is_unkept = @traits.needs_keeping and not keep(@core) }
-
-// Another tab may have kept its own core since this one was last used.
-task keep_on_change {
-  restart on @settled
-
-  keep_shown_core()
-}
-
-task keep_on_return {
-  loop {
-    await Window.wait_for(["visibilitychange", "focus"])
-    if Window.is_visible() { keep_shown_core() }
-  }
-}
-
-// The address holds the setup, so that a reload or a shared link shows the same thing. It's left
-// alone until something changes, so that a damaged link can still be mended.
-task follow_in_address {
-  var written = @settled, hurried = List<Moment>()
-  loop {
-    await until @settled != written
-    may_be_slider = @settled.source == written.source
-      and (@settled.choice.selection != written.choice.selection
-        or @settled.choice.min_grains != written.choice.min_grains)
-    written = @settled
-    if written == Setup {} {
-      router.replace("/")
-    } else {
-      router.replace("/?setup={write_setup(written)}")
-    }
-
-    // Safari allows 100 changes in 30 seconds, and a held key would make more. The pause allows 75,
-    // so a few quick clicks can do without it, and a reload straight after them loses nothing.
-    now = Clock.now()
-    hurried.retain(time => now - time < 30s)
-    if may_be_slider or hurried.size == 20 { await sleep(400ms) } else { hurried.push(now) }
-  }
-}
 
 // A drag calls these as it goes, and then `settle` at its end.
 pub fn preview_selection(selection: Span) { @current.choice.selection = selection }
