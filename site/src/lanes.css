@@ -43,12 +43,12 @@
 .is-cannot_be_judged { color: var(--muted-foreground); box-shadow: inset 0 0 0 1px var(--rule); }
 
 /* A score starts at its marks' column, and drops to another row if its neighbor is in the way.
-   --room is how many columns the widest score takes, on the narrowest track that it's used for. */
-.scores { --room: 17; display: grid; grid-template-columns: repeat(400, minmax(0, 1fr)); grid-auto-columns: 0; grid-auto-flow: dense; row-gap: 2px; min-height: 1.2rem; align-content: center; }
-.scores > span { grid-column: var(--column) / span var(--room); justify-self: start; display: flex; translate: -50% 0; }
+   --room is the widest score's percentage of the narrowest track that it's used for. */
+.scores { --room: 4.25; display: grid; grid-template-columns: repeat(var(--columns), minmax(0, 1fr)); grid-auto-columns: 0; grid-auto-flow: dense; row-gap: 2px; min-height: 1.2rem; align-content: center; }
+.scores > span { grid-column: var(--column) / span calc(var(--room) * var(--columns) / 100); justify-self: start; display: flex; translate: -50% 0; }
 
-@media (width < 1260px) { .scores { --room: 24; } }
-@media (width < 940px) { .scores { --room: 46; } }
+@media (width < 1260px) { .scores { --room: 6; } }
+@media (width < 940px) { .scores { --room: 11.5; } }
 
 @media (width < 640px) {
   .lanes { min-width: 0; padding-left: max(1.1rem, var(--half-label) - 0.3rem); }

@@ -9,33 +9,12 @@ import ./spacing { spread }
 import ./study
 import ./survival { Verdict, trial_verdicts }
 import ./trials { Trial }
+import ./viewport
 import ./words { choice_text, zone_letter }
 import ./zones { Zoning }
 
-var window_width = Window.size().0
-
-task follow_window {
-  loop {
-    await Window.wait_for(["resize"])
-    @window_width = Window.size().0
-  }
-}
-
-var is_printing = false
-
-task follow_printing {
-  loop {
-    await Window.wait_for(["beforeprint"])
-    @is_printing = true
-    await Window.wait_for(["afterprint"])
-    @is_printing = false
-  }
-}
-
-// A sheet of A4 is this many pixels wide, between its margins, whatever the window's size.
-const paper_width = 717
-
-// A mark's width, as a percentage of the narrowest track in a window of this size.
+// A mark's width, as a percentage of the narrowest track on a page this wide. The steps are those
+// at which lanes.css changes a score's room.
 table mark_room(pixels: Int) -> F64 {
   0..=939    => 5.2
   940..=1259 => 2.8
@@ -45,11 +24,27 @@ table mark_room(pixels: Int) -> F64 {
 // Where each boundary's marks and score go. That's beside it, if a neighbor's are in the way.
 live mark_places = spread(
   study.zoning.boundaries.map(boundary => study.scale.top(boundary.cut)),
-  mark_room(if @is_printing { paper_width } else { @window_width }),
+  mark_room(viewport.width),
 )
 
-// There's room for nine labels of six characters.
-live ticks = study.scale.ticks(54 / max(longest_label(study.scale.ticks(9)), 6))
+// The narrowest track has room for this many labels of this many characters, such as "14,000".
+const max_labels = 9
+const usual_label_length = 6
+
+// Longer labels share the same room, so there are fewer of them.
+live ticks = {
+  length = max(longest_label(study.scale.ticks(max_labels)), usual_label_length)
+  study.scale.ticks(max_labels * usual_label_length / length)
+}
+
+// The scores are set in a grid, which drops one to another row if its neighbor is in the way. With
+// this many columns, each is still within a pixel or two of its marks.
+const score_columns = 400
+
+// The first column is 1.
+fn score_column(place: F64) -> Int {
+  1 + (F64(score_columns) / 100.0 * place).round().to_int_clamped(0, score_columns)
+}
 
 pub view SurvivalPanel() {
   <section class="panel" aria-labelledby="survival-title">
@@ -163,9 +158,9 @@ view Blocks(choice: Choice, zoning: Zoning, has_letters: Bool) {
 view Scores() {
   <div class="lane">
     <span class="caption">"Survives"</span>
-    <div class="scores">
+    <div class="scores" style.--columns={score_columns}>
       for at, place in @mark_places key at {
-        <span style.--column={1 + (4.0 * place).round().to_int_clamped(0, 400)}>
+        <span style.--column={score_column(place)}>
           <Score support={study.supports[at]}/>
         </span>
       }
