@@ -11,6 +11,7 @@
   --rule: light-dark(#cfc8b8, #4a483f);
   --fragile: light-dark(#b3264a, #ff8fa9);
   --sparse: light-dark(#c2571a, #f0925a);
+  --faint-stripe: color-mix(in srgb, var(--sparse) 38%, transparent);
 
   /* The rulers and the diagram stand side by side, and share these heights. */
   --head: 5rem;
@@ -31,7 +32,7 @@ main { display: grid; grid-template-columns: minmax(0, 1fr); gap: 0.9rem; max-wi
 
 /* This marks samples with too few grains, wherever they're shown. */
 .hatched {
-  --stripe: color-mix(in srgb, var(--sparse) 38%, transparent);
+  --stripe: var(--faint-stripe);
   background: repeating-linear-gradient(135deg, var(--stripe) 0 14%, transparent 14% 50%) 0 0 / 6px 6px;
 }
 

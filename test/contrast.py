@@ -97,8 +97,8 @@ def the_first_core_can_be_read(tab, theme):
     # The 4 samples with too few grains are in 3 runs.
     for selector, erasure, count, least in [
         (".group some-text", HIDDEN, 5, 4.5),
-        (".tick svg", HIDDEN, 4, 3),
-        (".group[aria-pressed=false] .tick svg", HIDDEN, 0, 3),
+        (".check-mark svg", HIDDEN, 4, 3),
+        (".group[aria-pressed=false] .check-mark svg", HIDDEN, 0, 3),
         (".sparse", NO_BACKGROUND, 3, 3),
         (".grid .hatched", NO_BACKGROUND, 6, 3),
         (".present .hatched", NO_BACKGROUND, 3, 3),

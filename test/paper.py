@@ -52,7 +52,7 @@ def the_first_cores_marks_print(tab, paper):
 
     # The 4 samples with too few grains are in 3 runs.
     marks = {
-        ".group .tick:has(svg)": 5, ".sparse": 3, ".grid .hatched": 6, ".present .hatched": 3,
+        ".group .check-mark:has(svg)": 5, ".sparse": 3, ".grid .hatched": 6, ".present .hatched": 3,
         f"{lane} .stretch": 7, f"{lane} .is-survives": 6, ".ribbon .dating": 5,
         ".legend :is(.dating, .hatched)": 2, ".swatches i": 10, ".tally i": 15,
         ".score.standing-firm": 6,

@@ -25,7 +25,7 @@
 .group:hover { border-color: var(--color); }
 .group[aria-pressed="false"] { border-style: dashed; background: none; color: var(--muted-foreground); }
 
-.tick {
+.check-mark {
   display: grid;
   place-items: center;
   width: 1.2rem;
@@ -35,8 +35,8 @@
   background: var(--color);
   color: white;
 }
-.tick :global(svg) { width: 0.8rem; height: 0.8rem; stroke-width: 3.5; }
-.group[aria-pressed="false"] .tick { background: none; }
+.check-mark :global(svg) { width: 0.8rem; height: 0.8rem; stroke-width: 3.5; }
+.group[aria-pressed="false"] .check-mark { background: none; }
 
 .control output { color: var(--foreground); font-variant-numeric: tabular-nums; }
 .control > input[type="range"] { width: 9.2rem; height: 2.15rem; margin: 0; }
@@ -50,5 +50,5 @@
 /* The look gives a pressed button the theme's text for a highlight, which can't be read on a tint. */
 @media (forced-colors: active) {
   .group { border-color: ButtonText; background: ButtonFace; color: ButtonText; }
-  .tick { forced-color-adjust: none; background: ButtonText; color: ButtonFace; }
+  .check-mark { forced-color-adjust: none; background: ButtonText; color: ButtonFace; }
 }

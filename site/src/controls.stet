@@ -38,7 +38,7 @@ view GroupButton(group: Group) {
     aria-pressed={pressed_state(@coverage)}
     on.click={study.toggle_group(group)}
   >
-    <span class="tick">
+    <span class="check-mark">
       if @coverage == :whole { <Icon name={icons.check}/> }
       if @coverage == :part { <Icon name={icons.minus}/> }
     </span>

@@ -94,7 +94,7 @@ fn texts_of(tab: BrowserTab, parts: Str) -> List<Text> { tab.texts(css(parts)) }
 
 test "the first core is the same after it's saved and opened" {
   tab = open_tab("/")
-  parts = "#selection, #headline, .plant, .zone-table td, .tally li, .facts, .tick"
+  parts = "#selection, #headline, .plant, .zone-table td, .tally li, .facts, .tick, .check-mark"
   before = texts_of(tab, parts)
   open_file(tab, download_by(tab, "Save core").text(), name: "teal.csv")
   expect texts_of(tab, "#lake") == ["teal.csv"] and texts_of(tab, parts) == before

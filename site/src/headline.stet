@@ -3,7 +3,7 @@ import unicode
 import ./choice { Choice }
 import ./core { Core }
 import ./counts { Share }
-import ./plants { Plant }
+import ./plants { Flora, Plant }
 import ./support { Support }
 import ./words { depth_text }
 import ./zones { Zoning }
@@ -21,6 +21,11 @@ pub fn headline(core: Core, choice: Choice, zoning: Zoning, supports: [Support])
   }
 
   "{zones_found(choice, zoning, supports)} {advice(core, choice, zoning)}"
+}
+
+// Whether any choice could put a long name in the headline, which only names marsh plants.
+pub fn may_have_long_name(flora: Flora) -> Bool {
+  flora.taxa.any(taxon => taxon.group == :marsh and taxon.has_long_name())
 }
 
 fn zones_found(choice: Choice, zoning: Zoning, supports: [Support]) -> Text {

@@ -9,6 +9,7 @@
 .slide .left-out { stroke: var(--rule); stroke-width: calc(var(--dot) / 2); }
 
 .tally { columns: 2; column-gap: 4%; margin: 0; padding: 0; font-size: 0.74rem; font-variant-numeric: tabular-nums; }
+/* A long name doesn't fit beside its figures in half the panel's width. */
 .tally.long-names { columns: 1; }
 @media screen { .tally-box { max-height: 26rem; overflow-y: auto; } }
 .tally li { display: grid; grid-template-columns: 0.6rem 1fr auto minmax(3.2em, auto); align-items: center; margin: 0; line-height: 1.55; white-space: nowrap; break-inside: avoid; }
@@ -20,4 +21,4 @@
 .tally .left-out i { visibility: hidden; }
 
 /* Its words couldn't be read over stripes at full strength. */
-@media (forced-colors: active) { .too-few { --stripe: color-mix(in srgb, var(--sparse) 38%, transparent); } }
+@media (forced-colors: active) { .too-few { --stripe: var(--faint-stripe); } }

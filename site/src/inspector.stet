@@ -47,7 +47,7 @@ pub view SamplePanel() {
     <div class="tally-box">
       <ul
         class="tally"
-        class.long-names={study.flora.taxa.any(taxon => taxon.label.char_count() > 10)}
+        class.long-names={study.flora.taxa.any(taxon => taxon.has_long_name())}
         aria-label="Grains and percentage of each plant"
       >
         for entry in study.entries key entry.plant() {

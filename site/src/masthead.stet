@@ -2,13 +2,11 @@
 import icons { Icon }
 import ./files { FileButtons }
 import ./guide { Guide }
-import ./headline { headline }
+import ./headline { headline, may_have_long_name }
 import ./study
 
 pub view Masthead() {
   var is_guide_open = false
-  live may_name_long_plant =
-    study.flora.taxa.any(taxon => taxon.group == :marsh and taxon.label.char_count() > 10)
 
   <header class="masthead">
     <hgroup>
@@ -42,7 +40,7 @@ pub view Masthead() {
         <Icon name={icons.dices}/>"New core"
       </button>
     </div>
-    <p id="headline" style.--spare={Int(@may_name_long_plant)}>
+    <p id="headline" class.long-name={may_have_long_name(study.flora)}>
       {headline(study.core, study.choice, study.zoning, study.supports)}
     </p>
   </header>

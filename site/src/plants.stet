@@ -30,6 +30,11 @@ pub type Plant = Int where 0 <= it < max_plants
 
 pub data Taxon { label: Text, group: Group, color: Color, latin: Text? = none }
 
+// The page is laid out for an invented core's names, of which "Water lily" is the longest.
+const usual_name_length = 10
+
+pub fn Taxon.has_long_name(self) -> Bool { @label.char_count() > usual_name_length }
+
 // The plants of one core, which come by group.
 pub type Flora { pub readonly taxa: List<Taxon> }
   claim 1 <= @taxa.size <= max_plants

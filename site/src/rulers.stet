@@ -106,11 +106,20 @@ view Ruler(axis: Axis, ruler: Scale) {
   </div>
 }
 
-// Mud from under a forest is dark, and silt with hardly any pollen is pale.
+// A sample with fewer grains than this, of all plants, is drawn as silt. This has nothing to do
+// with the analyst's minimum, since the mud looks the same whatever is chosen.
+const silt_grains = 100
+
+// Mud from under a forest is dark, and it lightens with the share of herbs. Silt is paler still.
+const forest_lightness = 22
+const grassland_lightness = 72
+const silt_lightness = 78
+
+// In percent.
 fn mud_lightness(sample: Sample) -> Int {
   grains = sample.counts.total(study.all_plants)
-  if grains < 100 { return 78 }
-  22 + 50 * sample.counts.total(@herbs) / grains
+  if grains < silt_grains { return silt_lightness }
+  forest_lightness + (grassland_lightness - forest_lightness) * sample.counts.total(@herbs) / grains
 }
 
 // Joins the selection, and each dated depth, to its place on the ruler of ages.
