@@ -1,56 +1,163 @@
 # Pollen Core Zones
 
-A pollen dashboard for a core of lake mud, invented or your own. It recalculates every percentage as
-you choose plants and depths, divides the core into zones, and shows which boundaries survive other
-choices.
+Pollen that settles in a lake is buried in its mud, so a *core* of that mud records how the
+vegetation changed. An analyst cuts the core into *samples*, counts each plant's grains, and groups
+neighboring samples that are alike into *zones*. But one abundant marsh plant can distort every
+percentage, and so make a *boundary* between zones where the forest never changed.
 
-It's written in Stet, whose pages are experimental, and has only been tried in Chromium.
+This page lets you choose which plants and depths to include. It works out the percentages and the
+zones again as you go, and shows which boundaries survive other choices. It can invent a core or
+open your own, and it runs in the browser with no server.
 
-    stet run --watch    # serves it at http://127.0.0.1:8080, and needs Node 22.15 or later
-    stet test           # runs the tests, some of them in Chromium
-                        # with --scripts, it runs those in test/ too, which need Python 3.10
-    stet prove          # proves the claims
-    stet release        # writes the site to site/dist
+## Start it, and zone a core
 
-## Using it
+The page is written in Stet, and needs Node 22.15 or later. Run this, and go to
+http://127.0.0.1:8080.
 
-- **Click a plant group,** or a plant's name, to take it in or out of the pollen sum. Start with
-  "Marsh plants": the forest's collapse at 3 m was only a sedge swamp.
-- **Drag along the core,** by depth or by age, to select samples. Drag the selection or its ends to
+    stet run --watch
+
+1. Save these lines as mere.csv.
+
+   ```csv
+   Depth,Age,Sedges,Beech,Oak,Grasses
+   Group,,Marsh plants,Trees,Trees,Herbs
+   0,-50,,,,
+   0.5,,10,40,70,280
+   10,,12,48,62,278
+   20,,8,36,76,280
+   38.5,,2,10,8,
+   40,,10,110,70,10
+   50,950,,,,
+   60,,14,104,70,12
+   100,2950,600,108,72,10
+   120,,560,112,66,12
+   ```
+
+2. Click "Open core", and pick that file. The diagram draws a curve for each plant. The sample at
+   38.5 cm has too few grains to trust, so it's *hatched*, or covered with stripes. The table at the
+   foot of the page has three zones.
+
+   | Zone | Depth      | Boundary below |
+   |------|------------|----------------|
+   | A    | 0.5–20 cm  | 4/4 Firm       |
+   | B    | 38.5–60 cm | 1/3 Fragile    |
+   | C    | 100–120 cm |                |
+
+3. Look at "Which boundaries survive?" Each strip there is a *lane*, which zones the core by another
+   choice, such as "Trees only". The *score* 1/3 means that three of those choices can judge the
+   lower boundary, and only one finds it.
+
+4. Click "Marsh plants". That takes the sedges out of the *pollen sum*, which is the total that
+   percentages are taken of. The fragile boundary was only a sedge swamp, and it goes.
+
+   | Zone | Depth       | Boundary below |
+   |------|-------------|----------------|
+   | A    | 0.5–20 cm   | 4/4 Firm       |
+   | B    | 38.5–120 cm |                |
+
+"New core" invents a core to try, and "How to read it" explains the drawings.
+
+## The rules
+
+Three rules hold whatever you do, and the rest fill them in.
+
+1. Zones contain only adjacent samples, and every selected sample belongs to exactly one.
+2. Percentages always come from the whole grain counts of the chosen plants.
+3. Samples with too few grains are marked, and never define a boundary alone.
+
+### Making a choice
+
+A *choice* is the plants in the pollen sum, the selected samples, the *minimum* of grains that a
+sample needs, and the number of zones.
+
+- Click a group, or a plant's name, to take it in or out of the sum. A plant that's left out keeps
+  its count, but has no percentage.
+- Drag along the core, by depth or by age, to select samples. Drag the selection or its ends to
   adjust it, press Escape to take a drag back, and double-click for all depths. Dragging over the
-  diagram zooms in.
-- **Point at the diagram** for a sample's grains, or at the grid to compare two samples. Both take
-  the focus, and then the arrow keys do the same.
-- **Read the lanes** to see how other choices zone the core. Click one to take it up, or pin up to
-  eight of your own. They span just the selection, as the diagram does. Each choice is zoned and
-  judged whole, and a zone that goes on beyond the selection is cut off square.
-- **Tick "Combine rare plants"** to show those that never reach 2% as one, and make room.
-- The last 1,000 changes can be undone, until a reload. The address holds the core, your choices and
-  your pins, so it can be shared. One that can't be read is left there until you change something.
-- "Download samples" gives the selection's zones, and the chosen plants' counts and percentages, as
-  CSV.
-- "Open core" reads your own core from a CSV file. "Save core" downloads the whole present core in
-  the same form, whatever is chosen.
-- **Print it** with Chromium's default settings, on upright A4 or Letter, and it has every mark that
-  the screen does. The whole diagram is shrunk to the paper's width, so with many plants its names
-  are very small. "Combine rare plants" makes room. No row of the table is split between sheets.
-- **In high contrast,** the groups' buttons take the theme's colors, and the chosen ones are ticked.
-  The hatching, the diamonds, the grid's key and the plants' colors stay, and the lanes' zones are
-  outlined.
+  diagram zooms in. The depth slider moves a sample at a time.
+- Point at the diagram for a sample's grains, or at the grid to compare two samples. Both take the
+  focus, and then the arrow keys do the same. Two samples' similarity is their pollen in common,
+  which is each plant's smaller percentage, added up.
+- Click a lane's name to take up its choice. "Pin this choice" gives yours a lane of its own, called
+  a *pin*. You can have up to eight, all different.
+- The last 1,000 changes can be undone, until a reload.
+- The address holds the core, your choice, your pins, the axis and "Combine rare plants", so it can
+  be shared. One that can't be read is left there until you change something.
 
-## A core's file
+### Percentages and zones
 
-    Depth,Age,Sedges,Beech,Oak
-    Group,,Marsh plants,Trees,Trees
-    0,-50,,,
-    0.5,,10,40,70
-    38.5,,2,10,
-    100,2950,600,108,72
+- Nothing is rounded until it's shown. Percentages are then rounded one at a time, to the nearest
+  tenth, so those shown may not add up to exactly 100.
+- A sample is *sparse* if the chosen plants have fewer grains than the minimum, which starts at 100.
+  Any other is *well counted*. A sparse sample is hatched, and left out of the curves, the grid and
+  the clustering.
+- A sparse sample joins the zone of the well-counted sample that's nearest in centimeters, or the
+  upper one in a tie, and its grains count in that zone's percentages. If every selected sample is
+  sparse, they make one zone. All the other rules count samples, whatever their spacing.
+- The well-counted samples are clustered by joining the most alike neighbors again and again, which
+  is the method CONISS, on square roots. No boundary parts two neighboring well-counted samples
+  whose percentages are the same for every chosen plant.
+- There are as many zones as you ask for, or one for each run of such samples if that's fewer, and
+  then the headline says why. Sparse samples don't break a run.
+- "Automatic" picks up to 12 zones by the broken stick test, which keeps the splits that explain
+  more than chance would. Unlike the published test, it retries a weak split together with the
+  next, since an episode that comes and goes would otherwise be missed.
+- A zone's leading plants are its three commonest chosen ones, out of all its grains together.
+
+### Scores
+
+Each lane but your own is a *trial*. The trials are six usual pollen sums, the upper and lower two
+thirds of the selection, the whole core and any pins. Apart from a pin, each changes only what its
+name says, and keeps your minimum and your number of zones.
+
+- A boundary reaches from the well-counted sample above it to the one below, and its line is where
+  its zones meet. With five or more sparse samples in it, it's *unplaced*. It still divides the
+  zones, but it has a double line and "?" for a score, and the table gives its two samples' depths.
+- Your boundaries are paired off with each trial's. Two can be paired if both are placed, they
+  touch, their lines are within two samples, and the trial has a well-counted sample within two
+  samples on each side of yours. The nearest lines are paired first. In a tie it's your upper
+  boundary, and then the trial's upper one. No boundary is in two pairs.
+- A paired boundary *survives*. An unpaired one *can't be judged* if it's unplaced, if the trial
+  lacks those well-counted samples, or if an unpaired boundary of the trial's touches it. Otherwise
+  it *vanishes*.
+- If only one of a trial's plants has grains in its selected samples, it can't judge any boundary,
+  since that plant is 100% throughout. A trial with two such plants judges as usual, even if their
+  percentages never change.
+- Two choices are *repeats* if they differ only in plants that have no grains in their selected
+  samples. Only the first has a vote, and neither has if one is yours. That goes for pins too. A
+  lane with no vote says "repeat", or "yours" if it's exactly your choice. So adding a plant with no
+  grains changes no zone and no score.
+- In those last two rules, one grain makes a plant count, even in a sparse sample.
+- A score is how many trials a boundary survives, out of those that have a vote and can judge it.
+  It's "Firm" from three quarters up, "Fragile" at half or less, and "Shaky" in between. If none can
+  judge a boundary that's placed, it's "Untried".
+
+### Rare plants
+
+A chosen plant is *rare* if it's under 2% in every selected sample that's well counted, so the rare
+plants change with your choice. A plant at 1.96% is rare, though it reads 2.0%. With "Combine rare
+plants" ticked, they give way to one entry, "Rare plants", after the other plants. It has their
+grains added together, and its percentage comes from those.
+
+- In the diagram it's one gray curve, on the same scale as the others, and a line under the diagram
+  names the plants in it, in their usual order. It's one row in the sample's list, and the last two
+  columns of "Download samples". Each plant is shown by itself or in it, and never both.
+- Its name isn't a button, so untick the box to leave out just one rare plant. A plant that's left
+  out is never rare. It keeps its row, and its name can be clicked to bring it back.
+- If fewer than two plants are rare, or every selected sample is sparse, nothing is combined, and
+  the line says "No plants to combine."
+- The box never changes the zones or their scores. The stacked column, the dots and the zones'
+  leading plants still show each plant by itself.
+- The box starts unticked, and then there's no line. Like the axis, it's one step to undo, and is no
+  part of a pin or a lane.
+- A file's own plant that's called "Rare plants" is a plant like any other, and keeps that name.
+
+### A core's file
 
 - The first row is "Depth", "Age" and the names of 1 to 60 plants. A name has 1 to 40 characters,
   and names have to differ by more than case.
-- The second is "Group", an empty cell, and each plant's group: Trees, Shrubs, Herbs, Marsh plants
-  or Water plants.
+- The second is "Group", an empty cell, and each plant's group, which is Trees, Shrubs, Herbs, Marsh
+  plants or Water plants.
 - Each later row has a depth in centimeters, from 0 to 9999.9, with one decimal at most. Depths
   increase, at any spacing.
 - At least two rows have an age, in whole years from -999 to 999999. Ages increase too.
@@ -64,212 +171,160 @@ It's written in Stet, whose pages are experimental, and has only been tried in C
 
 A file is taken whole and exactly, or it's refused and nothing changes. The message says what's
 wrong, with the first bad line and its column, and stays until it's dismissed or another file is
-tried. Saving any core and opening that file gives the same plants, groups, depths, dates and
-counts. So "Save core" writes each name just as it is, even one such as "=Oak" that a spreadsheet
-would run. "Download samples" puts a mark before that.
+tried.
 
-An opened core works as an invented one does.
+### Opening, keeping and saving a core
 
-- Its plants come by group, and then in the file's order, in shades of their group's color. A group
-  with no plants has no button, and the six usual sums go by the file's groups.
+- An opened core works as an invented one does. Its plants come by group, and then in the file's
+  order, in shades of their group's color. A group with no plants has no button, and the six usual
+  sums go by the file's groups.
+- Opening a file chooses all of its plants and depths, and drops the pins. "New core" does the same
+  when it leaves an opened core, but keeps your plants and pins after an invented one. Each is one
+  step to undo, and keeps the minimum, the number of zones, the axis and "Combine rare plants".
+- The browser keeps the opened core that was last shown, or the page says that it can't. Of several
+  tabs, it keeps the core of the one that was last changed or returned to.
+- Counts never leave the device, or go in the address. So a link to an opened core works only where
+  that same core is kept. Anywhere else, the page says that it needs its file, and shows the first
+  core. Two files hold the same core if "Save core" would give the same text, whatever they're
+  called.
+- "Save core" downloads the whole core as a file of that form, whatever is chosen. Opening it gives
+  the same plants, groups, depths, dates and counts. So each name is written just as it is, even one
+  such as "=Oak" that a spreadsheet would run.
+- "Download samples" gives the selected samples' zones, and the chosen plants' counts and
+  percentages, as CSV. It puts a mark before a name that a spreadsheet would run.
+
+### Ages and drawings
+
+- Ages follow straight lines between the dates, carried on past both ends. The page gives the
+  nearest ten years, and the older in a tie. "Download samples" rounds the exact age down to a whole
+  year, so -75.7 is -76. A range with a negative age has "to" for its dash.
+- A diamond marks every date within the drawn core, apart from an invented core's lake bed.
 - Samples are drawn at their true depths. A sample's band reaches halfway to each neighbor, and at
-  the core's ends as far outward as inward. The depth slider moves a sample at a time.
-- Ages follow straight lines between the dates, carried on past both ends. Every date within the
-  drawn core is marked, where an invented core leaves out its lake bed's. A range with a negative
-  age has "to" for its dash. At every depth, "Download samples" rounds the exact age down to a whole
-  year, so -75.7 is -76. The page gives the nearest ten years, and the older in a tie.
-- Opening a file chooses all of its plants and depths, and drops the pins. The minimum, the number
-  of zones, the axis and "Combine rare plants" stay. "New core" does the same when it leaves an
-  opened core. Either is one step to undo.
-- The browser keeps the opened core that was last shown, or the page says that it can't. Counts
-  never leave the device, or go in the address. So a link to an opened core works only where that
-  same core is kept. Anywhere else, the page says that it needs its file, and shows the first core.
-  Two files hold the same core if "Save core" would give the same text, whatever they're called. Of
-  several tabs, it's the one that was last changed or returned to whose core is kept.
-
-## The rules
-
-1. Zones contain only adjacent samples, and every selected sample belongs to exactly one.
-2. Percentages always come from the whole grain counts of the chosen plants.
-3. Samples with too few grains are marked, and never define a boundary alone.
-
-Where the brief was silent, the page decides as follows.
-
-- A plant that's left out keeps its count, but has no percentage. Percentages are rounded one at a
-  time, so those shown may not add up to exactly 100.
-- A sample is *sparse* if the chosen plants have fewer grains than the minimum, which starts at 100.
-  It's hatched, and left out of the curves, the grid and the clustering. It joins the zone of the
-  well-counted sample that's nearest in centimeters, or the upper one in a tie, and its grains count
-  in that zone's percentages. If every selected sample is sparse, they make one zone. The other
-  rules count samples, whatever their spacing.
-- Clustering is CONISS on square roots. No boundary parts two neighboring well-counted samples whose
-  unrounded percentages are the same for every chosen plant. There are as many zones as were asked
-  for, or one for each run of such samples if that's fewer, and then the headline says why. Sparse
-  samples don't break a run.
-- "Automatic" picks up to 12 zones by the broken stick test. Unlike the published test, it retries a
-  weak split together with the next, since an episode that comes and goes would otherwise be missed.
-- Similarity is the pollen in common: each plant's smaller percentage, added up.
-- Each boundary is tried against six usual pollen sums, the upper and lower two thirds of the
-  selection, the whole core and any pins. Apart from a pin, each of these trials changes only what
-  its name says, and keeps your minimum and your number of zones.
-- A boundary reaches from the well-counted sample above it to the one below. With five or more
-  sparse samples between those, it's *unplaced*. It still divides the zones, but no trial can judge
-  it. It has a double line and "?" for a score, and the table gives those two samples' depths.
-- Your boundaries are paired off with each trial's. Two can be paired if both are placed, they
-  touch, their lines are within two samples, and the trial has a well-counted sample within two
-  samples on each side of yours. The nearest lines are paired first. In a tie it's your upper
-  boundary, and then the trial's upper one. No boundary is in two pairs.
-- A paired boundary survives. An unpaired one can't be judged if it's unplaced, if the trial lacks
-  those well-counted samples, or if an unpaired boundary of the trial's touches it. Otherwise it
-  vanishes.
-- If only one of a trial's plants has grains in its selected samples, sparse ones included, it can't
-  judge any boundary, since that plant is 100% throughout. A trial with two such plants judges as
-  usual, even if their percentages never change.
-- Two choices are *repeats* if they differ only in plants that have no grains in their selected
-  samples. Only the first has a vote, and neither has if one is yours. That goes for pins too. A
-  lane with no vote says "repeat", or "yours" if it's exactly your choice. So adding a plant with no
-  grains changes no zone and no score. But one grain makes a plant count, even in a sparse sample,
-  so a single stray grain can give a lane a vote and change a score.
+  the core's ends as far outward as inward.
+- The lanes span just the selection, as the diagram does. Each trial is zoned and judged whole, and
+  a zone that goes on beyond the selection is cut off square.
 - Where boundaries are crowded, their verdicts and scores move apart, and keep their order. A zone
   that's too thin for its letter is drawn without it.
+- Where its plants don't fit, as below 940 pixels, the diagram scrolls sideways, and says so.
+- Printed with Chromium's default settings, on upright A4 or Letter, the page has every mark that
+  the screen does. The whole diagram is shrunk to the paper's width, and no row of the table is
+  split between sheets.
+- In high contrast, the groups' buttons take the theme's colors, and the chosen ones are ticked. The
+  hatching, the diamonds, the grid's key and the plants' colors stay, and the lanes' zones are
+  outlined.
 
-## Rare plants
+## Limits
 
-A plant is *rare* if it's under 2% in every selected sample that isn't hatched, so the rare plants
-change with your choices. With "Combine rare plants" ticked, they give way to a single entry, "Rare
-plants", after the other plants. Its grains and its percentage are theirs added together.
+- With few plants chosen, "Automatic" can find zones in chance. On 96 samples that differ only by
+  the luck of counting, it found zones in 54 of 100 tries with two plants, 10 with three, and none
+  with five. Short selections fare worse. Without its retry, those figures are 16, 5 and none.
+- With a set number of zones, chance alone can get "Firm" boundaries, since every trial has to draw
+  as many lines as you do.
+- A single stray grain can give a lane a vote, and so change a score.
+- Ages that are carried on above the first date can be far in the future. Dating the top of the core
+  avoids that.
+- A refusal can name the wrong column after a name with a line break. Text that isn't UTF-8 is
+  reported ahead of an earlier bad line, and on line 1 if lines end in CR alone.
+- A file that's cut off just after its last comma is taken, since an empty count is 0.
+- A file's own "Rare plants" can give "Download samples" two pairs of columns with the same
+  headings.
+- A reload within 0.4 s can lose the last change, and returning to an older tab replaces the kept
+  core.
+- With many plants, the printed diagram's names are very small. "Combine rare plants" makes room.
+- Stet's pages are experimental, and this one has only been tried in Chromium. It hasn't been tried
+  on a real printer, or in Windows' own high contrast.
 
-- In the diagram it's one gray curve, on the same scale as the others, and its name isn't a button.
-  A line under the diagram names the plants in it, in their usual order. It's one row in the
-  sample's list, and the last two columns of "Download samples".
-- If fewer than two plants are rare, or every selected sample is hatched, nothing is combined, and
-  the line says "No plants to combine."
-- The stacked column, the dots and the zones' leading plants still show each plant by itself.
-- The box starts unticked, and then there's no line. Like the axis, it's kept in the address, is one
-  step to undo, stays when the core changes, and is no part of a pin or a lane.
-- Ticking it never changes the zones or their scores. No plant goes missing: each is shown by itself
-  or among the rare plants, and never both.
+## What's proved, and what's only tested
 
-Where the ticket was silent, the page decides as follows.
+    stet prove           # proves the claims
+    stet test            # runs the tests, some of them in Chromium
+    stet test --scripts  # also runs those in test/, which need Python 3.10
 
-- A plant that's left out of the sum has no percentage, so it's never rare. It keeps its row, and
-  its name can be clicked to bring it back. To leave out just one rare plant, untick the box first.
-- Nothing is rounded until it's shown. A plant at 1.96% is rare, though it reads 2.0%, and the
-  entry's percentage comes from its grains, and not from its plants' rounded percentages.
-- A file's own plant that's called "Rare plants" is a plant like any other, and keeps that name.
+### Proved
 
-## A limit of "Automatic"
+The proofs cover the calculations, for any core and any choice. That the page gives them the right
+values, and draws or prints their answers rightly, is only tested. Zoning is proved to finish
+without a crash, and the other proofs hold whenever a calculation gives an answer.
 
-With few plants chosen, it can find zones in chance. On 96 samples that differ only by the luck of
-counting, it found zones in 54 of 100 tries with two plants, 10 with three, and none with five.
-Short selections fare worse. Without the retry, those are 16, 5 and none, but it would miss some
-real episodes.
-
-## What's proved
-
-These hold for any core, invented or opened, and any choice of its plants and depths. The proofs
-cover the calculations. That the page gives them the right values, and draws or prints their answers
-rightly, is only tested. Zoning is also proved to finish without a crash. The other proofs hold
-whenever a calculation gives an answer.
-
-- **Zones** (zones.stet). Each zone is an unbroken run of samples. Every selected sample is in
-  exactly one, and no other sample is in any. A boundary never parts two neighboring well-counted
-  samples with the same percentages. You get as many zones as you ask for, unless there are too few
-  places left for a boundary, and then every such place gets one. There are never more than 12
-  zones. Which places are picked, and how many zones "Automatic" finds, is only tested.
+- **Zones** (zones.stet). Each is an unbroken run, every selected sample is in exactly one, and no
+  other sample is in any. No boundary parts well-counted neighbors with the same percentages. You
+  get as many zones as the rules say when you ask for a number, and never more than 12.
 - **Sparse samples** (profiles.stet, zones.stet, curves.stet). A selected sample is treated as
-  sparse, and picked for hatching, exactly when it's under the minimum. It joins the zone of the
-  well-counted sample that's nearest in centimeters, or the upper in a tie. Every boundary lies
-  between two well-counted samples, and if there are several zones, each has a well-counted sample.
-  Changing the counts of samples that stay sparse, of samples outside the selection, or of plants
-  that are left out, can't change the zones.
-- **Percentages** (counts.stet, profiles.stet, report.stet). A plant's percentage is its whole
-  grains out of the chosen plants' grains, so a plant that's left out changes none. Before rounding,
-  a sample's percentages come to exactly 100. Each is rounded to the nearest tenth, so those shown
-  may not. A zone's leading plants are its three commonest chosen ones, in order, out of all its
-  grains together. Turning a percentage into the number that's drawn or clustered is only tested.
-- **Choosing plants** (plants.stet). Taking a plant or a group in or out changes no other.
-- **Rare plants** (rare.stet, counts.stet, profiles.stet). The plants that are combined are exactly
-  the rare ones, if the box is ticked, two or more are rare and some selected sample isn't hatched.
-  Otherwise there are none. Each plant is listed by itself or among them, never both, and in the
-  usual order. Their percentage is their grains together, out of the pollen sum.
-- **Ages** (ages.stet, words.stet). A sample's age is read off the line through the dates on either
-  side of it, or the nearest two if it's past an end, and rounded down to a whole year. From that,
-  the page's figure is the exact age's nearest ten years, and the older in a tie. The unrounded ages
-  that place things in a drawing are only tested.
+  sparse, and picked for hatching, exactly when it's under the minimum, and it joins the zone that
+  the rules say. Every boundary lies between two well-counted samples, and if there are several
+  zones, each has one. The zones don't depend on the counts of samples that stay sparse, of samples
+  outside the selection, or of plants that are left out.
+- **Percentages** (counts.stet, profiles.stet, report.stet). Each is a plant's whole grains out of
+  the chosen plants' grains, and is rounded as the rules say. Before rounding, a sample's come to
+  exactly 100. A zone's leading plants are the right ones, in order.
+- **Choosing** (plants.stet, pins.stet). Taking a plant, a group or a pin in or out changes no
+  other. There are never more than eight pins, or two the same.
+- **Trials** (trials.stet). All those in the rules are run, apart from depths that would be just
+  yours. Each differs from your choice only as its name says, is zoned by its own choice, and has a
+  vote exactly when it repeats neither your choice nor an earlier trial.
+- **Verdicts and scores** (survival.stet, pairing.stet, support.stet). Boundaries are paired off,
+  judged and scored exactly as the rules say. Both sides of a zone survive only if the trial has a
+  line for each, and a boundary that's found again in the same place never vanishes.
+- **Rare plants** (rare.stet, counts.stet, profiles.stet). Exactly those that the rules say are
+  combined. Each plant is listed by itself or among them, never both, and in the usual order. Their
+  entry comes last, and its percentage is their grains together, out of the pollen sum.
+- **Ages** (ages.stet, words.stet). A sample's age is read off the right line, and rounded as the
+  rules say, both for the download and for the page.
 - **The rows of "Download samples"** (report.stet). There's one for each selected sample, from the
-  top down, with its zone, its pollen sum, and each chosen plant's grains and percentage. Plants
-  that are combined have one pair of cells in place of their own, at the end. It says "yes" for too
-  few grains exactly when the sample is under your minimum, and has the sample's age. The zones'
-  letters, that the right plants are combined in the file, and that each heading is over its own
-  column, are only tested.
-- **Trials** (trials.stet). Each trial differs from your choice only as its name says, and is zoned
-  by its own choice. All the trials in the rules above are run, apart from those of depths that
-  would be just yours. A trial has a vote exactly when it repeats neither your choice nor an earlier
-  trial.
-- **Survival** (survival.stet, pairing.stet). Boundaries are paired off, and each survives, vanishes
-  or can't be judged, exactly as the rules above say. So no boundary of a trial counts for two of
-  yours, an unplaced one is never paired, and a trial in which only one plant has grains judges
-  none. A score counts just the trials that have a vote and can judge. It's firm from three quarters
-  up, and fragile at half or less. Verdicts are also compared with a slow version
-  (plain_survival.tests).
-- **Crowded scores and verdicts** (spacing.stet). Their places are in order, a set distance apart,
-  and within the drawing. That the distance is enough, and that they stay near their boundaries, is
-  only tested.
-- **Pins** (pins.stet). There are never more than eight, or two the same. Adding or removing one
-  leaves the others as they were.
-- **Opening or leaving your own core** (setup.stet). This chooses all of the next core's plants and
-  depths, drops the pins, and keeps the minimum, the number of zones, the axis and "Combine rare
-  plants". Undoing it is only tested. So is "New core" from one invented core to another, which
-  keeps your plants and pins.
+  top down, with its age, its zone, its pollen sum, and whether it has too few grains. It then has
+  each chosen plant's grains and percentage, with one pair at the end for any that are combined.
+- **Crowded verdicts and scores** (spacing.stet). Their places are in order, a set distance apart,
+  and within the drawing.
+- **Opening or leaving your own core** (setup.stet). It resets and keeps what the rules say.
 - **Files** (depth.stet, core_reader.stet). A depth that the page writes is read back as the same
-  depth. A plant's count is the number in its column's cell, or 0 if that's empty. The rest is only
-  tested, including reading the depths and ages that you wrote, finding the rows and each plant's
-  column, and refusing a bad file.
+  depth. A plant's count is the number in its column's cell, or 0 if that's empty.
 
-## What's only tested
+### Only tested
 
-- That the boundaries are in the best places, and the broken stick test. On generated cores and
-  choices, both are compared with a slow version that works from the raw counts
-  (plain_zoning.tests), but not with any other program. Those cores are both invented and opened.
-- That a file is taken exactly or refused, and that a saved core opens the same. Generated files
-  with awkward names are compared with what they say, and each limit is tried (core_reader.tests).
-- That adding a plant with no grains changes no zone and no score, on generated cores, choices and
-  pins (empty_plants.tests).
-- That ticking "Combine rare plants" leaves the zones and their scores alone (combining.tests,
-  report.tests). The box is no part of a choice, so zoning and the trials are never told of it.
-- Similarity, the tree of clusters, the invented cores, links and keeping a core.
-- All that's drawn or printed. Page tests measure where the zones, boundaries and hatching are in
-  the diagram, the grid and the lanes, and that the lanes span the selection by depth and by age.
-  They read back the headline, curves, bars, table and file, and also try interrupted drags, the
-  keyboard, undo, reloads, damaged links and a random session. For an opened core with uneven
-  depths, the three rules are read back and compared with its file (opened.tests).
-- That the page can be read, at 17 widths from 360 to 1,440 pixels and the usual size of text
-  (layout.tests). The table's cells have to fit, and the controls, panels, axis labels, verdicts,
-  scores and letters have to keep apart. Where its plants don't fit, as below 940 pixels, the
-  diagram scrolls sideways, and says so. Each of 60 plants' names is clicked at 390 and 1,440.
-- Printouts. For the first core and some generated ones, Chromium's PDF is read back for the marks,
-  and for a diagram, lane or row that's split between sheets (test/paper.py). The widths are
-  measured with the print styles on (printing.tests). No real printer has been tried.
-- High contrast, in Chromium's imitation of it, light and dark. Pictures of the first core are
-  measured for marks that are lost, and for text under 4.5 to 1 (test/contrast.py). It hasn't
-  been tried on Windows itself.
+- Where the boundaries go, and how many zones "Automatic" finds, are compared with a slow version on
+  generated cores and choices (plain_zoning.tests), but not with any other program. Verdicts are
+  compared with a slow version too (plain_survival.tests).
+- The rest of reading a file is tested, including its depths and ages, finding its rows and columns,
+  each refusal and each limit, and that a saved core opens the same (core_reader.tests).
+- Tests show that a plant with no grains changes no zone or score (empty_plants.tests), and that
+  "Combine rare plants" doesn't either (combining.tests, report.tests).
+- In "Download samples", tests cover the zones' letters, that the right plants are combined, and
+  that each heading is over its own column.
+- Similarity, the tree of clusters, the invented cores, links, undo, keeping a core and going from
+  one invented core to another have tests, and no proofs.
+- All that's drawn is only tested, and so is turning a percentage or an age into the number that's
+  drawn or clustered. Page tests measure where the zones, boundaries and hatching are, and read back
+  the headline, curves, bars, table and files, including those of the example above (files.tests).
+  They also try interrupted drags, the keyboard, reloads, damaged links and random sessions. The
+  three rules are read back for an opened core with uneven depths (opened.tests).
+- The layout is measured at 17 widths from 360 to 1,440 pixels, at the usual size of text
+  (layout.tests). Cells have to fit, and controls, labels, verdicts and scores have to keep apart.
+  That crowded verdicts and scores stay near their boundaries is only tested too.
+- Printouts are measured for their width (printing.tests), and Chromium's PDF is read back for lost
+  marks and for parts that are split between sheets (test/paper.py).
+- Pictures in Chromium's imitation of high contrast, light and dark, are measured for lost marks and
+  for text under 4.5 to 1. On an ordinary screen, your own lane's hatching has to reach 3 to 1
+  (test/contrast.py).
 
-## What's checked as it runs
+### Checked as it runs
 
 A selection, a minimum and a number of zones are checked against their limits whenever one is made,
-and a link that breaks them is refused. A core is checked as it's made, for 1 to 60 plants and 2 to
-300 samples whose depths increase, and the proofs start from that. A kept core is checked like any
-file. Outside zoning, an index or a sum that isn't proved safe is checked each time, and none of the
-three rules depends on that.
+and a link that breaks them is refused. A core is checked as it's made, for its numbers of plants
+and samples and the order of its depths, and the proofs start from that. A kept core is checked like
+any file. Outside zoning, an index or a sum that isn't proved safe is checked each time, and none of
+the three rules depends on that.
 
 ## The code
 
-It's all in site/src. The rules have no vars or views, and run from `plants`, `counts` and
-`profiles` through `cluster` and `zones` to `trials`, `pairing` and `survival`. `invent` and
-`core_reader` make a core, and `core_writer` saves one. `rare` says which plants are combined.
-`scale`, `spacing`, `curves`, `tree`, `similarity` and `slide` work out the drawings. `study` holds
-the state, `kept` keeps a core in the browser, and `app` puts the views together.
+The code is in site/src, and `stet release` writes the site to site/dist. The rules have no vars or
+views, and run from `plants`, `counts` and `profiles` through `cluster` and `zones` to `trials`,
+`pairing`, `survival` and `support`. `invent` and `core_reader` make a core, `source` says how those
+two kinds differ, and `core_writer` saves one. `rare` lists the entries that are shown. `scale`,
+`spacing`, `curves`, `tree`, `similarity` and `slide` work out the drawings. `study` holds the
+state, `address` and `kept` carry it over a reload, and `app` puts the views together.
+
+A file's tests are beside it, under the same name, and the other tests are named for their subject.
+What they share is in site/src/helpers.
 
 The page uses Stet's look, data table, range slider, dialog, tooltips, toasts, shortcuts, icons,
 undo and the file button of uploads. It leaves out the rest of uploads, since nothing is sent, and a

@@ -1,6 +1,7 @@
 // Cores as CSV files, for tests to open.
 import random
 
+// This is the example in README.md.
 pub const mere = """
   Depth,Age,Sedges,Beech,Oak,Grasses
   Group,,Marsh plants,Trees,Trees,Herbs
