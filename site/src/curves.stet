@@ -42,17 +42,18 @@ fn runs<T>(figures: [T?], selection: Span, is_sparse: Bool) -> List<Span> {
   found
 }
 
-// A share of each of the core's samples, or none where it's sparse.
+// A share of each selected sample, from the top down, or none where it's sparse.
 pub type Curve = List<Share?>
 
 // It's none for a plant that's left out. `profiles` are those of the samples, by the same choice.
 pub fn curve_of(entry: Entry, samples: [Counts], profiles: [Profile?], choice: Choice) -> Curve? {
+  Span { first, last } = choice.selection
   match entry {
     :single(plant) => {
       at = try choice.sum.plants.find(plant)
-      some(profiles.map(profile => profile?.shares[at]))
+      some(profiles[first..last + 1].map(profile => profile?.shares[at]))
     }
-    :rare(plants) => joint_shares(samples, plants, choice.sum, choice.min_grains)
+    :rare(plants) => joint_shares(samples[first..last + 1], plants, choice.sum, choice.min_grains)
   }
 }
 
@@ -63,21 +64,24 @@ pub fn silhouette(curve: Curve, scale: Scale) -> Text {
 
 // The area from zero to the sum of the first `plants` chosen plants.
 pub fn stacked_silhouette(profiles: [Profile?], scale: Scale, plants: Int) -> Text {
-  outline(profiles, scale, profile => profile.shares[..plants].sum(share => share.fraction()))
+  selected = profiles[scale.selection.first..scale.selection.last + 1]
+  outline(selected, scale, profile => profile.shares[..plants].sum(share => share.fraction()))
 }
 
-// It breaks off at sparse samples, so that it never shows a figure that can't be trusted.
+// There's a figure for each of the scale's samples. The outline breaks off at the sparse ones, so
+// that it never shows a percentage that can't be trusted.
 fn outline<T>(figures: [T?], scale: Scale, fraction_of: fn(T) -> F64) -> Text {
   var path = ""
-  for run in runs(figures, scale.selection, false) {
-    percents = run.samples().map(sample => {
-      figure = figures[sample] else panic("curves only run through well-counted samples")
-      (100.0 * fraction_of(figure)).round_to(2)
+  for run in runs(figures, Span { first: 0, last: figures.size - 1 }, false) {
+    percents = figures[run.first..run.last + 1].map(figure => {
+      counted = figure else panic("curves only run through well-counted samples")
+      (100.0 * fraction_of(counted)).round_to(2)
     })
 
-    (top, bottom) = (scale.top(run.first), scale.bottom(run.last))
+    first = scale.selection.first + run.first
+    (top, bottom) = (scale.top(first), scale.bottom(first + percents.size - 1))
     path.add("M0,{top}L{percents[0]},{top}")
-    for at, percent in percents { path.add("L{percent},{scale.middle(run.first + at)}") }
+    for at, percent in percents { path.add("L{percent},{scale.middle(first + at)}") }
     path.add("L{percents[percents.size - 1]},{bottom}L0,{bottom}Z")
   }
 
@@ -85,10 +89,9 @@ fn outline<T>(figures: [T?], scale: Scale, fraction_of: fn(T) -> F64) -> Text {
 }
 
 // How wide a curve's column has to be, in whole tens of percent. Its name needs at least two.
-pub fn column_width(curve: Curve, selection: Span) -> Int {
-  shares = curve[selection.first..selection.last + 1].filter_map(share => share)
-  tens = shares.map(share => (10 * share.grains).ceil_div(share.total)).max() else 0
-  10 * max(tens, 2)
+pub fn column_width(curve: Curve) -> Int {
+  tens = curve.filter_map(it => it.map(share => (10 * share.grains).ceil_div(share.total))).max()
+  10 * max(tens else 0, 2)
 }
 
 // A bar from zero for each of the samples, as long as its entry in `lengths`.

@@ -6,9 +6,11 @@ const pond = core_of("og..s")
 const span = Span { first: 0, last: 4 }
 const made = profiles_of(pond.counts(), sum_of(Species.all), 100)
 
-fn curve(plant: Species) -> Curve {
-  curve_of(:single(plant.plant()), pond.counts(), made, Choice.of_whole(pond))
-    else panic("it's chosen")
+fn curve(plant: Species, selection: Span = span) -> Curve {
+  curve_of(:single(plant.plant()), pond.counts(), made, Choice {
+    ..Choice.of_whole(pond),
+    selection,
+  }) else panic("it's chosen")
 }
 
 test "a silhouette follows the percentages, and breaks off at sparse samples" {
@@ -18,8 +20,7 @@ test "a silhouette follows the percentages, and breaks off at sparse samples" {
 }
 
 test "a column fits its plant's highest trusted percentage" {
-  expect [Species.oak, :sedges, :heather].map(plant => column_width(curve(plant), span))
-    == [80, 80, 20]
-  expect column_width(curve(:oak), Span { first: 1, last: 4 }) == 20
-  expect column_width(curve(:hazel), span) == 30
+  expect [Species.oak, :sedges, :heather].map(plant => column_width(curve(plant))) == [80, 80, 20]
+  expect column_width(curve(:oak, selection: Span { first: 1, last: 4 })) == 20
+  expect column_width(curve(:hazel)) == 30
 }

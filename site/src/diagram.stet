@@ -21,7 +21,7 @@ data Column { entry: Entry, curve: Curve?, width: Int }
 
 live columns = study.entries.map(entry => {
   curve = curve_of(entry, study.counts, study.profiles, study.choice)
-  Column { entry, curve, width: curve.map(it => column_width(it, study.choice.selection)) else 0 }
+  Column { entry, curve, width: curve.map(column_width) else 0 }
 })
 
 pub view Diagram() {
